@@ -1,0 +1,29 @@
+# Notes
+
+## Open questions
+The brief is silent on these. Each says what the app does today.
+
+- **What if the popular week comes first, and the doctor then gives back the hard one?** A week that has begun can't be released, so they'd get it for nothing. The app refuses. They may pair it with another hard week, or the manager may excuse them.
+- **Does a hard week's right expire?** It doesn't. A hard week that has been worked, and supports nothing, still unlocks one popular week in any later year.
+- **Is a doctor a "visitor to the page"?** No. Doctors see each other's names, since they hand over the post and the cottage to each other. Visitors are those who haven't signed in.
+- **Who vouches for a doctor?** The manager, by inviting them. Nobody can join by themselves.
+
+## Rules that always hold
+### Who may do what
+- **A visitor,** such as an islander, sees which weeks have a doctor coming, and the practice's public notice. They change nothing.
+- **A doctor** also sees how each week is marked, its note and who holds it. They reserve, pair and give back their own weeks, and nobody else's.
+- **A manager** posts, marks and withdraws weeks, releases a doctor's week, invites people and disables them. They don't reserve weeks, for themselves or for a doctor.
+
+### The weeks
+1. Two doctors never hold the same week, and reserving a week never takes it from someone else.
+2. Every popular week that a doctor holds is paired with a hard week that the same doctor holds. The one exception is a popular week that had begun when the manager released its hard week.
+3. Each hard week supports only one popular week.
+4. Giving back a hard week releases its popular week too, and the doctor is warned of that first.
+5. Only a posted week can be held, and it can't be marked differently or withdrawn while it's held.
+6. Nobody reserves a week that has begun, and a doctor can't give one back. Nobody is taken off a week that has ended.
+7. Visitors never see a doctor's name, and can't tell which doctor holds a week.
+
+## Other rules
+- A week runs from Monday to Sunday, and begins at midnight in Scotland.
+- The hard week may come before or after its popular week, and the two can be reserved in one step.
+- Giving back a popular week keeps its hard week, which then unlocks another.
