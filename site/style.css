@@ -8,6 +8,12 @@
   --radius: 0.6rem;
 }
 
+/* Each kind of week has an ink and a wash: gorse for summer, machair, and a winter sky. */
+.popular { --ink: light-dark(#8f4e00, #f7c469); --wash: light-dark(#fdeec8, #3d2e12) }
+.ordinary { --ink: light-dark(#3d6b35, #a5d49a); --wash: light-dark(#e6f0dc, #22321f) }
+.hard { --ink: light-dark(#2a549c, #a3c4fa); --wash: light-dark(#dfeafb, #1c2b47) }
+.kind-icon { display: inline-flex; color: var(--ink) }
+
 .sign-in { width: 100%; max-width: 24rem; margin-inline: auto }
 .signed-out { visibility: hidden }
 .sign-in-again { width: 26rem; border: 0; background: none; box-shadow: none }

@@ -38,7 +38,7 @@ fn set_up_users(name: Str) -> Customer {
   Customer {
     people: [user],
     staff: [copy mo],
-    staff_only: ["/_calls/people/*"],
+    staff_only: ["/_calls/people/*", "/_calls/posting/*"],
     refused: [(signed_out, "/_calls/board/*")],
     leavers: [(leaver, mo.new_call(Server.people.set_disabled(leaver_id, true)))],
   }

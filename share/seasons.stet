@@ -1,0 +1,17 @@
+// Which weeks can be posted, and the marks that are suggested for them.
+import ./weeks { Kind, Week }
+
+// About three years. A week that's further off is most likely a mistyped date.
+pub const weeks_ahead = 156
+
+pub fn can_be_posted(week: Week, this_week: Week) -> Bool {
+  0 < Int(week) - Int(this_week) <= weeks_ahead
+}
+
+pub fn suggested_kind(week: Week) -> Kind {
+  match week.monday().month {
+    6..=8 => :popular
+    11..=12 | 1..=2 => :hard
+    else => :ordinary
+  }
+}

@@ -1,0 +1,38 @@
+// What a manager does to the weeks on offer.
+import calls
+import server/backend { Now, Staff, Tx }
+import ../share/seasons { can_be_posted, weeks_ahead }
+import ../share/weeks { Kind, Week }
+import ./island_time { week_at }
+import ./state { Posting, State }
+
+pub data NewWeek { key week: Week, kind: Kind }
+
+// The weeks that could still be posted, in order.
+export query unposted(_: Staff, db: State, now: Now) -> List<Week> {
+  this_week = week_at(now)
+  var free = List<Week>()
+  for ahead in 1..=weeks_ahead {
+    week = Week.of(Int(this_week) + ahead) else break
+    if not db.postings.has(week) { free.push(week) }
+  }
+
+  free
+}
+
+// Posts all of these weeks, or none of them.
+export mutation post(_: Staff, edit db: State, edit tx: Tx, new_weeks: List<NewWeek>) {
+  if new_weeks.is_empty() { fail calls.invalid("Choose at least one week to post.") }
+  this_week = week_at(tx.now)
+  for new in new_weeks {
+    if not can_be_posted(new.week, this_week) {
+      fail calls.invalid("You can post weeks from next Monday until three years from now.")
+    }
+
+    if db.postings.has(new.week) {
+      fail calls.invalid("{new.week.dates()} has already been posted.")
+    }
+
+    db.postings.insert(new.week, Posting { kind: new.kind })
+  }
+}
