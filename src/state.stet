@@ -4,6 +4,7 @@ import server/members
 import server/saved_state
 import server/store
 import ../share/weeks { Kind, Week }
+import ./island_time { week_at }
 import ./roles { Role }
 
 // A form shows the message that follows each `where`.
@@ -15,9 +16,27 @@ pub type WeekNote = Text where it.char_count() <= 200, "Keep the note to 200 cha
 // A week that the manager has put on offer. The note is for doctors, and isn't public.
 pub data Posting { kind: Kind, note: WeekNote = "" }
 
+// What a held week is tied to. The two weeks of a pair each name the other, so a hard week has room
+// for only one popular week.
+pub type Pairing =
+  | alone            // an ordinary week, or a hard one that supports nothing yet
+  | supports(Week)   // a hard week, with the popular week that it earned
+  | earned_by(Week)  // a popular week, with its hard week
+  | excused          // a popular week that had begun when a manager released its hard week
+
+pub data Booking { doctor_id: Text, pairing: Pairing = :alone }
+
+pub fn Booking.partner(self) -> Week? {
+  match @pairing {
+    :supports(week) | :earned_by(week) => week
+    :alone | :excused => none
+  }
+}
+
 pub type State {
   pub names: store.Table<Text, UserName> = store.Table(),  // by account id
   pub postings: store.Table<Week, Posting> = store.Table(),
+  pub bookings: store.Table<Week, Booking> = store.Table(),  // so a week has at most one doctor
 }
 
 pub State is store.Tables
@@ -41,8 +60,9 @@ pub State is saved_state.Stored {
   // This runs after every change, whichever mutation or job made it. If a rule is broken, nothing
   // is saved. Each `proved require` has `stet prove` show that no change ever does break it.
   fn rules(before: State, after: State, edit tx: saved_state.Tx) {
-    State { names, postings } = after
+    State { names, postings, bookings } = after
     is_manager = tx.role >= Role.manager.rank()
+    this_week = week_at(tx.now)
 
     only_own_name = names.all_changes(before.names, (id, _, _) => id == tx.user_id)
     tx.guard_rule("only a manager can set someone else's name", only_own_name or is_manager)
@@ -50,5 +70,101 @@ pub State is saved_state.Stored {
     by_manager = postings.all_changes(before.postings, (_, _, _) => is_manager)
     kept_postings = tx.keeps_rule("only a manager posts, marks or withdraws a week", by_manager)
     proved require kept_postings
+
+    not_held = postings.all_changes(before.postings, (week, was, now) => {
+      was is none or was?.kind == now?.kind or not before.bookings.has(week)
+    })
+
+    kept_marks = tx.keeps_rule("a held week keeps its mark", not_held)
+    proved require kept_marks
+
+    same_doctor = bookings.all_changes(before.bookings, (_, was, now) => {
+      was is none or now is none or was?.doctor_id == now?.doctor_id
+    })
+
+    kept_doctors = tx.keeps_rule("reserving a week never takes it from someone else", same_doctor)
+    proved require kept_doctors
+
+    own_weeks = bookings.all_changes(before.bookings, (_, was, now) => match was {
+      none => now?.doctor_id == tx.user_id and not is_manager
+      some(held) => held.doctor_id == tx.user_id or is_manager
+    })
+
+    kept_own = tx.keeps_rule("doctors reserve and change only their own weeks", own_weeks)
+    proved require kept_own
+
+    in_time = bookings.all_changes(before.bookings, (week, was, now) => match (was, now) {
+      (none, _) => week > this_week
+      (_, none) => week > this_week or (week == this_week and is_manager)
+      else => true
+    })
+
+    kept_time =
+      tx.keeps_rule("a week that has begun stays, unless a manager cuts it short", in_time)
+    proved require kept_time
+
+    fair_excuses = bookings.all_changes(before.bookings, (week, _, now) => {
+      now?.pairing != some(:excused) or (is_manager and week <= this_week)
+    })
+
+    kept_excuses = tx.keeps_rule("only a manager excuses a week, once it has begun", fair_excuses)
+    proved require kept_excuses
+
+    if not tx.skips_proof {
+      proved require if before.is_valid() { after.is_valid() }
+    }
   }
+
+  // These are also tested on all the saved rows when a new release starts.
+  fn invariants(before: State, after: State, edit checks: saved_state.Checks) {
+    still_posted = after.postings.all_changes(before.postings, (week, _, _) => after.is_sound(week))
+    checks.guard_rule("a held week stays posted", still_posted)
+
+    paired = after.bookings.all_changes(before.bookings, (week, was, _) => {
+      after.is_sound(week)
+        and if was?.partner() is some(partner) { after.is_sound(partner) } else { true }
+    })
+
+    checks.guard_rule("each popular week has a hard week of its own", paired)
+
+    proved require if before.is_valid() and checks.have_passed() { after.is_valid() }
+  }
+}
+
+// Whether a week is free, or else is posted and is paired as its mark requires.
+fn State.is_sound(self, week: Week) -> Bool {
+  Booking { doctor_id, pairing } = @bookings.get(week) else return true
+  posting = @postings.get(week) else return false
+  match (posting.kind, pairing) {
+    (:ordinary, :alone) | (:hard, :alone) | (:popular, :excused) => true
+    (:hard, :supports(popular)) => @bookings.get(popular)
+      == Booking { doctor_id, pairing: :earned_by(week) }
+    (:popular, :earned_by(hard)) => @bookings.get(hard)
+      == Booking { doctor_id, pairing: :supports(week) }
+    else => false
+  }
+}
+
+pub spec fn State.is_valid(self) -> Bool {
+  every week: Week { @is_sound(week) }
+}
+
+pub proof fn new_state_is_valid() { claim State {}.is_valid() }
+
+// The next two say what `is_valid` means for the island, without going through `is_sound`.
+pub proof fn no_popular_week_comes_free(db: State, week: Week) {
+  require db.is_valid()
+  claim if db.postings.row(week)?.kind == some(:popular) and db.bookings.row(week) is some(held) {
+    held.pairing is :excused
+      or (held.pairing is :earned_by(hard)
+        and db.postings.row(hard)?.kind == some(:hard)
+        and db.bookings.row(hard)?.doctor_id == held.doctor_id)
+  }
+}
+
+pub proof fn no_hard_week_counts_twice(db: State, hard: Week, first: Week, second: Week) {
+  require db.is_valid()
+  require db.bookings.row(first)?.pairing == some(:earned_by(hard))
+  require db.bookings.row(second)?.pairing == some(:earned_by(hard))
+  claim first == second
 }

@@ -1,12 +1,43 @@
 // These tests break each rule on purpose. The mutations never do, so nothing else would notice if a
 // rule were weakened or removed.
+import ../share/weeks { week }
 
-// Returns whether the rules let this person make the edit. "mo" is the manager.
-fn is_allowed(user_id: Str, make_edit: fn(edit State)) -> Bool {
+const summer = week("2027-07-05")
+const open_summer = week("2027-07-12")
+const autumn = week("2027-10-04")
+const winter = week("2027-12-06")
+const open_winter = week("2027-12-13")
+
+// Ann holds a summer week, and the winter week that earned it.
+fn sample() -> State {
+  var db = State {}
+  for popular in [summer, open_summer] { db.postings.put(popular, Posting { kind: :popular }) }
+  for hard in [winter, open_winter] { db.postings.put(hard, Posting { kind: :hard }) }
+  db.postings.put(autumn, Posting { kind: :ordinary })
+  pair(edit db, "ann", summer, winter)
+  db
+}
+
+fn hold(edit db: State, doctor_id: Str, held: Week, pairing: Pairing = :alone) {
+  db.bookings.put(held, Booking { doctor_id, pairing })
+}
+
+fn pair(edit db: State, doctor_id: Str, popular: Week, hard: Week) {
+  hold(edit db, doctor_id, popular, :earned_by(hard))
+  hold(edit db, doctor_id, hard, :supports(popular))
+}
+
+fn drop_pair(edit db: State) {
+  db.bookings.remove(summer)
+  db.bookings.remove(winter)
+}
+
+// Returns whether the rules let this person make the edit during that week. "mo" is the manager.
+fn is_allowed(user_id: Str, during: Week = week("2027-03-01"), make_edit: fn(edit State)) -> Bool {
   role: Role = if user_id == "mo" { :manager } else { :doctor }
-  var before = State {}
-  before.postings.put(20, Posting { kind: :ordinary })
-  var after = copy before, tx = saved_state.fake_tx(user_id, Moment.epoch(), role.rank())
+  before = sample()
+  var after = copy before
+  var tx = saved_state.fake_tx(user_id, during.monday().start_of_day(), role.rank())
   make_edit(edit after)
   saved_state.run_rules(before, after, edit tx)
   tx.broken_rule is none
@@ -19,7 +50,62 @@ test "only a manager can set someone else's name" {
 
 test "only a manager posts, marks or withdraws a week" {
   who = each("mo", "ann", "")
-  expect is_allowed(who, db => db.postings.put(21, Posting { kind: :hard })) == (who == "mo")
-  expect is_allowed(who, db => db.postings.put(20, Posting { kind: :hard })) == (who == "mo")
-  expect is_allowed(who, db => db.postings.remove(20)) == (who == "mo")
+  expect is_allowed(who, db => db.postings.put(week("2027-11-01"), Posting { kind: :hard }))
+    == (who == "mo")
+  expect is_allowed(who, db => db.postings.put(autumn, Posting { kind: :hard })) == (who == "mo")
+  expect is_allowed(who, db => db.postings.remove(autumn)) == (who == "mo")
+}
+
+test "a held week keeps its mark" {
+  expect is_allowed("mo", db => db.postings.put(winter, Posting { kind: :hard, note: "Gales" }))
+  expect not is_allowed("mo", db => db.postings.remove(each(summer, winter)))
+  expect not is_allowed("mo", db => {
+    db.bookings.remove(summer)
+    hold(edit db, "ann", winter)
+    db.postings.put(winter, Posting { kind: :ordinary })
+  })
+}
+
+test "only a posted week can be held" {
+  expect not is_allowed("bo", db => hold(edit db, "bo", week("2027-11-01")))
+}
+
+test "reserving a week never takes it from someone else" {
+  expect not is_allowed(each("ann", "bo", "mo"), db => pair(edit db, "bo", summer, winter))
+}
+
+test "doctors reserve and change only their own weeks" {
+  who = each("ann", "bo", "mo")
+  expect is_allowed(who, db => hold(edit db, "bo", autumn)) == (who == "bo")
+  expect is_allowed(who, db => drop_pair(edit db)) == (who != "bo")
+  expect not is_allowed("mo", db => hold(edit db, "mo", autumn))
+}
+
+test "a week that has begun stays, unless a manager cuts it short" {
+  expect is_allowed("bo", autumn - 1, db => hold(edit db, "bo", autumn))
+  expect not is_allowed("bo", autumn, db => hold(edit db, "bo", autumn))
+  expect is_allowed("ann", summer - 1, db => drop_pair(edit db))
+  expect not is_allowed("ann", summer, db => drop_pair(edit db))
+  expect is_allowed("mo", summer, db => drop_pair(edit db))
+  expect not is_allowed("mo", summer + 1, db => drop_pair(edit db))
+}
+
+test "only a manager excuses a week, once it has begun" {
+  (who, during) = (each("ann", "mo"), each(summer - 1, summer))
+  is_excused = is_allowed(who, during, db => {
+    db.bookings.remove(winter)
+    hold(edit db, "ann", summer, :excused)
+  })
+
+  expect is_excused == (who == "mo" and during == summer)
+}
+
+test "each popular week has a hard week of its own" {
+  expect is_allowed("bo", db => pair(edit db, "bo", open_summer, open_winter))
+  expect not is_allowed("bo", db => hold(edit db, "bo", open_summer))
+  expect not is_allowed("bo", db => pair(edit db, "bo", open_summer, autumn))
+  expect not is_allowed("bo", db => hold(edit db, "bo", open_summer, :earned_by(winter)))
+  expect not is_allowed("ann", db => hold(edit db, "ann", open_summer, :earned_by(winter)))
+  expect not is_allowed("ann", db => pair(edit db, "ann", open_summer, winter))
+  expect not is_allowed("ann", db => db.bookings.remove(each(summer, winter)))
 }
