@@ -1,9 +1,13 @@
 import server/access_test { Customer }
-import server/scenarios { anonymous }
+import server/scenarios { TestClient, anonymous }
 import server/two_worlds
+import ../share/weeks { Week }
 import ./account { manager }
 import ./main { play }
 import ./people { doctor, invited }
+import ./posting { NewWeek }
+import ./reserving { HardChoice, Offer }
+import ./season { december, july }
 
 // This finds each export by itself, and fails if a user can see or change what's another's, or use
 // what's only for managers. What's meant to be shared is listed.
@@ -34,6 +38,7 @@ test "only a manager can tell what a doctor's email address is" with scenarios {
 fn set_up_users(name: Str) -> Customer {
   (user, signed_out, mo) = (doctor(name), doctor("old-{name}"), manager())
   expect signed_out.post("/_calls/sign_out", "").status() == 204
+  reserve_some(mo, user, if name == access_test.names[0] { 0 } else { 1 })
   (leaver, leaver_id) = invited("left-{name}", :manager)
   Customer {
     people: [user],
@@ -42,4 +47,18 @@ fn set_up_users(name: Str) -> Customer {
     refused: [(signed_out, "/_calls/board/*")],
     leavers: [(leaver, mo.new_call(Server.people.set_disabled(leaver_id, true)))],
   }
+}
+
+// Posts and reserves a few weeks, which differ from the other doctor's by `shift`.
+fn reserve_some(mo: TestClient, user: TestClient, shift: Int) {
+  offers = [
+    Offer { week: july + Week(shift), kind: :popular, note: "" },
+    Offer { week: december + Week(shift), kind: :hard, note: "" },
+    Offer { week: december + Week(shift + 2), kind: :hard, note: "" },
+  ]
+
+  mo.send(Server.posting.post(offers.map(it => NewWeek { week: it.week, kind: it.kind })))
+  hard = HardChoice { week: offers[1].week, is_new: true }
+  user.send(Server.reserving.reserve_popular(calls.Seen.of(offers[0]), hard))
+  user.send(Server.reserving.reserve(calls.Seen.of(offers[2])))
 }

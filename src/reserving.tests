@@ -1,0 +1,117 @@
+import tasks
+import server/scenarios { anonymous, kill, start, wait }
+import ../share/weeks { week }
+import ./account { signed_in }
+import ./main { play }
+import ./people { doctor }
+import ./season {
+  december, january, july, late_july, march_hard, march_popular, october, offer, post_season,
+  refusal, reserve, reserve_pair, spend,
+}
+
+with scenarios
+
+test "a week is held by the first doctor to reserve it, even after a restart" {
+  play(() => {
+    (_, ann, bo) = (post_season(), doctor("Ann"), doctor("Bo"))
+    ann.send(reserve(october))
+    kill()
+    start([])
+    expect refusal(bo, reserve(october)) == "Another doctor has just reserved 4–10 Oct 2027."
+    expect refusal(ann, reserve(october)) == "You already hold 4–10 Oct 2027."
+  })
+}
+
+test "a popular week takes a hard week of the doctor's own" {
+  play(() => {
+    (_, ann, bo) = (post_season(), doctor("Ann"), doctor("Bo"))
+    ann.send(reserve(october))
+    bo.send(reserve(december))
+    expect refusal(ann, reserve(july)) == "A popular week has to be paired with a hard-to-fill one."
+    for not_hers in [october, december, january, july] {
+      expect refusal(ann, spend(july, not_hers))
+        == "{not_hers.dates()} isn't one of your hard weeks."
+    }
+
+    expect refusal(bo, spend(january, december)) == "Only a popular week is paired with a hard one."
+    bo.send(spend(july, december))
+  })
+}
+
+test "a hard week supports only one popular week" {
+  play(() => {
+    (_, ann) = (post_season(), doctor("Ann"))
+    ann.send(reserve_pair(july, december))
+    expect refusal(ann, spend(late_july, december))
+      == "6–12 Dec 2027 already supports 5–11 Jul 2027. Choose another hard week."
+    ann.send(reserve_pair(late_july, january))
+  })
+}
+
+test "a doctor who misses either week of a pair isn't left with the other" {
+  play(() => {
+    (_, ann, bo, cy) = (post_season(), doctor("Ann"), doctor("Bo"), doctor("Cy"))
+    ann.send(reserve_pair(july, december))
+    expect refusal(bo, reserve_pair(july, january)).contains("just reserved 5–11 Jul")
+    expect refusal(bo, reserve_pair(late_july, december)).contains("just reserved 6–12 Dec")
+    expect refusal(bo, reserve_pair(late_july, october)).contains("isn't one of your hard weeks")
+    cy.send(reserve_pair(late_july, january))
+    cy.send(reserve(october))
+  })
+}
+
+test "a week that has begun can't be reserved, but a worked hard week still counts" {
+  play(() => {
+    (_, ann) = (post_season(), doctor("Ann"))
+    ann.send(reserve(march_hard))
+    wait(24h * 7)
+    expect refusal(signed_in("Ann"), spend(march_popular, march_hard))
+      == "It's too late to reserve 8–14 Mar 2027."
+    wait(24h * 21)
+    signed_in("Ann").send(spend(july, march_hard))
+  })
+}
+
+test "only a doctor reserves, and only a week that's posted as they saw it" {
+  play(() => {
+    (mo, ann) = (post_season(), doctor("Ann"))
+    expect refusal(mo, each(reserve(october), reserve_pair(july, december)))
+      == "Only doctors can reserve weeks."
+    expect anonymous().send(reserve(october)) fails e and e.kind is :signed_out
+    expect refusal(ann, reserve(week("2027-11-01"))) == "1–7 Nov 2027 is no longer on offer."
+    misread = Seen.of(Offer { ..offer(october).value, kind: :hard })
+    expect ann.send(Server.reserving.reserve(misread)) fails e and e.code == "changed_elsewhere"
+  })
+}
+
+test "of four doctors who reserve one week at once, exactly one gets it" {
+  play(() => {
+    _ = post_season()
+    doctors = ["Ann", "Bo", "Cy", "Di"].map(name => doctor(name))
+    simulate(only: [], () => {
+      replies = tasks.map_index(doctors.size, i => doctors[i].post_call(reserve(october)))
+      expect replies.count(reply => reply.status() == 200) == 1
+    })
+  })
+}
+
+test "a doctor who spends one hard week twice at once gets one popular week" {
+  play(() => {
+    (_, ann, wanted) = (post_season(), doctor("Ann"), [july, late_july])
+    ann.send(reserve(december))
+    simulate(only: [], () => {
+      replies = tasks.map_index(wanted.size, i => ann.post_call(spend(wanted[i], december)))
+      expect replies.count(reply => reply.status() == 200) == 1
+    })
+  })
+}
+
+test "a pair is reserved once and whole, even if the server crashes or its disk fails" {
+  play(() => {
+    (_, ann) = (post_season(), doctor("Ann"))
+    same_call = ann.with_header("idempotency-key", "first-pair")
+    _ = simulate(() => same_call.post_call(reserve_pair(july, december)))
+    same_call.send(reserve_pair(july, december))
+    expect refusal(ann, spend(late_july, december)).contains("already supports 5–11 Jul")
+  })
+}

@@ -1,0 +1,87 @@
+// The changes that can be made to who holds which week. Each is given the doctor and the date, and
+// access.stet has already decided who may ask. The rules in state.stet would all hold if every
+// change were refused, so these claim exactly when one is made.
+import calls
+import ../share/weeks { Kind, Week }
+import ./state { Booking, State }
+
+spec fn is_open(db: State, week: Week, kind: Kind, this_week: Week) -> Bool {
+  db.postings.row(week)?.kind == some(kind) and db.bookings.row(week) is none and week > this_week
+}
+
+// Whether this is a hard week of the doctor's that supports nothing yet. It may be in the past.
+pub fn is_spare(db: State, doctor_id: Str, week: Week) -> Bool {
+  claim result
+    == (db.postings.row(week)?.kind == some(:hard)
+      and db.bookings.row(week) is some(held)
+      and held.doctor_id == doctor_id
+      and held.pairing is :alone)
+
+  db.postings.get(week)?.kind == some(:hard) and db.bookings.get(week) == Booking { doctor_id }
+}
+
+// Returns the week's mark, or says why it can't be reserved.
+fn check_open(db: State, doctor_id: Str, week: Week, this_week: Week) -> Kind {
+  posting = db.postings.get(week) else fail calls.invalid("{week.dates()} is no longer on offer.")
+  if db.bookings.get(week) is some(held) {
+    if held.doctor_id == doctor_id { fail calls.invalid("You already hold {week.dates()}.") }
+    fail calls.invalid("Another doctor has just reserved {week.dates()}.")
+  }
+
+  if week <= this_week {
+    fail calls.invalid("It's too late to reserve {week.dates()}.")
+  }
+
+  posting.kind
+}
+
+fn check_spare(db: State, doctor_id: Str, hard: Week) {
+  if is_spare(db, doctor_id, hard) { return }
+  if db.bookings.get(hard) is some(held)
+      and held.doctor_id == doctor_id
+      and held.pairing is :supports(popular) {
+    fail calls.invalid(
+      "{hard.dates()} already supports {popular.dates()}. Choose another hard week."
+    )
+  }
+
+  fail calls.invalid("{hard.dates()} isn't one of your hard weeks.")
+}
+
+// Reserves an ordinary week or a hard one.
+pub fn reserve(edit db: State, doctor_id: Str, week: Week, this_week: Week) {
+  claim succeeds
+    == (is_open(old db, week, :ordinary, this_week) or is_open(old db, week, :hard, this_week))
+  claim if succeeds { db.bookings.row(week) == Booking { doctor_id } }
+  claim db.bookings.differs_only_at(old db.bookings, week)
+
+  if check_open(db, doctor_id, week, this_week) is :popular {
+    fail calls.invalid("A popular week has to be paired with a hard-to-fill one.")
+  }
+
+  db.bookings.put(week, Booking { doctor_id })
+}
+
+pub fn reserve_popular(edit db: State, doctor_id: Str, popular: Week, hard: Week, this_week: Week) {
+  claim succeeds
+    == (is_open(old db, popular, :popular, this_week) and is_spare(old db, doctor_id, hard))
+  claim if succeeds {
+    db.bookings.row(popular) == Booking { doctor_id, pairing: :earned_by(hard) }
+  }
+
+  claim every other: Week {
+    other == popular or other == hard or db.bookings.row(other) == (old db).bookings.row(other)
+  }
+
+  if check_open(db, doctor_id, popular, this_week) is not :popular {
+    fail calls.invalid("Only a popular week is paired with a hard one.")
+  }
+
+  check_spare(db, doctor_id, hard)
+  pair(edit db, doctor_id, popular, hard)
+}
+
+fn pair(edit db: State, doctor_id: Str, popular: Week, hard: Week) {
+  db.bookings.put(popular, Booking { doctor_id, pairing: :earned_by(hard) })
+  db.bookings.put(hard, Booking { doctor_id, pairing: :supports(popular) })
+}

@@ -1,0 +1,51 @@
+// A small season for the scenes to use, and the calls that they make most.
+import calls { ExportCall, Seen }
+import server/scenarios { TestClient }
+import ../share/weeks { Kind, Week, week }
+import ./account { manager }
+import ./posting { NewWeek }
+import ./reserving { HardChoice, Offer }
+
+// Scenes begin on 1 March 2027, so March's weeks are for those in which time passes.
+pub const march_popular = week("2027-03-08")
+pub const march_hard = week("2027-03-15")
+pub const july = week("2027-07-05")
+pub const late_july = week("2027-07-26")
+pub const october = week("2027-10-04")
+pub const december = week("2027-12-06")
+pub const january = week("2028-01-10")
+
+const marks: List<(Week, Kind)> = [
+  (march_popular, :popular), (march_hard, :hard), (july, :popular), (late_july, :popular),
+  (october, :ordinary), (december, :hard), (january, :hard),
+]
+
+// Posts those weeks, and returns the manager.
+pub fn post_season() -> TestClient {
+  mo = manager()
+  mo.send(Server.posting.post(marks.map(((posted, kind)) => NewWeek { week: posted, kind })))
+  mo
+}
+
+pub fn offer(wanted: Week) -> Seen<Offer> {
+  kind = marks.first_where(mark => mark.0 == wanted)?.1 else :ordinary
+  Seen.of(Offer { week: wanted, kind, note: "" })
+}
+
+pub fn reserve(wanted: Week) -> ExportCall<()> { Server.reserving.reserve(offer(wanted)) }
+
+// Reserves both weeks at once.
+pub fn reserve_pair(popular: Week, hard: Week) -> ExportCall<()> {
+  Server.reserving.reserve_popular(offer(popular), HardChoice { week: hard, is_new: true })
+}
+
+// Reserves a popular week with a hard one that's already held.
+pub fn spend(popular: Week, hard: Week) -> ExportCall<()> {
+  Server.reserving.reserve_popular(offer(popular), HardChoice { week: hard, is_new: false })
+}
+
+// Returns what the person is told, or "" if the call succeeds.
+pub fn refusal(asker: TestClient, call: ExportCall<()>) -> Text {
+  asker.send(call) catch error { return error.message }
+  ""
+}
