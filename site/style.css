@@ -14,6 +14,10 @@
 .hard { --ink: light-dark(#2a549c, #a3c4fa); --wash: light-dark(#dfeafb, #1c2b47) }
 .kind-icon { display: inline-flex; color: var(--ink) }
 
+.months { display: grid; grid-template-columns: repeat(auto-fill, minmax(min(17rem, 100%), 1fr)); gap: 1.75rem 1.5rem }
+.months > section { display: flex; flex-direction: column; gap: 0.35rem; break-inside: avoid }
+.months h2 { margin-bottom: 0.15rem; font-size: 1.15rem }
+
 .sign-in { width: 100%; max-width: 24rem; margin-inline: auto }
 .signed-out { visibility: hidden }
 .sign-in-again { width: 26rem; border: 0; background: none; box-shadow: none }

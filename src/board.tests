@@ -1,12 +1,72 @@
-import test_tabs { open_tab }
-import server/scenarios
+import test_tabs { BrowserTab, css, open_tab }
+import server/scenarios { becomes_true, wait }
+import ./account { signed_in }
 import ./main { play }
 import ./people { doctor }
+import ./season {
+  december, january, july, late_july, october, post_season, reserve, reserve_pair, spend,
+}
 
-test "a doctor is told when nothing is posted, and a visitor is asked to sign in"
-    with scenarios, test_tabs {
+with scenarios, test_tabs
+
+pub fn standings(tab: BrowserTab) -> List<Text> { tab.texts(css(".tile .standing")) }
+
+test "a doctor is told when nothing is posted, and a visitor is asked to sign in" {
   play(() => {
     expect doctor("Ann").open_tab("/weeks").is_visible("No weeks have been posted yet.")
     expect open_tab("/weeks", browser: "phone").is_visible("Sign in")
+  })
+}
+
+test "a doctor sees each week under its month, with its mark and who holds it" {
+  play(() => {
+    (_, ann, bo) = (post_season(), doctor("Ann"), doctor("Bo"))
+    bo.send(reserve_pair(july, december))
+    ann.send(reserve(october))
+    tab = ann.open_tab("/weeks")
+    expect tab.texts(css(".months h2"))
+      == ["March 2027", "July 2027", "October 2027", "December 2027", "January 2028"]
+    expect tab.texts(css(`[aria-label="July 2027"] .days`)) == ["5–11 Jul", "26 Jul – 1 Aug"]
+    expect standings(tab) == ["Locked", "Open", "Bo", "Locked", "Yours", "Bo", "Open"]
+
+    tab.click("Hard to fill")
+    expect tab.texts(css(".days")) == ["15–21 Mar", "6–12 Dec", "10–16 Jan"]
+    tab.click("Only open weeks")
+    expect tab.texts(css(".days")) == ["15–21 Mar", "10–16 Jan"]
+    tab.click("Ordinary")
+    expect tab.is_visible("There are no weeks like that just now.")
+  })
+}
+
+test "each spare hard week unlocks one popular week, for its own doctor" {
+  play(() => {
+    (_, ann, bo) = (post_season(), doctor("Ann"), doctor("Bo"))
+    for hard in [december, january] { ann.send(reserve(hard)) }
+    tab = ann.open_tab("/weeks")
+    expect tab.is_visible("You've unlocked 2 popular weeks")
+    expect tab.is_visible("Earned by 6–12 Dec 2027 and 10–16 Jan 2028. There are 3 to choose from.")
+    expect standings(tab) == ["Unlocked", "Open", "Unlocked", "Unlocked", "Open", "Yours", "Yours"]
+    expect bo.open_tab("/weeks").is_visible("Take a hard-to-fill week to unlock a popular one")
+
+    ann.send(spend(july, december))
+    expect becomes_true(15s, () => tab.is_visible("You've unlocked 1 popular week"))
+    expect tab.is_visible("Earned by 10–16 Jan 2028. There are 2 to choose from.")
+    ann.send(spend(late_july, january))
+    expect becomes_true(15s, () => standings(tab)[0] == "Locked")
+  })
+}
+
+test "a manager sees how much is covered, from this week on" {
+  play(() => {
+    (_, ann) = (post_season(), doctor("Ann"))
+    ann.send(reserve_pair(july, december))
+    ann.send(reserve(january))
+    wait(24h * 14)
+    tab = signed_in("mo").open_tab("/weeks")
+    expect standings(tab) == ["No doctor", "Ann", "Open", "Open", "Ann", "Ann"]
+    expect tab.texts(css(".stats dd")) == [
+      "3 of 6", "Next to fill: 26 Jul – 1 Aug 2027", "1 of 2", "1 open", "0 of 1", "1 open",
+      "2 of 3", "0 open",
+    ]
   })
 }

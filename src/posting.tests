@@ -13,7 +13,7 @@ fn post_one(asker: TestClient, day: Str, kind: Kind = :ordinary) {
 }
 
 fn posted(asker: TestClient) -> List<Text> {
-  asker.send(Server.board.upcoming()).map(it => "{it.week.days()} {it.kind.name}")
+  asker.send(Server.board.upcoming()).weeks.map(it => "{it.week.days()} {it.kind.name}")
 }
 
 test "a manager posts a run of weeks, and changes a suggested mark" with test_tabs {

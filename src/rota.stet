@@ -20,6 +20,17 @@ pub fn is_spare(db: State, doctor_id: Str, week: Week) -> Bool {
   db.postings.get(week)?.kind == some(:hard) and db.bookings.get(week) == Booking { doctor_id }
 }
 
+// All the weeks that a doctor holds or has worked, in order.
+pub fn weeks_of(db: State, doctor_id: Str) -> List<Week> {
+  db.bookings.all_with_key(it => it.doctor, doctor_id).keys()
+}
+
+pub fn spare_weeks(db: State, doctor_id: Str) -> List<Week> {
+  claim every week: Week { result.has(week) == is_spare(db, doctor_id, week) }
+
+  weeks_of(db, doctor_id).filter(week => is_spare(db, doctor_id, week))
+}
+
 // Returns the week's mark, or says why it can't be reserved.
 fn check_open(db: State, doctor_id: Str, week: Week, this_week: Week) -> Kind {
   posting = db.postings.get(week) else fail calls.invalid("{week.dates()} is no longer on offer.")

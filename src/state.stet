@@ -33,10 +33,18 @@ pub fn Booking.partner(self) -> Week? {
   }
 }
 
+pub data BookingIndexes { doctor: store.Index<Text> }
+
+pub BookingIndexes is store.Indexes<Week, Booking> {
+  fn add_keys(edit self, _week: Week, booking: Booking) { @doctor.add(booking.doctor_id) }
+}
+
 pub type State {
   pub names: store.Table<Text, UserName> = store.Table(),  // by account id
   pub postings: store.Table<Week, Posting> = store.Table(),
-  pub bookings: store.Table<Week, Booking> = store.Table(),  // so a week has at most one doctor
+
+  // The key is the week, so there's no room for a second doctor.
+  pub bookings: store.Table<Week, Booking, store.InMemory, BookingIndexes> = store.Table(),
 }
 
 pub State is store.Tables

@@ -1,16 +1,107 @@
-// The posted weeks, for doctors and managers.
-import ../../src/board
+// The posted weeks, month by month, for doctors and managers.
+import icons { Icon }
+import ../../share/weeks { Kind }
+import ../../src/board { ListedWeek }
+import ./board_summary { Cover, Unlocks }
 import ./layout { Shell }
+import ./marks { KindIcon }
+import ./months { by_month }
 
-view Board() at "/weeks" in Shell {
-  live weeks = await Server.board.upcoming()
+// This is a layout, so that it stays in place behind a week's sheet.
+pub view BoardLayout(children: view()) in Shell {
+  live board = await Server.board.upcoming()
+  var only_kind: Kind? = none
+  var only_open = false
+
+  live shown = @board.weeks.filter(listed => {
+    (@only_kind is none or @only_kind == listed.kind) and (not @only_open or is_open(listed))
+  })
 
   <title>"Weeks"</title>
   <main class="flow">
-    <h1>"Weeks"</h1>
-    if @weeks.is_empty() { <p class="empty">"No weeks have been posted yet."</p> }
-    <ul class="list">
-      for listed in @weeks { <li>"{listed.week.dates()}: {listed.kind.label}"</li> }
-    </ul>
+    <header>
+      <hgroup>
+        <h1>
+          if @board.is_manager { "The weeks ahead" } else { "Choose your weeks" }
+        </h1>
+        <p>"Monday to Sunday, in the post and its cottage."</p>
+      </hgroup>
+      if @board.is_manager {
+        <a class="button primary" href="/post"><Icon name={icons.plus}/>"Post weeks"</a>
+      }
+    </header>
+    if @board.weeks.is_empty() {
+      <p class="empty">"No weeks have been posted yet."</p>
+    } else {
+      if @board.is_manager { <Cover weeks={@board.weeks}/> } else { <Unlocks board={@board}/> }
+      <Filters only_kind={edit @only_kind} only_open={edit @only_open}/>
+      if @shown.is_empty() {
+        <p class="empty">"There are no weeks like that just now."</p>
+      }
+    }
+    <div class="months">
+      for month in by_month(@shown, listed => listed.week) {
+        <section aria-label={month.title}>
+          <h2>{month.title}</h2>
+          for listed in month.rows { <Tile listed={listed}/> }
+        </section>
+      }
+    </div>
   </main>
+  children()
+}
+
+view BoardScreen() at "/weeks" in BoardLayout {}
+
+pub fn is_open(listed: ListedWeek) -> Bool { listed.standing is :open | :locked | :unlocked }
+
+// The buttons are also the key to the icons and colours.
+view Filters(edit only_kind: Kind?, edit only_open: Bool) {
+  <div class="row">
+    <div class="segmented" role="group" aria-label="Kind of week">
+      <button aria-pressed={@only_kind is none} on.click={@only_kind = none}>"All"</button>
+      for kind in Kind.all {
+        <button aria-pressed={@only_kind == kind} on.click={@only_kind = kind}>
+          <KindIcon kind={kind}/>{kind.label}
+        </button>
+      }
+    </div>
+    <label class="end">
+      <input type="checkbox" role="switch" checked={edit @only_open}/>"Only open weeks"
+    </label>
+  </div>
+}
+
+view Tile(listed: ListedWeek) {
+  live status = status_of(listed)
+
+  <a
+    class="tile {listed.kind.name} is-{listed.standing.name}"
+    href="/weeks/{listed.week.monday()}"
+    aria-label="{listed.week.dates()}, {listed.kind.label}, {@status}"
+  >
+    <KindIcon kind={listed.kind}/>
+    <span class="days">{listed.week.days()}</span>
+    <span class="standing">
+      match listed.standing {
+        :locked => <Icon name={icons.lock}/>
+        :unlocked => <Icon name={icons.key_round}/>
+        :mine => <Icon name={icons.check}/>
+        else => {}
+      }
+      <span>{@status}</span>
+    </span>
+    if not listed.note.is_empty() { <small>{listed.note}</small> }
+  </a>
+}
+
+fn status_of(listed: ListedWeek) -> Text {
+  match listed.standing {
+    :open => "Open"
+    :locked => "Locked"
+    :unlocked => "Unlocked"
+    :missed => "No doctor"
+    :mine => "Yours"
+    :taken => listed.doctor else "Taken"
+  }
 }

@@ -1,0 +1,65 @@
+// What's above the calendar: a doctor's unlocked choices, or a manager's figures.
+import icons { Icon }
+import locale
+import ../../share/weeks { Kind }
+import ../../src/board { Board, ListedWeek }
+import ./board_screen { is_open }
+import ./marks { KindIcon }
+
+pub view Unlocks(board: Board) {
+  live count = board.spare.size
+  live choices = board.weeks.count(listed => listed.standing is :unlocked)
+
+  <div class="unlocks {if @count > 0 { "popular" } else { "hard" }}" role="status">
+    <div class="equation" aria-hidden="true">
+      <KindIcon kind={:hard}/>
+      <Icon name={if @count > 0 { icons.key_round } else { icons.lock }}/>
+      <KindIcon kind={:popular}/>
+    </div>
+    <div>
+      if @count == 0 {
+        <h2>"Take a hard-to-fill week to unlock a popular one"</h2>
+        <p>"Each hard week earns one popular week. Ordinary weeks are open to everyone."</p>
+      } else {
+        <h2>"You've unlocked {@count.with_noun("popular week", "popular weeks")}"</h2>
+        <p>
+          "Earned by {locale.list(board.spare.map(week => week.dates()))}. "
+          match @choices {
+            0 => "None is open just now, but this doesn't expire."
+            1 => "One is still open."
+            else => "There are {@choices} to choose from."
+          }
+        </p>
+      }
+    </div>
+  </div>
+}
+
+pub view Cover(weeks: List<ListedWeek>) {
+  live covered = weeks.count(listed => listed.doctor is not none)
+
+  <dl class="stats">
+    <div>
+      <dt>"Weeks with a doctor"</dt>
+      <dd>"{@covered} of {weeks.size}"</dd>
+      <dd>
+        if weeks.first_where(is_open) is some(gap) {
+          "Next to fill: {gap.week.dates()}"
+        } else {
+          "Nothing left to fill"
+        }
+      </dd>
+    </div>
+    for kind in Kind.all {
+      <KindCover kind={kind} weeks={weeks.filter(it => it.kind == kind)}/>
+    }
+  </dl>
+}
+
+view KindCover(kind: Kind, weeks: List<ListedWeek>) {
+  <div>
+    <dt><KindIcon kind={kind}/>{kind.label}</dt>
+    <dd>"{weeks.count(listed => listed.doctor is not none)} of {weeks.size}"</dd>
+    <dd>"{weeks.count(is_open)} open"</dd>
+  </div>
+}
