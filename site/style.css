@@ -13,6 +13,7 @@
 .ordinary { --ink: light-dark(#3d6b35, #a5d49a); --wash: light-dark(#e6f0dc, #22321f) }
 .hard { --ink: light-dark(#2a549c, #a3c4fa); --wash: light-dark(#dfeafb, #1c2b47) }
 .kind-icon { display: inline-flex; color: var(--ink) }
+.kind-badge { border-color: transparent; background: var(--wash); color: var(--ink) }
 
 .months { display: grid; grid-template-columns: repeat(auto-fill, minmax(min(17rem, 100%), 1fr)); gap: 1.75rem 1.5rem }
 .months > section { display: flex; flex-direction: column; gap: 0.35rem; break-inside: avoid }

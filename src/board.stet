@@ -1,9 +1,12 @@
 // The posted weeks, as doctors and managers see them.
+import calls
+import time { Date }
 import server/backend { Now, User }
-import ../share/weeks { Kind, Week }
+import ../share/weeks { Kind, Week, week_of }
 import ./access
 import ./account
 import ./island_time { week_at }
+import ./reserving { HardChoice }
 import ./rota
 import ./state { Posting, State }
 
@@ -16,6 +19,10 @@ pub data ListedWeek { key week: Week, kind: Kind, note: Text, standing: Standing
 // `spare` has the hard weeks with which this doctor could reserve a popular one.
 pub data Board { is_manager: Bool, spare: List<Week>, weeks: List<ListedWeek> }
 
+pub data HardOption { choice: HardChoice, note: Text }
+
+pub data WeekDetails { is_manager: Bool, listed: ListedWeek, hard_options: List<HardOption> }
+
 // This week and those that follow it, in order.
 export query upcoming(user: User, db: State, now: Now) -> Board {
   (this_week, spare) = (week_at(now), rota.spare_weeks(db, user.id))
@@ -24,6 +31,28 @@ export query upcoming(user: User, db: State, now: Now) -> Board {
   })
 
   Board { is_manager: access.is_manager(user), spare, weeks }
+}
+
+// The week that has this day.
+export query details(user: User, db: State, now: Now, day: Date) -> WeekDetails {
+  not_posted = calls.not_found("That week isn't on offer.")
+  wanted = week_of(day) else fail not_posted
+  posting = db.postings.get(wanted) else fail not_posted
+  (this_week, has_spare) = (week_at(now), not rota.spare_weeks(db, user.id).is_empty())
+  WeekDetails {
+    is_manager: access.is_manager(user),
+    listed: listed(db, user, wanted, posting, this_week, has_spare),
+    hard_options: hard_options(db, user, this_week),
+  }
+}
+
+// The hard weeks with which this doctor could pair a popular one.
+pub fn hard_options(db: State, user: User, this_week: Week) -> List<HardOption> {
+  db.postings.all().to_list().filter_map(((hard, posting)) => {
+    is_new = posting.kind is :hard and hard > this_week and not db.bookings.has(hard)
+    if not is_new and not rota.is_spare(db, user.id, hard) { return none }
+    HardOption { choice: HardChoice { week: hard, is_new }, note: posting.note }
+  })
 }
 
 fn listed(

@@ -1,7 +1,9 @@
 import tasks
-import server/scenarios { anonymous, kill, start, wait }
+import test_tabs { css }
+import server/scenarios { anonymous, becomes_true, kill, start, wait }
 import ../share/weeks { week }
 import ./account { signed_in }
+import ./board { standings }
 import ./main { play }
 import ./people { doctor }
 import ./season {
@@ -113,5 +115,67 @@ test "a pair is reserved once and whole, even if the server crashes or its disk 
     _ = simulate(() => same_call.post_call(reserve_pair(july, december)))
     same_call.send(reserve_pair(july, december))
     expect refusal(ann, spend(late_july, december)).contains("already supports 5–11 Jul")
+  })
+}
+
+// ## Through the page
+
+test "a doctor takes a hard week, and spends it on a popular one" with test_tabs {
+  play(() => {
+    (_, tab) = (post_season(), doctor("Ann").open_tab("/weeks"))
+    tab.click("6–12 Dec 2027, Hard to fill, Open")
+    tab.click("Reserve this week")
+    expect tab.is_visible("6–12 Dec 2027 is yours, and it unlocks a popular week.")
+    tab.click("5–11 Jul 2027, Popular, Unlocked")
+    expect tab.is_checked("6–12 Dec 2027")
+    tab.click("Reserve this week")
+    expect tab.is_visible("5–11 Jul 2027 is yours, paired with 6–12 Dec 2027.")
+    expect standings(tab) == ["Locked", "Open", "Yours", "Locked", "Open", "Yours", "Open"]
+  })
+}
+
+test "a doctor reserves a pair in one step, whatever the network does" with test_tabs {
+  play(() => {
+    _ = post_season()
+    doctor("Bo").send(reserve(december))
+    tab = doctor("Ann").open_tab("/weeks/2027-07-08")
+    expect tab.texts(css("dialog label")) == ["15–21 Mar 2027", "10–16 Jan 2028"]
+    expect tab.is_disabled("Reserve both weeks")
+    tab.click("10–16 Jan 2028")
+    tab.set_network(each(:ok, :lost_request(1), :lost_reply(1), :repeat(5s)))
+    tab.click("Reserve both weeks")
+    wait(45s)
+    expect tab.address() == "/weeks"
+    expect standings(tab) == ["Locked", "Open", "Yours", "Locked", "Open", "Bo", "Yours"]
+  })
+}
+
+test "of two doctors who both see a week as open, the second is told who has it" with test_tabs {
+  play(() => {
+    _ = post_season()
+    (ann, bo) =
+      (doctor("Ann").open_tab("/weeks/2027-10-04"), doctor("Bo").open_tab("/weeks/2027-10-04"))
+    bo.set_network(:late_request(2s))
+    bo.click("Reserve this week")
+    ann.click("Reserve this week")
+    expect becomes_true(10s, () => bo.is_visible("Another doctor has just reserved 4–10 Oct 2027."))
+    expect becomes_true(10s, () => bo.is_visible("Ann holds this week."))
+  })
+}
+
+test "a doctor is told if the hard week that they've ticked is taken meanwhile" with test_tabs {
+  play(() => {
+    (_, tab) = (post_season(), doctor("Ann").open_tab("/weeks/2027-07-05"))
+    tab.click("6–12 Dec 2027")
+    doctor("Bo").send(reserve(december))
+    expect becomes_true(15s, () => tab.is_visible("6–12 Dec 2027 is no longer available."))
+    expect tab.is_disabled("Reserve both weeks")
+  })
+}
+
+test "a link to a week that isn't posted says so" with test_tabs {
+  play(() => {
+    tab = doctor("Ann").open_tab(each("/weeks/2027-07-05", "/weeks/1900-01-01"))
+    expect tab.is_visible("That week isn't on offer.")
   })
 }

@@ -8,6 +8,7 @@ import ./people_screen
 import ./post_screen
 import ./reset_screens
 import ./sign_in { SignInForm }
+import ./week_sheet
 
 const config = site.Config {}
 

@@ -12,6 +12,10 @@ pub view KindIcon(kind: Kind) {
   </span>
 }
 
+pub view KindBadge(kind: Kind) {
+  <span class="badge kind-badge {kind.name}"><KindIcon kind={kind}/>{kind.label}</span>
+}
+
 pub view KindPicker(label: Str, chosen: Kind, on.choose: Kind) {
   <div class="segmented" role="group" aria-label={label}>
     for kind in Kind.all {

@@ -1,0 +1,95 @@
+// Reserving a week, and choosing the hard week that goes with a popular one.
+import calls
+import widgets/toasts
+import ../../src/board { HardOption }
+import ../../src/reserving { HardChoice, Offer }
+import ./week_sheet { close_sheet }
+
+pub view ReserveButton(offer: Offer) {
+  live decision = calls.deciding_on(offer)
+
+  <p>
+    if offer.kind is :hard {
+      "The island finds this week hard to fill. Taking it unlocks one popular week of your choice."
+    } else {
+      "Any doctor can take this week. It doesn't need a hard week, or unlock a popular one."
+    }
+  </p>
+  <button
+    class="primary"
+    on.click={
+      await Server.reserving.reserve(@decision.seen)
+      announce(
+        if offer.kind is :hard {
+          "{offer.week.dates()} is yours, and it unlocks a popular week."
+        } else {
+          "{offer.week.dates()} is yours."
+        }
+      )
+    }
+  >
+    "Reserve this week"
+  </button>
+}
+
+pub view ReservePopularForm(offer: Offer, options: List<HardOption>) {
+  live decision = calls.deciding_on(offer)
+
+  // A week that the doctor doesn't hold yet is never chosen for them.
+  var chosen: HardChoice? = options.first_where(option => not option.choice.is_new)?.choice
+  live hard = still_offered(@chosen, options)
+
+  <form
+    on.submit={
+      choice = @hard else return
+      await Server.reserving.reserve_popular(@decision.seen, choice)
+      announce("{offer.week.dates()} is yours, paired with {choice.week.dates()}.")
+    }
+  >
+    <p>"A popular week is paired with a hard-to-fill one, and you work both."</p>
+    <HardWeekPicker options={options} chosen={edit @chosen}/>
+    <button class="primary" disabled={@hard is none}>
+      if @hard?.is_new == some(false) { "Reserve this week" } else { "Reserve both weeks" }
+    </button>
+  </form>
+}
+
+fn announce(message: Str) {
+  toasts.show(message, kind: :success)
+  close_sheet()
+}
+
+// Someone else may take a week after it has been chosen.
+pub fn still_offered(chosen: HardChoice?, options: [HardOption]) -> HardChoice? {
+  options.first_where(option => chosen == option.choice)?.choice
+}
+
+pub view HardWeekPicker(options: List<HardOption>, edit chosen: HardChoice?) {
+  if options.is_empty() {
+    <p class="empty">"No hard-to-fill weeks are open just now. The manager may post more."</p>
+  }
+  for is_new in [false, true] if options.any(option => option.choice.is_new == is_new) {
+    <fieldset>
+      <legend>
+        if is_new { "Reserve a hard week too" } else { "Use a hard week that you hold" }
+      </legend>
+      for option in options if option.choice.is_new == is_new key option.choice.week {
+        <label class="hard">
+          <input
+            type="radio"
+            name="hard"
+            checked={@chosen == option.choice}
+            on.change={@chosen = option.choice}
+          />
+          <span>
+            {option.choice.week.dates()}
+            if not option.note.is_empty() { <small>{option.note}</small> }
+          </span>
+        </label>
+      }
+    </fieldset>
+  }
+  if @chosen is some(gone) and still_offered(gone, options) is none {
+    <p class="alert warning" role="alert">"{gone.week.dates()} is no longer available."</p>
+  }
+}

@@ -1,0 +1,55 @@
+// One week, in a sheet beside the calendar, with what the person can do about it.
+import icons { Icon }
+import router
+import time { Date }
+import widgets/dialog
+import ../../src/board { WeekDetails }
+import ../../src/reserving { Offer }
+import ./board_screen { BoardLayout }
+import ./marks { KindBadge }
+import ./reserve_forms { ReserveButton, ReservePopularForm }
+
+view WeekSheet(day: Date) at "/weeks/{day}" in BoardLayout {
+  live details = await Server.board.details(day)
+  live listed = @details.listed
+
+  <title>{@listed.week.dates()}</title>
+  <dialog.Sheet side={:right} aria-label={@listed.week.dates()} on.close={close_sheet()}>
+    <div class="stack">
+      <header>
+        <div>
+          <KindBadge kind={@listed.kind}/>
+          <h2>{@listed.week.dates()}</h2>
+        </div>
+        <button class="ghost icon" aria-label="Close" on.click={close_sheet()}>
+          <Icon name={icons.x}/>
+        </button>
+      </header>
+      if not @listed.note.is_empty() { <p class="alert note">{@listed.note}</p> }
+      if @details.is_manager {
+        <ForManager details={@details}/>
+      } else {
+        <ForDoctor details={@details}/>
+      }
+    </div>
+  </dialog.Sheet>
+}
+
+pub fn close_sheet() { router.return_to("/weeks") }
+
+view ForDoctor(details: WeekDetails) {
+  live listed = details.listed
+  live offer = Offer { week: @listed.week, kind: @listed.kind, note: @listed.note }
+
+  match @listed.standing {
+    :open => <ReserveButton offer={@offer}/>
+    :locked | :unlocked => <ReservePopularForm offer={@offer} options={details.hard_options}/>
+    :missed => <p>"It's too late to reserve this week."</p>
+    :taken => <p>"{@listed.doctor else "Another doctor"} holds this week."</p>
+    :mine => <p>"You hold this week."</p>
+  }
+}
+
+view ForManager(details: WeekDetails) {
+  <p>"{details.listed.doctor else "No doctor"} holds this week."</p>
+}
