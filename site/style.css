@@ -5,8 +5,11 @@
 
 :root {
   --font-heading: "Iowan Old Style", "Palatino Linotype", Palatino, Charter, Georgia, serif;
+  --font-size: 15px;
   --radius: 0.6rem;
 }
+
+h2 { font-family: var(--font-heading) }
 
 /* Each kind of week has an ink and a wash: gorse for summer, machair, and a winter sky. */
 .popular { --ink: light-dark(#8f4e00, #f7c469); --wash: light-dark(#fdeec8, #3d2e12) }
@@ -17,7 +20,8 @@
 
 .months { display: grid; grid-template-columns: repeat(auto-fill, minmax(min(17rem, 100%), 1fr)); gap: 1.75rem 1.5rem }
 .months > section { display: flex; flex-direction: column; gap: 0.35rem; break-inside: avoid }
-.months h2 { margin-bottom: 0.15rem; font-size: 1.15rem }
+.months > section > * { margin: 0 }
+.months h2 { margin-bottom: 0.2rem; font-size: 1.2rem }
 
 .sign-in { width: 100%; max-width: 24rem; margin-inline: auto }
 .signed-out { visibility: hidden }

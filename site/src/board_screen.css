@@ -1,3 +1,5 @@
+.filters { margin-block: 1.5rem }
+
 .tile {
   display: grid;
   grid-template-columns: auto auto minmax(0, 1fr);

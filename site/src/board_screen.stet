@@ -57,7 +57,7 @@ pub fn is_open(listed: ListedWeek) -> Bool { listed.standing is :open | :locked 
 
 // The buttons are also the key to the icons and colours.
 view Filters(edit only_kind: Kind?, edit only_open: Bool) {
-  <div class="row">
+  <div class="row filters">
     <div class="segmented" role="group" aria-label="Kind of week">
       <button aria-pressed={@only_kind is none} on.click={@only_kind = none}>"All"</button>
       for kind in Kind.all {

@@ -18,5 +18,6 @@
   color: var(--muted-foreground);
 }
 .equation :global(.kind-icon svg) { width: 1.6rem; height: 1.6rem }
-h2 { font-size: 1.25rem }
+h2 { font-size: 1.3rem }
+p { margin-top: 0.15rem }
 dt { display: flex; align-items: center; gap: 0.4rem }

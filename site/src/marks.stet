@@ -19,7 +19,12 @@ pub view KindBadge(kind: Kind) {
 pub view KindPicker(label: Str, chosen: Kind, on.choose: Kind) {
   <div class="segmented" role="group" aria-label={label}>
     for kind in Kind.all {
-      <button type="button" aria-pressed={kind == chosen} on.click={on.choose(kind)}>
+      <button
+        type="button"
+        class={kind.name}
+        aria-pressed={kind == chosen}
+        on.click={on.choose(kind)}
+      >
         <KindIcon kind={kind}/>{kind.label}
       </button>
     }

@@ -1,5 +1,7 @@
 main { max-width: 46rem }
-li { flex-wrap: wrap }
+form { max-width: none }
+li { flex-wrap: wrap; align-items: center }
+li > div { flex-basis: 11rem }
 .columns { --column-width: 9rem }
 
 /* A season is longer than the window, so its total and its button stay in view. */
@@ -11,4 +13,4 @@ footer {
   border-top: 1px solid var(--border);
   background: var(--background);
 }
-footer p { margin-inline-end: auto }
+footer p { margin-inline-end: auto; align-self: center }
