@@ -43,7 +43,7 @@ fn set_up_users(name: Str) -> Customer {
   Customer {
     people: [user],
     staff: [copy mo],
-    staff_only: ["/_calls/people/*", "/_calls/posting/*"],
+    staff_only: ["/_calls/people/*", "/_calls/posting/*", "/_calls/releasing/release"],
     refused: [(signed_out, "/_calls/board/*")],
     leavers: [(leaver, mo.new_call(Server.people.set_disabled(leaver_id, true)))],
   }

@@ -6,6 +6,7 @@ import ../share/weeks { Kind, Week, week_of }
 import ./access
 import ./account
 import ./island_time { week_at }
+import ./releasing { Holding }
 import ./reserving { HardChoice }
 import ./rota
 import ./state { Posting, State }
@@ -21,7 +22,15 @@ pub data Board { is_manager: Bool, spare: List<Week>, weeks: List<ListedWeek> }
 
 pub data HardOption { choice: HardChoice, note: Text }
 
-pub data WeekDetails { is_manager: Bool, listed: ListedWeek, hard_options: List<HardOption> }
+// `why_kept` is why its doctor can't give it back, if they can't.
+pub data HeldWeek { holding: Holding, why_kept: Text?, has_ended: Bool }
+
+pub data WeekDetails {
+  is_manager: Bool,
+  listed: ListedWeek,
+  held: HeldWeek?,
+  hard_options: List<HardOption>,
+}
 
 // This week and those that follow it, in order.
 export query upcoming(user: User, db: State, now: Now) -> Board {
@@ -42,6 +51,11 @@ export query details(user: User, db: State, now: Now, day: Date) -> WeekDetails 
   WeekDetails {
     is_manager: access.is_manager(user),
     listed: listed(db, user, wanted, posting, this_week, has_spare),
+    held: access.visible_booking(db, user, wanted).map(booking => HeldWeek {
+      holding: releasing.holding(wanted, booking, this_week),
+      why_kept: rota.why_kept(wanted, booking, this_week),
+      has_ended: wanted < this_week,
+    }),
     hard_options: hard_options(db, user, this_week),
   }
 }

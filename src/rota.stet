@@ -3,7 +3,7 @@
 // change were refused, so these claim exactly when one is made.
 import calls
 import ../share/weeks { Kind, Week }
-import ./state { Booking, State }
+import ./state { Booking, Pairing, State }
 
 spec fn is_open(db: State, week: Week, kind: Kind, this_week: Week) -> Bool {
   db.postings.row(week)?.kind == some(kind) and db.bookings.row(week) is none and week > this_week
@@ -95,4 +95,43 @@ pub fn reserve_popular(edit db: State, doctor_id: Str, popular: Week, hard: Week
 fn pair(edit db: State, doctor_id: Str, popular: Week, hard: Week) {
   db.bookings.put(popular, Booking { doctor_id, pairing: :earned_by(hard) })
   db.bookings.put(hard, Booking { doctor_id, pairing: :supports(popular) })
+}
+
+// Returns why its doctor can't give this week back, or none if they can.
+pub fn why_kept(week: Week, booking: Booking, this_week: Week) -> Text? {
+  claim (result is none)
+    == (week > this_week and not (booking.pairing is :supports(earned) and earned <= this_week))
+
+  if week <= this_week { return "This week has begun, so it can't be given back." }
+  if booking.pairing is :supports(popular) and popular <= this_week {
+    return "You owe this week for {popular.dates()}. Pair that with another hard week first, or ask the practice manager."
+  }
+
+  none
+}
+
+// Frees a week. A hard week takes its popular week with it, unless that has begun.
+pub fn release(edit db: State, week: Week, this_week: Week) {
+  spec pairing = (old db).bookings.row(week)?.pairing
+  claim db.bookings.row(week) is none
+  claim every other: Week {
+    if other != week {
+      is_released = pairing == some(:supports(other)) and other > this_week
+      db.bookings.row(other)?.doctor_id
+        == if is_released { none } else { (old db).bookings.row(other)?.doctor_id }
+    }
+  }
+
+  booking = db.bookings.get(week) else return
+  db.bookings.remove(week)
+  match booking.pairing {
+    :supports(popular) if popular > this_week => db.bookings.remove(popular)
+    :supports(popular) => set_pairing(edit db, popular, :excused)
+    :earned_by(hard) => set_pairing(edit db, hard, :alone)
+    :alone | :excused => {}
+  }
+}
+
+fn set_pairing(edit db: State, week: Week, pairing: Pairing) {
+  _ = db.bookings.update(week, booking => { booking.pairing = pairing })
 }

@@ -6,6 +6,7 @@ import ./account_mail
 import ./board
 import ./people
 import ./posting
+import ./releasing
 import ./reserving
 import ./reset
 import ./state { database }
@@ -23,6 +24,7 @@ pub fn add(edit router: backend.Router) {
   board.add_routes(edit router)
   people.add_routes(edit router)
   posting.add_routes(edit router)
+  releasing.add_routes(edit router)
   reserving.add_routes(edit router)
   reset.add_routes(edit router)
   backend.add_sign_out(edit router, database)

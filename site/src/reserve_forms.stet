@@ -1,9 +1,8 @@
 // Reserving a week, and choosing the hard week that goes with a popular one.
 import calls
-import widgets/toasts
 import ../../src/board { HardOption }
 import ../../src/reserving { HardChoice, Offer }
-import ./week_sheet { close_sheet }
+import ./week_sheet { finish }
 
 pub view ReserveButton(offer: Offer) {
   live decision = calls.deciding_on(offer)
@@ -19,7 +18,7 @@ pub view ReserveButton(offer: Offer) {
     class="primary"
     on.click={
       await Server.reserving.reserve(@decision.seen)
-      announce(
+      finish(
         if offer.kind is :hard {
           "{offer.week.dates()} is yours, and it unlocks a popular week."
         } else {
@@ -43,7 +42,7 @@ pub view ReservePopularForm(offer: Offer, options: List<HardOption>) {
     on.submit={
       choice = @hard else return
       await Server.reserving.reserve_popular(@decision.seen, choice)
-      announce("{offer.week.dates()} is yours, paired with {choice.week.dates()}.")
+      finish("{offer.week.dates()} is yours, paired with {choice.week.dates()}.")
     }
   >
     <p>"A popular week is paired with a hard-to-fill one, and you work both."</p>
@@ -52,11 +51,6 @@ pub view ReservePopularForm(offer: Offer, options: List<HardOption>) {
       if @hard?.is_new == some(false) { "Reserve this week" } else { "Reserve both weeks" }
     </button>
   </form>
-}
-
-fn announce(message: Str) {
-  toasts.show(message, kind: :success)
-  close_sheet()
 }
 
 // Someone else may take a week after it has been chosen.

@@ -3,9 +3,11 @@ import icons { Icon }
 import router
 import time { Date }
 import widgets/dialog
+import widgets/toasts
 import ../../src/board { WeekDetails }
 import ../../src/reserving { Offer }
 import ./board_screen { BoardLayout }
+import ./held_week { DoctorsWeek, OwnWeek }
 import ./marks { KindBadge }
 import ./reserve_forms { ReserveButton, ReservePopularForm }
 
@@ -35,7 +37,13 @@ view WeekSheet(day: Date) at "/weeks/{day}" in BoardLayout {
   </dialog.Sheet>
 }
 
-pub fn close_sheet() { router.return_to("/weeks") }
+fn close_sheet() { router.return_to("/weeks") }
+
+// Says what has been done, and goes back to the calendar.
+pub fn finish(outcome: Str) {
+  toasts.show(outcome, kind: :success)
+  close_sheet()
+}
 
 view ForDoctor(details: WeekDetails) {
   live listed = details.listed
@@ -46,10 +54,14 @@ view ForDoctor(details: WeekDetails) {
     :locked | :unlocked => <ReservePopularForm offer={@offer} options={details.hard_options}/>
     :missed => <p>"It's too late to reserve this week."</p>
     :taken => <p>"{@listed.doctor else "Another doctor"} holds this week."</p>
-    :mine => <p>"You hold this week."</p>
+    :mine => if details.held is some(held) { <OwnWeek held={held}/> }
   }
 }
 
 view ForManager(details: WeekDetails) {
-  <p>"{details.listed.doctor else "No doctor"} holds this week."</p>
+  if details.held is some(held) {
+    <DoctorsWeek held={held} doctor={details.listed.doctor else ""}/>
+  } else {
+    <p>"No doctor holds this week."</p>
+  }
 }

@@ -1,0 +1,60 @@
+// Freeing a week: a doctor gives it back, or a manager releases it.
+import calls { Seen }
+import server/backend { Staff, Tx, User }
+import ../share/weeks { Week }
+import ./access
+import ./island_time { week_at }
+import ./rota
+import ./state { Booking, State }
+
+// What freeing a week does to the other week of its pair.
+pub type Effect =
+  | nothing
+  | releases(Week)  // Its popular week goes too.
+  | excuses(Week)   // Its popular week has begun, and so stays.
+  | spares(Week)    // Its hard week stays, and can unlock another.
+
+// A held week, as someone saw it when they were warned. If the effect has changed since, the call
+// is refused, so nobody loses a popular week without having been told.
+pub data Holding { week: Week, doctor_id: Text, effect: Effect }
+
+pub fn holding(week: Week, booking: Booking, this_week: Week) -> Holding {
+  effect: Effect = match booking.pairing {
+    :supports(popular) => if popular > this_week { :releases(popular) } else { :excuses(popular) }
+    :earned_by(hard) => :spares(hard)
+    :alone | :excused => :nothing
+  }
+
+  Holding { week, doctor_id: booking.doctor_id, effect }
+}
+
+export mutation give_back(user: User, edit db: State, edit tx: Tx, seen: Seen<Holding>) {
+  // Any other week that goes is the one that the doctor was warned of.
+  claim every other: Week {
+    if succeeds and other != seen.value.week and (old db).bookings.row(other) is not none {
+      (db.bookings.row(other) is none) == (seen.value.effect == :releases(other))
+    }
+  }
+
+  (week, this_week) = (seen.value.week, week_at(tx.now))
+  booking = access.own_booking(db, user, week)
+  if rota.why_kept(week, booking, this_week) is some(reason) { fail calls.invalid(reason) }
+  check_warned(seen, holding(week, booking, this_week))
+  rota.release(edit db, week, this_week)
+}
+
+// For a doctor who can't come. Unlike giving back, this works in the week itself.
+export mutation release(_: Staff, edit db: State, edit tx: Tx, seen: Seen<Holding>) {
+  (week, this_week) = (seen.value.week, week_at(tx.now))
+  booking = db.bookings.get(week) else fail calls.invalid("Nobody holds {week.dates()} now.")
+  if week < this_week {
+    fail calls.invalid("{week.dates()} has ended, so it can't be released.")
+  }
+
+  check_warned(seen, holding(week, booking, this_week))
+  rota.release(edit db, week, this_week)
+}
+
+fn check_warned(seen: Seen<Holding>, current: Holding) {
+  seen.check_unchanged(current, "This booking has changed since you saw it. Please look again.")
+}

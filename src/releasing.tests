@@ -1,0 +1,156 @@
+import calls { ExportCall }
+import tasks
+import test_tabs { css }
+import server/scenarios { TestClient, wait }
+import ./account { manager, signed_in }
+import ./board { standings }
+import ./main { play }
+import ./people { doctor }
+import ./season {
+  december, january, july, late_july, march_hard, march_popular, october, post_season, refusal,
+  reserve, reserve_pair, spend,
+}
+
+with scenarios, test_tabs
+
+pub fn seen_by(asker: TestClient, week: Week) -> Seen<Holding> {
+  Seen.of((asker.send(Server.board.details(week.monday())).held else panic("not held")).holding)
+}
+
+pub fn giving_back(asker: TestClient, week: Week) -> ExportCall<()> {
+  Server.releasing.give_back(seen_by(asker, week))
+}
+
+pub fn releasing(week: Week) -> ExportCall<()> {
+  Server.releasing.release(seen_by(manager(), week))
+}
+
+// The weeks that have a doctor, from this week on.
+pub fn held_weeks() -> List<Week> {
+  manager()
+    .send(Server.board.upcoming()).weeks
+    .filter(it => it.doctor is not none)
+    .map(it => it.week)
+}
+
+test "giving back a hard week releases its own popular week, after a warning" {
+  play(() => {
+    (_, ann) = (post_season(), doctor("Ann"))
+    ann.send(reserve_pair(july, december))
+    ann.send(reserve_pair(late_july, january))
+    tab = ann.open_tab("/weeks/2027-12-06")
+    expect tab.is_visible("It supports the popular week 5–11 Jul 2027.")
+    tab.click("Give back this week")
+    expect tab.has_text(
+      css("dialog.confirm"),
+      "You'll lose your popular week, 5–11 Jul 2027, as well.",
+    )
+    tab.click("Keep it")
+    expect held_weeks() == [july, late_july, december, january]
+
+    tab.click("Give back this week")
+    tab.click("Give back both weeks")
+    expect tab.is_visible("You've given back 6–12 Dec 2027 and 5–11 Jul 2027.")
+    expect standings(tab) == ["Locked", "Open", "Locked", "Yours", "Open", "Open", "Yours"]
+    doctor("Bo").send(reserve_pair(july, december))
+  })
+}
+
+test "giving back a popular week keeps its hard week, which unlocks another" {
+  play(() => {
+    (_, ann) = (post_season(), doctor("Ann"))
+    ann.send(reserve_pair(july, december))
+    tab = ann.open_tab("/weeks/2027-07-05")
+    tab.click("Give back this week")
+    expect tab.has_text(css("dialog.confirm"), "You'll keep your hard week, 6–12 Dec 2027")
+    tab.click("Give it back")
+    expect held_weeks() == [december] and tab.is_visible("You've unlocked 1 popular week")
+    ann.send(spend(late_july, december))
+  })
+}
+
+test "a warning that's out of date doesn't cost a doctor a popular week" {
+  play(() => {
+    (_, ann) = (post_season(), doctor("Ann"))
+    ann.send(reserve(december))
+    (tab, unwarned) = (ann.open_tab("/weeks/2027-12-06"), giving_back(ann, december))
+    tab.click("Give back this week")
+    ann.send(spend(july, december))
+    wait(each(0s, 15s))
+    tab.click("Give it back")
+    expect tab.has_text(css("body"), "changed since")
+    expect refusal(ann, unwarned) == "This booking has changed since you saw it. Please look again."
+    expect held_weeks() == [july, december]
+  })
+}
+
+test "a hard week is either given back or spent, if both are asked at once" {
+  play(() => {
+    (_, ann) = (post_season(), doctor("Ann"))
+    ann.send(reserve(december))
+    both = [giving_back(ann, december), spend(july, december)]
+    simulate(only: [], () => {
+      done = tasks.map_index(2, i => ann.post_call(both[i]).status() == 200)
+      expect done[0] != done[1]
+      expect held_weeks() == if done[0] { [] } else { [july, december] }
+    })
+  })
+}
+
+test "nobody gives back another doctor's week, and only a manager releases one" {
+  play(() => {
+    (mo, ann, bo) = (post_season(), doctor("Ann"), doctor("Bo"))
+    ann.send(reserve(october))
+    expect bo.send(Server.board.details(october.monday())).held is none
+    for other in [copy bo, mo] {
+      expect refusal(other, giving_back(ann, october)) == "You don't hold 4–10 Oct 2027."
+    }
+
+    expect bo.send(releasing(october)) fails e and e.kind is :forbidden
+    expect held_weeks() == [october]
+  })
+}
+
+test "once a popular week has begun, its hard week is owed, unless the manager excuses it" {
+  play(() => {
+    _ = post_season()
+    doctor("Ann").send(reserve_pair(march_popular, december))
+    wait(24h * each(7, 21))
+    (ann, office) = (signed_in("Ann"), manager().open_tab("/weeks/2027-12-06"))
+    expect refusal(ann, giving_back(ann, march_popular)).contains("has begun")
+    expect refusal(ann, giving_back(ann, december)).contains("You owe this week for 8–14 Mar 2027")
+    expect not ann.open_tab("/weeks/2027-12-06").is_visible("Give back this week")
+
+    office.click("Release this week")
+    expect office.has_text(css("dialog.confirm"), "8–14 Mar 2027, has begun, so it will stand")
+    office.click("Release")
+    expect not held_weeks().has(december)
+    expect seen_by(ann, march_popular).value.effect is :nothing
+  })
+}
+
+test "a manager can cut this week short, but can't release one that has ended" {
+  play(() => {
+    (_, ann) = (post_season(), doctor("Ann"))
+    ann.send(reserve(march_hard))
+    ann.send(spend(july, march_hard))
+    has_ended = each(false, true)
+    wait(24h * if has_ended { 21 } else { 14 })
+    office = manager().open_tab("/weeks/2027-03-15")
+    expect office.is_visible("Release this week") != has_ended
+    expect refusal(manager(), releasing(march_hard)).contains("has ended") == has_ended
+    expect held_weeks() == if has_ended { [july] } else { [] }
+  })
+}
+
+test "a manager whose screen is behind doesn't release a different doctor" {
+  play(() => {
+    (mo, ann, bo) = (post_season(), doctor("Ann"), doctor("Bo"))
+    ann.send(reserve(october))
+    meant_for_ann = releasing(october)
+    ann.send(giving_back(ann, october))
+    expect refusal(mo, meant_for_ann) == "Nobody holds 4–10 Oct 2027 now."
+    bo.send(reserve(october))
+    expect refusal(mo, meant_for_ann).contains("has changed since you saw it")
+  })
+}
