@@ -27,4 +27,5 @@ The brief is silent on these. Each says what the app does today.
 - A week runs from Monday to Sunday, and begins at midnight in Scotland.
 - The hard week may come before or after its popular week, and the two can be reserved in one step.
 - A manager can release any week that hasn't ended, with the same effect on its pair as giving it back.
+- A doctor can move a popular week to another hard week, until its present one begins.
 - Giving back a popular week keeps its hard week, which then unlocks another.

@@ -9,7 +9,7 @@ import ./island_time { week_at }
 import ./releasing { Holding }
 import ./reserving { HardChoice }
 import ./rota
-import ./state { Posting, State }
+import ./state { Booking, Posting, State }
 
 // Where the person who is looking stands with a week. Only a doctor finds a popular week `locked`
 // or `unlocked`. One that's `missed` began with no doctor.
@@ -22,8 +22,9 @@ pub data Board { is_manager: Bool, spare: List<Week>, weeks: List<ListedWeek> }
 
 pub data HardOption { choice: HardChoice, note: Text }
 
-// `why_kept` is why its doctor can't give it back, if they can't.
-pub data HeldWeek { holding: Holding, why_kept: Text?, has_ended: Bool }
+// `why_kept` is why its doctor can't give it back, if they can't. `movable` is the popular week of
+// its pair, if that can still be given another hard week.
+pub data HeldWeek { holding: Holding, why_kept: Text?, movable: Week?, has_ended: Bool }
 
 pub data WeekDetails {
   is_manager: Bool,
@@ -51,17 +52,26 @@ export query details(user: User, db: State, now: Now, day: Date) -> WeekDetails 
   WeekDetails {
     is_manager: access.is_manager(user),
     listed: listed(db, user, wanted, posting, this_week, has_spare),
-    held: access.visible_booking(db, user, wanted).map(booking => HeldWeek {
-      holding: releasing.holding(wanted, booking, this_week),
-      why_kept: rota.why_kept(wanted, booking, this_week),
-      has_ended: wanted < this_week,
-    }),
+    held: access.visible_booking(db, user, wanted).map(booking => held(wanted, booking, this_week)),
     hard_options: hard_options(db, user, this_week),
   }
 }
 
+fn held(week: Week, booking: Booking, this_week: Week) -> HeldWeek {
+  HeldWeek {
+    holding: releasing.holding(week, booking, this_week),
+    why_kept: rota.why_kept(week, booking, this_week),
+    movable: match booking.pairing {
+      :supports(popular) if week > this_week => popular
+      :earned_by(hard) if hard > this_week => week
+      else => none
+    },
+    has_ended: week < this_week,
+  }
+}
+
 // The hard weeks with which this doctor could pair a popular one.
-pub fn hard_options(db: State, user: User, this_week: Week) -> List<HardOption> {
+fn hard_options(db: State, user: User, this_week: Week) -> List<HardOption> {
   db.postings.all().to_list().filter_map(((hard, posting)) => {
     is_new = posting.kind is :hard and hard > this_week and not db.bookings.has(hard)
     if not is_new and not rota.is_spare(db, user.id, hard) { return none }

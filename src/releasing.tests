@@ -7,8 +7,8 @@ import ./board { standings }
 import ./main { play }
 import ./people { doctor }
 import ./season {
-  december, january, july, late_july, march_hard, march_popular, october, post_season, refusal,
-  reserve, reserve_pair, spend,
+  change_pair, december, january, july, late_july, march_hard, march_popular, october, post_season,
+  refusal, reserve, reserve_pair, spend,
 }
 
 with scenarios, test_tabs
@@ -152,5 +152,49 @@ test "a manager whose screen is behind doesn't release a different doctor" {
     expect refusal(mo, meant_for_ann) == "Nobody holds 4–10 Oct 2027 now."
     bo.send(reserve(october))
     expect refusal(mo, meant_for_ann).contains("has changed since you saw it")
+  })
+}
+
+// ## Keeping the popular week
+
+test "a doctor moves a popular week to another hard week, and gives back the first" {
+  play(() => {
+    _ = post_season()
+    doctor("Ann").send(reserve_pair(march_popular, december))
+    wait(24h * each(0, 21))
+    tab = signed_in("Ann").open_tab(each("/weeks/2027-12-06", "/weeks/2027-03-08"))
+    tab.click("Pair 8–14 Mar with another hard week")
+    tab.click("10–16 Jan 2028")
+    tab.click("Change the pair")
+    expect tab.is_visible("8–14 Mar 2027 is now paired with 10–16 Jan 2028.")
+    tab.click("6–12 Dec 2027, Hard to fill, Yours")
+    tab.click("Give back this week")
+    tab.click("Give it back")
+    expect not held_weeks().has(december)
+    expect seen_by(manager(), march_popular).value.effect == :spares(january)
+  })
+}
+
+test "a pair can only be changed by its doctor, to a spare hard week, before its own has begun" {
+  play(() => {
+    (_, ann, bo) = (post_season(), doctor("Ann"), doctor("Bo"))
+    ann.send(reserve_pair(july, march_hard))
+    ann.send(reserve_pair(late_july, december))
+    expect refusal(bo, change_pair(july, january))
+      .contains("isn't one of your paired popular weeks")
+    expect refusal(ann, change_pair(december, january)).contains("isn't one of your paired popular")
+    expect refusal(ann, change_pair(july, december, is_new: false))
+      .contains("already supports 26 Jul")
+    expect refusal(ann, change_pair(july, october)).contains("isn't one of your hard weeks")
+
+    wait(24h * 14)
+    later = signed_in("Ann")
+    expect refusal(later, change_pair(july, january))
+      == "15–21 Mar 2027 has begun, so this pair is settled."
+    for week in [july, march_hard] {
+      expect later.send(Server.board.details(week.monday())).held?.movable is none
+    }
+
+    expect held_weeks() == [march_hard, july, late_july, december]
   })
 }

@@ -35,6 +35,19 @@ export mutation reserve_popular(
   rota.reserve_popular(edit db, user.id, seen.value.week, hard.week, this_week)
 }
 
+export mutation change_hard_week(
+  user: User,
+  edit db: State,
+  edit tx: Tx,
+  popular: Week,
+  hard: HardChoice,
+) {
+  access.check_is_doctor(user)
+  this_week = week_at(tx.now)
+  if hard.is_new { rota.reserve(edit db, user.id, hard.week, this_week) }
+  rota.change_hard_week(edit db, user.id, popular, hard.week, this_week)
+}
+
 fn check_offer(db: State, seen: Seen<Offer>) {
   week = seen.value.week
   posting = db.postings.get(week) else fail calls.invalid("{week.dates()} is no longer on offer.")

@@ -92,6 +92,38 @@ pub fn reserve_popular(edit db: State, doctor_id: Str, popular: Week, hard: Week
   pair(edit db, doctor_id, popular, hard)
 }
 
+// Pairs a popular week with another hard week, so that the first one can be given back.
+pub fn change_hard_week(
+  edit db: State,
+  doctor_id: Str,
+  popular: Week,
+  hard: Week,
+  this_week: Week,
+) {
+  claim if succeeds {
+    db.bookings.row(popular) == Booking { doctor_id, pairing: :earned_by(hard) }
+  }
+
+  claim every week: Week {
+    db.bookings.row(week)?.doctor_id == (old db).bookings.row(week)?.doctor_id
+  }
+
+  booking = db.bookings.get(popular) else fail not_paired(popular)
+  if booking.doctor_id != doctor_id { fail not_paired(popular) }
+  :earned_by(former) = booking.pairing else fail not_paired(popular)
+  if former <= this_week {
+    fail calls.invalid("{former.dates()} has begun, so this pair is settled.")
+  }
+
+  check_spare(db, doctor_id, hard)
+  set_pairing(edit db, former, :alone)
+  pair(edit db, doctor_id, popular, hard)
+}
+
+fn not_paired(week: Week) -> calls.CallError {
+  calls.invalid("{week.dates()} isn't one of your paired popular weeks.")
+}
+
 fn pair(edit db: State, doctor_id: Str, popular: Week, hard: Week) {
   db.bookings.put(popular, Booking { doctor_id, pairing: :earned_by(hard) })
   db.bookings.put(hard, Booking { doctor_id, pairing: :supports(popular) })

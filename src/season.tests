@@ -44,6 +44,10 @@ pub fn spend(popular: Week, hard: Week) -> ExportCall<()> {
   Server.reserving.reserve_popular(offer(popular), HardChoice { week: hard, is_new: false })
 }
 
+pub fn change_pair(popular: Week, hard: Week, is_new: Bool = true) -> ExportCall<()> {
+  Server.reserving.change_hard_week(popular, HardChoice { week: hard, is_new })
+}
+
 // Returns what the person is told, or "" if the call succeeds.
 pub fn refusal(asker: TestClient, call: ExportCall<()>) -> Text {
   asker.send(call) catch error { return error.message }

@@ -98,8 +98,7 @@ pub State is saved_state.Stored {
       some(held) => held.doctor_id == tx.user_id or is_manager
     })
 
-    kept_own = tx.keeps_rule("doctors reserve and change only their own weeks", own_weeks)
-    proved require kept_own
+    tx.guard_rule("doctors reserve and change only their own weeks", own_weeks)
 
     in_time = bookings.all_changes(before.bookings, (week, was, now) => match (was, now) {
       (none, _) => week > this_week
@@ -118,7 +117,9 @@ pub State is saved_state.Stored {
     kept_excuses = tx.keeps_rule("only a manager excuses a week, once it has begun", fair_excuses)
     proved require kept_excuses
 
+    // A change to one week reaches its pair, so these two proofs start from pairs that are sound.
     if not tx.skips_proof {
+      proved require if before.is_valid() { own_weeks }
       proved require if before.is_valid() { after.is_valid() }
     }
   }

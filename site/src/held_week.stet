@@ -2,17 +2,24 @@
 import calls
 import icons { Icon }
 import widgets/dialog
-import ../../src/board { HeldWeek }
+import ../../src/board { HardOption, HeldWeek }
 import ../../src/releasing { Effect, Holding }
+import ./reserve_forms { ChangeHardWeekForm }
 import ./week_sheet { finish }
 
-pub view OwnWeek(held: HeldWeek) {
+pub view OwnWeek(held: HeldWeek, options: List<HardOption>) {
   <p>"You hold this week."</p>
   <Pairing effect={held.holding.effect}/>
   if held.why_kept is some(reason) {
     <p class="muted">{reason}</p>
   } else {
     <GiveBackButton holding={held.holding}/>
+  }
+  if held.movable is some(popular) {
+    <details>
+      <summary>"Pair {popular.days()} with another hard week"</summary>
+      <ChangeHardWeekForm popular={popular} options={options}/>
+    </details>
   }
 }
 

@@ -1,5 +1,6 @@
 // Reserving a week, and choosing the hard week that goes with a popular one.
 import calls
+import ../../share/weeks { Week }
 import ../../src/board { HardOption }
 import ../../src/reserving { HardChoice, Offer }
 import ./week_sheet { finish }
@@ -53,12 +54,29 @@ pub view ReservePopularForm(offer: Offer, options: List<HardOption>) {
   </form>
 }
 
+pub view ChangeHardWeekForm(popular: Week, options: List<HardOption>) {
+  var chosen: HardChoice? = none
+  live hard = still_offered(@chosen, options)
+
+  <form
+    on.submit={
+      choice = @hard else return
+      await Server.reserving.change_hard_week(popular, choice)
+      finish("{popular.dates()} is now paired with {choice.week.dates()}.")
+    }
+  >
+    <p>"You'll keep its present hard week too, until you give that back."</p>
+    <HardWeekPicker options={options} chosen={edit @chosen}/>
+    <button class="primary" disabled={@hard is none}>"Change the pair"</button>
+  </form>
+}
+
 // Someone else may take a week after it has been chosen.
-pub fn still_offered(chosen: HardChoice?, options: [HardOption]) -> HardChoice? {
+fn still_offered(chosen: HardChoice?, options: [HardOption]) -> HardChoice? {
   options.first_where(option => chosen == option.choice)?.choice
 }
 
-pub view HardWeekPicker(options: List<HardOption>, edit chosen: HardChoice?) {
+view HardWeekPicker(options: List<HardOption>, edit chosen: HardChoice?) {
   if options.is_empty() {
     <p class="empty">"No hard-to-fill weeks are open just now. The manager may post more."</p>
   }

@@ -54,7 +54,7 @@ view ForDoctor(details: WeekDetails) {
     :locked | :unlocked => <ReservePopularForm offer={@offer} options={details.hard_options}/>
     :missed => <p>"It's too late to reserve this week."</p>
     :taken => <p>"{@listed.doctor else "Another doctor"} holds this week."</p>
-    :mine => if details.held is some(held) { <OwnWeek held={held}/> }
+    :mine => if details.held is some(held) { <OwnWeek held={held} options={details.hard_options}/> }
   }
 }
 
