@@ -26,6 +26,13 @@ pub fn Week.dates(self) -> Text { "{@days()} {@sunday().year}" }
 // As in "July 2027". A week is listed under the month in which it begins.
 pub fn Week.month(self) -> Text { "{month_name(@monday())} {@monday().year}" }
 
+// As in "Monday 5 July 2027".
+pub fn long_date(day: Date) -> Text {
+  "{weekday_names[day.weekday() - 1]} {day.day} {month_name(day)} {day.year}"
+}
+
+const weekday_names = ["Monday", "Tuesday", "Wednesday", "Thursday", "Friday", "Saturday", "Sunday"]
+
 fn month_name(day: Date) -> Str { time.month_names[day.month - 1] }
 fn day_and_month(day: Date) -> Text { "{day.day} {month_name(day).first_bytes(3)}" }
 

@@ -7,9 +7,12 @@
   --font-heading: "Iowan Old Style", "Palatino Linotype", Palatino, Charter, Georgia, serif;
   --font-size: 15px;
   --radius: 0.6rem;
+  --summer-sky: light-dark(#fdf0cf, #2c2a25);
+  --winter-sky: light-dark(#d9e8f7, #15243c);
 }
 
-h2 { font-family: var(--font-heading) }
+.brand { line-height: 1.1; text-wrap: balance }
+h2, h3 { font-family: var(--font-heading) }
 
 /* Each kind of week has an ink and a wash: gorse for summer, machair, and a winter sky. */
 .popular { --ink: light-dark(#8f4e00, #f7c469); --wash: light-dark(#fdeec8, #3d2e12) }
@@ -21,7 +24,7 @@ h2 { font-family: var(--font-heading) }
 .months { display: grid; grid-template-columns: repeat(auto-fill, minmax(min(17rem, 100%), 1fr)); gap: 1.75rem 1.5rem }
 .months > section { display: flex; flex-direction: column; gap: 0.35rem; break-inside: avoid }
 .months > section > * { margin: 0 }
-.months h2 { margin-bottom: 0.2rem; font-size: 1.2rem }
+.months :is(h2, h3) { margin-bottom: 0.2rem; font-size: 1.2rem }
 
 .sign-in { width: 100%; max-width: 24rem; margin-inline: auto }
 .signed-out { visibility: hidden }

@@ -4,6 +4,7 @@ import server/http
 import ./account
 import ./account_mail
 import ./board
+import ./island
 import ./people
 import ./posting
 import ./releasing
@@ -22,6 +23,7 @@ pub fn config() -> http.Config {
 pub fn add(edit router: backend.Router) {
   account.add_routes(edit router)
   board.add_routes(edit router)
+  island.add_routes(edit router)
   people.add_routes(edit router)
   posting.add_routes(edit router)
   releasing.add_routes(edit router)

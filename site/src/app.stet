@@ -4,6 +4,7 @@ import site
 import ./layout { Shell }
 import ./account_screen
 import ./board_screen
+import ./island_screen
 import ./people_screen
 import ./post_screen
 import ./reset_screens

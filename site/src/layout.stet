@@ -27,6 +27,14 @@ pub view Shell(children: view()) in Layout {
 
   task live { await Server.follow_changes() }
 
+  // A new week begins without anyone changing anything.
+  task follow_the_date {
+    loop {
+      await sleep(15m)
+      Server.refresh()
+    }
+  }
+
   <div class="shell">
     <header>
       <a class="brand" href="/"><Icon name={icons.sun_snow}/>"Summer Weeks, Winter Weeks"</a>
@@ -34,7 +42,7 @@ pub view Shell(children: view()) in Layout {
         <Sections is_manager={me.is_manager}/>
         <AccountMenu me={me}/>
       } else {
-        <a class="button ghost end" href="/weeks">"Doctors"</a>
+        <a class="button ghost end" href="/weeks">"Staff sign-in"</a>
       }
     </header>
     children()
@@ -45,18 +53,21 @@ pub view Shell(children: view()) in Layout {
 pub view FormLayout(children: view()) in Shell { <main class="flow narrow">children()</main> }
 
 view Sections(is_manager: Bool) {
-  live section = router.segments().first() else ""
-
   <nav>
-    <a href="/weeks" aria-current={if @section == "weeks" { "page" }}>
-      <Icon name={icons.calendar_days}/>"Weeks"
-    </a>
+    <Section path="" label="Island"><Icon name={icons.house}/></Section>
+    <Section path="weeks" label="Weeks"><Icon name={icons.calendar_days}/></Section>
     if is_manager {
-      <a href="/people" aria-current={if @section == "people" { "page" }}>
-        <Icon name={icons.users}/>"People"
-      </a>
+      <Section path="people" label="People"><Icon name={icons.users}/></Section>
     }
   </nav>
+}
+
+view Section(path: Str, label: Str, children: view()) {
+  live is_current = (router.segments().first() else "") == path
+
+  <a href="/{path}" aria-current={if @is_current { "page" }}>
+    children() {label}
+  </a>
 }
 
 view AccountMenu(me: Me) {

@@ -1,0 +1,87 @@
+// The first screen, where islanders see which weeks have a doctor.
+import icons { Icon }
+import ../../share/weeks { long_date }
+import ../../src/island { PublicWeek }
+import ./layout { Shell }
+import ./months { by_month }
+import ./seascape { Seascape }
+
+view IslandScreen() at "/" in Shell {
+  live calendar = await Server.island.calendar()
+  live covered = @calendar.count(shown => shown.has_doctor)
+
+  <title>"Is there a doctor on the island?"</title>
+  <main class="flow">
+    <ThisWeek calendar={@calendar}/>
+    <p class="urgent">
+      <Icon name={icons.phone}/>
+      <span>
+        "In an emergency, call " <a href="tel:999">"999"</a>
+        ". For urgent advice when the surgery is closed, call NHS 24 on "
+        <a href="tel:111">"111"</a> "."
+      </span>
+    </p>
+    <header>
+      <hgroup>
+        <h2>"The weeks ahead"</h2>
+        <p>"A doctor is booked for {@covered} of {@calendar.size.with_noun("week", "weeks")}."</p>
+      </hgroup>
+    </header>
+    <div class="months">
+      for month in by_month(@calendar, shown => shown.week) {
+        <section aria-label={month.title}>
+          <h3>{month.title}</h3>
+          for shown in month.rows {
+            <WeekLine shown={shown} is_now={shown == @calendar.first()}/>
+          }
+        </section>
+      }
+    </div>
+  </main>
+}
+
+view ThisWeek(calendar: List<PublicWeek>) {
+  now = calendar.first() else return
+
+  <div class="hero">
+    <Seascape is_lit={now.has_doctor}/>
+    <hgroup>
+      <p>"This week, {now.week.dates()}"</p>
+      <h1>
+        if now.has_doctor {
+          "There's a doctor on the island"
+        } else {
+          "No visiting doctor this week"
+        }
+      </h1>
+      <p class="outlook">{outlook(calendar)}</p>
+    </hgroup>
+  </div>
+}
+
+// Says how long the present cover lasts, and when the next doctor comes after it.
+fn outlook(calendar: [PublicWeek]) -> Text {
+  gap = calendar.find_where(shown => not shown.has_doctor) else calendar.size
+  next = calendar[gap..].first_where(shown => shown.has_doctor)
+  arrival: Text = match next {
+    some(shown) => "The next visit begins on {long_date(shown.week.monday())}."
+    none => "The next visit hasn't been booked yet."
+  }
+
+  last_covered = calendar[..gap].last() else return arrival
+  "There's cover until {long_date(last_covered.week.sunday())}. {arrival}"
+}
+
+view WeekLine(shown: PublicWeek, is_now: Bool) {
+  <p class="week" class.covered={shown.has_doctor}>
+    <span class="days">{shown.week.days()}</span>
+    <span class="cover">
+      if shown.has_doctor {
+        <Icon name={icons.stethoscope}/>
+        if is_now { "Doctor here" } else { "Doctor coming" }
+      } else {
+        if is_now { "No doctor" } else { "No doctor yet" }
+      }
+    </span>
+  </p>
+}

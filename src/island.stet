@@ -1,0 +1,25 @@
+// What islanders see, with no account. Nothing here is told who is asking, or reads a name.
+import server/backend { Now }
+import ../share/weeks { Week }
+import ./island_time { week_at }
+import ./state { State }
+
+pub data PublicWeek { key week: Week, has_doctor: Bool }
+
+// Every week from this one to the last that's posted, including any between them that aren't.
+export query calendar(db: State, now: Now) -> List<PublicWeek> by anyone {
+  // Islanders are never promised a doctor who isn't booked, or left unaware of one who is.
+  claim succeeds and every shown in result {
+    shown.has_doctor == (db.bookings.row(shown.week) is not none)
+  }
+
+  weeks_to_show(db, week_at(now))
+    .map(week => PublicWeek { week, has_doctor: db.bookings.has(week) })
+}
+
+fn weeks_to_show(db: State, this_week: Week) -> List<Week> {
+  last = db.postings.all().from(this_week).keys().last() else this_week
+  var shown = List<Week>()
+  for week in this_week..=last { shown.push(week) }
+  shown
+}
