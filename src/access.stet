@@ -2,14 +2,21 @@
 // themselves.
 import calls
 import server/backend { User }
+import server/private_rows
 import ../share/weeks { Week }
 import ./roles
-import ./state { Booking, State }
+import ./state { Booking, State, UserName }
 
 pub fn is_manager(user: User) -> Bool { roles.with_rank(user.role) is :manager }
 
 pub fn check_is_doctor(user: User) {
   if is_manager(user) { fail calls.forbidden("Only doctors can reserve weeks.") }
+}
+
+// This is the only way to read a name, and it takes a User, which only signing in can give.
+pub fn name_of(db: State, _asker: User, id: Str) -> UserName {
+  stored = db.profiles.get(id) else return "Someone"
+  stored.read(private_rows.read_as(id))?.name else panic("a profile is kept under its owner's id")
 }
 
 pub fn own_booking(db: State, user: User, week: Week) -> Booking {

@@ -7,7 +7,7 @@ import ./main { play }
 import ./people { doctor, invited }
 import ./posting { NewWeek }
 import ./reserving { HardChoice, Offer }
-import ./season { december, july }
+import ./season { december, july, post_season, reserve_pair }
 
 // This finds each export by itself, and fails if a user can see or change what's another's, or use
 // what's only for managers. What's meant to be shared is listed.
@@ -31,6 +31,33 @@ test "only a manager can tell what a doctor's email address is" with scenarios {
       outsiders: [bo, anonymous()],
       () => mo.post_call(Server.people.invite("Ann", "ann@example.com", :doctor)),
       () => mo.post_call(Server.people.invite("Ann", "amy@example.com", :doctor)),
+    )
+  })
+}
+
+test "a visitor can't tell a doctor's name" with scenarios {
+  set_time_limit(5m)
+  two_worlds.run(play, worlds => {
+    (_, ann) = (post_season(), doctor("Ann"))
+    ann.send(reserve_pair(july, december))
+    _ = worlds.secretly_either(
+      owner: ann,
+      outsiders: [anonymous()],
+      () => ann.post_call(Server.account.rename(calls.Edit.of("Ann", "Dr Munro"))),
+      () => ann.post_call(Server.account.rename(calls.Edit.of("Ann", "Dr Nairn"))),
+    )
+  })
+}
+
+test "a visitor can't tell which doctor holds a week" with scenarios {
+  set_time_limit(5m)
+  two_worlds.run(play, worlds => {
+    (mo, ann, bo) = (post_season(), doctor("Ann"), doctor("Bo"))
+    _ = worlds.secretly_either(
+      owner: mo,
+      outsiders: [anonymous()],
+      () => ann.post_call(reserve_pair(july, december)),
+      () => bo.post_call(reserve_pair(july, december)),
     )
   })
 }

@@ -1,5 +1,5 @@
 // Scenes get their users from `signed_in`, and from people.tests.
-import test_tabs { BrowserTab, open_tab }
+import test_tabs { BrowserTab, css, open_tab }
 import server/scenarios { Checkpoint, TestClient, anonymous, as_user, becomes_true, last_as_reply }
 import ./main { play }
 import ./people { doctor }
@@ -36,5 +36,18 @@ test "signing in takes the right password, which its owner can change" with scen
     tab.type("New password", "another-password")
     tab.click("Change password")
     expect tab.is_visible("Your password has been changed.")
+  })
+}
+
+test "a doctor changes their name, but not to a blank" with scenarios, test_tabs {
+  play(() => {
+    ann = doctor("Ann")
+    tab = ann.open_tab("/account")
+    tab.type(css("[autocomplete=name]"), " ")
+    tab.click("Save name")
+    expect tab.is_visible("Enter a name of up to 100 characters.")
+    tab.type(css("[autocomplete=name]"), "Dr Ann Munro")
+    tab.click("Save name")
+    expect ann.send(Server.account.my_name()) == "Dr Ann Munro"
   })
 }

@@ -4,7 +4,6 @@ import time { Date }
 import server/backend { Now, User }
 import ../share/weeks { Kind, Week, week_of }
 import ./access
-import ./account
 import ./island_time { week_at }
 import ./releasing { Holding }
 import ./reserving { HardChoice }
@@ -95,6 +94,6 @@ fn listed(
     none => if has_spare { :unlocked } else { :locked }
   }
 
-  doctor = holder.map(id => account.name_of(db, id))
+  doctor = holder.map(id => access.name_of(db, user, id))
   ListedWeek { week, kind: posting.kind, note: posting.note, standing, doctor }
 }

@@ -2,7 +2,7 @@
 import server/backend { Now }
 import ../share/weeks { Week }
 import ./island_time { week_at }
-import ./state { State }
+import ./state { Booking, State, UserName }
 
 pub data PublicWeek { key week: Week, has_doctor: Bool }
 
@@ -22,4 +22,24 @@ fn weeks_to_show(db: State, this_week: Week) -> List<Week> {
   var shown = List<Week>()
   for week in this_week..=last { shown.push(week) }
   shown
+}
+
+// Nothing calls this. It has the prover show that the calendar is the same whichever doctor holds a
+// week, whatever it's paired with, and whatever anyone is called.
+pub fn hides_who(
+  edit db: State,
+  now: Now,
+  week: Week,
+  other: Booking,
+  id: Text,
+  name: UserName,
+) -> Bool fails nothing {
+  claim result
+
+  if not db.bookings.has(week) { return true }
+  before = calendar(db, now) catch _ { return false }
+  db.bookings.put(week, other)
+  db.set_name(id, name)
+  after = calendar(db, now) catch _ { return false }
+  before == after
 }

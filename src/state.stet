@@ -1,6 +1,7 @@
 // What the server saves, and the rules that it follows. Rows are held in memory, and each change is
 // synced to a log on disk before the reply is sent.
 import server/members
+import server/private_rows { Private }
 import server/saved_state
 import server/store
 import ../share/weeks { Kind, Week }
@@ -12,6 +13,8 @@ pub type UserName = Text
   where not it.is_blank() and it.char_count() <= 100, "Enter a name of up to 100 characters."
 
 pub type WeekNote = Text where it.char_count() <= 200, "Keep the note to 200 characters."
+
+pub data Profile { name: UserName }
 
 // A week that the manager has put on offer. The note is for doctors, and isn't public.
 pub data Posting { kind: Kind, note: WeekNote = "" }
@@ -40,7 +43,7 @@ pub BookingIndexes is store.Indexes<Week, Booking> {
 }
 
 pub type State {
-  pub names: store.Table<Text, UserName> = store.Table(),  // by account id
+  pub profiles: store.Table<Text, Private<Profile>> = store.Table(),  // by account id
   pub postings: store.Table<Week, Posting> = store.Table(),
 
   // The key is the week, so there's no room for a second doctor.
@@ -48,6 +51,10 @@ pub type State {
 }
 
 pub State is store.Tables
+
+pub fn State.set_name(edit self, id: Str, name: UserName) {
+  @profiles.put(id, Private(id, Profile { name }))
+}
 
 pub const database = saved_state.Database<State>.new()
 
@@ -68,11 +75,11 @@ pub State is saved_state.Stored {
   // This runs after every change, whichever mutation or job made it. If a rule is broken, nothing
   // is saved. Each `proved require` has `stet prove` show that no change ever does break it.
   fn rules(before: State, after: State, edit tx: saved_state.Tx) {
-    State { names, postings, bookings } = after
+    State { profiles, postings, bookings } = after
     is_manager = tx.role >= Role.manager.rank()
     this_week = week_at(tx.now)
 
-    only_own_name = names.all_changes(before.names, (id, _, _) => id == tx.user_id)
+    only_own_name = profiles.all_changes(before.profiles, (id, _, _) => id == tx.user_id)
     tx.guard_rule("only a manager can set someone else's name", only_own_name or is_manager)
 
     by_manager = postings.all_changes(before.postings, (_, _, _) => is_manager)

@@ -44,8 +44,8 @@ fn is_allowed(user_id: Str, during: Week = week("2027-03-01"), make_edit: fn(edi
 }
 
 test "only a manager can set someone else's name" {
-  expect is_allowed(each("ann", "mo"), db => db.names.put("ann", "Ann"))
-  expect not is_allowed("bo", db => db.names.put("ann", "Ann"))
+  expect is_allowed(each("ann", "mo"), db => db.set_name("ann", "Ann"))
+  expect not is_allowed("bo", db => db.set_name("ann", "Ann"))
 }
 
 test "only a manager posts, marks or withdraws a week" {
