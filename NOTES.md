@@ -25,6 +25,7 @@ The brief is silent on these. Each says what the app does today.
 
 ## Other rules
 - A week runs from Monday to Sunday, and begins at midnight in Scotland.
+- Weeks can be posted from next Monday until three years ahead. June to August is suggested as popular, and November to February as hard to fill.
 - The hard week may come before or after its popular week, and the two can be reserved in one step.
 - A manager can release any week that hasn't ended, with the same effect on its pair as giving it back.
 - A doctor can move a popular week to another hard week, until its present one begins.

@@ -8,13 +8,19 @@ import ./island_time { week_at }
 import ./releasing { Holding }
 import ./reserving { HardChoice }
 import ./rota
-import ./state { Booking, Posting, State }
+import ./state { Booking, Posting, State, WeekNote }
 
 // Where the person who is looking stands with a week. Only a doctor finds a popular week `locked`
 // or `unlocked`. One that's `missed` began with no doctor.
 pub type Standing = open | locked | unlocked | missed | mine | taken
 
-pub data ListedWeek { key week: Week, kind: Kind, note: Text, standing: Standing, doctor: Text? }
+pub data ListedWeek {
+  key week: Week,
+  kind: Kind,
+  note: WeekNote,
+  standing: Standing,
+  doctor: Text?,
+}
 
 // `spare` has the hard weeks with which this doctor could reserve a popular one.
 pub data Board { is_manager: Bool, spare: List<Week>, weeks: List<ListedWeek> }

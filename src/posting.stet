@@ -1,12 +1,13 @@
 // What a manager does to the weeks on offer.
-import calls
+import calls { Edit, Seen }
 import server/backend { Now, Staff, Tx }
 import ../share/seasons { can_be_posted, weeks_ahead }
 import ../share/weeks { Kind, Week }
 import ./island_time { week_at }
-import ./state { Posting, State }
+import ./state { Posting, State, WeekNote }
 
 pub data NewWeek { key week: Week, kind: Kind }
+pub data Marking { kind: Kind, note: WeekNote }
 
 // The weeks that could still be posted, in order.
 export query unposted(_: Staff, db: State, now: Now) -> List<Week> {
@@ -34,5 +35,30 @@ export mutation post(_: Staff, edit db: State, edit tx: Tx, new_weeks: List<NewW
     }
 
     db.postings.insert(new.week, Posting { kind: new.kind })
+  }
+}
+
+export mutation update(_: Staff, edit db: State, week: Week, change: Edit<Marking>) -> Marking {
+  saved = marking_of(db, week)
+  typed = change.over(saved)
+  if typed.kind != saved.kind { check_not_held(db, week) }
+  db.postings.put(week, Posting { kind: typed.kind, note: typed.note })
+  typed
+}
+
+export mutation withdraw(_: Staff, edit db: State, week: Week, seen: Seen<Marking>) {
+  seen.check_unchanged(marking_of(db, week))
+  check_not_held(db, week)
+  db.postings.remove(week)
+}
+
+fn marking_of(db: State, week: Week) -> Marking {
+  posting = db.postings.get(week) else fail calls.invalid("{week.dates()} has been withdrawn.")
+  Marking { kind: posting.kind, note: posting.note }
+}
+
+fn check_not_held(db: State, week: Week) {
+  if db.bookings.has(week) {
+    fail calls.invalid("A doctor holds {week.dates()}. Release it first.")
   }
 }

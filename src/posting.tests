@@ -1,10 +1,11 @@
 import test_tabs { css }
-import server/scenarios { TestClient, anonymous }
+import server/scenarios { TestClient, anonymous, wait }
 import ../share/weeks { week }
 import ./account { manager }
 import ./board
 import ./main { play }
 import ./people { doctor }
+import ./season { october, post_season, refusal, reserve }
 
 with scenarios
 
@@ -76,4 +77,73 @@ test "a doctor or a visitor can't post a week" {
     expect post_one(doctor("Ann"), "2027-07-05") fails e and e.kind is :forbidden
     expect post_one(anonymous(), "2027-07-05") fails e and e.kind is :signed_out
   })
+}
+
+// ## Changing a week
+
+const plain = Marking { kind: :ordinary, note: "" }
+
+test "a manager marks a week as hard and adds a note, which doctors see" with test_tabs {
+  play(() => {
+    tab = post_season().open_tab("/weeks/2027-10-04")
+    tab.click(css("dialog button", text: "Hard to fill"))
+    tab.type("Note for doctors", "The ferry is away for its refit")
+    tab.click("Save")
+    ann = doctor("Ann").open_tab("/weeks")
+    ann.click("4–10 Oct 2027, Hard to fill, Open")
+    expect ann.texts(css("dialog .note")) == ["The ferry is away for its refit"]
+  })
+}
+
+test "a manager withdraws a week, and is back at the calendar" with test_tabs {
+  play(() => {
+    mo = post_season()
+    tab = mo.open_tab("/weeks/2027-10-04")
+    tab.click("Withdraw this week")
+    tab.click("Withdraw")
+    expect tab.address() == "/weeks" and tab.is_visible("4–10 Oct 2027 has been withdrawn.")
+    expect tab.count(css(".tile")) == 6
+    expect refusal(mo, Server.posting.withdraw(october, Seen.of(plain)))
+      .contains("has been withdrawn")
+  })
+}
+
+test "a held week keeps its mark and stays posted, but its note can change" with test_tabs {
+  play(() => {
+    mo = post_season()
+    tab = mo.open_tab("/weeks/2027-10-04")
+    tab.click(css("dialog button", text: "Popular"))
+    doctor("Ann").send(reserve(october))
+    held = "A doctor holds 4–10 Oct 2027. Release it first."
+    marking = Server.posting.update(october, Edit.of(plain, Marking { ..plain, kind: :hard }))
+    expect mo.send(marking) fails e and e.message == held
+    expect refusal(mo, Server.posting.withdraw(october, Seen.of(plain))) == held
+
+    wait(15s)
+    expect not tab.is_visible("Withdraw this week")
+    tab.type("Note for doctors", "Regatta")
+    tab.click("Save")
+    expect marking_shown(mo) == Marking { kind: :ordinary, note: "Regatta" }
+  })
+}
+
+test "one manager's edit doesn't undo another's, and a doctor can't make one" {
+  play(() => {
+    (mo, ann) = (post_season(), doctor("Ann"))
+    marking = Server.posting.update(october, Edit.of(plain, Marking { ..plain, kind: :hard }))
+    expect ann.send(marking) fails e and e.kind is :forbidden
+    expect ann.send(Server.posting.withdraw(october, Seen.of(plain))) fails e
+      and e.kind is :forbidden
+    _ = mo.send(Server.posting.update(october, Edit.of(plain, Marking {
+      ..plain,
+      note: "Regatta",
+    })))
+
+    expect mo.send(marking) fails e and e.code == "changed_elsewhere"
+  })
+}
+
+fn marking_shown(asker: TestClient) -> Marking {
+  listed = asker.send(Server.board.details(october.monday())).listed
+  Marking { kind: listed.kind, note: listed.note }
 }

@@ -5,11 +5,13 @@ import time { Date }
 import widgets/dialog
 import widgets/toasts
 import ../../src/board { WeekDetails }
+import ../../src/posting { Marking }
 import ../../src/reserving { Offer }
 import ./board_screen { BoardLayout }
 import ./held_week { DoctorsWeek, OwnWeek }
 import ./marks { KindBadge }
 import ./reserve_forms { ReserveButton, ReservePopularForm }
+import ./week_editor { WeekEditor }
 
 view WeekSheet(day: Date) at "/weeks/{day}" in BoardLayout {
   live details = await Server.board.details(day)
@@ -27,7 +29,6 @@ view WeekSheet(day: Date) at "/weeks/{day}" in BoardLayout {
           <Icon name={icons.x}/>
         </button>
       </header>
-      if not @listed.note.is_empty() { <p class="alert note">{@listed.note}</p> }
       if @details.is_manager {
         <ForManager details={@details}/>
       } else {
@@ -49,6 +50,7 @@ view ForDoctor(details: WeekDetails) {
   live listed = details.listed
   live offer = Offer { week: @listed.week, kind: @listed.kind, note: @listed.note }
 
+  if not @listed.note.is_empty() { <p class="alert note">{@listed.note}</p> }
   match @listed.standing {
     :open => <ReserveButton offer={@offer}/>
     :locked | :unlocked => <ReservePopularForm offer={@offer} options={details.hard_options}/>
@@ -59,9 +61,14 @@ view ForDoctor(details: WeekDetails) {
 }
 
 view ForManager(details: WeekDetails) {
+  live listed = details.listed
+  live marking = Marking { kind: @listed.kind, note: @listed.note }
+
   if details.held is some(held) {
-    <DoctorsWeek held={held} doctor={details.listed.doctor else ""}/>
+    <DoctorsWeek held={held} doctor={@listed.doctor else ""}/>
   } else {
     <p>"No doctor holds this week."</p>
   }
+  <hr/>
+  <WeekEditor week={@listed.week} marking={@marking} is_held={details.held is not none}/>
 }
