@@ -17,6 +17,7 @@ test "each route keeps users apart" with scenarios {
     :shared("/_calls/reset/*"),
     :shared("/_calls/board/*"),
     :shared("/_calls/island/*"),
+    :shared_reply("/_calls/stays/mine"),  // It names the doctors before and after.
   ])
 }
 

@@ -5,11 +5,11 @@ import ./layout { Shell }
 import ./account_screen
 import ./board_screen
 import ./island_screen
+import ./my_weeks_screen
 import ./people_screen
 import ./post_screen
 import ./reset_screens
 import ./sign_in { SignInForm }
-import ./week_sheet
 
 const config = site.Config {}
 

@@ -1,14 +1,16 @@
 // The posted weeks, month by month, for doctors and managers.
 import icons { Icon }
+import time { Date }
 import ../../share/weeks { Kind }
 import ../../src/board { ListedWeek }
 import ./board_summary { Cover, Unlocks }
 import ./layout { Shell }
 import ./marks { KindIcon }
 import ./months { by_month }
+import ./week_sheet { WeekSheet }
 
 // This is a layout, so that it stays in place behind a week's sheet.
-pub view BoardLayout(children: view()) in Shell {
+view BoardLayout(children: view()) in Shell {
   live board = await Server.board.upcoming()
   var only_kind: Kind? = none
   var only_open = false
@@ -52,6 +54,12 @@ pub view BoardLayout(children: view()) in Shell {
 }
 
 view BoardScreen() at "/weeks" in BoardLayout {}
+
+view WeekScreen(day: Date) at "/weeks/{day}" in BoardLayout {
+  live details = await Server.board.details(day)
+
+  <WeekSheet details={@details}/>
+}
 
 pub fn is_open(listed: ListedWeek) -> Bool { listed.standing is :open | :locked | :unlocked }
 

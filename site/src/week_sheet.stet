@@ -1,21 +1,18 @@
-// One week, in a sheet beside the calendar, with what the person can do about it.
+// One week, in a sheet beside the calendar or My weeks, with what the person can do about it.
 import icons { Icon }
 import router
-import time { Date }
 import widgets/dialog
 import widgets/toasts
 import ../../src/board { WeekDetails }
 import ../../src/posting { Marking }
 import ../../src/reserving { Offer }
-import ./board_screen { BoardLayout }
 import ./held_week { DoctorsWeek, OwnWeek }
 import ./marks { KindBadge }
 import ./reserve_forms { ReserveButton, ReservePopularForm }
 import ./week_editor { WeekEditor }
 
-view WeekSheet(day: Date) at "/weeks/{day}" in BoardLayout {
-  live details = await Server.board.details(day)
-  live listed = @details.listed
+pub view WeekSheet(details: WeekDetails) {
+  live listed = details.listed
 
   <title>{@listed.week.dates()}</title>
   <dialog.Sheet side={:right} aria-label={@listed.week.dates()} on.close={close_sheet()}>
@@ -29,18 +26,24 @@ view WeekSheet(day: Date) at "/weeks/{day}" in BoardLayout {
           <Icon name={icons.x}/>
         </button>
       </header>
-      if @details.is_manager {
-        <ForManager details={@details}/>
+      if details.is_manager {
+        <ForManager details={details}/>
       } else {
-        <ForDoctor details={@details}/>
+        <ForDoctor details={details}/>
       }
     </div>
   </dialog.Sheet>
 }
 
-fn close_sheet() { router.return_to("/weeks") }
+fn close_sheet() {
+  if router.segments().first() == "my-weeks" {
+    router.return_to("/my-weeks")
+  } else {
+    router.return_to("/weeks")
+  }
+}
 
-// Says what has been done, and goes back to the calendar.
+// Says what has been done, and goes back to the screen behind.
 pub fn finish(outcome: Str) {
   toasts.show(outcome, kind: :success)
   close_sheet()

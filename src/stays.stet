@@ -1,0 +1,49 @@
+// A doctor's own weeks.
+import server/backend { Now, User }
+import ../share/weeks { Kind, Week }
+import ./access
+import ./island_time { week_at }
+import ./rota
+import ./state { State }
+
+// The names are those of the doctors in the weeks before and after, if they're someone else.
+pub data Stay { key week: Week, kind: Kind, note: Text, follows: Text?, hands_over_to: Text? }
+
+// A hard week, with the popular one that it supports, if any.
+pub data Pair { key hard: Week, popular: Week? }
+
+// `pairs` leaves out those whose two weeks have both ended.
+pub data Stays { this_week: Week, pairs: List<Pair>, coming: List<Stay>, worked: List<Stay> }
+
+export query mine(user: User, db: State, now: Now) -> Stays {
+  this_week = week_at(now)
+  stays = rota.weeks_of(db, user.id).map(week => stay(db, user, week))
+  pairs = stays
+    .filter(it => it.kind is :hard)
+    .map(it => Pair { hard: it.week, popular: db.bookings.get(it.week)?.partner() })
+
+  Stays {
+    this_week,
+    pairs: pairs.filter(
+      pair => pair.hard >= this_week or (pair.popular else this_week) >= this_week
+    ),
+    coming: stays.filter(it => it.week >= this_week),
+    worked: stays.filter(it => it.week < this_week),
+  }
+}
+
+fn stay(db: State, user: User, week: Week) -> Stay {
+  posting = db.postings.get(week) else panic("a held week stays posted")
+  Stay {
+    week,
+    kind: posting.kind,
+    note: posting.note,
+    follows: colleague(db, user, Week.of(Int(week) - 1)),
+    hands_over_to: colleague(db, user, Week.of(Int(week) + 1)),
+  }
+}
+
+fn colleague(db: State, user: User, week: Week?) -> Text? {
+  booking = try db.bookings.get(try week)
+  if booking.doctor_id == user.id { none } else { access.name_of(db, user, booking.doctor_id) }
+}

@@ -1,0 +1,69 @@
+import test_tabs { css }
+import server/scenarios { wait }
+import ./account { signed_in }
+import ./main { play }
+import ./people { doctor }
+import ./season {
+  december, january, july, late_july, march_hard, march_popular, october, post_season, reserve,
+  reserve_pair,
+}
+
+with scenarios, test_tabs
+
+test "a doctor with no weeks is pointed to the calendar" {
+  play(() => {
+    tab = doctor("Ann").open_tab("/my-weeks")
+    expect tab.is_visible("0 to come, 0 worked")
+    tab.click("Choose your weeks")
+    expect tab.address() == "/weeks"
+  })
+}
+
+test "a doctor sees their own weeks in order, and gives one back from there" {
+  play(() => {
+    (_, ann, bo) = (post_season(), doctor("Ann"), doctor("Bo"))
+    ann.send(reserve(january))
+    ann.send(reserve_pair(late_july, december))
+    ann.send(reserve(october))
+    bo.send(reserve_pair(july, march_hard))
+    tab = ann.open_tab("/my-weeks")
+    expect tab.texts(css(".coming a"))
+      == ["26 Jul – 1 Aug 2027", "4–10 Oct 2027", "6–12 Dec 2027", "10–16 Jan 2028"]
+    expect tab.texts(css(".pair strong"))
+      == ["6–12 Dec 2027", "26 Jul – 1 Aug 2027", "10–16 Jan 2028", "Choose a week"]
+
+    tab.click(css(".coming a", text: "6–12 Dec 2027"))
+    tab.click("Give back this week")
+    tab.click("Give back both weeks")
+    expect tab.address() == "/my-weeks" and tab.is_visible("2 to come, 0 worked")
+    expect tab.texts(css(".pair strong")) == ["10–16 Jan 2028", "Choose a week"]
+  })
+}
+
+test "a doctor is told who they take over from and hand over to" {
+  play(() => {
+    (_, ann, bo) = (post_season(), doctor("Ann"), doctor("Bo"))
+    ann.send(reserve_pair(march_popular, december))
+    bo.send(reserve(march_hard))
+    expect ann.open_tab("/my-weeks").texts(css(".coming small")) == ["You hand over to Bo."]
+    expect bo.open_tab("/my-weeks").texts(css(".coming small")) == ["You take over from Ann."]
+  })
+}
+
+test "a pair is shown until both of its weeks have been worked" {
+  play(() => {
+    _ = post_season()
+    doctor("Ann").send(reserve_pair(march_popular, march_hard))
+    wait(24h * 14)
+    tab = signed_in("Ann").open_tab("/my-weeks")
+    expect tab.is_visible("1 to come, 1 worked") and tab.is_visible("This week")
+    expect tab.count(css(".pair")) == 1 and tab.count(css(".coming small")) == 0
+    tab.close()
+
+    wait(24h * 7)
+    later = signed_in("Ann").open_tab("/my-weeks")
+    later.click("Weeks that you've worked")
+    expect later.texts(css(".worked li > div")) == ["15–21 Mar 2027", "8–14 Mar 2027"]
+    expect later.count(css(".pair")) == 0
+  })
+}
