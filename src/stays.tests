@@ -67,3 +67,21 @@ test "a pair is shown until both of its weeks have been worked" {
     expect later.count(css(".pair")) == 0
   })
 }
+
+test "a doctor downloads their weeks for their own diary" {
+  play(() => {
+    (_, ann) = (post_season(), doctor("Ann"))
+    ann.send(reserve_pair(late_july, december))
+    tab = ann.open_tab("/my-weeks")
+    tab.click("Add to my diary")
+    text = tab.downloads()[0].text()
+    expect text.starts_with("BEGIN:VCALENDAR\r\n")
+      and text.ends_with("END:VEVENT\r\nEND:VCALENDAR\r\n")
+    expect text.contains("DTSTAMP:20270301T090000Z\r\n")
+    expect text.lines().filter(line => line.starts_with("DTSTART") or line.starts_with("DURATION"))
+      == [
+        "DTSTART;VALUE=DATE:20270726", "DURATION:P7D", "DTSTART;VALUE=DATE:20271206",
+        "DURATION:P7D",
+      ]
+  })
+}

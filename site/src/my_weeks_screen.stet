@@ -1,8 +1,10 @@
 // A doctor's own weeks, and how they're paired.
+import browser
 import icons { Icon }
 import time { Date }
 import ../../share/weeks { Kind, Week }
 import ../../src/stays { Pair, Stay }
+import ./calendar_file { calendar_file }
 import ./layout { Shell }
 import ./marks { KindBadge, KindIcon }
 import ./week_sheet { WeekSheet }
@@ -18,6 +20,11 @@ view MyWeeksLayout(children: view()) in Shell {
         <h1>"My weeks"</h1>
         <p>"{@mine.coming.size} to come, {@mine.worked.size} worked"</p>
       </hgroup>
+      if not @mine.coming.is_empty() {
+        <button on.click={download(@mine.coming)}>
+          <Icon name={icons.calendar_plus}/>"Add to my diary"
+        </button>
+      }
     </header>
     <div class="columns">
       <section class="wide">
@@ -61,6 +68,11 @@ view MyWeekScreen(day: Date) at "/my-weeks/{day}" in MyWeeksLayout {
   live details = await Server.board.details(day)
 
   <WeekSheet details={@details}/>
+}
+
+fn download(stays: [Stay]) {
+  text = calendar_file(stays.map(stay => stay.week), Clock.now())
+  Files.download(File([text], "island-weeks.ics"))
 }
 
 view StayRow(stay: Stay, is_now: Bool) {
