@@ -5,7 +5,8 @@ import server/backend { User }
 import server/private_rows
 import ../share/weeks { Week }
 import ./roles
-import ./state { Booking, State, UserName }
+import ./rota
+import ./state { Booking, CottageNotes, State, UserName }
 
 pub fn is_manager(user: User) -> Bool { roles.with_rank(user.role) is :manager }
 
@@ -17,6 +18,19 @@ pub fn check_is_doctor(user: User) {
 pub fn name_of(db: State, _asker: User, id: Str) -> UserName {
   stored = db.profiles.get(id) else return "Someone"
   stored.read(private_rows.read_as(id))?.name else panic("a profile is kept under its owner's id")
+}
+
+// These are for managers, and for doctors with a week that hasn't ended.
+pub fn cottage_notes(db: State, user: User, this_week: Week) -> CottageNotes? {
+  claim if result is not none {
+    is_manager(user) or any week: Week {
+      week >= this_week and db.bookings.row(week)?.doctor_id == user.id
+    }
+  }
+
+  is_expected = rota.weeks_of(db, user.id).any(week => week >= this_week)
+  if not is_expected and not is_manager(user) { return none }
+  db.cottage.read(private_rows.read_as(db.cottage.owner))?.notes
 }
 
 pub fn own_booking(db: State, user: User, week: Week) -> Booking {

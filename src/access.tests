@@ -6,6 +6,7 @@ import ./account { manager }
 import ./main { play }
 import ./people { doctor, invited }
 import ./posting { NewWeek }
+import ./practice { writing_notes }
 import ./reserving { HardChoice, Offer }
 import ./season { december, july, post_season, reserve_pair }
 
@@ -17,6 +18,7 @@ test "each route keeps users apart" with scenarios {
     :shared("/_calls/reset/*"),
     :shared("/_calls/board/*"),
     :shared("/_calls/island/*"),
+    :shared("/_calls/practice/public_details"),
     :shared_reply("/_calls/stays/mine"),  // It names the doctors before and after.
   ])
 }
@@ -63,6 +65,19 @@ test "a visitor can't tell which doctor holds a week" with scenarios {
   })
 }
 
+test "a visitor, or a doctor with no week, can't tell what the cottage's notes say" with scenarios {
+  set_time_limit(5m)
+  two_worlds.run(play, worlds => {
+    (mo, bo) = (manager(), doctor("Bo"))
+    _ = worlds.secretly_either(
+      owner: mo,
+      outsiders: [bo, anonymous()],
+      () => mo.post_call(writing_notes("The key safe is 4821.")),
+      () => mo.post_call(writing_notes("The key safe is 9350.")),
+    )
+  })
+}
+
 // This is called for each of two doctors, on one server.
 fn set_up_users(name: Str) -> Customer {
   (user, signed_out, mo) = (doctor(name), doctor("old-{name}"), manager())
@@ -72,7 +87,10 @@ fn set_up_users(name: Str) -> Customer {
   Customer {
     people: [user],
     staff: [copy mo],
-    staff_only: ["/_calls/people/*", "/_calls/posting/*", "/_calls/releasing/release"],
+    staff_only: [
+      "/_calls/people/*", "/_calls/posting/*", "/_calls/practice/details",
+      "/_calls/practice/update", "/_calls/releasing/release",
+    ],
     refused: [(signed_out, "/_calls/board/*")],
     leavers: [(leaver, mo.new_call(Server.people.set_disabled(leaver_id, true)))],
   }

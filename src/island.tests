@@ -16,7 +16,7 @@ test "a new server tells islanders that no doctor is booked" {
     tab = open_tab("/")
     expect headline(tab) == [
       "This week, 1–7 Mar 2027",
-      "No visiting doctor this week",
+      "No visiting doctor on the island this week",
       "The next visit hasn't been booked yet.",
     ]
     expect tab.texts(css(".cover")) == ["No doctor"]
@@ -48,7 +48,8 @@ test "a page that's left open moves on with the weeks" {
     ann.send(reserve(october))
     wait(24h * 6 + 14h)
     tab = open_tab("/")
-    expect headline(tab)[1] == "No visiting doctor this week" and tab.count(css(".lit")) == 0
+    expect headline(tab)[1] == "No visiting doctor on the island this week"
+      and tab.count(css(".lit")) == 0
     wait(90m)
     expect headline(tab) == [
       "This week, 8–14 Mar 2027",

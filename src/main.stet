@@ -17,8 +17,8 @@ import ./people
 import ./routes
 import ./state { database }
 
-// Only someone who has signed in can have a name read for them.
-claim never uses private_rows.read_as except [access.name_of]
+// Only someone who has signed in can have a name or the cottage's notes read for them.
+claim never uses private_rows.read_as except [access.name_of, access.cottage_notes]
 
 fn main() {
   system.private_file_modes()  // so that this machine's other users can't read what it saves

@@ -7,6 +7,7 @@ import ./board
 import ./island
 import ./people
 import ./posting
+import ./practice
 import ./releasing
 import ./reserving
 import ./reset
@@ -27,6 +28,7 @@ pub fn add(edit router: backend.Router) {
   island.add_routes(edit router)
   people.add_routes(edit router)
   posting.add_routes(edit router)
+  practice.add_routes(edit router)
   releasing.add_routes(edit router)
   reserving.add_routes(edit router)
   reset.add_routes(edit router)

@@ -14,7 +14,23 @@ pub type UserName = Text
 
 pub type WeekNote = Text where it.char_count() <= 200, "Keep the note to 200 characters."
 
+pub type IslandName = Text where it.char_count() <= 40, "Keep the name to 40 characters."
+
+pub type Phone = Text
+  where it.size <= 20 and it.bytes.all(c => c is '0'..='9' | ' ' | '+'),
+    "Enter a phone number, such as 01632 960123."
+
+pub type CottageNotes = Text where it.char_count() <= 4_000, "Keep the notes to 4,000 characters."
+
 pub data Profile { name: UserName }
+pub data Practice { island: IslandName = "", phone: Phone = "" }
+
+// The notes may say how to get in, so they're private.
+pub data Cottage { notes: CottageNotes }
+
+pub fn private_cottage(notes: CottageNotes) -> Private<Cottage> {
+  Private("practice", Cottage { notes })
+}
 
 // A week that the manager has put on offer. The note is for doctors, and isn't public.
 pub data Posting { kind: Kind, note: WeekNote = "" }
@@ -43,6 +59,8 @@ pub BookingIndexes is store.Indexes<Week, Booking> {
 }
 
 pub type State {
+  pub practice: Practice = Practice {},
+  pub cottage: Private<Cottage> = private_cottage(""),
   pub profiles: store.Table<Text, Private<Profile>> = store.Table(),  // by account id
   pub postings: store.Table<Week, Posting> = store.Table(),
 
@@ -75,12 +93,15 @@ pub State is saved_state.Stored {
   // This runs after every change, whichever mutation or job made it. If a rule is broken, nothing
   // is saved. Each `proved require` has `stet prove` show that no change ever does break it.
   fn rules(before: State, after: State, edit tx: saved_state.Tx) {
-    State { profiles, postings, bookings } = after
+    State { practice, cottage, profiles, postings, bookings } = after
     is_manager = tx.role >= Role.manager.rank()
     this_week = week_at(tx.now)
 
     only_own_name = profiles.all_changes(before.profiles, (id, _, _) => id == tx.user_id)
     tx.guard_rule("only a manager can set someone else's name", only_own_name or is_manager)
+
+    same_details = practice == before.practice and cottage == before.cottage
+    tx.guard_rule("only a manager edits the practice's details", same_details or is_manager)
 
     by_manager = postings.all_changes(before.postings, (_, _, _) => is_manager)
     kept_postings = tx.keeps_rule("only a manager posts, marks or withdraws a week", by_manager)

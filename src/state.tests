@@ -48,6 +48,12 @@ test "only a manager can set someone else's name" {
   expect not is_allowed("bo", db => db.set_name("ann", "Ann"))
 }
 
+test "only a manager edits the practice's details" {
+  who = each("mo", "ann")
+  expect is_allowed(who, db => { db.practice.island = "Torsay" }) == (who == "mo")
+  expect is_allowed(who, db => { db.cottage = private_cottage("No key") }) == (who == "mo")
+}
+
 test "only a manager posts, marks or withdraws a week" {
   who = each("mo", "ann", "")
   expect is_allowed(who, db => db.postings.put(week("2027-11-01"), Posting { kind: :hard }))

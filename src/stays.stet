@@ -13,7 +13,13 @@ pub data Stay { key week: Week, kind: Kind, note: Text, follows: Text?, hands_ov
 pub data Pair { key hard: Week, popular: Week? }
 
 // `pairs` leaves out those whose two weeks have both ended.
-pub data Stays { this_week: Week, pairs: List<Pair>, coming: List<Stay>, worked: List<Stay> }
+pub data Stays {
+  this_week: Week,
+  pairs: List<Pair>,
+  coming: List<Stay>,
+  worked: List<Stay>,
+  cottage_notes: Text?,
+}
 
 export query mine(user: User, db: State, now: Now) -> Stays {
   this_week = week_at(now)
@@ -29,6 +35,7 @@ export query mine(user: User, db: State, now: Now) -> Stays {
     ),
     coming: stays.filter(it => it.week >= this_week),
     worked: stays.filter(it => it.week < this_week),
+    cottage_notes: access.cottage_notes(db, user, this_week),
   }
 }
 

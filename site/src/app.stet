@@ -8,6 +8,7 @@ import ./island_screen
 import ./my_weeks_screen
 import ./people_screen
 import ./post_screen
+import ./practice_screen
 import ./reset_screens
 import ./sign_in { SignInForm }
 

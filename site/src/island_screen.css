@@ -11,7 +11,7 @@ h1 { margin-block: 0.25rem 0.5rem; font-size: clamp(1.9rem, 5vw, 3rem); line-hei
 
 .urgent { display: flex; gap: 0.6rem; max-width: none }
 .urgent :global(svg) { flex: none; margin-top: 0.2em; color: var(--primary-text) }
-.urgent a { font-weight: 600 }
+.urgent a { font-weight: 600; white-space: nowrap }
 header { margin-top: 2.5rem }
 h2 { font-size: 1.6rem }
 

@@ -2,25 +2,21 @@
 import icons { Icon }
 import ../../share/weeks { long_date }
 import ../../src/island { PublicWeek }
+import ../../src/practice
 import ./layout { Shell }
 import ./months { by_month }
 import ./seascape { Seascape }
 
 view IslandScreen() at "/" in Shell {
   live calendar = await Server.island.calendar()
+  live details = await Server.practice.public_details()
+  live island: Text = if @details.island.is_blank() { "the island" } else { @details.island }
   live covered = @calendar.count(shown => shown.has_doctor)
 
-  <title>"Is there a doctor on the island?"</title>
+  <title>"Is there a doctor on {@island}?"</title>
   <main class="flow">
-    <ThisWeek calendar={@calendar}/>
-    <p class="urgent">
-      <Icon name={icons.phone}/>
-      <span>
-        "In an emergency, call " <a href="tel:999">"999"</a>
-        ". For urgent advice when the surgery is closed, call NHS 24 on "
-        <a href="tel:111">"111"</a> "."
-      </span>
-    </p>
+    <ThisWeek island={@island} calendar={@calendar}/>
+    <WhoToCall surgery={@details.phone}/>
     <header>
       <hgroup>
         <h2>"The weeks ahead"</h2>
@@ -40,7 +36,7 @@ view IslandScreen() at "/" in Shell {
   </main>
 }
 
-view ThisWeek(calendar: List<PublicWeek>) {
+view ThisWeek(island: Str, calendar: List<PublicWeek>) {
   now = calendar.first() else return
 
   <div class="hero">
@@ -49,9 +45,9 @@ view ThisWeek(calendar: List<PublicWeek>) {
       <p>"This week, {now.week.dates()}"</p>
       <h1>
         if now.has_doctor {
-          "There's a doctor on the island"
+          "There's a doctor on {island}"
         } else {
-          "No visiting doctor this week"
+          "No visiting doctor on {island} this week"
         }
       </h1>
       <p class="outlook">{outlook(calendar)}</p>
@@ -71,6 +67,19 @@ fn outlook(calendar: [PublicWeek]) -> Text {
   last_covered = calendar[..gap].last() else return arrival
   "There's cover until {long_date(last_covered.week.sunday())}. {arrival}"
 }
+
+view WhoToCall(surgery: Str) {
+  <p class="urgent">
+    <Icon name={icons.phone}/>
+    <span>
+      if not surgery.is_blank() { "The surgery is on " <PhoneLink number={surgery}/> ". " }
+      "For urgent advice when the surgery is closed, call NHS 24 on " <PhoneLink number="111"/> ". "
+      "In an emergency, call " <PhoneLink number="999"/> "."
+    </span>
+  </p>
+}
+
+view PhoneLink(number: Str) { <a href="tel:{number.replace(" ", "")}">{number}</a> }
 
 view WeekLine(shown: PublicWeek, is_now: Bool) {
   <p class="week" class.covered={shown.has_doctor}>

@@ -20,3 +20,7 @@ h2 { font-size: 1.2rem }
 .ticket:hover { border-color: var(--ink) }
 .ticket small { display: flex; align-items: center; gap: 0.35rem; color: var(--ink) }
 .unspent { border: 1px dashed var(--ink); background: none }
+
+.cottage { margin-top: 2rem }
+.cottage h2 { display: flex; align-items: center; gap: 0.5rem }
+.cottage p { white-space: pre-line; overflow-wrap: anywhere }

@@ -56,6 +56,12 @@ view MyWeeksLayout(children: view()) in Shell {
           </p>
         }
         for pair in @mine.pairs { <PairRow pair={pair}/> }
+        if @mine.cottage_notes is some(notes) and not notes.is_blank() {
+          <div class="card cottage">
+            <h2><Icon name={icons.house}/>"The cottage"</h2>
+            <p>{notes}</p>
+          </div>
+        }
       </section>
     </div>
   </main>
