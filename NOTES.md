@@ -12,7 +12,7 @@ The brief is silent on these. Each says what the app does today.
 ### Who may do what
 - **A visitor,** such as an islander, sees which weeks have a doctor coming, the island's name and the surgery's number. They change nothing.
 - **A doctor** also sees how each week is marked, its note and who holds it. They reserve, pair and give back their own weeks, and nobody else's. They see the cottage's notes while they hold a week that hasn't ended.
-- **A manager** posts, marks and withdraws weeks, releases a doctor's week, edits the practice's details, invites people and disables them. They don't reserve weeks, for themselves or for a doctor.
+- **A manager** posts, marks and withdraws weeks, releases a doctor's week, edits the practice's details, reads the history of the weeks, invites people and disables them. They don't reserve weeks, for themselves or for a doctor.
 
 ### The weeks
 1. Two doctors never hold the same week, and reserving a week never takes it from someone else.

@@ -88,7 +88,7 @@ fn set_up_users(name: Str) -> Customer {
     people: [user],
     staff: [copy mo],
     staff_only: [
-      "/_calls/people/*", "/_calls/posting/*", "/_calls/practice/details",
+      "/_calls/history/*", "/_calls/people/*", "/_calls/posting/*", "/_calls/practice/details",
       "/_calls/practice/update", "/_calls/releasing/release",
     ],
     refused: [(signed_out, "/_calls/board/*")],

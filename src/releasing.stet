@@ -3,6 +3,7 @@ import calls { Seen }
 import server/backend { Staff, Tx, User }
 import ../share/weeks { Week }
 import ./access
+import ./history
 import ./island_time { week_at }
 import ./rota
 import ./state { Booking, State }
@@ -28,6 +29,10 @@ pub fn holding(week: Week, booking: Booking, this_week: Week) -> Holding {
   Holding { week, doctor_id: booking.doctor_id, effect }
 }
 
+fn Holding.weeks_freed(self) -> List<Week> {
+  if @effect is :releases(popular) { [@week, popular] } else { [@week] }
+}
+
 export mutation give_back(user: User, edit db: State, edit tx: Tx, seen: Seen<Holding>) {
   // Any other week that goes is the one that the doctor was warned of.
   claim every other: Week {
@@ -41,6 +46,7 @@ export mutation give_back(user: User, edit db: State, edit tx: Tx, seen: Seen<Ho
   if rota.why_kept(week, booking, this_week) is some(reason) { fail calls.invalid(reason) }
   check_warned(seen, holding(week, booking, this_week))
   rota.release(edit db, week, this_week)
+  history.record(edit db, edit tx, user.id, :gave_back, seen.value.weeks_freed())
 }
 
 // For a doctor who can't come. Unlike giving back, this works in the week itself.
@@ -53,6 +59,7 @@ export mutation release(_: Staff, edit db: State, edit tx: Tx, seen: Seen<Holdin
 
   check_warned(seen, holding(week, booking, this_week))
   rota.release(edit db, week, this_week)
+  history.record(edit db, edit tx, booking.doctor_id, :released, seen.value.weeks_freed())
 }
 
 fn check_warned(seen: Seen<Holding>, current: Holding) {

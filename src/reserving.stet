@@ -3,6 +3,7 @@ import calls { Seen }
 import server/backend { Tx, User }
 import ../share/weeks { Kind, Week }
 import ./access
+import ./history
 import ./island_time { week_at }
 import ./rota
 import ./state { State }
@@ -18,6 +19,7 @@ export mutation reserve(user: User, edit db: State, edit tx: Tx, seen: Seen<Offe
   access.check_is_doctor(user)
   check_offer(db, seen)
   rota.reserve(edit db, user.id, seen.value.week, week_at(tx.now))
+  history.record(edit db, edit tx, user.id, :reserved, [seen.value.week])
 }
 
 // If either week can't be had, neither is reserved.
@@ -33,6 +35,8 @@ export mutation reserve_popular(
   this_week = week_at(tx.now)
   if hard.is_new { rota.reserve(edit db, user.id, hard.week, this_week) }
   rota.reserve_popular(edit db, user.id, seen.value.week, hard.week, this_week)
+  gained: List<Week> = if hard.is_new { [seen.value.week, hard.week] } else { [seen.value.week] }
+  history.record(edit db, edit tx, user.id, :reserved, gained)
 }
 
 export mutation change_hard_week(
@@ -44,8 +48,13 @@ export mutation change_hard_week(
 ) {
   access.check_is_doctor(user)
   this_week = week_at(tx.now)
-  if hard.is_new { rota.reserve(edit db, user.id, hard.week, this_week) }
+  if hard.is_new {
+    rota.reserve(edit db, user.id, hard.week, this_week)
+    history.record(edit db, edit tx, user.id, :reserved, [hard.week])
+  }
+
   rota.change_hard_week(edit db, user.id, popular, hard.week, this_week)
+  history.record(edit db, edit tx, user.id, :paired, [popular, hard.week])
 }
 
 fn check_offer(db: State, seen: Seen<Offer>) {

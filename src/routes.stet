@@ -4,6 +4,7 @@ import server/http
 import ./account
 import ./account_mail
 import ./board
+import ./history
 import ./island
 import ./people
 import ./posting
@@ -25,6 +26,7 @@ pub fn config() -> http.Config {
 pub fn add(edit router: backend.Router) {
   account.add_routes(edit router)
   board.add_routes(edit router)
+  history.add_routes(edit router)
   island.add_routes(edit router)
   people.add_routes(edit router)
   posting.add_routes(edit router)

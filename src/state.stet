@@ -58,11 +58,16 @@ pub BookingIndexes is store.Indexes<Week, Booking> {
   fn add_keys(edit self, _week: Week, booking: Booking) { @doctor.add(booking.doctor_id) }
 }
 
+pub type Deed = reserved | paired | gave_back | released
+
+pub data Entry { at: Moment, doctor_id: Text, deed: Deed, weeks: List<Week> }
+
 pub type State {
   pub practice: Practice = Practice {},
   pub cottage: Private<Cottage> = private_cottage(""),
   pub profiles: store.Table<Text, Private<Profile>> = store.Table(),  // by account id
   pub postings: store.Table<Week, Posting> = store.Table(),
+  pub history: store.Table<Text, Entry> = store.Table(),  // oldest first
 
   // The key is the week, so there's no room for a second doctor.
   pub bookings: store.Table<Week, Booking, store.InMemory, BookingIndexes> = store.Table(),
@@ -93,7 +98,7 @@ pub State is saved_state.Stored {
   // This runs after every change, whichever mutation or job made it. If a rule is broken, nothing
   // is saved. Each `proved require` has `stet prove` show that no change ever does break it.
   fn rules(before: State, after: State, edit tx: saved_state.Tx) {
-    State { practice, cottage, profiles, postings, bookings } = after
+    State { practice, cottage, profiles, postings, history, bookings } = after
     is_manager = tx.role >= Role.manager.rank()
     this_week = week_at(tx.now)
 
@@ -102,6 +107,11 @@ pub State is saved_state.Stored {
 
     same_details = practice == before.practice and cottage == before.cottage
     tx.guard_rule("only a manager edits the practice's details", same_details or is_manager)
+
+    tx.guard_rule(
+      "the history is never rewritten",
+      history.all_old_rows(before.history, _ => false),
+    )
 
     by_manager = postings.all_changes(before.postings, (_, _, _) => is_manager)
     kept_postings = tx.keeps_rule("only a manager posts, marks or withdraws a week", by_manager)

@@ -15,6 +15,13 @@ fn sample() -> State {
   for hard in [winter, open_winter] { db.postings.put(hard, Posting { kind: :hard }) }
   db.postings.put(autumn, Posting { kind: :ordinary })
   pair(edit db, "ann", summer, winter)
+  db.history.put("1", Entry {
+    at: Moment.epoch(),
+    doctor_id: "ann",
+    deed: :reserved,
+    weeks: [summer],
+  })
+
   db
 }
 
@@ -52,6 +59,10 @@ test "only a manager edits the practice's details" {
   who = each("mo", "ann")
   expect is_allowed(who, db => { db.practice.island = "Torsay" }) == (who == "mo")
   expect is_allowed(who, db => { db.cottage = private_cottage("No key") }) == (who == "mo")
+}
+
+test "the history is never rewritten" {
+  expect not is_allowed(each("mo", "ann"), db => db.history.remove("1"))
 }
 
 test "only a manager posts, marks or withdraws a week" {

@@ -4,6 +4,7 @@ import site
 import ./layout { Shell }
 import ./account_screen
 import ./board_screen
+import ./history_screen
 import ./island_screen
 import ./my_weeks_screen
 import ./people_screen

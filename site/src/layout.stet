@@ -58,6 +58,7 @@ view Sections(is_manager: Bool) {
     <Section path="weeks" label="Weeks"><Icon name={icons.calendar_days}/></Section>
     if is_manager {
       <Section path="people" label="People"><Icon name={icons.users}/></Section>
+      <Section path="history" label="History"><Icon name={icons.scroll_text}/></Section>
       <Section path="practice" label="Practice"><Icon name={icons.settings}/></Section>
     } else {
       <Section path="my-weeks" label="My weeks"><Icon name={icons.luggage}/></Section>

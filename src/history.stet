@@ -1,0 +1,40 @@
+// What has happened to the weeks, so that a manager can see who gave back what, and when.
+import fields
+import server/backend { Staff, Tx, User }
+import ../share/weeks { Week }
+import ./access
+import ./state { Deed, Entry, State }
+
+pub data Happening { key id: Text, at: Moment, doctor: Text, what: Text, weeks: Text }
+
+pub Happening is fields.Fields
+
+// Several years' worth, for one post.
+const most_shown = 1_000
+
+// Newest first.
+export query recent(staff: Staff, db: State) -> List<Happening> {
+  db.history.all().reversed().limit(most_shown).map(row => {
+    entry = row.value()
+    Happening {
+      id: row.key(),
+      at: entry.at,
+      doctor: access.name_of(db, User.of_staff(staff), entry.doctor_id),
+      what: label(entry.deed),
+      weeks: listed(entry.weeks),
+    }
+  })
+}
+
+pub fn record(edit db: State, edit tx: Tx, doctor_id: Str, deed: Deed, weeks: List<Week>) {
+  db.history.insert(tx.new_id(), Entry { at: tx.now, doctor_id, deed, weeks })
+}
+
+table label(deed: Deed) -> Str {
+  :reserved  => "Reserved"
+  :paired    => "Paired"
+  :gave_back => "Gave back"
+  :released  => "Released by a manager"
+}
+
+pub fn listed(weeks: [Week]) -> Text { weeks.map(week => week.dates()).join(" and ") }

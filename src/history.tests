@@ -1,0 +1,39 @@
+import test_tabs { css }
+import server/scenarios
+import ./main { play }
+import ./people { doctor }
+import ./releasing { giving_back, releasing }
+import ./season {
+  change_pair, december, january, july, late_july, october, post_season, refusal, reserve,
+  reserve_pair, spend,
+}
+
+with scenarios, test_tabs
+
+test "a manager sees what each doctor did, newest first, and nothing that was refused" {
+  play(() => {
+    (mo, ann, bo) = (post_season(), doctor("Ann"), doctor("Bo"))
+    tab = mo.open_tab("/history")
+    expect tab.is_visible("Nobody has reserved a week yet.")
+
+    ann.send(reserve_pair(july, december))
+    expect refusal(bo, reserve(december)) != ""
+    bo.send(reserve(october))
+    ann.send(change_pair(july, january))
+    ann.send(spend(late_july, december))
+    ann.send(giving_back(ann, january))
+    mo.send(releasing(late_july))
+    tab.reload()
+    cells = tab.texts(css("tbody td:not(:last-child)"))
+    expect cells.chunks(3).map(row => row.join(" | ")) == [
+      "Ann | Released by a manager | 26 Jul – 1 Aug 2027",
+      "Ann | Gave back | 10–16 Jan 2028 and 5–11 Jul 2027",
+      "Ann | Reserved | 26 Jul – 1 Aug 2027",
+      "Ann | Paired | 5–11 Jul 2027 and 10–16 Jan 2028",
+      "Ann | Reserved | 10–16 Jan 2028",
+      "Bo | Reserved | 4–10 Oct 2027",
+      "Ann | Reserved | 5–11 Jul 2027 and 6–12 Dec 2027",
+    ]
+    expect ann.send(Server.history.recent()) fails e and e.kind is :forbidden
+  })
+}
