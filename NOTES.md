@@ -30,3 +30,4 @@ The brief is silent on these. Each says what the app does today.
 - A manager can release any week that hasn't ended, with the same effect on its pair as giving it back.
 - A doctor can move a popular week to another hard week, until its present one begins.
 - Giving back a popular week keeps its hard week, which then unlocks another.
+- Managers get an email when a doctor gives a week back, and a doctor gets one when a manager releases theirs.

@@ -5,6 +5,7 @@ import ../share/weeks { Week }
 import ./access
 import ./history
 import ./island_time { week_at }
+import ./letters
 import ./rota
 import ./state { Booking, State }
 
@@ -46,7 +47,9 @@ export mutation give_back(user: User, edit db: State, edit tx: Tx, seen: Seen<Ho
   if rota.why_kept(week, booking, this_week) is some(reason) { fail calls.invalid(reason) }
   check_warned(seen, holding(week, booking, this_week))
   rota.release(edit db, week, this_week)
-  history.record(edit db, edit tx, user.id, :gave_back, seen.value.weeks_freed())
+  freed = seen.value.weeks_freed()
+  history.record(edit db, edit tx, user.id, :gave_back, freed)
+  letters.tell_managers_given_back(edit tx, access.name_of(db, user, user.id), freed)
 }
 
 // For a doctor who can't come. Unlike giving back, this works in the week itself.
@@ -59,7 +62,9 @@ export mutation release(_: Staff, edit db: State, edit tx: Tx, seen: Seen<Holdin
 
   check_warned(seen, holding(week, booking, this_week))
   rota.release(edit db, week, this_week)
-  history.record(edit db, edit tx, booking.doctor_id, :released, seen.value.weeks_freed())
+  freed = seen.value.weeks_freed()
+  history.record(edit db, edit tx, booking.doctor_id, :released, freed)
+  letters.tell_doctor_released(edit tx, booking.doctor_id, freed)
 }
 
 fn check_warned(seen: Seen<Holding>, current: Holding) {

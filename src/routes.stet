@@ -6,6 +6,7 @@ import ./account_mail
 import ./board
 import ./history
 import ./island
+import ./letters
 import ./people
 import ./posting
 import ./practice
@@ -37,6 +38,7 @@ pub fn add(edit router: backend.Router) {
   stays.add_routes(edit router)
   backend.add_sign_out(edit router, database)
   router.background(() => account_mail.send_links(database))
+  router.background(() => letters.send_all())
 }
 
 // Says who sent each request.

@@ -1,0 +1,70 @@
+// Mail for those who lose by someone else's change: managers when a week is given back, and a
+// doctor when theirs is released. A letter is queued in the change that causes it.
+import error
+import json { Json }
+import smtp
+import server/backend { Tx }
+import server/jobs
+import server/mail
+import ../share/weeks { Week }
+import ./history { listed }
+import ./mail_settings { Mailer }
+import ./roles
+import ./state { database }
+
+data Letter { to_id: Text, subject: Text, text: Text }
+
+Letter is Json { is_saved = true }
+
+data Letters {}
+
+Letters is jobs.Queue {
+  name = "letters"
+  Value = Letter
+}
+
+pub fn tell_managers_given_back(edit tx: Tx, doctor: Str, weeks: [Week]) {
+  for member in tx.members.list().items {
+    if member.disabled or member.invited or roles.with_rank(member.role) is not :manager {
+      continue
+    }
+
+    queue(edit tx, Letter {
+      to_id: member.id,
+      subject: "No doctor for {listed(weeks)}",
+      text: "{doctor} has given back {listed(weeks)}. Other doctors can now step in.",
+    })
+  }
+}
+
+pub fn tell_doctor_released(edit tx: Tx, doctor_id: Str, weeks: [Week]) {
+  queue(edit tx, Letter {
+    to_id: doctor_id,
+    subject: "Your weeks on the island have changed",
+    text: "The practice manager has released you from {listed(weeks)}. If that's a surprise, please get in touch with the practice.",
+  })
+}
+
+fn queue(edit tx: Tx, letter: Letter) { Letters {}.add(edit tx, letter.to_id, letter) }
+
+// Runs until the server stops. If mail isn't set up, account_mail.stet logs why, and letters wait.
+pub fn send_all() {
+  mailer = mail_settings.mailer() catch _ { return }
+  site_url = mail_settings.site_url() catch _ { return }
+  Letters {}.run_calls(database, :one_peer, job => send(mailer, site_url, job))
+}
+
+fn send(mailer: Mailer, site_url: Href, job: jobs.Job<Letter>) {
+  member = database.members().get(job.value.to_id) else return
+  address = smtp.Address.parse_international(member.name)
+    else fail jobs.give_up(error.other("that isn't an email address"))
+  link: Href = "{site_url}/weeks"
+  message = smtp.Mail {
+    sender: smtp.Mailbox { name: "", address: mailer.sender },
+    to: [smtp.Mailbox { name: "", address }],
+    subject: job.value.subject,
+    text: "{job.value.text}\n\n{link}\n",
+  }
+
+  jobs.require_sent(mail.try_send_smtp(mailer.relay, job.idempotency_key, message))
+}

@@ -1,0 +1,40 @@
+import server/scenarios { Checkpoint, checkpoint, last_as_reply, wait }
+import ./main { play }
+import ./people { doctor, invited }
+import ./releasing { giving_back, releasing }
+import ./season { december, july, post_season, reserve_pair }
+
+with scenarios
+
+// The first line of the only mail to them, or "" if there's none.
+pub fn letter_to(name: Str, since: Checkpoint) -> Text {
+  wait(30s)
+  sent = since.outgoing_calls("MAIL {name}@example.com")
+  expect sent.size <= 1
+  if sent.is_empty() { "" } else { copy last_as_reply(sent).body.lines()[0] }
+}
+
+test "every manager is told when a doctor gives weeks back, and no doctor is" {
+  play(() => {
+    (_, _, ann, _) = (post_season(), invited("Max", :manager), doctor("Ann"), doctor("Bo"))
+    ann.send(reserve_pair(july, december))
+    since = checkpoint()
+    ann.send(giving_back(ann, december))
+    for manager in ["mo", "max"] {
+      expect letter_to(manager, since)
+        .starts_with("Ann has given back 6–12 Dec 2027 and 5–11 Jul 2027.")
+    }
+
+    expect letter_to("ann", since) == "" and letter_to("bo", since) == ""
+  })
+}
+
+test "a doctor is told when a manager releases their weeks" {
+  play(() => {
+    (mo, ann) = (post_season(), doctor("Ann"))
+    ann.send(reserve_pair(july, december))
+    since = checkpoint()
+    mo.send(releasing(december))
+    expect letter_to("ann", since).contains("released you from 6–12 Dec 2027 and 5–11 Jul 2027.")
+  })
+}
