@@ -31,3 +31,5 @@ The brief is silent on these. Each says what the app does today.
 - A doctor can move a popular week to another hard week, until its present one begins.
 - Giving back a popular week keeps its hard week, which then unlocks another.
 - Managers get an email when a doctor gives a week back, and a doctor gets one when a manager releases theirs.
+- Disabling a doctor releases their weeks after this one. A doctor with weeks to come can't be made a manager.
+- Managers can demote or disable each other, but not themselves.

@@ -4,7 +4,7 @@ import server/two_worlds
 import ../share/weeks { Week }
 import ./account { manager }
 import ./main { play }
-import ./people { doctor, invited }
+import ./people { disabling, doctor, invited }
 import ./posting { NewWeek }
 import ./practice { writing_notes }
 import ./reserving { HardChoice, Offer }
@@ -92,7 +92,7 @@ fn set_up_users(name: Str) -> Customer {
       "/_calls/practice/update", "/_calls/releasing/release",
     ],
     refused: [(signed_out, "/_calls/board/*")],
-    leavers: [(leaver, mo.new_call(Server.people.set_disabled(leaver_id, true)))],
+    leavers: [(leaver, mo.new_call(disabling(leaver_id)))],
   }
 }
 

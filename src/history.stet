@@ -37,4 +37,7 @@ table label(deed: Deed) -> Str {
   :released  => "Released by a manager"
 }
 
-pub fn listed(weeks: [Week]) -> Text { weeks.map(week => week.dates()).join(" and ") }
+pub fn listed(weeks: [Week]) -> Text {
+  dates = weeks.map(week => week.dates())
+  dates.join(if dates.size == 2 { " and " } else { ", " })
+}

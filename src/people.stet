@@ -3,14 +3,21 @@
 //
 // Nothing here sets a password or an address, since whoever can do that can sign in as anyone, and
 // read what's private to them. People choose their own passwords, by a link that's mailed to them.
-import server/backend { After, Staff, Tx, User }
+import calls { Seen }
+import fields
+import server/backend { After, Now, Staff, Tx, User }
 import server/members
 import server/password_reset
+import ../share/weeks { Week }
 import ./access
 import ./account { UserName }
 import ./account_mail
+import ./history
+import ./island_time { week_at }
+import ./letters
 import ./roles
 import ./roles { Role }
+import ./rota
 import ./state { database, State }
 
 // If the role went to whoever joined first, a stranger could take over a new server. If no manager
@@ -25,26 +32,52 @@ pub fn add_first_manager() {
   )
 }
 
+// Someone who is to be disabled, with the weeks that the manager was told they'd lose.
+pub data Departure { id: Text, weeks: List<Week> }
+
+// `unlocked` is how many more popular weeks they've earned.
 pub data Person {
   key id: Text,
-  name: Text,
+  name: UserName,
   email: Text,
   role: Role,
   is_invited: Bool,
   is_disabled: Bool,
   may_change: Bool,
+  to_come: Int,
+  worked: Int,
+  unlocked: Int,
+  departure: Departure,
 }
 
-export query list(staff: Staff) -> List<Person> {
-  database.members().list().items.map(member => Person {
+pub Person is fields.Fields
+
+export query list(staff: Staff, now: Now) -> List<Person> {
+  this_week = week_at(now)
+  database.members()
+    .list().items
+    .map(member => described(database.state(), staff, member, this_week))
+}
+
+fn described(db: State, staff: Staff, member: members.Member, this_week: Week) -> Person {
+  weeks = rota.weeks_of(db, member.id)
+  Person {
     id: member.id,
-    name: access.name_of(database.state(), User.of_staff(staff), member.id),
+    name: access.name_of(db, User.of_staff(staff), member.id),
     email: member.name,
     role: roles.with_rank(member.role),
     is_invited: member.invited,
     is_disabled: member.disabled,
     may_change: member.id != staff.id,
-  })
+    to_come: weeks.count(week => week >= this_week),
+    worked: weeks.count(week => week < this_week),
+    unlocked: rota.spare_weeks(db, member.id).size,
+    departure: departure(db, member.id, this_week),
+  }
+}
+
+fn departure(db: State, id: Str, this_week: Week) -> Departure {
+  Departure { id, weeks: rota.weeks_of(db, id).filter(week => week > this_week) }
 }
 
 // Adds a member, and mails them a link. Until they've used it, inviting them again sends a new one.
@@ -71,21 +104,28 @@ export mutation withdraw(staff: Staff, edit db: State, edit tx: Tx, id: Text) {
   db.profiles.remove(id)
 }
 
-export mutation set_role(staff: Staff, edit _db: State, edit tx: Tx, id: Text, role: Role) {
+export mutation set_role(staff: Staff, edit db: State, edit tx: Tx, id: Text, role: Role) {
+  this_week = week_at(tx.now)
+  if role is :manager and rota.weeks_of(db, id).any(week => week >= this_week) {
+    fail calls.invalid("A manager can't hold weeks, so release theirs first.")
+  }
+
   members.set_role(edit tx, id, role.rank(), members.as_staff(staff), database)
 }
 
-// For someone who has left. They're signed out and can't sign in, and their rows stay.
-export mutation set_disabled(
-  staff: Staff,
-  edit _db: State,
-  edit tx: Tx,
-  id: Text,
-  is_disabled: Bool,
-) {
-  if is_disabled {
-    members.disable(edit tx, id, members.as_staff(staff), database)
-  } else {
-    members.enable(edit tx, id, members.as_staff(staff), database)
-  }
+// For someone who has left. Their later weeks are released, so that islanders don't expect them.
+export mutation disable(staff: Staff, edit db: State, edit tx: Tx, seen: Seen<Departure>) {
+  this_week = week_at(tx.now)
+  leaving = departure(db, seen.value.id, this_week)
+  seen.check_unchanged(leaving, "Their weeks have changed since you saw them. Please look again.")
+  members.disable(edit tx, leaving.id, members.as_staff(staff), database)
+  if leaving.weeks.is_empty() { return }
+
+  for week in leaving.weeks { rota.release(edit db, week, this_week) }
+  history.record(edit db, edit tx, leaving.id, :released, leaving.weeks)
+  letters.tell_doctor_released(edit tx, leaving.id, leaving.weeks)
+}
+
+export mutation enable(staff: Staff, edit _db: State, edit tx: Tx, id: Text) {
+  members.enable(edit tx, id, members.as_staff(staff), database)
 }

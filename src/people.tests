@@ -1,10 +1,15 @@
-import test_tabs { open_tab }
-import server/scenarios { TestClient, anonymous, checkpoint }
+import test_tabs { css }
+import server/scenarios { TestClient, anonymous, checkpoint, wait }
 import ./account { mailed_code, manager, signed_in }
 import ./main { play }
 import ./people
+import ./releasing { held_weeks }
 import ./reset
 import ./roles { Role }
+import ./season {
+  december, january, july, march_hard, march_popular, october, post_season, refusal, reserve,
+  reserve_pair,
+}
 
 // Returns someone whom the manager has invited, and their account's id.
 pub fn invited(name: Str, role: Role) -> (TestClient, Text) {
@@ -22,20 +27,30 @@ pub fn person(asker: TestClient, name: Str) -> Person {
     else panic("not listed")
 }
 
+// Disables someone who holds no weeks.
+pub fn disabling(id: Str) -> calls.ExportCall<()> {
+  Server.people.disable(Seen.of(Departure { id, weeks: [] }))
+}
+
 test "a manager invites another, demotes them, and disables them" with scenarios, test_tabs {
   play(() => {
     (office, since) = (manager().open_tab("/people"), checkpoint())
+    office.click("Invite someone")
     office.type("Their name", "ann")
     office.type("Their email", "ann@example.com")
-    office.type("Their role", "manager")
+    office.type("Their role", "Practice manager")
     office.click("Invite")
     anonymous().send(Server.reset.set_password(mailed_code("ann", since), "a-password"))
 
     ann = signed_in("ann")
     expect ann.send(Server.people.list()).size == 2
-    office.click("Make ann@example.com doctor")
+    wait(5s)
+    office.click("Change ann")
+    office.click("Make a doctor")
     expect ann.send(Server.people.list()) fails e and e.kind is :forbidden
-    office.click("Disable ann@example.com")
+    office.click("Change ann")
+    office.click("Disable")
+    office.click(css("dialog button", text: "Disable"))
     expect ann.send(Server.people.list()) fails e and e.kind is :signed_out
   })
 }
@@ -46,15 +61,81 @@ test "a doctor can't invite anyone, give a role or disable anyone" with scenario
     inviting = Server.people.invite("cy", "cy@example.com", :doctor)
     expect ann.send(inviting) fails e and e.kind is :forbidden
     expect ann.send(Server.people.set_role(ann_id, :manager)) fails e and e.kind is :forbidden
-    expect ann.send(Server.people.set_disabled(bo_id, true)) fails e and e.kind is :forbidden
+    expect ann.send(disabling(bo_id)) fails e and e.kind is :forbidden
   })
 }
 
 test "a manager can disable another, even the first, but not themselves" with scenarios {
   play(() => {
     ((ann, ann_id), first) = (invited("ann", :manager), manager())
-    ann.send(Server.people.set_disabled(person(ann, "mo").id, true))
+    ann.send(disabling(person(ann, "mo").id))
     expect first.send(Server.people.list()) fails e and e.kind is :signed_out
-    expect ann.send(Server.people.set_disabled(ann_id, true)) fails e and e.kind is :forbidden
+    expect ann.send(disabling(ann_id)) fails e and e.kind is :forbidden
+  })
+}
+
+test "a manager sees what each doctor holds, has worked and has unlocked"
+    with scenarios, test_tabs {
+  play(() => {
+    (_, ann, _) = (post_season(), doctor("Ann"), doctor("Bo"))
+    ann.send(reserve_pair(march_popular, december))
+    for week in [march_hard, october, january] { ann.send(reserve(week)) }
+    wait(24h * 14)
+    tab = manager().open_tab("/people")
+    expect tab.texts(css("tbody strong")) == ["Ann", "Bo", "Practice manager"]
+    expect tab.texts(css("tbody td:nth-child(3)")) == ["4", "0", "–"]
+    expect tab.texts(css("tbody td:nth-child(4)")) == ["1", "0", "–"]
+    expect tab.texts(css("tbody td:nth-child(5)")) == ["2", "0", "–"]
+  })
+}
+
+test "disabling a doctor releases their later weeks, after a warning" with scenarios, test_tabs {
+  play(() => {
+    (_, ann, bo) = (post_season(), doctor("Ann"), doctor("Bo"))
+    ann.send(reserve_pair(march_popular, january))
+    ann.send(reserve_pair(july, december))
+    bo.send(reserve(october))
+    wait(24h * 7)
+    tab = manager().open_tab("/people")
+    tab.click("Change Ann")
+    tab.click("Disable")
+    expect tab.has_text(
+      css("dialog.confirm"),
+      "released: 5–11 Jul 2027, 6–12 Dec 2027, 10–16 Jan 2028.",
+    )
+    tab.click(css("dialog button", text: "Disable"))
+    expect held_weeks() == [march_popular, october] and tab.is_visible("Disabled")
+    expect ann.send(reserve(december)) fails e and e.kind is :signed_out
+
+    tab.click("Change Ann")
+    tab.click("Enable")
+    signed_in("Ann").send(reserve(december))
+  })
+}
+
+test "a doctor's weeks aren't lost unseen, by disabling them or making them a manager"
+    with scenarios {
+  play(() => {
+    (mo, (ann, ann_id)) = (post_season(), invited("Ann", :doctor))
+    ann.send(reserve(october))
+    expect refusal(mo, disabling(ann_id)).contains("Their weeks have changed since you saw them.")
+    expect refusal(mo, Server.people.set_role(ann_id, :manager)).contains("release theirs first")
+    expect held_weeks() == [october]
+  })
+}
+
+test "a manager sends an invitation again, and then withdraws it" with scenarios, test_tabs {
+  play(() => {
+    mo = manager()
+    mo.send(Server.people.invite("Ann", "ann@example.com", :doctor))
+    wait(1h)
+    (tab, since) = (mo.open_tab("/people"), checkpoint())
+    tab.click("Change Ann")
+    tab.click("Invite again")
+    code = mailed_code("Ann", since)
+    tab.click("Change Ann")
+    tab.click("Withdraw invitation")
+    expect tab.texts(css("tbody strong")) == ["Practice manager"]
+    expect anonymous().send(Server.reset.set_password(code, "a-password")) fails _
   })
 }
