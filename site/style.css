@@ -27,8 +27,23 @@ h2, h3 { font-family: var(--font-heading) }
 .months :is(h2, h3) { margin-bottom: 0.2rem; font-size: 1.2rem }
 
 .sign-in { width: 100%; max-width: 24rem; margin-inline: auto }
+.sign-in .sky { overflow: hidden; border-radius: var(--radius); background: linear-gradient(100deg, var(--summer-sky), var(--winter-sky)) }
 .signed-out { visibility: hidden }
 .sign-in-again { width: 26rem; border: 0; background: none; box-shadow: none }
 .sign-in-again[open] { display: grid; gap: 1rem }
 .sign-in-again > .row { order: -1 }
 .sign-in-again::backdrop { background: var(--background) }
+
+/* A tablet's bar has no room for a name as well as a manager's five sections. */
+@media (max-width: 72rem) {
+  .account-name { display: none }
+}
+
+/* Three marks have to fit side by side on a phone. */
+@media (max-width: 30rem) {
+  .segmented > button { gap: 0.25rem; padding-inline: 0.45rem; font-size: 0.85rem }
+}
+
+@media print {
+  .staff-link { display: none }
+}

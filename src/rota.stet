@@ -134,7 +134,10 @@ pub fn why_kept(week: Week, booking: Booking, this_week: Week) -> Text? {
   claim (result is none)
     == (week > this_week and not (booking.pairing is :supports(earned) and earned <= this_week))
 
-  if week <= this_week { return "This week has begun, so it can't be given back." }
+  if week <= this_week {
+    return "This week has begun, so it can't be given back. If you can't work it, call the practice."
+  }
+
   if booking.pairing is :supports(popular) and popular <= this_week {
     return "You owe this week for {popular.dates()}. Pair that with another hard week first, or ask the practice manager."
   }

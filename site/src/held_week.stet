@@ -8,10 +8,12 @@ import ./reserve_forms { ChangeHardWeekForm }
 import ./week_sheet { finish }
 
 pub view OwnWeek(held: HeldWeek, options: List<HardOption>) {
-  <p>"You hold this week."</p>
+  <p>
+    if held.has_ended { "You worked this week." } else { "You hold this week." }
+  </p>
   <Pairing effect={held.holding.effect}/>
   if held.why_kept is some(reason) {
-    <p class="muted">{reason}</p>
+    if not held.has_ended { <p class="muted">{reason}</p> }
   } else {
     <GiveBackButton holding={held.holding}/>
   }
@@ -24,7 +26,9 @@ pub view OwnWeek(held: HeldWeek, options: List<HardOption>) {
 }
 
 pub view DoctorsWeek(held: HeldWeek, doctor: Str) {
-  <p>"{doctor} holds this week."</p>
+  <p>
+    if held.has_ended { "{doctor} worked this week." } else { "{doctor} holds this week." }
+  </p>
   <Pairing effect={held.holding.effect}/>
   if not held.has_ended { <ReleaseButton holding={held.holding} doctor={doctor}/> }
 }

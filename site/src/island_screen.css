@@ -1,10 +1,12 @@
 .hero {
+  --seascape-height: clamp(8rem, 17vw, 13.5rem);
   display: grid;
   overflow: hidden;
   border-radius: calc(var(--radius) * 2);
   background: linear-gradient(100deg, var(--summer-sky), var(--winter-sky));
 }
 .hero hgroup { order: -1; z-index: 1; max-width: 46rem; padding: clamp(1.25rem, 4vw, 2.5rem); padding-bottom: 0 }
+.hero :global(svg) { margin-top: clamp(-4rem, 2.5rem - 8vw, 0.5rem) }
 .hero p { color: inherit }
 h1 { margin-block: 0.25rem 0.5rem; font-size: clamp(1.9rem, 5vw, 3rem); line-height: 1.1 }
 .outlook { max-width: 34rem; font-size: 1.1rem }

@@ -42,7 +42,7 @@ pub view Shell(children: view()) in Layout {
         <Sections is_manager={me.is_manager}/>
         <AccountMenu me={me}/>
       } else {
-        <a class="button ghost end" href="/weeks">"Staff sign-in"</a>
+        <a class="button ghost end staff-link" href="/weeks">"Staff sign-in"</a>
       }
     </header>
     children()
@@ -78,8 +78,8 @@ view AccountMenu(me: Me) {
   <div class="row">
     <menus.Menu class="ghost" aria-label="Account">
       view label() {
-        <Avatar name={me.name}/>
-        <span class="wide-only">{me.name}</span>
+        <Avatar name={me.name.strip_prefix("Dr ") else me.name}/>
+        <span class="account-name">{me.name}</span>
       }
       <menus.MenuLink href="/account">"Your account"</menus.MenuLink>
       <menus.MenuItem on.click={Server.sign_out("/")}>"Sign out"</menus.MenuItem>

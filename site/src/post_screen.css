@@ -14,3 +14,9 @@ footer {
   background: var(--background);
 }
 footer p { margin-inline-end: auto; align-self: center }
+
+/* On a phone the nav is along the bottom, and the button has to clear it. */
+@media (max-width: 48rem) {
+  footer { bottom: calc(3.5rem + env(safe-area-inset-bottom)); flex-wrap: wrap }
+  footer p { flex: 1 0 100% }
+}

@@ -1,4 +1,4 @@
-svg { width: 100%; height: clamp(8rem, 17vw, 13.5rem); margin-top: clamp(-4rem, 2.5rem - 8vw, 0.5rem) }
+svg { display: block; width: 100%; height: var(--seascape-height, 7rem) }
 .sun { fill: light-dark(#f7c14f, #d9a441) }
 .far { fill: light-dark(#93a9c6, #34476a) }
 .snow { fill: light-dark(#fff, #c5d3e8) }

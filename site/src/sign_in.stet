@@ -1,9 +1,11 @@
 // Signing in, which loads the page afresh at the same address.
 import ../../src/account
 import ./layout { Field }
+import ./seascape { Seascape }
 
 pub view SignInForm() {
   <div class="card stack sign-in">
+    <div class="sky"><Seascape is_lit={true}/></div>
     <hgroup>
       <h1>"Welcome back"</h1>
       <p>"For visiting doctors and the practice manager."</p>
