@@ -1,14 +1,19 @@
+import calls { Edit, Seen }
 import server/access_test { Customer }
+import server/request_search
 import server/scenarios { TestClient, anonymous }
 import server/two_worlds
 import ../share/weeks { Week }
 import ./account { manager }
 import ./main { play }
 import ./people { disabling, doctor, invited }
-import ./posting { NewWeek }
+import ./posting { Marking, NewWeek }
 import ./practice { writing_notes }
+import ./releasing { giving_back, seen_by }
 import ./reserving { HardChoice, Offer }
-import ./season { december, july, post_season, reserve_pair }
+import ./season {
+  change_pair, december, january, july, october, post_season, reserve, reserve_pair,
+}
 
 // This finds each export by itself, and fails if a user can see or change what's another's, or use
 // what's only for managers. What's meant to be shared is listed.
@@ -20,21 +25,32 @@ test "each route keeps users apart" with scenarios {
     :shared("/_calls/island/*"),
     :shared("/_calls/practice/public_details"),
     :shared_reply("/_calls/stays/mine"),  // It names the doctors before and after.
+    // These can't be repeated, so reserving.tests and releasing.tests have other doctors try them.
+    :untested("POST /_calls/reserving/reserve"),
+    :untested("POST /_calls/reserving/change_hard_week"),
   ])
 }
 
-// The test above lets a `:shared` route send anything. Each test below plays a scene twice,
+// This sends generated requests, moves the clock and restarts the server.
+test "no request breaks a rule or gets a 500" (seed: request_search.Seed) with scenarios {
+  set_time_limit(10m)
+  request_search.run(play, seed, set_up_users)
+}
+
+// The first test lets a `:shared` route send anything. Each test below plays a scene twice,
 // changing only a secret, and fails if any route then sends an outsider something different.
 test "only a manager can tell what a doctor's email address is" with scenarios {
   set_time_limit(5m)
   two_worlds.run(play, worlds => {
-    (mo, bo) = (manager(), doctor("bo"))
+    (mo, bo) = (post_season(), doctor("bo"))
     _ = worlds.secretly_either(
       owner: mo,
       outsiders: [bo, anonymous()],
       () => mo.post_call(Server.people.invite("Ann", "ann@example.com", :doctor)),
       () => mo.post_call(Server.people.invite("Ann", "amy@example.com", :doctor)),
     )
+
+    pry(bo)
   })
 }
 
@@ -46,8 +62,8 @@ test "a visitor can't tell a doctor's name" with scenarios {
     _ = worlds.secretly_either(
       owner: ann,
       outsiders: [anonymous()],
-      () => ann.post_call(Server.account.rename(calls.Edit.of("Ann", "Dr Munro"))),
-      () => ann.post_call(Server.account.rename(calls.Edit.of("Ann", "Dr Nairn"))),
+      () => ann.post_call(Server.account.rename(Edit.of("Ann", "Dr Munro"))),
+      () => ann.post_call(Server.account.rename(Edit.of("Ann", "Dr Nairn"))),
     )
   })
 }
@@ -65,25 +81,36 @@ test "a visitor can't tell which doctor holds a week" with scenarios {
   })
 }
 
+// Reserving a week is meant to tell them, so those calls are the exceptions.
 test "a visitor, or a doctor with no week, can't tell what the cottage's notes say" with scenarios {
   set_time_limit(5m)
-  two_worlds.run(play, worlds => {
-    (mo, bo) = (manager(), doctor("Bo"))
-    _ = worlds.secretly_either(
-      owner: mo,
-      outsiders: [bo, anonymous()],
-      () => mo.post_call(writing_notes("The key safe is 4821.")),
-      () => mo.post_call(writing_notes("The key safe is 9350.")),
-    )
-  })
+  two_worlds.run(
+    play,
+    worlds => {
+      (mo, bo) = (post_season(), doctor("Bo"))
+      _ = worlds.secretly_either(
+        owner: mo,
+        outsiders: [bo, anonymous()],
+        () => mo.post_call(writing_notes("The key safe is 4821.")),
+        () => mo.post_call(writing_notes("The key safe is 9350.")),
+      )
+
+      pry(bo)
+    },
+    except: ["POST /_calls/reserving/reserve", "POST /_calls/reserving/reserve_popular"],
+  )
 }
 
 // This is called for each of two doctors, on one server.
 fn set_up_users(name: Str) -> Customer {
   (user, signed_out, mo) = (doctor(name), doctor("old-{name}"), manager())
   expect signed_out.post("/_calls/sign_out", "").status() == 204
-  reserve_some(mo, user, if name == access_test.names[0] { 0 } else { 1 })
-  (leaver, leaver_id) = invited("left-{name}", :manager)
+  shift = if name == access_test.names[0] { 0 } else { 1 }
+
+  // A manager rightly hears of both doctors, and so has neither's name.
+  (leaver, leaver_id) = invited("leaver{shift}", :doctor)
+  mo.send(Server.people.set_role(leaver_id, :manager))
+  use_some_weeks(mo, user, shift)
   Customer {
     people: [user],
     staff: [copy mo],
@@ -96,16 +123,35 @@ fn set_up_users(name: Str) -> Customer {
   }
 }
 
-// Posts and reserves a few weeks, which differ from the other doctor's by `shift`.
-fn reserve_some(mo: TestClient, user: TestClient, shift: Int) {
-  offers = [
-    Offer { week: july + Week(shift), kind: :popular, note: "" },
-    Offer { week: december + Week(shift), kind: :hard, note: "" },
-    Offer { week: december + Week(shift + 2), kind: :hard, note: "" },
-  ]
+// Posts, reserves and gives back a few weeks, which differ from the other doctor's by `shift`.
+fn use_some_weeks(mo: TestClient, user: TestClient, shift: Int) {
+  popular = Offer { week: july + Week(shift), kind: :popular, note: "" }
+  hard = [0, 2].map(later => Offer { week: december + Week(shift + later), kind: :hard, note: "" })
+  all = [popular] + hard
+  mo.send(Server.posting.post(all.map(it => NewWeek { week: it.week, kind: it.kind })))
+  user.send(Server.reserving.reserve_popular(Seen.of(popular), HardChoice {
+    week: hard[0].week,
+    is_new: true,
+  }))
 
-  mo.send(Server.posting.post(offers.map(it => NewWeek { week: it.week, kind: it.kind })))
-  hard = HardChoice { week: offers[1].week, is_new: true }
-  user.send(Server.reserving.reserve_popular(calls.Seen.of(offers[0]), hard))
-  user.send(Server.reserving.reserve(calls.Seen.of(offers[2])))
+  user.send(change_pair(popular.week, hard[1].week))
+  user.send(giving_back(user, hard[0].week))
+
+  // A week that has been given back is anyone's, and the test takes these to be this doctor's.
+  user.send(Server.reserving.reserve(Seen.of(hard[0])))
+}
+
+// Has a doctor who isn't in on a secret make the calls that two_worlds can't make up by itself.
+// They end with no weeks.
+fn pry(outsider: TestClient) {
+  outsider.send(reserve(october))
+  outsider.send(reserve_pair(july, december))
+  outsider.send(change_pair(july, january))
+
+  marking = Marking { kind: :popular, note: "" }
+  _ = outsider.post_call(Server.posting.update(july, Edit.of(marking, marking)))
+  _ = outsider.post_call(Server.posting.withdraw(july, Seen.of(marking)))
+  _ = outsider.post_call(Server.releasing.release(seen_by(outsider, july)))
+  _ = outsider.post_call(disabling(""))
+  for week in [october, december, january] { outsider.send(giving_back(outsider, week)) }
 }
