@@ -8,7 +8,7 @@ pub data PublicWeek { key week: Week, has_doctor: Bool }
 
 // Every week from this one to the last that's posted, including any between them that aren't.
 export query calendar(db: State, now: Now) -> List<PublicWeek> by anyone {
-  // Islanders are never promised a doctor who isn't booked, or left unaware of one who is.
+  // A week is shown as having a doctor exactly when one holds it.
   claim succeeds and every shown in result {
     shown.has_doctor == (db.bookings.row(shown.week) is not none)
   }

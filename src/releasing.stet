@@ -35,6 +35,8 @@ fn Holding.weeks_freed(self) -> List<Week> {
 }
 
 export mutation give_back(user: User, edit db: State, edit tx: Tx, seen: Seen<Holding>) {
+  claim if succeeds { db.bookings.row(seen.value.week) is none }
+
   // Any other week that goes is the one that the doctor was warned of.
   claim every other: Week {
     if succeeds and other != seen.value.week and (old db).bookings.row(other) is not none {

@@ -104,6 +104,12 @@ pub fn change_hard_week(
     db.bookings.row(popular) == Booking { doctor_id, pairing: :earned_by(hard) }
   }
 
+  claim succeeds
+    == (is_spare(old db, doctor_id, hard)
+      and (old db).bookings.row(popular) is some(held)
+      and held.doctor_id == doctor_id
+      and held.pairing is :earned_by(present)
+      and present > this_week)
   claim every week: Week {
     db.bookings.row(week)?.doctor_id == (old db).bookings.row(week)?.doctor_id
   }
