@@ -21,13 +21,21 @@ h2, h3 { font-family: var(--font-heading) }
 .kind-icon { display: inline-flex; color: var(--ink) }
 .kind-badge { border-color: transparent; background: var(--wash); color: var(--ink) }
 
-.months { display: grid; grid-template-columns: repeat(auto-fill, minmax(min(17rem, 100%), 1fr)); gap: 1.75rem 1.5rem }
+.months {
+  display: grid;
+  grid-template-columns: repeat(auto-fill, minmax(min(17rem, 100%), 1fr));
+  gap: 1.75rem 1.5rem;
+}
 .months > section { display: flex; flex-direction: column; gap: 0.35rem; break-inside: avoid }
 .months > section > * { margin: 0 }
 .months :is(h2, h3) { margin-bottom: 0.2rem; font-size: 1.2rem }
 
 .sign-in { width: 100%; max-width: 24rem; margin-inline: auto }
-.sign-in .sky { overflow: hidden; border-radius: var(--radius); background: linear-gradient(100deg, var(--summer-sky), var(--winter-sky)) }
+.sign-in .sky {
+  overflow: hidden;
+  border-radius: var(--radius);
+  background: linear-gradient(100deg, var(--summer-sky), var(--winter-sky));
+}
 .signed-out { visibility: hidden }
 .sign-in-again { width: 26rem; border: 0; background: none; box-shadow: none }
 .sign-in-again[open] { display: grid; gap: 1rem }
@@ -37,6 +45,10 @@ h2, h3 { font-family: var(--font-heading) }
 /* A tablet's bar has no room for a name as well as a manager's five sections. */
 @media (max-width: 72rem) {
   .account-name { display: none }
+}
+
+@media (48rem < width < 56rem) {
+  .shell > header nav svg { display: none }
 }
 
 /* Three marks have to fit side by side on a phone. */

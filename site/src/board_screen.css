@@ -26,10 +26,17 @@
 .standing span { overflow: hidden; text-overflow: ellipsis; white-space: nowrap }
 
 /* What can be had stands out, and what has gone recedes. */
-.is-locked { border: 1px dashed var(--ink); background: color-mix(in srgb, var(--wash) 35%, transparent) }
+.is-locked {
+  border: 1px dashed var(--ink);
+  background: color-mix(in srgb, var(--wash) 35%, transparent);
+}
 .is-unlocked { border-color: var(--ink) }
 .is-unlocked .standing { font-weight: 600 }
-.is-taken, .is-missed { border-color: var(--border); background: none; color: var(--muted-foreground) }
+.is-taken, .is-missed {
+  border-color: var(--border);
+  background: none;
+  color: var(--muted-foreground);
+}
 :is(.is-taken, .is-missed) :is(.days, .standing) { color: inherit; font-weight: 400 }
 .is-mine { background: var(--ink); color: var(--background) }
 .is-mine .standing, .is-mine :global(.kind-icon) { color: inherit; font-weight: 600 }

@@ -5,7 +5,13 @@
   border-radius: calc(var(--radius) * 2);
   background: linear-gradient(100deg, var(--summer-sky), var(--winter-sky));
 }
-.hero hgroup { order: -1; z-index: 1; max-width: 46rem; padding: clamp(1.25rem, 4vw, 2.5rem); padding-bottom: 0 }
+.hero hgroup {
+  order: -1;
+  z-index: 1;
+  max-width: 46rem;
+  padding: clamp(1.25rem, 4vw, 2.5rem);
+  padding-bottom: 0;
+}
 .hero :global(svg) { margin-top: clamp(-4rem, 2.5rem - 8vw, 0.5rem) }
 .hero p { color: inherit }
 h1 { margin-block: 0.25rem 0.5rem; font-size: clamp(1.9rem, 5vw, 3rem); line-height: 1.1 }
@@ -27,7 +33,12 @@ h2 { font-size: 1.6rem }
   color: var(--muted-foreground);
 }
 .cover { display: flex; align-items: center; gap: 0.35rem }
-.covered { border-color: var(--primary); background: var(--primary); color: var(--primary-foreground); font-weight: 550 }
+.covered {
+  border-color: var(--primary);
+  background: var(--primary);
+  color: var(--primary-foreground);
+  font-weight: 550;
+}
 
 /* For the shop's noticeboard. */
 @media print {

@@ -3,7 +3,13 @@ h2 { font-size: 1.2rem }
 .coming a { font-weight: 600 }
 .coming small { overflow-wrap: anywhere }
 
-.pair { display: grid; grid-template-columns: 1fr auto 1fr; align-items: center; gap: 0.5rem; color: var(--muted-foreground) }
+.pair {
+  display: grid;
+  grid-template-columns: 1fr auto 1fr;
+  align-items: center;
+  gap: 0.5rem;
+  color: var(--muted-foreground);
+}
 .pair + .pair { margin-top: 0.6rem }
 .ticket {
   display: grid;

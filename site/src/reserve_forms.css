@@ -1,5 +1,10 @@
 fieldset { gap: 0.35rem }
-label { padding: 0.55rem 0.7rem; border: 1px solid var(--border); border-radius: var(--radius); cursor: pointer }
+label {
+  padding: 0.55rem 0.7rem;
+  border: 1px solid var(--border);
+  border-radius: var(--radius);
+  cursor: pointer;
+}
 label:has(:checked) { border-color: var(--ink); background: var(--wash) }
 small { display: block; overflow-wrap: anywhere }
 
