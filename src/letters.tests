@@ -1,13 +1,13 @@
 import server/scenarios { Checkpoint, checkpoint, last_as_reply, wait }
 import ./main { play }
-import ./people { doctor, invited }
+import ./people { disabling, doctor, invited }
 import ./releasing { giving_back, releasing }
 import ./season { december, july, post_season, reserve_pair }
 
 with scenarios
 
 // The first line of the only mail to them, or "" if there's none.
-pub fn letter_to(name: Str, since: Checkpoint) -> Text {
+fn letter_to(name: Str, since: Checkpoint) -> Text {
   wait(30s)
   sent = since.outgoing_calls("MAIL {name}@example.com")
   expect sent.size <= 1
@@ -36,5 +36,16 @@ test "a doctor is told when a manager releases their weeks" {
     since = checkpoint()
     mo.send(releasing(december))
     expect letter_to("ann", since).contains("released you from 6–12 Dec 2027 and 5–11 Jul 2027.")
+  })
+}
+
+test "a manager who has left isn't told about doctors" {
+  play(() => {
+    (mo, (_, max_id), ann) = (post_season(), invited("Max", :manager), doctor("Ann"))
+    mo.send(disabling(max_id))
+    ann.send(reserve_pair(july, december))
+    since = checkpoint()
+    ann.send(giving_back(ann, july))
+    expect letter_to("max", since) == "" and letter_to("mo", since) != ""
   })
 }

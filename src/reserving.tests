@@ -179,3 +179,12 @@ test "a link to a week that isn't posted says so" with test_tabs {
     expect tab.is_visible("That week isn't on offer.")
   })
 }
+
+test "a hard week that has begun isn't offered for a pair" with test_tabs {
+  play(() => {
+    (_, _) = (post_season(), doctor("Ann"))
+    wait(24h * 14)
+    tab = signed_in("Ann").open_tab("/weeks/2027-07-05")
+    expect tab.texts(css("dialog label")) == ["6–12 Dec 2027", "10–16 Jan 2028"]
+  })
+}

@@ -85,3 +85,15 @@ test "a doctor downloads their weeks for their own diary" {
       ]
   })
 }
+
+test "a worked hard week that's still spare stays among the pairs" {
+  play(() => {
+    _ = post_season()
+    doctor("Ann").send(reserve(march_hard))
+    wait(24h * 21)
+    tab = signed_in("Ann").open_tab("/my-weeks")
+    expect tab.texts(css(".pair strong")) == ["15–21 Mar 2027", "Choose a week"]
+    tab.click(css(".ticket.hard"))
+    expect tab.is_visible("You worked this week.") and not tab.is_visible("Give back this week")
+  })
+}
