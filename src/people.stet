@@ -77,7 +77,7 @@ fn described(db: State, staff: Staff, member: members.Member, this_week: Week) -
 }
 
 fn departure(db: State, id: Str, this_week: Week) -> Departure {
-  Departure { id, weeks: rota.weeks_of(db, id).filter(week => week > this_week) }
+  Departure { id, weeks: rota.later_weeks(db, id, this_week) }
 }
 
 // Adds a member, and mails them a link. Until they've used it, inviting them again sends a new one.
@@ -115,13 +115,29 @@ export mutation set_role(staff: Staff, edit db: State, edit tx: Tx, id: Text, ro
 
 // For someone who has left. Their later weeks are released, so that islanders don't expect them.
 export mutation disable(staff: Staff, edit db: State, edit tx: Tx, seen: Seen<Departure>) {
+  // The manager was told of all the doctor's weeks after this one, and of no others.
+  claim every week: Week {
+    if succeeds {
+      seen.value.weeks.has(week)
+        == (week > week_at(old tx.now) and (old db).bookings.row(week)?.doctor_id == seen.value.id)
+    }
+  }
+
+  // Those weeks go, and every other keeps its doctor.
+  claim every week: Week {
+    if succeeds and (old db).is_valid() {
+      db.bookings.row(week)?.doctor_id
+        == if seen.value.weeks.has(week) { none } else { (old db).bookings.row(week)?.doctor_id }
+    }
+  }
+
   this_week = week_at(tx.now)
   leaving = departure(db, seen.value.id, this_week)
   seen.check_unchanged(leaving, "Their weeks have changed since you saw them. Please look again.")
   members.disable(edit tx, leaving.id, members.as_staff(staff), database)
   if leaving.weeks.is_empty() { return }
 
-  for week in leaving.weeks { rota.release(edit db, week, this_week) }
+  rota.release_later_weeks(edit db, leaving.id, this_week)
   history.record(edit db, edit tx, leaving.id, :released, leaving.weeks)
   letters.tell_doctor_released(edit tx, leaving.id, leaving.weeks)
 }

@@ -8,7 +8,7 @@ import ./reset
 import ./roles { Role }
 import ./season {
   december, january, july, march_hard, march_popular, october, post_season, refusal, reserve,
-  reserve_pair,
+  reserve_pair, spend,
 }
 
 // Returns someone whom the manager has invited, and their account's id.
@@ -121,6 +121,22 @@ test "a doctor's weeks aren't lost unseen, by disabling them or making them a ma
     expect refusal(mo, disabling(ann_id)).contains("Their weeks have changed since you saw them.")
     expect refusal(mo, Server.people.set_role(ann_id, :manager)).contains("release theirs first")
     expect held_weeks() == [october]
+  })
+}
+
+test "a doctor isn't disabled on a warning that leaves out their newest week"
+    with scenarios, test_tabs {
+  play(() => {
+    (mo, ann) = (post_season(), doctor("Ann"))
+    ann.send(reserve(december))
+    tab = mo.open_tab("/people")
+    tab.click("Change Ann")
+    tab.click("Disable")
+    ann.send(spend(july, december))
+    wait(each(0s, 15s))
+    tab.click(css("dialog button", text: "Disable"))
+    expect tab.has_text(css("body"), "changed since")
+    expect held_weeks() == [july, december] and not person(mo, "Ann").is_disabled
   })
 }
 

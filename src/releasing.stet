@@ -34,7 +34,35 @@ fn Holding.weeks_freed(self) -> List<Week> {
   if @effect is :releases(popular) { [@week, popular] } else { [@week] }
 }
 
+// Whether a change did all that its warning said, and nothing else to any week. This doesn't call
+// `holding`, so a mistake there can't change the promise along with the code.
+spec fn came_true(warned: Holding, before: State, after: State) -> Bool {
+  every week: Week {
+    (was, now) = (before.bookings.row(week), after.bookings.row(week))
+    was_theirs = was?.doctor_id == warned.doctor_id
+    if week == warned.week or warned.effect == :releases(week) {
+      was_theirs and now is none
+    } else if warned.effect == :excuses(week) {
+      was_theirs and now == Booking { doctor_id: warned.doctor_id, pairing: :excused }
+    } else if warned.effect == :spares(week) {
+      was_theirs and rota.is_spare(after, warned.doctor_id, week)
+    } else {
+      now == was
+    }
+  }
+}
+
+spec fn is_up_to_date(warned: Holding, db: State, this_week: Week) -> Bool {
+  db.bookings.row(warned.week) is some(held) and warned == holding(warned.week, held, this_week)
+}
+
 export mutation give_back(user: User, edit db: State, edit tx: Tx, seen: Seen<Holding>) {
+  claim succeeds
+    == (is_up_to_date(seen.value, old db, week_at(old tx.now))
+      and seen.value.doctor_id == user.id
+      and seen.value.week > week_at(old tx.now)
+      and seen.value.effect is not :excuses(_))
+  claim if succeeds and (old db).is_valid() { came_true(seen.value, old db, db) }
   claim if succeeds { db.bookings.row(seen.value.week) is none }
 
   // Any other week that goes is the one that the doctor was warned of.
@@ -56,6 +84,11 @@ export mutation give_back(user: User, edit db: State, edit tx: Tx, seen: Seen<Ho
 
 // For a doctor who can't come. Unlike giving back, this works in the week itself.
 export mutation release(_: Staff, edit db: State, edit tx: Tx, seen: Seen<Holding>) {
+  claim succeeds
+    == (is_up_to_date(seen.value, old db, week_at(old tx.now))
+      and seen.value.week >= week_at(old tx.now))
+  claim if succeeds and (old db).is_valid() { came_true(seen.value, old db, db) }
+
   (week, this_week) = (seen.value.week, week_at(tx.now))
   booking = db.bookings.get(week) else fail calls.invalid("Nobody holds {week.dates()} now.")
   if week < this_week {

@@ -155,6 +155,38 @@ test "a manager whose screen is behind doesn't release a different doctor" {
   })
 }
 
+test "a manager's warning that's out of date doesn't cost a doctor a popular week" {
+  play(() => {
+    (mo, ann) = (post_season(), doctor("Ann"))
+    ann.send(reserve(december))
+    (office, unwarned) = (mo.open_tab("/weeks/2027-12-06"), releasing(december))
+    office.click("Release this week")
+    ann.send(spend(july, december))
+    wait(each(0s, 15s))
+    office.click("Release")
+    expect office.has_text(css("body"), "changed since")
+    expect refusal(mo, unwarned) == "This booking has changed since you saw it. Please look again."
+    expect held_weeks() == [july, december]
+  })
+}
+
+test "a warning is out of date once its popular week has been swapped, or has begun" {
+  play(() => {
+    (mo, ann) = (post_season(), doctor("Ann"))
+    ann.send(reserve_pair(july, december))
+    about_july = seen_by(ann, december)
+    ann.send(giving_back(ann, july))
+    ann.send(spend(march_popular, december))
+    expect refusal(ann, Server.releasing.give_back(about_july)).contains("has changed since")
+    expect refusal(mo, Server.releasing.release(about_july)).contains("has changed since")
+
+    frees_both = releasing(december)
+    wait(24h * 7)
+    expect refusal(manager(), frees_both).contains("has changed since")
+    expect held_weeks() == [march_popular, december]
+  })
+}
+
 // ## Keeping the popular week
 
 test "a doctor moves a popular week to another hard week, and gives back the first" {

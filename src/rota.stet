@@ -25,6 +25,14 @@ pub fn weeks_of(db: State, doctor_id: Str) -> List<Week> {
   db.bookings.all_with_key(it => it.doctor, doctor_id).keys()
 }
 
+pub fn later_weeks(db: State, doctor_id: Str, this_week: Week) -> List<Week> {
+  claim every week: Week {
+    result.has(week) == (week > this_week and db.bookings.row(week)?.doctor_id == doctor_id)
+  }
+
+  weeks_of(db, doctor_id).filter(week => week > this_week)
+}
+
 pub fn spare_weeks(db: State, doctor_id: Str) -> List<Week> {
   claim every week: Week { result.has(week) == is_spare(db, doctor_id, week) }
 
@@ -170,6 +178,32 @@ pub fn release(edit db: State, week: Week, this_week: Week) {
     :supports(popular) => set_pairing(edit db, popular, :excused)
     :earned_by(hard) => set_pairing(edit db, hard, :alone)
     :alone | :excused => {}
+  }
+}
+
+// Frees all of a doctor's weeks after this one, and no others.
+pub fn release_later_weeks(edit db: State, doctor_id: Str, this_week: Week) {
+  claim if (old db).is_valid() { db.is_valid() }
+  claim every week: Week {
+    holder = (old db).bookings.row(week)?.doctor_id
+    if (old db).is_valid() {
+      db.bookings.row(week)?.doctor_id
+        == if week > this_week and holder == doctor_id { none } else { holder }
+    }
+  }
+
+  later = later_weeks(db, doctor_id, this_week)
+  for done, week in later {
+    invariant if (old db).is_valid() { db.is_valid() }
+    invariant every i in 0..done { db.bookings.row(later[i]) is none }
+    invariant every other: Week {
+      holder = db.bookings.row(other)?.doctor_id
+      if (old db).is_valid() {
+        holder == (old db).bookings.row(other)?.doctor_id or (holder is none and later.has(other))
+      }
+    }
+
+    release(edit db, week, this_week)
   }
 }
 
