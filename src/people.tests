@@ -3,7 +3,7 @@ import server/scenarios { TestClient, anonymous, checkpoint, wait }
 import ./account { mailed_code, manager, signed_in }
 import ./main { play }
 import ./people
-import ./releasing { held_weeks }
+import ./releasing { held_weeks, warning_in }
 import ./reset
 import ./roles { Role }
 import ./season {
@@ -99,10 +99,10 @@ test "disabling a doctor releases their later weeks, after a warning" with scena
     tab = manager().open_tab("/people")
     tab.click("Change Ann")
     tab.click("Disable")
-    expect tab.has_text(
-      css("dialog.confirm"),
-      "released: 5–11 Jul 2027, 6–12 Dec 2027, 10–16 Jan 2028.",
-    )
+    expect warning_in(tab) == [
+      "Disable Ann?",
+      "They won't be able to sign in, and these weeks will be released: 5–11 Jul 2027, 6–12 Dec 2027, 10–16 Jan 2028.",
+    ]
     tab.click(css("dialog button", text: "Disable"))
     expect held_weeks() == [march_popular, october] and tab.is_visible("Disabled")
     expect ann.send(reserve(december)) fails e and e.kind is :signed_out

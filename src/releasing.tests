@@ -1,6 +1,6 @@
 import calls { ExportCall }
 import tasks
-import test_tabs { css }
+import test_tabs { BrowserTab, css }
 import server/scenarios { TestClient, wait }
 import ./account { manager, signed_in }
 import ./board { standings }
@@ -184,6 +184,83 @@ test "a warning is out of date once its popular week has been swapped, or has be
     wait(24h * 7)
     expect refusal(manager(), frees_both).contains("has changed since")
     expect held_weeks() == [march_popular, december]
+  })
+}
+
+// ## The words of each warning
+
+// The question that's being asked, and the warning under it.
+pub fn warning_in(tab: BrowserTab) -> List<Text> { tab.texts(css("dialog.confirm :is(h2, p)")) }
+
+// Ann holds an ordinary week, a spare hard week and two pairs. One pair's popular week has begun.
+fn fill_the_season() {
+  (_, ann) = (post_season(), doctor("Ann"))
+  for week in [march_hard, october] { ann.send(reserve(week)) }
+  ann.send(reserve_pair(july, december))
+  ann.send(reserve_pair(march_popular, january))
+  wait(24h * 7)
+}
+
+const anns_weeks: List<Week> = [march_popular, march_hard, july, october, december, january]
+
+test "a doctor's warning says what giving that week back then does" {
+  (week, warning, also_lost) = each<(Week, Text, Week?)>(
+    (october, "Another doctor can then take it.", none),
+    (march_hard, "Another doctor can then take it.", none),
+    (
+      july,
+      "You'll keep your hard week, 6–12 Dec 2027, which can unlock another popular week.",
+      none,
+    ),
+    (
+      december,
+      "You'll lose your popular week, 5–11 Jul 2027, as well. Other doctors can then take both.",
+      july,
+    ),
+  )
+
+  play(() => {
+    fill_the_season()
+    tab = signed_in("Ann").open_tab("/weeks/{week.monday()}")
+    tab.click("Give back this week")
+    expect warning_in(tab) == ["Give back {week.dates()}?", warning]
+    tab.click("Keep it")
+    expect held_weeks() == anns_weeks
+
+    tab.click("Give back this week")
+    tab.click(if also_lost is none { "Give it back" } else { "Give back both weeks" })
+    expect held_weeks() == anns_weeks.filter(it => it != week and it != also_lost)
+  })
+}
+
+test "a manager's warning says what releasing that week then does" {
+  (week, warning, also_lost) = each<(Week, Text, Week?)>(
+    (october, "Islanders will see that this week has no doctor.", none),
+    (march_hard, "Islanders will see that this week has no doctor.", none),
+    (
+      july,
+      "They'll keep their hard week, 6–12 Dec 2027, which can unlock another popular week.",
+      none,
+    ),
+    (december, "They'll lose their popular week, 5–11 Jul 2027, as well.", july),
+    (
+      january,
+      "Their popular week, 8–14 Mar 2027, has begun, so it will stand with no hard week.",
+      none,
+    ),
+  )
+
+  play(() => {
+    fill_the_season()
+    office = manager().open_tab("/weeks/{week.monday()}")
+    office.click("Release this week")
+    expect warning_in(office) == ["Release Ann from {week.dates()}?", warning]
+    office.click(css("dialog.confirm button", text: "Cancel"))
+    expect held_weeks() == anns_weeks
+
+    office.click("Release this week")
+    office.click("Release")
+    expect held_weeks() == anns_weeks.filter(it => it != week and it != also_lost)
   })
 }
 

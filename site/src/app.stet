@@ -1,6 +1,9 @@
 // The page. Each screen is a view with an address.
 import calls { CallError }
 import site
+import widgets/dialog
+import ../../src/people
+import ../../src/releasing
 import ./layout { Shell }
 import ./account_screen
 import ./board_screen
@@ -14,6 +17,12 @@ import ./reset_screens
 import ./sign_in { SignInForm }
 
 const config = site.Config {}
+
+// No screen frees a week until the person has said yes to a warning. Its words are tested in
+// src/releasing.tests and src/people.tests.
+claim before Server.releasing.give_back(_) { dialog.confirm returned true }
+claim before Server.releasing.release(_) { dialog.confirm returned true }
+claim before Server.people.disable(_) { dialog.confirm returned true }
 
 // This takes a screen's place if there's no such address, or if a query that the screen awaits is
 // refused.
