@@ -6,7 +6,7 @@ import ./access
 import ./history
 import ./island_time { week_at }
 import ./rota
-import ./state { State }
+import ./state { Booking, State }
 
 // A week as the doctor saw it. If the manager has since changed it, they're asked to look again.
 pub data Offer { week: Week, kind: Kind, note: Text }
@@ -15,7 +15,49 @@ pub data Offer { week: Week, kind: Kind, note: Text }
 // page has to say so, or one that's out of date could reserve a week that has been given back.
 pub data HardChoice { key week: Week, is_new: Bool }
 
+// The next four say when a doctor's call is accepted. board.stet claims that the calendar shows
+// the same.
+pub spec fn is_as_posted(db: State, offer: Offer) -> Bool {
+  db.postings.row(offer.week) is some(posting)
+    and posting.kind == offer.kind
+    and posting.note == offer.note
+}
+
+pub spec fn can_reserve_alone(db: State, week: Week, this_week: Week) -> Bool {
+  rota.is_open(db, week, :ordinary, this_week) or rota.is_open(db, week, :hard, this_week)
+}
+
+pub spec fn can_pair_with(db: State, doctor_id: Str, hard: HardChoice, this_week: Week) -> Bool {
+  if hard.is_new {
+    rota.is_open(db, hard.week, :hard, this_week)
+  } else {
+    rota.is_spare(db, doctor_id, hard.week)
+  }
+}
+
+pub spec fn can_move(db: State, doctor_id: Str, popular: Week, this_week: Week) -> Bool {
+  db.bookings.row(popular) is some(held)
+    and held.doctor_id == doctor_id
+    and held.pairing is :earned_by(present)
+    and present > this_week
+}
+
+spec fn holds_pair(db: State, doctor_id: Str, popular: Week, hard: Week) -> Bool {
+  db.bookings.row(popular) == Booking { doctor_id, pairing: :earned_by(hard) }
+    and db.bookings.row(hard) == Booking { doctor_id, pairing: :supports(popular) }
+}
+
 export mutation reserve(user: User, edit db: State, edit tx: Tx, seen: Seen<Offer>) {
+  claim succeeds
+    == (not access.is_manager(user)
+      and is_as_posted(old db, seen.value)
+      and can_reserve_alone(old db, seen.value.week, week_at(old tx.now)))
+  claim if succeeds {
+    db.bookings.row(seen.value.week) == Booking { doctor_id: user.id }
+  }
+
+  claim db.bookings.differs_only_at(old db.bookings, seen.value.week)
+
   access.check_is_doctor(user)
   check_offer(db, seen)
   rota.reserve(edit db, user.id, seen.value.week, week_at(tx.now))
@@ -30,6 +72,18 @@ export mutation reserve_popular(
   seen: Seen<Offer>,
   hard: HardChoice,
 ) {
+  claim succeeds
+    == (not access.is_manager(user)
+      and is_as_posted(old db, seen.value)
+      and rota.is_open(old db, seen.value.week, :popular, week_at(old tx.now))
+      and can_pair_with(old db, user.id, hard, week_at(old tx.now)))
+  claim if succeeds { holds_pair(db, user.id, seen.value.week, hard.week) }
+  claim every other: Week {
+    if other != seen.value.week and other != hard.week {
+      db.bookings.row(other) == (old db).bookings.row(other)
+    }
+  }
+
   access.check_is_doctor(user)
   check_offer(db, seen)
   this_week = week_at(tx.now)
@@ -46,6 +100,19 @@ export mutation change_hard_week(
   popular: Week,
   hard: HardChoice,
 ) {
+  claim succeeds
+    == (not access.is_manager(user)
+      and can_move(old db, user.id, popular, week_at(old tx.now))
+      and can_pair_with(old db, user.id, hard, week_at(old tx.now)))
+  claim if succeeds { holds_pair(db, user.id, popular, hard.week) }
+
+  // The doctor keeps the former hard week, and gains no week but the one that they chose.
+  claim every other: Week {
+    if other != hard.week {
+      db.bookings.row(other)?.doctor_id == (old db).bookings.row(other)?.doctor_id
+    }
+  }
+
   access.check_is_doctor(user)
   this_week = week_at(tx.now)
   if hard.is_new {

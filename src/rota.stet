@@ -5,7 +5,7 @@ import calls
 import ../share/weeks { Kind, Week }
 import ./state { Booking, Pairing, State }
 
-spec fn is_open(db: State, week: Week, kind: Kind, this_week: Week) -> Bool {
+pub spec fn is_open(db: State, week: Week, kind: Kind, this_week: Week) -> Bool {
   db.postings.row(week)?.kind == some(kind) and db.bookings.row(week) is none and week > this_week
 }
 
