@@ -4,15 +4,15 @@ import server/request_search
 import server/scenarios { TestClient, anonymous }
 import server/two_worlds
 import ../share/weeks { Week }
-import ./account { manager }
+import ./account { manager, signed_in }
 import ./main { play }
-import ./people { disabling, doctor, invited }
+import ./people { Departure, disabling, doctor, invited, person }
 import ./posting { Marking, NewWeek }
 import ./practice { writing_notes }
-import ./releasing { giving_back, seen_by }
+import ./releasing { giving_back, releasing, seen_by }
 import ./reserving { HardChoice, Offer }
 import ./season {
-  change_pair, december, january, july, october, post_season, reserve, reserve_pair,
+  change_pair, december, january, july, march_popular, october, post_season, reserve, reserve_pair,
 }
 
 // This finds each export by itself, and fails if a user can see or change what's another's, or use
@@ -34,7 +34,7 @@ test "each route keeps users apart" with scenarios {
 // This sends generated requests, moves the clock and restarts the server.
 test "no request breaks a rule or gets a 500" (seed: request_search.Seed) with scenarios {
   set_time_limit(10m)
-  request_search.run(play, seed, set_up_users)
+  request_search.run(play, seed, set_up_for_search)
 }
 
 // The first test lets a `:shared` route send anything. Each test below plays a scene twice,
@@ -139,6 +139,38 @@ fn use_some_weeks(mo: TestClient, user: TestClient, shift: Int) {
 
   // A week that has been given back is anyone's, and the test takes these to be this doctor's.
   user.send(Server.reserving.reserve(Seen.of(hard[0])))
+}
+
+// The search replays parts of this, so it sends each call that's hard to make up and then undoes
+// it, which lets the same call work again. The weeks are soon, so that they begin as time passes.
+fn set_up_for_search(name: Str) -> Customer {
+  (mo, (user, user_id)) = (manager(), invited(name, :doctor))
+  popular = march_popular + Week(if name == access_test.names[0] { 0 } else { 1 })
+  (hard, other_hard, kept_hard, unwanted) = (popular + 2, popular + 4, popular + 6, popular + 8)
+  mo.send(Server.posting.post([NewWeek { week: unwanted, kind: :ordinary }]))
+  mo.send(Server.posting.withdraw(unwanted, Seen.of(Marking { kind: :ordinary, note: "" })))
+  mo.send(Server.posting.post([NewWeek { week: popular, kind: :popular }]))
+  mo.send(Server.posting.post([hard, other_hard, kept_hard].map(week => NewWeek {
+    week,
+    kind: :hard,
+  })))
+
+  offered = Seen.of(Offer { week: popular, kind: :popular, note: "" })
+  user.send(Server.reserving.reserve_popular(offered, HardChoice { week: hard, is_new: true }))
+  user.send(change_pair(popular, other_hard))
+  user.send(giving_back(user, hard))
+  mo.send(releasing(other_hard))
+
+  mo.send(Server.people.invite("Late", "late-{name}@example.com", :doctor))
+  mo.send(Server.people.withdraw(person(mo, "late-{name}").id))
+
+  keeping = Server.reserving.reserve(Seen.of(Offer { week: kept_hard, kind: :hard, note: "" }))
+  user.send(keeping)
+  mo.send(Server.people.disable(Seen.of(Departure { id: user_id, weeks: [kept_hard] })))
+  mo.send(Server.people.enable(user_id))
+  returned = signed_in(name)
+  returned.send(keeping)
+  Customer { people: [returned], staff: [mo] }
 }
 
 // Has a doctor who isn't in on a secret make the calls that two_worlds can't make up by itself.
