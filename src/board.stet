@@ -6,7 +6,7 @@ import ../share/weeks { Kind, Week, week_of }
 import ./access
 import ./island_time { week_at }
 import ./releasing { Holding }
-import ./reserving { HardChoice }
+import ./reserving { HardChoice, Offer, can_pair_with, can_reserve_alone, is_as_posted }
 import ./rota
 import ./state { Booking, Posting, State, WeekNote }
 
@@ -38,11 +38,43 @@ pub data WeekDetails {
   hard_options: List<HardOption>,
 }
 
+// Whether a week is shown as reserving it would turn out. It's `unlocked` if a hard week that the
+// doctor already holds would get it, and `locked` if they'd have to reserve one too.
+spec fn is_shown_truly(db: State, user: User, shown: ListedWeek, this_week: Week) -> Bool {
+  holder = db.bookings.row(shown.week)?.doctor_id
+  is_open_popular = rota.is_open(db, shown.week, :popular, this_week)
+  has_earned_it = any week: Week {
+    can_pair_with(db, user.id, HardChoice { week, is_new: false }, this_week)
+  }
+
+  is_doctor = not access.is_manager(user)
+  is_as_posted(db, Offer { week: shown.week, kind: shown.kind, note: shown.note })
+    and (shown.doctor is none) == (holder is none)
+    and match shown.standing {
+      :open => can_reserve_alone(db, shown.week, this_week) or (is_open_popular and not is_doctor)
+      :unlocked => is_doctor and is_open_popular and has_earned_it
+      :locked => is_doctor and is_open_popular and not has_earned_it
+      :missed => holder is none and shown.week <= this_week
+      :mine => holder == user.id
+      :taken => holder is not none and holder != user.id
+    }
+}
+
 // This week and those that follow it, in order.
 export query upcoming(user: User, db: State, now: Now) -> Board {
+  claim succeeds and every shown in result.weeks { is_shown_truly(db, user, shown, week_at(now)) }
+  claim succeeds and every week: Week {
+    result.weeks.any(shown => shown.week == week)
+      == (week >= week_at(now) and db.postings.row(week) is not none)
+  }
+
+  claim succeeds
+    and every i in 1..result.weeks.size { result.weeks[i - 1].week < result.weeks[i].week }
+  claim succeeds and every week: Week { result.spare.has(week) == rota.is_spare(db, user.id, week) }
+
   (this_week, spare) = (week_at(now), rota.spare_weeks(db, user.id))
-  weeks = db.postings.all().from(this_week).map(row => {
-    listed(db, user, row.key(), row.value(), this_week, has_spare: not spare.is_empty())
+  weeks = db.postings.all().from(this_week).to_list().map(((week, posting)) => {
+    listed(db, user, week, posting, this_week, has_spare: not spare.is_empty())
   })
 
   Board { is_manager: access.is_manager(user), spare, weeks }
@@ -50,6 +82,19 @@ export query upcoming(user: User, db: State, now: Now) -> Board {
 
 // The week that has this day.
 export query details(user: User, db: State, now: Now, day: Date) -> WeekDetails {
+  claim succeeds == (week_of(day) is some(week) and db.postings.row(week) is not none)
+  claim if succeeds {
+    result.listed.week == week_of(day) and is_shown_truly(db, user, result.listed, week_at(now))
+  }
+
+  // The hard weeks on offer are exactly those that would be accepted.
+  claim every hard: HardChoice {
+    if succeeds {
+      result.hard_options.any(option => option.choice == hard)
+        == can_pair_with(db, user.id, hard, week_at(now))
+    }
+  }
+
   not_posted = calls.not_found("That week isn't on offer.")
   wanted = week_of(day) else fail not_posted
   posting = db.postings.get(wanted) else fail not_posted
@@ -77,6 +122,11 @@ fn held(week: Week, booking: Booking, this_week: Week) -> HeldWeek {
 
 // The hard weeks with which this doctor could pair a popular one.
 fn hard_options(db: State, user: User, this_week: Week) -> List<HardOption> {
+  claim every option in result { can_pair_with(db, user.id, option.choice, this_week) }
+  claim every hard: HardChoice {
+    if can_pair_with(db, user.id, hard, this_week) { result.any(option => option.choice == hard) }
+  }
+
   db.postings.all().to_list().filter_map(((hard, posting)) => {
     is_new = posting.kind is :hard and hard > this_week and not db.bookings.has(hard)
     if not is_new and not rota.is_spare(db, user.id, hard) { return none }
