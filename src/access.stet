@@ -4,11 +4,15 @@ import calls
 import server/backend { User }
 import server/private_rows
 import ../share/weeks { Week }
-import ./roles
+import ./roles { Role }
 import ./rota
 import ./state { Booking, CottageNotes, State, UserName }
 
-pub fn is_manager(user: User) -> Bool { roles.with_rank(user.role) is :manager }
+pub fn is_manager(user: User) -> Bool {
+  claim result == (user.role >= Role.manager.rank())
+
+  roles.with_rank(user.role) is :manager
+}
 
 pub fn check_is_doctor(user: User) {
   if is_manager(user) { fail calls.forbidden("Only doctors can reserve weeks.") }
@@ -40,6 +44,13 @@ pub fn own_booking(db: State, user: User, week: Week) -> Booking {
 
 // Other doctors see who holds a week, but not how it's paired.
 pub fn visible_booking(db: State, user: User, week: Week) -> Booking? {
+  claim result
+    == if is_manager(user) or db.bookings.row(week)?.doctor_id == user.id {
+      db.bookings.row(week)
+    } else {
+      none
+    }
+
   booking = try db.bookings.get(week)
   if booking.doctor_id == user.id or is_manager(user) { booking } else { none }
 }

@@ -5,14 +5,16 @@ import server/scenarios { TestClient, anonymous }
 import server/two_worlds
 import ../share/weeks { Week }
 import ./account { manager, signed_in }
+import ./board
 import ./main { play }
 import ./people { Departure, disabling, doctor, invited, person }
 import ./posting { Marking, NewWeek }
 import ./practice { writing_notes }
-import ./releasing { giving_back, releasing, seen_by }
+import ./releasing { Holding, giving_back, releasing, seen_by }
 import ./reserving { HardChoice, Offer }
 import ./season {
-  change_pair, december, january, july, march_popular, october, post_season, reserve, reserve_pair,
+  change_pair, december, january, july, late_july, march_hard, march_popular, october, post_season,
+  refusal, reserve, reserve_pair, spend,
 }
 
 // This finds each export by itself, and fails if a user can see or change what's another's, or use
@@ -78,6 +80,42 @@ test "a visitor can't tell which doctor holds a week" with scenarios {
       () => ann.post_call(reserve_pair(july, december)),
       () => bo.post_call(reserve_pair(july, december)),
     )
+  })
+}
+
+test "a doctor can't tell how another's weeks are paired" with scenarios {
+  set_time_limit(5m)
+  two_worlds.run(play, worlds => {
+    (mo, ann, bo) = (post_season(), doctor("Ann"), doctor("Bo"))
+    for hard in [december, january] { ann.send(reserve(hard)) }
+    _ = worlds.secretly_either(
+      owner: ann,
+      outsiders: [copy bo, anonymous()],
+      () => ann.post_call(spend(july, december)),
+      () => ann.post_call(spend(july, january)),
+    )
+
+    // Bo asks about each of her weeks, and tries to learn more from how he's refused.
+    bo.send(reserve_pair(late_july, march_hard))
+    guess = Seen.of(Holding { ..seen_by(ann, july).value, effect: :spares(december) })
+    _ = bo.post_call(Server.releasing.give_back(guess))
+    _ = bo.post_call(Server.releasing.release(guess))
+    for hers in [july, december, january] {
+      expect bo.send(Server.board.details(hers.monday())).held is none
+      for call in [
+        reserve_pair(march_popular, hers),
+        spend(march_popular, hers),
+        change_pair(july, hers),
+        change_pair(late_july, hers),
+        change_pair(late_july, hers, is_new: false),
+      ] {
+        expect refusal(bo, call) != ""
+      }
+    }
+
+    // two_worlds makes up more calls from one that works.
+    mo.send(Server.posting.post([NewWeek { week: january + 1, kind: :hard }]))
+    bo.send(change_pair(late_july, january + 1))
   })
 }
 

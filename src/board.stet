@@ -2,6 +2,7 @@
 import calls
 import time { Date }
 import server/backend { Now, User }
+import server/store
 import ../share/weeks { Kind, Week, week_of }
 import ./access
 import ./island_time { week_at }
@@ -73,11 +74,16 @@ export query upcoming(user: User, db: State, now: Now) -> Board {
   claim succeeds and every week: Week { result.spare.has(week) == rota.is_spare(db, user.id, week) }
 
   (this_week, spare) = (week_at(now), rota.spare_weeks(db, user.id))
-  weeks = db.postings.all().from(this_week).to_list().map(((week, posting)) => {
+  weeks = posted_from(db.postings, this_week).map(((week, posting)) => {
     listed(db, user, week, posting, this_week, has_spare: not spare.is_empty())
   })
 
   Board { is_manager: access.is_manager(user), spare, weeks }
+}
+
+// This isn't given the bookings, so privacy.stet's proof can tell that it doesn't depend on them.
+fn posted_from(postings: store.Table<Week, Posting>, first: Week) -> List<(Week, Posting)> {
+  postings.all().from(first).to_list()
 }
 
 // The week that has this day.
@@ -127,11 +133,23 @@ fn hard_options(db: State, user: User, this_week: Week) -> List<HardOption> {
     if can_pair_with(db, user.id, hard, this_week) { result.any(option => option.choice == hard) }
   }
 
-  db.postings.all().to_list().filter_map(((hard, posting)) => {
-    is_new = posting.kind is :hard and hard > this_week and not db.bookings.has(hard)
-    if not is_new and not rota.is_spare(db, user.id, hard) { return none }
-    HardOption { choice: HardChoice { week: hard, is_new }, note: posting.note }
-  })
+  // privacy.stet's proof can follow a `map` over the bookings, but not a `filter_map`.
+  db.postings.all()
+    .to_list()
+    .map(((week, posting)) => hard_option(db, user, week, posting, this_week))
+    .filter_map(option => option)
+}
+
+fn hard_option(
+  db: State,
+  user: User,
+  week: Week,
+  posting: Posting,
+  this_week: Week,
+) -> HardOption? {
+  is_new = posting.kind is :hard and week > this_week and not db.bookings.has(week)
+  if not is_new and not rota.is_spare(db, user.id, week) { return none }
+  HardOption { choice: HardChoice { week, is_new }, note: posting.note }
 }
 
 fn listed(

@@ -22,6 +22,12 @@ pub fn is_spare(db: State, doctor_id: Str, week: Week) -> Bool {
 
 // All the weeks that a doctor holds or has worked, in order.
 pub fn weeks_of(db: State, doctor_id: Str) -> List<Week> {
+  claim every week: Week {
+    result.has(week) == (db.bookings.row(week)?.doctor_id == doctor_id)
+  }
+
+  claim result.strictly_sorted((a, b) => a < b)
+
   db.bookings.all_with_key(it => it.doctor, doctor_id).keys()
 }
 
@@ -35,6 +41,7 @@ pub fn later_weeks(db: State, doctor_id: Str, this_week: Week) -> List<Week> {
 
 pub fn spare_weeks(db: State, doctor_id: Str) -> List<Week> {
   claim every week: Week { result.has(week) == is_spare(db, doctor_id, week) }
+  claim result.strictly_sorted((a, b) => a < b)
 
   weeks_of(db, doctor_id).filter(week => is_spare(db, doctor_id, week))
 }

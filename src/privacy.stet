@@ -1,0 +1,85 @@
+// Proves that a doctor's queries don't tell them how another doctor's weeks are paired. Nothing
+// calls this code. Each proof asks a query twice, with any change to such a pairing in between.
+import time { Date }
+import server/backend { Now, User }
+import ../share/weeks { Week }
+import ./board
+import ./roles { Role }
+import ./rota
+import ./state { Booking, Pairing, State }
+import ./stays
+
+// A refusal could give a secret away too, so it's compared as well.
+type Outcome<T, E> = replied(T) | refused(E)
+
+fn outcome<T, E>(query: fn() -> T fails E) -> Outcome<T, E> {
+  :replied(query() catch refusal { return :refused(refusal) })
+}
+
+// Returns false, and changes nothing, if the user may know how that week is paired. It doesn't ask
+// access.stet, or a mistake there would change the rule along with the code.
+fn pair_secretly(edit db: State, user: User, week: Week, pairing: Pairing) -> Bool {
+  doctor_id = db.bookings.get(week)?.doctor_id else return false
+  if doctor_id == user.id or user.role >= Role.manager.rank() { return false }
+  db.bookings.put(week, Booking { doctor_id, pairing })
+  true
+}
+
+// The prover can't tell by itself that an index finds the same rows in a table that has changed.
+proof fn same_weeks(first: List<Week>, second: List<Week>) {
+  require first.strictly_sorted((a, b) => a < b), second.strictly_sorted((a, b) => a < b)
+  require every week: Week { first.has(week) == second.has(week) }
+  claim identical(first, second)
+
+  same_members_sorted(first, second, (a, b) => a < b)
+}
+
+pub fn details_hide_pairs(
+  edit db: State,
+  user: User,
+  now: Now,
+  day: Date,
+  week: Week,
+  other: Pairing,
+) -> ProofOnly<Bool> fails nothing {
+  claim result
+
+  before = outcome(() => board.details(user, db, now, day))
+  if not pair_secretly(edit db, user, week, other) { return proof_only(true) }
+  after = outcome(() => board.details(user, db, now, day))
+  proof_only(identical(before, after))
+}
+
+pub fn board_hides_pairs(
+  edit db: State,
+  user: User,
+  now: Now,
+  week: Week,
+  other: Pairing,
+) -> ProofOnly<Bool> fails nothing {
+  claim result
+
+  spec was = db
+  before = outcome(() => board.upcoming(user, db, now))
+  if not pair_secretly(edit db, user, week, other) { return proof_only(true) }
+  after = outcome(() => board.upcoming(user, db, now))
+  proof same_weeks(rota.spare_weeks(was, user.id), rota.spare_weeks(db, user.id))
+  proof_only(identical(before, after))
+}
+
+pub fn stays_hide_pairs(
+  edit db: State,
+  user: User,
+  now: Now,
+  week: Week,
+  other: Pairing,
+) -> ProofOnly<Bool> fails nothing {
+  claim result
+
+  spec was = db
+  before = outcome(() => stays.mine(user, db, now))
+  if not pair_secretly(edit db, user, week, other) { return proof_only(true) }
+  after = outcome(() => stays.mine(user, db, now))
+  proof same_weeks(rota.weeks_of(was, user.id), rota.weeks_of(db, user.id))
+  proof_only(identical(before, after))
+}
