@@ -7,7 +7,7 @@ import ../share/weeks { Kind, Week, week_of }
 import ./access
 import ./island_time { week_at }
 import ./releasing { Holding }
-import ./reserving { HardChoice, Offer, can_pair_with, can_reserve_alone, is_as_posted }
+import ./reserving { HardChoice, Offer, can_move, can_pair_with, can_reserve_alone, is_as_posted }
 import ./rota
 import ./state { Booking, Posting, State, WeekNote }
 
@@ -61,6 +61,19 @@ spec fn is_shown_truly(db: State, user: User, shown: ListedWeek, this_week: Week
     }
 }
 
+// Whether a held week has a warning that would be accepted, and just the buttons that would work.
+spec fn offers_what_works(db: State, shown: HeldWeek, this_week: Week) -> Bool {
+  Holding { week, doctor_id, effect } = shown.holding
+  popular = if effect is :releases(earned) | :excuses(earned) { earned } else { week }
+  releasing.is_up_to_date(shown.holding, db, this_week)
+    and (shown.why_kept is none) == releasing.can_give_back(shown.holding, this_week)
+    and shown.has_ended == (week < this_week)
+    and if db.is_valid() {
+      shown.movable
+        == if can_move(db, doctor_id, popular, this_week) { some(popular) } else { none }
+    }
+}
+
 // This week and those that follow it, in order.
 export query upcoming(user: User, db: State, now: Now) -> Board {
   claim succeeds and every shown in result.weeks { is_shown_truly(db, user, shown, week_at(now)) }
@@ -98,6 +111,17 @@ export query details(user: User, db: State, now: Now, day: Date) -> WeekDetails 
     if succeeds {
       result.hard_options.any(option => option.choice == hard)
         == can_pair_with(db, user.id, hard, week_at(now))
+    }
+  }
+
+  // A held week's doctor and the managers get what they need to free it, and nobody else does.
+  claim if succeeds {
+    holder = db.bookings.row(result.listed.week)?.doctor_id
+    match result.held {
+      some(shown) => shown.holding.week == result.listed.week
+        and (holder == user.id or access.is_manager(user))
+        and offers_what_works(db, shown, week_at(now))
+      none => holder is none or (holder != user.id and not access.is_manager(user))
     }
   }
 

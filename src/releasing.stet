@@ -52,16 +52,20 @@ spec fn came_true(warned: Holding, before: State, after: State) -> Bool {
   }
 }
 
-spec fn is_up_to_date(warned: Holding, db: State, this_week: Week) -> Bool {
+pub spec fn is_up_to_date(warned: Holding, db: State, this_week: Week) -> Bool {
   db.bookings.row(warned.week) is some(held) and warned == holding(warned.week, held, this_week)
+}
+
+// Neither the week nor a popular week that it supports may have begun.
+pub spec fn can_give_back(warned: Holding, this_week: Week) -> Bool {
+  warned.week > this_week and warned.effect is not :excuses(_)
 }
 
 export mutation give_back(user: User, edit db: State, edit tx: Tx, seen: Seen<Holding>) {
   claim succeeds
     == (is_up_to_date(seen.value, old db, week_at(old tx.now))
       and seen.value.doctor_id == user.id
-      and seen.value.week > week_at(old tx.now)
-      and seen.value.effect is not :excuses(_))
+      and can_give_back(seen.value, week_at(old tx.now)))
   claim if succeeds and (old db).is_valid() { came_true(seen.value, old db, db) }
   claim if succeeds { db.bookings.row(seen.value.week) is none }
 
