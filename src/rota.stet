@@ -210,6 +210,17 @@ pub fn release_later_weeks(edit db: State, doctor_id: Str, this_week: Week) {
       }
     }
 
+    // `State.rules` needs to know that a week is only excused as its hard week goes.
+    invariant every other: Week {
+      (was, now) = ((old db).bookings.row(other)?.pairing, db.bookings.row(other)?.pairing)
+      if (old db).is_valid() and now is not none and now != was {
+        now == some(:alone)
+          or (now == some(:excused)
+            and was is some(:earned_by(hard))
+            and db.bookings.row(hard) is none)
+      }
+    }
+
     release(edit db, week, this_week)
   }
 }

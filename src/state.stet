@@ -4,6 +4,7 @@ import server/members
 import server/private_rows { Private }
 import server/saved_state
 import server/store
+import ../share/seasons { weeks_ahead }
 import ../share/weeks { Kind, Week }
 import ./island_time { week_at }
 import ./roles { Role }
@@ -103,19 +104,29 @@ pub State is saved_state.Stored {
     this_week = week_at(tx.now)
 
     only_own_name = profiles.all_changes(before.profiles, (id, _, _) => id == tx.user_id)
-    tx.guard_rule("only a manager can set someone else's name", only_own_name or is_manager)
+    kept_names =
+      tx.keeps_rule("only a manager can set someone else's name", only_own_name or is_manager)
+    proved require kept_names
 
     same_details = practice == before.practice and cottage == before.cottage
-    tx.guard_rule("only a manager edits the practice's details", same_details or is_manager)
+    kept_details =
+      tx.keeps_rule("only a manager edits the practice's details", same_details or is_manager)
+    proved require kept_details
 
-    tx.guard_rule(
-      "the history is never rewritten",
-      history.all_old_rows(before.history, _ => false),
-    )
+    only_added = history.all_old_rows(before.history, _ => false)
+    kept_history = tx.keeps_rule("the history is never rewritten", only_added)
+    proved require kept_history
 
     by_manager = postings.all_changes(before.postings, (_, _, _) => is_manager)
     kept_postings = tx.keeps_rule("only a manager posts, marks or withdraws a week", by_manager)
     proved require kept_postings
+
+    in_range = postings.all_changes(before.postings, (week, was, _) => {
+      was is not none or 0 < Int(week) - Int(this_week) <= weeks_ahead
+    })
+
+    kept_range = tx.keeps_rule("a new week is from next Monday until three years on", in_range)
+    proved require kept_range
 
     not_held = postings.all_changes(before.postings, (week, was, now) => {
       was is none or was?.kind == now?.kind or not before.bookings.has(week)
@@ -155,9 +166,29 @@ pub State is saved_state.Stored {
     kept_excuses = tx.keeps_rule("only a manager excuses a week, once it has begun", fair_excuses)
     proved require kept_excuses
 
-    // A change to one week reaches its pair, so these two proofs start from pairs that are sound.
+    // Otherwise the hard week could be kept, and earn a second popular week.
+    hard_week_gone = bookings.all_changes(before.bookings, (_, was, now) => {
+      now?.pairing != some(:excused)
+        or was?.pairing == some(:excused)
+        or (was?.pairing is some(:earned_by(hard)) and not bookings.has(hard))
+    })
+
+    tx.guard_rule("a week is only excused as its hard week is released", hard_week_gone)
+
+    settled = bookings.all_changes(before.bookings, (_, was, now) => {
+      match (was?.pairing, now?.pairing) {
+        (some(:earned_by(former)), some(:earned_by(hard))) => hard == former or former > this_week
+        else => true
+      }
+    })
+
+    kept_settled = tx.keeps_rule("a pair is settled once its hard week has begun", settled)
+    proved require kept_settled
+
+    // A change to one week reaches its pair, so these proofs start from pairs that are sound.
     if not tx.skips_proof {
       proved require if before.is_valid() { own_weeks }
+      proved require if before.is_valid() { hard_week_gone }
       proved require if before.is_valid() { after.is_valid() }
     }
   }

@@ -73,6 +73,18 @@ test "only a manager posts, marks or withdraws a week" {
   expect is_allowed(who, db => db.postings.remove(autumn)) == (who == "mo")
 }
 
+test "a new week is from next Monday until three years on" {
+  (during, ahead) = (week("2027-03-01"), each(0, 1, 156, 157))
+  expect is_allowed("mo", during, db => db.postings.put(during + Week(ahead), Posting {
+    kind: :hard,
+  })) == (ahead is 1 | 156)
+
+  expect is_allowed("mo", winter + 1, db => db.postings.put(winter, Posting {
+    kind: :hard,
+    note: "Gales",
+  }))
+}
+
 test "a held week keeps its mark" {
   expect is_allowed("mo", db => db.postings.put(winter, Posting { kind: :hard, note: "Gales" }))
   expect not is_allowed("mo", db => db.postings.remove(each(summer, winter)))
@@ -115,6 +127,23 @@ test "only a manager excuses a week, once it has begun" {
   })
 
   expect is_excused == (who == "mo" and during == summer)
+}
+
+test "a week is only excused as its hard week is released" {
+  expect not is_allowed("mo", summer, db => {
+    hold(edit db, "ann", winter)
+    hold(edit db, "ann", summer, :excused)
+  })
+}
+
+test "a pair is settled once its hard week has begun" {
+  during = each(winter - 1, winter)
+  is_moved = is_allowed("ann", during, db => {
+    hold(edit db, "ann", winter)
+    pair(edit db, "ann", summer, open_winter)
+  })
+
+  expect is_moved == (during < winter)
 }
 
 test "each popular week has a hard week of its own" {
