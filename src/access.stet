@@ -1,7 +1,7 @@
 // Who may see and do what. Queries and mutations ask these functions, and don't test the user
 // themselves.
 import calls
-import server/backend { User }
+import server/backend { Tx, User }
 import server/private_rows
 import ../share/weeks { Week }
 import ./roles { Role }
@@ -14,8 +14,16 @@ pub fn is_manager(user: User) -> Bool {
   roles.with_rank(user.role) is :manager
 }
 
-pub fn check_is_doctor(user: User) {
-  if is_manager(user) { fail calls.forbidden("Only doctors can reserve weeks.") }
+// `user` has the role that they had when their request arrived. They may have been made a manager
+// while it waited its turn, so this asks the change too.
+pub fn may_reserve(tx: Tx, user: User) -> Bool {
+  claim result == (max(user.role, tx.members.get(user.id)?.role else 0) < Role.manager.rank())
+
+  not is_manager(user) and roles.with_rank(tx.members.get(user.id)?.role else 0) is :doctor
+}
+
+pub fn check_is_doctor(tx: Tx, user: User) {
+  if not may_reserve(tx, user) { fail calls.forbidden("Only doctors can reserve weeks.") }
 }
 
 // This is the only way to read a name, and it takes a User, which only signing in can give.

@@ -113,13 +113,16 @@ test "disabling a doctor releases their later weeks, after a warning" with scena
   })
 }
 
-test "a doctor's weeks aren't lost unseen, by disabling them or making them a manager"
+test "a doctor's weeks aren't lost unseen, by disabling, promoting or removing them"
     with scenarios {
   play(() => {
     (mo, (ann, ann_id)) = (post_season(), invited("Ann", :doctor))
     ann.send(reserve(october))
     expect refusal(mo, disabling(ann_id)).contains("Their weeks have changed since you saw them.")
     expect refusal(mo, Server.people.set_role(ann_id, :manager)).contains("release theirs first")
+    expect mo.send(Server.people.invite("Ann", "ann@example.com", :manager)) fails e
+      and e.code == "taken"
+    expect mo.send(Server.people.withdraw(ann_id)) fails e and e.code == "in_use"
     expect held_weeks() == [october]
   })
 }

@@ -49,7 +49,7 @@ spec fn holds_pair(db: State, doctor_id: Str, popular: Week, hard: Week) -> Bool
 
 export mutation reserve(user: User, edit db: State, edit tx: Tx, seen: Seen<Offer>) {
   claim succeeds
-    == (not access.is_manager(user)
+    == (access.may_reserve(old tx, user)
       and is_as_posted(old db, seen.value)
       and can_reserve_alone(old db, seen.value.week, week_at(old tx.now)))
   claim if succeeds {
@@ -58,7 +58,7 @@ export mutation reserve(user: User, edit db: State, edit tx: Tx, seen: Seen<Offe
 
   claim db.bookings.differs_only_at(old db.bookings, seen.value.week)
 
-  access.check_is_doctor(user)
+  access.check_is_doctor(tx, user)
   check_offer(db, seen)
   rota.reserve(edit db, user.id, seen.value.week, week_at(tx.now))
   history.record(edit db, edit tx, user.id, :reserved, [seen.value.week])
@@ -73,7 +73,7 @@ export mutation reserve_popular(
   hard: HardChoice,
 ) {
   claim succeeds
-    == (not access.is_manager(user)
+    == (access.may_reserve(old tx, user)
       and is_as_posted(old db, seen.value)
       and rota.is_open(old db, seen.value.week, :popular, week_at(old tx.now))
       and can_pair_with(old db, user.id, hard, week_at(old tx.now)))
@@ -84,7 +84,7 @@ export mutation reserve_popular(
     }
   }
 
-  access.check_is_doctor(user)
+  access.check_is_doctor(tx, user)
   check_offer(db, seen)
   this_week = week_at(tx.now)
   if hard.is_new { rota.reserve(edit db, user.id, hard.week, this_week) }
@@ -101,7 +101,7 @@ export mutation change_hard_week(
   hard: HardChoice,
 ) {
   claim succeeds
-    == (not access.is_manager(user)
+    == (access.may_reserve(old tx, user)
       and can_move(old db, user.id, popular, week_at(old tx.now))
       and can_pair_with(old db, user.id, hard, week_at(old tx.now)))
   claim if succeeds { holds_pair(db, user.id, popular, hard.week) }
@@ -113,7 +113,7 @@ export mutation change_hard_week(
     }
   }
 
-  access.check_is_doctor(user)
+  access.check_is_doctor(tx, user)
   this_week = week_at(tx.now)
   if hard.is_new {
     rota.reserve(edit db, user.id, hard.week, this_week)

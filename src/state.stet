@@ -149,6 +149,23 @@ pub State is saved_state.Stored {
 
     tx.guard_rule("doctors reserve and change only their own weeks", own_weeks)
 
+    // `tx.role` is from when the request arrived, so this asks the accounts as they are now.
+    for_doctors = bookings.all_new_values(
+      before.bookings,
+      booking => booking.doctor_id,
+      id => (tx.members.get(id)?.role else 0) < Role.manager.rank(),
+    )
+
+    kept_for_doctors = tx.keeps_rule("a manager isn't given a week", for_doctors)
+    proved require kept_for_doctors
+
+    none_to_come = tx.members.new_roles().all(new => {
+      new.role < Role.manager.rank()
+        or bookings.all_with_key(it => it.doctor, new.id).keys().all(week => week < this_week)
+    })
+
+    tx.guard_rule("a doctor with weeks to come isn't made a manager", none_to_come)
+
     in_time = bookings.all_changes(before.bookings, (week, was, now) => match (was, now) {
       (none, _) => week > this_week
       (_, none) => week > this_week or (week == this_week and is_manager)

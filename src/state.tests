@@ -110,6 +110,35 @@ test "doctors reserve and change only their own weeks" {
   expect not is_allowed("mo", db => hold(edit db, "mo", autumn))
 }
 
+// Adds an account with this role in that change, and returns its id.
+fn add_account(edit tx: saved_state.Tx, role: Role) -> Text {
+  added = members.add_account(edit tx, "cy@example.com", members.no_password(), database)
+  id = added.to_member().id
+  members.set_role(edit tx, id, role.rank(), members.allowed_by_app(), database)
+  id
+}
+
+test "a doctor with weeks to come isn't made a manager" {
+  (role, during) = (each(Role.doctor, Role.manager), each(autumn - 1, autumn, autumn + 1))
+  var tx = saved_state.fake_tx("mo", Week(during).monday().start_of_day(), Role.manager.rank())
+  var db = sample()
+  hold(edit db, add_account(edit tx, role), autumn)
+  saved_state.run_rules(db, db, edit tx)
+  expect (tx.broken_rule is none) == (role is :doctor or during > autumn)
+}
+
+test "a manager isn't given a week, even by a request that they sent as a doctor" {
+  (role, now) = (each(Role.doctor, Role.manager), summer.monday().start_of_day())
+  var earlier = saved_state.fake_tx("mo", now, Role.manager.rank())
+  id = add_account(edit earlier, role)
+  var tx = saved_state.fake_tx(id, now, Role.doctor.rank()), after = sample()
+  tx.members = earlier.members
+  hold(edit after, id, autumn)
+  saved_state.run_rules(sample(), after, edit tx)
+  expect "{tx.broken_rule?.text() else ""}"
+    == if role is :manager { "a manager isn't given a week" } else { "" }
+}
+
 test "a week that has begun stays, unless a manager cuts it short" {
   expect is_allowed("bo", autumn - 1, db => hold(edit db, "bo", autumn))
   expect not is_allowed("bo", autumn, db => hold(edit db, "bo", autumn))

@@ -1,0 +1,76 @@
+// A manager and a doctor act at the same moment. Whichever of them is second has to be refused.
+import calls { Edit, ExportCall, Seen }
+import tasks
+import server/scenarios { TestClient }
+import ./main { play }
+import ./people { disabling, doctor, invited }
+import ./posting { Marking }
+import ./releasing { held_weeks, releasing }
+import ./season { december, july, october, post_season, reserve, reserve_pair, spend }
+
+with scenarios
+
+// Returns whether the doctor's call was the one that succeeded. The other gets a refusal, and not
+// the 500 that a broken rule would bring.
+fn doctor_wins<T: Owned>(
+  mo: TestClient,
+  managers_call: ExportCall<T>,
+  ann: TestClient,
+  doctors_call: ExportCall<()>,
+) -> Bool {
+  statuses = simulate(only: [], () => {
+    tasks.map_index(2, i => if i == 0 {
+      mo.post_call(managers_call).status()
+    } else {
+      ann.post_call(doctors_call).status()
+    })
+  })
+
+  expect statuses.count(status => status == 200) == 1 and statuses.all(status => status < 500)
+  statuses[1] == 200
+}
+
+test "a doctor either reserves a week or is made a manager" {
+  play(() => {
+    (mo, (ann, ann_id)) = (post_season(), invited("Ann", :doctor))
+    is_hers = doctor_wins(mo, Server.people.set_role(ann_id, :manager), ann, reserve(october))
+    expect held_weeks() == if is_hers { [october] } else { [] }
+  })
+}
+
+test "a doctor either reserves a pair or is disabled" {
+  play(() => {
+    (mo, (ann, ann_id)) = (post_season(), invited("Ann", :doctor))
+    is_hers = doctor_wins(mo, disabling(ann_id), ann, reserve_pair(july, december))
+    expect held_weeks() == if is_hers { [july, december] } else { [] }
+  })
+}
+
+test "a hard week is either spent or released" {
+  play(() => {
+    (mo, ann) = (post_season(), doctor("Ann"))
+    ann.send(reserve(december))
+    is_hers = doctor_wins(mo, releasing(december), ann, spend(july, december))
+    expect held_weeks() == if is_hers { [july, december] } else { [] }
+  })
+}
+
+const plain = Marking { kind: :ordinary, note: "" }
+
+test "a week is either reserved or withdrawn" {
+  play(() => {
+    (mo, ann) = (post_season(), doctor("Ann"))
+    withdrawing = Server.posting.withdraw(october, Seen.of(plain))
+    is_hers = doctor_wins(mo, withdrawing, ann, reserve(october))
+    expect held_weeks() == if is_hers { [october] } else { [] }
+  })
+}
+
+test "a week is either reserved as ordinary or marked as popular" {
+  play(() => {
+    (mo, ann) = (post_season(), doctor("Ann"))
+    marking = Server.posting.update(october, Edit.of(plain, Marking { ..plain, kind: :popular }))
+    is_hers = doctor_wins(mo, marking, ann, reserve(october))
+    expect held_weeks() == if is_hers { [october] } else { [] }
+  })
+}
