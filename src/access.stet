@@ -34,11 +34,11 @@ pub fn name_of(db: State, _asker: User, id: Str) -> UserName {
 
 // These are for managers, and for doctors with a week that hasn't ended.
 pub fn cottage_notes(db: State, user: User, this_week: Week) -> CottageNotes? {
-  claim if result is not none {
-    is_manager(user) or any week: Week {
-      week >= this_week and db.bookings.row(week)?.doctor_id == user.id
-    }
+  spec has_week_to_come = any week: Week {
+    week >= this_week and db.bookings.row(week)?.doctor_id == user.id
   }
+
+  claim (result is not none) == (is_manager(user) or has_week_to_come)
 
   is_expected = rota.weeks_of(db, user.id).any(week => week >= this_week)
   if not is_expected and not is_manager(user) { return none }

@@ -1,5 +1,5 @@
 import time
-import ../share/weeks { week }
+import ../share/weeks { Week, week }
 
 fn week_when(moment: Str) -> Week { week_at(time.parse(moment) else never) }
 
@@ -8,4 +8,24 @@ test "a week begins at midnight in Scotland, in summer and in winter" {
   expect week_when("2027-07-04T23:00:00Z") == week("2027-07-05")
   expect week_when("2027-12-05T23:59:59Z") == week("2027-11-29")
   expect week_when("2027-12-06T00:00:00Z") == week("2027-12-06")
+}
+
+// Summer time runs from the last Sunday of March to the last of October. This doesn't use tzdata.
+fn is_summer_time(monday: time.Date) -> Bool {
+  match monday.month {
+    3 => monday.day >= 26
+    4..=9 => true
+    10 => monday.day < 26
+    else => false
+  }
+}
+
+// Every claim about a week that has begun takes `week_at` on trust.
+test "every week until 2100 begins at that moment, and lasts until the next" {
+  for this_week in week("2027-01-04")..week("2100-01-04") {
+    monday = Week(this_week).monday()
+    begins = monday.start_of_day() - if is_summer_time(monday) { 1h } else { 0h }
+    expect week_at(begins - 1ms) == this_week - 1
+    for day in 0..7 { expect week_at(begins + 24h * day) == this_week }
+  }
 }

@@ -39,6 +39,12 @@ export mutation post(_: Staff, edit db: State, edit tx: Tx, new_weeks: List<NewW
 }
 
 export mutation update(_: Staff, edit db: State, week: Week, change: Edit<Marking>) -> Marking {
+  claim if succeeds {
+    db.postings.row(week) == Posting { kind: result.kind, note: result.note }
+  }
+
+  claim db.postings.differs_only_at(old db.postings, week)
+
   saved = marking_of(db, week)
   typed = change.over(saved)
   if typed.kind != saved.kind { check_not_held(db, week) }
@@ -47,6 +53,12 @@ export mutation update(_: Staff, edit db: State, week: Week, change: Edit<Markin
 }
 
 export mutation withdraw(_: Staff, edit db: State, week: Week, seen: Seen<Marking>) {
+  claim succeeds
+    == ((old db).postings.row(week) == Posting { kind: seen.value.kind, note: seen.value.note }
+      and (old db).bookings.row(week) is none)
+  claim if succeeds { db.postings.row(week) is none }
+  claim db.postings.differs_only_at(old db.postings, week)
+
   seen.check_unchanged(marking_of(db, week))
   check_not_held(db, week)
   db.postings.remove(week)

@@ -81,5 +81,15 @@ pub fn stays_hide_pairs(
   if not pair_secretly(edit db, user, week, other) { return proof_only(true) }
   after = outcome(() => stays.mine(user, db, now))
   proof same_weeks(rota.weeks_of(was, user.id), rota.weeks_of(db, user.id))
+
+  // Taken whole, this reply is too much for the prover.
+  prove every held: Week {
+    was.bookings.row(held)?.doctor_id == db.bookings.row(held)?.doctor_id
+  }
+
+  prove if before is :replied(a) and after is :replied(b) { a.cottage_notes == b.cottage_notes }
+  prove if before is :replied(a) and after is :replied(b) { a.coming == b.coming }
+  prove if before is :replied(a) and after is :replied(b) { a.worked == b.worked }
+  prove if before is :replied(a) and after is :replied(b) { a.pairs == b.pairs }
   proof_only(identical(before, after))
 }

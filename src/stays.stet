@@ -22,6 +22,16 @@ pub data Stays {
 }
 
 export query mine(user: User, db: State, now: Now) -> Stays {
+  // A doctor is shown all of their own weeks, and nobody else's.
+  claim succeeds and every week: Week {
+    is_theirs = db.bookings.row(week)?.doctor_id == user.id
+    result.coming.any(it => it.week == week) == (is_theirs and week >= week_at(now))
+      and result.worked.any(it => it.week == week) == (is_theirs and week < week_at(now))
+  }
+
+  claim succeeds
+    and (result.cottage_notes is none) == (result.coming.is_empty() and not access.is_manager(user))
+
   this_week = week_at(now)
   stays = rota.weeks_of(db, user.id).map(week => stay(db, user, week))
   pairs = stays
