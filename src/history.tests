@@ -1,7 +1,8 @@
+import calls { Seen }
 import test_tabs { css }
 import server/scenarios
 import ./main { play }
-import ./people { doctor }
+import ./people { doctor, person }
 import ./releasing { giving_back, releasing }
 import ./season {
   change_pair, december, january, july, late_july, october, post_season, refusal, reserve,
@@ -35,5 +36,37 @@ test "a manager sees what each doctor did, newest first, and nothing that was re
       "Ann | Reserved | 5–11 Jul 2027 and 6–12 Dec 2027",
     ]
     expect ann.send(Server.history.recent()) fails e and e.kind is :forbidden
+  })
+}
+
+test "the history has every week that a manager frees, by releasing one or disabling its doctor" {
+  play(() => {
+    (mo, ann) = (post_season(), doctor("Ann"))
+    ann.send(reserve_pair(july, december))
+    ann.send(reserve_pair(late_july, january))
+    mo.send(releasing(december))
+    mo.send(Server.people.disable(Seen.of(person(mo, "Ann").departure)))
+    expect mo.send(Server.history.recent())[..2].map(it => "{it.doctor} | {it.what} | {it.weeks}")
+      == [
+        "Ann | Released by a manager | 26 Jul – 1 Aug 2027 and 10–16 Jan 2028",
+        "Ann | Released by a manager | 6–12 Dec 2027 and 5–11 Jul 2027",
+      ]
+  })
+}
+
+test "the history shows the latest 1,000 entries" {
+  set_time_limit(2m)
+  play(() => {
+    (mo, ann) = (post_season(), doctor("Ann"))
+    ann.send(reserve(december))
+    ann.send(reserve(january))
+    ann.send(spend(july, december))
+    for _ in 0..499 {
+      for hard in [january, december] { ann.send(change_pair(july, hard, is_new: false)) }
+    }
+
+    shown = mo.send(Server.history.recent())
+    expect shown.size == 1_000 and shown[0].weeks == "5–11 Jul 2027 and 6–12 Dec 2027"
+    expect shown[998..].map(it => it.weeks) == ["5–11 Jul 2027", "10–16 Jan 2028"]
   })
 }

@@ -1,8 +1,10 @@
-import server/scenarios { Checkpoint, checkpoint, last_as_reply, wait }
+import calls { Seen }
+import server/scenarios { Checkpoint, checkpoint, kill, last_as_reply, start, wait }
+import ./account { manager }
 import ./main { play }
-import ./people { disabling, doctor, invited }
+import ./people { disabling, doctor, invited, person }
 import ./releasing { giving_back, releasing }
-import ./season { december, july, post_season, reserve_pair }
+import ./season { december, july, march_popular, october, post_season, reserve, reserve_pair }
 
 with scenarios
 
@@ -20,8 +22,8 @@ test "every manager is told when a doctor gives weeks back, and no doctor is" {
     ann.send(reserve_pair(july, december))
     since = checkpoint()
     ann.send(giving_back(ann, december))
-    for manager in ["mo", "max"] {
-      expect letter_to(manager, since)
+    for name in ["mo", "max"] {
+      expect letter_to(name, since)
         .starts_with("Ann has given back 6–12 Dec 2027 and 5–11 Jul 2027.")
     }
 
@@ -47,5 +49,44 @@ test "a manager who has left isn't told about doctors" {
     since = checkpoint()
     ann.send(giving_back(ann, july))
     expect letter_to("max", since) == "" and letter_to("mo", since) != ""
+  })
+}
+
+test "a doctor whose popular week is excused is only told of the hard one" {
+  play(() => {
+    _ = post_season()
+    doctor("Ann").send(reserve_pair(march_popular, december))
+    wait(24h * 7)
+    since = checkpoint()
+    manager().send(releasing(december))
+    expect letter_to("ann", since).contains("released you from 6–12 Dec 2027. ")
+  })
+}
+
+test "a doctor who is disabled is told which weeks they've lost, if any" {
+  play(() => {
+    (mo, ann, _) = (post_season(), doctor("Ann"), doctor("Bo"))
+    ann.send(reserve(october))
+    ann.send(reserve_pair(july, december))
+    since = checkpoint()
+    for name in ["Ann", "Bo"] {
+      mo.send(Server.people.disable(Seen.of(person(mo, name).departure)))
+    }
+
+    expect letter_to("ann", since).contains("from 5–11 Jul 2027, 4–10 Oct 2027, 6–12 Dec 2027. ")
+    expect letter_to("bo", since) == ""
+  })
+}
+
+test "a letter is still sent if the server is killed as soon as the week has been given back" {
+  play(() => {
+    (_, ann) = (post_season(), doctor("Ann"))
+    ann.send(reserve(october))
+    since = checkpoint()
+    ann.send(giving_back(ann, october))
+    kill()
+    start([])
+    wait(10m)
+    expect not since.outgoing_calls("MAIL mo@example.com").is_empty()
   })
 }
