@@ -44,9 +44,23 @@ pub fn details_hide_pairs(
 ) -> ProofOnly<Bool> fails nothing {
   claim result
 
+  spec was = db
   before = outcome(() => board.details(user, db, now, day))
   if not pair_secretly(edit db, user, week, other) { return proof_only(true) }
   after = outcome(() => board.details(user, db, now, day))
+
+  // The last of these steps needs `--thorough`, unless its proof is in proofs/found.
+  prove every hard: Week {
+    rota.is_spare(was, user.id, hard) == rota.is_spare(db, user.id, hard)
+  }
+
+  prove every held: Week {
+    was.bookings.row(held)?.doctor_id == db.bookings.row(held)?.doctor_id
+  }
+
+  prove if before is :replied(a) and after is :replied(b) { a.held == b.held }
+  prove if before is :replied(a) and after is :replied(b) { a.listed == b.listed }
+  prove if before is :replied(a) and after is :replied(b) { a.hard_options == b.hard_options }
   proof_only(identical(before, after))
 }
 
