@@ -1,5 +1,5 @@
 import calls { Seen }
-import server/scenarios { Checkpoint, checkpoint, kill, last_as_reply, start, wait }
+import server/scenarios { Checkpoint, checkpoint, kill, last_as_reply, set_peer, start, wait }
 import ./account { manager }
 import ./main { play }
 import ./people { disabling, doctor, invited, person }
@@ -88,5 +88,22 @@ test "a letter is still sent if the server is killed as soon as the week has bee
     start([])
     wait(10m)
     expect not since.outgoing_calls("MAIL mo@example.com").is_empty()
+  })
+}
+
+// ## While the relay is failing
+
+test "a letter that has been held up isn't sent to a manager who has left meanwhile" {
+  play(() => {
+    (mo, (_, max_id), ann) = (post_season(), invited("Max", :manager), doctor("Ann"))
+    ann.send(reserve(october))
+    set_peer("smtp", :down)
+    ann.send(giving_back(ann, october))
+    wait(1m)
+    mo.send(disabling(max_id))
+    since = checkpoint()
+    set_peer("smtp", :ok)
+    wait(1h)
+    expect letter_to("max", since) == "" and letter_to("mo", since) != ""
   })
 }
