@@ -107,3 +107,37 @@ test "a letter that has been held up isn't sent to a manager who has left meanwh
     expect letter_to("max", since) == "" and letter_to("mo", since) != ""
   })
 }
+
+type Event = gives_back | disabled | enabled | demoted | promoted | outage | mended | restart
+
+// Max comes and goes as a manager, while Annabel gives a week back and the relay fails.
+test "a doctor's name only reaches those who are managers at the time" (events: [Event; 8]) {
+  set_time_limit(5m)
+  play(() => {
+    (mo, (_, max_id), ann) = (post_season(), invited("Max", :manager), doctor("Annabel"))
+    set_peer("smtp", :down, optional: true)
+    for event in [Event.gives_back] + events[..] + [Event.mended] {
+      since = checkpoint()
+      match event {
+        :gives_back => {
+          ann.send(reserve(october))
+          ann.send(giving_back(ann, october))
+        }
+        :disabled => mo.send(disabling(max_id))
+        :enabled => mo.send(Server.people.enable(max_id))
+        :demoted => mo.send(Server.people.set_role(max_id, :doctor))
+        :promoted => mo.send(Server.people.set_role(max_id, :manager))
+        :outage => set_peer("smtp", :down, optional: true)
+        :mended => set_peer("smtp", :ok, optional: true)
+        :restart => start([])
+      }
+
+      wait(if event is :mended { 2h } else { 1m })
+      max = person(mo, "Max")
+      expect since.places_reached("Annabel").all(place => {
+        place == :mail("mo@example.com")
+          or (place == :mail(max.email) and max.role is :manager and not max.is_disabled)
+      })
+    }
+  })
+}
