@@ -2,6 +2,7 @@
 // themselves.
 import calls
 import server/backend { Tx, User }
+import server/members { Member }
 import server/private_rows
 import ../share/weeks { Week }
 import ./roles { Role }
@@ -12,6 +13,11 @@ pub fn is_manager(user: User) -> Bool {
   claim result == (user.role >= Role.manager.rank())
 
   roles.with_rank(user.role) is :manager
+}
+
+// Mail for managers names doctors, so it only goes to one who could sign in and see them.
+pub fn gets_managers_mail(member: Member) -> Bool {
+  roles.with_rank(member.role) is :manager and not member.disabled and not member.invited
 }
 
 // `user` has the role that they had when their request arrived. They may have been made a manager

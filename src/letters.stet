@@ -7,12 +7,12 @@ import server/backend { Tx }
 import server/jobs
 import server/mail
 import ../share/weeks { Week }
+import ./access
 import ./history { listed }
 import ./mail_settings { Mailer }
-import ./roles
 import ./state { database }
 
-data Letter { to_id: Text, subject: Text, text: Text }
+data Letter { to_id: Text, subject: Text, text: Text, is_for_managers: Bool = false }
 
 Letter is Json { is_saved = true }
 
@@ -25,14 +25,12 @@ Letters is jobs.Queue {
 
 pub fn tell_managers_given_back(edit tx: Tx, doctor: Str, weeks: [Week]) {
   for member in tx.members.list().items {
-    if member.disabled or member.invited or roles.with_rank(member.role) is not :manager {
-      continue
-    }
-
+    if not access.gets_managers_mail(member) { continue }
     queue(edit tx, Letter {
       to_id: member.id,
       subject: "No doctor for {listed(weeks)}",
       text: "{doctor} has given back {listed(weeks)}. Other doctors can now step in.",
+      is_for_managers: true,
     })
   }
 }
@@ -56,6 +54,9 @@ pub fn send_all() {
 
 fn send(mailer: Mailer, site_url: Href, job: jobs.Job<Letter>) {
   member = database.members().get(job.value.to_id) else return
+
+  // They may have left while the letter waited.
+  if job.value.is_for_managers and not access.gets_managers_mail(member) { return }
   address = smtp.Address.parse_international(member.name)
     else fail jobs.give_up(error.other("that isn't an email address"))
   link: Href = "{site_url}/weeks"
