@@ -141,3 +141,17 @@ test "a doctor's name only reaches those who are managers at the time" (events: 
     }
   })
 }
+
+test "a doctor hears that their week was released, though the relay refused the letter at first" {
+  play(() => {
+    (mo, ann) = (post_season(), doctor("Ann"))
+    ann.send(reserve(october))
+    set_peer("smtp", :status(552))
+    mo.send(releasing(october))
+    wait(5m)
+    since = checkpoint()
+    set_peer("smtp", :ok)
+    wait(2h)
+    expect letter_to("ann", since).contains("released you from 4–10 Oct 2027.")
+  })
+}
