@@ -1,10 +1,14 @@
 import calls { Seen }
-import server/scenarios { Checkpoint, checkpoint, kill, last_as_reply, set_peer, start, wait }
+import server/scenarios {
+  Checkpoint, PeerResponse, checkpoint, kill, last_as_reply, set_peer, start, wait,
+}
 import ./account { manager }
 import ./main { play }
 import ./people { disabling, doctor, invited, person }
 import ./releasing { giving_back, releasing }
-import ./season { december, july, march_popular, october, post_season, reserve, reserve_pair }
+import ./season {
+  december, january, july, march_popular, october, post_season, reserve, reserve_pair,
+}
 
 with scenarios
 
@@ -153,5 +157,28 @@ test "a doctor hears that their week was released, though the relay refused the 
     set_peer("smtp", :ok)
     wait(2h)
     expect letter_to("ann", since).contains("released you from 4–10 Oct 2027.")
+  })
+}
+
+test "every letter is sent in the end, however the relay fails and for however long" {
+  set_time_limit(5m)
+  failure = each<PeerResponse>(:down, :drop, :status(451), :status(550), :status(552))
+  lasting = each(5m, 24h * 10)
+  play(() => {
+    (mo, ann, bo, cy) = (post_season(), doctor("Ann"), doctor("Bo"), doctor("Cy"))
+    ann.send(reserve(october))
+    bo.send(reserve(december))
+    cy.send(reserve(january))
+    set_peer("smtp", failure)
+    ann.send(giving_back(ann, october))
+    mo.send(releasing(december))
+    mo.send(Server.people.disable(Seen.of(person(mo, "Cy").departure)))
+    wait(lasting)
+    since = checkpoint()
+    set_peer("smtp", :ok)
+    wait(2h)
+    for (name, week) in [("mo", october), ("bo", december), ("cy", january)] {
+      expect letter_to(name, since).contains(week.dates())
+    }
   })
 }
