@@ -49,7 +49,10 @@ fn queue(edit tx: Tx, letter: Letter) { Letters {}.add(edit tx, letter.to_id, le
 pub fn send_all() {
   mailer = mail_settings.mailer() catch _ { return }
   site_url = mail_settings.site_url() catch _ { return }
-  Letters {}.run_calls(database, :one_peer, job => send(mailer, site_url, job))
+
+  // Even a refusal is tried again, since it may only mean a full mailbox or a spent quota.
+  options = jobs.Options { waits: jobs.doubling(1s, 1h), give_up: :not_ever }
+  Letters {}.run_calls(database, :one_peer, job => send(mailer, site_url, job), options: options)
 }
 
 fn send(mailer: Mailer, site_url: Href, job: jobs.Job<Letter>) {
