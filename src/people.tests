@@ -158,3 +158,19 @@ test "a manager sends an invitation again, and then withdraws it" with scenarios
     expect anonymous().send(Server.reset.set_password(code, "a-password")) fails _
   })
 }
+
+test "sending an invitation again doesn't bring back one that has just been withdrawn"
+    with scenarios, test_tabs {
+  play(() => {
+    mo = manager()
+    mo.send(Server.people.invite("Max", "max@example.com", :manager))
+    tab = mo.open_tab("/people")
+    tab.click("Change Max")
+    tab.set_network(:late_request(5s))
+    tab.click("Invite again")
+    mo.send(Server.people.withdraw(person(mo, "Max").id))
+    wait(30s)
+    expect mo.send(Server.people.list()).map(it => it.email) == ["mo@example.com"]
+    expect tab.has_text(css("body"), "That invitation has been withdrawn.")
+  })
+}
