@@ -174,3 +174,37 @@ test "sending an invitation again doesn't bring back one that has just been with
     expect tab.has_text(css("body"), "That invitation has been withdrawn.")
   })
 }
+
+type Meanwhile = nothing | withdrawn | replaced | renamed | made_a_doctor | disabled | accepted
+
+test "sending an invitation again changes no account, whatever has happened since it was shown"
+    with scenarios, test_tabs {
+  meanwhile = each(Meanwhile.all)
+  play(() => {
+    (mo, since) = (manager(), checkpoint())
+    mo.send(Server.people.invite("Max", "max@example.com", :manager))
+    (code, id, tab) = (mailed_code("Max", since), person(mo, "Max").id, mo.open_tab("/people"))
+    tab.click("Change Max")
+    tab.set_network(:late_request(10s))
+    tab.click("Invite again")
+    match meanwhile {
+      :nothing => {}
+      :withdrawn => mo.send(Server.people.withdraw(id))
+      :replaced => {
+        mo.send(Server.people.withdraw(id))
+        mo.send(Server.people.invite("Maxine", "max@example.com", :doctor))
+      }
+      :renamed => mo.send(Server.people.invite("Maxine", "max@example.com", :manager))
+      :made_a_doctor => mo.send(Server.people.set_role(id, :doctor))
+      :disabled => mo.send(disabling(id))
+      :accepted => anonymous().send(Server.reset.set_password(code, "a-password"))
+    }
+
+    wait(2s)
+    (everyone, settled) = (mo.send(Server.people.list()), checkpoint())
+    wait(1m)
+    expect mo.send(Server.people.list()) == everyone
+    expect settled.outgoing_calls("MAIL max@example.com").size
+      == if meanwhile is :nothing | :renamed | :made_a_doctor { 1 } else { 0 }
+  })
+}
