@@ -200,7 +200,9 @@ fn set_up_for_search(name: Str) -> Customer {
   mo.send(releasing(other_hard))
 
   mo.send(Server.people.invite("Late", "late-{name}@example.com", :doctor))
-  mo.send(Server.people.withdraw(person(mo, "late-{name}").id))
+  late_id = person(mo, "late-{name}").id
+  mo.send(Server.people.invite_again(late_id))
+  mo.send(Server.people.withdraw(late_id))
 
   keeping = Server.reserving.reserve(Seen.of(Offer { week: kept_hard, kind: :hard, note: "" }))
   user.send(keeping)
@@ -223,5 +225,6 @@ fn pry(outsider: TestClient) {
   _ = outsider.post_call(Server.posting.withdraw(july, Seen.of(marking)))
   _ = outsider.post_call(Server.releasing.release(seen_by(outsider, july)))
   _ = outsider.post_call(disabling(""))
+  _ = outsider.post_call(Server.people.invite_again(""))
   for week in [october, december, january] { outsider.send(giving_back(outsider, week)) }
 }

@@ -80,7 +80,7 @@ fn departure(db: State, id: Str, this_week: Week) -> Departure {
   Departure { id, weeks: rota.later_weeks(db, id, this_week) }
 }
 
-// Adds a member, and mails them a link. Until they've used it, inviting them again sends a new one.
+// Adds a member, and mails them a link. If they haven't used an earlier one, this replaces it.
 // Checking the mail settings needs a port, which a transaction can't use. So this returns `After`,
 // and Invitation's `save` is the transaction.
 export mutation invite(_: Staff, name: UserName, email: Text, role: Role) -> After<Invitation, ()> {
@@ -95,6 +95,22 @@ Invitation is backend.Change {
     member = password_reset.invite(edit tx, @email, members.as_staff(staff), database)
     members.set_role(edit tx, member.id, @role.rank(), members.as_staff(staff), database)
     db.set_name(member.id, @name)
+  }
+}
+
+// Mails a new link. It takes only an id, so that a screen that's behind can't bring back an
+// invitation that has been withdrawn, or the role that it used to have.
+export mutation invite_again(_: Staff, id: Text) -> After<Reminder, ()> {
+  account_mail.check_can_send()
+  After(Reminder { id })
+}
+
+data Reminder { id: Text }
+
+Reminder is backend.Change {
+  fn save(self, staff: Staff, edit _db: State, edit tx: Tx) {
+    invitee = tx.members.get(@id) else fail calls.invalid("That invitation has been withdrawn.")
+    _ = password_reset.invite(edit tx, invitee.name, members.as_staff(staff), database)
   }
 }
 

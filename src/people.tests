@@ -62,6 +62,7 @@ test "a doctor can't invite anyone, give a role or disable anyone" with scenario
     expect ann.send(inviting) fails e and e.kind is :forbidden
     expect ann.send(Server.people.set_role(ann_id, :manager)) fails e and e.kind is :forbidden
     expect ann.send(disabling(bo_id)) fails e and e.kind is :forbidden
+    expect ann.send(Server.people.invite_again(bo_id)) fails e and e.kind is :forbidden
   })
 }
 

@@ -100,7 +100,7 @@ view PersonMenu(person: Person) {
 }
 
 fn invite_again(person: Person) {
-  await Server.people.invite(person.name, person.email, person.role)
+  await Server.people.invite_again(person.id)
   toasts.show("A new link is on its way to {person.email}.", kind: :success)
 }
 
