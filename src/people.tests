@@ -114,6 +114,22 @@ test "disabling a doctor releases their later weeks, after a warning" with scena
   })
 }
 
+test "a manager is warned that disabling a doctor lets them off a hard week that they owe"
+    with scenarios, test_tabs {
+  play(() => {
+    _ = post_season()
+    doctor("Ann").send(reserve_pair(march_popular, december))
+    wait(24h * 21)
+    tab = manager().open_tab("/people")
+    tab.click("Change Ann")
+    tab.click("Disable")
+    expect warning_in(tab) == [
+      "Disable Ann?",
+      "They won't be able to sign in, and these weeks will be released: 6–12 Dec 2027. They'll no longer owe a hard week for 8–14 Mar 2027, even if you enable them again.",
+    ]
+  })
+}
+
 test "a doctor's weeks aren't lost unseen, by disabling, promoting or removing them"
     with scenarios {
   play(() => {
