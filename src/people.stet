@@ -32,8 +32,9 @@ pub fn add_first_manager() {
   )
 }
 
-// Someone who is to be disabled, with the weeks that the manager was told they'd lose.
-pub data Departure { id: Text, weeks: List<Week> }
+// Someone who is to be disabled, with the weeks that the manager was told they'd lose, and the
+// popular weeks that would then stand with no hard week.
+pub data Departure { id: Text, weeks: List<Week>, excused: List<Week> = [] }
 
 // `unlocked` is how many more popular weeks they've earned.
 pub data Person {
@@ -144,6 +145,15 @@ export mutation disable(staff: Staff, edit db: State, edit tx: Tx, seen: Seen<De
     if succeeds and (old db).is_valid() {
       db.bookings.row(week)?.doctor_id
         == if seen.value.weeks.has(week) { none } else { (old db).bookings.row(week)?.doctor_id }
+    }
+  }
+
+  // The manager was told of exactly the popular weeks that this leaves with no hard week.
+  claim every week: Week {
+    if succeeds and (old db).is_valid() {
+      seen.value.excused.has(week)
+        == (db.bookings.row(week)?.pairing == some(:excused)
+          and (old db).bookings.row(week)?.pairing != some(:excused))
     }
   }
 
