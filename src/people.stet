@@ -78,7 +78,11 @@ fn described(db: State, staff: Staff, member: members.Member, this_week: Week) -
 }
 
 fn departure(db: State, id: Str, this_week: Week) -> Departure {
-  Departure { id, weeks: rota.later_weeks(db, id, this_week) }
+  Departure {
+    id,
+    weeks: rota.later_weeks(db, id, this_week),
+    excused: rota.weeks_owed_for(db, id, this_week),
+  }
 }
 
 // Adds a member, and mails them a link. If they haven't used an earlier one, this replaces it.

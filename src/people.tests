@@ -7,8 +7,8 @@ import ./releasing { held_weeks, warning_in }
 import ./reset
 import ./roles { Role }
 import ./season {
-  december, january, july, march_hard, march_popular, october, post_season, refusal, reserve,
-  reserve_pair, spend,
+  change_pair, december, january, july, march_hard, march_popular, october, post_season, refusal,
+  reserve, reserve_pair, spend,
 }
 
 // Returns someone whom the manager has invited, and their account's id.
@@ -102,7 +102,7 @@ test "disabling a doctor releases their later weeks, after a warning" with scena
     tab.click("Disable")
     expect warning_in(tab) == [
       "Disable Ann?",
-      "They won't be able to sign in, and these weeks will be released: 5–11 Jul 2027, 6–12 Dec 2027, 10–16 Jan 2028.",
+      "They won't be able to sign in, and these weeks will be released: 5–11 Jul 2027, 6–12 Dec 2027, 10–16 Jan 2028. They'll no longer owe a hard week for 8–14 Mar 2027, even if you enable them again.",
     ]
     tab.click(css("dialog button", text: "Disable"))
     expect held_weeks() == [march_popular, october] and tab.is_visible("Disabled")
@@ -127,6 +127,26 @@ test "a manager is warned that disabling a doctor lets them off a hard week that
       "Disable Ann?",
       "They won't be able to sign in, and these weeks will be released: 6–12 Dec 2027. They'll no longer owe a hard week for 8–14 Mar 2027, even if you enable them again.",
     ]
+  })
+}
+
+test "a warning about disabling is out of date once a popular week that it lists has been paid for"
+    with test_tabs, scenarios {
+  play(() => {
+    _ = post_season()
+    doctor("Ann").send(reserve_pair(march_popular, december))
+    signed_in("Ann").send(reserve(march_hard))
+    wait(24h * 21)
+    mo = manager()
+    warned = Seen.of(person(mo, "Ann").departure)
+    signed_in("Ann").send(change_pair(march_popular, march_hard, is_new: false))
+    expect refusal(mo, Server.people.disable(warned)).contains("have changed since you saw them")
+
+    tab = mo.open_tab("/people")
+    tab.click("Change Ann")
+    tab.click("Disable")
+    expect warning_in(tab)[1]
+      == "They won't be able to sign in, and these weeks will be released: 6–12 Dec 2027."
   })
 }
 

@@ -39,6 +39,20 @@ pub fn later_weeks(db: State, doctor_id: Str, this_week: Week) -> List<Week> {
   weeks_of(db, doctor_id).filter(week => week > this_week)
 }
 
+// The doctor's popular weeks that have begun, and whose hard weeks haven't.
+pub fn weeks_owed_for(db: State, doctor_id: Str, this_week: Week) -> List<Week> {
+  claim every week: Week { result.has(week) == is_owed_for(db, doctor_id, week, this_week) }
+
+  weeks_of(db, doctor_id).filter(week => is_owed_for(db, doctor_id, week, this_week))
+}
+
+fn is_owed_for(db: State, doctor_id: Str, week: Week, this_week: Week) -> Bool {
+  db.bookings.get(week) is some(held)
+    and held.doctor_id == doctor_id
+    and held.pairing is :earned_by(hard)
+    and week <= this_week < hard
+}
+
 pub fn spare_weeks(db: State, doctor_id: Str) -> List<Week> {
   claim every week: Week { result.has(week) == is_spare(db, doctor_id, week) }
   claim result.strictly_sorted((a, b) => a < b)
@@ -196,6 +210,13 @@ pub fn release_later_weeks(edit db: State, doctor_id: Str, this_week: Week) {
     if (old db).is_valid() {
       db.bookings.row(week)?.doctor_id
         == if week > this_week and holder == doctor_id { none } else { holder }
+    }
+  }
+
+  claim every week: Week {
+    (was, now) = ((old db).bookings.row(week)?.pairing, db.bookings.row(week)?.pairing)
+    if (old db).is_valid() {
+      (now == some(:excused) and was != now) == is_owed_for(old db, doctor_id, week, this_week)
     }
   }
 

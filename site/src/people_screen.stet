@@ -5,6 +5,7 @@ import extra/data_table { DataTable }
 import widgets/dialog
 import widgets/menus
 import widgets/toasts
+import ../../share/weeks { Week }
 import ../../src/people { Departure, Person }
 import ./layout { Field, Shell }
 
@@ -117,9 +118,13 @@ fn promote(person: Person) {
 
 fn disabling_warning(departure: Departure) -> Text {
   if departure.weeks.is_empty() { return "They won't be able to sign in." }
-  lost = departure.weeks.map(week => week.dates()).join(", ")
-  "They won't be able to sign in, and these weeks will be released: {lost}."
+  lost: Text =
+    "They won't be able to sign in, and these weeks will be released: {dates_of(departure.weeks)}."
+  if departure.excused.is_empty() { return lost }
+  "{lost} They'll no longer owe a hard week for {dates_of(departure.excused)}, even if you enable them again."
 }
+
+fn dates_of(weeks: [Week]) -> Text { weeks.map(week => week.dates()).join(", ") }
 
 view InviteDialog(on.close) {
   <dialog.Dialog aria-label="Invite someone" on.close={on.close()}>
