@@ -1,6 +1,6 @@
 import calls { Seen }
 import test_tabs { css }
-import server/scenarios
+import server/scenarios { checkpoint, wait }
 import ./main { play }
 import ./people { doctor, person }
 import ./releasing { giving_back, releasing }
@@ -68,5 +68,24 @@ test "the history shows the latest 1,000 entries" {
     shown = mo.send(Server.history.recent())
     expect shown.size == 1_000 and shown[0].weeks == "5–11 Jul 2027 and 6–12 Dec 2027"
     expect shown[998..].map(it => it.weeks) == ["5–11 Jul 2027", "10–16 Jan 2028"]
+  })
+}
+
+// ## A doctor who sends calls by script
+
+test "a doctor can't bury the history, or flood the manager, by reserving and giving back" {
+  set_time_limit(2m)
+  play(() => {
+    (mo, ann, bo) = (post_season(), doctor("Ann"), doctor("Bo"))
+    bo.send(reserve(december))
+    since = checkpoint()
+    for _ in 0..500 {
+      if refusal(ann, reserve(october)) != "" { break }
+      ann.send(giving_back(ann, october))
+    }
+
+    wait(10m)
+    expect mo.send(Server.history.recent()).last()?.doctor == "Bo"
+    expect since.outgoing_calls("MAIL mo@example.com").size <= 250
   })
 }
