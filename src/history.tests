@@ -1,12 +1,13 @@
-import calls { Seen }
+import calls { ExportCall, Seen }
 import test_tabs { css }
-import server/scenarios { checkpoint, wait }
+import server/scenarios { checkpoint, start, wait }
+import ./account { signed_in }
 import ./main { play }
 import ./people { doctor, person }
 import ./releasing { giving_back, releasing }
 import ./season {
-  change_pair, december, january, july, late_july, october, post_season, refusal, reserve,
-  reserve_pair, spend,
+  change_pair, december, january, july, late_july, march_hard, october, post_season, refusal,
+  reserve, reserve_pair, spend,
 }
 
 with scenarios, test_tabs
@@ -82,6 +83,45 @@ test "a doctor can't bury the history, or flood the manager, by reserving and gi
     for _ in 0..500 {
       if refusal(ann, reserve(october)) != "" { break }
       ann.send(giving_back(ann, october))
+    }
+
+    wait(10m)
+    expect mo.send(Server.history.recent()).last()?.doctor == "Bo"
+    expect since.outgoing_calls("MAIL mo@example.com").size <= 250
+  })
+}
+
+type Errand = take_one | take_pair | spend_spare | move_to_new | move_to_spare
+
+// Each errand leaves the doctor able to run it again.
+test "whatever a doctor repeats, a day of it can't bury the history or flood the manager" {
+  set_time_limit(5m)
+  errand = each(Errand.all)
+  play(() => {
+    (mo, bo) = (post_season(), doctor("Bo"))
+    bo.send(reserve(march_hard))
+    var ann = doctor("Ann")
+    if errand is :spend_spare | :move_to_spare { ann.send(reserve(january)) }
+    if errand is :move_to_new | :move_to_spare { ann.send(reserve_pair(july, december)) }
+    since = checkpoint()
+    for round in 0..1_000 {
+      if round % 100 == 99 {
+        wait(2h)
+        start([])
+        ann = signed_in("Ann")
+      }
+
+      (next, former) = if round % 2 == 0 { (january, december) } else { (december, january) }
+      (call, to_give_back): (ExportCall<()>, Week?) = match errand {
+        :take_one => (reserve(october), october)
+        :take_pair => (reserve_pair(july, december), december)
+        :spend_spare => (spend(july, january), july)
+        :move_to_new => (change_pair(july, next), former)
+        :move_to_spare => (change_pair(july, next, is_new: false), none)
+      }
+
+      if refusal(ann, call) != "" { break }
+      if to_give_back is some(week) { ann.send(giving_back(ann, week)) }
     }
 
     wait(10m)
