@@ -1,10 +1,13 @@
 import calls { ExportCall, Seen }
 import test_tabs { css }
 import server/scenarios { checkpoint, start, wait }
-import ./account { signed_in }
+import ../share/weeks { Kind }
+import ./account { manager, signed_in }
 import ./main { play }
 import ./people { doctor, person }
-import ./releasing { giving_back, releasing }
+import ./posting { NewWeek }
+import ./releasing { giving_back, held_weeks, releasing }
+import ./reserving { HardChoice, Offer }
 import ./season {
   change_pair, december, january, july, late_july, march_hard, october, post_season, refusal,
   reserve, reserve_pair, spend,
@@ -62,7 +65,8 @@ test "the history shows the latest 1,000 entries" {
     ann.send(reserve(december))
     ann.send(reserve(january))
     ann.send(spend(july, december))
-    for _ in 0..499 {
+    for round in 1..=499 {
+      if round % 100 == 0 { wait(24h * 7) }  // A doctor can't do all this in one week.
       for hard in [january, december] { ann.send(change_pair(july, hard, is_new: false)) }
     }
 
@@ -127,5 +131,58 @@ test "whatever a doctor repeats, a day of it can't bury the history or flood the
     wait(10m)
     expect mo.send(Server.history.recent()).last()?.doctor == "Bo"
     expect since.outgoing_calls("MAIL mo@example.com").size <= 250
+  })
+}
+
+test "in one sitting, a doctor can take every week, change every pair and give them all back" {
+  set_time_limit(2m)
+  play(() => {
+    (mo, ann) = (manager(), doctor("Ann"))
+    all = mo.send(Server.posting.unposted())
+    (popular, hard) = (all[..77], all[77..])
+    mo.send(Server.posting.post(all.map(week => NewWeek {
+      week,
+      kind: if popular.has(week) { :popular } else { :hard },
+    })))
+
+    for week in hard { ann.send(Server.reserving.reserve(unnoted(week, :hard))) }
+    for i, week in popular {
+      choice = HardChoice { week: hard[i + 1], is_new: false }
+      ann.send(Server.reserving.reserve_popular(unnoted(week, :popular), choice))
+    }
+
+    for i, week in popular { ann.send(change_pair(week, hard[i], is_new: false)) }
+    expect held_weeks().size == 156
+    for week in all { ann.send(giving_back(ann, week)) }
+    expect held_weeks() == []
+  })
+}
+
+fn unnoted(week: Week, kind: Kind) -> Seen<Offer> { Seen.of(Offer { week, kind, note: "" }) }
+
+test "a doctor's 251st choice waits seven days, but they can give back, and others can reserve" {
+  set_time_limit(2m)
+  play(() => {
+    (_, ann, bo) = (post_season(), doctor("Ann"), doctor("Bo"))
+    ann.send(reserve(october))
+    for _ in 1..250 {
+      ann.send(giving_back(ann, october))
+      ann.send(reserve(october))
+    }
+
+    tab = ann.open_tab("/weeks/2027-12-06")
+    tab.click("Reserve this week")
+    expect tab.has_text(
+      css("body"),
+      "You've reserved or paired too many weeks in the last seven days.",
+    )
+    tab.close()
+    ann.send(giving_back(ann, october))
+    bo.send(reserve(january))
+    wait(24h * 7 - 1h)
+    expect refusal(ann, reserve(december)).contains("too many weeks")
+    wait(1h)
+    ann.send(reserve(december))
+    expect held_weeks() == [december, january]
   })
 }

@@ -63,6 +63,12 @@ pub type Deed = reserved | paired | gave_back | released
 
 pub data Entry { at: Moment, doctor_id: Text, deed: Deed, weeks: List<Week> }
 
+// How often a doctor may reserve or change a pair in any seven days. It's enough to take every week
+// that can be posted, and then change every pair.
+const most_choices = 250
+
+fn Entry.is_choice(self) -> Bool { @deed is :reserved | :paired }
+
 pub type State {
   pub practice: Practice = Practice {},
   pub cottage: Private<Cottage> = private_cottage(""),
@@ -116,6 +122,20 @@ pub State is saved_state.Stored {
     only_added = history.all_old_rows(before.history, _ => false)
     kept_history = tx.keeps_rule("the history is never rewritten", only_added)
     proved require kept_history
+
+    // Otherwise one doctor's script could bury the history, and flood the managers' mail. Giving
+    // back is never refused for this, and is bounded by what has been reserved.
+    within_limit = history.all_changes(before.history, (_, _, now) => match now {
+      some(entry) if entry.is_choice() =>
+        after.recent_choices(entry.doctor_id, tx.now) <= most_choices
+      else => true
+    })
+
+    tx.guard_rule(
+      "a doctor makes only so many choices in seven days",
+      within_limit,
+      message: "You've reserved or paired too many weeks in the last seven days. You can still give weeks back.",
+    )
 
     by_manager = postings.all_changes(before.postings, (_, _, _) => is_manager)
     kept_postings = tx.keeps_rule("only a manager posts, marks or withdraws a week", by_manager)
@@ -224,6 +244,17 @@ pub State is saved_state.Stored {
 
     proved require if before.is_valid() and checks.have_passed() { after.is_valid() }
   }
+}
+
+fn State.recent_choices(self, doctor_id: Str, now: Moment) -> Int {
+  var count = 0
+  for row in @history.all().reversed() {
+    entry = row.value()
+    if now - entry.at >= 24h * 7 { break }
+    if entry.doctor_id == doctor_id and entry.is_choice() { count += 1 }
+  }
+
+  count
 }
 
 // Whether a week is free, or else is posted and is paired as its mark requires.
