@@ -39,6 +39,17 @@ test "a manager posts a run of weeks, and changes a suggested mark" with test_ta
   })
 }
 
+test "a manager is asked before a link loses the marks that they've picked" with test_tabs {
+  play(() => {
+    tab = manager().open_tab("/post")
+    tab.click(css(`[aria-label="8–14 Mar 2027"] button`, text: "Hard to fill"))
+    tab.click("Weeks")  // A test's tab answers no.
+    expect tab.address() == "/post" and tab.is_visible("13 popular, 12 ordinary, 1 hard to fill")
+    tab.click(each("Cancel", "Post 26 weeks"))
+    expect tab.address() == "/weeks" and tab.browser_messages().size == 1
+  })
+}
+
 test "dates that are the wrong way round offer nothing to post" with test_tabs {
   play(() => {
     tab = manager().open_tab("/post")
