@@ -21,6 +21,13 @@ view PostScreen() at "/post" in Shell {
     .map(week => NewWeek { week, kind: @marks.get(week) else suggested_kind(week) })
   live how_many = @new_weeks.size.with_noun("week", "weeks")
 
+  // The page keeps what's in fields by itself, but not the marks.
+  task protect_marks {
+    run while not @marks.is_empty()
+
+    await router.ask_before_leaving("Leave without posting the weeks that you've marked?")
+  }
+
   <title>"Post weeks"</title>
   <main class="flow post">
     <hgroup>
