@@ -1,9 +1,15 @@
 # Notes
 
 ## Open questions
-The brief is silent on these. Each says what the app does today.
+The brief is silent on these. Each says what the app does today. The first three let a doctor have a popular week without working a hard one for it, so settle them before a release.
 
-- **What if the popular week comes first, and the doctor then gives back the hard one?** A week that has begun can't be released, so they'd get it for nothing. The app refuses. They may pair it with another hard week, or the manager may excuse them. Nothing limits how often they move it to a later one, though the manager is told each time that a week is given back.
+- **May a doctor put off for ever the hard week that they owe?** They can. Once their popular week has begun they can't give its hard week back, but they can pair it with a later one and then give back the first, as often as they like. The manager's mail says that a week was given back, and not that it was owed. The alternatives are to fix the pair once its popular week begins, or to require a hard week within a year of it.
+- **Does a popular week that the manager cuts short use up its hard week?** It doesn't. Even if it's released on its Sunday, the hard week can unlock a second popular week, as the manager is warned, or be given back if it's still to come. The alternative is to count it as spent.
+- **What if a doctor doesn't turn up for a hard week?** Unless the manager releases it by that Sunday night, it counts as worked, and nobody can take back the right that it earned. The alternative is to let a manager mark a past week as missed.
+- **Who covers this week, if its doctor falls ill?** Nobody can be given a week that has begun, so islanders are told that there's no doctor even if a stand-in has come. And a doctor who is disabled keeps the present week, and shows as here, until the manager releases it too. The alternative is to let a manager offer the rest of a week.
+- **Should reserving any week show the cottage's notes?** It does, at once. So any invited doctor can reserve a week three years off, read where the keys are, and give it back. The alternative is to show them only from a few weeks before a stay.
+- **May two people have the same name?** They may, and a doctor can change theirs. The calendar, the history and the mail show only the name, so one doctor can pass for another there. The alternative is to have a manager set names.
+- **Do a manager's invitations end when they're disabled?** They don't. Each works for its week, even one for a new manager, unless it's withdrawn under People.
 - **Does a hard week's right expire?** It doesn't. A hard week that has been worked, and supports nothing, still unlocks one popular week in any later year.
 - **Is a doctor a "visitor to the page"?** No. Doctors see each other's names, since they hand over the post and the cottage to each other. Visitors are those who haven't signed in.
 - **Who vouches for a doctor?** The manager, by inviting them. Nobody can join by themselves.
@@ -17,22 +23,24 @@ The brief is silent on these. Each says what the app does today.
 ### The weeks
 1. Two doctors never hold the same week, and reserving a week never takes it from someone else.
 2. Every popular week that a doctor holds is paired with a hard week that the same doctor holds. The one exception is a popular week that had begun when the manager released its hard week.
-3. Each hard week supports only one popular week.
+3. Each hard week supports only one popular week at a time.
 4. Giving back a hard week releases its popular week too, and the doctor is warned of that first.
 5. Only a posted week can be held, and it can't be marked differently or withdrawn while it's held.
 6. Nobody reserves a week that has begun, and a doctor can't give one back. Nobody is taken off a week that has ended.
-7. Visitors never see a doctor's name, and can't tell which doctor holds a week.
+7. Visitors never see a doctor's name, and can't tell which doctor holds a week. Mail that names a doctor only goes to someone who is a manager when it's sent.
 
 ## Other rules
 - The public page has no free text but the island's name, since a notice could name a doctor. A week that isn't posted shows there as having no doctor.
 - Another doctor sees who holds a week, but not how it's paired.
-- The history shows the latest 1,000 entries.
+- The history shows the latest 1,000 entries, and doesn't say which manager released a week.
+- A doctor can reserve or change a pair 250 times in any seven days. Moving a pair to a week that they didn't hold counts as both. Giving back has no limit.
 - A week runs from Monday to Sunday, and begins at midnight in Scotland.
 - Weeks can be posted from next Monday until three years ahead. June to August is suggested as popular, and November to February as hard to fill.
+- A week's note can change while it's held, and its doctor isn't told. A doctor who reserves from a screen with an old note is asked to look again, but not for the hard week of a pair.
 - The hard week may come before or after its popular week, and the two can be reserved in one step.
 - A manager can release any week that hasn't ended, with the same effect on its pair as giving it back.
 - A doctor can move a popular week to another hard week, until its present one begins.
 - Giving back a popular week keeps its hard week, which then unlocks another.
-- Managers get an email when a doctor gives a week back, and a doctor gets one when a manager releases theirs.
-- Disabling a doctor releases their weeks after this one. That's so that islanders don't expect them. A doctor with weeks to come can't be made a manager.
+- Managers get an email when a doctor gives a week back, and a doctor gets one when a manager releases theirs. If the relay is down or refuses one, it's tried at least hourly until it's taken.
+- Disabling a doctor releases their weeks after this one. That's so that islanders don't expect them. It also lets them off any hard week that they owe, as the manager is warned. A doctor with weeks to come can't be made a manager.
 - Managers can demote or disable each other, but not themselves.
