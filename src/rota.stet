@@ -41,7 +41,9 @@ pub fn later_weeks(db: State, doctor_id: Str, this_week: Week) -> List<Week> {
 
 // The doctor's popular weeks that have begun, and whose hard weeks haven't.
 pub fn weeks_owed_for(db: State, doctor_id: Str, this_week: Week) -> List<Week> {
-  claim every week: Week { result.has(week) == is_owed_for(db, doctor_id, week, this_week) }
+  claim every week: Week {
+    result.has(week) == is_owed_for(db, doctor_id, week, this_week)
+  }
 
   weeks_of(db, doctor_id).filter(week => is_owed_for(db, doctor_id, week, this_week))
 }
