@@ -6,9 +6,11 @@ import ./account { signed_in }
 import ./board { standings }
 import ./main { play }
 import ./people { doctor }
+import ./releasing { giving_back, held_weeks }
 import ./season {
-  december, january, july, late_july, march_hard, march_popular, october, offer, post_season,
-  refusal, reserve, reserve_pair, spend,
+  change_pair, december, december_2028, hard_52_after_july, hard_53_after_july, january,
+  january_2030, july, july_2028, late_july, march_hard, march_popular, october, offer, post_season,
+  post_weeks, refusal, reserve, reserve_pair, spend,
 }
 
 with scenarios
@@ -186,5 +188,55 @@ test "a hard week that has begun isn't offered for a pair" with test_tabs {
     wait(24h * 14)
     tab = signed_in("Ann").open_tab("/weeks/2027-07-05")
     expect tab.texts(css("dialog label")) == ["6–12 Dec 2027", "10–16 Jan 2028"]
+  })
+}
+
+// ## How late a hard week may be
+
+test "a doctor can't put off the hard week that they owe by over 52 weeks" {
+  play(() => {
+    _ = post_weeks([march_popular, december, january, january_2030])
+    doctor("Ann").send(reserve_pair(march_popular, december))
+    wait(24h * 14)
+    ann = signed_in("Ann")
+    expect refusal(ann, change_pair(march_popular, january_2030))
+      == "7–13 Jan 2030 is too late for 8–14 Mar 2027. A hard week has to begin at most 52 weeks after its popular week."
+    expect held_weeks() == [december]
+
+    ann.send(change_pair(march_popular, january))
+    ann.send(giving_back(ann, december))
+    expect refusal(ann, giving_back(ann, january)).contains("You owe this week for 8–14 Mar 2027")
+  })
+}
+
+test "a hard week is offered and accepted 52 weeks after a popular one, but not 53" with test_tabs {
+  play(() => {
+    (_, ann) = (post_weeks([july, hard_52_after_july, hard_53_after_july]), doctor("Ann"))
+    tab = ann.open_tab("/weeks/2027-07-05")
+    expect tab.texts(css("dialog label")) == ["3–9 Jul 2028"]
+    expect refusal(ann, reserve_pair(july, hard_53_after_july)).contains("is too late for")
+    expect held_weeks() == []
+    tab.click("3–9 Jul 2028")
+    tab.click("Reserve both weeks")
+    expect held_weeks() == [july, hard_52_after_july]
+  })
+}
+
+test "a hard week doesn't unlock a popular one that it's too late for, and its doctor is told why"
+    with test_tabs {
+  play(() => {
+    (_, ann) = (post_weeks([july, july_2028, december_2028]), doctor("Ann"))
+    ann.send(reserve(december_2028))
+    tab = ann.open_tab("/weeks")
+    tab.click("5–11 Jul 2027, Popular, Locked")
+    expect tab.is_visible("Your hard week, 4–10 Dec 2028, is too late to unlock this one.")
+    expect tab.count(css("dialog label")) == 0
+    expect refusal(ann, spend(july, december_2028)).contains("is too late for")
+
+    tab.click("Close")
+    tab.click("17–23 Jul 2028, Popular, Unlocked")
+    expect not tab.has_text(css("dialog"), "too late")
+    tab.click("Reserve this week")
+    expect held_weeks() == [july_2028, december_2028]
   })
 }

@@ -20,16 +20,33 @@ const marks: List<(Week, Kind)> = [
   (october, :ordinary), (december, :hard), (january, :hard),
 ]
 
-// Posts those weeks, and returns the manager.
-pub fn post_season() -> TestClient {
+// These aren't in the season, so a scene posts those that it needs.
+pub const hard_52_after_july = week("2028-07-03")
+pub const hard_53_after_july = week("2028-07-10")
+pub const july_2028 = week("2028-07-17")
+pub const december_2028 = week("2028-12-04")
+pub const january_2030 = week("2030-01-07")
+
+const later_marks: List<(Week, Kind)> = [
+  (hard_52_after_july, :hard), (hard_53_after_july, :hard), (july_2028, :popular),
+  (december_2028, :hard), (january_2030, :hard),
+]
+
+fn kind_of(wanted: Week) -> Kind {
+  (marks + later_marks).first_where(mark => mark.0 == wanted)?.1 else :ordinary
+}
+
+// Posts these weeks, and returns the manager.
+pub fn post_weeks(posted: [Week]) -> TestClient {
   mo = manager()
-  mo.send(Server.posting.post(marks.map(((posted, kind)) => NewWeek { week: posted, kind })))
+  mo.send(Server.posting.post(posted.map(it => NewWeek { week: it, kind: kind_of(it) })))
   mo
 }
 
+pub fn post_season() -> TestClient { post_weeks(marks.map(mark => mark.0)) }
+
 pub fn offer(wanted: Week) -> Seen<Offer> {
-  kind = marks.first_where(mark => mark.0 == wanted)?.1 else :ordinary
-  Seen.of(Offer { week: wanted, kind, note: "" })
+  Seen.of(Offer { week: wanted, kind: kind_of(wanted), note: "" })
 }
 
 pub fn reserve(wanted: Week) -> ExportCall<()> { Server.reserving.reserve(offer(wanted)) }
