@@ -1,4 +1,4 @@
-// Which weeks can be posted, and the marks that are suggested for them.
+// Which weeks can be posted or paired, and the marks that are suggested for them.
 import ./weeks { Kind, Week }
 
 // About three years. A week that's further off is most likely a mistyped date.
@@ -7,6 +7,9 @@ pub const weeks_ahead = 156
 pub fn can_be_posted(week: Week, this_week: Week) -> Bool {
   0 < Int(week) - Int(this_week) <= weeks_ahead
 }
+
+// How many weeks after its popular week a hard week may begin. It may be any time before.
+pub const weeks_to_pay = 52
 
 pub fn suggested_kind(week: Week) -> Kind {
   match week.monday().month {

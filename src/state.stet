@@ -4,7 +4,7 @@ import server/members
 import server/private_rows { Private }
 import server/saved_state
 import server/store
-import ../share/seasons { weeks_ahead }
+import ../share/seasons { weeks_ahead, weeks_to_pay }
 import ../share/weeks { Kind, Week }
 import ./island_time { week_at }
 import ./roles { Role }
@@ -221,6 +221,17 @@ pub State is saved_state.Stored {
 
     kept_settled = tx.keeps_rule("a pair is settled once its hard week has begun", settled)
     proved require kept_settled
+
+    // This isn't an invariant, since pairs that an earlier release saved further apart stand.
+    paid_in_time = bookings.all_changes(before.bookings, (week, was, now) => match now?.pairing {
+      some(:earned_by(hard)) if was?.pairing != now?.pairing =>
+        Int(hard) - Int(week) <= weeks_to_pay
+      else => true
+    })
+
+    kept_paid =
+      tx.keeps_rule("no pair is made or changed to a hard week that's too late", paid_in_time)
+    proved require kept_paid
 
     // A change to one week reaches its pair, so these proofs start from pairs that are sound.
     if not tx.skips_proof {

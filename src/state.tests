@@ -40,9 +40,13 @@ fn drop_pair(edit db: State) {
 }
 
 // Returns whether the rules let this person make the edit during that week. "mo" is the manager.
-fn is_allowed(user_id: Str, during: Week = week("2027-03-01"), make_edit: fn(edit State)) -> Bool {
+fn is_allowed(
+  user_id: Str,
+  during: Week = week("2027-03-01"),
+  before: State = sample(),
+  make_edit: fn(edit State),
+) -> Bool {
   role: Role = if user_id == "mo" { :manager } else { :doctor }
-  before = sample()
   var after = copy before
   var tx = saved_state.fake_tx(user_id, during.monday().start_of_day(), role.rank())
   make_edit(edit after)
@@ -173,6 +177,19 @@ test "a pair is settled once its hard week has begun" {
   })
 
   expect is_moved == (during < winter)
+}
+
+test "no pair is made or changed to a hard week that's too late" {
+  (popular, after_popular) = (each(summer, open_summer), each(-10, 52, 53, 100))
+  hard = Week(Int(popular) + after_popular)
+  var before = sample()
+  before.postings.put(hard, Posting { kind: :hard })
+  is_paired = is_allowed("ann", before: before, db => {
+    if popular == summer { hold(edit db, "ann", winter) }
+    pair(edit db, "ann", popular, hard)
+  })
+
+  expect is_paired == (after_popular <= 52)
 }
 
 test "each popular week has a hard week of its own" {
