@@ -1,9 +1,8 @@
 # Notes
 
 ## Open questions
-The brief is silent on these. Each says what the app does today. The first three let a doctor have a popular week without working a hard one for it, so settle them before a release.
+The brief is silent on these. Each says what the app does today. The first two let a doctor have a popular week without working a hard one for it, so settle them before a release.
 
-- **May a doctor put off for ever the hard week that they owe?** They can. Once their popular week has begun they can't give its hard week back, but they can pair it with a later one and then give back the first, as often as they like. The manager's mail says that a week was given back, and not that it was owed. The alternatives are to fix the pair once its popular week begins, or to require a hard week within a year of it.
 - **Does a popular week that the manager cuts short use up its hard week?** It doesn't. Even if it's released on its Sunday, the hard week can unlock a second popular week, as the manager is warned, or be given back if it's still to come. The alternative is to count it as spent.
 - **What if a doctor doesn't turn up for a hard week?** Unless the manager releases it by that Sunday night, it counts as worked, and nobody can take back the right that it earned. The alternative is to let a manager mark a past week as missed.
 - **Who covers this week, if its doctor falls ill?** Nobody can be given a week that has begun, so islanders are told that there's no doctor even if a stand-in has come. And a doctor who is disabled keeps the present week, and shows as here, until the manager releases it too. The alternative is to let a manager offer the rest of a week.
@@ -28,6 +27,7 @@ The brief is silent on these. Each says what the app does today. The first three
 5. Only a posted week can be held, and it can't be marked differently or withdrawn while it's held.
 6. Nobody reserves a week that has begun, and a doctor can't give one back. Nobody is taken off a week that has ended.
 7. Visitors never see a doctor's name, and can't tell which doctor holds a week. Mail that names a doctor only goes to someone who is a manager when it's sent.
+8. No pair is made or changed so that its hard week begins more than 52 weeks after its popular week.
 
 ## Other rules
 - The public page has no free text but the island's name, since a notice could name a doctor. A week that isn't posted shows there as having no doctor.
@@ -37,7 +37,9 @@ The brief is silent on these. Each says what the app does today. The first three
 - A week runs from Monday to Sunday, and begins at midnight in Scotland.
 - Weeks can be posted from next Monday until three years ahead. June to August is suggested as popular, and November to February as hard to fill.
 - A week's note can change while it's held, and its doctor isn't told. A doctor who reserves from a screen with an old note is asked to look again, but not for the hard week of a pair.
-- The hard week may come before or after its popular week, and the two can be reserved in one step.
+- The hard week may come any time before its popular week, and the two can be reserved in one step.
+- A hard week that's too late for a popular week isn't offered for it, and doesn't unlock it. A doctor whose spare hard weeks are all too late for it is told so.
+- A pair that was saved more than 52 weeks apart stands, and can only be changed to a week within the limit.
 - A manager can release any week that hasn't ended, with the same effect on its pair as giving it back.
 - A doctor can move a popular week to another hard week, until its present one begins.
 - Giving back a popular week keeps its hard week, which then unlocks another.

@@ -11,6 +11,15 @@ pub fn can_be_posted(week: Week, this_week: Week) -> Bool {
 // How many weeks after its popular week a hard week may begin. It may be any time before.
 pub const weeks_to_pay = 52
 
+pub fn is_soon_enough(hard: Week, popular: Week) -> Bool {
+  claim result == (Int(hard) <= Int(popular) + 52)
+
+  Int(hard) - Int(popular) <= weeks_to_pay
+}
+
+pub const pairing_limit: Text =
+  "A hard week has to begin at most {weeks_to_pay} weeks after its popular week."
+
 pub fn suggested_kind(week: Week) -> Kind {
   match week.monday().month {
     6..=8 => :popular

@@ -3,6 +3,7 @@ import calls
 import time { Date }
 import server/backend { Now, User }
 import server/store
+import ../share/seasons { is_soon_enough }
 import ../share/weeks { Kind, Week, week_of }
 import ./access
 import ./island_time { week_at }
@@ -23,7 +24,7 @@ pub data ListedWeek {
   doctor: Text?,
 }
 
-// `spare` has the hard weeks with which this doctor could reserve a popular one.
+// `spare` has this doctor's hard weeks that support nothing yet.
 pub data Board { is_manager: Bool, spare: List<Week>, weeks: List<ListedWeek> }
 
 pub data HardOption { choice: HardChoice, note: Text }
@@ -32,11 +33,14 @@ pub data HardOption { choice: HardChoice, note: Text }
 // its pair, if that can still be given another hard week.
 pub data HeldWeek { holding: Holding, why_kept: Text?, movable: Week?, has_ended: Bool }
 
+// `hard_options` are for the `movable` week if there is one, and otherwise for this one. If it's
+// locked, all the `spare` weeks are too late for it.
 pub data WeekDetails {
   is_manager: Bool,
   listed: ListedWeek,
   held: HeldWeek?,
   hard_options: List<HardOption>,
+  spare: List<Week>,
 }
 
 // Whether a week is shown as reserving it would turn out. It's `unlocked` if a hard week that the
@@ -45,7 +49,7 @@ spec fn is_shown_truly(db: State, user: User, shown: ListedWeek, this_week: Week
   holder = db.bookings.row(shown.week)?.doctor_id
   is_open_popular = rota.is_open(db, shown.week, :popular, this_week)
   has_earned_it = any week: Week {
-    can_pair_with(db, user.id, HardChoice { week, is_new: false }, this_week)
+    can_pair_with(db, user.id, shown.week, HardChoice { week, is_new: false }, this_week)
   }
 
   is_doctor = not access.is_manager(user)
@@ -87,9 +91,8 @@ export query upcoming(user: User, db: State, now: Now) -> Board {
   claim succeeds and every week: Week { result.spare.has(week) == rota.is_spare(db, user.id, week) }
 
   (this_week, spare) = (week_at(now), rota.spare_weeks(db, user.id))
-  weeks = posted_from(db.postings, this_week).map(((week, posting)) => {
-    listed(db, user, week, posting, this_week, has_spare: not spare.is_empty())
-  })
+  weeks = posted_from(db.postings, this_week)
+    .map(((week, posting)) => { listed(db, user, week, posting, this_week, spare) })
 
   Board { is_manager: access.is_manager(user), spare, weeks }
 }
@@ -109,9 +112,14 @@ export query details(user: User, db: State, now: Now, day: Date) -> WeekDetails 
   // The hard weeks on offer are exactly those that would be accepted.
   claim every hard: HardChoice {
     if succeeds {
+      popular = result.held?.movable else result.listed.week
       result.hard_options.any(option => option.choice == hard)
-        == can_pair_with(db, user.id, hard, week_at(now))
+        == can_pair_with(db, user.id, popular, hard, week_at(now))
     }
+  }
+
+  claim every week: Week {
+    if succeeds { result.spare.has(week) == rota.is_spare(db, user.id, week) }
   }
 
   // A held week's doctor and the managers get what they need to free it, and nobody else does.
@@ -128,12 +136,15 @@ export query details(user: User, db: State, now: Now, day: Date) -> WeekDetails 
   not_posted = calls.not_found("That week isn't on offer.")
   wanted = week_of(day) else fail not_posted
   posting = db.postings.get(wanted) else fail not_posted
-  (this_week, has_spare) = (week_at(now), not rota.spare_weeks(db, user.id).is_empty())
+  (this_week, spare) = (week_at(now), rota.spare_weeks(db, user.id))
+  held_week =
+    access.visible_booking(db, user, wanted).map(booking => held(wanted, booking, this_week))
   WeekDetails {
     is_manager: access.is_manager(user),
-    listed: listed(db, user, wanted, posting, this_week, has_spare),
-    held: access.visible_booking(db, user, wanted).map(booking => held(wanted, booking, this_week)),
-    hard_options: hard_options(db, user, this_week),
+    listed: listed(db, user, wanted, posting, this_week, spare),
+    held: held_week,
+    hard_options: hard_options(db, user, held_week?.movable else wanted, this_week),
+    spare,
   }
 }
 
@@ -150,27 +161,34 @@ fn held(week: Week, booking: Booking, this_week: Week) -> HeldWeek {
   }
 }
 
-// The hard weeks with which this doctor could pair a popular one.
-fn hard_options(db: State, user: User, this_week: Week) -> List<HardOption> {
-  claim every option in result { can_pair_with(db, user.id, option.choice, this_week) }
+// The hard weeks with which this doctor could pair that popular one.
+fn hard_options(db: State, user: User, popular: Week, this_week: Week) -> List<HardOption> {
+  claim every option in result {
+    can_pair_with(db, user.id, popular, option.choice, this_week)
+  }
+
   claim every hard: HardChoice {
-    if can_pair_with(db, user.id, hard, this_week) { result.any(option => option.choice == hard) }
+    if can_pair_with(db, user.id, popular, hard, this_week) {
+      result.any(option => option.choice == hard)
+    }
   }
 
   // privacy.stet's proof can follow a `map` over the bookings, but not a `filter_map`.
   db.postings.all()
     .to_list()
-    .map(((week, posting)) => hard_option(db, user, week, posting, this_week))
+    .map(((week, posting)) => hard_option(db, user, popular, week, posting, this_week))
     .filter_map(option => option)
 }
 
 fn hard_option(
   db: State,
   user: User,
+  popular: Week,
   week: Week,
   posting: Posting,
   this_week: Week,
 ) -> HardOption? {
+  if not is_soon_enough(week, popular) { return none }
   is_new = posting.kind is :hard and week > this_week and not db.bookings.has(week)
   if not is_new and not rota.is_spare(db, user.id, week) { return none }
   HardOption { choice: HardChoice { week, is_new }, note: posting.note }
@@ -182,14 +200,14 @@ fn listed(
   week: Week,
   posting: Posting,
   this_week: Week,
-  has_spare: Bool,
+  spare: [Week],
 ) -> ListedWeek {
   holder = db.bookings.get(week)?.doctor_id
   standing: Standing = match holder {
     some(id) => if id == user.id { :mine } else { :taken }
     none if week <= this_week => :missed
     none if posting.kind is not :popular or access.is_manager(user) => :open
-    none => if has_spare { :unlocked } else { :locked }
+    none => if spare.any(hard => is_soon_enough(hard, week)) { :unlocked } else { :locked }
   }
 
   doctor = holder.map(id => access.name_of(db, user, id))

@@ -4,7 +4,8 @@ import ./account { signed_in }
 import ./main { play }
 import ./people { doctor }
 import ./season {
-  december, january, july, late_july, october, post_season, reserve, reserve_pair, spend,
+  december, december_2028, january, january_2030, july, late_july, october, post_season, post_weeks,
+  reserve, reserve_pair, spend,
 }
 
 with scenarios, test_tabs
@@ -53,6 +54,27 @@ test "each spare hard week unlocks one popular week, for its own doctor" {
     expect tab.is_visible("Earned by 10–16 Jan 2028. There are 2 to choose from.")
     ann.send(spend(late_july, january))
     expect becomes_true(15s, () => standings(tab)[0] == "Locked")
+  })
+}
+
+test "a doctor is told when their spare hard weeks are too late for the weeks that are open" {
+  play(() => {
+    (_, ann) = (post_weeks([july, december, december_2028, january_2030]), doctor("Ann"))
+    for hard in [december_2028, january_2030] { ann.send(reserve(hard)) }
+    tab = ann.open_tab("/weeks")
+    expect tab.texts(css(".unlocks p")) == [
+      "Earned by 4–10 Dec 2028 and 7–13 Jan 2030. That's too late for those that are open, but this doesn't expire.",
+      "Some weeks stay locked. A hard week has to begin at most 52 weeks after its popular week.",
+    ]
+    tab.click("5–11 Jul 2027, Popular, Locked")
+    expect tab.is_visible(
+      "Your hard weeks, 4–10 Dec 2028 and 7–13 Jan 2030, are too late to unlock this one."
+    )
+    expect tab.texts(css("dialog label")) == ["6–12 Dec 2027"]
+
+    ann.send(reserve(december))
+    expect becomes_true(15s, () => standings(tab)[0] == "Unlocked")
+    expect not tab.has_text(css("body"), "too late")
   })
 }
 

@@ -139,7 +139,7 @@ test "in one sitting, a doctor can take every week, change every pair and give t
   play(() => {
     (mo, ann) = (manager(), doctor("Ann"))
     all = mo.send(Server.posting.unposted())
-    (popular, hard) = (all[..77], all[77..])
+    (hard, popular) = (all[..79], all[79..])
     mo.send(Server.posting.post(all.map(week => NewWeek {
       week,
       kind: if popular.has(week) { :popular } else { :hard },
@@ -153,7 +153,7 @@ test "in one sitting, a doctor can take every week, change every pair and give t
 
     for i, week in popular { ann.send(change_pair(week, hard[i], is_new: false)) }
     expect held_weeks().size == 156
-    for week in all { ann.send(giving_back(ann, week)) }
+    for week in popular + hard { ann.send(giving_back(ann, week)) }
     expect held_weeks() == []
   })
 }

@@ -58,6 +58,7 @@ pub fn details_hide_pairs(
     was.bookings.row(held)?.doctor_id == db.bookings.row(held)?.doctor_id
   }
 
+  proof same_weeks(rota.spare_weeks(was, user.id), rota.spare_weeks(db, user.id))
   prove if before is :replied(a) and after is :replied(b) { a.held == b.held }
   prove if before is :replied(a) and after is :replied(b) { a.listed == b.listed }
   prove if before is :replied(a) and after is :replied(b) { a.hard_options == b.hard_options }

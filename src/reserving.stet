@@ -1,6 +1,7 @@
 // What a doctor does to get a week.
 import calls { Seen }
 import server/backend { Tx, User }
+import ../share/seasons { is_soon_enough }
 import ../share/weeks { Kind, Week }
 import ./access
 import ./history
@@ -27,12 +28,19 @@ pub spec fn can_reserve_alone(db: State, week: Week, this_week: Week) -> Bool {
   rota.is_open(db, week, :ordinary, this_week) or rota.is_open(db, week, :hard, this_week)
 }
 
-pub spec fn can_pair_with(db: State, doctor_id: Str, hard: HardChoice, this_week: Week) -> Bool {
-  if hard.is_new {
-    rota.is_open(db, hard.week, :hard, this_week)
-  } else {
-    rota.is_spare(db, doctor_id, hard.week)
-  }
+pub spec fn can_pair_with(
+  db: State,
+  doctor_id: Str,
+  popular: Week,
+  hard: HardChoice,
+  this_week: Week,
+) -> Bool {
+  is_soon_enough(hard.week, popular)
+    and if hard.is_new {
+      rota.is_open(db, hard.week, :hard, this_week)
+    } else {
+      rota.is_spare(db, doctor_id, hard.week)
+    }
 }
 
 pub spec fn can_move(db: State, doctor_id: Str, popular: Week, this_week: Week) -> Bool {
@@ -76,7 +84,7 @@ export mutation reserve_popular(
     == (access.may_reserve(old tx, user)
       and is_as_posted(old db, seen.value)
       and rota.is_open(old db, seen.value.week, :popular, week_at(old tx.now))
-      and can_pair_with(old db, user.id, hard, week_at(old tx.now)))
+      and can_pair_with(old db, user.id, seen.value.week, hard, week_at(old tx.now)))
   claim if succeeds { holds_pair(db, user.id, seen.value.week, hard.week) }
   claim every other: Week {
     if other != seen.value.week and other != hard.week {
@@ -103,7 +111,7 @@ export mutation change_hard_week(
   claim succeeds
     == (access.may_reserve(old tx, user)
       and can_move(old db, user.id, popular, week_at(old tx.now))
-      and can_pair_with(old db, user.id, hard, week_at(old tx.now)))
+      and can_pair_with(old db, user.id, popular, hard, week_at(old tx.now)))
   claim if succeeds { holds_pair(db, user.id, popular, hard.week) }
 
   // The doctor keeps the former hard week, and gains no week but the one that they chose.

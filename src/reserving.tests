@@ -228,6 +228,7 @@ test "a hard week doesn't unlock a popular one that it's too late for, and its d
     (_, ann) = (post_weeks([july, july_2028, december_2028]), doctor("Ann"))
     ann.send(reserve(december_2028))
     tab = ann.open_tab("/weeks")
+    expect tab.is_visible("Earned by 4–10 Dec 2028. There's one to choose.")
     tab.click("5–11 Jul 2027, Popular, Locked")
     expect tab.is_visible("Your hard week, 4–10 Dec 2028, is too late to unlock this one.")
     expect tab.count(css("dialog label")) == 0
@@ -238,5 +239,21 @@ test "a hard week doesn't unlock a popular one that it's too late for, and its d
     expect not tab.has_text(css("dialog"), "too late")
     tab.click("Reserve this week")
     expect held_weeks() == [july_2028, december_2028]
+  })
+}
+
+test "a pair's sheets offer the hard weeks that are soon enough for its popular week"
+    with test_tabs {
+  play(() => {
+    (_, ann) = (
+      post_weeks([july, december, hard_52_after_july, hard_53_after_july, december_2028]),
+      doctor("Ann"),
+    )
+    ann.send(reserve_pair(july, december))
+    ann.send(reserve(december_2028))
+    tab = ann.open_tab(each("/weeks/2027-07-05", "/weeks/2027-12-06"))
+    tab.click("Pair 5–11 Jul with another hard week")
+    expect tab.texts(css("dialog label")) == ["3–9 Jul 2028"]
+    expect refusal(ann, change_pair(july, december_2028, is_new: false)).contains("is too late for")
   })
 }

@@ -2,6 +2,7 @@
 // access.stet has already decided who may ask. The rules in state.stet would all hold if every
 // change were refused, so these claim exactly when one is made.
 import calls
+import ../share/seasons { is_soon_enough, pairing_limit }
 import ../share/weeks { Kind, Week }
 import ./state { Booking, Pairing, State }
 
@@ -90,6 +91,11 @@ fn check_spare(db: State, doctor_id: Str, hard: Week) {
   fail calls.invalid("{hard.dates()} isn't one of your hard weeks.")
 }
 
+fn check_soon_enough(hard: Week, popular: Week) {
+  if is_soon_enough(hard, popular) { return }
+  fail calls.invalid("{hard.dates()} is too late for {popular.dates()}. {pairing_limit}")
+}
+
 // Reserves an ordinary week or a hard one.
 pub fn reserve(edit db: State, doctor_id: Str, week: Week, this_week: Week) {
   claim succeeds
@@ -106,7 +112,9 @@ pub fn reserve(edit db: State, doctor_id: Str, week: Week, this_week: Week) {
 
 pub fn reserve_popular(edit db: State, doctor_id: Str, popular: Week, hard: Week, this_week: Week) {
   claim succeeds
-    == (is_open(old db, popular, :popular, this_week) and is_spare(old db, doctor_id, hard))
+    == (is_open(old db, popular, :popular, this_week)
+      and is_spare(old db, doctor_id, hard)
+      and is_soon_enough(hard, popular))
   claim if succeeds {
     db.bookings.row(popular) == Booking { doctor_id, pairing: :earned_by(hard) }
   }
@@ -120,6 +128,7 @@ pub fn reserve_popular(edit db: State, doctor_id: Str, popular: Week, hard: Week
   }
 
   check_spare(db, doctor_id, hard)
+  check_soon_enough(hard, popular)
   pair(edit db, doctor_id, popular, hard)
 }
 
@@ -137,6 +146,7 @@ pub fn change_hard_week(
 
   claim succeeds
     == (is_spare(old db, doctor_id, hard)
+      and is_soon_enough(hard, popular)
       and (old db).bookings.row(popular) is some(held)
       and held.doctor_id == doctor_id
       and held.pairing is :earned_by(present)
@@ -153,6 +163,7 @@ pub fn change_hard_week(
   }
 
   check_spare(db, doctor_id, hard)
+  check_soon_enough(hard, popular)
   set_pairing(edit db, former, :alone)
   pair(edit db, doctor_id, popular, hard)
 }

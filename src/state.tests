@@ -192,6 +192,23 @@ test "no pair is made or changed to a hard week that's too late" {
   expect is_paired == (after_popular <= 52)
 }
 
+test "a pair that was saved further apart stands, and can only be changed to a week within the limit" {
+  (distant, now) = (summer + 100, week("2027-03-01"))
+  var before = sample()
+  for hard in [distant - 1, distant] { before.postings.put(hard, Posting { kind: :hard }) }
+  pair(edit before, "ann", open_summer, distant)
+
+  expect is_allowed("ann", now, before, db => pair(edit db, "ann", open_summer, distant))
+  expect is_allowed("ann", now, before, db => hold(edit db, "ann", autumn))
+  hard = each(open_winter, distant - 1)
+  is_moved = is_allowed("ann", now, before, db => {
+    hold(edit db, "ann", distant)
+    pair(edit db, "ann", open_summer, hard)
+  })
+
+  expect is_moved == (hard == open_winter)
+}
+
 test "each popular week has a hard week of its own" {
   expect is_allowed("bo", db => pair(edit db, "bo", open_summer, open_winter))
   expect not is_allowed("bo", db => hold(edit db, "bo", open_summer))

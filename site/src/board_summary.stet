@@ -1,6 +1,7 @@
 // What's above the calendar: a doctor's unlocked choices, or a manager's figures.
 import icons { Icon }
 import locale
+import ../../share/seasons { pairing_limit }
 import ../../share/weeks { Kind }
 import ../../src/board { Board, ListedWeek }
 import ./board_screen { is_open }
@@ -9,6 +10,7 @@ import ./marks { KindIcon }
 pub view Unlocks(board: Board) {
   live count = board.spare.size
   live choices = board.weeks.count(listed => listed.standing is :unlocked)
+  live has_locked = board.weeks.any(listed => listed.standing is :locked)
 
   <div class="unlocks {if @count > 0 { "popular" } else { "hard" }}" role="status">
     <div class="equation" aria-hidden="true">
@@ -25,11 +27,14 @@ pub view Unlocks(board: Board) {
         <p>
           "Earned by {locale.list(board.spare.map(week => week.dates()))}. "
           match @choices {
+            0 if @has_locked => "That's too late for those that are open, but this doesn't expire."
+            1 if @has_locked => "There's one to choose."
             0 => "None is open just now, but this doesn't expire."
             1 => "One is still open."
             else => "There are {@choices} to choose from."
           }
         </p>
+        if @has_locked { <p>"Some weeks stay locked. {pairing_limit}"</p> }
       }
     </div>
   </div>

@@ -1,5 +1,6 @@
 // Reserving a week, and choosing the hard week that goes with a popular one.
 import calls
+import ../../share/seasons { pairing_limit, weeks_to_pay }
 import ../../share/weeks { Week }
 import ../../src/board { HardOption }
 import ../../src/reserving { HardChoice, Offer }
@@ -10,7 +11,7 @@ pub view ReserveButton(offer: Offer) {
 
   <p>
     if offer.kind is :hard {
-      "The island finds this week hard to fill. Taking it unlocks one popular week of your choice."
+      "The island finds this week hard to fill. Taking it unlocks one popular week of your choice, from up to {weeks_to_pay} weeks before it or any time after."
     } else {
       "Any doctor can take this week. It doesn't need a hard week, or unlock a popular one."
     }
@@ -77,8 +78,11 @@ fn still_offered(chosen: HardChoice?, options: [HardOption]) -> HardChoice? {
 }
 
 view HardWeekPicker(options: List<HardOption>, edit chosen: HardChoice?) {
+  <p class="muted">{pairing_limit}</p>
   if options.is_empty() {
-    <p class="empty">"No hard-to-fill weeks are open just now. The manager may post more."</p>
+    <p class="empty">
+      "No hard-to-fill week that's soon enough is open just now. The manager may post more."
+    </p>
   }
   for is_new in [false, true] if options.any(option => option.choice.is_new == is_new) {
     <fieldset>

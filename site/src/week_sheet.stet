@@ -1,8 +1,10 @@
 // One week, in a sheet beside the calendar or My weeks, with what the person can do about it.
 import icons { Icon }
+import locale
 import router
 import widgets/dialog
 import widgets/toasts
+import ../../share/weeks { Week }
 import ../../src/board { WeekDetails }
 import ../../src/posting { Marking }
 import ../../src/reserving { Offer }
@@ -54,6 +56,9 @@ view ForDoctor(details: WeekDetails) {
   live offer = Offer { week: @listed.week, kind: @listed.kind, note: @listed.note }
 
   if not @listed.note.is_empty() { <p class="alert note">{@listed.note}</p> }
+  if @listed.standing is :locked and not details.spare.is_empty() {
+    <p class="alert warning">{why_locked(details.spare)}</p>
+  }
   match @listed.standing {
     :open => <ReserveButton offer={@offer}/>
     :locked | :unlocked => <ReservePopularForm offer={@offer} options={details.hard_options}/>
@@ -61,6 +66,15 @@ view ForDoctor(details: WeekDetails) {
     :taken => <p>"{@listed.doctor else "Another doctor"} holds this week."</p>
     :mine => if details.held is some(held) { <OwnWeek held={held} options={details.hard_options}/> }
   }
+}
+
+fn why_locked(too_late: [Week]) -> Text {
+  dates = locale.list(too_late.map(week => week.dates()))
+  if too_late.size == 1 {
+    return "Your hard week, {dates}, is too late to unlock this one."
+  }
+
+  "Your hard weeks, {dates}, are too late to unlock this one."
 }
 
 view ForManager(details: WeekDetails) {
