@@ -1,7 +1,7 @@
 import calls { ExportCall }
 import tasks
 import test_tabs { BrowserTab, css }
-import server/scenarios { TestClient, wait }
+import server/scenarios { TestClient, anonymous, wait }
 import ./account { manager, signed_in }
 import ./board { standings }
 import ./main { play }
@@ -10,6 +10,8 @@ import ./season {
   change_pair, december, january, july, late_july, march_hard, march_popular, october, post_season,
   refusal, reserve, reserve_pair, spend,
 }
+import ./stays
+import ./island
 
 with scenarios, test_tabs
 
@@ -305,5 +307,51 @@ test "a pair can only be changed by its doctor, to a spare hard week, before its
     }
 
     expect held_weeks() == [march_hard, july, late_july, december]
+  })
+}
+
+// ## A hard week that was missed
+
+fn worked_by(name: Str) -> List<Week> {
+  signed_in(name).send(Server.stays.mine()).worked.map(it => it.week)
+}
+
+test "a manager marks a hard week as missed, and its popular week goes too" {
+  play(() => {
+    _ = post_season()
+    doctor("Ann").send(reserve_pair(july, march_hard))
+    wait(24h * 21)
+    office = manager().open_tab("/weeks")
+    office.click("15–21 Mar 2027, Hard to fill, Ann")
+    office.click("Mark as missed")
+    expect warning_in(office)[1]
+      == "They'll lose their popular week, 5–11 Jul 2027, as well. This can't be undone."
+    office.click(css("dialog.confirm button", text: "Cancel"))
+    expect worked_by("Ann") == [march_hard] and held_weeks() == [july]
+
+    office.click("Mark as missed")
+    office.click("Mark it as missed")
+    expect office.is_visible("15–21 Mar 2027 has been marked as missed.")
+    expect not office.is_visible("15–21 Mar 2027, Hard to fill, Ann")
+    expect not anonymous().send(Server.island.calendar()).any(it => it.has_doctor)
+    expect worked_by("Ann") == []
+    expect signed_in("Ann").open_tab("/weeks").is_visible("5–11 Jul 2027, Popular, Locked")
+    expect refusal(signed_in("Ann"), spend(july, march_hard))
+      .contains("isn't one of your hard weeks")
+  })
+}
+
+test "a popular week that has begun stands, when its hard week is marked as missed" {
+  play(() => {
+    _ = post_season()
+    doctor("Ann").send(reserve_pair(march_popular, march_hard))
+    wait(24h * 21)
+    office = manager().open_tab("/weeks/2027-03-15")
+    office.click("Mark as missed")
+    expect warning_in(office)[1]
+      == "Their popular week, 8–14 Mar 2027, has begun, so it will stand with no hard week. This can't be undone."
+    office.click("Mark it as missed")
+    expect worked_by("Ann") == [march_popular]
+    expect signed_in("Ann").send(Server.board.upcoming()).spare == []
   })
 }
