@@ -24,14 +24,15 @@ pub data ListedWeek {
   doctor: Text?,
 }
 
-// `spare` has this doctor's hard weeks that support nothing yet.
-pub data Board { is_manager: Bool, spare: List<Week>, weeks: List<ListedWeek> }
+// `spare` has this doctor's hard weeks that support nothing yet. `missable` has the weeks that this
+// manager could mark as missed.
+pub data Board { is_manager: Bool, spare: List<Week>, missable: List<ListedWeek>, weeks: List<ListedWeek> }
 
 pub data HardOption { choice: HardChoice, note: Text }
 
 // `why_kept` is why its doctor can't give it back, if they can't. `movable` is the popular week of
 // its pair, if that can still be given another hard week.
-pub data HeldWeek { holding: Holding, why_kept: Text?, movable: Week?, has_ended: Bool }
+pub data HeldWeek { holding: Holding, why_kept: Text?, movable: Week?, has_ended: Bool, is_missable: Bool }
 
 // `hard_options` are for the `movable` week if there is one, and otherwise for this one. If it's
 // locked, all the `spare` weeks are too late for it.
@@ -72,6 +73,7 @@ spec fn offers_what_works(db: State, shown: HeldWeek, this_week: Week) -> Bool {
   releasing.is_up_to_date(shown.holding, db, this_week)
     and (shown.why_kept is none) == releasing.can_give_back(shown.holding, this_week)
     and shown.has_ended == (week < this_week)
+    and shown.is_missable == releasing.can_be_missed(db, week, this_week)
     and if db.is_valid() {
       shown.movable
         == if can_move(db, doctor_id, popular, this_week) { some(popular) } else { none }
@@ -89,12 +91,17 @@ export query upcoming(user: User, db: State, now: Now) -> Board {
   claim succeeds
     and every i in 1..result.weeks.size { result.weeks[i - 1].week < result.weeks[i].week }
   claim succeeds and every week: Week { result.spare.has(week) == rota.is_spare(db, user.id, week) }
+  claim succeeds and every shown in result.missable { is_shown_truly(db, user, shown, week_at(now)) }
+  claim succeeds and every week: Week {
+    result.missable.any(shown => shown.week == week)
+      == (access.is_manager(user) and releasing.can_be_missed(db, week, week_at(now)))
+  }
 
   (this_week, spare) = (week_at(now), rota.spare_weeks(db, user.id))
   weeks = posted_from(db.postings, this_week)
     .map(((week, posting)) => { listed(db, user, week, posting, this_week, spare) })
 
-  Board { is_manager: access.is_manager(user), spare, weeks }
+  Board { is_manager: access.is_manager(user), spare, missable: [], weeks }
 }
 
 // This isn't given the bookings, so privacy.stet's proof can tell that it doesn't depend on them.
@@ -158,6 +165,7 @@ fn held(week: Week, booking: Booking, this_week: Week) -> HeldWeek {
       else => none
     },
     has_ended: week < this_week,
+    is_missable: false,
   }
 }
 

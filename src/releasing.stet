@@ -61,6 +61,13 @@ pub spec fn can_give_back(warned: Holding, this_week: Week) -> Bool {
   warned.week > this_week and warned.effect is not :excuses(_)
 }
 
+// A held hard week, in the eight weeks after it ends.
+pub spec fn can_be_missed(db: State, week: Week, this_week: Week) -> Bool {
+  db.postings.row(week)?.kind == some(:hard)
+    and db.bookings.row(week) is not none
+    and 1 <= Int(this_week) - Int(week) <= 8
+}
+
 export mutation give_back(user: User, edit db: State, edit tx: Tx, seen: Seen<Holding>) {
   claim succeeds
     == (is_up_to_date(seen.value, old db, week_at(old tx.now))

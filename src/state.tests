@@ -152,6 +152,15 @@ test "a week that has begun stays, unless a manager cuts it short" {
   expect not is_allowed("mo", summer + 1, db => drop_pair(edit db))
 }
 
+test "a week that has ended only loses its doctor if it's hard, by a manager, within eight weeks" {
+  (who, kind, weeks_ago) = (each("ann", "bo", "mo"), each(Kind.all), each(1..=10))
+  var before = sample()
+  before.postings.put(autumn, Posting { kind })
+  hold(edit before, "ann", autumn, if kind is :popular { :excused } else { :alone })
+  expect is_allowed(who, autumn + Week(weeks_ago), before, db => db.bookings.remove(autumn))
+    == (who == "mo" and kind is :hard and weeks_ago <= 8)
+}
+
 test "only a manager excuses a week, once it has begun" {
   (who, during) = (each("ann", "mo"), each(summer - 1, summer))
   is_excused = is_allowed(who, during, db => {
