@@ -1,10 +1,9 @@
 # Notes
 
 ## Open questions
-The brief is silent on these. Each says what the app does today. The first two let a doctor have a popular week without working a hard one for it, so settle them before a release.
+The brief is silent on these. Each says what the app does today. The first lets a doctor have a popular week without working a hard one for it, so settle it before a release.
 
 - **Does a popular week that the manager cuts short use up its hard week?** It doesn't. Even if it's released on its Sunday, the hard week can unlock a second popular week, as the manager is warned, or be given back if it's still to come. The alternative is to count it as spent.
-- **What if a doctor doesn't turn up for a hard week?** Unless the manager releases it by that Sunday night, it counts as worked, and nobody can take back the right that it earned. The alternative is to let a manager mark a past week as missed.
 - **Who covers this week, if its doctor falls ill?** Nobody can be given a week that has begun, so islanders are told that there's no doctor even if a stand-in has come. And a doctor who is disabled keeps the present week, and shows as here, until the manager releases it too. The alternative is to let a manager offer the rest of a week.
 - **Should reserving any week show the cottage's notes?** It does, at once. So any invited doctor can reserve a week three years off, read where the keys are, and give it back. The alternative is to show them only from a few weeks before a stay.
 - **May two people have the same name?** They may, and a doctor can change theirs. The calendar, the history and the mail show only the name, so one doctor can pass for another there. The alternative is to have a manager set names.
@@ -17,17 +16,18 @@ The brief is silent on these. Each says what the app does today. The first two l
 ### Who may do what
 - **A visitor,** such as an islander, sees which weeks have a doctor coming, the island's name and the surgery's number. They change nothing.
 - **A doctor** also sees how each week is marked, its note and who holds it. They reserve, pair and give back their own weeks, and nobody else's. They see the cottage's notes while they hold a week that hasn't ended.
-- **A manager** posts, marks and withdraws weeks, releases a doctor's week, edits the practice's details, reads the history of the weeks, invites people and disables them. They don't reserve weeks, for themselves or for a doctor.
+- **A manager** posts, marks and withdraws weeks, releases a doctor's week, marks a hard week as missed, edits the practice's details, reads the history of the weeks, invites people and disables them. They don't reserve weeks, for themselves or for a doctor.
 
 ### The weeks
 1. Two doctors never hold the same week, and reserving a week never takes it from someone else.
-2. Every popular week that a doctor holds is paired with a hard week that the same doctor holds. The one exception is a popular week that had begun when the manager released its hard week.
+2. Every popular week that a doctor holds is paired with a hard week that the same doctor holds. The one exception is a popular week that had begun when the manager released its hard week, or marked it as missed.
 3. Each hard week supports only one popular week at a time.
 4. Giving back a hard week releases its popular week too, and the doctor is warned of that first.
 5. Only a posted week can be held, and it can't be marked differently or withdrawn while it's held.
-6. Nobody reserves a week that has begun, and a doctor can't give one back. Nobody is taken off a week that has ended.
+6. Nobody reserves a week that has begun, and a doctor can't give one back. No week that has ended loses its doctor, except a hard week that a manager marks as missed in the eight weeks after it ends.
 7. Visitors never see a doctor's name, and can't tell which doctor holds a week. Mail that names a doctor only goes to someone who is a manager when it's sent.
 8. No pair is made or changed so that its hard week begins more than 52 weeks after its popular week.
+9. A hard week that's marked as missed unlocks nothing.
 
 ## Other rules
 - The public page has no free text but the island's name, since a notice could name a doctor. A week that isn't posted shows there as having no doctor.
@@ -41,6 +41,9 @@ The brief is silent on these. Each says what the app does today. The first two l
 - A hard week that's too late for a popular week isn't offered for it, and doesn't unlock it. A doctor whose spare hard weeks are all too late for it is told so.
 - A pair that was saved more than 52 weeks apart stands, and can only be changed to a week within the limit.
 - A manager can release any week that hasn't ended, with the same effect on its pair as giving it back.
+- A manager's calendar shows the held hard weeks that ended in the last eight weeks, and who held each. They aren't counted in its figures.
+- Marking a week as missed takes it from its doctor, with the same effect on its pair as a release. The manager is first warned of that, and that it can't be undone. If the warning is out of date, nothing changes.
+- The doctor's email and the history say that the week was missed, and name a popular week that was released with it. As for a release, they don't name one that stands.
 - A doctor can move a popular week to another hard week, until its present one begins.
 - Giving back a popular week keeps its hard week, which then unlocks another.
 - Managers get an email when a doctor gives a week back, and a doctor gets one when a manager releases theirs. If the relay is down or refuses one, it's tried at least hourly until it's taken.

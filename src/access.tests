@@ -100,6 +100,7 @@ test "a doctor can't tell how another's weeks are paired" with scenarios {
     guess = Seen.of(Holding { ..seen_by(ann, july).value, effect: :spares(december) })
     _ = bo.post_call(Server.releasing.give_back(guess))
     _ = bo.post_call(Server.releasing.release(guess))
+    _ = bo.post_call(Server.releasing.mark_missed(guess))
     for hers in [july, december, january] {
       expect bo.send(Server.board.details(hers.monday())).held is none
       for call in [
@@ -154,7 +155,7 @@ fn set_up_users(name: Str) -> Customer {
     staff: [copy mo],
     staff_only: [
       "/_calls/history/*", "/_calls/people/*", "/_calls/posting/*", "/_calls/practice/details",
-      "/_calls/practice/update", "/_calls/releasing/release",
+      "/_calls/practice/update", "/_calls/releasing/release", "/_calls/releasing/mark_missed",
     ],
     refused: [(signed_out, "/_calls/board/*")],
     leavers: [(leaver, mo.new_call(disabling(leaver_id)))],
@@ -224,6 +225,7 @@ fn pry(outsider: TestClient) {
   _ = outsider.post_call(Server.posting.update(july, Edit.of(marking, marking)))
   _ = outsider.post_call(Server.posting.withdraw(july, Seen.of(marking)))
   _ = outsider.post_call(Server.releasing.release(seen_by(outsider, july)))
+  _ = outsider.post_call(Server.releasing.mark_missed(seen_by(outsider, december)))
   _ = outsider.post_call(disabling(""))
   _ = outsider.post_call(Server.people.invite_again(""))
   for week in [october, december, january] { outsider.send(giving_back(outsider, week)) }

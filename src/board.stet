@@ -26,13 +26,24 @@ pub data ListedWeek {
 
 // `spare` has this doctor's hard weeks that support nothing yet. `missable` has the weeks that this
 // manager could mark as missed.
-pub data Board { is_manager: Bool, spare: List<Week>, missable: List<ListedWeek>, weeks: List<ListedWeek> }
+pub data Board {
+  is_manager: Bool,
+  spare: List<Week>,
+  missable: List<ListedWeek>,
+  weeks: List<ListedWeek>,
+}
 
 pub data HardOption { choice: HardChoice, note: Text }
 
 // `why_kept` is why its doctor can't give it back, if they can't. `movable` is the popular week of
 // its pair, if that can still be given another hard week.
-pub data HeldWeek { holding: Holding, why_kept: Text?, movable: Week?, has_ended: Bool, is_missable: Bool }
+pub data HeldWeek {
+  holding: Holding,
+  why_kept: Text?,
+  movable: Week?,
+  has_ended: Bool,
+  is_missable: Bool,
+}
 
 // `hard_options` are for the `movable` week if there is one, and otherwise for this one. If it's
 // locked, all the `spare` weeks are too late for it.
@@ -91,7 +102,8 @@ export query upcoming(user: User, db: State, now: Now) -> Board {
   claim succeeds
     and every i in 1..result.weeks.size { result.weeks[i - 1].week < result.weeks[i].week }
   claim succeeds and every week: Week { result.spare.has(week) == rota.is_spare(db, user.id, week) }
-  claim succeeds and every shown in result.missable { is_shown_truly(db, user, shown, week_at(now)) }
+  claim succeeds
+    and every shown in result.missable { is_shown_truly(db, user, shown, week_at(now)) }
   claim succeeds and every week: Week {
     result.missable.any(shown => shown.week == week)
       == (access.is_manager(user) and releasing.can_be_missed(db, week, week_at(now)))
@@ -101,7 +113,21 @@ export query upcoming(user: User, db: State, now: Now) -> Board {
   weeks = posted_from(db.postings, this_week)
     .map(((week, posting)) => { listed(db, user, week, posting, this_week, spare) })
 
-  Board { is_manager: access.is_manager(user), spare, missable: [], weeks }
+  is_manager = access.is_manager(user)
+  missable = if is_manager { missable_weeks(db, user, this_week) } else { [] }
+  Board { is_manager, spare, missable, weeks }
+}
+
+fn missable_weeks(db: State, user: User, this_week: Week) -> List<ListedWeek> {
+  claim every shown in result { is_shown_truly(db, user, shown, this_week) }
+  claim every week: Week {
+    result.any(shown => shown.week == week) == releasing.can_be_missed(db, week, this_week)
+  }
+
+  db.postings.all()
+    .to_list()
+    .filter(((week, _)) => rota.is_missable(db, week, this_week))
+    .map(((week, posting)) => listed(db, user, week, posting, this_week, spare: []))
 }
 
 // This isn't given the bookings, so privacy.stet's proof can tell that it doesn't depend on them.
@@ -145,7 +171,7 @@ export query details(user: User, db: State, now: Now, day: Date) -> WeekDetails 
   posting = db.postings.get(wanted) else fail not_posted
   (this_week, spare) = (week_at(now), rota.spare_weeks(db, user.id))
   held_week =
-    access.visible_booking(db, user, wanted).map(booking => held(wanted, booking, this_week))
+    access.visible_booking(db, user, wanted).map(booking => held(db, wanted, booking, this_week))
   WeekDetails {
     is_manager: access.is_manager(user),
     listed: listed(db, user, wanted, posting, this_week, spare),
@@ -155,7 +181,7 @@ export query details(user: User, db: State, now: Now, day: Date) -> WeekDetails 
   }
 }
 
-fn held(week: Week, booking: Booking, this_week: Week) -> HeldWeek {
+fn held(db: State, week: Week, booking: Booking, this_week: Week) -> HeldWeek {
   HeldWeek {
     holding: releasing.holding(week, booking, this_week),
     why_kept: rota.why_kept(week, booking, this_week),
@@ -165,7 +191,7 @@ fn held(week: Week, booking: Booking, this_week: Week) -> HeldWeek {
       else => none
     },
     has_ended: week < this_week,
-    is_missable: false,
+    is_missable: rota.is_missable(db, week, this_week),
   }
 }
 

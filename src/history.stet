@@ -21,7 +21,7 @@ export query recent(staff: Staff, db: State) -> List<Happening> {
       at: entry.at,
       doctor: access.name_of(db, User.of_staff(staff), entry.doctor_id),
       what: label(entry.deed),
-      weeks: listed(entry.weeks),
+      weeks: weeks_in(entry),
     }
   })
 }
@@ -35,6 +35,15 @@ table label(deed: Deed) -> Str {
   :paired    => "Paired"
   :gave_back => "Gave back"
   :released  => "Released by a manager"
+  :missed    => "Marked as missed"
+}
+
+fn weeks_in(entry: Entry) -> Text {
+  if entry.deed is :missed and entry.weeks is [hard, popular] {
+    return "{hard.dates()}, which released {popular.dates()}"
+  }
+
+  listed(entry.weeks)
 }
 
 pub fn listed(weeks: [Week]) -> Text {

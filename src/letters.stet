@@ -1,5 +1,6 @@
 // Mail for those who lose by someone else's change: managers when a week is given back, and a
-// doctor when theirs is released. A letter is queued in the change that causes it.
+// doctor when theirs is released or marked as missed. A letter is queued in the change that causes
+// it.
 import error
 import json { Json }
 import smtp
@@ -36,10 +37,23 @@ pub fn tell_managers_given_back(edit tx: Tx, doctor: Str, weeks: [Week]) {
 }
 
 pub fn tell_doctor_released(edit tx: Tx, doctor_id: Str, weeks: [Week]) {
+  tell_doctor(edit tx, doctor_id, "The practice manager has released you from {listed(weeks)}.")
+}
+
+pub fn tell_doctor_missed(edit tx: Tx, doctor_id: Str, hard: Week, also_lost: Week?) {
+  var news: Text = "The practice manager has marked {hard.dates()} as missed."
+  if also_lost is some(popular) {
+    news.add(" You've lost your popular week, {popular.dates()}, as well.")
+  }
+
+  tell_doctor(edit tx, doctor_id, news)
+}
+
+fn tell_doctor(edit tx: Tx, doctor_id: Str, news: Str) {
   queue(edit tx, Letter {
     to_id: doctor_id,
     subject: "Your weeks on the island have changed",
-    text: "The practice manager has released you from {listed(weeks)}. If that's a surprise, please get in touch with the practice.",
+    text: "{news} If that's a surprise, please get in touch with the practice.",
   })
 }
 

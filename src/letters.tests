@@ -5,9 +5,9 @@ import server/scenarios {
 import ./account { manager }
 import ./main { play }
 import ./people { disabling, doctor, invited, person }
-import ./releasing { giving_back, releasing }
+import ./releasing { giving_back, marking_missed, releasing }
 import ./season {
-  december, january, july, march_popular, october, post_season, reserve, reserve_pair,
+  december, january, july, march_hard, march_popular, october, post_season, reserve, reserve_pair,
 }
 
 with scenarios
@@ -64,6 +64,29 @@ test "a doctor whose popular week is excused is only told of the hard one" {
     since = checkpoint()
     manager().send(releasing(december))
     expect letter_to("ann", since).contains("released you from 6–12 Dec 2027. ")
+  })
+}
+
+test "the doctor's mail and the history say that a week was missed, and what went with it" {
+  (popular, also_lost, in_history) = each(
+    (
+      july,
+      " You've lost your popular week, 5–11 Jul 2027, as well.",
+      "15–21 Mar 2027, which released 5–11 Jul 2027",
+    ),
+    (march_popular, "", "15–21 Mar 2027"),
+  )
+
+  play(() => {
+    _ = post_season()
+    doctor("Ann").send(reserve_pair(popular, march_hard))
+    wait(24h * 21)
+    since = checkpoint()
+    manager().send(marking_missed(march_hard))
+    expect letter_to("ann", since)
+      .starts_with("The practice manager has marked 15–21 Mar 2027 as missed.{also_lost} If that's")
+    latest = manager().send(Server.history.recent())[0]
+    expect latest.what == "Marked as missed" and latest.weeks == in_history
   })
 }
 

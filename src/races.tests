@@ -1,12 +1,13 @@
 // A manager and a doctor act at the same moment. Whichever of them is second has to be refused.
 import calls { Edit, ExportCall, Seen }
 import tasks
-import server/scenarios { TestClient }
+import server/scenarios { TestClient, wait }
+import ./account { manager, signed_in }
 import ./main { play }
 import ./people { disabling, doctor, invited }
 import ./posting { Marking }
-import ./releasing { held_weeks, releasing }
-import ./season { december, july, october, post_season, reserve, reserve_pair, spend }
+import ./releasing { held_weeks, marking_missed, releasing }
+import ./season { december, july, march_hard, october, post_season, reserve, reserve_pair, spend }
 
 with scenarios
 
@@ -52,6 +53,17 @@ test "a hard week is either spent or released" {
     ann.send(reserve(december))
     is_hers = doctor_wins(mo, releasing(december), ann, spend(july, december))
     expect held_weeks() == if is_hers { [july, december] } else { [] }
+  })
+}
+
+test "a hard week that has ended is either spent or marked as missed" {
+  play(() => {
+    _ = post_season()
+    doctor("Ann").send(reserve(march_hard))
+    wait(24h * 21)
+    is_hers =
+      doctor_wins(manager(), marking_missed(march_hard), signed_in("Ann"), spend(july, march_hard))
+    expect held_weeks() == if is_hers { [july] } else { [] }
   })
 }
 

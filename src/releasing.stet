@@ -1,4 +1,4 @@
-// Freeing a week: a doctor gives it back, or a manager releases it.
+// Freeing a week: a doctor gives it back, or a manager releases it or marks it as missed.
 import calls { Seen }
 import server/backend { Staff, Tx, User }
 import ../share/weeks { Week }
@@ -7,7 +7,7 @@ import ./history
 import ./island_time { week_at }
 import ./letters
 import ./rota
-import ./state { Booking, State }
+import ./state { Booking, State, weeks_to_mark }
 
 // What freeing a week does to the other week of its pair.
 pub type Effect =
@@ -111,6 +111,39 @@ export mutation release(_: Staff, edit db: State, edit tx: Tx, seen: Seen<Holdin
   freed = seen.value.weeks_freed()
   history.record(edit db, edit tx, booking.doctor_id, :released, freed)
   letters.tell_doctor_released(edit tx, booking.doctor_id, freed)
+}
+
+// For a doctor who didn't come. Its pair is dealt with as for a release.
+export mutation mark_missed(_: Staff, edit db: State, edit tx: Tx, seen: Seen<Holding>) {
+  claim succeeds
+    == (is_up_to_date(seen.value, old db, week_at(old tx.now))
+      and can_be_missed(old db, seen.value.week, week_at(old tx.now)))
+  claim if succeeds and (old db).is_valid() { came_true(seen.value, old db, db) }
+
+  // The week unlocks nothing for anyone, and no popular week still rests on it.
+  claim every id: Text {
+    if succeeds { not rota.is_spare(db, id, seen.value.week) }
+  }
+
+  claim every popular: Week {
+    if succeeds and (old db).is_valid() {
+      db.bookings.row(popular)?.pairing != some(:earned_by(seen.value.week))
+    }
+  }
+
+  (week, this_week) = (seen.value.week, week_at(tx.now))
+  booking = db.bookings.get(week) else fail calls.invalid("Nobody holds {week.dates()} now.")
+  if not rota.is_missable(db, week, this_week) {
+    fail calls.invalid(
+      "Only a hard week can be marked as missed, in the {weeks_to_mark} weeks after it ends."
+    )
+  }
+
+  check_warned(seen, holding(week, booking, this_week))
+  rota.release(edit db, week, this_week)
+  freed = seen.value.weeks_freed()
+  history.record(edit db, edit tx, booking.doctor_id, :missed, freed)
+  letters.tell_doctor_missed(edit tx, booking.doctor_id, week, freed.get(1))
 }
 
 fn check_warned(seen: Seen<Holding>, current: Holding) {

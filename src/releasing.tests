@@ -1,14 +1,17 @@
 import calls { ExportCall }
 import tasks
 import test_tabs { BrowserTab, css }
+import time
 import server/scenarios { TestClient, anonymous, wait }
 import ./account { manager, signed_in }
 import ./board { standings }
 import ./main { play }
 import ./people { doctor }
+import ./posting { NewWeek }
+import ./reserving { Offer }
 import ./season {
-  change_pair, december, january, july, late_july, march_hard, march_popular, october, post_season,
-  refusal, reserve, reserve_pair, spend,
+  post_weeks, change_pair, december, january, july, late_july, march_hard, march_popular, october,
+  post_season, refusal, reserve, reserve_pair, spend,
 }
 import ./stays
 import ./island
@@ -25,6 +28,10 @@ pub fn giving_back(asker: TestClient, week: Week) -> ExportCall<()> {
 
 pub fn releasing(week: Week) -> ExportCall<()> {
   Server.releasing.release(seen_by(manager(), week))
+}
+
+pub fn marking_missed(week: Week) -> ExportCall<()> {
+  Server.releasing.mark_missed(seen_by(manager(), week))
 }
 
 // The weeks that have a doctor, from this week on.
@@ -353,5 +360,82 @@ test "a popular week that has begun stands, when its hard week is marked as miss
     office.click("Mark it as missed")
     expect worked_by("Ann") == [march_popular]
     expect signed_in("Ann").send(Server.board.upcoming()).spare == []
+  })
+}
+
+const not_missable = "Only a hard week can be marked as missed, in the 8 weeks after it ends."
+
+test "a hard week can be marked as missed from when it ends until eight Sundays later" {
+  // These are the last and the first half hour of a week in Scotland.
+  (time_now, is_accepted) = each(
+    ("2027-03-21T23:30:00Z", false),
+    ("2027-03-22T00:30:00Z", true),
+    ("2027-05-16T22:30:00Z", true),
+    ("2027-05-16T23:30:00Z", false),
+  )
+
+  play(() => {
+    _ = post_season()
+    doctor("Ann").send(reserve_pair(july, march_hard))
+    wait((time.parse(time_now) else never) - Clock.now())
+    office = manager().open_tab("/weeks/2027-03-15")
+    expect office.is_visible("Mark as missed") == is_accepted
+    expect office.texts(css(`[aria-label="Recent hard weeks"] .standing`))
+      == if is_accepted { ["Ann"] } else { [] }
+    expect refusal(manager(), marking_missed(march_hard))
+      == if is_accepted { "" } else { not_missable }
+    expect held_weeks().has(july) != is_accepted
+  })
+}
+
+test "a doctor can't mark a week as missed, and a manager can't mark an ordinary one" {
+  play(() => {
+    (mo, ordinary) = (post_weeks([march_hard, july]), march_hard - 1)
+    mo.send(Server.posting.post([NewWeek { week: ordinary, kind: :ordinary }]))
+    doctor("Ann").send(reserve_pair(july, march_hard))
+    doctor("Bo")
+      .send(Server.reserving.reserve(Seen.of(Offer { week: ordinary, kind: :ordinary, note: "" })))
+    wait(24h * 21)
+    asker = signed_in(each("Ann", "Bo"))
+    expect asker.send(marking_missed(march_hard)) fails e and e.kind is :forbidden
+    expect asker.send(Server.board.upcoming()).missable == []
+    expect refusal(manager(), marking_missed(ordinary)) == not_missable
+    expect manager().send(Server.board.upcoming()).missable.map(it => it.week) == [march_hard]
+    expect worked_by("Ann") == [march_hard] and worked_by("Bo") == [ordinary]
+  })
+}
+
+test "a spare hard week that's marked as missed unlocks nothing, even if it's the last one posted" {
+  play(() => {
+    _ = post_weeks([march_hard])
+    doctor("Ann").send(reserve(march_hard))
+    wait(24h * 21)
+    office = manager().open_tab("/weeks")
+    expect not office.is_visible("No weeks have been posted yet.")
+    office.click("15–21 Mar 2027, Hard to fill, Ann")
+    office.click("Mark as missed")
+    expect warning_in(office)[1]
+      == "It will no longer count as worked, or unlock a popular week. This can't be undone."
+    office.click("Mark it as missed")
+    expect signed_in("Ann").send(Server.board.upcoming()).spare == []
+    expect refusal(signed_in("Ann"), reserve(march_hard))
+      == "It's too late to reserve 15–21 Mar 2027."
+  })
+}
+
+test "a warning about a missed week that's out of date changes nothing" {
+  play(() => {
+    _ = post_season()
+    doctor("Ann").send(reserve(march_hard))
+    wait(24h * 21)
+    (office, unwarned) = (manager().open_tab("/weeks/2027-03-15"), marking_missed(march_hard))
+    office.click("Mark as missed")
+    signed_in("Ann").send(spend(july, march_hard))
+    wait(each(0s, 15s))
+    office.click("Mark it as missed")
+    expect office.has_text(css("body"), "changed since")
+    expect refusal(manager(), unwarned)
+      == "This booking has changed since you saw it. Please look again."
+    expect worked_by("Ann") == [march_hard] and held_weeks() == [july]
   })
 }

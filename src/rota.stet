@@ -4,7 +4,7 @@
 import calls
 import ../share/seasons { is_soon_enough, pairing_limit }
 import ../share/weeks { Kind, Week }
-import ./state { Booking, Pairing, State }
+import ./state { Booking, Pairing, State, weeks_to_mark }
 
 pub spec fn is_open(db: State, week: Week, kind: Kind, this_week: Week) -> Bool {
   db.postings.row(week)?.kind == some(kind) and db.bookings.row(week) is none and week > this_week
@@ -191,6 +191,14 @@ pub fn why_kept(week: Week, booking: Booking, this_week: Week) -> Text? {
   }
 
   none
+}
+
+// Whether a manager can mark this week as missed.
+pub fn is_missable(db: State, week: Week, this_week: Week) -> Bool {
+  week < this_week
+    and Int(this_week) - Int(week) <= weeks_to_mark
+    and db.postings.get(week)?.kind == some(:hard)
+    and db.bookings.has(week)
 }
 
 // Frees a week. A hard week takes its popular week with it, unless that has begun.

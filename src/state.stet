@@ -42,7 +42,7 @@ pub type Pairing =
   | alone            // an ordinary week, or a hard one that supports nothing yet
   | supports(Week)   // a hard week, with the popular week that it earned
   | earned_by(Week)  // a popular week, with its hard week
-  | excused          // a popular week that had begun when a manager released its hard week
+  | excused          // a popular week that had begun when a manager took away its hard week
 
 pub data Booking { doctor_id: Text, pairing: Pairing = :alone }
 
@@ -59,13 +59,17 @@ pub BookingIndexes is store.Indexes<Week, Booking> {
   fn add_keys(edit self, _week: Week, booking: Booking) { @doctor.add(booking.doctor_id) }
 }
 
-pub type Deed = reserved | paired | gave_back | released
+pub type Deed = reserved | paired | gave_back | released | missed
 
+// If the deed is `missed`, that's of the first week, and a second is the popular one that went too.
 pub data Entry { at: Moment, doctor_id: Text, deed: Deed, weeks: List<Week> }
 
 // How often a doctor may reserve or change a pair in any seven days. It's enough to take every week
 // that can be posted, and then change every pair.
 const most_choices = 250
+
+// For how many weeks after a hard week ends a manager can mark it as missed.
+pub const weeks_to_mark = 8
 
 fn Entry.is_choice(self) -> Bool { @deed is :reserved | :paired }
 
@@ -188,12 +192,17 @@ pub State is saved_state.Stored {
 
     in_time = bookings.all_changes(before.bookings, (week, was, now) => match (was, now) {
       (none, _) => week > this_week
-      (_, none) => week > this_week or (week == this_week and is_manager)
+      (_, none) if week < this_week => is_manager
+        and before.postings.get(week)?.kind == some(:hard)
+        and Int(this_week) - Int(week) <= weeks_to_mark
+      (_, none) => week > this_week or is_manager
       else => true
     })
 
-    kept_time =
-      tx.keeps_rule("a week that has begun stays, unless a manager cuts it short", in_time)
+    kept_time = tx.keeps_rule(
+      "a week that has begun stays, unless a manager cuts it short or marks it as missed",
+      in_time,
+    )
     proved require kept_time
 
     fair_excuses = bookings.all_changes(before.bookings, (week, _, now) => {

@@ -22,6 +22,7 @@ const config = site.Config {}
 // src/releasing.tests and src/people.tests.
 claim before Server.releasing.give_back(_) { dialog.confirm returned true }
 claim before Server.releasing.release(_) { dialog.confirm returned true }
+claim before Server.releasing.mark_missed(_) { dialog.confirm returned true }
 claim before Server.people.disable(_) { dialog.confirm returned true }
 
 // This takes a screen's place if there's no such address, or if a query that the screen awaits is

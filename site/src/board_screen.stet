@@ -15,9 +15,8 @@ view BoardLayout(children: view()) in Shell {
   var only_kind: Kind? = none
   var only_open = false
 
-  live shown = @board.weeks.filter(listed => {
-    (@only_kind is none or @only_kind == listed.kind) and (not @only_open or is_open(listed))
-  })
+  live shown = narrowed(@board.weeks, @only_kind, @only_open)
+  live missable = narrowed(@board.missable, @only_kind, @only_open)
 
   <title>"Weeks"</title>
   <main class="flow">
@@ -32,16 +31,25 @@ view BoardLayout(children: view()) in Shell {
         <a class="button primary" href="/post"><Icon name={icons.plus}/>"Post weeks"</a>
       }
     </header>
-    if @board.weeks.is_empty() {
+    if @board.weeks.is_empty() and @board.missable.is_empty() {
       <p class="empty">"No weeks have been posted yet."</p>
     } else {
       if @board.is_manager { <Cover weeks={@board.weeks}/> } else { <Unlocks board={@board}/> }
       <Filters only_kind={edit @only_kind} only_open={edit @only_open}/>
-      if @shown.is_empty() {
+      if @shown.is_empty() and @missable.is_empty() {
         <p class="empty">"There are no weeks like that just now."</p>
       }
     }
     <div class="months">
+      if not @missable.is_empty() {
+        <section aria-label="Recent hard weeks">
+          <h2>"Recent hard weeks"</h2>
+          for listed in @missable { <Tile listed={listed}/> }
+          <small class="muted">
+            "If a doctor didn't come, open their week and mark it as missed."
+          </small>
+        </section>
+      }
       for month in by_month(@shown, listed => listed.week) {
         <section aria-label={month.title}>
           <h2>{month.title}</h2>
@@ -62,6 +70,12 @@ view WeekScreen(day: Date) at "/weeks/{day}" in BoardLayout {
 }
 
 pub fn is_open(listed: ListedWeek) -> Bool { listed.standing is :open | :locked | :unlocked }
+
+fn narrowed(weeks: [ListedWeek], only_kind: Kind?, only_open: Bool) -> List<ListedWeek> {
+  weeks.filter(listed => {
+    (only_kind is none or only_kind == listed.kind) and (not only_open or is_open(listed))
+  })
+}
 
 // The buttons are also the key to the icons and colours.
 view Filters(edit only_kind: Kind?, edit only_open: Bool) {

@@ -27,10 +27,17 @@ pub view OwnWeek(held: HeldWeek, options: List<HardOption>) {
 
 pub view DoctorsWeek(held: HeldWeek, doctor: Str) {
   <p>
-    if held.has_ended { "{doctor} worked this week." } else { "{doctor} holds this week." }
+    if held.is_missable {
+      "{doctor} held this week. It counts as worked, unless you mark it as missed."
+    } else if held.has_ended {
+      "{doctor} worked this week."
+    } else {
+      "{doctor} holds this week."
+    }
   </p>
   <Pairing effect={held.holding.effect}/>
   if not held.has_ended { <ReleaseButton holding={held.holding} doctor={doctor}/> }
+  if held.is_missable { <MissedButton holding={held.holding} doctor={doctor}/> }
 }
 
 view Pairing(effect: Effect) {
@@ -98,6 +105,37 @@ view ReleaseButton(holding: Holding, doctor: Str) {
   >
     "Release this week"
   </button>
+}
+
+view MissedButton(holding: Holding, doctor: Str) {
+  live decision = calls.deciding_on(holding)
+
+  <button
+    class="danger"
+    on.click={
+      question = "Did {doctor} miss {holding.week.dates()}?"
+      warning = "{missed_warning(holding.effect)} This can't be undone."
+      if await dialog.confirm(
+        question,
+        detail: warning,
+        accept: "Mark it as missed",
+        is_destructive: true,
+      ) {
+        await Server.releasing.mark_missed(@decision.seen)
+        finish("{holding.week.dates()} has been marked as missed.")
+      }
+    }
+  >
+    "Mark as missed"
+  </button>
+}
+
+fn missed_warning(effect: Effect) -> Text {
+  if effect is :nothing {
+    return "It will no longer count as worked, or unlock a popular week."
+  }
+
+  release_warning(effect)
 }
 
 fn release_warning(effect: Effect) -> Text {
