@@ -1,6 +1,7 @@
-import calls { Seen }
+import calls { Edit, Seen }
+import test_tabs { css }
 import server/scenarios {
-  Checkpoint, PeerResponse, checkpoint, kill, last_as_reply, set_peer, start, wait,
+  Checkpoint, PeerResponse, anonymous, checkpoint, kill, last_as_reply, set_peer, start, wait,
 }
 import ./account { manager }
 import ./main { play }
@@ -9,6 +10,8 @@ import ./releasing { giving_back, marking_missed, releasing }
 import ./season {
   december, january, july, march_hard, march_popular, october, post_season, reserve, reserve_pair,
 }
+import ./board
+import ./island
 
 with scenarios
 
@@ -203,5 +206,31 @@ test "every letter is sent in the end, however the relay fails and for however l
     for (name, week) in [("mo", october), ("bo", december), ("cy", january)] {
       expect letter_to(name, since).contains(week.dates())
     }
+  })
+}
+
+// ## Doctors who share a name
+
+test "a manager gets the address of a doctor who has taken another's name, and nobody else does"
+    with test_tabs {
+  play(() => {
+    (mo, ann, bo) = (post_season(), doctor("Ann"), doctor("Bo"))
+    bo.send(reserve(december))
+    _ = bo.send(Server.account.rename(Edit.of("Bo", "Ann")))
+    expect mo.open_tab("/weeks/2027-12-06").is_visible("Ann (bo@example.com) holds this week.")
+    for_doctor = ann.post_call(Server.board.details(december.monday())).body
+    expect for_doctor.contains("Ann") and not for_doctor.contains("@")
+    for call in [
+      anonymous().post_call(Server.board.details(december.monday())),
+      anonymous().post_call(Server.island.calendar()),
+    ] {
+      expect not call.body.contains("Ann") and not call.body.contains("@")
+    }
+
+    since = checkpoint()
+    bo.send(giving_back(bo, december))
+    expect letter_to("mo", since).starts_with("Ann (bo@example.com) has given back 6–12 Dec 2027.")
+    expect mo.open_tab("/history").texts(css("tbody td:first-child"))
+      == ["Ann (bo@example.com)", "Ann (bo@example.com)"]
   })
 }
