@@ -3,12 +3,13 @@ import test_tabs { css }
 import server/scenarios {
   Checkpoint, PeerResponse, anonymous, checkpoint, kill, last_as_reply, set_peer, start, wait,
 }
-import ./account { manager }
+import ./account { manager, signed_in }
 import ./main { play }
 import ./people { disabling, doctor, invited, person }
-import ./releasing { giving_back, marking_missed, releasing }
+import ./releasing { giving_back, marking_missed, releasing, warning_in }
 import ./season {
-  december, january, july, march_hard, march_popular, october, post_season, reserve, reserve_pair,
+  change_pair, december, january, july, march_hard, march_popular, october, post_season, reserve,
+  reserve_pair,
 }
 import ./board
 import ./island
@@ -232,5 +233,48 @@ test "a manager gets the address of a doctor who has taken another's name, and n
     expect letter_to("mo", since).starts_with("Ann (bo@example.com) has given back 6–12 Dec 2027.")
     expect mo.open_tab("/history").texts(css("tbody td:first-child"))
       == ["Ann (bo@example.com)", "Ann (bo@example.com)"]
+  })
+}
+
+type Ending = kept | given_back | released | missed | disabled
+
+// Both doctors are called Munro, and either takes the weeks.
+test "whatever a manager is told of a doctor's weeks has that doctor's address beside their name"
+    with test_tabs {
+  set_time_limit(2m)
+  (who, ending) = (each("ann", "bo"), each(Ending.all))
+  play(() => {
+    _ = post_season()
+    for name in ["ann", "bo"] {
+      _ = doctor(name).send(Server.account.rename(Edit.of(name, "Munro")))
+    }
+
+    (holder, since) = (signed_in(who), checkpoint())
+    holder.send(reserve_pair(july, december))
+    holder.send(change_pair(july, march_hard))
+    if ending is :missed { wait(24h * 21) }
+
+    mo = manager()
+    office = mo.open_tab("/weeks/2027-03-15")
+    var told: List<Text> = [office.texts(css("dialog p")).join(" ")]
+    office.click(if ending is :missed { "Mark as missed" } else { "Release this week" })
+    told.push(warning_in(office).join(" "))
+    match ending {
+      :kept => {}
+      :given_back => {
+        holder.send(giving_back(holder, march_hard))
+        told.push(letter_to("mo", since))
+      }
+      :released => mo.send(releasing(march_hard))
+      :missed => mo.send(marking_missed(march_hard))
+      :disabled => mo.send(Server.people.disable(Seen.of(person(mo, who).departure)))
+    }
+
+    rows = mo.open_tab("/history").texts(css("tbody tr"))
+    expect rows.size == if ending is :kept { 3 } else { 4 }
+    in_full: Text = "Munro ({who}@example.com)"
+    for text in told + rows {
+      expect text.contains(in_full) and not text.replace(in_full, "").contains("Munro")
+    }
   })
 }
