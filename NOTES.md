@@ -6,7 +6,6 @@ The brief is silent on these. Each says what the app does today. The first lets 
 - **Does a popular week that the manager cuts short use up its hard week?** It doesn't. Even if it's released on its Sunday, the hard week can unlock a second popular week, as the manager is warned, or be given back if it's still to come. The alternative is to count it as spent.
 - **Who covers this week, if its doctor falls ill?** Nobody can be given a week that has begun, so islanders are told that there's no doctor even if a stand-in has come. And a doctor who is disabled keeps the present week, and shows as here, until the manager releases it too. The alternative is to let a manager offer the rest of a week.
 - **Should reserving any week show the cottage's notes?** It does, at once. So any invited doctor can reserve a week three years off, read where the keys are, and give it back. The alternative is to show them only from a few weeks before a stay.
-- **May two people have the same name?** They may, and a doctor can change theirs. The calendar, the history and the mail show only the name, so one doctor can pass for another there. The alternative is to have a manager set names.
 - **Do a manager's invitations end when they're disabled?** They don't. Each works for its week, even one for a new manager, unless it's withdrawn under People.
 - **Does a hard week's right expire?** It doesn't. A hard week that has been worked, and supports nothing, still unlocks one popular week in any later year.
 - **Is a doctor a "visitor to the page"?** No. Doctors see each other's names, since they hand over the post and the cottage to each other. Visitors are those who haven't signed in.
@@ -28,10 +27,12 @@ The brief is silent on these. Each says what the app does today. The first lets 
 7. Visitors never see a doctor's name, and can't tell which doctor holds a week. Mail that names a doctor only goes to someone who is a manager when it's sent.
 8. No pair is made or changed so that its hard week begins more than 52 weeks after its popular week.
 9. A hard week that's marked as missed unlocks nothing.
+10. Only managers see other people's email addresses.
 
 ## Other rules
 - The public page has no free text but the island's name, since a notice could name a doctor. A week that isn't posted shows there as having no doctor.
 - Another doctor sees who holds a week, but not how it's paired.
+- People may share a name, and change their own. So a manager gets the doctor's email address, in brackets after the name, in the mail about a week that's given back, in the history, on a held week's sheet, and in the warnings for releasing it or marking it as missed.
 - The history shows the latest 1,000 entries, and doesn't say which manager released a week.
 - A doctor can reserve or change a pair 250 times in any seven days. Moving a pair to a week that they didn't hold counts as both. Giving back has no limit.
 - A week runs from Monday to Sunday, and begins at midnight in Scotland.

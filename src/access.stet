@@ -2,7 +2,7 @@
 // themselves.
 import calls
 import server/backend { Tx, User }
-import server/members { Member }
+import server/members { Member, Members }
 import server/private_rows
 import ../share/weeks { Week }
 import ./roles { Role }
@@ -36,6 +36,21 @@ pub fn check_is_doctor(tx: Tx, user: User) {
 pub fn name_of(db: State, _asker: User, id: Str) -> UserName {
   stored = db.profiles.get(id) else return "Someone"
   stored.read(private_rows.read_as(id))?.name else panic("a profile is kept under its owner's id")
+}
+
+// Only a manager gets someone else's email address.
+pub fn address_of(accounts: Members, asker: User, id: Str) -> Text? {
+  claim result == if is_manager(asker) or id == asker.id { accounts.get(id)?.name } else { none }
+
+  if id != asker.id and not is_manager(asker) { return none }
+  accounts.get(id)?.name
+}
+
+// How a doctor is named to a manager. Anyone can take any name, but an address is one person's.
+pub fn name_and_address(db: State, accounts: Members, asker: User, id: Str) -> Text {
+  name = name_of(db, asker, id)
+  address = address_of(accounts, asker, id) else return name
+  "{name} ({address})"
 }
 
 // These are for managers, and for doctors with a week that hasn't ended.

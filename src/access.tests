@@ -56,6 +56,24 @@ test "only a manager can tell what a doctor's email address is" with scenarios {
   })
 }
 
+// Both doctors are called Ann, so only their addresses tell the two worlds apart.
+test "only a manager can tell the address of the doctor who holds a week" with scenarios {
+  set_time_limit(5m)
+  two_worlds.run(play, worlds => {
+    (mo, bo, ann, amy) = (post_season(), doctor("Bo"), doctor("Ann"), doctor("Amy"))
+    _ = amy.send(Server.account.rename(Edit.of("Amy", "Ann")))
+    _ = worlds.secretly_either(
+      owner: mo,
+      outsiders: [copy bo, anonymous()],
+      () => ann.post_call(reserve(march_hard)),
+      () => amy.post_call(reserve(march_hard)),
+    )
+
+    expect bo.send(Server.board.details(march_hard.monday())).listed.doctor == "Ann"
+    pry(bo)
+  })
+}
+
 test "a visitor can't tell a doctor's name" with scenarios {
   set_time_limit(5m)
   two_worlds.run(play, worlds => {

@@ -2,6 +2,7 @@
 import calls
 import time { Date }
 import server/backend { Now, User }
+import server/members { Members }
 import server/store
 import ../share/seasons { is_soon_enough }
 import ../share/weeks { Kind, Week, week_of }
@@ -10,7 +11,7 @@ import ./island_time { week_at }
 import ./releasing { Holding }
 import ./reserving { HardChoice, Offer, can_move, can_pair_with, can_reserve_alone, is_as_posted }
 import ./rota
-import ./state { Booking, Posting, State, WeekNote }
+import ./state { Booking, database, Posting, State, WeekNote }
 
 // Where the person who is looking stands with a week. Only a doctor finds a popular week `locked`
 // or `unlocked`. One that's `missed` began with no doctor.
@@ -46,11 +47,13 @@ pub data HeldWeek {
 }
 
 // `hard_options` are for the `movable` week if there is one, and otherwise for this one. If it's
-// locked, all the `spare` weeks are too late for it.
+// locked, all the `spare` weeks are too late for it. `holder` is for managers, and has the name and
+// address of its doctor.
 pub data WeekDetails {
   is_manager: Bool,
   listed: ListedWeek,
   held: HeldWeek?,
+  holder: Text?,
   hard_options: List<HardOption>,
   spare: List<Week>,
 }
@@ -135,8 +138,12 @@ fn posted_from(postings: store.Table<Week, Posting>, first: Week) -> List<(Week,
   postings.all().from(first).to_list()
 }
 
-// The week that has this day.
-export query details(user: User, db: State, now: Now, day: Date) -> WeekDetails {
+// The week that has this day. A query that takes `db` can't read the accounts.
+export query details(user: User, now: Now, day: Date) -> WeekDetails {
+  details_in(database.state(), database.members(), user, now, day)
+}
+
+pub fn details_in(db: State, accounts: Members, user: User, now: Now, day: Date) -> WeekDetails {
   claim succeeds == (week_of(day) is some(week) and db.postings.row(week) is not none)
   claim if succeeds {
     result.listed.week == week_of(day) and is_shown_truly(db, user, result.listed, week_at(now))
@@ -176,9 +183,16 @@ export query details(user: User, db: State, now: Now, day: Date) -> WeekDetails 
     is_manager: access.is_manager(user),
     listed: listed(db, user, wanted, posting, this_week, spare),
     held: held_week,
+    holder: holder_for_manager(db, accounts, user, wanted),
     hard_options: hard_options(db, user, held_week?.movable else wanted, this_week),
     spare,
   }
+}
+
+fn holder_for_manager(db: State, accounts: Members, user: User, week: Week) -> Text? {
+  if not access.is_manager(user) { return none }
+  db.bookings.get(week)
+    .map(booking => access.name_and_address(db, accounts, user, booking.doctor_id))
 }
 
 fn held(db: State, week: Week, booking: Booking, this_week: Week) -> HeldWeek {

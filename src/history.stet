@@ -3,7 +3,7 @@ import fields
 import server/backend { Staff, Tx, User }
 import ../share/weeks { Week }
 import ./access
-import ./state { Deed, Entry, State }
+import ./state { database, Deed, Entry, State }
 
 pub data Happening { key id: Text, at: Moment, doctor: Text, what: Text, weeks: Text }
 
@@ -13,13 +13,14 @@ pub Happening is fields.Fields
 const most_shown = 1_000
 
 // Newest first.
-export query recent(staff: Staff, db: State) -> List<Happening> {
+export query recent(staff: Staff) -> List<Happening> {
+  (db, accounts) = (database.state(), database.members())
   db.history.all().reversed().limit(most_shown).map(row => {
     entry = row.value()
     Happening {
       id: row.key(),
       at: entry.at,
-      doctor: access.name_of(db, User.of_staff(staff), entry.doctor_id),
+      doctor: access.name_and_address(db, accounts, User.of_staff(staff), entry.doctor_id),
       what: label(entry.deed),
       weeks: weeks_in(entry),
     }

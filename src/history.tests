@@ -31,13 +31,13 @@ test "a manager sees what each doctor did, newest first, and nothing that was re
     tab.reload()
     cells = tab.texts(css("tbody td:not(:last-child)"))
     expect cells.chunks(3).map(row => row.join(" | ")) == [
-      "Ann | Released by a manager | 26 Jul – 1 Aug 2027",
-      "Ann | Gave back | 10–16 Jan 2028 and 5–11 Jul 2027",
-      "Ann | Reserved | 26 Jul – 1 Aug 2027",
-      "Ann | Paired | 5–11 Jul 2027 and 10–16 Jan 2028",
-      "Ann | Reserved | 10–16 Jan 2028",
-      "Bo | Reserved | 4–10 Oct 2027",
-      "Ann | Reserved | 5–11 Jul 2027 and 6–12 Dec 2027",
+      "Ann (ann@example.com) | Released by a manager | 26 Jul – 1 Aug 2027",
+      "Ann (ann@example.com) | Gave back | 10–16 Jan 2028 and 5–11 Jul 2027",
+      "Ann (ann@example.com) | Reserved | 26 Jul – 1 Aug 2027",
+      "Ann (ann@example.com) | Paired | 5–11 Jul 2027 and 10–16 Jan 2028",
+      "Ann (ann@example.com) | Reserved | 10–16 Jan 2028",
+      "Bo (bo@example.com) | Reserved | 4–10 Oct 2027",
+      "Ann (ann@example.com) | Reserved | 5–11 Jul 2027 and 6–12 Dec 2027",
     ]
     expect ann.send(Server.history.recent()) fails e and e.kind is :forbidden
   })
@@ -52,8 +52,8 @@ test "the history has every week that a manager frees, by releasing one or disab
     mo.send(Server.people.disable(Seen.of(person(mo, "Ann").departure)))
     expect mo.send(Server.history.recent())[..2].map(it => "{it.doctor} | {it.what} | {it.weeks}")
       == [
-        "Ann | Released by a manager | 26 Jul – 1 Aug 2027 and 10–16 Jan 2028",
-        "Ann | Released by a manager | 6–12 Dec 2027 and 5–11 Jul 2027",
+        "Ann (ann@example.com) | Released by a manager | 26 Jul – 1 Aug 2027 and 10–16 Jan 2028",
+        "Ann (ann@example.com) | Released by a manager | 6–12 Dec 2027 and 5–11 Jul 2027",
       ]
   })
 }
@@ -90,7 +90,7 @@ test "a doctor can't bury the history, or flood the manager, by reserving and gi
     }
 
     wait(10m)
-    expect mo.send(Server.history.recent()).last()?.doctor == "Bo"
+    expect mo.send(Server.history.recent()).last()?.doctor == "Bo (bo@example.com)"
     expect since.outgoing_calls("MAIL mo@example.com").size <= 250
   })
 }
@@ -129,7 +129,7 @@ test "whatever a doctor repeats, a day of it can't bury the history or flood the
     }
 
     wait(10m)
-    expect mo.send(Server.history.recent()).last()?.doctor == "Bo"
+    expect mo.send(Server.history.recent()).last()?.doctor == "Bo (bo@example.com)"
     expect since.outgoing_calls("MAIL mo@example.com").size <= 250
   })
 }

@@ -32,7 +32,7 @@ test "every manager is told when a doctor gives weeks back, and no doctor is" {
     ann.send(giving_back(ann, december))
     for name in ["mo", "max"] {
       expect letter_to(name, since)
-        .starts_with("Ann has given back 6–12 Dec 2027 and 5–11 Jul 2027.")
+        .starts_with("Ann (ann@example.com) has given back 6–12 Dec 2027 and 5–11 Jul 2027.")
     }
 
     expect letter_to("ann", since) == "" and letter_to("bo", since) == ""

@@ -1,7 +1,8 @@
-// Proves that a doctor's queries don't tell them how another doctor's weeks are paired. Nothing
-// calls this code. Each proof asks a query twice, with any change to such a pairing in between.
+// Proves that a doctor's queries don't tell them how another doctor's weeks are paired, or anyone's
+// address. Nothing calls this code. Each proof asks a query twice, changing only the secret.
 import time { Date }
 import server/backend { Now, User }
+import server/members { Members }
 import ../share/weeks { Week }
 import ./board
 import ./roles { Role }
@@ -36,6 +37,7 @@ proof fn same_weeks(first: List<Week>, second: List<Week>) {
 
 pub fn details_hide_pairs(
   edit db: State,
+  accounts: Members,
   user: User,
   now: Now,
   day: Date,
@@ -45,9 +47,9 @@ pub fn details_hide_pairs(
   claim result
 
   spec was = db
-  before = outcome(() => board.details(user, db, now, day))
+  before = outcome(() => board.details_in(db, accounts, user, now, day))
   if not pair_secretly(edit db, user, week, other) { return proof_only(true) }
-  after = outcome(() => board.details(user, db, now, day))
+  after = outcome(() => board.details_in(db, accounts, user, now, day))
 
   // The last of these steps needs `--thorough`, unless its proof is in proofs/found.
   prove every hard: Week {
@@ -62,6 +64,23 @@ pub fn details_hide_pairs(
   prove if before is :replied(a) and after is :replied(b) { a.held == b.held }
   prove if before is :replied(a) and after is :replied(b) { a.listed == b.listed }
   prove if before is :replied(a) and after is :replied(b) { a.hard_options == b.hard_options }
+  proof_only(identical(before, after))
+}
+
+// A doctor's other queries take `db`, and so can't reach the accounts at all.
+pub fn details_hide_addresses(
+  db: State,
+  accounts: Members,
+  others: Members,
+  user: User,
+  now: Now,
+  day: Date,
+) -> ProofOnly<Bool> fails nothing {
+  claim result
+
+  if user.role >= Role.manager.rank() { return proof_only(true) }
+  before = outcome(() => board.details_in(db, accounts, user, now, day))
+  after = outcome(() => board.details_in(db, others, user, now, day))
   proof_only(identical(before, after))
 }
 

@@ -90,7 +90,8 @@ export mutation give_back(user: User, edit db: State, edit tx: Tx, seen: Seen<Ho
   rota.release(edit db, week, this_week)
   freed = seen.value.weeks_freed()
   history.record(edit db, edit tx, user.id, :gave_back, freed)
-  letters.tell_managers_given_back(edit tx, access.name_of(db, user, user.id), freed)
+  doctor = access.name_and_address(db, tx.members, user, user.id)
+  letters.tell_managers_given_back(edit tx, doctor, freed)
 }
 
 // For a doctor who can't come. Unlike giving back, this works in the week itself.

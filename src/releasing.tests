@@ -263,7 +263,7 @@ test "a manager's warning says what releasing that week then does" {
     fill_the_season()
     office = manager().open_tab("/weeks/{week.monday()}")
     office.click("Release this week")
-    expect warning_in(office) == ["Release Ann from {week.dates()}?", warning]
+    expect warning_in(office) == ["Release Ann (ann@example.com) from {week.dates()}?", warning]
     office.click(css("dialog.confirm button", text: "Cancel"))
     expect held_weeks() == anns_weeks
 

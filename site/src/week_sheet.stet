@@ -82,7 +82,7 @@ view ForManager(details: WeekDetails) {
   live marking = Marking { kind: @listed.kind, note: @listed.note }
 
   if details.held is some(held) {
-    <DoctorsWeek held={held} doctor={@listed.doctor else ""}/>
+    <DoctorsWeek held={held} doctor={details.holder else ""}/>
   } else {
     <p>"No doctor holds this week."</p>
   }
