@@ -1,11 +1,13 @@
+import calls { Edit }
 import tasks
 import test_tabs { css }
-import server/scenarios { anonymous, becomes_true, kill, start, wait }
+import server/scenarios { TestClient, anonymous, becomes_true, kill, start, wait }
 import ../share/weeks { week }
 import ./account { signed_in }
 import ./board { standings }
 import ./main { play }
 import ./people { doctor }
+import ./posting { Marking }
 import ./releasing { giving_back, held_weeks }
 import ./season {
   change_pair, december, december_2028, hard_52_after_july, hard_53_after_july, january,
@@ -255,5 +257,48 @@ test "a pair's sheets offer the hard weeks that are soon enough for its popular 
     tab.click("Pair 5–11 Jul with another hard week")
     expect tab.texts(css("dialog label")) == ["3–9 Jul 2028"]
     expect refusal(ann, change_pair(july, december_2028, is_new: false)).contains("is too late for")
+  })
+}
+
+// ## A hard week's note
+
+fn change_note(mo: TestClient, noted: Week, from: Str, to: Str) {
+  was = Marking { kind: :hard, note: from }
+  _ = mo.send(Server.posting.update(noted, Edit.of(was, Marking { ..was, note: to })))
+}
+
+// The note changes either while her request is on its way, or while she's still deciding.
+test "making or changing a pair doesn't reserve a hard week whose note hasn't been seen"
+    with test_tabs {
+  (is_moving, is_on_its_way) = (each(false, true), each(true, false))
+  play(() => {
+    (mo, ann) = (post_season(), doctor("Ann"))
+    if is_moving { ann.send(reserve_pair(july, january)) }
+    (tab, held_before) = (ann.open_tab("/weeks/2027-07-05"), held_weeks())
+    if is_moving { tab.click("Pair 5–11 Jul with another hard week") }
+    button = if is_moving { "Change the pair" } else { "Reserve both weeks" }
+    tab.click("6–12 Dec 2027")
+    if is_on_its_way {
+      tab.set_network(:late_request(5s))
+      tab.click(button)
+    }
+
+    change_note(mo, december, "", "No cottage this week")
+    wait(30s)
+    tab.set_network(:ok)
+    expect held_weeks() == held_before
+    expect tab.is_disabled(button)
+    expect tab.is_visible("The note for 6–12 Dec 2027 has changed. Please look again.")
+
+    tab.click(css("dialog label", text: "No cottage this week"))
+    tab.click(button)
+    expect tab.is_visible(
+      if is_moving {
+        "5–11 Jul 2027 is now paired with 6–12 Dec 2027."
+      } else {
+        "5–11 Jul 2027 is yours, paired with 6–12 Dec 2027."
+      }
+    )
+    expect held_weeks()[..2] == [july, december]
   })
 }
