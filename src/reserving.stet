@@ -14,7 +14,8 @@ pub data Offer { week: Week, kind: Kind, note: Text }
 
 // The hard week to pair a popular one with. If it `is_new`, it's reserved in the same step. The
 // page has to say so, or one that's out of date could reserve a week that has been given back.
-pub data HardChoice { key week: Week, is_new: Bool }
+// `note` is as the doctor saw it, and only has to be up to date if the week is new.
+pub data HardChoice { key week: Week, is_new: Bool, note: Text = "" }
 
 // The next four say when a doctor's call is accepted. board.stet claims that the calendar shows
 // the same.
@@ -38,6 +39,7 @@ pub spec fn can_pair_with(
   is_soon_enough(hard.week, popular)
     and if hard.is_new {
       rota.is_open(db, hard.week, :hard, this_week)
+        and is_as_posted(db, Offer { week: hard.week, kind: :hard, note: hard.note })
     } else {
       rota.is_spare(db, doctor_id, hard.week)
     }
