@@ -37,7 +37,7 @@ The brief is silent on these. Each says what the app does today. The first lets 
 - A doctor can reserve or change a pair 250 times in any seven days. Moving a pair to a week that they didn't hold counts as both. Giving back has no limit.
 - A week runs from Monday to Sunday, and begins at midnight in Scotland.
 - Weeks can be posted from next Monday until three years ahead. June to August is suggested as popular, and November to February as hard to fill.
-- A week's note can change while it's held, and its doctor isn't told. A doctor who reserves from a screen with an old note is asked to look again, but not for the hard week of a pair.
+- A week's note can change while it's held, and its doctor isn't told. A doctor who would reserve a week from a screen with an old note is asked to look again, and nothing changes. That includes a hard week that's reserved in making or changing a pair.
 - The hard week may come any time before its popular week, and the two can be reserved in one step.
 - A hard week that's too late for a popular week isn't offered for it, and doesn't unlock it. A doctor whose spare hard weeks are all too late for it is told so.
 - A pair that was saved more than 52 weeks apart stands, and can only be changed to a week within the limit.

@@ -189,6 +189,7 @@ fn use_some_weeks(mo: TestClient, user: TestClient, shift: Int) {
   user.send(Server.reserving.reserve_popular(Seen.of(popular), HardChoice {
     week: hard[0].week,
     is_new: true,
+    note: "",
   }))
 
   user.send(change_pair(popular.week, hard[1].week))
@@ -213,7 +214,12 @@ fn set_up_for_search(name: Str) -> Customer {
   })))
 
   offered = Seen.of(Offer { week: popular, kind: :popular, note: "" })
-  user.send(Server.reserving.reserve_popular(offered, HardChoice { week: hard, is_new: true }))
+  user.send(Server.reserving.reserve_popular(offered, HardChoice {
+    week: hard,
+    is_new: true,
+    note: "",
+  }))
+
   user.send(change_pair(popular, other_hard))
   user.send(giving_back(user, hard))
   mo.send(releasing(other_hard))

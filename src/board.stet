@@ -34,8 +34,6 @@ pub data Board {
   weeks: List<ListedWeek>,
 }
 
-pub data HardOption { choice: HardChoice, note: Text }
-
 // `why_kept` is why its doctor can't give it back, if they can't. `movable` is the popular week of
 // its pair, if that can still be given another hard week.
 pub data HeldWeek {
@@ -54,7 +52,7 @@ pub data WeekDetails {
   listed: ListedWeek,
   held: HeldWeek?,
   holder: Text?,
-  hard_options: List<HardOption>,
+  hard_options: List<HardChoice>,
   spare: List<Week>,
 }
 
@@ -64,7 +62,7 @@ spec fn is_shown_truly(db: State, user: User, shown: ListedWeek, this_week: Week
   holder = db.bookings.row(shown.week)?.doctor_id
   is_open_popular = rota.is_open(db, shown.week, :popular, this_week)
   has_earned_it = any week: Week {
-    can_pair_with(db, user.id, shown.week, HardChoice { week, is_new: false }, this_week)
+    can_pair_with(db, user.id, shown.week, HardChoice { week, is_new: false, note: "" }, this_week)
   }
 
   is_doctor = not access.is_manager(user)
@@ -92,6 +90,28 @@ spec fn offers_what_works(db: State, shown: HeldWeek, this_week: Week) -> Bool {
       shown.movable
         == if can_move(db, doctor_id, popular, this_week) { some(popular) } else { none }
     }
+}
+
+// Whether the hard weeks on offer are exactly those that would be accepted, each with its note.
+spec fn offers_what_pairs(
+  db: State,
+  user: User,
+  popular: Week,
+  options: [HardChoice],
+  this_week: Week,
+) -> Bool {
+  are_accepted = every option in options {
+    can_pair_with(db, user.id, popular, option, this_week)
+      and db.postings.row(option.week)?.note == option.note
+  }
+
+  are_all_there = every hard: HardChoice {
+    if can_pair_with(db, user.id, popular, hard, this_week) {
+      options.any(option => option.week == hard.week and option.is_new == hard.is_new)
+    }
+  }
+
+  are_accepted and are_all_there
 }
 
 // This week and those that follow it, in order.
@@ -149,13 +169,9 @@ pub fn details_in(db: State, accounts: Members, user: User, now: Now, day: Date)
     result.listed.week == week_of(day) and is_shown_truly(db, user, result.listed, week_at(now))
   }
 
-  // The hard weeks on offer are exactly those that would be accepted.
-  claim every hard: HardChoice {
-    if succeeds {
-      popular = result.held?.movable else result.listed.week
-      result.hard_options.any(option => option.choice == hard)
-        == can_pair_with(db, user.id, popular, hard, week_at(now))
-    }
+  claim if succeeds {
+    popular = result.held?.movable else result.listed.week
+    offers_what_pairs(db, user, popular, result.hard_options, week_at(now))
   }
 
   claim every week: Week {
@@ -210,16 +226,8 @@ fn held(db: State, week: Week, booking: Booking, this_week: Week) -> HeldWeek {
 }
 
 // The hard weeks with which this doctor could pair that popular one.
-fn hard_options(db: State, user: User, popular: Week, this_week: Week) -> List<HardOption> {
-  claim every option in result {
-    can_pair_with(db, user.id, popular, option.choice, this_week)
-  }
-
-  claim every hard: HardChoice {
-    if can_pair_with(db, user.id, popular, hard, this_week) {
-      result.any(option => option.choice == hard)
-    }
-  }
+fn hard_options(db: State, user: User, popular: Week, this_week: Week) -> List<HardChoice> {
+  claim offers_what_pairs(db, user, popular, result, this_week)
 
   // privacy.stet's proof can follow a `map` over the bookings, but not a `filter_map`.
   db.postings.all()
@@ -235,11 +243,11 @@ fn hard_option(
   week: Week,
   posting: Posting,
   this_week: Week,
-) -> HardOption? {
+) -> HardChoice? {
   if not is_soon_enough(week, popular) { return none }
   is_new = posting.kind is :hard and week > this_week and not db.bookings.has(week)
   if not is_new and not rota.is_spare(db, user.id, week) { return none }
-  HardOption { choice: HardChoice { week, is_new }, note: posting.note }
+  HardChoice { week, is_new, note: posting.note }
 }
 
 fn listed(

@@ -147,7 +147,7 @@ test "in one sitting, a doctor can take every week, change every pair and give t
 
     for week in hard { ann.send(Server.reserving.reserve(unnoted(week, :hard))) }
     for i, week in popular {
-      choice = HardChoice { week: hard[i + 1], is_new: false }
+      choice = HardChoice { week: hard[i + 1], is_new: false, note: "" }
       ann.send(Server.reserving.reserve_popular(unnoted(week, :popular), choice))
     }
 

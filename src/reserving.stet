@@ -15,7 +15,7 @@ pub data Offer { week: Week, kind: Kind, note: Text }
 // The hard week to pair a popular one with. If it `is_new`, it's reserved in the same step. The
 // page has to say so, or one that's out of date could reserve a week that has been given back.
 // `note` is as the doctor saw it, and only has to be up to date if the week is new.
-pub data HardChoice { key week: Week, is_new: Bool, note: Text = "" }
+pub data HardChoice { key week: Week, is_new: Bool, note: Text }
 
 // The next four say when a doctor's call is accepted. board.stet claims that the calendar shows
 // the same.
@@ -97,7 +97,7 @@ export mutation reserve_popular(
   access.check_is_doctor(tx, user)
   check_offer(db, seen)
   this_week = week_at(tx.now)
-  if hard.is_new { rota.reserve(edit db, user.id, hard.week, this_week) }
+  if hard.is_new { reserve_hard(edit db, user.id, hard, this_week) }
   rota.reserve_popular(edit db, user.id, seen.value.week, hard.week, this_week)
   gained: List<Week> = if hard.is_new { [seen.value.week, hard.week] } else { [seen.value.week] }
   history.record(edit db, edit tx, user.id, :reserved, gained)
@@ -126,12 +126,19 @@ export mutation change_hard_week(
   access.check_is_doctor(tx, user)
   this_week = week_at(tx.now)
   if hard.is_new {
-    rota.reserve(edit db, user.id, hard.week, this_week)
+    reserve_hard(edit db, user.id, hard, this_week)
     history.record(edit db, edit tx, user.id, :reserved, [hard.week])
   }
 
   rota.change_hard_week(edit db, user.id, popular, hard.week, this_week)
   history.record(edit db, edit tx, user.id, :paired, [popular, hard.week])
+}
+
+fn reserve_hard(edit db: State, doctor_id: Str, hard: HardChoice, this_week: Week) {
+  rota.reserve(edit db, doctor_id, hard.week, this_week)
+  if db.postings.get(hard.week)?.note != hard.note {
+    fail calls.invalid("{hard.week.dates()} has changed since you saw it. Please look again.")
+  }
 }
 
 fn check_offer(db: State, seen: Seen<Offer>) {

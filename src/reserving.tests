@@ -290,7 +290,7 @@ test "making or changing a pair doesn't reserve a hard week whose note hasn't be
     expect tab.is_disabled(button)
     expect tab.is_visible("The note for 6–12 Dec 2027 has changed. Please look again.")
 
-    tab.click(css("dialog label", text: "No cottage this week"))
+    tab.click(css("dialog label", showing: "No cottage this week"))
     tab.click(button)
     expect tab.is_visible(
       if is_moving {
@@ -300,5 +300,34 @@ test "making or changing a pair doesn't reserve a hard week whose note hasn't be
       }
     )
     expect held_weeks()[..2] == [july, december]
+  })
+}
+
+test "a request that has a hard week's old note is refused, unless the doctor already holds it" {
+  play(() => {
+    (mo, ann) = (post_season(), doctor("Ann"))
+    ann.send(reserve_pair(late_july, january))
+    change_note(mo, december, "", "No cottage this week")
+    for call in [reserve_pair(july, december), change_pair(late_july, december)] {
+      expect refusal(ann, call) == "6–12 Dec 2027 has changed since you saw it. Please look again."
+    }
+
+    expect held_weeks() == [late_july, january] and mo.send(Server.history.recent()).size == 1
+
+    ann.send(reserve(march_hard))
+    change_note(mo, march_hard, "", "Gales")
+    ann.send(each(spend(july, march_hard), change_pair(late_july, march_hard, is_new: false)))
+  })
+}
+
+test "a hard week that the doctor holds stays chosen when its note changes" with test_tabs {
+  play(() => {
+    (mo, ann) = (post_season(), doctor("Ann"))
+    ann.send(reserve(december))
+    tab = ann.open_tab("/weeks/2027-07-05")
+    change_note(mo, december, "", "Gales")
+    expect becomes_true(15s, () => tab.has_text(css("dialog"), "Gales"))
+    tab.click("Reserve this week")
+    expect held_weeks() == [july, december]
   })
 }

@@ -53,16 +53,24 @@ pub fn reserve(wanted: Week) -> ExportCall<()> { Server.reserving.reserve(offer(
 
 // Reserves both weeks at once.
 pub fn reserve_pair(popular: Week, hard: Week) -> ExportCall<()> {
-  Server.reserving.reserve_popular(offer(popular), HardChoice { week: hard, is_new: true })
+  Server.reserving.reserve_popular(offer(popular), HardChoice {
+    week: hard,
+    is_new: true,
+    note: "",
+  })
 }
 
 // Reserves a popular week with a hard one that's already held.
 pub fn spend(popular: Week, hard: Week) -> ExportCall<()> {
-  Server.reserving.reserve_popular(offer(popular), HardChoice { week: hard, is_new: false })
+  Server.reserving.reserve_popular(offer(popular), HardChoice {
+    week: hard,
+    is_new: false,
+    note: "",
+  })
 }
 
 pub fn change_pair(popular: Week, hard: Week, is_new: Bool = true) -> ExportCall<()> {
-  Server.reserving.change_hard_week(popular, HardChoice { week: hard, is_new })
+  Server.reserving.change_hard_week(popular, HardChoice { week: hard, is_new, note: "" })
 }
 
 // Returns what the person is told, or "" if the call succeeds.

@@ -2,12 +2,13 @@
 import calls
 import icons { Icon }
 import widgets/dialog
-import ../../src/board { HardOption, HeldWeek }
+import ../../src/board { HeldWeek }
 import ../../src/releasing { Effect, Holding }
+import ../../src/reserving { HardChoice }
 import ./reserve_forms { ChangeHardWeekForm }
 import ./week_sheet { finish }
 
-pub view OwnWeek(held: HeldWeek, options: List<HardOption>) {
+pub view OwnWeek(held: HeldWeek, options: List<HardChoice>) {
   <p>
     if held.has_ended { "You worked this week." } else { "You hold this week." }
   </p>

@@ -2,7 +2,6 @@
 import calls
 import ../../share/seasons { pairing_limit, weeks_to_pay }
 import ../../share/weeks { Week }
-import ../../src/board { HardOption }
 import ../../src/reserving { HardChoice, Offer }
 import ./week_sheet { finish }
 
@@ -33,11 +32,11 @@ pub view ReserveButton(offer: Offer) {
   </button>
 }
 
-pub view ReservePopularForm(offer: Offer, options: List<HardOption>) {
+pub view ReservePopularForm(offer: Offer, options: List<HardChoice>) {
   live decision = calls.deciding_on(offer)
 
   // A week that the doctor doesn't hold yet is never chosen for them.
-  var chosen: HardChoice? = options.first_where(option => not option.choice.is_new)?.choice
+  var chosen: HardChoice? = options.first_where(option => not option.is_new)
   live hard = still_offered(@chosen, options)
 
   <form
@@ -55,7 +54,7 @@ pub view ReservePopularForm(offer: Offer, options: List<HardOption>) {
   </form>
 }
 
-pub view ChangeHardWeekForm(popular: Week, options: List<HardOption>) {
+pub view ChangeHardWeekForm(popular: Week, options: List<HardChoice>) {
   var chosen: HardChoice? = none
   live hard = still_offered(@chosen, options)
 
@@ -72,33 +71,36 @@ pub view ChangeHardWeekForm(popular: Week, options: List<HardOption>) {
   </form>
 }
 
-// Someone else may take a week after it has been chosen.
-fn still_offered(chosen: HardChoice?, options: [HardOption]) -> HardChoice? {
-  options.first_where(option => chosen == option.choice)?.choice
+// Someone else may take a week after it has been chosen. If the manager changes the note of one
+// that's to be reserved, the doctor has to choose it again.
+fn still_offered(chosen: HardChoice?, options: [HardChoice]) -> HardChoice? {
+  wanted = try chosen
+  offered = try options.first_where(it => it.week == wanted.week and it.is_new == wanted.is_new)
+  if offered.is_new and offered.note != wanted.note { none } else { offered }
 }
 
-view HardWeekPicker(options: List<HardOption>, edit chosen: HardChoice?) {
+view HardWeekPicker(options: List<HardChoice>, edit chosen: HardChoice?) {
   <p class="muted">{pairing_limit}</p>
   if options.is_empty() {
     <p class="empty">
       "No hard-to-fill week that's soon enough is open just now. The manager may post more."
     </p>
   }
-  for is_new in [false, true] if options.any(option => option.choice.is_new == is_new) {
+  for is_new in [false, true] if options.any(option => option.is_new == is_new) {
     <fieldset>
       <legend>
         if is_new { "Reserve a hard week too" } else { "Use a hard week that you hold" }
       </legend>
-      for option in options if option.choice.is_new == is_new key option.choice.week {
+      for option in options if option.is_new == is_new {
         <label class="hard">
           <input
             type="radio"
             name="hard"
-            checked={@chosen == option.choice}
-            on.change={@chosen = option.choice}
+            checked={still_offered(@chosen, options) == option}
+            on.change={@chosen = option}
           />
           <span>
-            {option.choice.week.dates()}
+            {option.week.dates()}
             if not option.note.is_empty() { <small>{option.note}</small> }
           </span>
         </label>
@@ -106,6 +108,12 @@ view HardWeekPicker(options: List<HardOption>, edit chosen: HardChoice?) {
     </fieldset>
   }
   if @chosen is some(gone) and still_offered(gone, options) is none {
-    <p class="alert warning" role="alert">"{gone.week.dates()} is no longer available."</p>
+    <p class="alert warning" role="alert">
+      if options.any(option => option.week == gone.week and option.is_new == gone.is_new) {
+        "The note for {gone.week.dates()} has changed. Please look again."
+      } else {
+        "{gone.week.dates()} is no longer available."
+      }
+    </p>
   }
 }
