@@ -6,7 +6,7 @@ import ./layout { Shell }
 view HistoryScreen() at "/history" in Shell {
   live happenings = await Server.history.recent()
   live columns = [
-    data_table.column("doctor", "Doctor", filter: true),
+    data_table.column("doctor", "Doctor", filter: true, cell_class: "wrap"),
     data_table.column("what", "What", filter: true),
     data_table.column("weeks", "Weeks", sortable: false, cell_class: "wrap"),
     data_table.column("at", "When"),
