@@ -1,21 +1,14 @@
 # Notes
 
 ## Open questions
-The brief is silent on these. Each says what the app does today. The first lets a doctor have a popular week without working a hard one for it, so settle it before a release.
-
-- **Does a popular week that the manager cuts short use up its hard week?** It doesn't. Even if it's released on its Sunday, the hard week can unlock a second popular week, as the manager is warned, or be given back if it's still to come. The alternative is to count it as spent.
-- **Who covers this week, if its doctor falls ill?** Nobody can be given a week that has begun, so islanders are told that there's no doctor even if a stand-in has come. And a doctor who is disabled keeps the present week, and shows as here, until the manager releases it too. The alternative is to let a manager offer the rest of a week.
-- **Should reserving any week show the cottage's notes?** It does, at once. So any invited doctor can reserve a week three years off, read where the keys are, and give it back. The alternative is to show them only from a few weeks before a stay.
-- **Do a manager's invitations end when they're disabled?** They don't. Each works for its week, even one for a new manager, unless it's withdrawn under People.
-- **Does a hard week's right expire?** It doesn't. A hard week that has been worked, and supports nothing, still unlocks one popular week in any later year.
-- **Is a doctor a "visitor to the page"?** No. Doctors see each other's names, since they hand over the post and the cottage to each other. Visitors are those who haven't signed in.
-- **Who vouches for a doctor?** The manager, by inviting them. Nobody can join by themselves.
+- **May a doctor use a hard week that they missed, before the manager has marked it?** They can, since it counts as worked until then. If they spend it on a popular week that begins first, or move to it one that they've already worked and give back the hard week that they owed, marking it leaves that popular week standing with no hard week. The manager is warned of that. The alternative is to have the doctor owe another.
 
 ## Rules that always hold
 ### Who may do what
-- **A visitor,** such as an islander, sees which weeks have a doctor coming, the island's name and the surgery's number. They change nothing.
-- **A doctor** also sees how each week is marked, its note and who holds it. They reserve, pair and give back their own weeks, and nobody else's. They see the cottage's notes while they hold a week that hasn't ended.
+- **A visitor** is anyone who hasn't signed in, such as an islander. They see which weeks have a doctor coming, the island's name and the surgery's number. They change nothing.
+- **A doctor** also sees how each week is marked, its note and who holds it. They reserve, pair and give back their own weeks, and nobody else's. Doctors see each other's names. They see the cottage's notes while they hold any week that hasn't ended, however far off it is.
 - **A manager** posts, marks and withdraws weeks, releases a doctor's week, marks a hard week as missed, edits the practice's details, reads the history of the weeks, invites people and disables them. They don't reserve weeks, for themselves or for a doctor.
+- **Nobody joins** without a manager's invitation.
 
 ### The weeks
 1. Two doctors never hold the same week, and reserving a week never takes it from someone else.
@@ -42,11 +35,15 @@ The brief is silent on these. Each says what the app does today. The first lets 
 - A hard week that's too late for a popular week isn't offered for it, and doesn't unlock it. A doctor whose spare hard weeks are all too late for it is told so.
 - A pair that was saved more than 52 weeks apart stands, and can only be changed to a week within the limit.
 - A manager can release any week that hasn't ended, with the same effect on its pair as giving it back.
+- A popular week that a manager cuts short doesn't use up its hard week, since that's for a doctor who couldn't work it.
+- Nobody can be given a week that has begun, even as a stand-in. A doctor who is disabled keeps the present week, and shows as here, until a manager releases it.
 - A manager's calendar shows the held hard weeks that ended in the last eight weeks, and who held each. They aren't counted in its figures.
 - Marking a week as missed takes it from its doctor, with the same effect on its pair as a release. The manager is first warned of that, and that it can't be undone. If the warning is out of date, nothing changes.
 - The doctor's email and the history say that the week was missed, and name a popular week that was released with it. As for a release, they don't name one that stands.
 - A doctor can move a popular week to another hard week, until its present one begins.
 - Giving back a popular week keeps its hard week, which then unlocks another.
+- A spare hard week never expires.
 - Managers get an email when a doctor gives a week back, and a doctor gets one when a manager releases theirs. If the relay is down or refuses one, it's tried at least hourly until it's taken.
 - Disabling a doctor releases their weeks after this one. That's so that islanders don't expect them. It also lets them off any hard week that they owe, as the manager is warned. A doctor with weeks to come can't be made a manager.
 - Managers can demote or disable each other, but not themselves.
+- An invitation still works after the manager who sent it is disabled, unless it's withdrawn under People.
