@@ -134,7 +134,7 @@ export query upcoming(user: User, db: State, now: Now) -> Board {
 
   (this_week, spare) = (week_at(now), rota.spare_weeks(db, user.id))
   weeks = posted_from(db.postings, this_week)
-    .map(((week, posting)) => { listed(db, user, week, posting, this_week, spare) })
+    .map(((week, posting)) => listed(db, user, week, posting, this_week, spare))
 
   is_manager = access.is_manager(user)
   missable = if is_manager { missable_weeks(db, user, this_week) } else { [] }
