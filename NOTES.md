@@ -1,49 +1,68 @@
 # Notes
 
 ## Open questions
-- **May a doctor use a hard week that they missed, before the manager has marked it?** They can, since it counts as worked until then. If they spend it on a popular week that begins first, or move to it one that they've already worked and give back the hard week that they owed, marking it leaves that popular week standing with no hard week. The manager is warned of that. The alternative is to have the doctor owe another.
+- **Should a doctor who joins, or is enabled, while a call for cover is open be emailed about it?** They aren't, since the emails go to those who can answer when the manager calls. They do see the call on their calendar, and can answer it.
+- **Should disabling a stand-in release the present week, if their first day hasn't come?** It doesn't, as for any doctor's present week. So islanders are still told that a doctor arrives on that day, until a manager releases it.
 
 ## Rules that always hold
 ### Who may do what
-- **A visitor** is anyone who hasn't signed in, such as an islander. They see which weeks have a doctor coming, the island's name and the surgery's number. They change nothing.
-- **A doctor** also sees how each week is marked, its note and who holds it. They reserve, pair and give back their own weeks, and nobody else's. Doctors see each other's names. They see the cottage's notes while they hold any week that hasn't ended, however far off it is.
-- **A manager** posts, marks and withdraws weeks, releases a doctor's week, marks a hard week as missed, edits the practice's details, reads the history of the weeks, invites people and disables them. They don't reserve weeks, for themselves or for a doctor.
+- **A visitor** is anyone who hasn't signed in, such as an islander. They see which weeks have a doctor coming and from which day, the island's name and the surgery's number. They change nothing.
+- **A doctor** also sees how each week is marked, its note and who holds it. They reserve, pair and give back their own weeks, and nobody else's, and answer calls for cover. Doctors see each other's names. They see the cottage's notes while they hold any week that hasn't ended, however far off it is.
+- **A manager** posts, marks and withdraws weeks, releases a doctor's week, marks a hard week as missed, calls for cover, cancels a call, books a stand-in, edits the practice's details, reads the history of the weeks, invites people and disables them. They never take a week themselves, and only give one to a doctor by booking a stand-in.
 - **Nobody joins** without a manager's invitation.
 
 ### The weeks
 1. Two doctors never hold the same week, and reserving a week never takes it from someone else.
-2. Every popular week that a doctor holds is paired with a hard week that the same doctor holds. The one exception is a popular week that had begun when the manager released its hard week, or marked it as missed.
+2. Every popular week that a doctor holds is paired with a hard week that the same doctor holds. The exceptions are a stand-in's, which uses no hard week, and one that had begun when the manager released its hard week, or marked it as missed.
 3. Each hard week supports only one popular week at a time.
 4. Giving back a hard week releases its popular week too, and the doctor is warned of that first.
 5. Only a posted week can be held, and it can't be marked differently or withdrawn while it's held.
-6. Nobody reserves a week that has begun, and a doctor can't give one back. No week that has ended loses its doctor, except a hard week that a manager marks as missed in the eight weeks after it ends.
+6. Nobody but a stand-in gets a week that has begun, and a doctor can't give one back. No week that has ended loses its doctor, except a hard week that a manager marks as missed in the eight weeks after it ends.
 7. Visitors never see a doctor's name, and can't tell which doctor holds a week. Mail that names a doctor only goes to someone who is a manager when it's sent.
 8. No pair is made or changed so that its hard week begins more than 52 weeks after its popular week.
 9. A hard week that's marked as missed unlocks nothing.
 10. Only managers see other people's email addresses.
+11. A doctor only becomes a stand-in at short notice, which is for this week or one of the next two, and only if a manager booked them or called for cover.
+12. A hard week whose first day is after Thursday never supports a popular week.
+13. Islanders are never told that a stand-in is here before their first day, or who it is. They never see a call for cover.
 
 ## Other rules
 - The public page has no free text but the island's name, since a notice could name a doctor. A week that isn't posted shows there as having no doctor.
 - Another doctor sees who holds a week, but not how it's paired.
 - People may share a name, and change their own. So a manager gets the doctor's email address, in brackets after the name, in the mail about a week that's given back, in the history, on a held week's sheet, and in the warnings for releasing it or marking it as missed.
 - The history shows the latest 1,000 entries, and doesn't say which manager released a week.
-- A doctor can reserve or change a pair 250 times in any seven days. Moving a pair to a week that they didn't hold counts as both. Giving back has no limit.
+- A doctor can reserve, change a pair or answer a call 250 times in any seven days. Moving a pair to a week that they didn't hold counts twice. Giving back has no limit, and being booked doesn't count.
 - A week runs from Monday to Sunday, and begins at midnight in Scotland.
-- Weeks can be posted from next Monday until three years ahead. June to August is suggested as popular, and November to February as hard to fill.
+- Weeks can be posted from this one until three years ahead, and the form starts at next Monday. June to August is suggested as popular, and November to February as hard to fill.
 - A week's note can change while it's held, and its doctor isn't told. A doctor who would reserve a week from a screen with an old note is asked to look again, and nothing changes. That includes a hard week that's reserved in making or changing a pair.
 - The hard week may come any time before its popular week, and the two can be reserved in one step.
 - A hard week that's too late for a popular week isn't offered for it, and doesn't unlock it. A doctor whose spare hard weeks are all too late for it is told so.
 - A pair that was saved more than 52 weeks apart stands, and can only be changed to a week within the limit.
 - A manager can release any week that hasn't ended, with the same effect on its pair as giving it back.
 - A popular week that a manager cuts short doesn't use up its hard week, since that's for a doctor who couldn't work it.
-- Nobody can be given a week that has begun, even as a stand-in. A doctor who is disabled keeps the present week, and shows as here, until a manager releases it.
+- A doctor who is disabled keeps the present week, and shows as here, until a manager releases it.
+- A hard week counts as worked until it's marked as missed, so its doctor can spend it or move a pair to it meanwhile.
 - A manager's calendar shows the held hard weeks that ended in the last eight weeks, and who held each. They aren't counted in its figures.
 - Marking a week as missed takes it from its doctor, with the same effect on its pair as a release. The manager is first warned of that, and that it can't be undone. If the warning is out of date, nothing changes.
 - The doctor's email and the history say that the week was missed, and name a popular week that was released with it. As for a release, they don't name one that stands.
 - A doctor can move a popular week to another hard week, until its present one begins.
 - Giving back a popular week keeps its hard week, which then unlocks another.
 - A spare hard week never expires.
+- A doctor who has spent hard weeks and has none spare is told that theirs are in use.
 - Managers get an email when a doctor gives a week back, and a doctor gets one when a manager releases theirs. If the relay is down or refuses one, it's tried at least hourly until it's taken.
 - Disabling a doctor releases their weeks after this one. That's so that islanders don't expect them. It also lets them off any hard week that they owe, as the manager is warned. A doctor with weeks to come can't be made a manager.
 - Managers can demote or disable each other, but not themselves.
 - An invitation still works after the manager who sent it is disabled, unless it's withdrawn under People.
+
+### Stand-ins
+- A manager can call for cover, or book a stand-in, for a posted week at short notice that has no doctor. For a popular week they're first warned that it will need no hard week, so a call from a screen with an old mark is refused.
+- Any doctor who has never held that week can answer a call, and the first gets it. Until the week begins, any doctor can still reserve it in the usual way.
+- An open call is at the top of the calendar for managers, and for the doctors who can answer it. Each of those doctors gets one email, with the dates and no names, unless they're disabled or haven't joined.
+- A week has one call at a time. It ends when the week gets a doctor, ends, is withdrawn or has its mark changed, or when a manager cancels it. A new note doesn't end it, and freeing the week doesn't reopen it.
+- A call's email that's still unsent is dropped once that call has ended, even if the week has a new one, or once its doctor has been disabled or made a manager.
+- A manager can book any doctor who has joined and isn't disabled, even one who has held the week before. That doctor is emailed. Managers are emailed who answered a call, with their address.
+- An answer or a booking from a screen with an old mark or note is refused. The history has each answer and booking, but not the calls.
+- Whoever answers or books gives the first day, which is any day of that week that hasn't passed in Scotland. For a hard week, they're first told that a day after Thursday unlocks nothing. To change the day, a manager releases the week and books it again.
+- The first day is on the week's sheet, in My weeks, in the history and in the email about the answer or the booking, and the diary file starts on it. Other doctors see it too, and so can tell that a popular week is a stand-in's.
+- Before a stand-in's first day, islanders are told that there's no doctor now, and when one arrives. "There's cover until" stops at such a gap, but My weeks still names the doctors on either side of it.
+- In other ways a stand-in's week is like any other that's held.
