@@ -5,7 +5,7 @@ import ./weeks { Kind, Week }
 pub const weeks_ahead = 156
 
 pub fn can_be_posted(week: Week, this_week: Week) -> Bool {
-  0 < Int(week) - Int(this_week) <= weeks_ahead
+  0 <= Int(week) - Int(this_week) <= weeks_ahead
 }
 
 // How many weeks after its popular week a hard week may begin. It may be any time before.

@@ -138,7 +138,7 @@ test "in one sitting, a doctor can take every week, change every pair and give t
   set_time_limit(2m)
   play(() => {
     (mo, ann) = (manager(), doctor("Ann"))
-    all = mo.send(Server.posting.unposted())
+    all = mo.send(Server.posting.unposted()).later
     (hard, popular) = (all[..79], all[79..])
     mo.send(Server.posting.post(all.map(week => NewWeek {
       week,

@@ -9,8 +9,10 @@ import ./state { Posting, State, WeekNote }
 pub data NewWeek { key week: Week, kind: Kind }
 pub data Marking { kind: Kind, note: WeekNote }
 
-// The weeks that could still be posted, in order.
-export query unposted(_: Staff, db: State, now: Now) -> List<Week> {
+// The weeks that could still be posted, in order. `this_week` is none if it has been.
+pub data Unposted { this_week: Week?, later: List<Week> }
+
+export query unposted(_: Staff, db: State, now: Now) -> Unposted {
   this_week = week_at(now)
   var free = List<Week>()
   for ahead in 1..=weeks_ahead {
@@ -18,7 +20,7 @@ export query unposted(_: Staff, db: State, now: Now) -> List<Week> {
     if not db.postings.has(week) { free.push(week) }
   }
 
-  free
+  Unposted { this_week: if db.postings.has(this_week) { none } else { this_week }, later: free }
 }
 
 // Posts all of these weeks, or none of them.
@@ -27,7 +29,7 @@ export mutation post(_: Staff, edit db: State, edit tx: Tx, new_weeks: List<NewW
   this_week = week_at(tx.now)
   for new in new_weeks {
     if not can_be_posted(new.week, this_week) {
-      fail calls.invalid("You can post weeks from next Monday until three years from now.")
+      fail calls.invalid("You can post weeks from this one until three years from now.")
     }
 
     if db.postings.has(new.week) {

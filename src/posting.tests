@@ -59,16 +59,32 @@ test "dates that are the wrong way round offer nothing to post" with test_tabs {
   })
 }
 
-test "a week can be posted from next Monday until three years on" {
+test "a week can be posted from this one until three years on" {
   play(() => {
     mo = manager()
-    for day in ["2027-02-22", "2027-03-01", "2030-03-04"] {
-      expect post_one(mo, day) fails e and e.message.contains("from next Monday until three years")
+    for day in ["2027-02-22", "2030-03-04"] {
+      expect post_one(mo, day) fails e and e.message.contains("from this one until three years")
     }
 
+    post_one(mo, "2027-03-01")
     post_one(mo, "2027-03-08")
     post_one(mo, "2030-02-25")
     expect mo.send(Server.posting.post([])) fails e and e.kind is :invalid
+  })
+}
+
+test "a manager posts this week, which still can't be reserved" with test_tabs {
+  play(() => {
+    mo = manager()
+    tab = mo.open_tab("/post")
+    expect tab.is_visible("To post this week for a stand-in, start from Monday 1 March 2027.")
+    tab.type("From", "2027-03-01")
+    tab.type("Until", "2027-03-07")
+    tab.click("Post 1 week")
+    expect posted(mo) == ["1–7 Mar ordinary"]
+    expect mo.send(Server.posting.unposted()).this_week is none
+    expect refusal(doctor("Ann"), reserve(week("2027-03-01")))
+      == "It's too late to reserve 1–7 Mar 2027."
   })
 }
 

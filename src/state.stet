@@ -146,10 +146,10 @@ pub State is saved_state.Stored {
     proved require kept_postings
 
     in_range = postings.all_changes(before.postings, (week, was, _) => {
-      was is not none or 0 < Int(week) - Int(this_week) <= weeks_ahead
+      was is not none or 0 <= Int(week) - Int(this_week) <= weeks_ahead
     })
 
-    kept_range = tx.keeps_rule("a new week is from next Monday until three years on", in_range)
+    kept_range = tx.keeps_rule("a new week is from this one until three years on", in_range)
     proved require kept_range
 
     not_held = postings.all_changes(before.postings, (week, was, now) => {

@@ -77,11 +77,11 @@ test "only a manager posts, marks or withdraws a week" {
   expect is_allowed(who, db => db.postings.remove(autumn)) == (who == "mo")
 }
 
-test "a new week is from next Monday until three years on" {
-  (during, ahead) = (week("2027-03-01"), each(0, 1, 156, 157))
-  expect is_allowed("mo", during, db => db.postings.put(during + Week(ahead), Posting {
+test "a new week is from this one until three years on" {
+  (during, ahead) = (week("2027-03-01"), each(-1, 0, 1, 156, 157))
+  expect is_allowed("mo", during, db => db.postings.put(Week(Int(during) + ahead), Posting {
     kind: :hard,
-  })) == (ahead is 1 | 156)
+  })) == (ahead is 0 | 1 | 156)
 
   expect is_allowed("mo", winter + 1, db => db.postings.put(winter, Posting {
     kind: :hard,

@@ -3,20 +3,20 @@ import router
 import time { Date }
 import widgets/toasts
 import ../../share/seasons { suggested_kind }
-import ../../share/weeks { Kind, Week }
-import ../../src/posting { NewWeek }
+import ../../share/weeks { Kind, Week, long_date }
+import ../../src/posting { NewWeek, Unposted }
 import ./layout { Shell }
 import ./marks { KindPicker }
 
 view PostScreen() at "/post" in Shell {
   live unposted = await Server.posting.unposted()
 
-  // To begin with, it offers the next half year.
-  var first: Date? = @unposted.first()?.monday()
-  var last: Date? = @unposted[..min(26, @unposted.size)].last()?.sunday()
+  // To begin with, it offers the next half year. This week is left out, since it can't be reserved.
+  var first: Date? = @unposted.later.first()?.monday()
+  var last: Date? = @unposted.later[..min(26, @unposted.later.size)].last()?.sunday()
   var marks = Map<Week, Kind>()
 
-  live new_weeks = @unposted
+  live new_weeks = all_of(@unposted)
     .filter(week => is_between(week, @first, @last))
     .map(week => NewWeek { week, kind: @marks.get(week) else suggested_kind(week) })
   live how_many = @new_weeks.size.with_noun("week", "weeks")
@@ -46,6 +46,9 @@ view PostScreen() at "/post" in Shell {
         <label>"From" <input type="date" value={edit @first} required/></label>
         <label>"Until" <input type="date" value={edit @last} required/></label>
       </div>
+      if @unposted.this_week is some(week) {
+        <p class="muted">"To post this week for a stand-in, start from {long_date(week.monday())}."</p>
+      }
       if @new_weeks.is_empty() {
         <p class="empty">"Choose dates in the next three years that haven't been posted yet."</p>
       }
@@ -68,6 +71,11 @@ view PostScreen() at "/post" in Shell {
       </footer>
     </form>
   </main>
+}
+
+fn all_of(unposted: Unposted) -> List<Week> {
+  this_week = unposted.this_week else return unposted.later
+  [this_week] + unposted.later
 }
 
 // Whether any day of the week is between the two dates.
