@@ -1,4 +1,5 @@
-// Which weeks can be posted or paired, and the marks that are suggested for them.
+// Which weeks can be posted, paired or given a stand-in, and the marks that are suggested for them.
+import time { Date }
 import ./weeks { Kind, Week }
 
 // About three years. A week that's further off is most likely a mistyped date.
@@ -19,6 +20,16 @@ pub fn is_soon_enough(hard: Week, popular: Week) -> Bool {
 
 pub const pairing_limit: Text =
   "A hard week has to begin at most {weeks_to_pay} weeks after its popular week."
+
+// This week and the next two.
+pub fn is_short_notice(week: Week, this_week: Week) -> Bool { 0 <= Int(week) - Int(this_week) <= 2 }
+
+// Whether a hard week unlocks a popular one. Only a stand-in has a first day, and Thursday is
+// day 4.
+pub fn is_long_enough(first_day: Date?) -> Bool {
+  day = first_day else return true
+  day.weekday() <= 4
+}
 
 pub fn suggested_kind(week: Week) -> Kind {
   match week.monday().month {

@@ -20,6 +20,13 @@ pub fn gets_managers_mail(member: Member) -> Bool {
   roles.with_rank(member.role) is :manager and not member.disabled and not member.invited
 }
 
+// Whether this is a doctor who has joined, and isn't disabled.
+pub fn may_stand_in(member: Member) -> Bool {
+  claim result == (member.role < Role.manager.rank() and not member.disabled and not member.invited)
+
+  roles.with_rank(member.role) is :doctor and not member.disabled and not member.invited
+}
+
 // `user` has the role that they had when their request arrived. They may have been made a manager
 // while it waited its turn, so this asks the change too.
 pub fn may_reserve(tx: Tx, user: User) -> Bool {

@@ -1,7 +1,8 @@
 // What has happened to the weeks, so that a manager can see who gave back what, and when.
 import fields
+import time { Date }
 import server/backend { Staff, Tx, User }
-import ../share/weeks { Week }
+import ../share/weeks { Week, long_date }
 import ./access
 import ./state { database, Deed, Entry, State }
 
@@ -27,8 +28,15 @@ export query recent(staff: Staff) -> List<Happening> {
   })
 }
 
-pub fn record(edit db: State, edit tx: Tx, doctor_id: Str, deed: Deed, weeks: List<Week>) {
-  db.history.insert(tx.new_id(), Entry { at: tx.now, doctor_id, deed, weeks })
+pub fn record(
+  edit db: State,
+  edit tx: Tx,
+  doctor_id: Str,
+  deed: Deed,
+  weeks: List<Week>,
+  first_day: Date? = none,
+) {
+  db.history.insert(tx.new_id(), Entry { at: tx.now, doctor_id, deed, weeks, first_day })
 }
 
 table label(deed: Deed) -> Str {
@@ -37,6 +45,7 @@ table label(deed: Deed) -> Str {
   :gave_back => "Gave back"
   :released  => "Released by a manager"
   :missed    => "Marked as missed"
+  :booked    => "Booked by a manager"
 }
 
 fn weeks_in(entry: Entry) -> Text {
@@ -44,7 +53,8 @@ fn weeks_in(entry: Entry) -> Text {
     return "{hard.dates()}, which released {popular.dates()}"
   }
 
-  listed(entry.weeks)
+  first_day = entry.first_day else return listed(entry.weeks)
+  "{listed(entry.weeks)}, from {long_date(first_day)}"
 }
 
 pub fn listed(weeks: [Week]) -> Text {

@@ -29,3 +29,15 @@ test "every week until 2100 begins at that moment, and lasts until the next" {
     for day in 0..7 { expect week_at(begins + 24h * day) == this_week }
   }
 }
+
+// Every claim about a stand-in's first day takes `day_at` on trust.
+test "every day until 2100 begins at midnight in Scotland" {
+  for this_week in week("2027-01-04")..week("2100-01-04") {
+    // The clocks change after midnight on a Sunday, so all of a week's midnights are like Monday's.
+    (monday, sunday) = (Week(this_week).monday(), Week(this_week).sunday())
+    for day in monday.through(sunday) {
+      begins = day.start_of_day() - if is_summer_time(monday) { 1h } else { 0h }
+      expect day_at(begins) == day and day_at(begins - 1ms) == day.plus_days(-1)
+    }
+  }
+}

@@ -1,13 +1,14 @@
-// Mail for those who lose by someone else's change: managers when a week is given back, and a
-// doctor when theirs is released or marked as missed. A letter is queued in the change that causes
-// it.
+// Mail for those whom someone else's change affects: managers when a week is given back, and a
+// doctor when they're booked, or their week is released or marked as missed. A letter is queued in
+// the change that causes it.
 import error
 import json { Json }
 import smtp
+import time { Date }
 import server/backend { Tx }
 import server/jobs
 import server/mail
-import ../share/weeks { Week }
+import ../share/weeks { Week, long_date }
 import ./access
 import ./history { listed }
 import ./mail_settings { Mailer }
@@ -47,6 +48,14 @@ pub fn tell_doctor_missed(edit tx: Tx, doctor_id: Str, hard: Week, also_lost: We
   }
 
   tell_doctor(edit tx, doctor_id, news)
+}
+
+pub fn tell_doctor_booked(edit tx: Tx, doctor_id: Str, week: Week, first_day: Date) {
+  tell_doctor(
+    edit tx,
+    doctor_id,
+    "The practice manager has booked you as the stand-in for {week.dates()}, from {long_date(first_day)}.",
+  )
 }
 
 fn tell_doctor(edit tx: Tx, doctor_id: Str, news: Str) {

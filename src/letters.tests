@@ -17,7 +17,7 @@ import ./island
 with scenarios
 
 // The first line of the only mail to them, or "" if there's none.
-fn letter_to(name: Str, since: Checkpoint) -> Text {
+pub fn letter_to(name: Str, since: Checkpoint) -> Text {
   wait(30s)
   sent = since.outgoing_calls("MAIL {name}@example.com")
   expect sent.size <= 1

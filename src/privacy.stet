@@ -20,9 +20,9 @@ fn outcome<T, E>(query: fn() -> T fails E) -> Outcome<T, E> {
 // Returns false, and changes nothing, if the user may know how that week is paired. It doesn't ask
 // access.stet, or a mistake there would change the rule along with the code.
 fn pair_secretly(edit db: State, user: User, week: Week, pairing: Pairing) -> Bool {
-  doctor_id = db.bookings.get(week)?.doctor_id else return false
-  if doctor_id == user.id or user.role >= Role.manager.rank() { return false }
-  db.bookings.put(week, Booking { doctor_id, pairing })
+  booking = db.bookings.get(week) else return false
+  if booking.doctor_id == user.id or user.role >= Role.manager.rank() { return false }
+  db.bookings.put(week, Booking { ..booking, pairing })
   true
 }
 

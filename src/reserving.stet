@@ -54,7 +54,8 @@ pub spec fn can_move(db: State, doctor_id: Str, popular: Week, this_week: Week) 
 
 spec fn holds_pair(db: State, doctor_id: Str, popular: Week, hard: Week) -> Bool {
   db.bookings.row(popular) == Booking { doctor_id, pairing: :earned_by(hard) }
-    and db.bookings.row(hard) == Booking { doctor_id, pairing: :supports(popular) }
+    and db.bookings.row(hard)?.doctor_id == doctor_id
+    and db.bookings.row(hard)?.pairing == some(:supports(popular))
 }
 
 export mutation reserve(user: User, edit db: State, edit tx: Tx, seen: Seen<Offer>) {
@@ -141,7 +142,7 @@ fn reserve_hard(edit db: State, doctor_id: Str, hard: HardChoice, this_week: Wee
   }
 }
 
-fn check_offer(db: State, seen: Seen<Offer>) {
+pub fn check_offer(db: State, seen: Seen<Offer>) {
   week = seen.value.week
   posting = db.postings.get(week) else fail calls.invalid("{week.dates()} is no longer on offer.")
   seen.check_unchanged(Offer { week, kind: posting.kind, note: posting.note })

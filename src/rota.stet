@@ -2,23 +2,30 @@
 // access.stet has already decided who may ask. The rules in state.stet would all hold if every
 // change were refused, so these claim exactly when one is made.
 import calls
-import ../share/seasons { is_soon_enough, pairing_limit }
-import ../share/weeks { Kind, Week }
+import time { Date }
+import ../share/seasons { is_long_enough, is_short_notice, is_soon_enough, pairing_limit }
+import ../share/weeks { Kind, Week, week_of }
 import ./state { Booking, Pairing, State, weeks_to_mark }
 
 pub spec fn is_open(db: State, week: Week, kind: Kind, this_week: Week) -> Bool {
   db.postings.row(week)?.kind == some(kind) and db.bookings.row(week) is none and week > this_week
 }
 
-// Whether this is a hard week of the doctor's that supports nothing yet. It may be in the past.
+// Whether this is a hard week of the doctor's that supports nothing yet, and could. It may be in
+// the past.
 pub fn is_spare(db: State, doctor_id: Str, week: Week) -> Bool {
   claim result
     == (db.postings.row(week)?.kind == some(:hard)
       and db.bookings.row(week) is some(held)
       and held.doctor_id == doctor_id
-      and held.pairing is :alone)
+      and held.pairing is :alone
+      and not (held.first_day is some(day) and day.weekday() is 5..=7))
 
-  db.postings.get(week)?.kind == some(:hard) and db.bookings.get(week) == Booking { doctor_id }
+  booking = db.bookings.get(week) else return false
+  db.postings.get(week)?.kind == some(:hard)
+    and booking.doctor_id == doctor_id
+    and booking.pairing is :alone
+    and is_long_enough(booking.first_day)
 }
 
 // All the weeks that a doctor holds or has worked, in order.
@@ -86,6 +93,10 @@ fn check_spare(db: State, doctor_id: Str, hard: Week) {
     fail calls.invalid(
       "{hard.dates()} already supports {popular.dates()}. Choose another hard week."
     )
+  }
+
+  if db.postings.get(hard)?.kind == some(:hard) and db.bookings.get(hard)?.doctor_id == doctor_id {
+    fail calls.invalid("{hard.dates()} unlocks nothing, since your first day is after Thursday.")
   }
 
   fail calls.invalid("{hard.dates()} isn't one of your hard weeks.")
@@ -174,7 +185,47 @@ fn not_paired(week: Week) -> calls.CallError {
 
 fn pair(edit db: State, doctor_id: Str, popular: Week, hard: Week) {
   db.bookings.put(popular, Booking { doctor_id, pairing: :earned_by(hard) })
-  db.bookings.put(hard, Booking { doctor_id, pairing: :supports(popular) })
+  set_pairing(edit db, hard, :supports(popular))
+}
+
+// A posted week with no doctor, which is this week or one of the next two.
+pub spec fn needs_cover(db: State, week: Week, this_week: Week) -> Bool {
+  db.postings.row(week) is not none
+    and db.bookings.row(week) is none
+    and Int(week) - Int(this_week) is 0 | 1 | 2
+}
+
+pub spec fn can_start_on(day: Date, week: Week, today: Date) -> Bool {
+  week_of(day) == week and day >= today
+}
+
+fn check_needs_cover(db: State, week: Week, this_week: Week) {
+  if not db.postings.has(week) { fail calls.invalid("{week.dates()} is no longer on offer.") }
+  if db.bookings.has(week) { fail calls.invalid("{week.dates()} already has a doctor.") }
+  if not is_short_notice(week, this_week) {
+    fail calls.invalid("A stand-in is only for this week, or one of the next two.")
+  }
+}
+
+// Gives a week of any kind to a stand-in, with no pair.
+pub fn stand_in(
+  edit db: State,
+  doctor_id: Str,
+  week: Week,
+  first_day: Date,
+  this_week: Week,
+  today: Date,
+) {
+  claim succeeds == (needs_cover(old db, week, this_week) and can_start_on(first_day, week, today))
+  claim if succeeds { db.bookings.row(week) == Booking { doctor_id, first_day } }
+  claim db.bookings.differs_only_at(old db.bookings, week)
+
+  check_needs_cover(db, week, this_week)
+  if week_of(first_day) != week or first_day < today {
+    fail calls.invalid("The first day has to be a day of {week.dates()} that hasn't passed.")
+  }
+
+  db.bookings.put(week, Booking { doctor_id, first_day })
 }
 
 // Returns why its doctor can't give this week back, or none if they can.

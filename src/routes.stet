@@ -4,6 +4,7 @@ import server/http
 import ./account
 import ./account_mail
 import ./board
+import ./cover
 import ./history
 import ./island
 import ./letters
@@ -27,6 +28,7 @@ pub fn config() -> http.Config {
 pub fn add(edit router: backend.Router) {
   account.add_routes(edit router)
   board.add_routes(edit router)
+  cover.add_routes(edit router)
   history.add_routes(edit router)
   island.add_routes(edit router)
   people.add_routes(edit router)

@@ -1,12 +1,13 @@
 // What the server saves, and the rules that it follows. Rows are held in memory, and each change is
 // synced to a log on disk before the reply is sent.
+import time { Date }
 import server/members
 import server/private_rows { Private }
 import server/saved_state
 import server/store
-import ../share/seasons { weeks_ahead, weeks_to_pay }
-import ../share/weeks { Kind, Week }
-import ./island_time { week_at }
+import ../share/seasons { is_long_enough, is_short_notice, weeks_ahead, weeks_to_pay }
+import ../share/weeks { Kind, Week, week_of }
+import ./island_time { day_at, week_at }
 import ./roles { Role }
 
 // A form shows the message that follows each `where`.
@@ -39,12 +40,13 @@ pub data Posting { kind: Kind, note: WeekNote = "" }
 // What a held week is tied to. The two weeks of a pair each name the other, so a hard week has room
 // for only one popular week.
 pub type Pairing =
-  | alone            // an ordinary week, or a hard one that supports nothing yet
-  | supports(Week)   // a hard week, with the popular week that it earned
+  | alone  // an ordinary week, a hard one that supports nothing, or a stand-in's popular one
+  | supports(Week)  // a hard week, with the popular week that it earned
   | earned_by(Week)  // a popular week, with its hard week
-  | excused          // a popular week that had begun when a manager took away its hard week
+  | excused  // a popular week that had begun when a manager took away its hard week
 
-pub data Booking { doctor_id: Text, pairing: Pairing = :alone }
+// Only a stand-in has a `first_day`, even if it's the Monday.
+pub data Booking { doctor_id: Text, pairing: Pairing = :alone, first_day: Date? = none }
 
 pub fn Booking.partner(self) -> Week? {
   match @pairing {
@@ -59,10 +61,16 @@ pub BookingIndexes is store.Indexes<Week, Booking> {
   fn add_keys(edit self, _week: Week, booking: Booking) { @doctor.add(booking.doctor_id) }
 }
 
-pub type Deed = reserved | paired | gave_back | released | missed
+pub type Deed = reserved | paired | gave_back | released | missed | booked
 
 // If the deed is `missed`, that's of the first week, and a second is the popular one that went too.
-pub data Entry { at: Moment, doctor_id: Text, deed: Deed, weeks: List<Week> }
+pub data Entry {
+  at: Moment,
+  doctor_id: Text,
+  deed: Deed,
+  weeks: List<Week>,
+  first_day: Date? = none,
+}
 
 // How often a doctor may reserve or change a pair in any seven days. It's enough to take every week
 // that can be posted, and then change every pair.
@@ -167,11 +175,25 @@ pub State is saved_state.Stored {
     proved require kept_doctors
 
     own_weeks = bookings.all_changes(before.bookings, (_, was, now) => match was {
-      none => now?.doctor_id == tx.user_id and not is_manager
+      none if is_manager => now?.first_day is not none
+      none => now?.doctor_id == tx.user_id
       some(held) => held.doctor_id == tx.user_id or is_manager
     })
 
     tx.guard_rule("doctors reserve and change only their own weeks", own_weeks)
+
+    asked_for = bookings.all_changes(
+      before.bookings,
+      (week, was, now) => match (was, now?.first_day) {
+        (none, some(day)) =>
+          is_short_notice(week, this_week) and day >= day_at(tx.now) and is_manager
+        (some(held), first_day) => now is none or first_day == held.first_day
+        else => true
+      },
+    )
+
+    kept_asked_for = tx.keeps_rule("a stand-in is a manager's choice, at short notice", asked_for)
+    proved require kept_asked_for
 
     // `tx.role` is from when the request arrived, so this asks the accounts as they are now.
     for_doctors = bookings.all_new_values(
@@ -191,7 +213,7 @@ pub State is saved_state.Stored {
     tx.guard_rule("a doctor with weeks to come isn't made a manager", none_to_come)
 
     in_time = bookings.all_changes(before.bookings, (week, was, now) => match (was, now) {
-      (none, _) => week > this_week
+      (none, _) => week > this_week or now?.first_day is not none
       (_, none) if week < this_week => is_manager
         and before.postings.get(week)?.kind == some(:hard)
         and Int(this_week) - Int(week) <= weeks_to_mark
@@ -279,14 +301,19 @@ fn State.recent_choices(self, doctor_id: Str, now: Moment) -> Int {
 
 // Whether a week is free, or else is posted and is paired as its mark requires.
 fn State.is_sound(self, week: Week) -> Bool {
-  Booking { doctor_id, pairing } = @bookings.get(week) else return true
+  Booking { doctor_id, pairing, first_day } = @bookings.get(week) else return true
   posting = @postings.get(week) else return false
+  if first_day is some(day) and week_of(day) != week { return false }
   match (posting.kind, pairing) {
-    (:ordinary, :alone) | (:hard, :alone) | (:popular, :excused) => true
-    (:hard, :supports(popular)) => @bookings.get(popular)
-      == Booking { doctor_id, pairing: :earned_by(week) }
-    (:popular, :earned_by(hard)) => @bookings.get(hard)
-      == Booking { doctor_id, pairing: :supports(week) }
+    (:ordinary, :alone) | (:hard, :alone) => true
+    (:popular, :alone) => first_day is not none
+    (:popular, :excused) => first_day is none
+    (:hard, :supports(popular)) => is_long_enough(first_day)
+      and @bookings.get(popular) == Booking { doctor_id, pairing: :earned_by(week) }
+    (:popular, :earned_by(hard)) => @bookings.get(hard) is some(held)
+      and held.doctor_id == doctor_id
+      and held.pairing == :supports(week)
+      and first_day is none
     else => false
   }
 }
@@ -297,11 +324,12 @@ pub spec fn State.is_valid(self) -> Bool {
 
 pub proof fn new_state_is_valid() { claim State {}.is_valid() }
 
-// The next two say what `is_valid` means for the island, without going through `is_sound`.
+// The next three say what `is_valid` means for the island, without going through `is_sound`.
 pub proof fn no_popular_week_comes_free(db: State, week: Week) {
   require db.is_valid()
   claim if db.postings.row(week)?.kind == some(:popular) and db.bookings.row(week) is some(held) {
     held.pairing is :excused
+      or held.first_day is not none
       or (held.pairing is :earned_by(hard)
         and db.postings.row(hard)?.kind == some(:hard)
         and db.bookings.row(hard)?.doctor_id == held.doctor_id)
@@ -313,4 +341,11 @@ pub proof fn no_hard_week_counts_twice(db: State, hard: Week, first: Week, secon
   require db.bookings.row(first)?.pairing == some(:earned_by(hard))
   require db.bookings.row(second)?.pairing == some(:earned_by(hard))
   claim first == second
+}
+
+pub proof fn no_short_week_counts(db: State, popular: Week, hard: Week, first_day: Date) {
+  require db.is_valid()
+  require db.bookings.row(popular)?.pairing == some(:earned_by(hard))
+  require db.bookings.row(hard)?.first_day == first_day
+  claim week_of(first_day) == hard and first_day.weekday() is not 5..=7
 }

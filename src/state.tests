@@ -152,6 +152,53 @@ test "a week that has begun stays, unless a manager cuts it short" {
   expect not is_allowed("mo", summer + 1, db => drop_pair(edit db))
 }
 
+fn stand_in(edit db: State, doctor_id: Str, held: Week, days_in: Int = 0) {
+  db.bookings.put(held, Booking { doctor_id, first_day: held.monday().plus_days(days_in) })
+}
+
+test "a stand-in is a manager's choice, at short notice" {
+  (who, held) = (each("mo", "bo"), each(autumn, open_summer, open_winter))
+  ahead = each(-1..=3)
+  expect is_allowed(who, Week(Int(held) - ahead), db => stand_in(edit db, "bo", held))
+    == (who == "mo" and ahead is 0..=2)
+}
+
+test "a stand-in's first day is in their week, hasn't passed, and doesn't change" {
+  days_in = each(-1..=7)
+  wednesday = autumn.monday().start_of_day() + 48h
+  var tx = saved_state.fake_tx("mo", wednesday, Role.manager.rank()), after = sample()
+  stand_in(edit after, "bo", autumn, days_in: days_in)
+  saved_state.run_rules(sample(), after, edit tx)
+  expect (tx.broken_rule is none) == (days_in is 2..=6)
+
+  var before = sample()
+  stand_in(edit before, "bo", autumn, days_in: 4)
+  who = each("mo", "bo")
+  expect not is_allowed(who, autumn - 1, before, db => stand_in(edit db, "bo", autumn))
+  expect not is_allowed(who, autumn - 1, before, db => hold(edit db, "bo", autumn))
+}
+
+test "a hard week whose first day is after Thursday supports nothing" {
+  days_in = each(0..7)
+  var before = sample()
+  stand_in(edit before, "bo", open_winter, days_in: days_in)
+  is_paired = is_allowed("bo", before: before, db => {
+    hold(edit db, "bo", open_summer, :earned_by(open_winter))
+    _ = db.bookings.update(open_winter, held => { held.pairing = :supports(open_summer) })
+  })
+
+  expect is_paired == (days_in <= 3)
+}
+
+test "a stand-in's popular week uses no hard week" {
+  var before = sample()
+  stand_in(edit before, "bo", open_summer)
+  expect not is_allowed("bo", before: before, db => {
+    hold(edit db, "bo", open_winter, :supports(open_summer))
+    _ = db.bookings.update(open_summer, held => { held.pairing = :earned_by(open_winter) })
+  })
+}
+
 test "a week that has ended only loses its doctor if it's hard, by a manager, within eight weeks" {
   (who, kind, weeks_ago) = (each("ann", "bo", "mo"), each(Kind.all), each(1..=10))
   var before = sample()

@@ -47,7 +47,9 @@ view PostScreen() at "/post" in Shell {
         <label>"Until" <input type="date" value={edit @last} required/></label>
       </div>
       if @unposted.this_week is some(week) {
-        <p class="muted">"To post this week for a stand-in, start from {long_date(week.monday())}."</p>
+        <p class="muted">
+          "To post this week for a stand-in, start from {long_date(week.monday())}."
+        </p>
       }
       if @new_weeks.is_empty() {
         <p class="empty">"Choose dates in the next three years that haven't been posted yet."</p>

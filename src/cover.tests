@@ -1,0 +1,185 @@
+import calls { Edit, ExportCall }
+import time
+import server/scenarios { TestClient, anonymous, checkpoint, wait }
+import ../share/weeks { Kind, Week, week_of }
+import ./account { manager, signed_in }
+import ./board
+import ./letters { letter_to }
+import ./main { play }
+import ./people { disabling, doctor, invited, person }
+import ./posting { Marking, NewWeek }
+import ./practice { writing_notes }
+import ./releasing { giving_back, held_weeks, marking_missed, releasing }
+import ./season {
+  change_pair, december, july, late_july, post_weeks, refusal, reserve, reserve_pair, spend,
+}
+import ./stays
+
+with scenarios
+
+// Scenes begin on Monday 1 March 2027. These helpers name a week by a day of that month.
+pub fn march(day: Int) -> Date { Date.of(2027, 3, day) else never }
+pub fn march_week(day: Int) -> Week { week_of(march(day)) else never }
+
+// Returns the manager.
+pub fn post_march(kind: Kind, days: [Int]) -> TestClient {
+  mo = manager()
+  mo.send(Server.posting.post(days.map(day => NewWeek { week: march_week(day), kind })))
+  mo
+}
+
+// The week as it's posted now.
+pub fn march_offer(day: Int) -> Seen<Offer> {
+  listed = manager().send(Server.board.details(march(day))).listed
+  Seen.of(Offer { week: listed.week, kind: listed.kind, note: listed.note })
+}
+
+pub fn reserving_march(day: Int) -> ExportCall<()> { Server.reserving.reserve(march_offer(day)) }
+
+pub fn booking(name: Str, first_day: Int) -> ExportCall<()> {
+  Server.cover.book(march_offer(first_day), person(manager(), name).id, march(first_day))
+}
+
+pub fn wait_until(moment: Str) { wait((time.parse(moment) else never) - Clock.now()) }
+
+pub fn history_lines() -> List<Text> {
+  manager().send(Server.history.recent()).map(it => "{it.doctor} | {it.what} | {it.weeks}")
+}
+
+// Di is disabled, and Ed has been invited but hasn't joined.
+pub fn add_di_and_ed() {
+  manager().send(disabling(invited("Di", :doctor).1))
+  manager().send(Server.people.invite("Ed", "ed@example.com", :doctor))
+  wait(1m)
+}
+
+pub fn edit_march(day: Int, kind: Kind, note: Str) {
+  was = march_offer(day).value
+  change = Edit.of(Marking { kind: was.kind, note: was.note }, Marking { kind, note })
+  _ = manager().send(Server.posting.update(was.week, change))
+}
+
+const not_short_notice = "A stand-in is only for this week, or one of the next two."
+
+// ## Booking
+
+test "a manager books a doctor for this week, who is told, and can't give it back" {
+  play(() => {
+    (mo, ann) = (post_march(:ordinary, [1]), doctor("Ann"))
+    _ = mo.send(writing_notes("The key is under the creel."))
+    since = checkpoint()
+    mo.send(booking("Ann", 1))
+    expect letter_to("ann", since).starts_with(
+      "The practice manager has booked you as the stand-in for 1–7 Mar 2027, from Monday 1 March 2027."
+    )
+    expect ann.send(Server.stays.mine()).cottage_notes == "The key is under the creel."
+    expect history_lines()
+      == ["Ann (ann@example.com) | Booked by a manager | 1–7 Mar 2027, from Monday 1 March 2027"]
+    expect refusal(ann, giving_back(ann, march_week(1))).contains("has begun")
+  })
+}
+
+test "a booking is for this week or one of the next two, as they are in Scotland" {
+  play(() => {
+    (_, _) = (post_march(:popular, [1, 22]), doctor("Ann"))
+    wait_until("2027-03-07T23:50:00Z")
+    expect refusal(manager(), booking("Ann", 22)) == not_short_notice
+    wait_until("2027-03-08T00:00:00Z")
+    expect refusal(manager(), booking("Ann", 7)) == not_short_notice
+    manager().send(booking("Ann", 22))
+  })
+}
+
+test "a booking needs a free week, a day that's left of it, and a doctor who can sign in" {
+  play(() => {
+    (_, ann, (_, bo_id)) = (post_march(:ordinary, [1, 8]), doctor("Ann"), invited("Bo", :doctor))
+    add_di_and_ed()
+    ann.send(reserving_march(8))
+    wait(48h)
+    mo = manager()
+    for day in [2, 8] {
+      expect refusal(mo, Server.cover.book(march_offer(1), bo_id, march(day)))
+        == "The first day has to be a day of 1–7 Mar 2027 that hasn't passed."
+    }
+
+    for id in ["Di", "Ed", "Mo"].map(name => person(mo, name).id) + ["nobody"] {
+      expect refusal(mo, Server.cover.book(march_offer(1), id, march(3)))
+        == "Choose a doctor who has joined, and isn't disabled."
+    }
+
+    expect refusal(mo, booking("Bo", 8)) == "8–14 Mar 2027 already has a doctor."
+    expect signed_in("Bo").send(booking("Bo", 3)) fails e and e.kind is :forbidden
+    expect anonymous().send(booking("Bo", 3)) fails e and e.kind is :signed_out
+    expect held_weeks() == [march_week(8)] and history_lines().size == 1
+    mo.send(booking("Bo", each(3, 7)))
+  })
+}
+
+test "a booking from an old mark or note is refused" {
+  play(() => {
+    (mo, _) = (post_march(:ordinary, [8]), doctor("Ann"))
+    stale = booking("Ann", 8)
+    (kind, note) = each((Kind.popular, ""), (Kind.ordinary, "No cottage"))
+    edit_march(8, kind, note)
+    expect mo.send(stale) fails e and e.code == "changed_elsewhere"
+    expect held_weeks() == []
+  })
+}
+
+test "a doctor who has held a week can be booked for it again" {
+  play(() => {
+    (mo, ann) = (post_march(:ordinary, [8]), doctor("Ann"))
+    ann.send(reserving_march(8))
+    mo.send(releasing(march_week(8)))
+    mo.send(booking("Ann", 10))
+    ann.send(giving_back(ann, march_week(8)))
+    expect held_weeks() == []
+  })
+}
+
+// ## What it earns
+
+test "a stand-in's popular week needs no hard week, and can't be given one" {
+  play(() => {
+    (_, mo, ann) = (post_weeks([july, december]), post_march(:popular, [15]), doctor("Ann"))
+    ann.send(reserve(december))
+    mo.send(booking("Ann", 15))
+    expect ann.send(Server.board.upcoming()).spare == [december]
+    expect refusal(ann, change_pair(march_week(15), december, is_new: false))
+      == "15–21 Mar 2027 isn't one of your paired popular weeks."
+  })
+}
+
+test "a stand-in's hard week unlocks a popular one only if they're there by Thursday" {
+  (first_day, is_moving) = (each(8..=14), each(false, true))
+  play(() => {
+    (_, mo, ann) = (post_weeks([july, december]), post_march(:hard, [8]), doctor("Ann"))
+    if is_moving { ann.send(reserve_pair(july, december)) }
+    mo.send(booking("Ann", first_day))
+    (hard, unlocks) = (march_week(8), first_day <= 11)
+    expect person(mo, "Ann").unlocked == if unlocks { 1 } else { 0 }
+    expect ann.send(Server.board.details(july.monday())).hard_options.any(it => it.week == hard)
+      == unlocks
+    pairing = if is_moving { change_pair(july, hard, is_new: false) } else { spend(july, hard) }
+    expect refusal(ann, pairing)
+      == if unlocks {
+        ""
+      } else {
+        "8–14 Mar 2027 unlocks nothing, since your first day is after Thursday."
+      }
+  })
+}
+
+test "a stand-in's hard week can be marked as missed, which releases its popular week" {
+  play(() => {
+    (_, mo) = (post_weeks([july, late_july]), post_march(:hard, [8, 15]))
+    (ann, bo) = (doctor("Ann"), doctor("Bo"))
+    mo.send(booking("Ann", 11))
+    mo.send(booking("Bo", 19))
+    ann.send(spend(july, march_week(8)))
+    expect bo.send(Server.board.details(late_july.monday())).listed.standing is :locked
+    wait(24h * 14)
+    manager().send(marking_missed(march_week(8)))
+    expect held_weeks() == [march_week(15)]
+  })
+}
