@@ -27,9 +27,9 @@ pub fn Week.dates(self) -> Text { "{@days()} {@sunday().year}" }
 pub fn Week.month(self) -> Text { "{month_name(@monday())} {@monday().year}" }
 
 // As in "Monday 5 July 2027".
-pub fn long_date(day: Date) -> Text {
-  "{weekday_names[day.weekday() - 1]} {day.day} {month_name(day)} {day.year}"
-}
+pub fn long_date(day: Date) -> Text { "{weekday_name(day)} {day.day} {month_name(day)} {day.year}" }
+
+pub fn weekday_name(day: Date) -> Str { weekday_names[day.weekday() - 1] }
 
 const weekday_names = ["Monday", "Tuesday", "Wednesday", "Thursday", "Friday", "Saturday", "Sunday"]
 

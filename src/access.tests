@@ -6,6 +6,7 @@ import server/two_worlds
 import ../share/weeks { Week }
 import ./account { manager, signed_in }
 import ./board
+import ./cover { booking, post_march }
 import ./main { play }
 import ./people { Departure, disabling, doctor, invited, person }
 import ./posting { Marking, NewWeek }
@@ -97,6 +98,20 @@ test "a visitor can't tell which doctor holds a week" with scenarios {
       outsiders: [anonymous()],
       () => ann.post_call(reserve_pair(july, december)),
       () => bo.post_call(reserve_pair(july, december)),
+    )
+  })
+}
+
+test "a visitor can't tell which doctor stands in" with scenarios {
+  set_time_limit(5m)
+  two_worlds.run(play, worlds => {
+    (mo, _, _) = (post_march(:ordinary, [15]), doctor("Bo"), doctor("Cy"))
+    (bo_booking, cy_booking) = (booking("Bo", 17), booking("Cy", 17))
+    _ = worlds.secretly_either(
+      owner: mo,
+      outsiders: [anonymous()],
+      () => mo.post_call(bo_booking),
+      () => mo.post_call(cy_booking),
     )
   })
 }

@@ -1,5 +1,7 @@
 import test_tabs { BrowserTab, css, open_tab }
 import server/scenarios { becomes_true, wait }
+import ./account { manager }
+import ./cover { booking, post_march, reserving_march, wait_until }
 import ./main { play }
 import ./people { doctor }
 import ./releasing { giving_back }
@@ -9,7 +11,7 @@ import ./season {
 
 with scenarios, test_tabs
 
-fn headline(tab: BrowserTab) -> List<Text> { tab.texts(css(".hero hgroup > *")) }
+pub fn headline(tab: BrowserTab) -> List<Text> { tab.texts(css(".hero hgroup > *")) }
 
 test "a new server tells islanders that no doctor is booked" {
   play(() => {
@@ -58,5 +60,66 @@ test "a page that's left open moves on with the weeks" {
     ]
     expect tab.texts(css(".cover"))[..3] == ["Doctor here", "Doctor coming", "No doctor yet"]
     expect tab.count(css(".lit")) == 1
+  })
+}
+
+// ## Stand-ins
+
+test "islanders are told that there's no doctor until midnight on a stand-in's first day" {
+  // The second is in summer time.
+  (monday, first_day, arrival, last_minute) = each(
+    (8, 11, "Thursday 11 March 2027", "2027-03-10T23:59:00Z"),
+    (29, 31, "Wednesday 31 March 2027", "2027-03-30T22:59:00Z"),
+  )
+
+  play(() => {
+    (_, _) = (post_march(:ordinary, [monday]), doctor("Bo"))
+    wait(24h * monday)
+    manager().send(booking("Bo", first_day))
+    wait_until(last_minute)
+    tab = open_tab("/")
+    expect headline(tab)[1..]
+      == ["No visiting doctor on the island just now", "A doctor arrives on {arrival}."]
+    expect tab.texts(css(".cover")) == ["Doctor from {arrival.cut(' ').0}"]
+    expect tab.count(css(".lit")) == 0
+
+    wait(1m)
+    tab.reload()
+    expect headline(tab)[1] == "There's a doctor on the island"
+    expect tab.texts(css(".cover")) == ["Doctor here"] and tab.count(css(".lit")) == 1
+  })
+}
+
+test "cover stops at the gap before a stand-in's first day, but not if that's a Monday" {
+  (first_day, outlook, next_week) = each(
+    (
+      17,
+      "There's cover until Sunday 14 March 2027. The next visit begins on Wednesday 17 March 2027.",
+      "Doctor from Wednesday",
+    ),
+    (
+      15,
+      "There's cover until Sunday 21 March 2027. The next visit hasn't been booked yet.",
+      "Doctor coming",
+    ),
+  )
+
+  play(() => {
+    (mo, ann, _) = (post_march(:ordinary, [8, 15]), doctor("Ann"), doctor("Bo"))
+    ann.send(reserving_march(8))
+    mo.send(booking("Bo", first_day))
+    wait(24h * 7)
+    tab = open_tab("/")
+    expect headline(tab)[1..] == ["There's a doctor on the island", outlook]
+    expect tab.texts(css(".cover")) == ["Doctor here", next_week]
+  })
+}
+
+test "a stand-in who is booked from today is here at once" {
+  play(() => {
+    (mo, _, tab) = (post_march(:ordinary, [1]), doctor("Annabel"), open_tab("/"))
+    mo.send(booking("Annabel", 1))
+    expect becomes_true(15s, () => headline(tab)[1] == "There's a doctor on the island")
+    expect not tab.received_text().contains("Annabel")
   })
 }

@@ -1,6 +1,7 @@
 // The first screen, where islanders see which weeks have a doctor.
 import icons { Icon }
-import ../../share/weeks { long_date }
+import time { Date }
+import ../../share/weeks { long_date, weekday_name }
 import ../../src/island { PublicWeek }
 import ../../src/practice
 import ./layout { Shell }
@@ -40,12 +41,14 @@ view ThisWeek(island: Str, calendar: List<PublicWeek>) {
   now = calendar.first() else return
 
   <div class="hero">
-    <Seascape is_lit={now.has_doctor}/>
+    <Seascape is_lit={is_here(now)}/>
     <hgroup>
       <p>"This week, {now.week.dates()}"</p>
       <h1>
-        if now.has_doctor {
+        if is_here(now) {
           "There's a doctor on {island}"
+        } else if now.has_doctor {
+          "No visiting doctor on {island} just now"
         } else {
           "No visiting doctor on {island} this week"
         }
@@ -55,12 +58,21 @@ view ThisWeek(island: Str, calendar: List<PublicWeek>) {
   </div>
 }
 
+fn is_here(this_week: PublicWeek) -> Bool { this_week.has_doctor and this_week.arrives is none }
+
+// The day that a stand-in arrives, if the week is without a doctor until then.
+fn late_start(shown: PublicWeek) -> Date? {
+  if shown.arrives == shown.week.monday() { none } else { shown.arrives }
+}
+
 // Says how long the present cover lasts, and when the next doctor comes after it.
 fn outlook(calendar: [PublicWeek]) -> Text {
-  gap = calendar.find_where(shown => not shown.has_doctor) else calendar.size
-  next = calendar[gap..].first_where(shown => shown.has_doctor)
-  arrival: Text = match next {
-    some(shown) => "The next visit begins on {long_date(shown.week.monday())}."
+  if calendar.first()?.arrives is some(day) { return "A doctor arrives on {long_date(day)}." }
+
+  gap = calendar.find_where(shown => not shown.has_doctor or late_start(shown) is not none)
+    else calendar.size
+  arrival: Text = match calendar[gap..].first_where(shown => shown.has_doctor)?.arrives {
+    some(day) => "The next visit begins on {long_date(day)}."
     none => "The next visit hasn't been booked yet."
   }
 
@@ -87,7 +99,13 @@ view WeekLine(shown: PublicWeek, is_now: Bool) {
     <span class="cover">
       if shown.has_doctor {
         <Icon name={icons.stethoscope}/>
-        if is_now { "Doctor here" } else { "Doctor coming" }
+        if late_start(shown) is some(day) {
+          "Doctor from {weekday_name(day)}"
+        } else if is_now {
+          "Doctor here"
+        } else {
+          "Doctor coming"
+        }
       } else {
         if is_now { "No doctor" } else { "No doctor yet" }
       }
