@@ -23,6 +23,7 @@ pub data ListedWeek {
   note: WeekNote,
   standing: Standing,
   doctor: Text?,
+  first_day: Date?,  // if a stand-in holds it
 }
 
 // `spare` has this doctor's hard weeks that support nothing yet. `missable` has the weeks that this
@@ -68,6 +69,7 @@ spec fn is_shown_truly(db: State, user: User, shown: ListedWeek, this_week: Week
   is_doctor = not access.is_manager(user)
   is_as_posted(db, Offer { week: shown.week, kind: shown.kind, note: shown.note })
     and (shown.doctor is none) == (holder is none)
+    and shown.first_day == db.bookings.row(shown.week)?.first_day
     and match shown.standing {
       :open => can_reserve_alone(db, shown.week, this_week) or (is_open_popular and not is_doctor)
       :unlocked => is_doctor and is_open_popular and has_earned_it
@@ -267,5 +269,6 @@ fn listed(
   }
 
   doctor = holder.map(id => access.name_of(db, user, id))
-  ListedWeek { week, kind: posting.kind, note: posting.note, standing, doctor }
+  first_day = db.bookings.get(week)?.first_day
+  ListedWeek { week, kind: posting.kind, note: posting.note, standing, doctor, first_day }
 }

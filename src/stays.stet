@@ -1,18 +1,28 @@
 // A doctor's own weeks.
+import time { Date }
 import server/backend { Now, User }
+import ../share/seasons { is_long_enough }
 import ../share/weeks { Kind, Week }
 import ./access
 import ./island_time { week_at }
 import ./rota
 import ./state { State }
 
-// The names are those of the doctors in the weeks before and after, if they're someone else.
-pub data Stay { key week: Week, kind: Kind, note: Text, follows: Text?, hands_over_to: Text? }
+// The names are those of the doctors in the weeks before and after, if they're someone else. Only a
+// stand-in has a `first_day`.
+pub data Stay {
+  key week: Week,
+  kind: Kind,
+  note: Text,
+  first_day: Date?,
+  follows: Text?,
+  hands_over_to: Text?,
+}
 
 // A hard week, with the popular one that it supports, if any.
 pub data Pair { key hard: Week, popular: Week? }
 
-// `pairs` leaves out those whose two weeks have both ended.
+// `pairs` leaves out those whose two weeks have both ended, and hard weeks that unlock nothing.
 pub data Stays {
   this_week: Week,
   pairs: List<Pair>,
@@ -35,7 +45,7 @@ export query mine(user: User, db: State, now: Now) -> Stays {
   this_week = week_at(now)
   stays = rota.weeks_of(db, user.id).map(week => stay(db, user, week))
   pairs = stays
-    .filter(it => it.kind is :hard)
+    .filter(it => it.kind is :hard and is_long_enough(it.first_day))
     .map(it => Pair { hard: it.week, popular: db.bookings.get(it.week)?.partner() })
 
   Stays {
@@ -55,6 +65,7 @@ fn stay(db: State, user: User, week: Week) -> Stay {
     week,
     kind: posting.kind,
     note: posting.note,
+    first_day: db.bookings.get(week)?.first_day,
     follows: colleague(db, user, Week.of(Int(week) - 1)),
     hands_over_to: colleague(db, user, Week.of(Int(week) + 1)),
   }

@@ -1,6 +1,7 @@
 import test_tabs { css }
 import server/scenarios { wait }
 import ./account { signed_in }
+import ./cover { booking, post_march }
 import ./main { play }
 import ./people { doctor }
 import ./season {
@@ -95,5 +96,46 @@ test "a worked hard week that's still spare stays among the pairs" {
     expect tab.texts(css(".pair strong")) == ["15–21 Mar 2027", "Choose a week"]
     tab.click(css(".ticket.hard"))
     expect tab.is_visible("You worked this week.") and not tab.is_visible("Give back this week")
+  })
+}
+
+// ## A stand-in's week
+
+test "a stand-in's first day is in My weeks, on everyone's sheet and in their diary file" {
+  play(() => {
+    (mo, bo) = (post_march(:ordinary, [15]), doctor("Bo"))
+    mo.send(booking("Bo", 17))
+    tab = bo.open_tab("/my-weeks")
+    expect tab.texts(css(".coming small")) == ["You stand in from Wednesday 17 March 2027."]
+    tab.click("Add to my diary")
+    lines = tab.downloads()[0].text().lines()
+    expect lines.has("DTSTART;VALUE=DATE:20270317") and lines.has("DURATION:P5D")
+    for viewer in [bo, mo, doctor("Cy")] {
+      sheet = viewer.open_tab("/weeks/2027-03-15")
+      expect sheet.texts(css(".first-day")) == ["A stand-in's week, from Wednesday 17 March 2027."]
+      expect sheet.texts(css(".tile small")) == ["From Wednesday"]
+      sheet.close()
+    }
+
+    tab.close()
+    wait(24h * 21)
+    later = signed_in("Bo").open_tab("/my-weeks")
+    later.click("Weeks that you've worked")
+    expect later.texts(css(".worked small")) == ["You stood in from Wednesday 17 March 2027."]
+  })
+}
+
+test "a hard week that starts after Thursday isn't shown as unlocking anything" {
+  (first_day, unlocks) = each((18, true), (19, false))
+  play(() => {
+    (mo, bo) = (post_march(:hard, [15]), doctor("Bo"))
+    mo.send(booking("Bo", first_day))
+    expect bo.open_tab("/my-weeks").is_visible("Choose a week") == unlocks
+    tab = bo.open_tab("/weeks")
+    expect tab.is_visible("15–21 Mar 2027 unlocks nothing, since your first day is after Thursday.")
+      != unlocks
+    tab.click("15–21 Mar 2027, Hard to fill, Yours")
+    expect tab.has_text(css(".first-day"), "That's after Thursday, so it unlocks nothing.")
+      != unlocks
   })
 }

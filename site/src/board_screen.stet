@@ -1,7 +1,7 @@
 // The posted weeks, month by month, for doctors and managers.
 import icons { Icon }
 import time { Date }
-import ../../share/weeks { Kind }
+import ../../share/weeks { Kind, weekday_name }
 import ../../src/board { ListedWeek }
 import ./board_summary { Cover, Unlocks }
 import ./layout { Shell }
@@ -113,6 +113,7 @@ view Tile(listed: ListedWeek) {
       }
       <span>{@status}</span>
     </span>
+    if listed.first_day is some(day) { <small>"From {weekday_name(day)}"</small> }
     if not listed.note.is_empty() { <small>{listed.note}</small> }
   </a>
 }

@@ -6,6 +6,7 @@ import ../../share/weeks { Kind }
 import ../../src/board { Board, ListedWeek }
 import ./board_screen { is_open }
 import ./marks { KindIcon }
+import ./week_sheet { is_short_hard_week }
 
 pub view Unlocks(board: Board) {
   live count = board.spare.size
@@ -35,6 +36,9 @@ pub view Unlocks(board: Board) {
           }
         </p>
         if @has_locked { <p>"Some weeks stay locked. {pairing_limit}"</p> }
+      }
+      for listed in board.weeks if listed.standing is :mine and is_short_hard_week(listed) {
+        <p>"{listed.week.dates()} unlocks nothing, since your first day is after Thursday."</p>
       }
     </div>
   </div>

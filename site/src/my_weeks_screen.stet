@@ -2,7 +2,7 @@
 import browser
 import icons { Icon }
 import time { Date }
-import ../../share/weeks { Kind, Week }
+import ../../share/weeks { Kind, Week, long_date }
 import ../../src/stays { Pair, Stay }
 import ./calendar_file { calendar_file }
 import ./layout { Shell }
@@ -42,7 +42,13 @@ view MyWeeksLayout(children: view()) in Shell {
             <summary>"Weeks that you've worked"</summary>
             <ul class="list worked">
               for stay in @mine.worked.reversed() {
-                <li><div>{stay.week.dates()}</div><KindBadge kind={stay.kind}/></li>
+                <li>
+                  <div>
+                    {stay.week.dates()}
+                    if stay.first_day is some(day) { <small>"You stood in from {long_date(day)}."</small> }
+                  </div>
+                  <KindBadge kind={stay.kind}/>
+                </li>
               }
             </ul>
           </details>
@@ -77,7 +83,7 @@ view MyWeekScreen(day: Date) at "/my-weeks/{day}" in MyWeeksLayout {
 }
 
 fn download(stays: [Stay]) {
-  text = calendar_file(stays.map(stay => stay.week), Clock.now())
+  text = calendar_file(stays, Clock.now())
   Files.download(File([text], "island-weeks.ics"))
 }
 
@@ -85,6 +91,7 @@ view StayRow(stay: Stay, is_now: Bool) {
   <li>
     <div>
       <a href="/my-weeks/{stay.week.monday()}">{stay.week.dates()}</a>
+      if stay.first_day is some(day) { <small>"You stand in from {long_date(day)}."</small> }
       if stay.follows is some(name) { <small>"You take over from {name}."</small> }
       if stay.hands_over_to is some(name) { <small>"You hand over to {name}."</small> }
       if not stay.note.is_empty() { <small>{stay.note}</small> }

@@ -4,8 +4,9 @@ import locale
 import router
 import widgets/dialog
 import widgets/toasts
-import ../../share/weeks { Week }
-import ../../src/board { WeekDetails }
+import ../../share/seasons { is_long_enough }
+import ../../share/weeks { Week, long_date }
+import ../../src/board { ListedWeek, WeekDetails }
 import ../../src/posting { Marking }
 import ../../src/reserving { Offer }
 import ./held_week { DoctorsWeek, OwnWeek }
@@ -28,6 +29,7 @@ pub view WeekSheet(details: WeekDetails) {
           <Icon name={icons.x}/>
         </button>
       </header>
+      <FirstDay listed={@listed}/>
       if details.is_manager {
         <ForManager details={details}/>
       } else {
@@ -35,6 +37,19 @@ pub view WeekSheet(details: WeekDetails) {
       }
     </div>
   </dialog.Sheet>
+}
+
+view FirstDay(listed: ListedWeek) {
+  day = listed.first_day else return
+
+  <p class="alert first-day">
+    "A stand-in's week, from {long_date(day)}."
+    if is_short_hard_week(listed) { " That's after Thursday, so it unlocks nothing." }
+  </p>
+}
+
+pub fn is_short_hard_week(listed: ListedWeek) -> Bool {
+  listed.kind is :hard and not is_long_enough(listed.first_day)
 }
 
 fn close_sheet() {
