@@ -4,10 +4,10 @@ import time { Date }
 import server/backend { Now, User }
 import server/members { Members }
 import server/store
-import ../share/seasons { is_soon_enough }
+import ../share/seasons { is_short_notice, is_soon_enough }
 import ../share/weeks { Kind, Week, week_of }
 import ./access
-import ./island_time { week_at }
+import ./island_time { day_at, week_at }
 import ./releasing { Holding }
 import ./reserving { HardChoice, Offer, can_move, can_pair_with, can_reserve_alone, is_as_posted }
 import ./rota
@@ -47,7 +47,7 @@ pub data HeldWeek {
 
 // `hard_options` are for the `movable` week if there is one, and otherwise for this one. If it's
 // locked, all the `spare` weeks are too late for it. `holder` is for managers, and has the name and
-// address of its doctor.
+// address of its doctor. `first_days` is empty unless this person could give the week a stand-in.
 pub data WeekDetails {
   is_manager: Bool,
   listed: ListedWeek,
@@ -55,6 +55,7 @@ pub data WeekDetails {
   holder: Text?,
   hard_options: List<HardChoice>,
   spare: List<Week>,
+  first_days: List<Date>,
 }
 
 // Whether a week is shown as reserving it would turn out. It's `unlocked` if a hard week that the
@@ -180,6 +181,16 @@ pub fn details_in(db: State, accounts: Members, user: User, now: Now, day: Date)
     if succeeds { result.spare.has(week) == rota.is_spare(db, user.id, week) }
   }
 
+  // The first days on offer are exactly those that would be accepted.
+  claim every first_day: Date {
+    if succeeds {
+      result.first_days.has(first_day)
+        == (access.is_manager(user)
+          and rota.needs_cover(db, result.listed.week, week_at(now))
+          and rota.can_start_on(first_day, result.listed.week, day_at(now)))
+    }
+  }
+
   // A held week's doctor and the managers get what they need to free it, and nobody else does.
   claim if succeeds {
     holder = db.bookings.row(result.listed.week)?.doctor_id
@@ -197,6 +208,7 @@ pub fn details_in(db: State, accounts: Members, user: User, now: Now, day: Date)
   (this_week, spare) = (week_at(now), rota.spare_weeks(db, user.id))
   held_week =
     access.visible_booking(db, user, wanted).map(booking => held(db, wanted, booking, this_week))
+  can_cover = access.is_manager(user) and is_short_notice(wanted, this_week) and not db.bookings.has(wanted)
   WeekDetails {
     is_manager: access.is_manager(user),
     listed: listed(db, user, wanted, posting, this_week, spare),
@@ -204,7 +216,14 @@ pub fn details_in(db: State, accounts: Members, user: User, now: Now, day: Date)
     holder: holder_for_manager(db, accounts, user, wanted),
     hard_options: hard_options(db, user, held_week?.movable else wanted, this_week),
     spare,
+    first_days: if can_cover { days_left(wanted, day_at(now)) } else { [] },
   }
+}
+
+fn days_left(week: Week, today: Date) -> List<Date> {
+  claim every day: Date { result.has(day) == rota.can_start_on(day, week, today) }
+
+  week.monday().through(week.sunday()).filter(day => day >= today)
 }
 
 fn holder_for_manager(db: State, accounts: Members, user: User, week: Week) -> Text? {

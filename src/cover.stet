@@ -1,14 +1,29 @@
 // Finding a stand-in at short notice.
 import calls { Seen }
 import time { Date }
-import server/backend { Staff, Tx }
+import server/backend { Staff, Tx, User }
 import ./access
 import ./history
 import ./island_time { day_at, week_at }
 import ./letters
 import ./reserving { Offer, check_offer, is_as_posted }
 import ./rota
-import ./state { Booking, State }
+import ./state { Booking, database, State }
+
+// `label` has their name and address.
+pub data Candidate { id: Text, label: Text }
+
+// The doctors who could be booked, by name.
+export query candidates(staff: Staff) -> List<Candidate> {
+  (db, accounts) = (database.state(), database.members())
+  accounts.list().items
+    .filter(member => access.may_stand_in(member))
+    .map(member => Candidate {
+      id: member.id,
+      label: access.name_and_address(db, accounts, User.of_staff(staff), member.id),
+    })
+    .sorted_by(candidate => candidate.label.lower_ascii())
+}
 
 // For a doctor who has agreed by phone.
 export mutation book(

@@ -1,4 +1,5 @@
 import calls { Edit, ExportCall }
+import test_tabs { BrowserTab, css }
 import time
 import server/scenarios { TestClient, anonymous, checkpoint, wait }
 import ../share/weeks { Kind, Week, week_of }
@@ -9,7 +10,7 @@ import ./main { play }
 import ./people { disabling, doctor, invited, person }
 import ./posting { Marking, NewWeek }
 import ./practice { writing_notes }
-import ./releasing { giving_back, held_weeks, marking_missed, releasing }
+import ./releasing { giving_back, held_weeks, marking_missed, releasing, warning_in }
 import ./season {
   change_pair, december, july, late_july, post_weeks, refusal, reserve, reserve_pair, spend,
 }
@@ -181,5 +182,93 @@ test "a stand-in's hard week can be marked as missed, which releases its popular
     wait(24h * 14)
     manager().send(marking_missed(march_week(8)))
     expect held_weeks() == [march_week(15)]
+  })
+}
+
+// ## Booking through the page
+
+pub fn days_offered(tab: BrowserTab) -> List<Text> { tab.texts(css("dialog option"))[1..] }
+
+test "a manager finds a doctor by name or address, and books them from a day that's left"
+    with test_tabs {
+  play(() => {
+    (_, _, bo) = (post_march(:ordinary, [1]), doctor("Ann"), doctor("Bo"))
+    add_di_and_ed()
+    _ = bo.send(Server.account.rename(Edit.of("Bo", "Ann")))
+    wait(24h * 4)
+    expect manager().send(Server.cover.candidates()).map(it => it.label)
+      == ["Ann (ann@example.com)", "Ann (bo@example.com)"]
+    tab = manager().open_tab("/weeks/2027-03-01")
+    expect days_offered(tab)
+      == ["Friday 5 March 2027", "Saturday 6 March 2027", "Sunday 7 March 2027"]
+    tab.type("Doctor", "bo@")
+    tab.click(css("[role=option]"))
+    tab.click("Book this doctor")
+    expect tab.count(css("dialog.confirm")) == 0
+
+    tab.type("First day", "Saturday 6 March 2027")
+    tab.click("Book this doctor")
+    expect warning_in(tab) == [
+      "Book Ann (bo@example.com) for 1–7 Mar 2027?",
+      "Their first day is Saturday 6 March 2027.",
+    ]
+    tab.click("Book")
+    expect tab.is_visible("Ann (bo@example.com) is booked for 1–7 Mar 2027.")
+    expect history_lines()
+      == ["Ann (bo@example.com) | Booked by a manager | 1–7 Mar 2027, from Saturday 6 March 2027"]
+  })
+}
+
+test "a manager is told what a stand-in's week will earn or cost, before booking" with test_tabs {
+  (kind, day, warning) = each(
+    (
+      Kind.popular,
+      "Monday 15 March 2027",
+      "This popular week will need no hard week from its stand-in.",
+    ),
+    (Kind.hard, "Thursday 18 March 2027", "The week will unlock a popular one."),
+    (
+      Kind.hard,
+      "Friday 19 March 2027 (unlocks nothing)",
+      "That's after Thursday, so the week will unlock nothing.",
+    ),
+  )
+
+  play(() => {
+    (mo, _) = (post_march(kind, [15]), doctor("Bo"))
+    tab = mo.open_tab("/weeks/2027-03-15")
+    expect days_offered(tab).count(it => it.ends_with("(unlocks nothing)"))
+      == if kind is :hard { 3 } else { 0 }
+    tab.type("Doctor", "Bo (bo@example.com)")
+    tab.type("First day", day)
+    tab.click("Book this doctor")
+    expect warning_in(tab)[1].ends_with(warning)
+    tab.click(css("dialog.confirm button", text: "Cancel"))
+    expect held_weeks() == []
+  })
+}
+
+test "a booking isn't made if the week becomes popular while the manager is being asked"
+    with test_tabs {
+  play(() => {
+    (mo, _) = (post_march(:ordinary, [15]), doctor("Bo"))
+    tab = mo.open_tab("/weeks/2027-03-15")
+    tab.type("Doctor", "Bo (bo@example.com)")
+    tab.type("First day", "Monday 15 March 2027")
+    tab.click("Book this doctor")
+    edit_march(15, :popular, "")
+    wait(each(0s, 15s))
+    tab.click("Book")
+    expect tab.has_text(css("body"), "changed since") and held_weeks() == []
+  })
+}
+
+test "a booking is only offered to a manager, for a free week at short notice" with test_tabs {
+  play(() => {
+    (mo, ann) = (post_march(:ordinary, [8, 15, 22]), doctor("Ann"))
+    ann.send(reserving_march(8))
+    for (viewer, day) in [(copy mo, 8), (mo, 22), (ann, 15)] {
+      expect not viewer.open_tab("/weeks/{march(day)}").has_text(css("dialog"), "First day")
+    }
   })
 }

@@ -2,6 +2,7 @@
 import calls { CallError }
 import site
 import widgets/dialog
+import ../../src/cover
 import ../../src/people
 import ../../src/releasing
 import ./layout { Shell }
@@ -24,6 +25,9 @@ claim before Server.releasing.give_back(_) { dialog.confirm returned true }
 claim before Server.releasing.release(_) { dialog.confirm returned true }
 claim before Server.releasing.mark_missed(_) { dialog.confirm returned true }
 claim before Server.people.disable(_) { dialog.confirm returned true }
+
+// Nor does one ask for a stand-in, who needs no hard week. Those words are tested in src/cover.tests.
+claim before Server.cover.book(_, _, _) { dialog.confirm returned true }
 
 // This takes a screen's place if there's no such address, or if a query that the screen awaits is
 // refused.

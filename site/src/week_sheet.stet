@@ -9,6 +9,7 @@ import ../../share/weeks { Week, long_date }
 import ../../src/board { ListedWeek, WeekDetails }
 import ../../src/posting { Marking }
 import ../../src/reserving { Offer }
+import ./cover_forms { BookForm }
 import ./held_week { DoctorsWeek, OwnWeek }
 import ./marks { KindBadge }
 import ./reserve_forms { ReserveButton, ReservePopularForm }
@@ -66,9 +67,13 @@ pub fn finish(outcome: Str) {
   close_sheet()
 }
 
+fn offer_of(listed: ListedWeek) -> Offer {
+  Offer { week: listed.week, kind: listed.kind, note: listed.note }
+}
+
 view ForDoctor(details: WeekDetails) {
   live listed = details.listed
-  live offer = Offer { week: @listed.week, kind: @listed.kind, note: @listed.note }
+  live offer = offer_of(@listed)
 
   if not @listed.note.is_empty() { <p class="alert note">{@listed.note}</p> }
   if @listed.standing is :locked and not details.spare.is_empty() {
@@ -100,6 +105,9 @@ view ForManager(details: WeekDetails) {
     <DoctorsWeek held={held} doctor={details.holder else ""}/>
   } else {
     <p>"No doctor holds this week."</p>
+  }
+  if not details.first_days.is_empty() {
+    <BookForm offer={offer_of(@listed)} first_days={details.first_days}/>
   }
   <hr/>
   <WeekEditor week={@listed.week} marking={@marking} is_held={details.held is not none}/>
