@@ -39,6 +39,14 @@ pub fn check_is_doctor(tx: Tx, user: User) {
   if not may_reserve(tx, user) { fail calls.forbidden("Only doctors can reserve weeks.") }
 }
 
+pub fn check_may_answer(db: State, user: User, week: Week) {
+  if db.has_held(user.id, week) {
+    fail calls.forbidden(
+      "You've held {week.dates()} before, so only a manager can make you its stand-in."
+    )
+  }
+}
+
 // This is the only way to read a name, and it takes a User, which only signing in can give.
 pub fn name_of(db: State, _asker: User, id: Str) -> UserName {
   stored = db.profiles.get(id) else return "Someone"

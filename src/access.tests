@@ -189,7 +189,8 @@ fn set_up_users(name: Str) -> Customer {
     staff_only: [
       "/_calls/history/*", "/_calls/people/*", "/_calls/posting/*", "/_calls/practice/details",
       "/_calls/practice/update", "/_calls/releasing/release", "/_calls/releasing/mark_missed",
-      "/_calls/cover/book", "/_calls/cover/candidates",
+      "/_calls/cover/book", "/_calls/cover/candidates", "/_calls/cover/call",
+      "/_calls/cover/cancel",
     ],
     refused: [(signed_out, "/_calls/board/*")],
     leavers: [(leaver, mo.new_call(disabling(leaver_id)))],

@@ -208,7 +208,8 @@ pub fn details_in(db: State, accounts: Members, user: User, now: Now, day: Date)
   (this_week, spare) = (week_at(now), rota.spare_weeks(db, user.id))
   held_week =
     access.visible_booking(db, user, wanted).map(booking => held(db, wanted, booking, this_week))
-  can_cover = access.is_manager(user) and is_short_notice(wanted, this_week) and not db.bookings.has(wanted)
+  can_cover =
+    access.is_manager(user) and is_short_notice(wanted, this_week) and not db.bookings.has(wanted)
   WeekDetails {
     is_manager: access.is_manager(user),
     listed: listed(db, user, wanted, posting, this_week, spare),

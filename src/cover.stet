@@ -2,13 +2,15 @@
 import calls { Seen }
 import time { Date }
 import server/backend { Staff, Tx, User }
+import ../share/weeks { Kind, Week }
 import ./access
 import ./history
 import ./island_time { day_at, week_at }
 import ./letters
+import ./posting { marking_of }
 import ./reserving { Offer, check_offer, is_as_posted }
 import ./rota
-import ./state { Booking, database, State }
+import ./state { Booking, Call, database, State }
 
 // `label` has their name and address.
 pub data Candidate { id: Text, label: Text }
@@ -55,4 +57,66 @@ export mutation book(
   rota.stand_in(edit db, doctor_id, week, first_day, week_at(tx.now), day_at(tx.now))
   history.record(edit db, edit tx, doctor_id, :booked, [week], first_day: first_day)
   letters.tell_doctor_booked(edit tx, doctor_id, week, first_day)
+}
+
+// The manager is warned about a popular week, so this takes the mark that they saw.
+export mutation call(_: Staff, edit db: State, edit tx: Tx, week: Week, seen: Seen<Kind>) {
+  claim succeeds
+    == (rota.needs_cover(old db, week, week_at(old tx.now))
+      and (old db).postings.row(week)?.kind == some(seen.value)
+      and (old db).cover_calls.row(week) is none)
+  claim if succeeds { db.has_open_call(week, week_at(old tx.now)) }
+  claim db.cover_calls.differs_only_at(old db.cover_calls, week)
+
+  rota.check_needs_cover(db, week, week_at(tx.now))
+  seen.check_unchanged(marking_of(db, week).kind)
+  if db.cover_calls.has(week) {
+    fail calls.invalid("There's already a call for cover for {week.dates()}.")
+  }
+
+  db.cover_calls.insert(week, Call { id: tx.new_id() })
+}
+
+export mutation cancel(_: Staff, edit db: State, edit tx: Tx, week: Week) {
+  claim succeeds == (old db).has_open_call(week, week_at(old tx.now))
+  claim if succeeds { db.cover_calls.row(week) is none }
+  claim db.cover_calls.differs_only_at(old db.cover_calls, week)
+
+  check_called(db, week, week_at(tx.now))
+  db.cover_calls.remove(week)
+}
+
+export mutation answer(
+  user: User,
+  edit db: State,
+  edit tx: Tx,
+  seen: Seen<Offer>,
+  first_day: Date,
+) {
+  claim succeeds
+    == (access.may_reserve(old tx, user)
+      and (old db).cover_calls.row(seen.value.week) is not none
+      and not (old db).has_held(user.id, seen.value.week)
+      and is_as_posted(old db, seen.value)
+      and rota.needs_cover(old db, seen.value.week, week_at(old tx.now))
+      and rota.can_start_on(first_day, seen.value.week, day_at(old tx.now)))
+  claim if succeeds {
+    db.bookings.row(seen.value.week) == Booking { doctor_id: user.id, first_day }
+  }
+
+  claim db.bookings.differs_only_at(old db.bookings, seen.value.week)
+
+  (week, this_week) = (seen.value.week, week_at(tx.now))
+  access.check_is_doctor(tx, user)
+  rota.check_needs_cover(db, week, this_week)
+  access.check_may_answer(db, user, week)
+  check_called(db, week, this_week)
+  check_offer(db, seen)
+  rota.stand_in(edit db, user.id, week, first_day, this_week, day_at(tx.now))
+  history.record(edit db, edit tx, user.id, :answered, [week], first_day: first_day)
+}
+
+fn check_called(db: State, week: Week, this_week: Week) {
+  if db.has_open_call(week, this_week) { return }
+  fail calls.invalid("There's no call for cover for {week.dates()} now.")
 }

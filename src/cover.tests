@@ -1,4 +1,5 @@
 import calls { Edit, ExportCall }
+import tasks
 import test_tabs { BrowserTab, css }
 import time
 import server/scenarios { TestClient, anonymous, checkpoint, wait }
@@ -39,6 +40,14 @@ pub fn reserving_march(day: Int) -> ExportCall<()> { Server.reserving.reserve(ma
 
 pub fn booking(name: Str, first_day: Int) -> ExportCall<()> {
   Server.cover.book(march_offer(first_day), person(manager(), name).id, march(first_day))
+}
+
+pub fn calling(day: Int) -> ExportCall<()> {
+  Server.cover.call(march_week(day), Seen.of(march_offer(day).value.kind))
+}
+
+pub fn answering(first_day: Int) -> ExportCall<()> {
+  Server.cover.answer(march_offer(first_day), march(first_day))
 }
 
 pub fn wait_until(moment: Str) { wait((time.parse(moment) else never) - Clock.now()) }
@@ -135,6 +144,173 @@ test "a doctor who has held a week can be booked for it again" {
     mo.send(booking("Ann", 10))
     ann.send(giving_back(ann, march_week(8)))
     expect held_weeks() == []
+  })
+}
+
+// ## Calling for cover
+
+const no_call = "There's no call for cover for 8–14 Mar 2027 now."
+
+test "the first doctor to answer gets a week that has begun" {
+  play(() => {
+    (_, ann, _, _) = (post_march(:ordinary, [8]), doctor("Ann"), doctor("Bo"), doctor("Cy"))
+    ann.send(reserving_march(8))
+    wait(24h * 8)
+    manager().send(releasing(march_week(8)))
+    expect refusal(signed_in("Bo"), answering(11)) == no_call
+    manager().send(calling(8))
+    signed_in("Bo").send(answering(11))
+    expect refusal(signed_in("Cy"), answering(9)) == "8–14 Mar 2027 already has a doctor."
+    expect history_lines()[0]
+      == "Bo (bo@example.com) | Answered a call | 8–14 Mar 2027, from Thursday 11 March 2027"
+  })
+}
+
+test "a call is for a free week at short notice, once, by a manager who has seen its mark" {
+  play(() => {
+    (mo, ann) = (post_march(:ordinary, [1, 8, 15, 22]), doctor("Ann"))
+    ann.send(reserving_march(8))
+    mo.send(calling(1))
+    expect refusal(mo, calling(1)) == "There's already a call for cover for 1–7 Mar 2027."
+    expect refusal(mo, calling(8)) == "8–14 Mar 2027 already has a doctor."
+    expect refusal(mo, Server.cover.cancel(march_week(8))) == no_call
+    for call in [calling(15), Server.cover.cancel(march_week(1))] {
+      expect ann.send(call) fails e and e.kind is :forbidden
+      expect anonymous().send(call) fails e and e.kind is :signed_out
+    }
+
+    unwarned = calling(15)
+    edit_march(15, :popular, "")
+    expect mo.send(unwarned) fails e and e.code == "changed_elsewhere"
+
+    wait_until("2027-03-07T23:50:00Z")
+    expect refusal(manager(), calling(22)) == not_short_notice
+    wait_until("2027-03-08T00:00:00Z")
+    manager().send(calling(22))
+  })
+}
+
+test "an answer is a doctor's, with the present note and a day that's left of the week" {
+  play(() => {
+    (_, _) = (post_march(:ordinary, [1]), doctor("Bo"))
+    manager().send(calling(1))
+    wait(48h)
+    (bo, stale) = (signed_in("Bo"), answering(3))
+    edit_march(1, :ordinary, "No cottage")
+    expect bo.send(stale) fails e and e.code == "changed_elsewhere"
+    for day in [2, 8] {
+      expect refusal(bo, Server.cover.answer(march_offer(1), march(day)))
+        == "The first day has to be a day of 1–7 Mar 2027 that hasn't passed."
+    }
+
+    expect refusal(manager(), answering(3)) == "Only doctors can reserve weeks."
+    expect anonymous().send(answering(3)) fails e and e.kind is :signed_out
+    expect held_weeks() == [] and history_lines() == []
+    bo.send(answering(3))
+  })
+}
+
+test "of three doctors who answer at once, exactly one gets the week" {
+  play(() => {
+    post_march(:ordinary, [1]).send(calling(1))
+    (doctors, call) = (["Ann", "Bo", "Cy"].map(name => doctor(name)), answering(2))
+    simulate(only: [], () => {
+      statuses = tasks.map_index(doctors.size, i => doctors[i].post_call(call).status())
+      expect statuses.count(it => it == 200) == 1 and statuses.all(it => it < 500)
+    })
+  })
+}
+
+type Loss = gave_back | released | went_with_hard_week | disabled | reposted | answered | booked
+
+test "a doctor can't answer for a week that they've held, however they came to lose it" {
+  loss = each(Loss.all)
+  play(() => {
+    (_, mo, ann) = (post_weeks([december]), post_march(:popular, [8, 15]), doctor("Ann"))
+    week = march_week(8)
+    match loss {
+      :answered => {
+        mo.send(calling(8))
+        ann.send(answering(8))
+      }
+      :booked => mo.send(booking("Ann", 8))
+      else => ann.send(reserve_pair(week, december))
+    }
+
+    match loss {
+      :released => mo.send(releasing(week))
+      :went_with_hard_week => ann.send(giving_back(ann, december))
+      :disabled => {
+        mo.send(Server.people.disable(Seen.of(person(mo, "Ann").departure)))
+        mo.send(Server.people.enable(person(mo, "Ann").id))
+      }
+      else => ann.send(giving_back(ann, week))
+    }
+
+    if loss is :reposted {
+      mo.send(Server.posting.withdraw(week, Seen.of(Marking { kind: :popular, note: "" })))
+      _ = post_march(:popular, [8])
+    }
+
+    for day in [8, 15] { mo.send(calling(day)) }
+    expect refusal(signed_in("Ann"), answering(8))
+      == "You've held 8–14 Mar 2027 before, so only a manager can make you its stand-in."
+    signed_in("Ann").send(answering(15))
+    doctor("Bo").send(answering(8))
+  })
+}
+
+pub type CallEnd = reserved | paired | moved_to | answered | booked | withdrawn | marked | cancelled
+
+// Ends the call for the hard week 8–14 Mar, and puts the week back as it was.
+pub fn end_call(how: CallEnd) {
+  (mo, ann, week) = (manager(), signed_in("Ann"), march_week(8))
+  match how {
+    :reserved => ann.send(reserving_march(8))
+    :paired => ann.send(reserve_pair(july, week))
+    :moved_to => {
+      ann.send(reserve_pair(july, december))
+      ann.send(change_pair(july, week))
+    }
+    :answered => ann.send(answering(8))
+    :booked => mo.send(booking("Ann", 8))
+    :withdrawn => {
+      mo.send(Server.posting.withdraw(week, Seen.of(Marking { kind: :hard, note: "" })))
+      _ = post_march(:hard, [8])
+    }
+    :marked => for kind in [Kind.popular, Kind.hard] { edit_march(8, kind, "") }
+    :cancelled => mo.send(Server.cover.cancel(week))
+  }
+
+  if held_weeks().has(week) { mo.send(releasing(week)) }
+}
+
+test "a call that has ended stays ended, though its week is free again" {
+  how = each(CallEnd.all)
+  play(() => {
+    (_, mo) = (post_weeks([july, december]), post_march(:hard, [8]))
+    (_, bo) = (doctor("Ann"), doctor("Bo"))
+    mo.send(calling(8))
+    end_call(how)
+    expect refusal(bo, answering(8)) == no_call
+    mo.send(calling(8))
+    bo.send(answering(8))
+  })
+}
+
+test "a doctor who can't answer can still reserve the week in the usual way" {
+  play(() => {
+    (_, mo) = (post_weeks([december]), post_march(:popular, [8]))
+    (ann, bo, week) = (doctor("Ann"), doctor("Bo"), march_week(8))
+    ann.send(reserve_pair(week, december))
+    ann.send(giving_back(ann, week))
+    mo.send(calling(8))
+    expect refusal(ann, answering(8)).contains("You've held")
+    expect refusal(bo, reserving_march(8)).contains("has to be paired")
+    ann.send(spend(week, december))
+    expect refusal(bo, answering(8)) == "8–14 Mar 2027 already has a doctor."
+    ann.send(giving_back(ann, week))
+    expect refusal(bo, answering(8)) == no_call
   })
 }
 

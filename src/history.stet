@@ -46,6 +46,7 @@ table label(deed: Deed) -> Str {
   :released  => "Released by a manager"
   :missed    => "Marked as missed"
   :booked    => "Booked by a manager"
+  :answered  => "Answered a call"
 }
 
 fn weeks_in(entry: Entry) -> Text {

@@ -3,14 +3,15 @@ import test_tabs { css }
 import server/scenarios { checkpoint, start, wait }
 import ../share/weeks { Kind }
 import ./account { manager, signed_in }
+import ./cover { answering, booking, calling, post_march }
 import ./main { play }
 import ./people { doctor, person }
 import ./posting { NewWeek }
 import ./releasing { giving_back, held_weeks, releasing }
 import ./reserving { HardChoice, Offer }
 import ./season {
-  change_pair, december, january, july, late_july, march_hard, october, post_season, refusal,
-  reserve, reserve_pair, spend,
+  change_pair, december, january, july, late_july, march_hard, october, post_season, post_weeks,
+  refusal, reserve, reserve_pair, spend,
 }
 
 with scenarios, test_tabs
@@ -184,5 +185,25 @@ test "a doctor's 251st choice waits seven days, but they can give back, and othe
     wait(1h)
     ann.send(reserve(december))
     expect held_weeks() == [december, january]
+  })
+}
+
+test "an answer counts as one of a doctor's 250 choices, and a booking doesn't" {
+  set_time_limit(2m)
+  play(() => {
+    (_, mo, ann) = (post_weeks([october]), post_march(:ordinary, [1, 8, 15]), doctor("Ann"))
+    for _ in 0..249 {
+      ann.send(reserve(october))
+      ann.send(giving_back(ann, october))
+    }
+
+    for day in [8, 15] { mo.send(calling(day)) }
+    mo.send(booking("Ann", 1))
+    ann.send(answering(8))
+    for call in [answering(15), reserve(october)] {
+      expect refusal(ann, call).contains("too many weeks")
+    }
+
+    mo.send(booking("Ann", 15))
   })
 }

@@ -47,9 +47,18 @@ export mutation update(_: Staff, edit db: State, week: Week, change: Edit<Markin
 
   claim db.postings.differs_only_at(old db.postings, week)
 
+  // A new note doesn't end a call for cover.
+  claim if succeeds and (old db).postings.row(week)?.kind == some(result.kind) {
+    db.cover_calls.row(week) == (old db).cover_calls.row(week)
+  }
+
   saved = marking_of(db, week)
   typed = change.over(saved)
-  if typed.kind != saved.kind { check_not_held(db, week) }
+  if typed.kind != saved.kind {
+    check_not_held(db, week)
+    db.cover_calls.remove(week)
+  }
+
   db.postings.put(week, Posting { kind: typed.kind, note: typed.note })
   typed
 }
@@ -64,9 +73,10 @@ export mutation withdraw(_: Staff, edit db: State, week: Week, seen: Seen<Markin
   seen.check_unchanged(marking_of(db, week))
   check_not_held(db, week)
   db.postings.remove(week)
+  db.cover_calls.remove(week)
 }
 
-fn marking_of(db: State, week: Week) -> Marking {
+pub fn marking_of(db: State, week: Week) -> Marking {
   posting = db.postings.get(week) else fail calls.invalid("{week.dates()} has been withdrawn.")
   Marking { kind: posting.kind, note: posting.note }
 }

@@ -3,6 +3,7 @@ import calls { Edit, ExportCall, Seen }
 import tasks
 import server/scenarios { TestClient, wait }
 import ./account { manager, signed_in }
+import ./cover { answering, booking, calling, history_lines, march_week, post_march }
 import ./main { play }
 import ./people { disabling, doctor, invited }
 import ./posting { Marking }
@@ -84,5 +85,37 @@ test "a week is either reserved as ordinary or marked as popular" {
     marking = Server.posting.update(october, Edit.of(plain, Marking { ..plain, kind: :popular }))
     is_hers = doctor_wins(mo, marking, ann, reserve(october))
     expect held_weeks() == if is_hers { [october] } else { [] }
+  })
+}
+
+test "a week goes either to the doctor who answers or to the one who is booked" {
+  play(() => {
+    (mo, bo, _) = (post_march(:ordinary, [1]), doctor("Bo"), doctor("Cy"))
+    mo.send(calling(1))
+    is_his = doctor_wins(mo, booking("Cy", 3), bo, answering(4))
+    expect history_lines()
+      == if is_his {
+        ["Bo (bo@example.com) | Answered a call | 1–7 Mar 2027, from Thursday 4 March 2027"]
+      } else {
+        ["Cy (cy@example.com) | Booked by a manager | 1–7 Mar 2027, from Wednesday 3 March 2027"]
+      }
+  })
+}
+
+test "a call is either answered or cancelled" {
+  play(() => {
+    (mo, bo) = (post_march(:popular, [8]), doctor("Bo"))
+    mo.send(calling(8))
+    is_his = doctor_wins(mo, Server.cover.cancel(march_week(8)), bo, answering(8))
+    expect held_weeks() == if is_his { [march_week(8)] } else { [] }
+  })
+}
+
+test "a doctor either answers a call or is disabled" {
+  play(() => {
+    (mo, (bo, bo_id)) = (post_march(:ordinary, [8]), invited("Bo", :doctor))
+    mo.send(calling(8))
+    is_his = doctor_wins(mo, disabling(bo_id), bo, answering(8))
+    expect held_weeks() == if is_his { [march_week(8)] } else { [] }
   })
 }

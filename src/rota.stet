@@ -118,7 +118,13 @@ pub fn reserve(edit db: State, doctor_id: Str, week: Week, this_week: Week) {
     fail calls.invalid("A popular week has to be paired with a hard-to-fill one.")
   }
 
-  db.bookings.put(week, Booking { doctor_id })
+  fill(edit db, week, Booking { doctor_id })
+}
+
+// However a week gets its doctor, that ends its call for cover.
+fn fill(edit db: State, week: Week, booking: Booking) {
+  db.bookings.put(week, booking)
+  db.cover_calls.remove(week)
 }
 
 pub fn reserve_popular(edit db: State, doctor_id: Str, popular: Week, hard: Week, this_week: Week) {
@@ -184,7 +190,7 @@ fn not_paired(week: Week) -> calls.CallError {
 }
 
 fn pair(edit db: State, doctor_id: Str, popular: Week, hard: Week) {
-  db.bookings.put(popular, Booking { doctor_id, pairing: :earned_by(hard) })
+  fill(edit db, popular, Booking { doctor_id, pairing: :earned_by(hard) })
   set_pairing(edit db, hard, :supports(popular))
 }
 
@@ -199,7 +205,7 @@ pub spec fn can_start_on(day: Date, week: Week, today: Date) -> Bool {
   week_of(day) == week and day >= today
 }
 
-fn check_needs_cover(db: State, week: Week, this_week: Week) {
+pub fn check_needs_cover(db: State, week: Week, this_week: Week) {
   if not db.postings.has(week) { fail calls.invalid("{week.dates()} is no longer on offer.") }
   if db.bookings.has(week) { fail calls.invalid("{week.dates()} already has a doctor.") }
   if not is_short_notice(week, this_week) {
@@ -225,7 +231,7 @@ pub fn stand_in(
     fail calls.invalid("The first day has to be a day of {week.dates()} that hasn't passed.")
   }
 
-  db.bookings.put(week, Booking { doctor_id, first_day })
+  fill(edit db, week, Booking { doctor_id, first_day })
 }
 
 // Returns why its doctor can't give this week back, or none if they can.

@@ -61,7 +61,10 @@ pub BookingIndexes is store.Indexes<Week, Booking> {
   fn add_keys(edit self, _week: Week, booking: Booking) { @doctor.add(booking.doctor_id) }
 }
 
-pub type Deed = reserved | paired | gave_back | released | missed | booked
+// A manager's call for cover. The id tells it from an earlier call for the same week.
+pub data Call { id: Text }
+
+pub type Deed = reserved | paired | gave_back | released | missed | booked | answered
 
 // If the deed is `missed`, that's of the first week, and a second is the popular one that went too.
 pub data Entry {
@@ -72,30 +75,51 @@ pub data Entry {
   first_day: Date? = none,
 }
 
-// How often a doctor may reserve or change a pair in any seven days. It's enough to take every week
-// that can be posted, and then change every pair.
+// A doctor has held each week that their entries name, whatever the deed.
+pub data EntryIndexes { held: store.Index<(Text, Week)> }
+
+pub EntryIndexes is store.Indexes<Text, Entry> {
+  fn add_keys(edit self, _id: Text, entry: Entry) {
+    for week in entry.weeks { @held.add((entry.doctor_id, week)) }
+  }
+}
+
+// How often a doctor may reserve, change a pair or answer a call in any seven days. It's enough to
+// take every week that can be posted, and then change every pair.
 const most_choices = 250
 
 // For how many weeks after a hard week ends a manager can mark it as missed.
 pub const weeks_to_mark = 8
 
-fn Entry.is_choice(self) -> Bool { @deed is :reserved | :paired }
+fn Entry.is_choice(self) -> Bool { @deed is :reserved | :paired | :answered }
 
 pub type State {
   pub practice: Practice = Practice {},
   pub cottage: Private<Cottage> = private_cottage(""),
   pub profiles: store.Table<Text, Private<Profile>> = store.Table(),  // by account id
   pub postings: store.Table<Week, Posting> = store.Table(),
-  pub history: store.Table<Text, Entry> = store.Table(),  // oldest first
+  // oldest first
+  pub history: store.Table<Text, Entry, store.InMemory, EntryIndexes> = store.Table(),
 
   // The key is the week, so there's no room for a second doctor.
   pub bookings: store.Table<Week, Booking, store.InMemory, BookingIndexes> = store.Table(),
+
+  // A call whose week has ended may still be here, so ask `has_open_call`.
+  pub cover_calls: store.Table<Week, Call> = store.Table(),
 }
 
 pub State is store.Tables
 
 pub fn State.set_name(edit self, id: Str, name: UserName) {
   @profiles.put(id, Private(id, Profile { name }))
+}
+
+pub fn State.has_open_call(self, week: Week, this_week: Week) -> Bool {
+  @cover_calls.has(week) and is_short_notice(week, this_week)
+}
+
+pub fn State.has_held(self, doctor_id: Str, week: Week) -> Bool {
+  @history.count_by(it => it.held, (Text(doctor_id), week)) > 0
 }
 
 pub const database = saved_state.Database<State>.new()
@@ -117,7 +141,7 @@ pub State is saved_state.Stored {
   // This runs after every change, whichever mutation or job made it. If a rule is broken, nothing
   // is saved. Each `proved require` has `stet prove` show that no change ever does break it.
   fn rules(before: State, after: State, edit tx: saved_state.Tx) {
-    State { practice, cottage, profiles, postings, history, bookings } = after
+    State { practice, cottage, profiles, postings, history, bookings, cover_calls } = after
     is_manager = tx.role >= Role.manager.rank()
     this_week = week_at(tx.now)
 
@@ -185,15 +209,36 @@ pub State is saved_state.Stored {
     asked_for = bookings.all_changes(
       before.bookings,
       (week, was, now) => match (was, now?.first_day) {
-        (none, some(day)) =>
-          is_short_notice(week, this_week) and day >= day_at(tx.now) and is_manager
+        (none, some(day)) => is_short_notice(week, this_week)
+          and day >= day_at(tx.now)
+          and (is_manager
+            or (before.cover_calls.has(week) and not before.has_held(tx.user_id, week)))
         (some(held), first_day) => now is none or first_day == held.first_day
         else => true
       },
     )
 
-    kept_asked_for = tx.keeps_rule("a stand-in is a manager's choice, at short notice", asked_for)
+    kept_asked_for = tx.keeps_rule("a stand-in is booked or called for, at short notice", asked_for)
     proved require kept_asked_for
+
+    managers_calls = cover_calls.all_changes(
+      before.cover_calls,
+      (week, was, now) => match (was, now) {
+        (none, _) => is_manager and is_short_notice(week, this_week)
+        (_, none) => is_manager or bookings.has(week)
+        else => was == now
+      },
+    )
+
+    kept_calls =
+      tx.keeps_rule("only a manager makes or cancels a call, one at a time", managers_calls)
+    proved require kept_calls
+
+    same_mark = postings.all_changes(before.postings, (week, was, now) => {
+      was?.kind == now?.kind or not cover_calls.has(week)
+    })
+
+    tx.guard_rule("a call ends when its week's mark changes", same_mark)
 
     // `tx.role` is from when the request arrived, so this asks the accounts as they are now.
     for_doctors = bookings.all_new_values(
@@ -268,6 +313,7 @@ pub State is saved_state.Stored {
     if not tx.skips_proof {
       proved require if before.is_valid() { own_weeks }
       proved require if before.is_valid() { hard_week_gone }
+      proved require if before.is_valid() { same_mark }
       proved require if before.is_valid() { after.is_valid() }
     }
   }
@@ -284,6 +330,9 @@ pub State is saved_state.Stored {
 
     checks.guard_rule("each popular week has a hard week of its own", paired)
 
+    needed = after.cover_calls.all_changes(before.cover_calls, (week, _, _) => after.is_sound(week))
+    checks.guard_rule("a call is for a posted week with no doctor", needed)
+
     proved require if before.is_valid() and checks.have_passed() { after.is_valid() }
   }
 }
@@ -299,8 +348,10 @@ fn State.recent_choices(self, doctor_id: Str, now: Moment) -> Int {
   count
 }
 
-// Whether a week is free, or else is posted and is paired as its mark requires.
+// Whether a week is free, or else is posted and is paired as its mark requires. Only a free week
+// that's posted can have a call.
 fn State.is_sound(self, week: Week) -> Bool {
+  if @cover_calls.has(week) { return @postings.has(week) and not @bookings.has(week) }
   Booking { doctor_id, pairing, first_day } = @bookings.get(week) else return true
   posting = @postings.get(week) else return false
   if first_day is some(day) and week_of(day) != week { return false }

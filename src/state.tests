@@ -156,11 +156,55 @@ fn stand_in(edit db: State, doctor_id: Str, held: Week, days_in: Int = 0) {
   db.bookings.put(held, Booking { doctor_id, first_day: held.monday().plus_days(days_in) })
 }
 
-test "a stand-in is a manager's choice, at short notice" {
-  (who, held) = (each("mo", "bo"), each(autumn, open_summer, open_winter))
-  ahead = each(-1..=3)
-  expect is_allowed(who, Week(Int(held) - ahead), db => stand_in(edit db, "bo", held))
+fn call_for(edit db: State, wanted: Week, id: Str = "1") { db.cover_calls.put(wanted, Call { id }) }
+
+test "a stand-in is booked or called for, at short notice" {
+  (who, held) = (each("mo", "bo", "cy"), each(autumn, open_summer, open_winter))
+  (ahead, is_called, has_held) = (each(-1..=3), each(false, true), each(false, true))
+  var before = sample()
+  if is_called { call_for(edit before, held) }
+  if has_held {
+    before.history.put("2", Entry {
+      at: Moment.epoch(),
+      doctor_id: "bo",
+      deed: :gave_back,
+      weeks: [held],
+    })
+  }
+
+  is_given = is_allowed(who, Week(Int(held) - ahead), before, db => {
+    stand_in(edit db, "bo", held)
+    db.cover_calls.remove(held)
+  })
+
+  expect is_given
+    == (ahead is 0..=2 and (who == "mo" or (who == "bo" and is_called and not has_held)))
+}
+
+test "only a manager makes or cancels a call, one at a time" {
+  (who, ahead) = (each("mo", "bo"), each(-1..=3))
+  expect is_allowed(who, Week(Int(autumn) - ahead), db => call_for(edit db, autumn))
     == (who == "mo" and ahead is 0..=2)
+
+  var before = sample()
+  call_for(edit before, autumn)
+  expect is_allowed(who, autumn, before, db => db.cover_calls.remove(autumn)) == (who == "mo")
+  expect not is_allowed(who, autumn, before, db => call_for(edit db, autumn, id: "2"))
+}
+
+test "a call doesn't outlast its week's mark, its posting or its need of a doctor" {
+  expect not is_allowed("mo", summer, db => call_for(edit db, each(summer, summer + 2)))
+
+  var before = sample()
+  call_for(edit before, autumn)
+  kind = each(Kind.all)
+  expect is_allowed("mo", autumn, before, db => db.postings.put(autumn, Posting {
+    kind,
+    note: "Gales",
+  })) == (kind is :ordinary)
+
+  expect not is_allowed("mo", autumn, before, db => db.postings.remove(autumn))
+  expect not is_allowed("bo", autumn - 1, before, db => hold(edit db, "bo", autumn))
 }
 
 test "a stand-in's first day is in their week, hasn't passed, and doesn't change" {

@@ -26,7 +26,8 @@ claim before Server.releasing.release(_) { dialog.confirm returned true }
 claim before Server.releasing.mark_missed(_) { dialog.confirm returned true }
 claim before Server.people.disable(_) { dialog.confirm returned true }
 
-// Nor does one ask for a stand-in, who needs no hard week. Those words are tested in src/cover.tests.
+// Nor does one ask for a stand-in, who needs no hard week. Those words are tested in
+// src/cover.tests.
 claim before Server.cover.book(_, _, _) { dialog.confirm returned true }
 
 // This takes a screen's place if there's no such address, or if a query that the screen awaits is

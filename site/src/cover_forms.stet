@@ -68,7 +68,9 @@ fn booking_warning(kind: Kind, first_day: Date) -> Text {
 // No day is chosen to begin with, since islanders are told that a doctor is here from then.
 view FirstDayField(kind: Kind, days: List<Date>) {
   if kind is :hard {
-    <p>"If the first day is Thursday or earlier, this week unlocks a popular one. Otherwise it unlocks nothing."</p>
+    <p>
+      "If the first day is Thursday or earlier, this week unlocks a popular one. Otherwise it unlocks nothing."
+    </p>
   }
   <div>
     <label>

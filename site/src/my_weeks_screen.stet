@@ -45,7 +45,9 @@ view MyWeeksLayout(children: view()) in Shell {
                 <li>
                   <div>
                     {stay.week.dates()}
-                    if stay.first_day is some(day) { <small>"You stood in from {long_date(day)}."</small> }
+                    if stay.first_day is some(day) {
+                      <small>"You stood in from {long_date(day)}."</small>
+                    }
                   </div>
                   <KindBadge kind={stay.kind}/>
                 </li>
