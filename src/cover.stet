@@ -74,7 +74,9 @@ export mutation call(_: Staff, edit db: State, edit tx: Tx, week: Week, seen: Se
     fail calls.invalid("There's already a call for cover for {week.dates()}.")
   }
 
-  db.cover_calls.insert(week, Call { id: tx.new_id() })
+  opened = Call { id: tx.new_id() }
+  db.cover_calls.insert(week, opened)
+  letters.tell_doctors_of_call(db, edit tx, week, opened)
 }
 
 export mutation cancel(_: Staff, edit db: State, edit tx: Tx, week: Week) {
@@ -114,6 +116,8 @@ export mutation answer(
   check_offer(db, seen)
   rota.stand_in(edit db, user.id, week, first_day, this_week, day_at(tx.now))
   history.record(edit db, edit tx, user.id, :answered, [week], first_day: first_day)
+  doctor = access.name_and_address(db, tx.members, user, user.id)
+  letters.tell_managers_answered(edit tx, doctor, week, first_day)
 }
 
 fn check_called(db: State, week: Week, this_week: Week) {

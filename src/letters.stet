@@ -1,6 +1,6 @@
-// Mail for those whom someone else's change affects: managers when a week is given back, and a
-// doctor when they're booked, or their week is released or marked as missed. A letter is queued in
-// the change that causes it.
+// Mail for those whom someone else's change affects. Managers hear when a week is given back or a
+// call is answered. A doctor hears of a call for cover, and when they're booked, released or marked
+// as having missed a week. A letter is queued in the change that causes it.
 import error
 import json { Json }
 import smtp
@@ -11,10 +11,18 @@ import server/mail
 import ../share/weeks { Week, long_date }
 import ./access
 import ./history { listed }
+import ./island_time { week_at }
 import ./mail_settings { Mailer }
-import ./state { database }
+import ./state { Call, database, State }
 
-data Letter { to_id: Text, subject: Text, text: Text, is_for_managers: Bool = false }
+// A letter with a `call_id` is only sent while that call for cover is open.
+data Letter {
+  to_id: Text,
+  subject: Text,
+  text: Text,
+  is_for_managers: Bool = false,
+  call_id: Text? = none,
+}
 
 Letter is Json { is_saved = true }
 
@@ -26,13 +34,37 @@ Letters is jobs.Queue {
 }
 
 pub fn tell_managers_given_back(edit tx: Tx, doctor: Str, weeks: [Week]) {
+  tell_managers(
+    edit tx,
+    "No doctor for {listed(weeks)}",
+    "{doctor} has given back {listed(weeks)}. Other doctors can now step in.",
+  )
+}
+
+pub fn tell_managers_answered(edit tx: Tx, doctor: Str, week: Week, first_day: Date) {
+  tell_managers(
+    edit tx,
+    "A stand-in for {week.dates()}",
+    "{doctor} has answered the call, and will stand in for {week.dates()}, from {long_date(first_day)}.",
+  )
+}
+
+fn tell_managers(edit tx: Tx, subject: Str, text: Str) {
   for member in tx.members.list().items {
     if not access.gets_managers_mail(member) { continue }
+    queue(edit tx, Letter { to_id: member.id, subject, text, is_for_managers: true })
+  }
+}
+
+// This leaves out the week's note, which could name someone.
+pub fn tell_doctors_of_call(db: State, edit tx: Tx, week: Week, call: Call) {
+  for member in tx.members.list().items {
+    if not access.may_stand_in(member) or db.has_held(member.id, week) { continue }
     queue(edit tx, Letter {
       to_id: member.id,
-      subject: "No doctor for {listed(weeks)}",
-      text: "{doctor} has given back {listed(weeks)}. Other doctors can now step in.",
-      is_for_managers: true,
+      subject: "Can you cover {week.dates()}?",
+      text: "The island needs a stand-in for {week.dates()}. The first doctor to answer gets the week.",
+      call_id: call.id,
     })
   }
 }
@@ -83,6 +115,7 @@ fn send(mailer: Mailer, site_url: Href, job: jobs.Job<Letter>) {
 
   // They may have left while the letter waited.
   if job.value.is_for_managers and not access.gets_managers_mail(member) { return }
+  if job.value.call_id is some(id) and not (access.may_stand_in(member) and is_open(id)) { return }
   address = smtp.Address.parse_international(member.name)
     else fail jobs.give_up(error.other("that isn't an email address"))
   link: Href = "{site_url}/weeks"
@@ -94,4 +127,9 @@ fn send(mailer: Mailer, site_url: Href, job: jobs.Job<Letter>) {
   }
 
   jobs.require_sent(mail.try_send_smtp(mailer.relay, job.idempotency_key, message))
+}
+
+fn is_open(call_id: Str) -> Bool {
+  this_week = week_at(Clock.now())
+  database.state().cover_calls.all().from(this_week).values().any(call => call.id == call_id)
 }

@@ -4,12 +4,16 @@ import server/scenarios {
   Checkpoint, PeerResponse, anonymous, checkpoint, kill, last_as_reply, set_peer, start, wait,
 }
 import ./account { manager, signed_in }
+import ./cover {
+  CallEnd, add_di_and_ed, answering, calling, edit_march, end_call, march_week, post_march,
+  reserving_march, wait_until,
+}
 import ./main { play }
 import ./people { disabling, doctor, invited, person }
 import ./releasing { giving_back, marking_missed, releasing, warning_in }
 import ./season {
-  change_pair, december, january, july, march_hard, march_popular, october, post_season, reserve,
-  reserve_pair,
+  change_pair, december, january, july, march_hard, march_popular, october, post_season, post_weeks,
+  refusal, reserve, reserve_pair,
 }
 import ./board
 import ./island
@@ -207,6 +211,100 @@ test "every letter is sent in the end, however the relay fails and for however l
     for (name, week) in [("mo", october), ("bo", december), ("cy", january)] {
       expect letter_to(name, since).contains(week.dates())
     }
+  })
+}
+
+// ## Calls for cover
+
+fn call_for(dates: Str) -> Text {
+  "The island needs a stand-in for {dates}. The first doctor to answer gets the week."
+}
+
+test "each doctor who can answer a call gets one letter, and the managers hear who did" {
+  play(() => {
+    (_, ann, _, _) = (post_march(:ordinary, [8]), doctor("Ann"), doctor("Bo"), doctor("Cy"))
+    _ = invited("Max", :manager)
+    add_di_and_ed()
+    ann.send(reserving_march(8))
+    edit_march(8, :ordinary, "Annabel is ill")
+    wait(24h * 8)
+    manager().send(releasing(march_week(8)))
+    wait(1m)
+    called = checkpoint()
+    manager().send(calling(8))
+    for name in ["bo", "cy"] { expect letter_to(name, called) == call_for("8–14 Mar 2027") }
+    for name in ["ann", "di", "ed", "mo", "max"] { expect letter_to(name, called) == "" }
+    expect not called.places_reached("Annabel").any(place => place is :mail(_))
+
+    answered = checkpoint()
+    signed_in("Bo").send(answering(11))
+    for name in ["mo", "max"] {
+      expect letter_to(name, answered)
+        == "Bo (bo@example.com) has answered the call, and will stand in for 8–14 Mar 2027, from Thursday 11 March 2027."
+    }
+
+    for name in ["ann", "bo", "cy"] { expect letter_to(name, answered) == "" }
+  })
+}
+
+test "calls outlast a restart, and only those that are still open are mailed after an outage" {
+  play(() => {
+    (mo, _, _) = (post_march(:ordinary, [1, 8, 15]), doctor("Ann"), doctor("Bo"))
+    set_peer("smtp", :down)
+    for day in [1, 8, 15] { mo.send(calling(day)) }
+    wait(1m)
+    kill()
+    start([])
+    for day in [1, 8, 15] { expect refusal(mo, calling(day)).contains("already a call") }
+    mo.send(Server.cover.cancel(march_week(8)))
+    edit_march(15, :popular, "")
+    since = checkpoint()
+    set_peer("smtp", :ok)
+    wait(2h)
+    for name in ["ann", "bo"] { expect letter_to(name, since) == call_for("1–7 Mar 2027") }
+    for day in [8, 15] {
+      expect refusal(signed_in("Bo"), answering(day)).contains("no call")
+    }
+
+    wait_until("2027-03-08T00:00:00Z")
+    expect refusal(signed_in("Bo"), answering(7)) != ""
+    for day in [1, 8, 15] {
+      expect refusal(manager(), Server.cover.cancel(march_week(day))).contains("no call")
+    }
+  })
+}
+
+test "a call's unsent letters are dropped however it ends, even if the week is called again" {
+  (how, is_called_again) = (each(CallEnd.all), each(false, true))
+  play(() => {
+    (_, mo) = (post_weeks([july, december]), post_march(:hard, [8]))
+    (_, _) = (doctor("Ann"), doctor("Bo"))
+    set_peer("smtp", :down)
+    mo.send(calling(8))
+    end_call(how)
+    if is_called_again { mo.send(calling(8)) }
+    wait(1m)
+    since = checkpoint()
+    set_peer("smtp", :ok)
+    wait(2h)
+    expect letter_to("bo", since) == if is_called_again { call_for("8–14 Mar 2027") } else { "" }
+  })
+}
+
+test "a call's letter isn't sent once its week has ended, or to someone who can no longer answer" {
+  play(() => {
+    (mo, _) = (post_march(:ordinary, [1, 8]), doctor("Ann"))
+    ((_, bo_id), (_, cy_id)) = (invited("Bo", :doctor), invited("Cy", :doctor))
+    set_peer("smtp", :down)
+    for day in [1, 8] { mo.send(calling(day)) }
+    mo.send(disabling(bo_id))
+    mo.send(Server.people.set_role(cy_id, :manager))
+    wait_until("2027-03-08T00:01:00Z")
+    since = checkpoint()
+    set_peer("smtp", :ok)
+    wait(2h)
+    expect letter_to("ann", since) == call_for("8–14 Mar 2027")
+    expect letter_to("bo", since) == "" and letter_to("cy", since) == ""
   })
 }
 
