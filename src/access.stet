@@ -39,6 +39,11 @@ pub fn check_is_doctor(tx: Tx, user: User) {
   if not may_reserve(tx, user) { fail calls.forbidden("Only doctors can reserve weeks.") }
 }
 
+// A call for cover is shown to the managers, and to the doctors who can answer it.
+pub fn sees_call(db: State, user: User, week: Week, this_week: Week) -> Bool {
+  db.has_open_call(week, this_week) and (is_manager(user) or not db.has_held(user.id, week))
+}
+
 pub fn check_may_answer(db: State, user: User, week: Week) {
   if db.has_held(user.id, week) {
     fail calls.forbidden(

@@ -24,6 +24,7 @@ pub data ListedWeek {
   standing: Standing,
   doctor: Text?,
   first_day: Date?,  // if a stand-in holds it
+  has_call: Bool,    // for cover, which this person can answer or cancel
 }
 
 // `spare` has this doctor's hard weeks that support nothing yet. `missable` has the weeks that this
@@ -68,9 +69,12 @@ spec fn is_shown_truly(db: State, user: User, shown: ListedWeek, this_week: Week
   }
 
   is_doctor = not access.is_manager(user)
+  is_called =
+    db.cover_calls.row(shown.week) is not none and Int(shown.week) - Int(this_week) is 0 | 1 | 2
   is_as_posted(db, Offer { week: shown.week, kind: shown.kind, note: shown.note })
     and (shown.doctor is none) == (holder is none)
     and shown.first_day == db.bookings.row(shown.week)?.first_day
+    and shown.has_call == (is_called and not (is_doctor and db.has_held(user.id, shown.week)))
     and match shown.standing {
       :open => can_reserve_alone(db, shown.week, this_week) or (is_open_popular and not is_doctor)
       :unlocked => is_doctor and is_open_popular and has_earned_it
@@ -185,7 +189,7 @@ pub fn details_in(db: State, accounts: Members, user: User, now: Now, day: Date)
   claim every first_day: Date {
     if succeeds {
       result.first_days.has(first_day)
-        == (access.is_manager(user)
+        == ((access.is_manager(user) or result.listed.has_call)
           and rota.needs_cover(db, result.listed.week, week_at(now))
           and rota.can_start_on(first_day, result.listed.week, day_at(now)))
     }
@@ -208,8 +212,6 @@ pub fn details_in(db: State, accounts: Members, user: User, now: Now, day: Date)
   (this_week, spare) = (week_at(now), rota.spare_weeks(db, user.id))
   held_week =
     access.visible_booking(db, user, wanted).map(booking => held(db, wanted, booking, this_week))
-  can_cover =
-    access.is_manager(user) and is_short_notice(wanted, this_week) and not db.bookings.has(wanted)
   WeekDetails {
     is_manager: access.is_manager(user),
     listed: listed(db, user, wanted, posting, this_week, spare),
@@ -217,8 +219,18 @@ pub fn details_in(db: State, accounts: Members, user: User, now: Now, day: Date)
     holder: holder_for_manager(db, accounts, user, wanted),
     hard_options: hard_options(db, user, held_week?.movable else wanted, this_week),
     spare,
-    first_days: if can_cover { days_left(wanted, day_at(now)) } else { [] },
+    first_days: if can_cover(db, user, wanted, this_week) {
+      days_left(wanted, day_at(now))
+    } else {
+      []
+    },
   }
+}
+
+fn can_cover(db: State, user: User, week: Week, this_week: Week) -> Bool {
+  is_short_notice(week, this_week)
+    and not db.bookings.has(week)
+    and (access.is_manager(user) or access.sees_call(db, user, week, this_week))
 }
 
 fn days_left(week: Week, today: Date) -> List<Date> {
@@ -289,6 +301,13 @@ fn listed(
   }
 
   doctor = holder.map(id => access.name_of(db, user, id))
-  first_day = db.bookings.get(week)?.first_day
-  ListedWeek { week, kind: posting.kind, note: posting.note, standing, doctor, first_day }
+  ListedWeek {
+    week,
+    kind: posting.kind,
+    note: posting.note,
+    standing,
+    doctor,
+    first_day: db.bookings.get(week)?.first_day,
+    has_call: access.sees_call(db, user, week, this_week),
+  }
 }

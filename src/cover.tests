@@ -1,11 +1,12 @@
 import calls { Edit, ExportCall }
 import tasks
-import test_tabs { BrowserTab, css }
+import test_tabs { BrowserTab, css, open_tab }
 import time
-import server/scenarios { TestClient, anonymous, checkpoint, wait }
+import server/scenarios { TestClient, anonymous, becomes_true, checkpoint, wait }
 import ../share/weeks { Kind, Week, week_of }
 import ./account { manager, signed_in }
-import ./board
+import ./board { standings }
+import ./island { headline }
 import ./letters { letter_to }
 import ./main { play }
 import ./people { disabling, doctor, invited, person }
@@ -446,5 +447,103 @@ test "a booking is only offered to a manager, for a free week at short notice" w
     for (viewer, day) in [(copy mo, 8), (mo, 22), (ann, 15)] {
       expect not viewer.open_tab("/weeks/{march(day)}").has_text(css("dialog"), "First day")
     }
+  })
+}
+
+// ## Calls through the page
+
+fn calls_shown(tab: BrowserTab) -> List<Text> { tab.texts(css(".calls strong")) }
+
+test "a doctor answers a call for a popular week, keeps their hard week spare, and gives it back"
+    with test_tabs {
+  play(() => {
+    (_, mo) = (post_weeks([december]), post_march(:popular, [15, 22]))
+    (bo, cy) = (doctor("Bo"), doctor("Cy"))
+    bo.send(reserve(december))
+    office = mo.open_tab("/weeks/2027-03-15")
+    office.click("Call for cover")
+    expect warning_in(office)[1]
+      .ends_with("This popular week will need no hard week from its stand-in.")
+    office.click("Send the call")
+    expect calls_shown(office) == ["15–21 Mar 2027"]
+
+    tab = bo.open_tab("/weeks")
+    expect standings(tab) == ["Cover needed", "Unlocked", "Yours"]
+    tab.click("See the call for 15–21 Mar 2027")
+    expect tab.is_visible("Or reserve it in the usual way") and tab.is_visible("Reserve this week")
+    tab.type("First day", "Monday 15 March 2027")
+    tab.click("Stand in")
+    expect tab.is_visible("You're the stand-in for 15–21 Mar 2027.") and calls_shown(tab) == []
+    expect bo.send(Server.board.upcoming()).spare == [december]
+
+    wait(24h)
+    bo.send(giving_back(bo, march_week(15)))
+    expect held_weeks() == [december]
+    later = cy.open_tab("/weeks")
+    expect calls_shown(later) == [] and standings(later) == ["Locked", "Locked", "Bo"]
+  })
+}
+
+test "a doctor answers for this week from a day that's left, knowing what it unlocks"
+    with test_tabs {
+  play(() => {
+    (mo, _) = (post_march(:hard, [1]), doctor("Bo"))
+    mo.send(calling(1))
+    wait(72h)
+    tab = signed_in("Bo").open_tab("/weeks/2027-03-01")
+    expect days_offered(tab) == [
+      "Thursday 4 March 2027",
+      "Friday 5 March 2027 (unlocks nothing)",
+      "Saturday 6 March 2027 (unlocks nothing)",
+      "Sunday 7 March 2027 (unlocks nothing)",
+    ]
+    expect not tab.has_text(css("dialog"), "reserve")
+    tab.click("Stand in")
+    expect held_weeks() == []
+
+    tab.type("First day", "Friday 5 March 2027 (unlocks nothing)")
+    tab.set_network(each(:ok, :lost_reply(1)))
+    tab.click("Stand in")
+    wait(45s)
+    expect standings(tab) == ["Yours"] and history_lines().size == 1
+    expect headline(open_tab("/", browser: "shop"))[2] == "A doctor arrives on Friday 5 March 2027."
+  })
+}
+
+test "a call is shown to managers and to those who can answer, until it's cancelled or its week ends"
+    with test_tabs {
+  play(() => {
+    (mo, ann, bo) = (post_march(:ordinary, [1, 8]), doctor("Ann"), doctor("Bo"))
+    ann.send(reserving_march(8))
+    ann.send(giving_back(ann, march_week(8)))
+    for day in [8, 1] { mo.send(calling(day)) }
+    (hers, his) = (ann.open_tab("/weeks/2027-03-08"), bo.open_tab("/weeks"))
+    office = mo.open_tab("/weeks/2027-03-08")
+    expect calls_shown(hers) == ["1–7 Mar 2027"] and not hers.is_visible("Stand in")
+    expect calls_shown(his) == ["1–7 Mar 2027", "8–14 Mar 2027"]
+    expect calls_shown(office) == calls_shown(his) and not office.is_visible("Call for cover")
+
+    office.click("Cancel the call")
+    expect becomes_true(15s, () => calls_shown(his) == ["1–7 Mar 2027"])
+    for tab in [hers, his, office] { tab.close() }
+    wait_until("2027-03-08T00:00:00Z")
+    for name in ["Bo", "Mo"] {
+      tab = signed_in(name).open_tab("/weeks/2027-03-01")
+      expect calls_shown(tab) == [] and not tab.has_text(css("dialog"), "cover")
+    }
+  })
+}
+
+test "a doctor doesn't answer from a sheet whose note has just changed" with test_tabs {
+  play(() => {
+    (mo, bo) = (post_march(:ordinary, [8]), doctor("Bo"))
+    mo.send(calling(8))
+    tab = bo.open_tab("/weeks/2027-03-08")
+    tab.type("First day", "Monday 8 March 2027")
+    tab.set_network(:late_request(5s))
+    tab.click("Stand in")
+    edit_march(8, :ordinary, "No cottage")
+    wait(30s)
+    expect tab.has_text(css("body"), "changed since") and held_weeks() == []
   })
 }

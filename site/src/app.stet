@@ -28,6 +28,7 @@ claim before Server.people.disable(_) { dialog.confirm returned true }
 
 // Nor does one ask for a stand-in, who needs no hard week. Those words are tested in
 // src/cover.tests.
+claim before Server.cover.call(_, _) { dialog.confirm returned true }
 claim before Server.cover.book(_, _, _) { dialog.confirm returned true }
 
 // This takes a screen's place if there's no such address, or if a query that the screen awaits is

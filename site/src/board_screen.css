@@ -30,8 +30,8 @@
   border: 1px dashed var(--ink);
   background: color-mix(in srgb, var(--wash) 35%, transparent);
 }
-.is-unlocked { border-color: var(--ink) }
-.is-unlocked .standing { font-weight: 600 }
+.is-unlocked, .is-called { border-color: var(--ink) }
+:is(.is-unlocked, .is-called) .standing { font-weight: 600 }
 .is-taken, .is-missed {
   border-color: var(--border);
   background: none;

@@ -3,7 +3,7 @@ import icons { Icon }
 import time { Date }
 import ../../share/weeks { Kind, weekday_name }
 import ../../src/board { ListedWeek }
-import ./board_summary { Cover, Unlocks }
+import ./board_summary { Cover, OpenCalls, Unlocks }
 import ./layout { Shell }
 import ./marks { KindIcon }
 import ./months { by_month }
@@ -34,6 +34,7 @@ view BoardLayout(children: view()) in Shell {
     if @board.weeks.is_empty() and @board.missable.is_empty() {
       <p class="empty">"No weeks have been posted yet."</p>
     } else {
+      <OpenCalls board={@board}/>
       if @board.is_manager { <Cover weeks={@board.weeks}/> } else { <Unlocks board={@board}/> }
       <Filters only_kind={edit @only_kind} only_open={edit @only_open}/>
       if @shown.is_empty() and @missable.is_empty() {
@@ -69,7 +70,9 @@ view WeekScreen(day: Date) at "/weeks/{day}" in BoardLayout {
   <WeekSheet details={@details}/>
 }
 
-pub fn is_open(listed: ListedWeek) -> Bool { listed.standing is :open | :locked | :unlocked }
+pub fn is_open(listed: ListedWeek) -> Bool {
+  listed.has_call or listed.standing is :open | :locked | :unlocked
+}
 
 fn narrowed(weeks: [ListedWeek], only_kind: Kind?, only_open: Bool) -> List<ListedWeek> {
   weeks.filter(listed => {
@@ -98,7 +101,7 @@ view Tile(listed: ListedWeek) {
   live status = status_of(listed)
 
   <a
-    class="tile {listed.kind.name} is-{listed.standing.name}"
+    class="tile {listed.kind.name} is-{if listed.has_call { "called" } else { listed.standing.name }}"
     href="/weeks/{listed.week.monday()}"
     aria-label="{listed.week.dates()}, {listed.kind.label}, {@status}"
   >
@@ -106,6 +109,7 @@ view Tile(listed: ListedWeek) {
     <span class="days">{listed.week.days()}</span>
     <span class="standing">
       match listed.standing {
+        _ if listed.has_call => <Icon name={icons.megaphone}/>
         :locked => <Icon name={icons.lock}/>
         :unlocked => <Icon name={icons.key_round}/>
         :mine => <Icon name={icons.check}/>
@@ -119,6 +123,7 @@ view Tile(listed: ListedWeek) {
 }
 
 fn status_of(listed: ListedWeek) -> Text {
+  if listed.has_call { return "Cover needed" }
   match listed.standing {
     :open => "Open"
     :locked => "Locked"

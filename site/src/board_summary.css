@@ -21,3 +21,6 @@
 h2 { font-size: 1.3rem }
 p { margin-top: 0.15rem }
 dt { display: flex; align-items: center; gap: 0.4rem }
+.calls { border-color: var(--warning) }
+.calls li { align-items: center }
+.calls h2, .calls li > div { display: flex; flex-wrap: wrap; align-items: center; gap: 0.3rem 0.6rem }

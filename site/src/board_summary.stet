@@ -1,12 +1,36 @@
-// What's above the calendar: a doctor's unlocked choices, or a manager's figures.
+// What's above the calendar: any calls for cover, and a doctor's unlocked choices or a manager's
+// figures.
 import icons { Icon }
 import locale
 import ../../share/seasons { pairing_limit }
 import ../../share/weeks { Kind }
 import ../../src/board { Board, ListedWeek }
 import ./board_screen { is_open }
-import ./marks { KindIcon }
+import ./marks { KindBadge, KindIcon }
 import ./week_sheet { is_short_hard_week }
+
+pub view OpenCalls(board: Board) {
+  live called = board.weeks.filter(listed => listed.has_call)
+
+  if @called.is_empty() { return }
+  <div class="card calls" role="region" aria-label="Calls for cover">
+    <h2><Icon name={icons.megaphone}/>"Cover needed"</h2>
+    <ul class="list">
+      for listed in @called {
+        <li>
+          <div><strong>{listed.week.dates()}</strong> <KindBadge kind={listed.kind}/></div>
+          <a
+            class="button"
+            href="/weeks/{listed.week.monday()}"
+            aria-label="See the call for {listed.week.dates()}"
+          >
+            "See the call"
+          </a>
+        </li>
+      }
+    </ul>
+  </div>
+}
 
 pub view Unlocks(board: Board) {
   live count = board.spare.size

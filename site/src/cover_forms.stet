@@ -1,16 +1,69 @@
-// Giving a week a stand-in.
+// Giving a week a stand-in, by a call for cover or by a booking.
 import calls
 import text_search
 import time { Date }
 import widgets/combobox { Option, SearchableSelect }
 import widgets/dialog
 import ../../share/seasons { is_long_enough }
-import ../../share/weeks { Kind, long_date }
+import ../../share/weeks { Kind, Week, long_date }
 import ../../src/cover
 import ../../src/reserving { Offer }
 import ./week_sheet { finish }
 
 const needs_no_hard_week = "This popular week will need no hard week from its stand-in."
+
+pub view CallButton(week: Week, kind: Kind) {
+  live decision = calls.deciding_on(kind)
+
+  <button
+    on.click={
+      var detail: Text =
+        "Each doctor who hasn't held it before is emailed, and the first to answer gets it."
+      if kind is :popular { detail.add(" {needs_no_hard_week}") }
+      if await dialog.confirm(
+        "Call for cover for {week.dates()}?",
+        detail: detail,
+        accept: "Send the call",
+      ) {
+        await Server.cover.call(week, @decision.seen)
+        finish("You've called for cover for {week.dates()}.")
+      }
+    }
+  >
+    "Call for cover"
+  </button>
+}
+
+pub view OpenCall(week: Week) {
+  <p class="alert warning">"A call for cover is open. Changing the mark ends it."</p>
+  <button
+    on.click={
+      await Server.cover.cancel(week)
+      finish("The call for {week.dates()} has been cancelled.")
+    }
+  >
+    "Cancel the call"
+  </button>
+}
+
+pub view AnswerForm(offer: Offer, first_days: List<Date>) {
+  live decision = calls.deciding_on(offer)
+
+  <form
+    on.submit={
+      await Server.cover.answer(@decision.seen, form)
+      finish("You're the stand-in for {offer.week.dates()}.")
+    }
+  >
+    <h3>"Can you stand in?"</h3>
+    <p>
+      "The practice has called for cover, and the first doctor to answer gets the week."
+      if offer.kind is :popular { " As its stand-in, you need no hard week." }
+    </p>
+    <FirstDayField kind={offer.kind} days={first_days}/>
+    <button class="primary">"Stand in"</button>
+  </form>
+}
 
 pub view BookForm(offer: Offer, first_days: List<Date>) {
   live decision = calls.deciding_on(offer)
@@ -39,7 +92,7 @@ pub view BookForm(offer: Offer, first_days: List<Date>) {
   <form on.submit={await book(form)}>
     <h3>"Book a stand-in"</h3>
     <p class="muted">"For a doctor who has agreed by phone."</p>
-    <div>
+    <div class="doctor">
       <label for="stand-in">"Doctor"</label>
       <SearchableSelect
         id="stand-in"

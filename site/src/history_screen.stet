@@ -18,7 +18,9 @@ view HistoryScreen() at "/history" in Shell {
     <header>
       <hgroup>
         <h1>"History"</h1>
-        <p>"The weeks that have been reserved, given back, released or missed, newest first."</p>
+        <p>
+          "The weeks that have been reserved, covered, given back, released or missed, newest first."
+        </p>
       </hgroup>
     </header>
     <DataTable table={@table} label="History" empty="Nobody has reserved a week yet."/>

@@ -9,7 +9,7 @@ import ../../share/weeks { Week, long_date }
 import ../../src/board { ListedWeek, WeekDetails }
 import ../../src/posting { Marking }
 import ../../src/reserving { Offer }
-import ./cover_forms { BookForm }
+import ./cover_forms { AnswerForm, BookForm, CallButton, OpenCall }
 import ./held_week { DoctorsWeek, OwnWeek }
 import ./marks { KindBadge }
 import ./reserve_forms { ReserveButton, ReservePopularForm }
@@ -76,6 +76,12 @@ view ForDoctor(details: WeekDetails) {
   live offer = offer_of(@listed)
 
   if not @listed.note.is_empty() { <p class="alert note">{@listed.note}</p> }
+  if not details.first_days.is_empty() {
+    <AnswerForm offer={@offer} first_days={details.first_days}/>
+    if @listed.standing is :missed { return }
+    <hr/>
+    <h3>"Or reserve it in the usual way"</h3>
+  }
   if @listed.standing is :locked and not details.spare.is_empty() {
     <p class="alert warning">{why_locked(details.spare)}</p>
   }
@@ -107,6 +113,12 @@ view ForManager(details: WeekDetails) {
     <p>"No doctor holds this week."</p>
   }
   if not details.first_days.is_empty() {
+    if @listed.has_call {
+      <OpenCall week={@listed.week}/>
+    } else {
+      <CallButton week={@listed.week} kind={@listed.kind}/>
+    }
+    <hr/>
     <BookForm offer={offer_of(@listed)} first_days={details.first_days}/>
   }
   <hr/>
