@@ -86,27 +86,29 @@ view HardWeekPicker(options: List<HardChoice>, edit chosen: HardChoice?) {
       "No hard-to-fill week that's soon enough is open just now. The manager may post more."
     </p>
   }
-  for is_new in [false, true] if options.any(option => option.is_new == is_new) {
-    <fieldset>
-      <legend>
-        if is_new { "Reserve a hard week too" } else { "Use a hard week that you hold" }
-      </legend>
-      for option in options if option.is_new == is_new {
-        <label class="hard">
-          <input
-            type="radio"
-            name="hard"
-            checked={still_offered(@chosen, options) == option}
-            on.change={@chosen = option}
-          />
-          <span>
-            {option.week.dates()}
-            if not option.note.is_empty() { <small>{option.note}</small> }
-          </span>
-        </label>
-      }
-    </fieldset>
-  }
+  <div class="options">
+    for is_new in [false, true] if options.any(option => option.is_new == is_new) {
+      <fieldset>
+        <legend>
+          if is_new { "Reserve a hard week too" } else { "Use a hard week that you hold" }
+        </legend>
+        for option in options if option.is_new == is_new {
+          <label class="hard">
+            <input
+              type="radio"
+              name="hard"
+              checked={still_offered(@chosen, options) == option}
+              on.change={@chosen = option}
+            />
+            <span>
+              {option.week.dates()}
+              if not option.note.is_empty() { <small>{option.note}</small> }
+            </span>
+          </label>
+        }
+      </fieldset>
+    }
+  </div>
   if @chosen is some(gone) and still_offered(gone, options) is none {
     <p class="alert warning" role="alert">
       if options.any(option => option.week == gone.week and option.is_new == gone.is_new) {
