@@ -27,11 +27,12 @@ pub data ListedWeek {
   has_call: Bool,    // for cover, which this person can answer or cancel
 }
 
-// `spare` has this doctor's hard weeks that support nothing yet. `missable` has the weeks that this
-// manager could mark as missed.
+// `spare` has this doctor's hard weeks that support nothing yet, and `spent` those that do.
+// `missable` has the weeks that this manager could mark as missed.
 pub data Board {
   is_manager: Bool,
   spare: List<Week>,
+  spent: List<Week>,
   missable: List<ListedWeek>,
   weeks: List<ListedWeek>,
 }
@@ -132,6 +133,7 @@ export query upcoming(user: User, db: State, now: Now) -> Board {
   claim succeeds
     and every i in 1..result.weeks.size { result.weeks[i - 1].week < result.weeks[i].week }
   claim succeeds and every week: Week { result.spare.has(week) == rota.is_spare(db, user.id, week) }
+  claim succeeds and every week: Week { result.spent.has(week) == rota.is_spent(db, user.id, week) }
   claim succeeds
     and every shown in result.missable { is_shown_truly(db, user, shown, week_at(now)) }
   claim succeeds and every week: Week {
@@ -145,7 +147,7 @@ export query upcoming(user: User, db: State, now: Now) -> Board {
 
   is_manager = access.is_manager(user)
   missable = if is_manager { missable_weeks(db, user, this_week) } else { [] }
-  Board { is_manager, spare, missable, weeks }
+  Board { is_manager, spare, spent: rota.spent_weeks(db, user.id), missable, weeks }
 }
 
 fn missable_weeks(db: State, user: User, this_week: Week) -> List<ListedWeek> {

@@ -57,6 +57,21 @@ test "each spare hard week unlocks one popular week, for its own doctor" {
   })
 }
 
+test "a doctor whose hard weeks are all spent is told that they're in use" {
+  play(() => {
+    (_, ann, bo) = (post_season(), doctor("Ann"), doctor("Bo"))
+    ann.send(reserve_pair(july, december))
+    tab = ann.open_tab("/weeks")
+    expect tab.texts(css(".unlocks h2")) == ["Your hard week is in use"]
+    expect bo.open_tab("/weeks").is_visible("Take a hard-to-fill week to unlock a popular one")
+
+    ann.send(reserve_pair(late_july, january))
+    tab.reload()
+    expect tab.texts(css(".unlocks h2")) == ["Your hard weeks are in use"]
+    expect not tab.has_text(css("body"), "Take a hard-to-fill week")
+  })
+}
+
 test "a doctor is told when their spare hard weeks are too late for the weeks that are open" {
   play(() => {
     (_, ann) = (post_weeks([july, december, december_2028, january_2030]), doctor("Ann"))

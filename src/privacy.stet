@@ -98,6 +98,7 @@ pub fn board_hides_pairs(
   if not pair_secretly(edit db, user, week, other) { return proof_only(true) }
   after = outcome(() => board.upcoming(user, db, now))
   proof same_weeks(rota.spare_weeks(was, user.id), rota.spare_weeks(db, user.id))
+  proof same_weeks(rota.spent_weeks(was, user.id), rota.spent_weeks(db, user.id))
   proof_only(identical(before, after))
 }
 

@@ -70,6 +70,18 @@ pub fn spare_weeks(db: State, doctor_id: Str) -> List<Week> {
   weeks_of(db, doctor_id).filter(week => is_spare(db, doctor_id, week))
 }
 
+// The doctor's hard weeks that support a popular one, past or to come.
+pub fn spent_weeks(db: State, doctor_id: Str) -> List<Week> {
+  claim every week: Week { result.has(week) == is_spent(db, doctor_id, week) }
+  claim result.strictly_sorted((a, b) => a < b)
+
+  weeks_of(db, doctor_id).filter(week => is_spent(db, doctor_id, week))
+}
+
+pub fn is_spent(db: State, doctor_id: Str, week: Week) -> Bool {
+  db.bookings.get(week) is some(held) and held.doctor_id == doctor_id and held.pairing is :supports(_)
+}
+
 // Returns the week's mark, or says why it can't be reserved.
 fn check_open(db: State, doctor_id: Str, week: Week, this_week: Week) -> Kind {
   posting = db.postings.get(week) else fail calls.invalid("{week.dates()} is no longer on offer.")

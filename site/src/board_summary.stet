@@ -44,7 +44,12 @@ pub view Unlocks(board: Board) {
       <KindIcon kind={:popular}/>
     </div>
     <div>
-      if @count == 0 {
+      if @count == 0 and not board.spent.is_empty() {
+        <h2>
+          if board.spent.size == 1 { "Your hard week is in use" } else { "Your hard weeks are in use" }
+        </h2>
+        <p>"Each hard week earns one popular week, so another would unlock one more."</p>
+      } else if @count == 0 {
         <h2>"Take a hard-to-fill week to unlock a popular one"</h2>
         <p>"Each hard week earns one popular week. Ordinary weeks are open to everyone."</p>
       } else {
