@@ -79,7 +79,9 @@ pub fn spent_weeks(db: State, doctor_id: Str) -> List<Week> {
 }
 
 pub fn is_spent(db: State, doctor_id: Str, week: Week) -> Bool {
-  db.bookings.get(week) is some(held) and held.doctor_id == doctor_id and held.pairing is :supports(_)
+  db.bookings.get(week) is some(held)
+    and held.doctor_id == doctor_id
+    and held.pairing is :supports(_)
 }
 
 // Returns the week's mark, or says why it can't be reserved.
@@ -329,6 +331,14 @@ pub fn release_later_weeks(edit db: State, doctor_id: Str, this_week: Week) {
           or (now == some(:excused)
             and was is some(:earned_by(hard))
             and db.bookings.row(hard) is none)
+      }
+    }
+
+    // A week that's owed for can only be excused.
+    invariant every other: Week {
+      (was, now) = ((old db).bookings.row(other)?.pairing, db.bookings.row(other)?.pairing)
+      if (old db).is_valid() and is_owed_for(old db, doctor_id, other, this_week) {
+        now == was or now == some(:excused)
       }
     }
 

@@ -206,20 +206,23 @@ pub State is saved_state.Stored {
 
     tx.guard_rule("doctors reserve and change only their own weeks", own_weeks)
 
-    asked_for = bookings.all_changes(
-      before.bookings,
-      (week, was, now) => match (was, now?.first_day) {
-        (none, some(day)) => is_short_notice(week, this_week)
-          and day >= day_at(tx.now)
-          and (is_manager
-            or (before.cover_calls.has(week) and not before.has_held(tx.user_id, week)))
-        (some(held), first_day) => now is none or first_day == held.first_day
-        else => true
-      },
-    )
+    asked_for = bookings.all_changes(before.bookings, (week, was, now) => {
+      first_day = now?.first_day else return true
+      is_called = before.cover_calls.has(week) and not before.has_held(tx.user_id, week)
+      was is not none
+        or (is_short_notice(week, this_week)
+          and first_day >= day_at(tx.now)
+          and (is_manager or is_called))
+    })
 
     kept_asked_for = tx.keeps_rule("a stand-in is booked or called for, at short notice", asked_for)
     proved require kept_asked_for
+
+    same_first_day = bookings.all_changes(before.bookings, (_, was, now) => {
+      was is none or now is none or was?.first_day == now?.first_day
+    })
+
+    tx.guard_rule("a held week keeps its first day", same_first_day)
 
     managers_calls = cover_calls.all_changes(
       before.cover_calls,
@@ -314,6 +317,7 @@ pub State is saved_state.Stored {
       proved require if before.is_valid() { own_weeks }
       proved require if before.is_valid() { hard_week_gone }
       proved require if before.is_valid() { same_mark }
+      proved require if before.is_valid() { same_first_day }
       proved require if before.is_valid() { after.is_valid() }
     }
   }

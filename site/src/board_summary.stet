@@ -46,7 +46,11 @@ pub view Unlocks(board: Board) {
     <div>
       if @count == 0 and not board.spent.is_empty() {
         <h2>
-          if board.spent.size == 1 { "Your hard week is in use" } else { "Your hard weeks are in use" }
+          if board.spent.size == 1 {
+            "Your hard week is in use"
+          } else {
+            "Your hard weeks are in use"
+          }
         </h2>
         <p>"Each hard week earns one popular week, so another would unlock one more."</p>
       } else if @count == 0 {

@@ -89,6 +89,7 @@ pub view BookForm(offer: Offer, first_days: List<Date>) {
     }
   }
 
+  // allow(unchecked-edit): its fields start blank, and it only fills a week that has no doctor.
   <form on.submit={await book(form)}>
     <h3>"Book a stand-in"</h3>
     <p class="muted">"For a doctor who has agreed by phone."</p>
