@@ -3,10 +3,10 @@ import server/access_test { Customer }
 import server/request_search
 import server/scenarios { TestClient, anonymous }
 import server/two_worlds
-import ../share/weeks { Week }
+import ../share/weeks { Kind, Week }
 import ./account { manager, signed_in }
 import ./board
-import ./cover { booking, post_march }
+import ./cover { answering, booking, calling, march_week, post_march }
 import ./main { play }
 import ./people { Departure, disabling, doctor, invited, person }
 import ./posting { Marking, NewWeek }
@@ -28,6 +28,9 @@ test "each route keeps users apart" with scenarios {
     :shared("/_calls/island/*"),
     :shared("/_calls/practice/public_details"),
     :shared_reply("/_calls/stays/mine"),  // It names the doctors before and after.
+    // A call for cover is for any doctor to answer.
+    :shared_input("POST /_calls/cover/answer", "week"),
+    :shared_input("POST /_calls/cover/answer", "first_day"),
     // These can't be repeated, so reserving.tests and releasing.tests have other doctors try them.
     :untested("POST /_calls/reserving/reserve"),
     :untested("POST /_calls/reserving/change_hard_week"),
@@ -116,6 +119,20 @@ test "a visitor can't tell which doctor stands in" with scenarios {
   })
 }
 
+test "a visitor can't tell which week has a call for cover" with scenarios {
+  set_time_limit(5m)
+  two_worlds.run(play, worlds => {
+    (mo, _) = (post_march(:ordinary, [1, 8]), doctor("Ann"))
+    (this_week, next_week) = (calling(1), calling(8))
+    _ = worlds.secretly_either(
+      owner: mo,
+      outsiders: [anonymous()],
+      () => mo.post_call(this_week),
+      () => mo.post_call(next_week),
+    )
+  })
+}
+
 test "a doctor can't tell how another's weeks are paired" with scenarios {
   set_time_limit(5m)
   two_worlds.run(play, worlds => {
@@ -150,10 +167,11 @@ test "a doctor can't tell how another's weeks are paired" with scenarios {
     // two_worlds makes up more calls from one that works.
     mo.send(Server.posting.post([NewWeek { week: january + 1, kind: :hard }]))
     bo.send(change_pair(late_july, january + 1))
+    pry_at_cover(bo)
   })
 }
 
-// Reserving a week is meant to tell them, so those calls are the exceptions.
+// Getting a week is meant to tell them, so those calls are the exceptions.
 test "a visitor, or a doctor with no week, can't tell what the cottage's notes say" with scenarios {
   set_time_limit(5m)
   two_worlds.run(
@@ -169,7 +187,11 @@ test "a visitor, or a doctor with no week, can't tell what the cottage's notes s
 
       pry(bo)
     },
-    except: ["POST /_calls/reserving/reserve", "POST /_calls/reserving/reserve_popular"],
+    except: [
+      "POST /_calls/reserving/reserve",
+      "POST /_calls/reserving/reserve_popular",
+      "POST /_calls/cover/answer",
+    ],
   )
 }
 
@@ -214,6 +236,10 @@ fn use_some_weeks(mo: TestClient, user: TestClient, shift: Int) {
 
   // A week that has been given back is anyone's, and the test takes these to be this doctor's.
   user.send(Server.reserving.reserve(Seen.of(hard[0])))
+
+  day = 8 + shift * 7
+  post_march(:ordinary, [day]).send(calling(day))
+  user.send(answering(day))
 }
 
 // The search replays parts of this, so it sends each call that's hard to make up and then undoes
@@ -231,6 +257,14 @@ fn set_up_for_search(name: Str) -> Customer {
   })))
 
   offered = Seen.of(Offer { week: popular, kind: :popular, note: "" })
+  call = Server.cover.call(popular, Seen.of(Kind.popular))
+  thursday = Week(popular).monday().plus_days(3) else never
+  for step in [copy call, Server.cover.cancel(popular), copy call] { mo.send(step) }
+  user.send(Server.cover.answer(offered, thursday))
+  user.send(giving_back(user, popular))
+  mo.send(Server.cover.book(offered, user_id, thursday))
+  user.send(giving_back(user, popular))
+
   user.send(Server.reserving.reserve_popular(offered, HardChoice {
     week: hard,
     is_new: true,
@@ -252,6 +286,9 @@ fn set_up_for_search(name: Str) -> Customer {
   mo.send(Server.people.enable(user_id))
   returned = signed_in(name)
   returned.send(keeping)
+
+  // A doctor can only answer for a week once, so this is left for the other doctor.
+  mo.send(call)
   Customer { people: [returned], staff: [mo] }
 }
 
@@ -270,4 +307,13 @@ fn pry(outsider: TestClient) {
   _ = outsider.post_call(disabling(""))
   _ = outsider.post_call(Server.people.invite_again(""))
   for week in [october, december, january] { outsider.send(giving_back(outsider, week)) }
+  pry_at_cover(outsider)
+}
+
+fn pry_at_cover(outsider: TestClient) {
+  mo = post_march(:ordinary, [1])
+  mo.send(calling(1))
+  _ = outsider.post_call(booking("Bo", 2))
+  outsider.send(answering(2))
+  mo.send(releasing(march_week(1)))
 }
