@@ -305,7 +305,9 @@ test "a doctor who can't answer can still reserve the week in the usual way" {
     (ann, bo, week) = (doctor("Ann"), doctor("Bo"), march_week(8))
     ann.send(reserve_pair(week, december))
     ann.send(giving_back(ann, week))
+    since = checkpoint()
     mo.send(calling(8))
+    expect letter_to("ann", since) == "" and letter_to("bo", since) != ""
     expect refusal(ann, answering(8)).contains("You've held")
     expect refusal(bo, reserving_march(8)).contains("has to be paired")
     ann.send(spend(week, december))

@@ -52,6 +52,11 @@ spec fn came_true(warned: Holding, before: State, after: State) -> Bool {
   }
 }
 
+// Freeing a week doesn't reopen its call for cover.
+spec fn keeps_calls(before: State, after: State) -> Bool {
+  every week: Week { after.cover_calls.row(week) == before.cover_calls.row(week) }
+}
+
 pub spec fn is_up_to_date(warned: Holding, db: State, this_week: Week) -> Bool {
   db.bookings.row(warned.week) is some(held) and warned == holding(warned.week, held, this_week)
 }
@@ -74,6 +79,7 @@ export mutation give_back(user: User, edit db: State, edit tx: Tx, seen: Seen<Ho
       and seen.value.doctor_id == user.id
       and can_give_back(seen.value, week_at(old tx.now)))
   claim if succeeds and (old db).is_valid() { came_true(seen.value, old db, db) }
+  claim keeps_calls(old db, db)
   claim if succeeds { db.bookings.row(seen.value.week) is none }
 
   // Any other week that goes is the one that the doctor was warned of.
@@ -100,6 +106,7 @@ export mutation release(_: Staff, edit db: State, edit tx: Tx, seen: Seen<Holdin
     == (is_up_to_date(seen.value, old db, week_at(old tx.now))
       and seen.value.week >= week_at(old tx.now))
   claim if succeeds and (old db).is_valid() { came_true(seen.value, old db, db) }
+  claim keeps_calls(old db, db)
 
   (week, this_week) = (seen.value.week, week_at(tx.now))
   booking = db.bookings.get(week) else fail calls.invalid("Nobody holds {week.dates()} now.")
@@ -120,6 +127,7 @@ export mutation mark_missed(_: Staff, edit db: State, edit tx: Tx, seen: Seen<Ho
     == (is_up_to_date(seen.value, old db, week_at(old tx.now))
       and can_be_missed(old db, seen.value.week, week_at(old tx.now)))
   claim if succeeds and (old db).is_valid() { came_true(seen.value, old db, db) }
+  claim keeps_calls(old db, db)
 
   // The week unlocks nothing for anyone, and no popular week still rests on it.
   claim every id: Text {
