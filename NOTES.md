@@ -1,14 +1,13 @@
 # Notes
 
 ## Open questions
-- **Should a doctor who joins, or is enabled, while a call for cover is open be emailed about it?** They aren't, since the emails go to those who can answer when the manager calls. They do see the call on their calendar, and can answer it.
-- **Should disabling a stand-in release the present week, if their first day hasn't come?** It doesn't, as for any doctor's present week. So islanders are still told that a doctor arrives on that day, until a manager releases it.
+- **What should happen when a stand-in is delayed past Thursday, and their hard week already supports a popular one?** Today that change of first day is refused, since it would break rule 12, or else rule 2, and nothing says that it should cost them the popular week. The sheet says why. The manager can release the popular week and then change the day, or, if that week has ended, release the hard week and book it again. Until then islanders are told the old day. The change could release the popular week itself, after a warning, or let it stand as an exception to those rules.
 
 ## Rules that always hold
 ### Who may do what
 - **A visitor** is anyone who hasn't signed in, such as an islander. They see which weeks have a doctor coming and from which day, the island's name and the surgery's number. They change nothing.
 - **A doctor** also sees how each week is marked, its note and who holds it. They reserve, pair and give back their own weeks, and nobody else's, and answer calls for cover. Doctors see each other's names. They see the cottage's notes while they hold any week that hasn't ended, however far off it is.
-- **A manager** posts, marks and withdraws weeks, releases a doctor's week, marks a hard week as missed, calls for cover, cancels a call, books a stand-in, edits the practice's details, reads the history of the weeks, invites people and disables them. They never take a week themselves, and only give one to a doctor by booking a stand-in.
+- **A manager** posts, marks and withdraws weeks, releases a doctor's week, marks a hard week as missed, calls for cover, cancels a call, books a stand-in, changes a stand-in's first day, edits the practice's details, reads the history of the weeks, invites people and disables them. They never take a week themselves, and only give one to a doctor by booking a stand-in.
 - **Nobody joins** without a manager's invitation.
 
 ### The weeks
@@ -25,13 +24,15 @@
 11. A doctor only becomes a stand-in at short notice, which is for this week or one of the next two, and only if a manager booked them or called for cover.
 12. A hard week whose first day is after Thursday never supports a popular week.
 13. Islanders are never told that a stand-in is here before their first day, or who it is. They never see a call for cover.
+14. Only a manager changes a first day, and only to a day of that week that hasn't passed.
+15. The stand-in keeps the week whose first day is changed.
 
 ## Other rules
 - The public page has no free text but the island's name, since a notice could name a doctor. A week that isn't posted shows there as having no doctor.
 - Another doctor sees who holds a week, but not how it's paired.
 - People may share a name, and change their own. So a manager gets the doctor's email address, in brackets after the name, in the mail about a week that's given back, in the history, on a held week's sheet, and in the warnings for releasing it or marking it as missed.
 - The history shows the latest 1,000 entries, and doesn't say which manager released a week.
-- A doctor can reserve, change a pair or answer a call 250 times in any seven days. Moving a pair to a week that they didn't hold counts twice. Giving back has no limit, and being booked doesn't count.
+- A doctor can reserve, change a pair or answer a call 250 times in any seven days. Moving a pair to a week that they didn't hold counts twice. Giving back has no limit, and being booked or having a first day changed doesn't count.
 - A week runs from Monday to Sunday, and begins at midnight in Scotland.
 - Weeks can be posted from this one until three years ahead, and the form starts at next Monday. June to August is suggested as popular, and November to February as hard to fill.
 - A week's note can change while it's held, and its doctor isn't told. A doctor who would reserve a week from a screen with an old note is asked to look again, and nothing changes. That includes a hard week that's reserved in making or changing a pair.
@@ -40,7 +41,7 @@
 - A pair that was saved more than 52 weeks apart stands, and can only be changed to a week within the limit.
 - A manager can release any week that hasn't ended, with the same effect on its pair as giving it back.
 - A popular week that a manager cuts short doesn't use up its hard week, since that's for a doctor who couldn't work it.
-- A doctor who is disabled keeps the present week, and shows as here, until a manager releases it.
+- A doctor who is disabled keeps the present week until a manager releases it, and islanders are told of them as before. That includes a stand-in whose first day hasn't come.
 - A hard week counts as worked until it's marked as missed, so its doctor can spend it or move a pair to it meanwhile.
 - A manager's calendar shows the held hard weeks that ended in the last eight weeks, and who held each. They aren't counted in its figures.
 - Marking a week as missed takes it from its doctor, with the same effect on its pair as a release. The manager is first warned of that, and that it can't be undone. If the warning is out of date, nothing changes.
@@ -57,12 +58,15 @@
 ### Stand-ins
 - A manager can call for cover, or book a stand-in, for a posted week at short notice that has no doctor. For a popular week they're first warned that it will need no hard week, so a call from a screen with an old mark is refused.
 - Any doctor who has never held that week can answer a call, and the first gets it. Until the week begins, any doctor can still reserve it in the usual way.
-- An open call is at the top of the calendar for managers, and for the doctors who can answer it. Each of those doctors gets one email, with the dates and no names, unless they're disabled or haven't joined.
+- An open call is at the top of the calendar for managers, and for the doctors who can answer it. Each of those doctors gets one email, with the dates and no names, unless they're disabled or haven't joined. One who joins or is enabled during the call sees it, but isn't emailed.
 - A week has one call at a time. It ends when the week gets a doctor, ends, is withdrawn or has its mark changed, or when a manager cancels it. A new note doesn't end it, and freeing the week doesn't reopen it.
 - A call's email that's still unsent is dropped once that call has ended, even if the week has a new one, or once its doctor has been disabled or made a manager.
 - A manager can book any doctor who has joined and isn't disabled, even one who has held the week before. That doctor is emailed. Managers are emailed who answered a call, with their address.
 - An answer or a booking from a screen with an old mark or note is refused. The history has each answer and booking, but not the calls.
-- Whoever answers or books gives the first day, which is any day of that week that hasn't passed in Scotland. For a hard week, they're first told that a day after Thursday unlocks nothing. To change the day, a manager releases the week and books it again.
+- Whoever answers or books gives the first day, which is any day of that week that hasn't passed in Scotland. For a hard week, they're first told that a day after Thursday unlocks nothing.
+- A manager can change a first day from the week's sheet until the week ends, even if the old day has passed. The new one is any other day of that week that hasn't passed in Scotland, and is then the first day everywhere. A week that was reserved in the usual way has none to change.
+- The stand-in gets one email with the old day and the new one, and the history gets an entry with both. A change from a screen with an old first day, or another doctor, is refused.
+- A spare hard week stops unlocking a popular one when its first day is changed to after Thursday, and unlocks one when it's changed to Thursday or earlier. One that supports a popular week can't be changed to after Thursday.
 - The first day is on the week's sheet, in My weeks, in the history and in the email about the answer or the booking, and the diary file starts on it. Other doctors see it too, and so can tell that a popular week is a stand-in's.
-- Before a stand-in's first day, islanders are told that there's no doctor now, and when one arrives. "There's cover until" stops at such a gap, but My weeks still names the doctors on either side of it.
+- Before a stand-in's first day, islanders are told that there's no doctor now, and when one arrives. "There's cover until" stops at such a gap, but My weeks still names the doctors on either side of it. It gives the next doctor's first day too, unless that's the Monday.
 - In other ways a stand-in's week is like any other that's held.
