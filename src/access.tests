@@ -6,7 +6,8 @@ import server/two_worlds
 import ../share/weeks { Kind, Week }
 import ./account { manager, signed_in }
 import ./board
-import ./cover { answering, booking, calling, march_week, post_march }
+import ./cover { Arrival, answering, booking, calling, march_week, post_march }
+import ./first_day { changing_day }
 import ./main { play }
 import ./people { Departure, disabling, doctor, invited, person }
 import ./posting { Marking, NewWeek }
@@ -212,7 +213,7 @@ fn set_up_users(name: Str) -> Customer {
       "/_calls/history/*", "/_calls/people/*", "/_calls/posting/*", "/_calls/practice/details",
       "/_calls/practice/update", "/_calls/releasing/release", "/_calls/releasing/mark_missed",
       "/_calls/cover/book", "/_calls/cover/candidates", "/_calls/cover/call",
-      "/_calls/cover/cancel",
+      "/_calls/cover/cancel", "/_calls/cover/change_first_day",
     ],
     refused: [(signed_out, "/_calls/board/*")],
     leavers: [(leaver, mo.new_call(disabling(leaver_id)))],
@@ -263,6 +264,12 @@ fn set_up_for_search(name: Str) -> Customer {
   user.send(Server.cover.answer(offered, thursday))
   user.send(giving_back(user, popular))
   mo.send(Server.cover.book(offered, user_id, thursday))
+  friday = thursday.plus_days(1) else never
+  for (former, first_day) in [(thursday, friday), (friday, thursday)] {
+    arrival = Arrival { week: popular, doctor_id: user_id, first_day: former }
+    mo.send(Server.cover.change_first_day(Seen.of(arrival), first_day))
+  }
+
   user.send(giving_back(user, popular))
 
   user.send(Server.reserving.reserve_popular(offered, HardChoice {
@@ -315,5 +322,6 @@ fn pry_at_cover(outsider: TestClient) {
   mo.send(calling(1))
   _ = outsider.post_call(booking("Bo", 2))
   outsider.send(answering(2))
+  _ = outsider.post_call(changing_day("Bo", 2, 3))
   mo.send(releasing(march_week(1)))
 }

@@ -1,4 +1,4 @@
-// Finding a stand-in at short notice.
+// Finding a stand-in at short notice, and changing their first day.
 import calls { Seen }
 import time { Date }
 import server/backend { Staff, Tx, User }
@@ -14,6 +14,9 @@ import ./state { Booking, Call, database, State }
 
 // `label` has their name and address.
 pub data Candidate { id: Text, label: Text }
+
+// A stand-in's week, as a manager saw it.
+pub data Arrival { week: Week, doctor_id: Text, first_day: Date }
 
 // The doctors who could be booked, by name.
 export query candidates(staff: Staff) -> List<Candidate> {
@@ -118,6 +121,42 @@ export mutation answer(
   history.record(edit db, edit tx, user.id, :answered, [week], first_day: first_day)
   doctor = access.name_and_address(db, tx.members, user, user.id)
   letters.tell_managers_answered(edit tx, doctor, week, first_day)
+}
+
+// For a stand-in who is delayed, or can come sooner.
+export mutation change_first_day(
+  _: Staff,
+  edit db: State,
+  edit tx: Tx,
+  seen: Seen<Arrival>,
+  first_day: Date,
+) {
+  spec was = (old db).bookings.row(seen.value.week)
+  claim succeeds
+    == (was?.doctor_id == seen.value.doctor_id
+      and was?.first_day == seen.value.first_day
+      and rota.can_change_day(old db, seen.value.week, first_day, day_at(old tx.now)))
+
+  // The stand-in keeps the week and its pair, and no other week changes.
+  claim if succeeds {
+    was is some(held) and db.bookings.row(seen.value.week) == Booking { ..held, first_day }
+  }
+
+  claim db.bookings.differs_only_at(old db.bookings, seen.value.week)
+
+  week = seen.value.week
+  (booking, former) = rota.stand_in_of(db, week)
+  seen.check_unchanged(Arrival { week, doctor_id: booking.doctor_id, first_day: former })
+  rota.change_first_day(edit db, week, first_day, day_at(tx.now))
+  history.record(
+    edit db,
+    edit tx,
+    booking.doctor_id,
+    :changed_day(former),
+    [week],
+    first_day: first_day,
+  )
+  letters.tell_doctor_day_changed(edit tx, booking.doctor_id, week, former, first_day)
 }
 
 fn check_called(db: State, week: Week, this_week: Week) {

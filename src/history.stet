@@ -40,13 +40,14 @@ pub fn record(
 }
 
 table label(deed: Deed) -> Str {
-  :reserved  => "Reserved"
-  :paired    => "Paired"
-  :gave_back => "Gave back"
-  :released  => "Released by a manager"
-  :missed    => "Marked as missed"
-  :booked    => "Booked by a manager"
-  :answered  => "Answered a call"
+  :reserved       => "Reserved"
+  :paired         => "Paired"
+  :gave_back      => "Gave back"
+  :released       => "Released by a manager"
+  :missed         => "Marked as missed"
+  :booked         => "Booked by a manager"
+  :answered       => "Answered a call"
+  :changed_day(_) => "First day changed"
 }
 
 fn weeks_in(entry: Entry) -> Text {
@@ -55,7 +56,8 @@ fn weeks_in(entry: Entry) -> Text {
   }
 
   first_day = entry.first_day else return listed(entry.weeks)
-  "{listed(entry.weeks)}, from {long_date(first_day)}"
+  start: Text = "{listed(entry.weeks)}, from {long_date(first_day)}"
+  if entry.deed is :changed_day(former) { "{start} instead of {long_date(former)}" } else { start }
 }
 
 pub fn listed(weeks: [Week]) -> Text {

@@ -4,6 +4,7 @@ import server/scenarios { checkpoint, start, wait }
 import ../share/weeks { Kind }
 import ./account { manager, signed_in }
 import ./cover { answering, booking, calling, post_march }
+import ./first_day { changing_day }
 import ./main { play }
 import ./people { doctor, person }
 import ./posting { NewWeek }
@@ -188,7 +189,7 @@ test "a doctor's 251st choice waits seven days, but they can give back, and othe
   })
 }
 
-test "an answer counts as one of a doctor's 250 choices, and a booking doesn't" {
+test "an answer counts as one of a doctor's 250 choices, and a booking or a change of first day doesn't" {
   set_time_limit(2m)
   play(() => {
     (_, mo, ann) = (post_weeks([october]), post_march(:ordinary, [1, 8, 15]), doctor("Ann"))
@@ -199,11 +200,13 @@ test "an answer counts as one of a doctor's 250 choices, and a booking doesn't" 
 
     for day in [8, 15] { mo.send(calling(day)) }
     mo.send(booking("Ann", 1))
+    mo.send(changing_day("Ann", 1, 2))
     ann.send(answering(8))
     for call in [answering(15), reserve(october)] {
       expect refusal(ann, call).contains("too many weeks")
     }
 
     mo.send(booking("Ann", 15))
+    mo.send(changing_day("Ann", 8, 9))
   })
 }

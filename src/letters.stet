@@ -1,6 +1,7 @@
 // Mail for those whom someone else's change affects. Managers hear when a week is given back or a
-// call is answered. A doctor hears of a call for cover, and when they're booked, released or marked
-// as having missed a week. A letter is queued in the change that causes it.
+// call is answered. A doctor hears of a call for cover, and when they're booked, given another
+// first day, released or marked as having missed a week. A letter is queued in the change that
+// causes it.
 import error
 import json { Json }
 import smtp
@@ -87,6 +88,20 @@ pub fn tell_doctor_booked(edit tx: Tx, doctor_id: Str, week: Week, first_day: Da
     edit tx,
     doctor_id,
     "The practice manager has booked you as the stand-in for {week.dates()}, from {long_date(first_day)}.",
+  )
+}
+
+pub fn tell_doctor_day_changed(
+  edit tx: Tx,
+  doctor_id: Str,
+  week: Week,
+  former: Date,
+  first_day: Date,
+) {
+  tell_doctor(
+    edit tx,
+    doctor_id,
+    "The practice manager has changed your first day for {week.dates()}. It's now {long_date(first_day)}, instead of {long_date(former)}.",
   )
 }
 

@@ -241,11 +241,51 @@ pub fn stand_in(
   claim db.bookings.differs_only_at(old db.bookings, week)
 
   check_needs_cover(db, week, this_week)
-  if week_of(first_day) != week or first_day < today {
-    fail calls.invalid("The first day has to be a day of {week.dates()} that hasn't passed.")
+  check_can_start(first_day, week, today)
+  fill(edit db, week, Booking { doctor_id, first_day })
+}
+
+fn check_can_start(first_day: Date, week: Week, today: Date) {
+  if week_of(first_day) == week and first_day >= today { return }
+  fail calls.invalid("The first day has to be a day of {week.dates()} that hasn't passed.")
+}
+
+// A hard week that supports a popular one has to go on starting by Thursday.
+pub spec fn can_change_day(db: State, week: Week, day: Date, today: Date) -> Bool {
+  db.bookings.row(week) is some(held)
+    and held.first_day is some(former)
+    and day != former
+    and can_start_on(day, week, today)
+    and not (held.pairing is :supports(_) and day.weekday() is 5..=7)
+}
+
+// Returns the booking of a week that a stand-in holds, and its first day.
+pub fn stand_in_of(db: State, week: Week) -> (Booking, Date) {
+  booking = db.bookings.get(week) else fail calls.invalid("Nobody holds {week.dates()} now.")
+  first_day = booking.first_day
+    else fail calls.invalid("{week.dates()} was reserved in the usual way, so it has no first day.")
+  (booking, first_day)
+}
+
+pub fn change_first_day(edit db: State, week: Week, first_day: Date, today: Date) {
+  claim succeeds == can_change_day(old db, week, first_day, today)
+  claim if succeeds {
+    (old db).bookings.row(week) is some(held)
+      and db.bookings.row(week) == Booking { ..held, first_day }
   }
 
-  fill(edit db, week, Booking { doctor_id, first_day })
+  claim db.bookings.differs_only_at(old db.bookings, week)
+
+  (booking, former) = stand_in_of(db, week)
+  check_can_start(first_day, week, today)
+  if first_day == former { fail calls.invalid("That's already the first day.") }
+  if booking.pairing is :supports(popular) and not is_long_enough(first_day) {
+    fail calls.invalid(
+      "{week.dates()} supports {popular.dates()}, so its first day can't be after Thursday."
+    )
+  }
+
+  db.bookings.put(week, Booking { ..booking, first_day })
 }
 
 // Returns why its doctor can't give this week back, or none if they can.

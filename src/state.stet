@@ -64,7 +64,15 @@ pub BookingIndexes is store.Indexes<Week, Booking> {
 // A manager's call for cover. The id tells it from an earlier call for the same week.
 pub data Call { id: Text }
 
-pub type Deed = reserved | paired | gave_back | released | missed | booked | answered
+pub type Deed =
+  | reserved
+  | paired
+  | gave_back
+  | released
+  | missed
+  | booked
+  | answered
+  | changed_day(former: Date)  // The entry's `first_day` is the new one.
 
 // If the deed is `missed`, that's of the first week, and a second is the popular one that went too.
 pub data Entry {
@@ -218,11 +226,19 @@ pub State is saved_state.Stored {
     kept_asked_for = tx.keeps_rule("a stand-in is booked or called for, at short notice", asked_for)
     proved require kept_asked_for
 
-    same_first_day = bookings.all_changes(before.bookings, (_, was, now) => {
-      was is none or now is none or was?.first_day == now?.first_day
+    fair_first_day = bookings.all_changes(before.bookings, (week, was, now) => {
+      if was is none or now is none or was?.first_day == now?.first_day { return true }
+      is_manager
+        and was?.first_day is not none
+        and now?.first_day is some(day)
+        and week_of(day) == week
+        and day >= day_at(tx.now)
     })
 
-    tx.guard_rule("a held week keeps its first day", same_first_day)
+    tx.guard_rule(
+      "only a manager changes a first day, to one that's left of its week",
+      fair_first_day,
+    )
 
     managers_calls = cover_calls.all_changes(
       before.cover_calls,
@@ -317,7 +333,7 @@ pub State is saved_state.Stored {
       proved require if before.is_valid() { own_weeks }
       proved require if before.is_valid() { hard_week_gone }
       proved require if before.is_valid() { same_mark }
-      proved require if before.is_valid() { same_first_day }
+      proved require if before.is_valid() { fair_first_day }
       proved require if before.is_valid() { after.is_valid() }
     }
   }

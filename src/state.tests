@@ -207,19 +207,34 @@ test "a call doesn't outlast its week's mark, its posting or its need of a docto
   expect not is_allowed("bo", autumn - 1, before, db => hold(edit db, "bo", autumn))
 }
 
-test "a stand-in's first day is in their week, hasn't passed, and doesn't change" {
+test "a stand-in's first day is in their week, and hasn't passed" {
   days_in = each(-1..=7)
   wednesday = autumn.monday().start_of_day() + 48h
   var tx = saved_state.fake_tx("mo", wednesday, Role.manager.rank()), after = sample()
   stand_in(edit after, "bo", autumn, days_in: days_in)
   saved_state.run_rules(sample(), after, edit tx)
   expect (tx.broken_rule is none) == (days_in is 2..=6)
+}
 
-  var before = sample()
+test "only a manager changes a first day, to one that's left of its week" {
+  (who, days_in) = (each("mo", "bo", "cy"), each(-1, 0, 1, 2, 3, 5, 6, 7))
+  role: Role = if who == "mo" { :manager } else { :doctor }
+  wednesday = autumn.monday().start_of_day() + 48h
+  var tx = saved_state.fake_tx(who, wednesday, role.rank()), before = sample(), after = sample()
   stand_in(edit before, "bo", autumn, days_in: 4)
+  stand_in(edit after, "bo", autumn, days_in: days_in)
+  saved_state.run_rules(before, after, edit tx)
+  expect (tx.broken_rule is none) == (who == "mo" and days_in is 2..=6)
+}
+
+test "a held week doesn't gain a first day, lose it, or pass to another stand-in" {
   who = each("mo", "bo")
-  expect not is_allowed(who, autumn - 1, before, db => stand_in(edit db, "bo", autumn))
-  expect not is_allowed(who, autumn - 1, before, db => hold(edit db, "bo", autumn))
+  var covered = sample(), reserved = sample()
+  stand_in(edit covered, "bo", autumn, days_in: 4)
+  hold(edit reserved, "bo", autumn)
+  expect not is_allowed(who, autumn - 1, reserved, db => stand_in(edit db, "bo", autumn))
+  expect not is_allowed(who, autumn - 1, covered, db => hold(edit db, "bo", autumn))
+  expect not is_allowed(who, autumn - 1, covered, db => stand_in(edit db, "cy", autumn))
 }
 
 test "a hard week whose first day is after Thursday supports nothing" {
@@ -232,6 +247,17 @@ test "a hard week whose first day is after Thursday supports nothing" {
   })
 
   expect is_paired == (days_in <= 3)
+}
+
+test "a hard week that supports a popular one isn't given a first day after Thursday" {
+  days_in = each(1..7)
+  var before = sample()
+  _ = before.bookings.update(winter, held => { held.first_day = winter.monday() })
+  is_changed = is_allowed("mo", winter, before, db => {
+    _ = db.bookings.update(winter, held => { held.first_day = winter.monday().plus_days(days_in) })
+  })
+
+  expect is_changed == (days_in <= 3)
 }
 
 test "a stand-in's popular week uses no hard week" {

@@ -1,0 +1,230 @@
+// A manager changes a stand-in's first day.
+import calls { ExportCall, Seen }
+import test_tabs { css, open_tab }
+import server/scenarios { anonymous, checkpoint, kill, set_peer, start, wait }
+import ./account { manager, signed_in }
+import ./cover {
+  Arrival, answering, booking, calling, history_lines, march, march_week, post_march,
+  reserving_march, wait_until,
+}
+import ./island { headline }
+import ./letters { letter_to }
+import ./main { play }
+import ./people { disabling, doctor, invited, person }
+import ./releasing { giving_back, held_weeks, releasing }
+import ./season { change_pair, december, july, post_weeks, refusal, reserve_pair, spend }
+import ./board
+
+with scenarios, test_tabs
+
+// From a screen that shows this doctor from `former`, which like `first_day` is a day of March.
+pub fn changing_day(name: Str, former: Int, first_day: Int) -> ExportCall<()> {
+  seen = Arrival {
+    week: march_week(former),
+    doctor_id: person(manager(), name).id,
+    first_day: march(former),
+  }
+
+  Server.cover.change_first_day(Seen.of(seen), march(first_day))
+}
+
+// Of the week that has this day.
+pub fn first_day_of(day: Int) -> Int? {
+  manager().send(Server.board.details(march(day))).listed.first_day.map(it => Int(it.day))
+}
+
+fn told_to_islanders() -> List<Text> {
+  tab = open_tab("/", browser: "shop")
+  told = headline(tab)
+  tab.close()
+  told[1..]
+}
+
+const here = "There's a doctor on the island"
+const not_left = "The first day has to be a day of 1–7 Mar 2027 that hasn't passed."
+
+test "when the ferry is cancelled, islanders, the stand-in and the history get the new day" {
+  play(() => {
+    (mo, _) = (post_march(:ordinary, [1]), doctor("Bo"))
+    mo.send(booking("Bo", 2))
+    wait(24h)
+    expect told_to_islanders()[0] == here
+    since = checkpoint()
+    mo.send(changing_day("Bo", 2, 4))
+    expect told_to_islanders()
+      == ["No visiting doctor on the island just now", "A doctor arrives on Thursday 4 March 2027."]
+    expect letter_to("bo", since)
+      == "The practice manager has changed your first day for 1–7 Mar 2027. It's now Thursday 4 March 2027, instead of Tuesday 2 March 2027. If that's a surprise, please get in touch with the practice."
+    expect letter_to("mo", since) == ""
+    expect history_lines() == [
+      "Bo (bo@example.com) | First day changed | 1–7 Mar 2027, from Thursday 4 March 2027 instead of Tuesday 2 March 2027",
+      "Bo (bo@example.com) | Booked by a manager | 1–7 Mar 2027, from Tuesday 2 March 2027",
+    ]
+  })
+}
+
+test "a stand-in keeps a popular week whose first day is changed, and can give it back" {
+  play(() => {
+    (mo, _) = (post_march(:popular, [8]), doctor("Cy"))
+    mo.send(booking("Cy", 8))
+    mo.send(changing_day("Cy", 8, 10))
+    expect signed_in("Cy").send(Server.board.details(march(8))).listed.standing is :mine
+    tab = open_tab("/", browser: "shop")
+    expect tab.texts(css(".cover")) == ["No doctor", "Doctor from Wednesday"]
+    tab.close()
+    wait(24h * 6)
+    cy = signed_in("Cy")
+    cy.send(giving_back(cy, march_week(8)))
+    expect held_weeks() == []
+  })
+}
+
+test "a first day that has passed can be changed, later and then earlier, until the week ends" {
+  play(() => {
+    (mo, _) = (post_march(:ordinary, [1]), doctor("Bo"))
+    mo.send(booking("Bo", 1))
+    wait(48h)
+    manager().send(changing_day("Bo", 1, 6))
+    wait(24h)
+    expect told_to_islanders()[1] == "A doctor arrives on Saturday 6 March 2027."
+    manager().send(changing_day("Bo", 6, 4))
+    expect told_to_islanders()[0] == here
+    wait_until("2027-03-08T00:00:00Z")
+    for day in [7, 8] {
+      expect refusal(manager(), changing_day("Bo", 4, day)) == not_left
+    }
+  })
+}
+
+test "a day can be chosen until it's midnight in Scotland" {
+  // The second is in summer time.
+  (monday, day, last_minute) =
+    each((1, 7, "2027-03-07T23:59:00Z"), (29, 30, "2027-03-30T22:59:00Z"))
+  is_late = each(false, true)
+  play(() => {
+    (_, _) = (post_march(:ordinary, [monday]), doctor("Bo"))
+    wait(24h * (monday - 1))
+    manager().send(booking("Bo", monday))
+    wait_until(last_minute)
+    if is_late { wait(1m) }
+    expect refusal(manager(), changing_day("Bo", monday, day)).contains("hasn't passed") == is_late
+    expect first_day_of(monday) == if is_late { monday } else { day }
+  })
+}
+
+test "a change that's refused sends no mail, and adds nothing to the history" {
+  play(() => {
+    (_, ann, bo) = (post_march(:ordinary, [1, 8, 15]), doctor("Ann"), doctor("Bo"))
+    manager().send(booking("Bo", 5))
+    ann.send(reserving_march(8))
+    wait(48h)
+    (mo, since, history) = (manager(), checkpoint(), history_lines())
+    for day in [2, 8] { expect refusal(mo, changing_day("Bo", 5, day)) == not_left }
+    expect refusal(mo, changing_day("Bo", 5, 5)) == "That's already the first day."
+    expect refusal(mo, changing_day("Ann", 8, 9))
+      == "8–14 Mar 2027 was reserved in the usual way, so it has no first day."
+    expect refusal(mo, changing_day("Bo", 15, 16)) == "Nobody holds 15–21 Mar 2027 now."
+    for asker in [ann, bo] {
+      expect asker.send(changing_day("Bo", 5, 6)) fails e and e.kind is :forbidden
+    }
+
+    expect anonymous().send(changing_day("Bo", 5, 6)) fails e and e.kind is :signed_out
+    for name in ["ann", "bo", "mo"] { expect letter_to(name, since) == "" }
+    expect history_lines() == history
+    expect [1, 8, 15].map(day => first_day_of(day)) == [5, none, none]
+  })
+}
+
+test "a change from a screen with an old day, or another doctor, is refused" {
+  play(() => {
+    (mo, (max, _)) = (post_march(:ordinary, [8]), invited("Max", :manager))
+    (_, _) = (doctor("Bo"), doctor("Cy"))
+    mo.send(booking("Bo", 9))
+    mo.send(changing_day("Bo", 9, 10))
+    expect max.send(changing_day("Bo", 9, 11)) fails e and e.code == "changed_elsewhere"
+    expect first_day_of(8) == 10
+
+    mo.send(releasing(march_week(8)))
+    mo.send(booking("Cy", 10))
+    expect max.send(changing_day("Bo", 10, 11)) fails e and e.code == "changed_elsewhere"
+    expect first_day_of(8) == 10 and history_lines().size == 4
+  })
+}
+
+test "a change outlasts a restart, and is mailed once when the relay comes back" {
+  play(() => {
+    (mo, _) = (post_march(:ordinary, [8]), doctor("Bo"))
+    booked = checkpoint()
+    mo.send(booking("Bo", 9))
+    expect letter_to("bo", booked).contains("has booked you")
+    set_peer("smtp", :down)
+    mo.send(changing_day("Bo", 9, 10))
+    wait(each(0s, 1m))
+    kill()
+    start([])
+    expect first_day_of(8) == 10
+    since = checkpoint()
+    set_peer("smtp", :ok)
+    wait(2h)
+    expect letter_to("bo", since)
+      .contains("It's now Wednesday 10 March 2027, instead of Tuesday 9 March 2027.")
+  })
+}
+
+test "a stand-in who has been disabled keeps this week, whose first day can still be changed" {
+  play(() => {
+    (mo, (_, bo_id)) = (post_march(:ordinary, [1]), invited("Bo", :doctor))
+    mo.send(booking("Bo", 3))
+    mo.send(disabling(bo_id))
+    mo.send(changing_day("Bo", 3, 4))
+    expect told_to_islanders()[1] == "A doctor arrives on Thursday 4 March 2027."
+  })
+}
+
+// ## Hard weeks
+
+test "a spare hard week unlocks a popular one by its new first day" {
+  (former, first_day) = each((11, 12), (12, 11))
+  play(() => {
+    (_, mo, bo) = (post_weeks([july]), post_march(:hard, [8]), doctor("Bo"))
+    mo.send(booking("Bo", former))
+    mo.send(changing_day("Bo", former, first_day))
+    expect refusal(bo, spend(july, march_week(8)))
+      == if first_day == 11 {
+        ""
+      } else {
+        "8–14 Mar 2027 unlocks nothing, since your first day is after Thursday."
+      }
+  })
+}
+
+test "a hard week that supports a popular one keeps it, and so can't start after Thursday" {
+  first_day = each(8, 11, 12, 14)
+  play(() => {
+    (_, mo, bo) = (post_weeks([july]), post_march(:hard, [8]), doctor("Bo"))
+    mo.send(booking("Bo", 9))
+    bo.send(spend(july, march_week(8)))
+    expect refusal(mo, changing_day("Bo", 9, first_day))
+      == if first_day <= 11 {
+        ""
+      } else {
+        "8–14 Mar 2027 supports 5–11 Jul 2027, so its first day can't be after Thursday."
+      }
+
+    expect first_day_of(8) == if first_day <= 11 { first_day } else { 9 }
+    expect held_weeks() == [march_week(8), july]
+    expect bo.send(Server.board.upcoming()).spent == [march_week(8)]
+  })
+}
+
+test "it can once its popular week has been released, or paired with another" {
+  is_released = each(false, true)
+  play(() => {
+    (_, mo, bo) = (post_weeks([july, december]), post_march(:hard, [8]), doctor("Bo"))
+    mo.send(booking("Bo", 9))
+    bo.send(spend(july, march_week(8)))
+    if is_released { mo.send(releasing(july)) } else { bo.send(change_pair(july, december)) }
+    mo.send(changing_day("Bo", 9, 12))
+    expect first_day_of(8) == 12 and bo.send(Server.board.upcoming()).spare == []
+  })
+}
