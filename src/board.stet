@@ -4,7 +4,7 @@ import time { Date }
 import server/backend { Now, User }
 import server/members { Members }
 import server/store
-import ../share/seasons { is_short_notice, is_soon_enough }
+import ../share/seasons { is_long_enough, is_short_notice, is_soon_enough }
 import ../share/weeks { Kind, Week, week_of }
 import ./access
 import ./island_time { day_at, week_at }
@@ -50,6 +50,7 @@ pub data HeldWeek {
 // `hard_options` are for the `movable` week if there is one, and otherwise for this one. If it's
 // locked, all the `spare` weeks are too late for it. `holder` is for managers, and has the name and
 // address of its doctor. `first_days` is empty unless this person could give the week a stand-in.
+// `other_days` are those to which they could change its stand-in's first day.
 pub data WeekDetails {
   is_manager: Bool,
   listed: ListedWeek,
@@ -58,6 +59,7 @@ pub data WeekDetails {
   hard_options: List<HardChoice>,
   spare: List<Week>,
   first_days: List<Date>,
+  other_days: List<Date>,
 }
 
 // Whether a week is shown as reserving it would turn out. It's `unlocked` if a hard week that the
@@ -197,6 +199,13 @@ pub fn details_in(db: State, accounts: Members, user: User, now: Now, day: Date)
     }
   }
 
+  claim every first_day: Date {
+    if succeeds {
+      result.other_days.has(first_day)
+        == (access.is_manager(user) and rota.can_change_day(db, result.listed.week, first_day, day_at(now)))
+    }
+  }
+
   // A held week's doctor and the managers get what they need to free it, and nobody else does.
   claim if succeeds {
     holder = db.bookings.row(result.listed.week)?.doctor_id
@@ -226,6 +235,7 @@ pub fn details_in(db: State, accounts: Members, user: User, now: Now, day: Date)
     } else {
       []
     },
+    other_days: if access.is_manager(user) { other_days(db, wanted, day_at(now)) } else { [] },
   }
 }
 
@@ -239,6 +249,15 @@ fn days_left(week: Week, today: Date) -> List<Date> {
   claim every day: Date { result.has(day) == rota.can_start_on(day, week, today) }
 
   week.monday().through(week.sunday()).filter(day => day >= today)
+}
+
+fn other_days(db: State, week: Week, today: Date) -> List<Date> {
+  claim every day: Date { result.has(day) == rota.can_change_day(db, week, day, today) }
+
+  booking = db.bookings.get(week) else return []
+  former = booking.first_day else return []
+  days_left(week, today)
+    .filter(day => day != former and (booking.pairing is not :supports(_) or is_long_enough(day)))
 }
 
 fn holder_for_manager(db: State, accounts: Members, user: User, week: Week) -> Text? {

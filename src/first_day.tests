@@ -1,10 +1,10 @@
 // A manager changes a stand-in's first day.
 import calls { ExportCall, Seen }
 import test_tabs { css, open_tab }
-import server/scenarios { anonymous, checkpoint, kill, set_peer, start, wait }
+import server/scenarios { anonymous, becomes_true, checkpoint, kill, set_peer, start, wait }
 import ./account { manager, signed_in }
 import ./cover {
-  Arrival, answering, booking, calling, history_lines, march, march_week, post_march,
+  Arrival, answering, booking, calling, days_offered, history_lines, march, march_week, post_march,
   reserving_march, wait_until,
 }
 import ./island { headline }
@@ -226,5 +226,87 @@ test "it can once its popular week has been released, or paired with another" {
     if is_released { mo.send(releasing(july)) } else { bo.send(change_pair(july, december)) }
     mo.send(changing_day("Bo", 9, 12))
     expect first_day_of(8) == 12 and bo.send(Server.board.upcoming()).spare == []
+  })
+}
+
+// ## Through the page
+
+test "a manager chooses among the week's other days that are left, and islanders see it at once" {
+  play(() => {
+    (mo, _) = (post_march(:ordinary, [1]), doctor("Bo"))
+    mo.send(booking("Bo", 5))
+    wait(72h)
+    (tab, shop) = (manager().open_tab("/weeks/2027-03-01"), open_tab("/", browser: "shop"))
+    expect days_offered(tab)
+      == ["Thursday 4 March 2027", "Saturday 6 March 2027", "Sunday 7 March 2027"]
+    tab.click("Change the day")
+    expect first_day_of(1) == 5
+
+    since = checkpoint()
+    tab.type("First day", "Thursday 4 March 2027")
+    tab.set_network(each(:ok, :lost_reply(1)))
+    tab.click("Change the day")
+    expect becomes_true(45s, () => tab.is_visible("The first day is now Thursday 4 March 2027."))
+    expect becomes_true(15s, () => headline(shop)[1] == here)
+    expect tab.texts(css(".tile small")) == ["From Thursday"]
+    expect letter_to("bo", since) != "" and history_lines().size == 2
+  })
+}
+
+test "the change is only offered to a manager, for a stand-in's week that hasn't ended" {
+  play(() => {
+    (mo, ann, _) = (post_march(:ordinary, [1, 8, 15, 22]), doctor("Ann"), doctor("Bo"))
+    for day in [2, 9] { mo.send(booking("Bo", day)) }
+    ann.send(reserving_march(15))
+    wait(24h * 7)
+    for (name, day) in [("Mo", 1), ("Mo", 8), ("Mo", 15), ("Mo", 22), ("Bo", 8), ("Ann", 8)] {
+      tab = signed_in(name).open_tab("/weeks/{march(day)}")
+      expect tab.is_visible("Change the day") == (name == "Mo" and day == 8)
+      tab.close()
+    }
+  })
+}
+
+test "a sheet that was opened before another manager's change doesn't undo it" {
+  (is_rebooked, pause) = (each(false, true), each(0s, 15s))
+  play(() => {
+    (mo, (max, _)) = (post_march(:ordinary, [8]), invited("Max", :manager))
+    (_, _) = (doctor("Bo"), doctor("Cy"))
+    mo.send(booking("Bo", if is_rebooked { 10 } else { 9 }))
+    tab = max.open_tab("/weeks/2027-03-08")
+    tab.type("First day", "Thursday 11 March 2027")
+    if is_rebooked {
+      mo.send(releasing(march_week(8)))
+      mo.send(booking("Cy", 10))
+    } else {
+      mo.send(changing_day("Bo", 9, 10))
+    }
+
+    wait(pause)
+    tab.click("Change the day")
+    expect tab.has_text(css("body"), "changed since") and first_day_of(8) == 10
+  })
+}
+
+test "the sheet says which days unlock nothing, and why a paired hard week has none of them" {
+  why = "The first day can't be after Thursday while this week supports 5–11 Jul 2027."
+  play(() => {
+    (_, mo, bo) = (post_weeks([july]), post_march(:hard, [1]), doctor("Bo"))
+    mo.send(booking("Bo", 2))
+    tab = mo.open_tab("/weeks/2027-03-01")
+    expect days_offered(tab)[2..4]
+      == ["Thursday 4 March 2027", "Friday 5 March 2027 (unlocks nothing)"]
+    expect not tab.has_text(css("dialog"), why)
+
+    bo.send(spend(july, march_week(1)))
+    tab.reload()
+    expect days_offered(tab)
+      == ["Monday 1 March 2027", "Wednesday 3 March 2027", "Thursday 4 March 2027"]
+    expect tab.has_text(css("dialog"), why)
+    tab.close()
+
+    wait(24h * 4)
+    on_friday = manager().open_tab("/weeks/2027-03-01")
+    expect on_friday.has_text(css("dialog"), why) and not on_friday.is_visible("Change the day")
   })
 }

@@ -1,4 +1,4 @@
-// Giving a week a stand-in, by a call for cover or by a booking.
+// Giving a week a stand-in, by a call for cover or by a booking, and changing their first day.
 import calls
 import text_search
 import time { Date }
@@ -6,7 +6,7 @@ import widgets/combobox { Option, SearchableSelect }
 import widgets/dialog
 import ../../share/seasons { is_long_enough }
 import ../../share/weeks { Kind, Week, long_date }
-import ../../src/cover
+import ../../src/cover { Arrival }
 import ../../src/reserving { Offer }
 import ./week_sheet { finish }
 
@@ -117,6 +117,22 @@ fn booking_warning(kind: Kind, first_day: Date) -> Text {
     :hard => "{start} That's after Thursday, so the week will unlock nothing."
     :ordinary => start
   }
+}
+
+pub view ChangeDayForm(arrival: Arrival, kind: Kind, days: List<Date>) {
+  live decision = calls.deciding_on(arrival)
+
+  fn change(first_day: Date) {
+    await Server.cover.change_first_day(@decision.seen, first_day)
+    finish("The first day is now {long_date(first_day)}.")
+  }
+
+  <form on.submit={await change(form)}>
+    <h3>"Change the first day"</h3>
+    <p class="muted">"The stand-in keeps the week and is emailed, and islanders see the new day."</p>
+    <FirstDayField kind={kind} days={days}/>
+    <button>"Change the day"</button>
+  </form>
 }
 
 // No day is chosen to begin with, since islanders are told that a doctor is here from then.

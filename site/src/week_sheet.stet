@@ -7,9 +7,11 @@ import widgets/toasts
 import ../../share/seasons { is_long_enough }
 import ../../share/weeks { Week, long_date }
 import ../../src/board { ListedWeek, WeekDetails }
+import ../../src/cover { Arrival }
 import ../../src/posting { Marking }
+import ../../src/releasing { Holding }
 import ../../src/reserving { Offer }
-import ./cover_forms { AnswerForm, BookForm, CallButton, OpenCall }
+import ./cover_forms { AnswerForm, BookForm, CallButton, ChangeDayForm, OpenCall }
 import ./held_week { DoctorsWeek, OwnWeek }
 import ./marks { KindBadge }
 import ./reserve_forms { ReserveButton, ReservePopularForm }
@@ -109,6 +111,7 @@ view ForManager(details: WeekDetails) {
 
   if details.held is some(held) {
     <DoctorsWeek held={held} doctor={details.holder else ""}/>
+    if not held.has_ended { <ChangeDay details={details} holding={held.holding}/> }
   } else {
     <p>"No doctor holds this week."</p>
   }
@@ -123,4 +126,23 @@ view ForManager(details: WeekDetails) {
   }
   <hr/>
   <WeekEditor week={@listed.week} marking={@marking} is_held={details.held is not none}/>
+}
+
+view ChangeDay(details: WeekDetails, holding: Holding) {
+  first_day = details.listed.first_day else return
+
+  if not details.other_days.is_empty() {
+    <hr/>
+    <ChangeDayForm
+      arrival={Arrival { week: holding.week, doctor_id: holding.doctor_id, first_day }}
+      kind={details.listed.kind}
+      days={details.other_days}
+    />
+  }
+  if holding.effect is :releases(popular) | :excuses(popular) {
+    <p class="alert warning">
+      "The first day can't be after Thursday while this week supports {popular.dates()}. "
+      "For a later day, release that week first, or release this one and book it again."
+    </p>
+  }
 }
