@@ -310,3 +310,39 @@ test "the sheet says which days unlock nothing, and why a paired hard week has n
     expect on_friday.has_text(css("dialog"), why) and not on_friday.is_visible("Change the day")
   })
 }
+
+// ## Handing over
+
+test "the doctor before is told a stand-in's first day, until it's changed to the Monday" {
+  play(() => {
+    (mo, ann, bo) = (post_march(:ordinary, [8, 15]), doctor("Ann"), doctor("Bo"))
+    ann.send(reserving_march(8))
+    mo.send(calling(15))
+    bo.send(answering(17))
+    wait(24h * 7)
+    hers = signed_in("Ann").open_tab("/my-weeks")
+    expect hers.texts(css(".coming small"))
+      == ["You hand over to Bo, who starts on Wednesday 17 March 2027."]
+    expect told_to_islanders()[1].starts_with("There's cover until Sunday 14 March 2027.")
+
+    manager().send(changing_day("Bo", 17, 15))
+    expect becomes_true(15s, () => hers.texts(css(".coming small")) == ["You hand over to Bo."])
+    expect told_to_islanders()[1].starts_with("There's cover until Sunday 21 March 2027.")
+    his = signed_in("Bo").open_tab("/my-weeks")
+    expect his.texts(css(".coming small"))
+      == ["You stand in from Monday 15 March 2027.", "You take over from Ann."]
+    his.click("Add to my diary")
+    lines = his.downloads()[0].text().lines()
+    expect lines.has("DTSTART;VALUE=DATE:20270315") and lines.has("DURATION:P7D")
+  })
+}
+
+test "a doctor who stands in after a week of their own hands over to nobody" {
+  play(() => {
+    (mo, ann) = (post_march(:ordinary, [8, 15]), doctor("Ann"))
+    ann.send(reserving_march(8))
+    mo.send(booking("Ann", 17))
+    expect ann.open_tab("/my-weeks").texts(css(".coming small"))
+      == ["You stand in from Wednesday 17 March 2027."]
+  })
+}

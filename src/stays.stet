@@ -9,7 +9,7 @@ import ./rota
 import ./state { State }
 
 // The names are those of the doctors in the weeks before and after, if they're someone else. Only a
-// stand-in has a `first_day`.
+// stand-in has a `first_day`. `next_starts` is the next week's, unless that's its Monday.
 pub data Stay {
   key week: Week,
   kind: Kind,
@@ -17,6 +17,7 @@ pub data Stay {
   first_day: Date?,
   follows: Text?,
   hands_over_to: Text?,
+  next_starts: Date?,
 }
 
 // A hard week, with the popular one that it supports, if any.
@@ -68,7 +69,14 @@ fn stay(db: State, user: User, week: Week) -> Stay {
     first_day: db.bookings.get(week)?.first_day,
     follows: colleague(db, user, Week.of(Int(week) - 1)),
     hands_over_to: colleague(db, user, Week.of(Int(week) + 1)),
+    next_starts: late_start(db, Week.of(Int(week) + 1)),
   }
+}
+
+fn late_start(db: State, week: Week?) -> Date? {
+  wanted = try week
+  first_day = try db.bookings.get(wanted)?.first_day
+  if first_day == wanted.monday() { none } else { first_day }
 }
 
 fn colleague(db: State, user: User, week: Week?) -> Text? {

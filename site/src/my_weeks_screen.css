@@ -1,7 +1,7 @@
 .columns { --column-width: 22rem; --gap: 2.5rem }
 h2 { font-size: 1.2rem }
 .coming a { font-weight: 600 }
-.coming small { overflow-wrap: anywhere }
+.coming small { white-space: normal; overflow-wrap: anywhere }
 
 .pair {
   display: grid;

@@ -95,7 +95,13 @@ view StayRow(stay: Stay, is_now: Bool) {
       <a href="/my-weeks/{stay.week.monday()}">{stay.week.dates()}</a>
       if stay.first_day is some(day) { <small>"You stand in from {long_date(day)}."</small> }
       if stay.follows is some(name) { <small>"You take over from {name}."</small> }
-      if stay.hands_over_to is some(name) { <small>"You hand over to {name}."</small> }
+      if stay.hands_over_to is some(name) {
+        <small>
+          "You hand over to {name}"
+          if stay.next_starts is some(day) { ", who starts on {long_date(day)}" }
+          "."
+        </small>
+      }
       if not stay.note.is_empty() { <small>{stay.note}</small> }
     </div>
     if is_now { <span class="badge primary">"This week"</span> }
