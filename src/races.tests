@@ -1,14 +1,17 @@
-// A manager and a doctor act at the same moment. Whichever of them is second has to be refused.
+// Two people act at the same moment. Whichever of them is second has to be refused.
 import calls { Edit, ExportCall, Seen }
 import tasks
 import server/scenarios { TestClient, wait }
 import ./account { manager, signed_in }
 import ./cover { answering, booking, calling, history_lines, march_week, post_march }
+import ./first_day { changing_day, first_day_of }
 import ./main { play }
 import ./people { disabling, doctor, invited }
 import ./posting { Marking }
 import ./releasing { held_weeks, marking_missed, releasing }
-import ./season { december, july, march_hard, october, post_season, reserve, reserve_pair, spend }
+import ./season {
+  december, july, march_hard, october, post_season, post_weeks, reserve, reserve_pair, spend,
+}
 
 with scenarios
 
@@ -117,5 +120,26 @@ test "a doctor either answers a call or is disabled" {
     mo.send(calling(8))
     is_his = doctor_wins(mo, disabling(bo_id), bo, answering(8))
     expect held_weeks() == if is_his { [march_week(8)] } else { [] }
+  })
+}
+
+test "a stand-in's hard week is either spent or moved past Thursday" {
+  play(() => {
+    (_, mo, bo) = (post_weeks([july]), post_march(:hard, [8]), doctor("Bo"))
+    mo.send(booking("Bo", 11))
+    is_spent = doctor_wins(mo, changing_day("Bo", 11, 12), bo, spend(july, march_week(8)))
+    expect held_weeks().has(july) == is_spent and first_day_of(8) == if is_spent { 11 } else { 12 }
+  })
+}
+
+test "of two managers who change a first day at once, exactly one does" {
+  play(() => {
+    (mo, (max, _), _) = (post_march(:ordinary, [8]), invited("Max", :manager), doctor("Bo"))
+    mo.send(booking("Bo", 9))
+    (managers, changes) = ([mo, max], [10, 11].map(day => changing_day("Bo", 9, day)))
+    statuses =
+      simulate(only: [], () => tasks.map_index(2, i => managers[i].post_call(changes[i]).status()))
+    expect statuses.count(status => status == 200) == 1 and statuses.all(status => status < 500)
+    expect history_lines().size == 2 and first_day_of(8) == if statuses[0] == 200 { 10 } else { 11 }
   })
 }
