@@ -202,7 +202,8 @@ pub fn details_in(db: State, accounts: Members, user: User, now: Now, day: Date)
   claim every first_day: Date {
     if succeeds {
       result.other_days.has(first_day)
-        == (access.is_manager(user) and rota.can_change_day(db, result.listed.week, first_day, day_at(now)))
+        == (access.is_manager(user)
+          and rota.can_change_day(db, result.listed.week, first_day, day_at(now)))
     }
   }
 

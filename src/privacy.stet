@@ -122,6 +122,12 @@ pub fn stays_hide_pairs(
     was.bookings.row(held)?.doctor_id == db.bookings.row(held)?.doctor_id
   }
 
+  prove every held: Week {
+    if db.bookings.row(held)?.doctor_id == user.id {
+      was.bookings.row(held) == db.bookings.row(held)
+    }
+  }
+
   prove if before is :replied(a) and after is :replied(b) { a.cottage_notes == b.cottage_notes }
   prove if before is :replied(a) and after is :replied(b) { a.coming == b.coming }
   prove if before is :replied(a) and after is :replied(b) { a.worked == b.worked }

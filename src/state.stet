@@ -295,8 +295,7 @@ pub State is saved_state.Stored {
       now?.pairing != some(:excused) or (is_manager and week <= this_week)
     })
 
-    kept_excuses = tx.keeps_rule("only a manager excuses a week, once it has begun", fair_excuses)
-    proved require kept_excuses
+    tx.guard_rule("only a manager excuses a week, once it has begun", fair_excuses)
 
     // Otherwise the hard week could be kept, and earn a second popular week.
     hard_week_gone = bookings.all_changes(before.bookings, (_, was, now) => {
@@ -331,6 +330,7 @@ pub State is saved_state.Stored {
     // A change to one week reaches its pair, so these proofs start from pairs that are sound.
     if not tx.skips_proof {
       proved require if before.is_valid() { own_weeks }
+      proved require if before.is_valid() { fair_excuses }
       proved require if before.is_valid() { hard_week_gone }
       proved require if before.is_valid() { same_mark }
       proved require if before.is_valid() { fair_first_day }

@@ -127,9 +127,12 @@ pub view ChangeDayForm(arrival: Arrival, kind: Kind, days: List<Date>) {
     finish("The first day is now {long_date(first_day)}.")
   }
 
+  // allow(unchecked-edit): its field starts blank, and `change` sends the day that was seen.
   <form on.submit={await change(form)}>
     <h3>"Change the first day"</h3>
-    <p class="muted">"The stand-in keeps the week and is emailed, and islanders see the new day."</p>
+    <p class="muted">
+      "The stand-in keeps the week and is emailed, and islanders see the new day."
+    </p>
     <FirstDayField kind={kind} days={days}/>
     <button>"Change the day"</button>
   </form>
