@@ -21,3 +21,25 @@ These follow NOTES.md, but could hurt someone. I saw each of them.
 - **A stand-in isn't told that a new first day has cost them an unlocked choice.** Bo's spare hard week is changed from Thursday to Friday. His email gives only the two days. His calendar explains it, but only until that week ends.
 - **The warning for disabling a doctor leaves out the present week.** Bo stands in from Thursday, and on Monday the manager disables him, warned only that "They won't be able to sign in". On Thursday islanders are told that there's a doctor. You've settled that he keeps the week, but nothing reminds the manager to release it.
 - **Any doctor can read the cottage's notes at any time,** which may say where the keys are. In March 2027 Ann reserved a week in January 2030, and got them at once.
+
+## 9 January 2027, second review, of 51ea99c
+The code is the same as above, so I looked where that review didn't.
+- **On the built server:** upgrading the first release's data with a letter still queued, going back a release, each data file cut short or removed, changes to ADMIN_EMAIL and the mail settings, and calls for cover with 12 of 30 doctors' addresses failing.
+- **In Chromium, with 132 doctors and 120 weeks:** People, History and Post weeks on a phone, dark mode, Back after signing out, a session that ends under an open sheet or warning, and printing while signed in or after that.
+- **In scenes:** odd addresses and an expired invitation, two managers editing or posting at once, reloads, Back and double clicks in half-filled forms, and whether letters are still tried hourly after ten hours.
+
+I couldn't try `out/backup`, which this copy of Stet lacks.
+
+### Bugs
+I found no new one, but **bug 1 above doesn't need an outage.** One deferred letter is enough.
+- **Input.** On the built server, the manager books Bo for 11–17 Jan from Tuesday 12 January. The relay answers that letter once with "451 try again later", and takes everything afterwards. A minute later, the manager changes his first day to Thursday 14 January.
+- **Right answer.** Bo can tell from his mail that his first day is Thursday.
+- **What happened.** He got "It's now Thursday 14 January 2027" at once. His last email came four minutes later, with the later Date header, and said that he's booked "from Tuesday 12 January 2027".
+
+### For the owner to decide
+These break no rule, but could hurt someone. I saw each of them, and left out those that your tickets have settled.
+- **A doctor who falls ill late in a hard week loses their popular one.** Ann works the hard week 15–21 Mar from Monday to Friday, paired with 5–11 Jul. To book Bo from Saturday, the manager has to release her. That takes July too, as the manager is warned, and leaves her with no week worked or unlocked. A stand-in earns a popular week with four days.
+- **The manager isn't told when mail doesn't get through.** With the relay refusing every address, the sheet said "The stand-in keeps the week and is emailed", and changing Bo's first day was accepted. Three hours later he had no email, and only the server's log said so. An invitation was "on its way", but was dropped after one refusal, and People still said "Invited". With no mail settings, a call for cover is accepted and nobody is emailed.
+- **A withdrawn week comes back with the next run that's posted.** The manager notes "Cottage roof is off" on 15–21 Mar, and withdraws it. Post weeks then starts at 15 March, and lists it above April's weeks with nothing to say that it was withdrawn. "Post 26 weeks" put it back with no note, and Ann reserved it. The form starts at the first later week that isn't posted, though NOTES.md says next Monday.
+- **A doctor isn't told of a new note on their week.** The manager added "No cottage this week" to Ann's 15–21 Mar. She got no email, and the history got no entry, so she only learns of it if she looks again.
+- **The warnings for disabling someone, or making them a manager, give no address.** After Bo changed his name to Ann, they read "Disable Ann?" and "Make Ann a manager?". The row behind has the address, as the warning for releasing a week does.
