@@ -1,12 +1,11 @@
 // Each person's letters go in the order of the changes, and say when those were made.
-import server/scenarios { Checkpoint, checkpoint, kill, set_peer, start, wait }
-import ./account { manager }
-import ./cover { booking, march_week, post_march, wait_until }
+import server/scenarios { Checkpoint, PeerResponse, checkpoint, kill, set_peer, start, wait }
+import ./cover { booking, calling, march_week, post_march, reserving_march, wait_until }
 import ./first_day { changing_day }
 import ./letters { letter_to }
 import ./main { play }
 import ./people { doctor }
-import ./releasing { releasing }
+import ./releasing { giving_back, releasing }
 
 with scenarios
 
@@ -62,4 +61,77 @@ test "a letter that's deferred once holds up that doctor's next, and nobody else
     expect sent.size == 2
     expect sent[0].contains("has booked you") and sent[1].contains("It's now Thursday 11 March")
   })
+}
+
+type StandIn = bo | cy
+type Relay = down | deferring | refusing | working
+type Event = change(StandIn) | give_back | call | relay(Relay) | pause | restart
+
+table Relay.response(self) -> PeerResponse {
+  :down      => :down
+  :deferring => :status(451)
+  :refusing  => :status(552)
+  :working   => :ok
+}
+
+// A letter that someone should get, by some of its words and the minute of its change.
+data Due { to: Text, words: Text, minute: Int }
+
+// Bo and Cy are each booked, given another day and released in turn. Ann gives a week back, which
+// mails the manager, and a call for cover mails all three doctors.
+test "whatever the relay does, each person gets their letters in the order of the changes" (
+  events: [Event; 12],
+) {
+  set_time_limit(5m)
+  play(() => {
+    mo = post_march(:ordinary, [1, 8, 15, 22])
+    (ann, _, _) = (doctor("Ann"), doctor("Bo"), doctor("Cy"))
+    since = checkpoint()
+    var due = List<Due>(), turns = [0, 0], minute = 0, is_called = false
+    for event in [Event.relay(:deferring)] + events[..] {
+      minute += if event is :pause { 20 } else { 1 }
+      wait_until("2027-03-01T{time_at(minute)}:00Z")
+      match event {
+        :change(who) => {
+          monday = 8 + Int(who) * 7
+          (call, words) = match turns[Int(who)] % 3 {
+            0 => (booking(who.name, monday), "has booked you")
+            1 => (changing_day(who.name, monday, monday + 1), "has changed your first day")
+            else => (releasing(march_week(monday)), "has released you")
+          }
+
+          mo.send(call)
+          turns[Int(who)] += 1
+          due.push(Due { to: who.name, words, minute })
+        }
+        :give_back => {
+          ann.send(reserving_march(22))
+          ann.send(giving_back(ann, march_week(22)))
+          due.push(Due { to: "mo", words: "has given back", minute })
+        }
+        :call => if not is_called {
+          mo.send(calling(1))
+          is_called = true
+          for to in ["ann", "bo", "cy"] { due.push(Due { to, words: "needs a stand-in", minute }) }
+        }
+        :relay(relay) => set_peer("smtp", relay.response(), optional: true)
+        :pause => {}
+        :restart => start([])
+      }
+    }
+
+    set_peer("smtp", :ok, optional: true)
+    wait(2h)
+    for name in ["ann", "bo", "cy", "mo"] {
+      (sent, theirs) = (letters_to(name, since), due.filter(it => it.to == name))
+      expect sent.size == theirs.size
+      for i, letter in theirs { expect sent[i].contains(letter.words) }
+      for i, letter in theirs { expect sent[i].contains("2027 at {time_at(letter.minute)}:") }
+    }
+  })
+}
+
+// The time of day, that many minutes after the scene began.
+fn time_at(minute: Int) -> Text {
+  "{(9 + minute / 60).zero_pad(2)}:{(minute % 60).zero_pad(2)}"
 }
