@@ -26,6 +26,7 @@
 13. Islanders are never told that a stand-in is here before their first day, or who it is. They never see a call for cover.
 14. Only a manager changes a first day, and only to a day of that week that hasn't passed.
 15. The stand-in keeps the week whose first day is changed.
+16. Nobody is sent an email about a change to the weeks after the one about a later change.
 
 ## Other rules
 - The public page has no free text but the island's name, since a notice could name a doctor. A week that isn't posted shows there as having no doctor.
@@ -51,6 +52,8 @@
 - A spare hard week never expires.
 - A doctor who has spent hard weeks and has none spare is told that theirs are in use.
 - Managers get an email when a doctor gives a week back, and a doctor gets one when a manager releases theirs. If the relay is down or refuses one, it's tried at least hourly until it's taken.
+- An email about a week that's held up delays that person's later ones, and nobody else's. Invitations and password links don't wait for it.
+- Each email about a week gives the date and time of its change in Scotland, to the second, and is dated then.
 - Disabling a doctor releases their weeks after this one. That's so that islanders don't expect them. It also lets them off any hard week that they owe, as the manager is warned. A doctor with weeks to come can't be made a manager.
 - Managers can demote or disable each other, but not themselves.
 - An invitation still works after the manager who sent it is disabled, unless it's withdrawn under People.

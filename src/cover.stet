@@ -59,7 +59,7 @@ export mutation book(
   check_offer(db, seen)
   rota.stand_in(edit db, doctor_id, week, first_day, week_at(tx.now), day_at(tx.now))
   history.record(edit db, edit tx, doctor_id, :booked, [week], first_day: first_day)
-  letters.tell_doctor_booked(edit tx, doctor_id, week, first_day)
+  letters.tell_doctor_booked(edit db.outbox, edit tx, doctor_id, week, first_day)
 }
 
 // The manager is warned about a popular week, so this takes the mark that they saw.
@@ -79,7 +79,7 @@ export mutation call(_: Staff, edit db: State, edit tx: Tx, week: Week, seen: Se
 
   opened = Call { id: tx.new_id() }
   db.cover_calls.insert(week, opened)
-  letters.tell_doctors_of_call(db, edit tx, week, opened)
+  letters.tell_doctors_of_call(edit db, edit tx, week, opened)
 }
 
 export mutation cancel(_: Staff, edit db: State, edit tx: Tx, week: Week) {
@@ -120,7 +120,7 @@ export mutation answer(
   rota.stand_in(edit db, user.id, week, first_day, this_week, day_at(tx.now))
   history.record(edit db, edit tx, user.id, :answered, [week], first_day: first_day)
   doctor = access.name_and_address(db, tx.members, user, user.id)
-  letters.tell_managers_answered(edit tx, doctor, week, first_day)
+  letters.tell_managers_answered(edit db.outbox, edit tx, doctor, week, first_day)
 }
 
 // For a stand-in who is delayed, or can come sooner.
@@ -156,7 +156,14 @@ export mutation change_first_day(
     [week],
     first_day: first_day,
   )
-  letters.tell_doctor_day_changed(edit tx, booking.doctor_id, week, former, first_day)
+  letters.tell_doctor_day_changed(
+    edit db.outbox,
+    edit tx,
+    booking.doctor_id,
+    week,
+    former,
+    first_day,
+  )
 }
 
 fn check_called(db: State, week: Week, this_week: Week) {

@@ -10,6 +10,17 @@ test "a week begins at midnight in Scotland, in summer and in winter" {
   expect week_when("2027-12-06T00:00:00Z") == week("2027-12-06")
 }
 
+test "a time is given as it is in Scotland, and tells apart the hour that's repeated" {
+  (moment, written) = each(
+    ("2027-03-01T09:05:07Z", "Monday 1 March 2027 at 09:05:07 in Scotland (GMT)"),
+    ("2027-07-04T23:30:00Z", "Monday 5 July 2027 at 00:30:00 in Scotland (BST)"),
+    ("2027-10-31T00:30:00Z", "Sunday 31 October 2027 at 01:30:00 in Scotland (BST)"),
+    ("2027-10-31T01:30:00Z", "Sunday 31 October 2027 at 01:30:00 in Scotland (GMT)"),
+  )
+
+  expect date_and_time_at(time.parse(moment) else never) == written
+}
+
 // Summer time runs from the last Sunday of March to the last of October. This doesn't use tzdata.
 fn is_summer_time(monday: time.Date) -> Bool {
   match monday.month {

@@ -1,4 +1,5 @@
 import calls { Edit, Seen }
+import tasks
 import test_tabs { css }
 import server/scenarios {
   Checkpoint, PeerResponse, anonymous, checkpoint, kill, last_as_reply, set_peer, start, wait,
@@ -8,7 +9,8 @@ import ./cover {
   CallEnd, add_di_and_ed, answering, calling, edit_march, end_call, march_week, post_march,
   reserving_march, wait_until,
 }
-import ./main { play }
+import ./mail_order { letters_to }
+import ./main { play, play_upgrade }
 import ./people { disabling, doctor, invited, person }
 import ./releasing { giving_back, marking_missed, releasing, warning_in }
 import ./season {
@@ -211,6 +213,33 @@ test "every letter is sent in the end, however the relay fails and for however l
     for (name, week) in [("mo", october), ("bo", december), ("cy", january)] {
       expect letter_to(name, since).contains(week.dates())
     }
+  })
+}
+
+// An earlier release made a job of each letter at once, and didn't save its time.
+pub fn leave_old_letters() {
+  for text in ["First.", "Second.", "Third."] {
+    database.change(rules.no_caller(), (_, tx) => {
+      to_id = tx.members.list().items[0].id
+      Letters {}.add(edit tx, to_id, Letter { to_id, subject: "News", text })
+    })
+
+    _ = tasks.sleep(1s)
+  }
+}
+
+test "letters that an earlier release left are sent in order too, each with its own time" {
+  play_upgrade(() => {
+    since = checkpoint()
+    set_peer("smtp", :status(451))
+    start([])
+    wait(30s)
+    expect since.outgoing_calls("RCPT mo@example.com").size == 1
+    set_peer("smtp", :ok)
+    wait(10m)
+    sent = letters_to("mo", since)
+    expect sent.map(it => it.lines()[0]) == ["First.", "Second.", "Third."]
+    for i, letter in sent { expect letter.contains("1 March 2027 at 09:00:0{i} ") }
   })
 }
 

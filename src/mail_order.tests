@@ -39,6 +39,7 @@ test "after an outage and a restart, a stand-in's letters come in order, each wi
     expect sent[2].contains("as the stand-in for 8–14 Mar 2027, from Thursday 11 March 2027")
     for i, minute in ["09:05", "09:25", "09:45"] {
       expect sent[i].contains("This change was made on Monday 1 March 2027 at {minute}:")
+      expect since.outgoing_calls("MAIL bo@")[i].header("date").contains("01 Mar 2027 {minute}:")
     }
   })
 }

@@ -169,7 +169,7 @@ export mutation disable(staff: Staff, edit db: State, edit tx: Tx, seen: Seen<De
 
   rota.release_later_weeks(edit db, leaving.id, this_week)
   history.record(edit db, edit tx, leaving.id, :released, leaving.weeks)
-  letters.tell_doctor_released(edit tx, leaving.id, leaving.weeks)
+  letters.tell_doctor_released(edit db.outbox, edit tx, leaving.id, leaving.weeks)
 }
 
 export mutation enable(staff: Staff, edit _db: State, edit tx: Tx, id: Text) {

@@ -97,7 +97,7 @@ export mutation give_back(user: User, edit db: State, edit tx: Tx, seen: Seen<Ho
   freed = seen.value.weeks_freed()
   history.record(edit db, edit tx, user.id, :gave_back, freed)
   doctor = access.name_and_address(db, tx.members, user, user.id)
-  letters.tell_managers_given_back(edit tx, doctor, freed)
+  letters.tell_managers_given_back(edit db.outbox, edit tx, doctor, freed)
 }
 
 // For a doctor who can't come. Unlike giving back, this works in the week itself.
@@ -118,7 +118,7 @@ export mutation release(_: Staff, edit db: State, edit tx: Tx, seen: Seen<Holdin
   rota.release(edit db, week, this_week)
   freed = seen.value.weeks_freed()
   history.record(edit db, edit tx, booking.doctor_id, :released, freed)
-  letters.tell_doctor_released(edit tx, booking.doctor_id, freed)
+  letters.tell_doctor_released(edit db.outbox, edit tx, booking.doctor_id, freed)
 }
 
 // For a doctor who didn't come. Its pair is dealt with as for a release.
@@ -152,7 +152,7 @@ export mutation mark_missed(_: Staff, edit db: State, edit tx: Tx, seen: Seen<Ho
   rota.release(edit db, week, this_week)
   freed = seen.value.weeks_freed()
   history.record(edit db, edit tx, booking.doctor_id, :missed, freed)
-  letters.tell_doctor_missed(edit tx, booking.doctor_id, week, freed.get(1))
+  letters.tell_doctor_missed(edit db.outbox, edit tx, booking.doctor_id, week, freed.get(1))
 }
 
 fn check_warned(seen: Seen<Holding>, current: Holding) {

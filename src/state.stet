@@ -8,6 +8,7 @@ import server/store
 import ../share/seasons { is_long_enough, is_short_notice, weeks_ahead, weeks_to_pay }
 import ../share/weeks { Kind, Week, week_of }
 import ./island_time { day_at, week_at }
+import ./letters { Outbox }
 import ./roles { Role }
 
 // A form shows the message that follows each `where`.
@@ -114,6 +115,7 @@ pub type State {
 
   // A call whose week has ended may still be here, so ask `has_open_call`.
   pub cover_calls: store.Table<Week, Call> = store.Table(),
+  pub outbox: Outbox = Outbox(),
 }
 
 pub State is store.Tables
@@ -149,7 +151,8 @@ pub State is saved_state.Stored {
   // This runs after every change, whichever mutation or job made it. If a rule is broken, nothing
   // is saved. Each `proved require` has `stet prove` show that no change ever does break it.
   fn rules(before: State, after: State, edit tx: saved_state.Tx) {
-    State { practice, cottage, profiles, postings, history, bookings, cover_calls } = after
+    State { practice, cottage, profiles, postings, history, bookings, cover_calls, outbox: _ } =
+      after
     is_manager = tx.role >= Role.manager.rank()
     this_week = week_at(tx.now)
 
