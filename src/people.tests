@@ -1,6 +1,7 @@
 import test_tabs { css }
 import server/scenarios { TestClient, anonymous, checkpoint, wait }
 import ./account { mailed_code, manager, signed_in }
+import ./cover { booking, march_week, post_march }
 import ./main { play }
 import ./people
 import ./releasing { held_weeks, warning_in }
@@ -177,6 +178,29 @@ test "a doctor isn't disabled on a warning that leaves out their newest week"
     tab.click(css("dialog button", text: "Disable"))
     expect tab.has_text(css("body"), "changed since")
     expect held_weeks() == [july, december] and not person(mo, "Ann").is_disabled
+  })
+}
+
+test "a warning about disabling names the present week, and is out of date without it"
+    with scenarios, test_tabs {
+  play(() => {
+    (mo, (max, _), _) = (post_march(:ordinary, [1]), invited("Max", :manager), doctor("Bo"))
+    tab = mo.open_tab("/people")
+    tab.click("Change Bo")
+    tab.click("Disable")
+    expect warning_in(tab)[1] == "They won't be able to sign in."
+    max.send(booking("Bo", 4))
+    wait(each(0s, 15s))
+    tab.click(css("dialog button", text: "Disable"))
+    expect tab.has_text(css("body"), "changed since")
+    expect signed_in("Bo").send(Server.account.my_name()) == "Bo"
+
+    tab.click("Change Bo")
+    tab.click("Disable")
+    expect warning_in(tab)[1]
+      == "They won't be able to sign in. They'll keep this week, 1–7 Mar 2027, and islanders are told of a doctor until you release it."
+    tab.click(css("dialog button", text: "Disable"))
+    expect person(mo, "Bo").is_disabled and held_weeks() == [march_week(1)]
   })
 }
 
