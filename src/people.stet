@@ -36,6 +36,8 @@ pub fn add_first_manager() {
 // popular weeks that would then stand with no hard week.
 pub data Departure { id: Text, weeks: List<Week>, excused: List<Week> = [] }
 
+spec fn Departure.names(self, week: Week) -> Bool { @weeks.has(week) }
+
 // `unlocked` is how many more popular weeks they've earned.
 pub data Person {
   key id: Text,
@@ -141,6 +143,13 @@ export mutation disable(staff: Staff, edit db: State, edit tx: Tx, seen: Seen<De
     if succeeds {
       seen.value.weeks.has(week)
         == (week > week_at(old tx.now) and (old db).bookings.row(week)?.doctor_id == seen.value.id)
+    }
+  }
+
+  // Islanders aren't left expecting this doctor in any week that the manager wasn't told of.
+  claim every week: Week {
+    if succeeds and week >= week_at(old tx.now) {
+      seen.value.names(week) == ((old db).bookings.row(week)?.doctor_id == seen.value.id)
     }
   }
 

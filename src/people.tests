@@ -1,7 +1,7 @@
 import test_tabs { css }
 import server/scenarios { TestClient, anonymous, checkpoint, wait }
 import ./account { mailed_code, manager, signed_in }
-import ./cover { booking, march_week, post_march }
+import ./cover { booking, march_week, post_march, reserving_march }
 import ./main { play }
 import ./people
 import ./releasing { held_weeks, warning_in }
@@ -201,6 +201,29 @@ test "a warning about disabling names the present week, and is out of date witho
       == "They won't be able to sign in. They'll keep this week, 1–7 Mar 2027, and islanders are told of a doctor until you release it."
     tab.click(css("dialog button", text: "Disable"))
     expect person(mo, "Bo").is_disabled and held_weeks() == [march_week(1)]
+  })
+}
+
+// Bo gets 8–14 Mar in either way. It's next week, then this one from its Monday to its Sunday, and
+// then last week.
+test "the warning about disabling names each of a doctor's weeks that hasn't ended"
+    with scenarios, test_tabs {
+  set_time_limit(2m)
+  (is_stand_in, has_later, days_on) = (each(false, true), each(false, true), each(6, 7, 13, 14))
+  play(() => {
+    (mo, bo) = (post_march(:ordinary, [8, 22]), doctor("Bo"))
+    if is_stand_in { mo.send(booking("Bo", 11)) } else { bo.send(reserving_march(8)) }
+    if has_later { bo.send(reserving_march(22)) }
+    wait(24h * days_on)
+    tab = manager().open_tab("/people")
+    tab.click("Change Bo")
+    tab.click("Disable")
+    warning = copy warning_in(tab)[1]
+    expect warning.contains("8–14 Mar 2027") == (days_on < 14)
+    expect warning.contains("22–28 Mar 2027") == has_later
+    tab.click(css("dialog button", text: "Disable"))
+    expect person(manager(), "Bo").is_disabled
+    expect warning.contains("islanders are told of a doctor until") != held_weeks().is_empty()
   })
 }
 
