@@ -42,7 +42,7 @@
 - A pair that was saved more than 52 weeks apart stands, and can only be changed to a week within the limit.
 - A manager can release any week that hasn't ended, with the same effect on its pair as giving it back.
 - A popular week that a manager cuts short doesn't use up its hard week, since that's for a doctor who couldn't work it.
-- A doctor who is disabled keeps the present week until a manager releases it, and islanders are told of them as before. That includes a stand-in whose first day hasn't come.
+- A doctor who is disabled keeps the present week until a manager releases it, and islanders are told of them as before. That includes a stand-in whose first day hasn't come. The warning for disabling them names that week and says so. If the warning is out of date, nothing changes.
 - A hard week counts as worked until it's marked as missed, so its doctor can spend it or move a pair to it meanwhile.
 - A manager's calendar shows the held hard weeks that ended in the last eight weeks, and who held each. They aren't counted in its figures.
 - Marking a week as missed takes it from its doctor, with the same effect on its pair as a release. The manager is first warned of that, and that it can't be undone. If the warning is out of date, nothing changes.

@@ -10,7 +10,7 @@ import ./cover {
 import ./island { headline }
 import ./letters { letter_to }
 import ./main { play }
-import ./people { disabling, doctor, invited, person }
+import ./people { disable_as_warned, doctor, invited, person }
 import ./releasing { giving_back, held_weeks, releasing }
 import ./season { change_pair, december, july, post_weeks, refusal, reserve_pair, spend }
 import ./board
@@ -173,9 +173,9 @@ test "a change outlasts a restart, and is mailed once when the relay comes back"
 
 test "a stand-in who has been disabled keeps this week, whose first day can still be changed" {
   play(() => {
-    (mo, (_, bo_id)) = (post_march(:ordinary, [1]), invited("Bo", :doctor))
+    (mo, _) = (post_march(:ordinary, [1]), doctor("Bo"))
     mo.send(booking("Bo", 3))
-    mo.send(disabling(bo_id))
+    disable_as_warned("Bo")
     mo.send(changing_day("Bo", 3, 4))
     expect told_to_islanders()[1] == "A doctor arrives on Thursday 4 March 2027."
   })

@@ -33,10 +33,10 @@ pub fn add_first_manager() {
 }
 
 // Someone who is to be disabled, with the weeks that the manager was told they'd lose, and the
-// popular weeks that would then stand with no hard week.
-pub data Departure { id: Text, weeks: List<Week>, excused: List<Week> = [] }
+// popular weeks that would then stand with no hard week. `kept` is this week, if they hold it.
+pub data Departure { id: Text, weeks: List<Week>, excused: List<Week> = [], kept: Week? = none }
 
-spec fn Departure.names(self, week: Week) -> Bool { @weeks.has(week) }
+spec fn Departure.names(self, week: Week) -> Bool { @weeks.has(week) or @kept == week }
 
 // `unlocked` is how many more popular weeks they've earned.
 pub data Person {
@@ -84,6 +84,7 @@ fn departure(db: State, id: Str, this_week: Week) -> Departure {
     id,
     weeks: rota.later_weeks(db, id, this_week),
     excused: rota.weeks_owed_for(db, id, this_week),
+    kept: if db.bookings.get(this_week)?.doctor_id == id { this_week } else { none },
   }
 }
 

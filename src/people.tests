@@ -28,6 +28,12 @@ pub fn person(asker: TestClient, name: Str) -> Person {
     else panic("not listed")
 }
 
+// Disables them on a warning that's up to date.
+pub fn disable_as_warned(name: Str) {
+  mo = manager()
+  mo.send(Server.people.disable(Seen.of(person(mo, name).departure)))
+}
+
 // Disables someone who holds no weeks.
 pub fn disabling(id: Str) -> calls.ExportCall<()> {
   Server.people.disable(Seen.of(Departure { id, weeks: [] }))
@@ -103,7 +109,7 @@ test "disabling a doctor releases their later weeks, after a warning" with scena
     tab.click("Disable")
     expect warning_in(tab) == [
       "Disable Ann?",
-      "They won't be able to sign in, and these weeks will be released: 5–11 Jul 2027, 6–12 Dec 2027, 10–16 Jan 2028. They'll no longer owe a hard week for 8–14 Mar 2027, even if you enable them again.",
+      "They won't be able to sign in, and these weeks will be released: 5–11 Jul 2027, 6–12 Dec 2027, 10–16 Jan 2028. They'll no longer owe a hard week for 8–14 Mar 2027, even if you enable them again. They'll keep this week, 8–14 Mar 2027, and islanders are told of a doctor until you release it.",
     ]
     tab.click(css("dialog button", text: "Disable"))
     expect held_weeks() == [march_popular, october] and tab.is_visible("Disabled")

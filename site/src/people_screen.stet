@@ -117,11 +117,25 @@ fn promote(person: Person) {
 }
 
 fn disabling_warning(departure: Departure) -> Text {
-  if departure.weeks.is_empty() { return "They won't be able to sign in." }
-  lost: Text =
+  var warning: Text = if departure.weeks.is_empty() {
+    "They won't be able to sign in."
+  } else {
     "They won't be able to sign in, and these weeks will be released: {dates_of(departure.weeks)}."
-  if departure.excused.is_empty() { return lost }
-  "{lost} They'll no longer owe a hard week for {dates_of(departure.excused)}, even if you enable them again."
+  }
+
+  if not departure.excused.is_empty() {
+    warning.add(
+      " They'll no longer owe a hard week for {dates_of(departure.excused)}, even if you enable them again."
+    )
+  }
+
+  if departure.kept is some(week) {
+    warning.add(
+      " They'll keep this week, {week.dates()}, and islanders are told of a doctor until you release it."
+    )
+  }
+
+  warning
 }
 
 fn dates_of(weeks: [Week]) -> Text { weeks.map(week => week.dates()).join(", ") }
