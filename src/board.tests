@@ -1,6 +1,7 @@
 import test_tabs { BrowserTab, css, open_tab }
 import server/scenarios { becomes_true, wait }
 import ./account { signed_in }
+import ./cover { post_march, reserving_march }
 import ./main { play }
 import ./people { doctor }
 import ./season {
@@ -105,5 +106,33 @@ test "a manager sees how much is covered, from this week on" {
       "3 of 6", "Next to fill: 26 Jul – 1 Aug 2027", "1 of 2", "1 open", "0 of 1", "1 open",
       "2 of 3", "0 open",
     ]
+  })
+}
+
+test "for a manager, this week is open until it ends, and for a doctor it isn't" {
+  days_on = each(0, 6, 7)
+  play(() => {
+    (_, ann, _) = (post_march(:ordinary, [1, 8]), doctor("Ann"), doctor("Cy"))
+    ann.send(reserving_march(8))
+    wait(24h * days_on)
+    (office, his) = (signed_in("mo").open_tab("/weeks"), signed_in("Cy").open_tab("/weeks"))
+    for tab in [copy office, copy his] { tab.click("Only open weeks") }
+    expect his.is_visible("There are no weeks like that just now.")
+    if days_on == 7 {
+      expect office.is_visible("Nothing left to fill") and standings(office) == []
+      return
+    }
+
+    expect office.texts(css(".stats dd")) == [
+      "1 of 2",
+      "Next to fill: 1–7 Mar 2027",
+      "0 of 0",
+      "0 open",
+      "1 of 2",
+      "1 open",
+      "0 of 0",
+      "0 open",
+    ]
+    expect office.texts(css(".days")) == ["1–7 Mar"] and standings(office) == ["No doctor"]
   })
 }
