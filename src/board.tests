@@ -1,9 +1,11 @@
 import test_tabs { BrowserTab, css, open_tab }
 import server/scenarios { becomes_true, wait }
+import ../share/weeks { Kind }
 import ./account { signed_in }
-import ./cover { post_march, reserving_march }
+import ./cover { booking, calling, march_week, post_march, reserving_march }
 import ./main { play }
 import ./people { doctor }
+import ./releasing { releasing }
 import ./season {
   december, december_2028, january, january_2030, july, late_july, october, post_season, post_weeks,
   reserve, reserve_pair, spend,
@@ -134,5 +136,42 @@ test "for a manager, this week is open until it ends, and for a doctor it isn't"
       "0 open",
     ]
     expect office.texts(css(".days")) == ["1–7 Mar"] and standings(office) == ["No doctor"]
+  })
+}
+
+type Filling = unposted | empty | called | held | released
+
+// Each of three weeks is drawn with a mark, and the manager looks on any day of them.
+test "a manager's open weeks are exactly the posted ones that have no doctor and haven't ended" (
+  drawn: [(Kind, Filling); 3],
+  days_on: u8,
+) {
+  set_time_limit(2m)
+  play(() => {
+    (mo, _) = (post_weeks([october]), doctor("Ann"))
+    signed_in("Ann").send(reserve(october))
+    today = 1 + Int(days_on % 21)
+    var gaps = List<(Int, Kind)>()
+    for i, (kind, filling) in drawn {
+      monday = 1 + i * 7
+      if filling is :unposted { continue }
+      _ = post_march(kind, [monday])
+      if filling is :called { mo.send(calling(monday)) }
+      if filling is :held | :released { mo.send(booking("Ann", monday + 3)) }
+      if filling is :released { mo.send(releasing(march_week(monday))) }
+      if filling is not :held and monday + 6 >= today { gaps.push((monday, kind)) }
+    }
+
+    wait(24h * (today - 1))
+    office = signed_in("mo").open_tab("/weeks")
+    expect office.is_visible(match gaps.first() {
+      some((monday, _)) => "Next to fill: {march_week(monday).dates()}"
+      none => "Nothing left to fill"
+    })
+
+    expect office.texts(css(".stats dd")).filter(it => it.ends_with(" open"))
+      == Kind.all.map(kind => "{gaps.count(gap => gap.1 == kind)} open")
+    office.click("Only open weeks")
+    expect office.texts(css(".days")) == gaps.map(gap => march_week(gap.0).days())
   })
 }
