@@ -45,6 +45,7 @@
 - A doctor who is disabled keeps the present week until a manager releases it, and islanders are told of them as before. That includes a stand-in whose first day hasn't come. The warning for disabling them names that week and says so. If the warning is out of date, nothing changes.
 - A hard week counts as worked until it's marked as missed, so its doctor can spend it or move a pair to it meanwhile.
 - A manager's calendar shows the held hard weeks that ended in the last eight weeks, and who held each. They aren't counted in its figures.
+- For a manager, the present week counts as open until it has a doctor or ends, in "Next to fill", the counts and "Only open weeks". Its tile says "No doctor". A week that isn't posted isn't counted, even the present one.
 - Marking a week as missed takes it from its doctor, with the same effect on its pair as a release. The manager is first warned of that, and that it can't be undone. If the warning is out of date, nothing changes.
 - The doctor's email and the history say that the week was missed, and name a popular week that was released with it. As for a release, they don't name one that stands.
 - A doctor can move a popular week to another hard week, until its present one begins.

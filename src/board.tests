@@ -105,8 +105,8 @@ test "a manager sees how much is covered, from this week on" {
     tab = signed_in("mo").open_tab("/weeks")
     expect standings(tab) == ["No doctor", "Ann", "Open", "Open", "Ann", "Ann"]
     expect tab.texts(css(".stats dd")) == [
-      "3 of 6", "Next to fill: 26 Jul – 1 Aug 2027", "1 of 2", "1 open", "0 of 1", "1 open",
-      "2 of 3", "0 open",
+      "3 of 6", "Next to fill: 15–21 Mar 2027", "1 of 2", "1 open", "0 of 1", "1 open",
+      "2 of 3", "1 open",
     ]
   })
 }

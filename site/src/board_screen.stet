@@ -15,8 +15,8 @@ view BoardLayout(children: view()) in Shell {
   var only_kind: Kind? = none
   var only_open = false
 
-  live shown = narrowed(@board.weeks, @only_kind, @only_open)
-  live missable = narrowed(@board.missable, @only_kind, @only_open)
+  live shown = narrowed(@board.weeks, @board.is_manager, @only_kind, @only_open)
+  live missable = narrowed(@board.missable, @board.is_manager, @only_kind, @only_open)
 
   <title>"Weeks"</title>
   <main class="flow">
@@ -70,13 +70,23 @@ view WeekScreen(day: Date) at "/weeks/{day}" in BoardLayout {
   <WeekSheet details={@details}/>
 }
 
-pub fn is_open(listed: ListedWeek) -> Bool {
+// A manager can fill any listed week that has no doctor, even this one.
+pub fn is_unfilled(listed: ListedWeek) -> Bool { listed.doctor is none }
+
+fn is_open(listed: ListedWeek, is_manager: Bool) -> Bool {
+  if is_manager { return is_unfilled(listed) }
   listed.has_call or listed.standing is :open | :locked | :unlocked
 }
 
-fn narrowed(weeks: [ListedWeek], only_kind: Kind?, only_open: Bool) -> List<ListedWeek> {
+fn narrowed(
+  weeks: [ListedWeek],
+  is_manager: Bool,
+  only_kind: Kind?,
+  only_open: Bool,
+) -> List<ListedWeek> {
   weeks.filter(listed => {
-    (only_kind is none or only_kind == listed.kind) and (not only_open or is_open(listed))
+    (only_kind is none or only_kind == listed.kind)
+      and (not only_open or is_open(listed, is_manager))
   })
 }
 

@@ -5,7 +5,7 @@ import locale
 import ../../share/seasons { pairing_limit }
 import ../../share/weeks { Kind }
 import ../../src/board { Board, ListedWeek }
-import ./board_screen { is_open }
+import ./board_screen { is_unfilled }
 import ./marks { KindBadge, KindIcon }
 import ./week_sheet { is_short_hard_week }
 
@@ -85,7 +85,7 @@ pub view Cover(weeks: List<ListedWeek>) {
       <dt>"Weeks with a doctor"</dt>
       <dd>"{@covered} of {weeks.size}"</dd>
       <dd>
-        if weeks.first_where(is_open) is some(gap) {
+        if weeks.first_where(is_unfilled) is some(gap) {
           "Next to fill: {gap.week.dates()}"
         } else {
           "Nothing left to fill"
@@ -102,6 +102,6 @@ view KindCover(kind: Kind, weeks: List<ListedWeek>) {
   <div>
     <dt><KindIcon kind={kind}/>{kind.label}</dt>
     <dd>"{weeks.count(listed => listed.doctor is not none)} of {weeks.size}"</dd>
-    <dd>"{weeks.count(is_open)} open"</dd>
+    <dd>"{weeks.count(is_unfilled)} open"</dd>
   </div>
 }
