@@ -2,6 +2,7 @@
 import calls { ExportCall, Seen }
 import test_tabs { css, open_tab }
 import server/scenarios { anonymous, becomes_true, checkpoint, kill, set_peer, start, wait }
+import ../share/weeks { long_date }
 import ./account { manager, signed_in }
 import ./cover {
   Arrival, answering, booking, calling, days_offered, history_lines, march, march_week, post_march,
@@ -226,6 +227,27 @@ test "it can once its popular week has been released, or paired with another" {
     if is_released { mo.send(releasing(july)) } else { bo.send(change_pair(july, december)) }
     mo.send(changing_day("Bo", 9, 12))
     expect first_day_of(8) == 12 and bo.send(Server.board.upcoming()).spare == []
+  })
+}
+
+test "a stand-in is told when a new first day stops their week unlocking a popular one, or starts it" {
+  stops = " The week no longer unlocks a popular one, since that's after Thursday."
+  starts = " The week now unlocks a popular one."
+  play(() => {
+    (mo, _) = (post_march(:hard, [8]), doctor("Bo"))
+    mo.send(booking("Bo", 9))
+    wait(1m)
+    for (former, day, news) in [(9, 10, ""), (10, 12, stops), (12, 11, starts), (11, 13, stops)] {
+      since = checkpoint()
+      mo.send(changing_day("Bo", former, day))
+      expect letter_to("bo", since)
+        .contains("instead of {long_date(march(former))}.{news} If that's")
+    }
+
+    wait(24h * 14)
+    tab = signed_in("Bo").open_tab("/my-weeks")
+    expect tab.is_visible("8–14 Mar 2027 unlocks nothing, since your first day was after Thursday.")
+    expect not tab.has_text(css("body"), "will show here")
   })
 }
 
