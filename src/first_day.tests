@@ -1,8 +1,10 @@
 // A manager changes a stand-in's first day.
 import calls { ExportCall, Seen }
 import test_tabs { css, open_tab }
-import server/scenarios { anonymous, becomes_true, checkpoint, kill, set_peer, start, wait }
-import ../share/weeks { long_date }
+import server/scenarios {
+  TestClient, anonymous, becomes_true, checkpoint, kill, set_peer, start, wait,
+}
+import ../share/weeks { Kind, long_date }
 import ./account { manager, signed_in }
 import ./cover {
   Arrival, answering, booking, calling, days_offered, history_lines, march, march_week, post_march,
@@ -249,6 +251,42 @@ test "a stand-in is told when a new first day stops their week unlocking a popul
     expect tab.is_visible("8–14 Mar 2027 unlocks nothing, since your first day was after Thursday.")
     expect not tab.has_text(css("body"), "will show here")
   })
+}
+
+// What's unlocked is read from People, so this doesn't repeat the rule about Thursday.
+test "a stand-in's mail and My weeks keep up with what their week unlocks" (
+  kind: Kind,
+  days: [u8; 5],
+) {
+  set_time_limit(2m)
+  play(() => {
+    (mo, bo) = (post_march(kind, [8]), doctor("Bo"))
+    var former = 8
+    mo.send(booking("Bo", former))
+    wait(1m)
+    for drawn in days {
+      day = 8 + (former - 7 + Int(drawn % 6)) % 7  // any other day of the week
+      (since, before) = (checkpoint(), person(mo, "Bo").unlocked)
+      mo.send(changing_day("Bo", former, day))
+      (letter, after) = (letter_to("bo", since), person(mo, "Bo").unlocked)
+      expect letter.contains("no longer unlocks") == (after < before)
+      expect letter.contains("now unlocks") == (after > before)
+      expect letter.contains("unlock") == (after != before)
+      expect_told(bo, kind, is_unlocked: after > 0)
+      former = day
+    }
+
+    wait(24h * 14)
+    expect_told(signed_in("Bo"), kind, is_unlocked: person(manager(), "Bo").unlocked > 0)
+  })
+}
+
+fn expect_told(holder: TestClient, kind: Kind, is_unlocked: Bool) {
+  tab = holder.open_tab("/my-weeks")
+  expect tab.is_visible("Choose a week") == is_unlocked
+  expect tab.has_text(css("body"), "8–14 Mar 2027 unlocks nothing, since")
+    == (kind is :hard and not is_unlocked)
+  tab.close()
 }
 
 // ## Through the page
