@@ -1,7 +1,7 @@
 # Notes
 
 ## Open questions
-- **What should happen when a stand-in is delayed past Thursday, and their hard week already supports a popular one?** Today that change of first day is refused, since it would break rule 12, or else rule 2, and nothing says that it should cost them the popular week. The sheet says why. The manager can release the popular week and then change the day, or, if that week has ended, release the hard week and book it again. Until then islanders are told the old day. The change could release the popular week itself, after a warning, or let it stand as an exception to those rules.
+None.
 
 ## Rules that always hold
 ### Who may do what
@@ -51,6 +51,7 @@
 - A doctor can move a popular week to another hard week, until its present one begins.
 - Giving back a popular week keeps its hard week, which then unlocks another.
 - A spare hard week never expires.
+- My weeks says of each hard week that a doctor holds or has worked, if it unlocks nothing, that it doesn't and why. One that's marked as missed is no longer theirs, and isn't shown.
 - A doctor who has spent hard weeks and has none spare is told that theirs are in use.
 - Managers get an email when a doctor gives a week back, and a doctor gets one when a manager releases theirs. If the relay is down or refuses one, it's tried at least hourly until it's taken.
 - An email about a week that's held up delays that person's later ones, and nobody else's. Invitations and password links don't wait for it.
@@ -70,7 +71,7 @@
 - Whoever answers or books gives the first day, which is any day of that week that hasn't passed in Scotland. For a hard week, they're first told that a day after Thursday unlocks nothing.
 - A manager can change a first day from the week's sheet until the week ends, even if the old day has passed. The new one is any other day of that week that hasn't passed in Scotland, and is then the first day everywhere. A week that was reserved in the usual way has none to change.
 - The stand-in gets one email with the old day and the new one, and the history gets an entry with both. A change from a screen with an old first day, or another doctor, is refused.
-- A spare hard week stops unlocking a popular one when its first day is changed to after Thursday, and unlocks one when it's changed to Thursday or earlier. One that supports a popular week can't be changed to after Thursday.
+- A spare hard week stops unlocking a popular one when its first day is changed to after Thursday, and unlocks one when it's changed to Thursday or earlier, and the stand-in's email says so. One that supports a popular week can't be changed to after Thursday.
 - The first day is on the week's sheet, in My weeks, in the history and in the email about the answer or the booking, and the diary file starts on it. Other doctors see it too, and so can tell that a popular week is a stand-in's.
 - Before a stand-in's first day, islanders are told that there's no doctor now, and when one arrives. "There's cover until" stops at such a gap, but My weeks still names the doctors on either side of it. It gives the next doctor's first day too, unless that's the Monday.
 - In other ways a stand-in's week is like any other that's held.

@@ -147,6 +147,7 @@ export mutation change_first_day(
   week = seen.value.week
   (booking, former) = rota.stand_in_of(db, week)
   seen.check_unchanged(Arrival { week, doctor_id: booking.doctor_id, first_day: former })
+  was_spare = rota.is_spare(db, booking.doctor_id, week)
   rota.change_first_day(edit db, week, first_day, day_at(tx.now))
   history.record(
     edit db,
@@ -163,6 +164,8 @@ export mutation change_first_day(
     week,
     former,
     first_day,
+    was_spare,
+    is_spare: rota.is_spare(db, booking.doctor_id, week),
   )
 }
 

@@ -139,12 +139,20 @@ pub fn tell_doctor_day_changed(
   week: Week,
   former: Date,
   first_day: Date,
+  was_spare: Bool,
+  is_spare: Bool,
 ) {
+  unlocking = match (was_spare, is_spare) {
+    (true, false) => " The week no longer unlocks a popular one, since that's after Thursday."
+    (false, true) => " The week now unlocks a popular one."
+    else => ""
+  }
+
   tell_doctor(
     edit outbox,
     edit tx,
     doctor_id,
-    "The practice manager has changed your first day for {week.dates()}. It's now {long_date(first_day)}, instead of {long_date(former)}.",
+    "The practice manager has changed your first day for {week.dates()}. It's now {long_date(first_day)}, instead of {long_date(former)}.{unlocking}",
   )
 }
 

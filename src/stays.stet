@@ -1,7 +1,6 @@
 // A doctor's own weeks.
 import time { Date }
 import server/backend { Now, User }
-import ../share/seasons { is_long_enough }
 import ../share/weeks { Kind, Week }
 import ./access
 import ./island_time { week_at }
@@ -23,10 +22,12 @@ pub data Stay {
 // A hard week, with the popular one that it supports, if any.
 pub data Pair { key hard: Week, popular: Week? }
 
-// `pairs` leaves out those whose two weeks have both ended, and hard weeks that unlock nothing.
+// `pairs` leaves out those whose two weeks have both ended. `idle` has the hard weeks that unlock
+// nothing, however long ago they were.
 pub data Stays {
   this_week: Week,
   pairs: List<Pair>,
+  idle: List<Stay>,
   coming: List<Stay>,
   worked: List<Stay>,
   cottage_notes: Text?,
@@ -40,13 +41,26 @@ export query mine(user: User, db: State, now: Now) -> Stays {
       and result.worked.any(it => it.week == week) == (is_theirs and week < week_at(now))
   }
 
+  // They're told of each hard week that unlocks nothing, and only offered a choice that they have.
+  claim succeeds and every week: Week {
+    result.idle.any(it => it.week == week)
+      == (db.bookings.row(week)?.doctor_id == user.id
+        and db.postings.row(week)?.kind == some(:hard)
+        and not rota.is_spare(db, user.id, week)
+        and not rota.is_spent(db, user.id, week))
+  }
+
+  claim succeeds and every pair in result.pairs {
+    (pair.popular is none) == rota.is_spare(db, user.id, pair.hard)
+  }
+
   claim succeeds
     and (result.cottage_notes is none) == (result.coming.is_empty() and not access.is_manager(user))
 
   this_week = week_at(now)
   stays = rota.weeks_of(db, user.id).map(week => stay(db, user, week))
   pairs = stays
-    .filter(it => it.kind is :hard and is_long_enough(it.first_day))
+    .filter(it => earns(db, user, it.week))
     .map(it => Pair { hard: it.week, popular: db.bookings.get(it.week)?.partner() })
 
   Stays {
@@ -54,10 +68,15 @@ export query mine(user: User, db: State, now: Now) -> Stays {
     pairs: pairs.filter(
       pair => pair.hard >= this_week or (pair.popular else this_week) >= this_week
     ),
+    idle: stays.filter(it => it.kind is :hard and not earns(db, user, it.week)),
     coming: stays.filter(it => it.week >= this_week),
     worked: stays.filter(it => it.week < this_week),
     cottage_notes: access.cottage_notes(db, user, this_week),
   }
+}
+
+fn earns(db: State, user: User, hard: Week) -> Bool {
+  rota.is_spare(db, user.id, hard) or rota.is_spent(db, user.id, hard)
 }
 
 fn stay(db: State, user: User, week: Week) -> Stay {

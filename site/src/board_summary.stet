@@ -7,7 +7,7 @@ import ../../share/weeks { Kind }
 import ../../src/board { Board, ListedWeek }
 import ./board_screen { is_unfilled }
 import ./marks { KindBadge, KindIcon }
-import ./week_sheet { is_short_hard_week }
+import ./week_sheet { is_short_hard_week, why_idle }
 
 pub view OpenCalls(board: Board) {
   live called = board.weeks.filter(listed => listed.has_call)
@@ -71,7 +71,7 @@ pub view Unlocks(board: Board) {
         if @has_locked { <p>"Some weeks stay locked. {pairing_limit}"</p> }
       }
       for listed in board.weeks if listed.standing is :mine and is_short_hard_week(listed) {
-        <p>"{listed.week.dates()} unlocks nothing, since your first day is after Thursday."</p>
+        <p>{why_idle(listed.week, has_ended: false)}</p>
       }
     </div>
   </div>

@@ -10,7 +10,7 @@ h2 { font-size: 1.2rem }
   gap: 0.5rem;
   color: var(--muted-foreground);
 }
-.pair + .pair { margin-top: 0.6rem }
+.pair + .pair, :is(.pair, .idle) + .idle { margin-top: 0.6rem }
 .ticket {
   display: grid;
   align-content: start;

@@ -7,7 +7,7 @@ import ../../src/stays { Pair, Stay }
 import ./calendar_file { calendar_file }
 import ./layout { Shell }
 import ./marks { KindBadge, KindIcon }
-import ./week_sheet { WeekSheet }
+import ./week_sheet { WeekSheet, why_idle }
 import ../../src/board
 
 view MyWeeksLayout(children: view()) in Shell {
@@ -58,12 +58,15 @@ view MyWeeksLayout(children: view()) in Shell {
       </section>
       <section>
         <h2>"Your pairs"</h2>
-        if @mine.pairs.is_empty() {
+        if @mine.pairs.is_empty() and @mine.idle.is_empty() {
           <p class="muted">
             "Each hard-to-fill week that you take will show here, beside the popular week that it earns."
           </p>
         }
         for pair in @mine.pairs { <PairRow pair={pair}/> }
+        for stay in @mine.idle {
+          <p class="alert idle">{why_idle(stay.week, has_ended: stay.week < @mine.this_week)}</p>
+        }
         if @mine.cottage_notes is some(notes) and not notes.is_blank() {
           <div class="card cottage">
             <h2><Icon name={icons.house}/>"The cottage"</h2>

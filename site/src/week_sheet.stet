@@ -55,6 +55,11 @@ pub fn is_short_hard_week(listed: ListedWeek) -> Bool {
   listed.kind is :hard and not is_long_enough(listed.first_day)
 }
 
+// Tells a doctor why a hard week of theirs unlocks nothing.
+pub fn why_idle(week: Week, has_ended: Bool) -> Text {
+  "{week.dates()} unlocks nothing, since your first day {if has_ended { "was" } else { "is" }} after Thursday."
+}
+
 fn close_sheet() {
   if router.segments().first() == "my-weeks" {
     router.return_to("/my-weeks")
