@@ -1,0 +1,119 @@
+// A hard week that's released after its popular week has begun is used up for that doctor.
+import test_tabs { css }
+import server/scenarios { checkpoint, kill, start, wait }
+import ./account { manager, signed_in }
+import ./board { standings }
+import ./cover { booking, calling }
+import ./letters { letter_to }
+import ./main { play }
+import ./people { disable_as_warned, doctor, person }
+import ./releasing { giving_back, held_weeks, releasing, warning_in }
+import ./season {
+  change_pair, december, january, july, march_hard, march_popular, post_weeks, refusal,
+  reserve_pair, spend,
+}
+import ./stays
+
+with scenarios, test_tabs
+
+const december_used =
+  "6–12 Dec 2027 unlocks nothing, since it has already earned you 8–14 Mar 2027."
+
+const march_used = "15–21 Mar 2027 unlocks nothing, since it has already earned you 8–14 Mar 2027."
+const told_first = "You can take this week again, but it will unlock nothing for you, since it has already earned you 8–14 Mar 2027."
+
+test "a hard week that has earned a popular one unlocks nothing when its doctor takes it again" {
+  is_disabled = each(false, true)
+  play(() => {
+    (_, _) = (post_weeks([march_popular, july, december]), doctor("Cy"))
+    doctor("Ann").send(reserve_pair(march_popular, december))
+    wait(24h * 15)
+    if is_disabled {
+      disable_as_warned("Ann")
+      manager().send(Server.people.enable(person(manager(), "Ann").id))
+    } else {
+      manager().send(releasing(december))
+    }
+
+    ann = signed_in("Ann")
+    expect refusal(ann, reserve_pair(july, december)) == december_used
+    tab = ann.open_tab("/weeks/2027-07-05")
+    expect tab.texts(css("dialog label")) == []
+    tab.visit("/weeks/2027-12-06")
+    expect tab.is_visible(told_first) and not tab.has_text(css("dialog"), "unlocks")
+    tab.click("Reserve this week")
+    expect tab.is_visible("6–12 Dec 2027 is yours.")
+    tab.close()
+
+    for is_restarted in [false, true] {
+      if is_restarted {
+        kill()
+        start([])
+      }
+
+      later = ann.open_tab("/weeks")
+      expect standings(later) == ["Locked", "Yours"] and later.is_visible(december_used)
+      later.visit("/my-weeks")
+      expect later.is_visible(december_used) and not later.is_visible("Choose a week")
+      later.close()
+      expect person(manager(), "Ann").unlocked == 0
+      expect refusal(ann, spend(july, december)) == december_used
+    }
+
+    ann.send(giving_back(ann, december))
+    signed_in("Cy").send(reserve_pair(july, december))
+  })
+}
+
+// Bo stands in for 15–21 Mar and spends it on 8–14 Mar. It's then 16 March.
+fn spend_as_stand_in() {
+  (mo, bo) = (post_weeks([march_popular, march_hard, july]), doctor("Bo"))
+  mo.send(booking("Bo", 16))
+  bo.send(spend(march_popular, march_hard))
+  wait(24h * 15)
+}
+
+test "a stand-in who is released and booked again unlocks nothing, from any first day" {
+  play(() => {
+    spend_as_stand_in()
+    manager().send(releasing(march_hard))
+    office = manager().open_tab("/weeks/2027-03-15")
+    office.type("Doctor", "Bo (bo@example.com)")
+    office.type("First day", "Friday 19 March 2027 (unlocks nothing)")
+    expect not office.has_text(css("dialog"), "unlocks a popular")
+    office.click("Book this doctor")
+    expect warning_in(office)[1]
+      == "Their first day is Friday 19 March 2027. The week will unlock nothing, since it has already earned them 8–14 Mar 2027."
+    office.click("Book")
+    wait(1m)
+
+    since = checkpoint()
+    office.visit("/weeks/2027-03-15")
+    expect not office.has_text(css("dialog"), "unlocks a popular")
+    expect office.is_visible(
+      "It unlocks nothing for them, since it has already earned them 8–14 Mar 2027."
+    )
+    office.type("First day", "Thursday 18 March 2027 (unlocks nothing)")
+    office.click("Change the day")
+    letter = letter_to("bo", since)
+    expect letter.contains("It's now Thursday") and not letter.contains("unlock")
+
+    bo = signed_in("Bo")
+    expect bo.open_tab("/my-weeks").is_visible(march_used)
+    expect refusal(bo, spend(july, march_hard)) == march_used
+  })
+}
+
+test "a popular week that a manager cuts short uses nothing up, even after its hard week has gone" {
+  play(() => {
+    _ = post_weeks([march_popular, july, december])
+    doctor("Ann").send(reserve_pair(march_popular, december))
+    wait(24h * 9)
+    (mo, ann) = (manager(), signed_in("Ann"))
+    for week in [december, march_popular] { mo.send(releasing(week)) }
+    ann.send(reserve_pair(july, december))
+    mo.send(releasing(december))
+    expect held_weeks() == []
+    ann.send(reserve_pair(july, december))
+  })
+}
