@@ -166,8 +166,8 @@ export mutation disable(staff: Staff, edit db: State, edit tx: Tx, seen: Seen<De
   claim every week: Week {
     if succeeds and (old db).is_valid() {
       seen.value.excused.has(week)
-        == (db.bookings.row(week)?.pairing == some(:excused)
-          and (old db).bookings.row(week)?.pairing != some(:excused))
+        == (db.bookings.row(week)?.pairing is some(:excused_from(_))
+          and (old db).bookings.row(week)?.pairing is not some(:excused_from(_)))
     }
   }
 

@@ -24,7 +24,7 @@ pub fn holding(week: Week, booking: Booking, this_week: Week) -> Holding {
   effect: Effect = match booking.pairing {
     :supports(popular) => if popular > this_week { :releases(popular) } else { :excuses(popular) }
     :earned_by(hard) => :spares(hard)
-    :alone | :excused => :nothing
+    :alone | :excused | :excused_from(_) => :nothing
   }
 
   Holding { week, doctor_id: booking.doctor_id, effect }
@@ -43,7 +43,8 @@ spec fn came_true(warned: Holding, before: State, after: State) -> Bool {
     if week == warned.week or warned.effect == :releases(week) {
       was_theirs and now is none
     } else if warned.effect == :excuses(week) {
-      was_theirs and now == Booking { doctor_id: warned.doctor_id, pairing: :excused }
+      was_theirs
+        and now == Booking { doctor_id: warned.doctor_id, pairing: :excused_from(warned.week) }
     } else if warned.effect == :spares(week) {
       was_theirs and rota.is_spare(after, warned.doctor_id, week)
     } else {

@@ -328,9 +328,9 @@ pub fn release(edit db: State, week: Week, this_week: Week) {
   db.bookings.remove(week)
   match booking.pairing {
     :supports(popular) if popular > this_week => db.bookings.remove(popular)
-    :supports(popular) => set_pairing(edit db, popular, :excused)
+    :supports(popular) => set_pairing(edit db, popular, :excused_from(week))
     :earned_by(hard) => set_pairing(edit db, hard, :alone)
-    :alone | :excused => {}
+    :alone | :excused | :excused_from(_) => {}
   }
 }
 
@@ -348,7 +348,8 @@ pub fn release_later_weeks(edit db: State, doctor_id: Str, this_week: Week) {
   claim every week: Week {
     (was, now) = ((old db).bookings.row(week)?.pairing, db.bookings.row(week)?.pairing)
     if (old db).is_valid() {
-      (now == some(:excused) and was != now) == is_owed_for(old db, doctor_id, week, this_week)
+      (now is some(:excused_from(_)) and was != now)
+        == is_owed_for(old db, doctor_id, week, this_week)
     }
   }
 
@@ -368,8 +369,8 @@ pub fn release_later_weeks(edit db: State, doctor_id: Str, this_week: Week) {
       (was, now) = ((old db).bookings.row(other)?.pairing, db.bookings.row(other)?.pairing)
       if (old db).is_valid() and now is not none and now != was {
         now == some(:alone)
-          or (now == some(:excused)
-            and was is some(:earned_by(hard))
+          or (was is some(:earned_by(hard))
+            and now == some(:excused_from(hard))
             and db.bookings.row(hard) is none)
       }
     }
@@ -378,7 +379,7 @@ pub fn release_later_weeks(edit db: State, doctor_id: Str, this_week: Week) {
     invariant every other: Week {
       (was, now) = ((old db).bookings.row(other)?.pairing, db.bookings.row(other)?.pairing)
       if (old db).is_valid() and is_owed_for(old db, doctor_id, other, this_week) {
-        now == was or now == some(:excused)
+        now == was or now is some(:excused_from(_))
       }
     }
 

@@ -44,7 +44,8 @@ pub type Pairing =
   | alone  // an ordinary week, a hard one that supports nothing, or a stand-in's popular one
   | supports(Week)  // a hard week, with the popular week that it earned
   | earned_by(Week)  // a popular week, with its hard week
-  | excused  // a popular week that had begun when a manager took away its hard week
+  | excused  // as an earlier release saved `excused_from`, without the hard week
+  | excused_from(Week)  // a popular week that had begun when a manager took away this hard week
 
 // Only a stand-in has a `first_day`, even if it's the Monday.
 pub data Booking { doctor_id: Text, pairing: Pairing = :alone, first_day: Date? = none }
@@ -52,14 +53,25 @@ pub data Booking { doctor_id: Text, pairing: Pairing = :alone, first_day: Date? 
 pub fn Booking.partner(self) -> Week? {
   match @pairing {
     :supports(week) | :earned_by(week) => week
-    :alone | :excused => none
+    :alone | :excused | :excused_from(_) => none
   }
 }
 
-pub data BookingIndexes { doctor: store.Index<Text> }
+// The hard week that paid for this popular one, whether or not its doctor still holds that.
+pub fn Booking.paid_by(self) -> Week? {
+  match @pairing {
+    :earned_by(hard) | :excused_from(hard) => hard
+    :alone | :supports(_) | :excused => none
+  }
+}
+
+pub data BookingIndexes { doctor: store.Index<Text>, paid_by: store.Index<(Text, Week)> }
 
 pub BookingIndexes is store.Indexes<Week, Booking> {
-  fn add_keys(edit self, _week: Week, booking: Booking) { @doctor.add(booking.doctor_id) }
+  fn add_keys(edit self, _week: Week, booking: Booking) {
+    @doctor.add(booking.doctor_id)
+    if booking.paid_by() is some(hard) { @paid_by.add((booking.doctor_id, hard)) }
+  }
 }
 
 // A manager's call for cover. The id tells it from an earlier call for the same week.
@@ -130,6 +142,20 @@ pub fn State.has_open_call(self, week: Week, this_week: Week) -> Bool {
 
 pub fn State.has_held(self, doctor_id: Str, week: Week) -> Bool {
   @history.count_by(it => it.held, (Text(doctor_id), week)) > 0
+}
+
+// The doctor's popular weeks that this hard week has paid for. There's never more than one.
+pub fn State.paid_for(self, doctor_id: Str, hard: Week) -> List<Week> {
+  claim every week: Week { result.has(week) == @has_paid(doctor_id, hard, week) }
+  claim result.strictly_sorted((a, b) => a < b)
+
+  @bookings.all_with_key(it => it.paid_by, (Text(doctor_id), hard)).keys()
+}
+
+pub spec fn State.has_paid(self, doctor_id: Str, hard: Week, popular: Week) -> Bool {
+  @bookings.row(popular) is some(held)
+    and held.doctor_id == doctor_id
+    and (held.pairing == :earned_by(hard) or held.pairing == :excused_from(hard))
 }
 
 pub const database = saved_state.Database<State>.new()
@@ -295,19 +321,26 @@ pub State is saved_state.Stored {
     proved require kept_time
 
     fair_excuses = bookings.all_changes(before.bookings, (week, _, now) => {
-      now?.pairing != some(:excused) or (is_manager and week <= this_week)
+      now?.pairing is not some(:excused | :excused_from(_)) or (is_manager and week <= this_week)
     })
 
     tx.guard_rule("only a manager excuses a week, once it has begun", fair_excuses)
 
-    // Otherwise the hard week could be kept, and earn a second popular week.
+    // Otherwise the hard week could be kept or forgotten, and earn a second popular week.
     hard_week_gone = bookings.all_changes(before.bookings, (_, was, now) => {
-      now?.pairing != some(:excused)
-        or was?.pairing == some(:excused)
-        or (was?.pairing is some(:earned_by(hard)) and not bookings.has(hard))
+      match (was?.pairing, now?.pairing) {
+        (some(:earned_by(hard)), some(:excused_from(named))) =>
+          named == hard and not bookings.has(hard)
+        (some(:excused_from(_)), some(_)) | (_, some(:excused | :excused_from(_))) =>
+          was?.pairing == now?.pairing
+        else => true
+      }
     })
 
-    tx.guard_rule("a week is only excused as its hard week is released", hard_week_gone)
+    tx.guard_rule(
+      "a week is only excused as its hard week is released, and remembers it",
+      hard_week_gone,
+    )
 
     settled = bookings.all_changes(before.bookings, (_, was, now) => {
       match (was?.pairing, now?.pairing) {
@@ -353,6 +386,14 @@ pub State is saved_state.Stored {
 
     checks.guard_rule("each popular week has a hard week of its own", paired)
 
+    paid_once = after.bookings.all_changes(before.bookings, (week, _, now) => {
+      held = now else return true
+      hard = held.paid_by() else return true
+      after.paid_for(held.doctor_id, hard).all(popular => popular == week)
+    })
+
+    checks.guard_rule("a hard week pays for only one of a doctor's popular weeks", paid_once)
+
     needed = after.cover_calls.all_changes(before.cover_calls, (week, _, _) => after.is_sound(week))
     checks.guard_rule("a call is for a posted week with no doctor", needed)
 
@@ -381,7 +422,7 @@ fn State.is_sound(self, week: Week) -> Bool {
   match (posting.kind, pairing) {
     (:ordinary, :alone) | (:hard, :alone) => true
     (:popular, :alone) => first_day is not none
-    (:popular, :excused) => first_day is none
+    (:popular, :excused | :excused_from(_)) => first_day is none
     (:hard, :supports(popular)) => is_long_enough(first_day)
       and @bookings.get(popular) == Booking { doctor_id, pairing: :earned_by(week) }
     (:popular, :earned_by(hard)) => @bookings.get(hard) is some(held)
@@ -393,16 +434,23 @@ fn State.is_sound(self, week: Week) -> Bool {
 }
 
 pub spec fn State.is_valid(self) -> Bool {
-  every week: Week { @is_sound(week) }
+  every week: Week { @is_sound(week) and @is_paid_for_alone(week) }
+}
+
+// Whether no other week of its doctor's was paid for by the same hard week.
+spec fn State.is_paid_for_alone(self, week: Week) -> Bool {
+  held = @bookings.row(week) else return true
+  hard = held.paid_by() else return true
+  every other: Week { other == week or not @has_paid(held.doctor_id, hard, other) }
 }
 
 pub proof fn new_state_is_valid() { claim State {}.is_valid() }
 
-// The next three say what `is_valid` means for the island, without going through `is_sound`.
+// The next four say what `is_valid` means for the island, without going through `is_sound`.
 pub proof fn no_popular_week_comes_free(db: State, week: Week) {
   require db.is_valid()
   claim if db.postings.row(week)?.kind == some(:popular) and db.bookings.row(week) is some(held) {
-    held.pairing is :excused
+    held.pairing is :excused | :excused_from(_)
       or held.first_day is not none
       or (held.pairing is :earned_by(hard)
         and db.postings.row(hard)?.kind == some(:hard)
@@ -415,6 +463,14 @@ pub proof fn no_hard_week_counts_twice(db: State, hard: Week, first: Week, secon
   require db.bookings.row(first)?.pairing == some(:earned_by(hard))
   require db.bookings.row(second)?.pairing == some(:earned_by(hard))
   claim first == second
+}
+
+pub proof fn no_hard_week_pays_again(db: State, id: Text, hard: Week, stood: Week, other: Week) {
+  require db.is_valid()
+  require db.bookings.row(stood) == Booking { doctor_id: id, pairing: :excused_from(hard) }
+  claim if db.bookings.row(other) is some(held) and held.doctor_id == id and other != stood {
+    held.pairing != :earned_by(hard) and held.pairing != :excused_from(hard)
+  }
 }
 
 pub proof fn no_short_week_counts(db: State, popular: Week, hard: Week, first_day: Date) {

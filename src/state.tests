@@ -282,7 +282,7 @@ test "only a manager excuses a week, once it has begun" {
   (who, during) = (each("ann", "mo"), each(summer - 1, summer))
   is_excused = is_allowed(who, during, db => {
     db.bookings.remove(winter)
-    hold(edit db, "ann", summer, :excused)
+    hold(edit db, "ann", summer, :excused_from(winter))
   })
 
   expect is_excused == (who == "mo" and during == summer)
@@ -291,8 +291,40 @@ test "only a manager excuses a week, once it has begun" {
 test "a week is only excused as its hard week is released" {
   expect not is_allowed("mo", summer, db => {
     hold(edit db, "ann", winter)
-    hold(edit db, "ann", summer, :excused)
+    hold(edit db, "ann", summer, :excused_from(winter))
   })
+}
+
+// Ann's summer week has stood without its hard week.
+fn excused_sample(pairing: Pairing) -> State {
+  var db = sample()
+  db.bookings.remove(winter)
+  hold(edit db, "ann", summer, pairing)
+  db
+}
+
+test "a week that's excused names its own hard week, and doesn't forget it" {
+  pairing = each<Pairing>(:excused, :excused_from(winter), :excused_from(open_winter))
+  is_excused = is_allowed("mo", summer, db => {
+    db.bookings.remove(winter)
+    hold(edit db, "ann", summer, pairing)
+  })
+
+  expect is_excused == (pairing == :excused_from(winter))
+  before = excused_sample(:excused_from(winter))
+  expect is_allowed("mo", summer, before, db => hold(edit db, "ann", summer, pairing))
+    == (pairing == :excused_from(winter))
+  expect not is_allowed("ann", summer, before, db => pair(edit db, "ann", summer, open_winter))
+}
+
+test "a hard week pays for only one of a doctor's popular weeks, unless an earlier release freed it" {
+  (who, pairing) = (each("ann", "bo"), each<Pairing>(:excused, :excused_from(winter)))
+  expect is_allowed(
+    who,
+    summer,
+    excused_sample(pairing),
+    db => pair(edit db, who, open_summer, winter),
+  ) == (who == "bo" or pairing is :excused)
 }
 
 test "a pair is settled once its hard week has begun" {

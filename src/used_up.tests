@@ -12,7 +12,6 @@ import ./season {
   change_pair, december, january, july, march_hard, march_popular, post_weeks, refusal,
   reserve_pair, spend,
 }
-import ./stays
 
 with scenarios, test_tabs
 
