@@ -13,7 +13,7 @@ None.
 ### The weeks
 1. Two doctors never hold the same week, and reserving a week never takes it from someone else.
 2. Every popular week that a doctor holds is paired with a hard week that the same doctor holds. The exceptions are a stand-in's, which uses no hard week, and one that had begun when the manager released its hard week, or marked it as missed.
-3. Each hard week supports only one popular week at a time.
+3. One hard week never pays for two of a doctor's popular weeks, even if it's taken again.
 4. Giving back a hard week releases its popular week too, and the doctor is warned of that first.
 5. Only a posted week can be held, and it can't be marked differently or withdrawn while it's held.
 6. Nobody but a stand-in gets a week that has begun, and a doctor can't give one back. No week that has ended loses its doctor, except a hard week that a manager marks as missed in the eight weeks after it ends.
@@ -41,7 +41,9 @@ None.
 - A hard week that's too late for a popular week isn't offered for it, and doesn't unlock it. A doctor whose spare hard weeks are all too late for it is told so.
 - A pair that was saved more than 52 weeks apart stands, and can only be changed to a week within the limit.
 - A manager can release any week that hasn't ended, with the same effect on its pair as giving it back.
-- A popular week that a manager cuts short doesn't use up its hard week, since that's for a doctor who couldn't work it.
+- A popular week that stands when its hard week is released, or its doctor is disabled, has used that hard week up for that doctor. They can take it again, but it unlocks nothing for them and isn't offered for a pair. It works as usual for any other doctor. A release from before this rule used nothing up.
+- Whoever reserves or books a week that its doctor has used up is told so first, and is refused if their screen was out of date about that. That doctor can't answer a call for it, since they've held it.
+- A popular week that a manager cuts short doesn't use up its hard week, since that's for a doctor who couldn't work it. That's so even if the hard week was released first.
 - A doctor who is disabled keeps the present week until a manager releases it, and islanders are told of them as before. That includes a stand-in whose first day hasn't come. The warning for disabling them names that week and says so. If the warning is out of date, nothing changes.
 - A hard week counts as worked until it's marked as missed, so its doctor can spend it or move a pair to it meanwhile.
 - A manager's calendar shows the held hard weeks that ended in the last eight weeks, and who held each. They aren't counted in its figures.
@@ -71,7 +73,7 @@ None.
 - Whoever answers or books gives the first day, which is any day of that week that hasn't passed in Scotland. For a hard week, they're first told that a day after Thursday unlocks nothing.
 - A manager can change a first day from the week's sheet until the week ends, even if the old day has passed. The new one is any other day of that week that hasn't passed in Scotland, and is then the first day everywhere. A week that was reserved in the usual way has none to change.
 - The stand-in gets one email with the old day and the new one, and the history gets an entry with both. A change from a screen with an old first day, or another doctor, is refused.
-- A spare hard week stops unlocking a popular one when its first day is changed to after Thursday, and unlocks one when it's changed to Thursday or earlier, and the stand-in's email says so. One that supports a popular week can't be changed to after Thursday.
+- A spare hard week stops unlocking a popular one when its first day is changed to after Thursday. Unless it's used up, it unlocks one when that's changed to Thursday or earlier. The stand-in's email says when either happens. One that supports a popular week can't be changed to after Thursday.
 - The first day is on the week's sheet, in My weeks, in the history and in the email about the answer or the booking, and the diary file starts on it. Other doctors see it too, and so can tell that a popular week is a stand-in's.
 - Before a stand-in's first day, islanders are told that there's no doctor now, and when one arrives. "There's cover until" stops at such a gap, but My weeks still names the doctors on either side of it. It gives the next doctor's first day too, unless that's the Monday.
 - In other ways a stand-in's week is like any other that's held.

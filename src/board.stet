@@ -25,6 +25,7 @@ pub data ListedWeek {
   doctor: Text?,
   first_day: Date?,  // if a stand-in holds it
   has_call: Bool,    // for cover, which this person can answer or cancel
+  used_for: Week?,   // the popular week for which this person has used it up
 }
 
 // `spare` has this doctor's hard weeks that support nothing yet, and `spent` those that do.
@@ -38,11 +39,13 @@ pub data Board {
 }
 
 // `why_kept` is why its doctor can't give it back, if they can't. `movable` is the popular week of
-// its pair, if that can still be given another hard week.
+// its pair, if that can still be given another hard week. `used_for` is the popular week for which
+// its doctor has used it up.
 pub data HeldWeek {
   holding: Holding,
   why_kept: Text?,
   movable: Week?,
+  used_for: Week?,
   has_ended: Bool,
   is_missable: Bool,
 }
@@ -77,6 +80,7 @@ spec fn is_shown_truly(db: State, user: User, shown: ListedWeek, this_week: Week
   is_as_posted(db, Offer { week: shown.week, kind: shown.kind, note: shown.note })
     and (shown.doctor is none) == (holder is none)
     and shown.first_day == db.bookings.row(shown.week)?.first_day
+    and (shown.used_for is not none) == rota.is_used_up(db, user.id, shown.week)
     and shown.has_call == (is_called and not (is_doctor and db.has_held(user.id, shown.week)))
     and match shown.standing {
       :open => can_reserve_alone(db, shown.week, this_week) or (is_open_popular and not is_doctor)
@@ -94,6 +98,7 @@ spec fn offers_what_works(db: State, shown: HeldWeek, this_week: Week) -> Bool {
   popular = if effect is :releases(earned) | :excuses(earned) { earned } else { week }
   releasing.is_up_to_date(shown.holding, db, this_week)
     and (shown.why_kept is none) == releasing.can_give_back(shown.holding, this_week)
+    and (shown.used_for is not none) == rota.is_used_up(db, doctor_id, week)
     and shown.has_ended == (week < this_week)
     and shown.is_missable == releasing.can_be_missed(db, week, this_week)
     and if db.is_valid() {
@@ -276,6 +281,7 @@ fn held(db: State, week: Week, booking: Booking, this_week: Week) -> HeldWeek {
       :earned_by(hard) if hard > this_week => week
       else => none
     },
+    used_for: rota.used_for(db, booking.doctor_id, week),
     has_ended: week < this_week,
     is_missable: rota.is_missable(db, week, this_week),
   }
@@ -300,7 +306,10 @@ fn hard_option(
   posting: Posting,
   this_week: Week,
 ) -> HardChoice? {
-  if not is_soon_enough(week, popular) { return none }
+  if not is_soon_enough(week, popular) or rota.used_for(db, user.id, week) is not none {
+    return none
+  }
+
   is_new = posting.kind is :hard and week > this_week and not db.bookings.has(week)
   if not is_new and not rota.is_spare(db, user.id, week) { return none }
   HardChoice { week, is_new, note: posting.note }
@@ -331,5 +340,6 @@ fn listed(
     doctor,
     first_day: db.bookings.get(week)?.first_day,
     has_call: access.sees_call(db, user, week, this_week),
+    used_for: rota.used_for(db, user.id, week),
   }
 }

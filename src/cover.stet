@@ -8,29 +8,32 @@ import ./history
 import ./island_time { day_at, week_at }
 import ./letters
 import ./posting { marking_of }
-import ./reserving { Offer, check_offer, is_as_posted }
+import ./reserving { Offer, check_offer, check_told, is_as_posted }
 import ./rota
 import ./state { Booking, Call, database, State }
 
-// `label` has their name and address.
-pub data Candidate { id: Text, label: Text }
+// `label` has their name and address. `used_for` is the popular week for which they've used up the
+// week that's to be filled.
+pub data Candidate { id: Text, label: Text, used_for: Week? }
 
 // A stand-in's week, as a manager saw it.
 pub data Arrival { week: Week, doctor_id: Text, first_day: Date }
 
 // The doctors who could be booked, by name.
-export query candidates(staff: Staff) -> List<Candidate> {
+export query candidates(staff: Staff, week: Week) -> List<Candidate> {
   (db, accounts) = (database.state(), database.members())
   accounts.list().items
     .filter(member => access.may_stand_in(member))
     .map(member => Candidate {
       id: member.id,
       label: access.name_and_address(db, accounts, User.of_staff(staff), member.id),
+      used_for: rota.used_for(db, member.id, week),
     })
     .sorted_by(candidate => candidate.label.lower_ascii())
 }
 
-// For a doctor who has agreed by phone.
+// For a doctor who has agreed by phone. `is_used_up` is whether the manager was told that they've
+// used this week up.
 export mutation book(
   _: Staff,
   edit db: State,
@@ -38,11 +41,13 @@ export mutation book(
   seen: Seen<Offer>,
   doctor_id: Text,
   first_day: Date,
+  is_used_up: Bool = false,
 ) {
   claim succeeds
     == ((old tx).members.get(doctor_id) is some(doctor)
       and access.may_stand_in(doctor)
       and is_as_posted(old db, seen.value)
+      and is_used_up == rota.is_used_up(old db, doctor_id, seen.value.week)
       and rota.needs_cover(old db, seen.value.week, week_at(old tx.now))
       and rota.can_start_on(first_day, seen.value.week, day_at(old tx.now)))
   claim if succeeds {
@@ -57,6 +62,7 @@ export mutation book(
 
   week = seen.value.week
   check_offer(db, seen)
+  check_told(db, doctor_id, week, is_used_up)
   rota.stand_in(edit db, doctor_id, week, first_day, week_at(tx.now), day_at(tx.now))
   history.record(edit db, edit tx, doctor_id, :booked, [week], first_day: first_day)
   letters.tell_doctor_booked(edit db.outbox, edit tx, doctor_id, week, first_day)

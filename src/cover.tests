@@ -375,7 +375,7 @@ test "a manager finds a doctor by name or address, and books them from a day tha
     add_di_and_ed()
     _ = bo.send(Server.account.rename(Edit.of("Bo", "Ann")))
     wait(24h * 4)
-    expect manager().send(Server.cover.candidates()).map(it => it.label)
+    expect manager().send(Server.cover.candidates(march_week(1))).map(it => it.label)
       == ["Ann (ann@example.com)", "Ann (bo@example.com)"]
     tab = manager().open_tab("/weeks/2027-03-01")
     expect days_offered(tab)

@@ -39,6 +39,7 @@ pub spec fn can_pair_with(
   is_soon_enough(hard.week, popular)
     and if hard.is_new {
       rota.is_open(db, hard.week, :hard, this_week)
+        and not rota.is_used_up(db, doctor_id, hard.week)
         and is_as_posted(db, Offer { week: hard.week, kind: :hard, note: hard.note })
     } else {
       rota.is_spare(db, doctor_id, hard.week)
@@ -58,10 +59,18 @@ spec fn holds_pair(db: State, doctor_id: Str, popular: Week, hard: Week) -> Bool
     and db.bookings.row(hard)?.pairing == some(:supports(popular))
 }
 
-export mutation reserve(user: User, edit db: State, edit tx: Tx, seen: Seen<Offer>) {
+// `is_used_up` is whether the doctor was told that they've used this week up.
+export mutation reserve(
+  user: User,
+  edit db: State,
+  edit tx: Tx,
+  seen: Seen<Offer>,
+  is_used_up: Bool = false,
+) {
   claim succeeds
     == (access.may_reserve(old tx, user)
       and is_as_posted(old db, seen.value)
+      and is_used_up == rota.is_used_up(old db, user.id, seen.value.week)
       and can_reserve_alone(old db, seen.value.week, week_at(old tx.now)))
   claim if succeeds {
     db.bookings.row(seen.value.week) == Booking { doctor_id: user.id }
@@ -71,6 +80,7 @@ export mutation reserve(user: User, edit db: State, edit tx: Tx, seen: Seen<Offe
 
   access.check_is_doctor(tx, user)
   check_offer(db, seen)
+  check_told(db, user.id, seen.value.week, is_used_up)
   rota.reserve(edit db, user.id, seen.value.week, week_at(tx.now))
   history.record(edit db, edit tx, user.id, :reserved, [seen.value.week])
 }
@@ -140,6 +150,11 @@ fn reserve_hard(edit db: State, doctor_id: Str, hard: HardChoice, this_week: Wee
   if db.postings.get(hard.week)?.note != hard.note {
     fail calls.invalid("{hard.week.dates()} has changed since you saw it. Please look again.")
   }
+}
+
+pub fn check_told(db: State, doctor_id: Str, week: Week, is_used_up: Bool) {
+  if is_used_up == (rota.used_for(db, doctor_id, week) is not none) { return }
+  fail calls.invalid("What {week.dates()} unlocks has changed since you saw it. Please look again.")
 }
 
 pub fn check_offer(db: State, seen: Seen<Offer>) {

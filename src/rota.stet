@@ -19,13 +19,34 @@ pub fn is_spare(db: State, doctor_id: Str, week: Week) -> Bool {
       and db.bookings.row(week) is some(held)
       and held.doctor_id == doctor_id
       and held.pairing is :alone
-      and not (held.first_day is some(day) and day.weekday() is 5..=7))
+      and not (held.first_day is some(day) and day.weekday() is 5..=7)
+      and not is_used_up(db, doctor_id, week))
 
   booking = db.bookings.get(week) else return false
   db.postings.get(week)?.kind == some(:hard)
     and booking.doctor_id == doctor_id
     and booking.pairing is :alone
     and is_long_enough(booking.first_day)
+    and used_for(db, doctor_id, week) is none
+}
+
+// Whether a popular week of the doctor's stood when this hard week was released, and still does.
+pub spec fn is_used_up(db: State, doctor_id: Str, hard: Week) -> Bool {
+  any popular: Week { stands_for(db, doctor_id, popular, hard) }
+}
+
+fn stands_for(db: State, doctor_id: Str, popular: Week, hard: Week) -> Bool {
+  db.bookings.get(popular) is some(held)
+    and held.doctor_id == doctor_id
+    and held.pairing == :excused_from(hard)
+}
+
+// The popular week that has used up this hard week for the doctor, if any has.
+pub fn used_for(db: State, doctor_id: Str, hard: Week) -> Week? {
+  claim (result is not none) == is_used_up(db, doctor_id, hard)
+  claim if result is some(popular) { stands_for(db, doctor_id, popular, hard) }
+
+  db.paid_for(doctor_id, hard).first_where(popular => stands_for(db, doctor_id, popular, hard))
 }
 
 // All the weeks that a doctor holds or has worked, in order.
@@ -106,6 +127,12 @@ fn check_spare(db: State, doctor_id: Str, hard: Week) {
       and held.pairing is :supports(popular) {
     fail calls.invalid(
       "{hard.dates()} already supports {popular.dates()}. Choose another hard week."
+    )
+  }
+
+  if used_for(db, doctor_id, hard) is some(popular) {
+    fail calls.invalid(
+      "{hard.dates()} unlocks nothing, since it has already earned you {popular.dates()}."
     )
   }
 

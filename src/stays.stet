@@ -22,12 +22,15 @@ pub data Stay {
 // A hard week, with the popular one that it supports, if any.
 pub data Pair { key hard: Week, popular: Week? }
 
-// `pairs` leaves out those whose two weeks have both ended. `idle` has the hard weeks that unlock
-// nothing, however long ago they were.
+// A hard week that unlocks nothing, since it was used up for that popular week, or else since its
+// first day is too late.
+pub data IdleWeek { key week: Week, used_for: Week? }
+
+// `pairs` leaves out those whose two weeks have both ended. `idle` leaves out none.
 pub data Stays {
   this_week: Week,
   pairs: List<Pair>,
-  idle: List<Stay>,
+  idle: List<IdleWeek>,
   coming: List<Stay>,
   worked: List<Stay>,
   cottage_notes: Text?,
@@ -68,7 +71,9 @@ export query mine(user: User, db: State, now: Now) -> Stays {
     pairs: pairs.filter(
       pair => pair.hard >= this_week or (pair.popular else this_week) >= this_week
     ),
-    idle: stays.filter(it => it.kind is :hard and not earns(db, user, it.week)),
+    idle: stays
+      .filter(it => it.kind is :hard and not earns(db, user, it.week))
+      .map(it => IdleWeek { week: it.week, used_for: rota.used_for(db, user.id, it.week) }),
     coming: stays.filter(it => it.week >= this_week),
     worked: stays.filter(it => it.week < this_week),
     cottage_notes: access.cottage_notes(db, user, this_week),

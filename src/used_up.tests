@@ -3,13 +3,13 @@ import test_tabs { css }
 import server/scenarios { checkpoint, kill, start, wait }
 import ./account { manager, signed_in }
 import ./board { standings }
-import ./cover { booking, calling }
+import ./cover { answering, booking, calling, edit_march, reserving_march }
 import ./letters { letter_to }
 import ./main { play }
 import ./people { disable_as_warned, doctor, person }
 import ./releasing { giving_back, held_weeks, releasing, warning_in }
 import ./season {
-  change_pair, december, january, july, march_hard, march_popular, post_weeks, refusal,
+  change_pair, december, january, july, march_hard, march_popular, post_weeks, refusal, reserve,
   reserve_pair, spend,
 }
 
@@ -77,7 +77,15 @@ test "a stand-in who is released and booked again unlocks nothing, from any firs
     spend_as_stand_in()
     manager().send(releasing(march_hard))
     office = manager().open_tab("/weeks/2027-03-15")
-    office.type("Doctor", "Bo (bo@example.com)")
+    expect not office.has_text(css("dialog"), "unlocks a popular")
+    if each(false, true) {
+      office.type("Doctor", "Bo (bo@example.com)")
+    } else {
+      office.type("Doctor", "bo@")
+      office.click(css("[role=option]"))
+    }
+
+    expect office.has_text(css("dialog"), "it has already earned them 8–14 Mar 2027")
     office.type("First day", "Friday 19 March 2027 (unlocks nothing)")
     expect not office.has_text(css("dialog"), "unlocks a popular")
     office.click("Book this doctor")
@@ -114,5 +122,74 @@ test "a popular week that a manager cuts short uses nothing up, even after its h
     mo.send(releasing(december))
     expect held_weeks() == []
     ann.send(reserve_pair(july, december))
+  })
+}
+
+test "a week that one doctor has used up unlocks a popular one for another stand-in" {
+  play(() => {
+    spend_as_stand_in()
+    (mo, cy) = (manager(), doctor("Cy"))
+    mo.send(releasing(march_hard))
+    office = mo.open_tab("/weeks/2027-03-15")
+    office.type("Doctor", "Cy (cy@example.com)")
+    office.type("First day", "Thursday 18 March 2027")
+    expect office.has_text(css("dialog"), "this week unlocks a popular one")
+    office.click("Book this doctor")
+    expect warning_in(office)[1].ends_with("The week will unlock a popular one.")
+    office.click("Book")
+    cy.send(spend(july, march_hard))
+  })
+}
+
+test "nobody takes a used-up week from a screen that didn't say so, or by answering a call" {
+  play(() => {
+    _ = post_weeks([march_popular, march_hard])
+    doctor("Ann").send(reserve_pair(march_popular, march_hard))
+    wait(24h * 7)
+    (mo, ann) = (manager(), signed_in("Ann"))
+    mo.send(releasing(march_hard))
+    untold = "What 15–21 Mar 2027 unlocks has changed since you saw it. Please look again."
+    expect refusal(ann, reserve(march_hard)) == untold
+    expect refusal(mo, booking("Ann", 15)) == untold
+    mo.send(calling(15))
+    expect refusal(ann, answering(15)).starts_with("You've held 15–21 Mar 2027 before")
+    expect held_weeks() == [march_popular]
+  })
+}
+
+test "a pair can't be moved to a used-up week, until the week that used it is cut short" {
+  play(() => {
+    (_, hers) = (post_weeks([march_popular, july, december, january]), doctor("Ann"))
+    hers.send(reserve_pair(march_popular, december))
+    hers.send(reserve_pair(july, january))
+    wait(24h * 9)
+    (mo, ann) = (manager(), signed_in("Ann"))
+    mo.send(releasing(december))
+    expect ann.send(Server.board.details(july.monday())).hard_options == []
+    expect refusal(ann, change_pair(july, december)) == december_used
+    tab = ann.open_tab("/weeks/2027-12-06")
+    tab.click("Reserve this week")
+    expect refusal(ann, change_pair(july, december, is_new: false)) == december_used
+
+    mo.send(releasing(march_popular))
+    expect person(mo, "Ann").unlocked == 1
+    ann.send(change_pair(july, december, is_new: false))
+  })
+}
+
+test "a used-up week that's marked as ordinary is like any other, and is used up if it's hard again" {
+  play(() => {
+    _ = post_weeks([march_popular, march_hard, july])
+    doctor("Ann").send(reserve_pair(march_popular, march_hard))
+    wait(24h * 7)
+    manager().send(releasing(march_hard))
+    edit_march(15, :ordinary, "")
+    ann = signed_in("Ann")
+    tab = ann.open_tab("/weeks/2027-03-15")
+    tab.click("Reserve this week")
+    expect tab.is_visible("15–21 Mar 2027 is yours.") and not tab.has_text(css("body"), "nothing")
+    manager().send(releasing(march_hard))
+    edit_march(15, :hard, "")
+    expect refusal(ann, reserve_pair(july, march_hard)) == march_used
   })
 }

@@ -70,11 +70,16 @@ pub view Unlocks(board: Board) {
         </p>
         if @has_locked { <p>"Some weeks stay locked. {pairing_limit}"</p> }
       }
-      for listed in board.weeks if listed.standing is :mine and is_short_hard_week(listed) {
-        <p>{why_idle(listed.week, has_ended: false)}</p>
+      for listed in board.weeks if is_idle(listed) {
+        <p>{why_idle(listed.week, listed.used_for, has_ended: false)}</p>
       }
     </div>
   </div>
+}
+
+fn is_idle(listed: ListedWeek) -> Bool {
+  listed.standing is :mine
+    and (is_short_hard_week(listed) or (listed.kind is :hard and listed.used_for is not none))
 }
 
 pub view Cover(weeks: List<ListedWeek>) {

@@ -60,15 +60,23 @@ pub view AnswerForm(offer: Offer, first_days: List<Date>) {
       "The practice has called for cover, and the first doctor to answer gets the week."
       if offer.kind is :popular { " As its stand-in, you need no hard week." }
     </p>
-    <FirstDayField kind={offer.kind} days={first_days}/>
+    // A doctor who has used a week up has held it, and so can't answer for it.
+    <FirstDayField kind={offer.kind} days={first_days} is_used_up={false}/>
     <button class="primary">"Stand in"</button>
   </form>
 }
 
 pub view BookForm(offer: Offer, first_days: List<Date>) {
   live decision = calls.deciding_on(offer)
-  live candidates = Server.cover.candidates()
+  live candidates = Server.cover.candidates(offer.week)
   var search = ""
+  var typed = ""
+
+  live chosen = @candidates?.first_where(it => it.label == @typed)
+  live is_used_up: Bool? = match @chosen {
+    some(doctor) => doctor.used_for is not none
+    none => if @candidates?.all(it => it.used_for is none) == true { false } else { none }
+  }
 
   live matches = @candidates.map(all => {
     all
@@ -77,14 +85,15 @@ pub view BookForm(offer: Offer, first_days: List<Date>) {
   })
 
   fn book(doctor_id: Text, first_day: Date) {
-    doctor = @candidates?.first_where(it => it.id == doctor_id)?.label else "this doctor"
+    candidate = @candidates?.first_where(it => it.id == doctor_id)
+    (doctor, used_for) = (candidate?.label else "this doctor", candidate?.used_for)
     dates = offer.week.dates()
     if await dialog.confirm(
       "Book {doctor} for {dates}?",
-      detail: booking_warning(offer.kind, first_day),
+      detail: booking_warning(offer.kind, first_day, used_for),
       accept: "Book",
     ) {
-      await Server.cover.book(@decision.seen, doctor_id, first_day)
+      await Server.cover.book(@decision.seen, doctor_id, first_day, used_for is not none)
       finish("{doctor} is booked for {dates}.")
     }
   }
@@ -100,26 +109,38 @@ pub view BookForm(offer: Offer, first_days: List<Date>) {
         name="doctor_id"
         options={@matches}
         no_options="No doctor has that name or address."
-        on.search={@search = value}
+        on.search={
+          @search = value
+          @typed = value
+        }
+        on.change={@typed = value}
         required
       />
     </div>
-    <FirstDayField kind={offer.kind} days={first_days}/>
+    if offer.kind is :hard and @chosen?.used_for is some(popular) {
+      <p class="alert warning">{unlocks_nothing(popular)}</p>
+    }
+    <FirstDayField kind={offer.kind} days={first_days} is_used_up={@is_used_up}/>
     <button>"Book this doctor"</button>
   </form>
 }
 
-fn booking_warning(kind: Kind, first_day: Date) -> Text {
+fn unlocks_nothing(used_for: Week) -> Text {
+  "The week will unlock nothing, since it has already earned them {used_for.dates()}."
+}
+
+fn booking_warning(kind: Kind, first_day: Date, used_for: Week?) -> Text {
   start: Text = "Their first day is {long_date(first_day)}."
   match kind {
     :popular => "{start} {needs_no_hard_week}"
+    :hard if used_for is some(popular) => "{start} {unlocks_nothing(popular)}"
     :hard if is_long_enough(first_day) => "{start} The week will unlock a popular one."
     :hard => "{start} That's after Thursday, so the week will unlock nothing."
     :ordinary => start
   }
 }
 
-pub view ChangeDayForm(arrival: Arrival, kind: Kind, days: List<Date>) {
+pub view ChangeDayForm(arrival: Arrival, kind: Kind, days: List<Date>, is_used_up: Bool) {
   live decision = calls.deciding_on(arrival)
 
   fn change(first_day: Date) {
@@ -133,14 +154,15 @@ pub view ChangeDayForm(arrival: Arrival, kind: Kind, days: List<Date>) {
     <p class="muted">
       "The stand-in keeps the week and is emailed, and islanders see the new day."
     </p>
-    <FirstDayField kind={kind} days={days}/>
+    <FirstDayField kind={kind} days={days} is_used_up={is_used_up}/>
     <button>"Change the day"</button>
   </form>
 }
 
 // No day is chosen to begin with, since islanders are told that a doctor is here from then.
-view FirstDayField(kind: Kind, days: List<Date>) {
-  if kind is :hard {
+// `is_used_up` is none while that depends on which doctor is chosen.
+view FirstDayField(kind: Kind, days: List<Date>, is_used_up: Bool?) {
+  if kind is :hard and is_used_up == false {
     <p>
       "If the first day is Thursday or earlier, this week unlocks a popular one. Otherwise it unlocks nothing."
     </p>
@@ -153,7 +175,9 @@ view FirstDayField(kind: Kind, days: List<Date>) {
         for day in days key day {
           <option value="{day}">
             {long_date(day)}
-            if kind is :hard and not is_long_enough(day) { " (unlocks nothing)" }
+            if kind is :hard and (is_used_up == true or not is_long_enough(day)) {
+              " (unlocks nothing)"
+            }
           </option>
         }
       </select>

@@ -64,8 +64,10 @@ view MyWeeksLayout(children: view()) in Shell {
           </p>
         }
         for pair in @mine.pairs { <PairRow pair={pair}/> }
-        for stay in @mine.idle {
-          <p class="alert idle">{why_idle(stay.week, has_ended: stay.week < @mine.this_week)}</p>
+        for idle in @mine.idle {
+          <p class="alert idle">
+            {why_idle(idle.week, idle.used_for, has_ended: idle.week < @mine.this_week)}
+          </p>
         }
         if @mine.cottage_notes is some(notes) and not notes.is_blank() {
           <div class="card cottage">

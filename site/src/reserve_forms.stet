@@ -5,11 +5,13 @@ import ../../share/weeks { Week }
 import ../../src/reserving { HardChoice, Offer }
 import ./week_sheet { finish }
 
-pub view ReserveButton(offer: Offer) {
+pub view ReserveButton(offer: Offer, used_for: Week?) {
   live decision = calls.deciding_on(offer)
 
   <p>
-    if offer.kind is :hard {
+    if offer.kind is :hard and used_for is some(popular) {
+      "You can take this week again, but it will unlock nothing for you, since it has already earned you {popular.dates()}."
+    } else if offer.kind is :hard {
       "The island finds this week hard to fill. Taking it unlocks one popular week of your choice, from up to {weeks_to_pay} weeks before it or any time after."
     } else {
       "Any doctor can take this week. It doesn't need a hard week, or unlock a popular one."
@@ -18,9 +20,9 @@ pub view ReserveButton(offer: Offer) {
   <button
     class="primary"
     on.click={
-      await Server.reserving.reserve(@decision.seen)
+      await Server.reserving.reserve(@decision.seen, used_for is not none)
       finish(
-        if offer.kind is :hard {
+        if offer.kind is :hard and used_for is none {
           "{offer.week.dates()} is yours, and it unlocks a popular week."
         } else {
           "{offer.week.dates()} is yours."
@@ -83,7 +85,7 @@ view HardWeekPicker(options: List<HardChoice>, edit chosen: HardChoice?) {
   <p class="muted">{pairing_limit}</p>
   if options.is_empty() {
     <p class="empty">
-      "No hard-to-fill week that's soon enough is open just now. The manager may post more."
+      "No hard-to-fill week that could be paired with it is open just now. The manager may post more."
     </p>
   }
   <div class="options">

@@ -6,10 +6,9 @@ import widgets/dialog
 import widgets/toasts
 import ../../share/seasons { is_long_enough }
 import ../../share/weeks { Week, long_date }
-import ../../src/board { ListedWeek, WeekDetails }
+import ../../src/board { HeldWeek, ListedWeek, WeekDetails }
 import ../../src/cover { Arrival }
 import ../../src/posting { Marking }
-import ../../src/releasing { Holding }
 import ../../src/reserving { Offer }
 import ./cover_forms { AnswerForm, BookForm, CallButton, ChangeDayForm, OpenCall }
 import ./held_week { DoctorsWeek, OwnWeek }
@@ -56,7 +55,11 @@ pub fn is_short_hard_week(listed: ListedWeek) -> Bool {
 }
 
 // Tells a doctor why a hard week of theirs unlocks nothing.
-pub fn why_idle(week: Week, has_ended: Bool) -> Text {
+pub fn why_idle(week: Week, used_for: Week?, has_ended: Bool) -> Text {
+  if used_for is some(popular) {
+    return "{week.dates()} unlocks nothing, since it has already earned you {popular.dates()}."
+  }
+
   "{week.dates()} unlocks nothing, since your first day {if has_ended { "was" } else { "is" }} after Thursday."
 }
 
@@ -93,11 +96,16 @@ view ForDoctor(details: WeekDetails) {
     <p class="alert warning">{why_locked(details.spare)}</p>
   }
   match @listed.standing {
-    :open => <ReserveButton offer={@offer}/>
+    :open => <ReserveButton offer={@offer} used_for={@listed.used_for}/>
     :locked | :unlocked => <ReservePopularForm offer={@offer} options={details.hard_options}/>
     :missed => <p>"It's too late to reserve this week."</p>
     :taken => <p>"{@listed.doctor else "Another doctor"} holds this week."</p>
-    :mine => if details.held is some(held) { <OwnWeek held={held} options={details.hard_options}/> }
+    :mine => if details.held is some(held) {
+      if @listed.kind is :hard and held.used_for is not none {
+        <p class="alert">{why_idle(@listed.week, held.used_for, held.has_ended)}</p>
+      }
+      <OwnWeek held={held} options={details.hard_options}/>
+    }
   }
 }
 
@@ -116,7 +124,12 @@ view ForManager(details: WeekDetails) {
 
   if details.held is some(held) {
     <DoctorsWeek held={held} doctor={details.holder else ""}/>
-    if not held.has_ended { <ChangeDay details={details} holding={held.holding}/> }
+    if @listed.kind is :hard and held.used_for is some(popular) {
+      <p class="alert">
+        "It unlocks nothing for them, since it has already earned them {popular.dates()}."
+      </p>
+    }
+    if not held.has_ended { <ChangeDay details={details} held={held}/> }
   } else {
     <p>"No doctor holds this week."</p>
   }
@@ -133,8 +146,9 @@ view ForManager(details: WeekDetails) {
   <WeekEditor week={@listed.week} marking={@marking} is_held={details.held is not none}/>
 }
 
-view ChangeDay(details: WeekDetails, holding: Holding) {
+view ChangeDay(details: WeekDetails, held: HeldWeek) {
   first_day = details.listed.first_day else return
+  holding = held.holding
 
   if not details.other_days.is_empty() {
     <hr/>
@@ -142,6 +156,7 @@ view ChangeDay(details: WeekDetails, holding: Holding) {
       arrival={Arrival { week: holding.week, doctor_id: holding.doctor_id, first_day }}
       kind={details.listed.kind}
       days={details.other_days}
+      is_used_up={held.used_for is not none}
     />
   }
   if holding.effect is :releases(popular) | :excuses(popular) {
