@@ -72,6 +72,17 @@ fn spend_as_stand_in() {
   wait(24h * 15)
 }
 
+test "the sheet doesn't advise releasing a popular week that has ended" {
+  play(() => {
+    spend_as_stand_in()
+    expect manager()
+      .open_tab("/weeks/2027-03-15")
+      .is_visible(
+        "The first day can't be after Thursday while this week supports 8–14 Mar 2027. For a later day, release this week and book it again."
+      )
+  })
+}
+
 test "a stand-in who is released and booked again unlocks nothing, from any first day" {
   play(() => {
     spend_as_stand_in()
