@@ -15,7 +15,9 @@ import ./letters { letter_to }
 import ./main { play }
 import ./people { disable_as_warned, doctor, invited, person }
 import ./releasing { giving_back, held_weeks, releasing }
-import ./season { change_pair, december, july, post_weeks, refusal, reserve_pair, spend }
+import ./season {
+  change_pair, december, july, march_hard, post_weeks, refusal, reserve_pair, spend,
+}
 import ./board
 
 with scenarios, test_tabs
@@ -368,6 +370,41 @@ test "the sheet says which days unlock nothing, and why a paired hard week has n
     wait(24h * 4)
     on_friday = manager().open_tab("/weeks/2027-03-01")
     expect on_friday.has_text(css("dialog"), why) and not on_friday.is_visible("Change the day")
+  })
+}
+
+// Bo's hard week is 15–21 Mar, and it supports the week before or a later one. The test does each
+// thing that could be advised, and then moves him to the Saturday.
+test "the sheet advises a way to a later day exactly when that would be accepted" {
+  set_time_limit(2m)
+  (popular, today) = (each(march_week(8), july), each(7, 8, 14, 15, 20))
+  (is_disabled, releases_popular) = (each(false, true), each(false, true))
+  play(() => {
+    (mo, bo) = (post_weeks([popular, march_hard]), doctor("Bo"))
+    mo.send(booking("Bo", 16))
+    bo.send(spend(popular, march_hard))
+    wait(24h * (today - 1))
+
+    // Otherwise disabling him would end the pair.
+    if is_disabled and today >= 15 and popular != july { disable_as_warned("Bo") }
+    office = manager().open_tab("/weeks/2027-03-15")
+    advice = office.texts(css("dialog .warning")).join(" ")
+    office.close()
+    if releases_popular {
+      is_accepted = refusal(manager(), releasing(popular)) == ""
+        and refusal(manager(), changing_day("Bo", 16, 20)) == ""
+      expect advice.contains("release that week") == is_accepted
+    } else {
+      if advice.contains("enable") {
+        expect person(manager(), "Bo").is_disabled
+        manager().send(Server.people.enable(person(manager(), "Bo").id))
+      }
+
+      expect advice.contains("book it again")
+      expect refusal(manager(), releasing(march_hard)) == ""
+      is_used_up = popular <= march_week(today)
+      expect refusal(manager(), booking("Bo", 20, is_used_up: is_used_up)) == ""
+    }
   })
 }
 
