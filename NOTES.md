@@ -73,7 +73,8 @@ None.
 - Whoever answers or books gives the first day, which is any day of that week that hasn't passed in Scotland. For a hard week, they're first told that a day after Thursday unlocks nothing.
 - A manager can change a first day from the week's sheet until the week ends, even if the old day has passed. The new one is any other day of that week that hasn't passed in Scotland, and is then the first day everywhere. A week that was reserved in the usual way has none to change.
 - The stand-in gets one email with the old day and the new one, and the history gets an entry with both. A change from a screen with an old first day, or another doctor, is refused.
-- A spare hard week stops unlocking a popular one when its first day is changed to after Thursday. Unless it's used up, it unlocks one when that's changed to Thursday or earlier. The stand-in's email says when either happens. One that supports a popular week can't be changed to after Thursday.
+- A spare hard week stops unlocking a popular one when its first day is changed to after Thursday. Unless it's used up, it unlocks one when that's changed to Thursday or earlier. The stand-in's email says when either happens.
+- A hard week that supports a popular one can't be changed to start after Thursday. The sheet says why, and advises only what would be accepted: releasing the popular week unless it has ended, or releasing the hard week and booking it again, after enabling its doctor if need be.
 - The first day is on the week's sheet, in My weeks, in the history and in the email about the answer or the booking, and the diary file starts on it. Other doctors see it too, and so can tell that a popular week is a stand-in's.
 - Before a stand-in's first day, islanders are told that there's no doctor now, and when one arrives. "There's cover until" stops at such a gap, but My weeks still names the doctors on either side of it. It gives the next doctor's first day too, unless that's the Monday.
 - In other ways a stand-in's week is like any other that's held.

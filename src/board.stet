@@ -40,25 +40,29 @@ pub data Board {
 
 // `why_kept` is why its doctor can't give it back, if they can't. `movable` is the popular week of
 // its pair, if that can still be given another hard week. `used_for` is the popular week for which
-// its doctor has used it up.
+// its doctor has used it up. `releasable` is the popular week that it supports, unless that has
+// ended.
 pub data HeldWeek {
   holding: Holding,
   why_kept: Text?,
   movable: Week?,
+  releasable: Week?,
   used_for: Week?,
   has_ended: Bool,
   is_missable: Bool,
 }
 
 // `hard_options` are for the `movable` week if there is one, and otherwise for this one. If it's
-// locked, all the `spare` weeks are too late for it. `holder` is for managers, and has the name and
-// address of its doctor. `first_days` is empty unless this person could give the week a stand-in.
-// `other_days` are those to which they could change its stand-in's first day.
+// locked, all the `spare` weeks are too late for it. `holder` has the name and address of its
+// doctor, and like `is_holder_disabled` is for managers. `first_days` is empty unless this person
+// could give the week a stand-in. `other_days` are those to which they could change its stand-in's
+// first day.
 pub data WeekDetails {
   is_manager: Bool,
   listed: ListedWeek,
   held: HeldWeek?,
   holder: Text?,
+  is_holder_disabled: Bool,
   hard_options: List<HardChoice>,
   spare: List<Week>,
   first_days: List<Date>,
@@ -99,6 +103,10 @@ spec fn offers_what_works(db: State, shown: HeldWeek, this_week: Week) -> Bool {
   releasing.is_up_to_date(shown.holding, db, this_week)
     and (shown.why_kept is none) == releasing.can_give_back(shown.holding, this_week)
     and (shown.used_for is not none) == rota.is_used_up(db, doctor_id, week)
+    and shown.releasable == match effect {
+      :releases(earned) | :excuses(earned) if earned >= this_week => some(earned)
+      else => none
+    }
     and shown.has_ended == (week < this_week)
     and shown.is_missable == releasing.can_be_missed(db, week, this_week)
     and if db.is_valid() {
@@ -234,6 +242,7 @@ pub fn details_in(db: State, accounts: Members, user: User, now: Now, day: Date)
     listed: listed(db, user, wanted, posting, this_week, spare),
     held: held_week,
     holder: holder_for_manager(db, accounts, user, wanted),
+    is_holder_disabled: is_holder_disabled(db, accounts, user, wanted),
     hard_options: hard_options(db, user, held_week?.movable else wanted, this_week),
     spare,
     first_days: if can_cover(db, user, wanted, this_week) {
@@ -272,6 +281,12 @@ fn holder_for_manager(db: State, accounts: Members, user: User, week: Week) -> T
     .map(booking => access.name_and_address(db, accounts, user, booking.doctor_id))
 }
 
+fn is_holder_disabled(db: State, accounts: Members, user: User, week: Week) -> Bool {
+  access.is_manager(user)
+    and db.bookings.get(week) is some(booking)
+    and accounts.get(booking.doctor_id)?.disabled == true
+}
+
 fn held(db: State, week: Week, booking: Booking, this_week: Week) -> HeldWeek {
   HeldWeek {
     holding: releasing.holding(week, booking, this_week),
@@ -279,6 +294,10 @@ fn held(db: State, week: Week, booking: Booking, this_week: Week) -> HeldWeek {
     movable: match booking.pairing {
       :supports(popular) if week > this_week => popular
       :earned_by(hard) if hard > this_week => week
+      else => none
+    },
+    releasable: match booking.pairing {
+      :supports(popular) if popular >= this_week => popular
       else => none
     },
     used_for: rota.used_for(db, booking.doctor_id, week),

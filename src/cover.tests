@@ -40,7 +40,12 @@ pub fn march_offer(day: Int) -> Seen<Offer> {
 pub fn reserving_march(day: Int) -> ExportCall<()> { Server.reserving.reserve(march_offer(day)) }
 
 pub fn booking(name: Str, first_day: Int, is_used_up: Bool = false) -> ExportCall<()> {
-  Server.cover.book(march_offer(first_day), person(manager(), name).id, march(first_day), is_used_up)
+  Server.cover.book(
+    march_offer(first_day),
+    person(manager(), name).id,
+    march(first_day),
+    is_used_up,
+  )
 }
 
 pub fn calling(day: Int) -> ExportCall<()> {

@@ -162,7 +162,12 @@ view ChangeDay(details: WeekDetails, held: HeldWeek) {
   if holding.effect is :releases(popular) | :excuses(popular) {
     <p class="alert warning">
       "The first day can't be after Thursday while this week supports {popular.dates()}. "
-      "For a later day, release that week first, or release this one and book it again."
+      if held.releasable is not none {
+        "For a later day, release that week first, or release this one and book it again."
+      } else {
+        "For a later day, release this week and book it again."
+      }
+      if details.is_holder_disabled { " To book the same doctor, first enable them under People." }
     </p>
   }
 }
