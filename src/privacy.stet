@@ -35,6 +35,18 @@ proof fn same_weeks(first: List<Week>, second: List<Week>) {
   same_members_sorted(first, second, (a, b) => a < b)
 }
 
+// What a doctor has used up or has spare depends only on their own weeks.
+proof fn same_hard_weeks(was: State, db: State, id: Str) {
+  require every week: Week { was.postings.row(week) == db.postings.row(week) }
+  require every week: Week {
+    (before, after) = (was.bookings.row(week), db.bookings.row(week))
+    before == after or (before?.doctor_id != id and after?.doctor_id != id)
+  }
+
+  claim every hard: Week { rota.used_for(was, id, hard) == rota.used_for(db, id, hard) }
+  claim every hard: Week { rota.is_spare(was, id, hard) == rota.is_spare(db, id, hard) }
+}
+
 pub fn details_hide_pairs(
   edit db: State,
   accounts: Members,
@@ -52,10 +64,7 @@ pub fn details_hide_pairs(
   after = outcome(() => board.details_in(db, accounts, user, now, day))
 
   // The last of these steps needs `--thorough`, unless its proof is in proofs/found.
-  prove every hard: Week {
-    rota.is_spare(was, user.id, hard) == rota.is_spare(db, user.id, hard)
-  }
-
+  proof same_hard_weeks(was, db, user.id)
   prove every held: Week {
     was.bookings.row(held)?.doctor_id == db.bookings.row(held)?.doctor_id
   }
@@ -97,6 +106,7 @@ pub fn board_hides_pairs(
   before = outcome(() => board.upcoming(user, db, now))
   if not pair_secretly(edit db, user, week, other) { return proof_only(true) }
   after = outcome(() => board.upcoming(user, db, now))
+  proof same_hard_weeks(was, db, user.id)
   proof same_weeks(rota.spare_weeks(was, user.id), rota.spare_weeks(db, user.id))
   proof same_weeks(rota.spent_weeks(was, user.id), rota.spent_weeks(db, user.id))
   proof_only(identical(before, after))
@@ -115,6 +125,7 @@ pub fn stays_hide_pairs(
   before = outcome(() => stays.mine(user, db, now))
   if not pair_secretly(edit db, user, week, other) { return proof_only(true) }
   after = outcome(() => stays.mine(user, db, now))
+  proof same_hard_weeks(was, db, user.id)
   proof same_weeks(rota.weeks_of(was, user.id), rota.weeks_of(db, user.id))
 
   // Taken whole, this reply is too much for the prover.
@@ -128,9 +139,14 @@ pub fn stays_hide_pairs(
     }
   }
 
+  prove every hard: Week {
+    rota.is_spent(was, user.id, hard) == rota.is_spent(db, user.id, hard)
+  }
+
   prove if before is :replied(a) and after is :replied(b) { a.cottage_notes == b.cottage_notes }
   prove if before is :replied(a) and after is :replied(b) { a.coming == b.coming }
   prove if before is :replied(a) and after is :replied(b) { a.worked == b.worked }
   prove if before is :replied(a) and after is :replied(b) { a.pairs == b.pairs }
+  prove if before is :replied(a) and after is :replied(b) { a.idle == b.idle }
   proof_only(identical(before, after))
 }

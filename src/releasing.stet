@@ -37,7 +37,7 @@ fn Holding.weeks_freed(self) -> List<Week> {
 // Whether a change did all that its warning said, and nothing else to any week. This doesn't call
 // `holding`, so a mistake there can't change the promise along with the code.
 spec fn came_true(warned: Holding, before: State, after: State) -> Bool {
-  every week: Week {
+  as_warned = every week: Week {
     (was, now) = (before.bookings.row(week), after.bookings.row(week))
     was_theirs = was?.doctor_id == warned.doctor_id
     if week == warned.week or warned.effect == :releases(week) {
@@ -46,11 +46,13 @@ spec fn came_true(warned: Holding, before: State, after: State) -> Bool {
       was_theirs
         and now == Booking { doctor_id: warned.doctor_id, pairing: :excused_from(warned.week) }
     } else if warned.effect == :spares(week) {
-      was_theirs and rota.is_spare(after, warned.doctor_id, week)
+      was_theirs
     } else {
       now == was
     }
   }
+
+  as_warned and if warned.effect is :spares(hard) { rota.is_spare(after, warned.doctor_id, hard) }
 }
 
 // Freeing a week doesn't reopen its call for cover.

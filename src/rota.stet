@@ -35,8 +35,8 @@ pub spec fn is_used_up(db: State, doctor_id: Str, hard: Week) -> Bool {
   any popular: Week { stands_for(db, doctor_id, popular, hard) }
 }
 
-fn stands_for(db: State, doctor_id: Str, popular: Week, hard: Week) -> Bool {
-  db.bookings.get(popular) is some(held)
+spec fn stands_for(db: State, doctor_id: Str, popular: Week, hard: Week) -> Bool {
+  db.bookings.row(popular) is some(held)
     and held.doctor_id == doctor_id
     and held.pairing == :excused_from(hard)
 }
@@ -45,8 +45,12 @@ fn stands_for(db: State, doctor_id: Str, popular: Week, hard: Week) -> Bool {
 pub fn used_for(db: State, doctor_id: Str, hard: Week) -> Week? {
   claim (result is not none) == is_used_up(db, doctor_id, hard)
   claim if result is some(popular) { stands_for(db, doctor_id, popular, hard) }
+  claim every popular: Week {
+    if stands_for(db, doctor_id, popular, hard) { result is some(first) and first <= popular }
+  }
 
-  db.paid_for(doctor_id, hard).first_where(popular => stands_for(db, doctor_id, popular, hard))
+  db.paid_for(doctor_id, hard)
+    .first_where(popular => db.bookings.get(popular)?.pairing == some(:excused_from(hard)))
 }
 
 // All the weeks that a doctor holds or has worked, in order.
@@ -349,6 +353,13 @@ pub fn release(edit db: State, week: Week, this_week: Week) {
       db.bookings.row(other)?.doctor_id
         == if is_released { none } else { (old db).bookings.row(other)?.doctor_id }
     }
+  }
+
+  // A popular week that's freed uses nothing up.
+  claim if (old db).is_valid()
+      and (old db).bookings.row(week) is some(held)
+      and held.pairing is :earned_by(hard) {
+    not is_used_up(db, held.doctor_id, hard)
   }
 
   booking = db.bookings.get(week) else return

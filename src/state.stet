@@ -386,11 +386,12 @@ pub State is saved_state.Stored {
 
     checks.guard_rule("each popular week has a hard week of its own", paired)
 
-    paid_once = after.bookings.all_changes(before.bookings, (week, _, now) => {
-      held = now else return true
-      hard = held.paid_by() else return true
-      after.paid_for(held.doctor_id, hard).all(popular => popular == week)
-    })
+    // At a start every row is new, and the proof can only follow a walk of them.
+    paid_once = if before.bookings.size() == 0 {
+      after.are_all_paid_for_alone()
+    } else {
+      after.bookings.all_changes(before.bookings, (week, _, _) => after.is_paid_for_alone(week))
+    }
 
     checks.guard_rule("a hard week pays for only one of a doctor's popular weeks", paid_once)
 
@@ -434,14 +435,39 @@ fn State.is_sound(self, week: Week) -> Bool {
 }
 
 pub spec fn State.is_valid(self) -> Bool {
-  every week: Week { @is_sound(week) and @is_paid_for_alone(week) }
+  are_sound = every week: Week { @is_sound(week) }
+  are_sound and every first: Week {
+    every second: Week { not @share_hard_week(first, second) }
+  }
+}
+
+fn State.are_all_paid_for_alone(self) -> Bool {
+  claim every first: Week {
+    every second: Week {
+      if result { not @share_hard_week(first, second) }
+    }
+  }
+
+  @bookings.all().keys().all(week => @is_paid_for_alone(week))
 }
 
 // Whether no other week of its doctor's was paid for by the same hard week.
-spec fn State.is_paid_for_alone(self, week: Week) -> Bool {
-  held = @bookings.row(week) else return true
+fn State.is_paid_for_alone(self, week: Week) -> Bool {
+  claim every other: Week {
+    if result { not @share_hard_week(week, other) }
+  }
+
+  held = @bookings.get(week) else return true
   hard = held.paid_by() else return true
-  every other: Week { other == week or not @has_paid(held.doctor_id, hard, other) }
+  @paid_for(held.doctor_id, hard).all(popular => popular == week)
+}
+
+spec fn State.share_hard_week(self, first: Week, second: Week) -> Bool {
+  (a, b) = (@bookings.row(first), @bookings.row(second))
+  first != second
+    and a?.doctor_id == b?.doctor_id
+    and a?.paid_by() is not none
+    and a?.paid_by() == b?.paid_by()
 }
 
 pub proof fn new_state_is_valid() { claim State {}.is_valid() }

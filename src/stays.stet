@@ -8,7 +8,8 @@ import ./rota
 import ./state { State }
 
 // The names are those of the doctors in the weeks before and after, if they're someone else. Only a
-// stand-in has a `first_day`. `next_starts` is the next week's, unless that's its Monday.
+// stand-in has a `first_day`. `next_starts` is the next week's, unless that's its Monday. A hard
+// week `is_idle` if it unlocks nothing, since it's `used_for` that popular week or starts too late.
 pub data Stay {
   key week: Week,
   kind: Kind,
@@ -17,20 +18,19 @@ pub data Stay {
   follows: Text?,
   hands_over_to: Text?,
   next_starts: Date?,
+  paired_with: Week?,
+  is_idle: Bool,
+  used_for: Week?,
 }
 
 // A hard week, with the popular one that it supports, if any.
 pub data Pair { key hard: Week, popular: Week? }
 
-// A hard week that unlocks nothing, since it was used up for that popular week, or else since its
-// first day is too late.
-pub data IdleWeek { key week: Week, used_for: Week? }
-
 // `pairs` leaves out those whose two weeks have both ended. `idle` leaves out none.
 pub data Stays {
   this_week: Week,
   pairs: List<Pair>,
-  idle: List<IdleWeek>,
+  idle: List<Stay>,
   coming: List<Stay>,
   worked: List<Stay>,
   cottage_notes: Text?,
@@ -63,25 +63,19 @@ export query mine(user: User, db: State, now: Now) -> Stays {
   this_week = week_at(now)
   stays = rota.weeks_of(db, user.id).map(week => stay(db, user, week))
   pairs = stays
-    .filter(it => earns(db, user, it.week))
-    .map(it => Pair { hard: it.week, popular: db.bookings.get(it.week)?.partner() })
+    .filter(it => it.kind is :hard and not it.is_idle)
+    .map(it => Pair { hard: it.week, popular: it.paired_with })
 
   Stays {
     this_week,
     pairs: pairs.filter(
       pair => pair.hard >= this_week or (pair.popular else this_week) >= this_week
     ),
-    idle: stays
-      .filter(it => it.kind is :hard and not earns(db, user, it.week))
-      .map(it => IdleWeek { week: it.week, used_for: rota.used_for(db, user.id, it.week) }),
+    idle: stays.filter(it => it.is_idle),
     coming: stays.filter(it => it.week >= this_week),
     worked: stays.filter(it => it.week < this_week),
     cottage_notes: access.cottage_notes(db, user, this_week),
   }
-}
-
-fn earns(db: State, user: User, hard: Week) -> Bool {
-  rota.is_spare(db, user.id, hard) or rota.is_spent(db, user.id, hard)
 }
 
 fn stay(db: State, user: User, week: Week) -> Stay {
@@ -94,6 +88,11 @@ fn stay(db: State, user: User, week: Week) -> Stay {
     follows: colleague(db, user, Week.of(Int(week) - 1)),
     hands_over_to: colleague(db, user, Week.of(Int(week) + 1)),
     next_starts: late_start(db, Week.of(Int(week) + 1)),
+    paired_with: db.bookings.get(week)?.partner(),
+    is_idle: posting.kind is :hard
+      and not rota.is_spare(db, user.id, week)
+      and not rota.is_spent(db, user.id, week),
+    used_for: rota.used_for(db, user.id, week),
   }
 }
 

@@ -64,9 +64,9 @@ view MyWeeksLayout(children: view()) in Shell {
           </p>
         }
         for pair in @mine.pairs { <PairRow pair={pair}/> }
-        for idle in @mine.idle {
+        for stay in @mine.idle {
           <p class="alert idle">
-            {why_idle(idle.week, idle.used_for, has_ended: idle.week < @mine.this_week)}
+            {why_idle(stay.week, stay.used_for, has_ended: stay.week < @mine.this_week)}
           </p>
         }
         if @mine.cottage_notes is some(notes) and not notes.is_blank() {
