@@ -1,4 +1,5 @@
 // Each person's letters go in the order of the changes, and say when those were made.
+import tasks
 import server/scenarios { Checkpoint, PeerResponse, checkpoint, kill, set_peer, start, wait }
 import ./cover { booking, calling, march_week, post_march, reserving_march, wait_until }
 import ./first_day { changing_day }
@@ -6,6 +7,7 @@ import ./letters { letter_to }
 import ./main { play }
 import ./people { doctor }
 import ./releasing { giving_back, releasing }
+import ./history
 
 with scenarios
 
@@ -135,4 +137,19 @@ test "whatever the relay does, each person gets their letters in the order of th
 // The time of day, that many minutes after the scene began.
 fn time_at(minute: Int) -> Text {
   "{(9 + minute / 60).zero_pad(2)}:{(minute % 60).zero_pad(2)}"
+}
+
+test "letters about changes that are made at once go in the order that the history has them" {
+  play(() => {
+    (mo, _) = (post_march(:ordinary, [1, 8, 15]), doctor("Bo"))
+    (since, bookings) = (checkpoint(), [2, 9, 16].map(day => booking("Bo", day)))
+    simulate(only: [], () => {
+      _ = tasks.map_index(3, i => mo.post_call(bookings[i]).status())
+    })
+
+    wait(1m)
+    (sent, made) = (letters_to("Bo", since), mo.send(Server.history.recent()).reversed())
+    expect sent.size == 3
+    for i, entry in made { expect sent[i].contains(entry.weeks) }
+  })
 }
