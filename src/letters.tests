@@ -10,7 +10,7 @@ import ./cover {
   reserving_march, wait_until,
 }
 import ./mail_order { letters_to }
-import ./main { play, play_upgrade }
+import ./main { play, scene_settings, upgraded_main }
 import ./people { disabling, doctor, invited, person }
 import ./releasing { giving_back, marking_missed, releasing, warning_in }
 import ./season {
@@ -229,7 +229,8 @@ pub fn leave_old_letters() {
 }
 
 test "letters that an earlier release left are sent in order too, each with its own time" {
-  play_upgrade(() => {
+  given = scene_settings()
+  scenarios.run(upgraded_main, autostart: false, settings: given.map(it => it[..]), () => {
     since = checkpoint()
     set_peer("smtp", :status(451))
     start([])

@@ -8,13 +8,8 @@ pub fn play(scene: fn()) {
   scenarios.run(main, settings: given.map(it => it[..]), scene)
 }
 
-// The scene calls `start`, once, and the server then finds letters that an earlier release left.
-pub fn play_upgrade(scene: fn()) {
-  given = scene_settings()
-  scenarios.run(upgraded_main, autostart: false, settings: given.map(it => it[..]), scene)
-}
-
-fn upgraded_main() -> u8 {
+// Finds letters that an earlier release left, each time that it starts.
+pub fn upgraded_main() -> u8 {
   save_as_earlier_release() catch e { panic("{e}") }
   main()
 }
@@ -27,7 +22,7 @@ fn save_as_earlier_release() {
   }
 }
 
-fn scene_settings() -> List<Text> {
+pub fn scene_settings() -> List<Text> {
   [
     "ADMIN_EMAIL=mo@example.com",
     "ADMIN_PASSWORD=a-password",
