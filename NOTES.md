@@ -1,7 +1,7 @@
 # Notes
 
 ## Open questions
-None.
+- **Should a doctor be able to answer a call for a hard week that they've used up?** The owner asks that whoever "reserves, answers or books" such a week be told first that it unlocks nothing. But a doctor who has held a week can't answer a call for it, and anyone who has used one up has held it. So today they're refused, and can only reserve it or be booked.
 
 ## Rules that always hold
 ### Who may do what
@@ -42,7 +42,7 @@ None.
 - A pair that was saved more than 52 weeks apart stands, and can only be changed to a week within the limit.
 - A manager can release any week that hasn't ended, with the same effect on its pair as giving it back.
 - A popular week that stands when its hard week is released, or its doctor is disabled, has used that hard week up for that doctor. They can take it again, but it unlocks nothing for them and isn't offered for a pair. It works as usual for any other doctor. A release from before this rule used nothing up.
-- Whoever reserves or books a week that its doctor has used up is told so first, and is refused if their screen was out of date about that. That doctor can't answer a call for it, since they've held it.
+- Whoever reserves or books a week that its doctor has used up is told so first, and is refused if their screen was out of date about that.
 - A popular week that a manager cuts short doesn't use up its hard week, since that's for a doctor who couldn't work it. That's so even if the hard week was released first.
 - A doctor who is disabled keeps the present week until a manager releases it, and islanders are told of them as before. That includes a stand-in whose first day hasn't come. The warning for disabling them names that week and says so. If the warning is out of date, nothing changes.
 - A hard week counts as worked until it's marked as missed, so its doctor can spend it or move a pair to it meanwhile.

@@ -26,7 +26,7 @@ pub data Stay {
 // A hard week, with the popular one that it supports, if any.
 pub data Pair { key hard: Week, popular: Week? }
 
-// `pairs` leaves out those whose two weeks have both ended. `idle` leaves out none.
+// `pairs` leaves out those whose two weeks have both ended, but `idle` has even a week that has.
 pub data Stays {
   this_week: Week,
   pairs: List<Pair>,
