@@ -1,80 +1,86 @@
 # Notes
 
-## Open questions
-- **Should a doctor be able to answer a call for a hard week that they've used up?** The owner asks that whoever "reserves, answers or books" such a week be told first that it unlocks nothing. But a doctor who has held a week can't answer a call for it, and anyone who has used one up has held it. So today they're refused, and can only reserve it or be booked.
+There are no open questions about the spec.
 
 ## Rules that always hold
 ### Who may do what
 - **A visitor** is anyone who hasn't signed in, such as an islander. They see which weeks have a doctor coming and from which day, the island's name and the surgery's number. They change nothing.
-- **A doctor** also sees how each week is marked, its note and who holds it. They reserve, pair and give back their own weeks, and nobody else's, and answer calls for cover. Doctors see each other's names. They see the cottage's notes while they hold any week that hasn't ended, however far off it is.
-- **A manager** posts, marks and withdraws weeks, releases a doctor's week, marks a hard week as missed, calls for cover, cancels a call, books a stand-in, changes a stand-in's first day, edits the practice's details, reads the history of the weeks, invites people and disables them. They never take a week themselves, and only give one to a doctor by booking a stand-in.
+- **A doctor** also sees how each week is marked, its note, who holds it and a stand-in's first day, but not how another doctor's weeks are paired. They reserve, pair and give back only their own weeks, and answer calls for cover. They see the cottage's notes while they hold any week that hasn't ended, however far off it is.
+- **A manager** posts, marks and withdraws weeks, releases a doctor's week, marks a hard week as missed, makes and cancels calls for cover, books a stand-in, changes a first day, edits the practice's details, reads the history, and invites and disables people. They never take a week themselves, and only give one to a doctor by booking a stand-in.
 - **Nobody joins** without a manager's invitation.
+- **Visitors** never see a doctor's name or a call for cover, and can't tell which doctor holds a week. Mail that names a doctor only goes to someone who is a manager when it's sent.
+- **Only managers** see other people's email addresses.
 
 ### The weeks
 1. Two doctors never hold the same week, and reserving a week never takes it from someone else.
 2. Every popular week that a doctor holds is paired with a hard week that the same doctor holds. The exceptions are a stand-in's, which uses no hard week, and one that had begun when the manager released its hard week, or marked it as missed.
 3. One hard week never pays for two of a doctor's popular weeks, even if it's taken again.
-4. Giving back a hard week releases its popular week too, and the doctor is warned of that first.
-5. Only a posted week can be held, and it can't be marked differently or withdrawn while it's held.
-6. Nobody but a stand-in gets a week that has begun, and a doctor can't give one back. No week that has ended loses its doctor, except a hard week that a manager marks as missed in the eight weeks after it ends.
-7. Visitors never see a doctor's name, and can't tell which doctor holds a week. Mail that names a doctor only goes to someone who is a manager when it's sent.
-8. No pair is made or changed so that its hard week begins more than 52 weeks after its popular week.
-9. A hard week that's marked as missed unlocks nothing.
-10. Only managers see other people's email addresses.
-11. A doctor only becomes a stand-in at short notice, which is for this week or one of the next two, and only if a manager booked them or called for cover.
-12. A hard week whose first day is after Thursday never supports a popular week.
-13. Islanders are never told that a stand-in is here before their first day, or who it is. They never see a call for cover.
-14. Only a manager changes a first day, and only to a day of that week that hasn't passed.
-15. The stand-in keeps the week whose first day is changed.
-16. Nobody is sent an email about a change to the weeks after the one about a later change.
+4. A hard week supports no popular week if it's marked as missed, or if its first day is after Thursday.
+5. No pair is made or changed so that its hard week begins more than 52 weeks after its popular week.
+6. Giving back a hard week releases its popular week too, and the doctor is warned of that first.
+7. Only a posted week can be held, and it can't be marked differently or withdrawn while it's held.
+8. Nobody but a stand-in gets a week that has begun, and a doctor can't give one back. No week that has ended loses its doctor, except a hard week that a manager marks as missed in the eight weeks after it ends.
+9. A doctor only becomes a stand-in at short notice, which is for this week or one of the next two, and only if a manager booked them or called for cover.
+10. Only a manager changes a first day, and only to a day of that week that hasn't passed. The stand-in keeps the week.
+11. Islanders are never told that a stand-in is here before their first day.
+12. Nobody is sent an email about a change to the weeks after the one about a later change.
 
 ## Other rules
-- The public page has no free text but the island's name, since a notice could name a doctor. A week that isn't posted shows there as having no doctor.
-- Another doctor sees who holds a week, but not how it's paired.
-- People may share a name, and change their own. So a manager gets the doctor's email address, in brackets after the name, in the mail about a week that's given back, in the history, on a held week's sheet, and in the warnings for releasing it or marking it as missed.
-- The history shows the latest 1,000 entries, and doesn't say which manager released a week.
+### Screens that are out of date
+- A request is refused, and nothing changes, if what the person was shown for that decision has since changed. That covers a week's mark and note (only its mark, for a call), the note of a hard week that's reserved for a pair, whether the doctor has used the week up, a stand-in and their first day, and the warning for freeing a week or disabling a doctor.
+
+### Posting
+- A week runs from Monday to Sunday. Weeks and days begin at midnight in Scotland.
+- Weeks can be posted from this one until three years ahead. The form starts with the first 26 weeks after this one that aren't posted. It suggests June to August as popular, and November to February as hard to fill.
+- A week's note can change while it's held, and its doctor isn't told.
+
+### Pairs
+- The hard week may come any time before its popular week, and the two can be reserved in one step. A spare hard week never expires.
+- A hard week that's too late for a popular week isn't offered for it, and doesn't unlock it. A doctor is told if their spare hard weeks are all too late, or if they've spent some and have none spare.
+- A doctor can move a popular week to another hard week, until its present one begins. A pair that an earlier version saved more than 52 weeks apart stands until it's changed.
 - A doctor can reserve, change a pair or answer a call 250 times in any seven days. Moving a pair to a week that they didn't hold counts twice. Giving back has no limit, and being booked or having a first day changed doesn't count.
-- A week runs from Monday to Sunday, and begins at midnight in Scotland.
-- Weeks can be posted from this one until three years ahead, and the form starts at next Monday. June to August is suggested as popular, and November to February as hard to fill.
-- A week's note can change while it's held, and its doctor isn't told. A doctor who would reserve a week from a screen with an old note is asked to look again, and nothing changes. That includes a hard week that's reserved in making or changing a pair.
-- The hard week may come any time before its popular week, and the two can be reserved in one step.
-- A hard week that's too late for a popular week isn't offered for it, and doesn't unlock it. A doctor whose spare hard weeks are all too late for it is told so.
-- A pair that was saved more than 52 weeks apart stands, and can only be changed to a week within the limit.
-- A manager can release any week that hasn't ended, with the same effect on its pair as giving it back.
-- A popular week that stands when its hard week is released, or its doctor is disabled, has used that hard week up for that doctor. They can take it again, but it unlocks nothing for them and isn't offered for a pair. It works as usual for any other doctor. A release from before this rule used nothing up.
-- Whoever reserves or books a week that its doctor has used up is told so first, and is refused if their screen was out of date about that.
-- A popular week that a manager cuts short doesn't use up its hard week, since that's for a doctor who couldn't work it. That's so even if the hard week was released first.
-- A doctor who is disabled keeps the present week until a manager releases it, and islanders are told of them as before. That includes a stand-in whose first day hasn't come. The warning for disabling them names that week and says so. If the warning is out of date, nothing changes.
-- A hard week counts as worked until it's marked as missed, so its doctor can spend it or move a pair to it meanwhile.
-- A manager's calendar shows the held hard weeks that ended in the last eight weeks, and who held each. They aren't counted in its figures.
-- For a manager, the present week counts as open until it has a doctor or ends, in "Next to fill", the counts and "Only open weeks". Its tile says "No doctor". A week that isn't posted isn't counted, even the present one.
-- Marking a week as missed takes it from its doctor, with the same effect on its pair as a release. The manager is first warned of that, and that it can't be undone. If the warning is out of date, nothing changes.
-- The doctor's email and the history say that the week was missed, and name a popular week that was released with it. As for a release, they don't name one that stands.
-- A doctor can move a popular week to another hard week, until its present one begins.
-- Giving back a popular week keeps its hard week, which then unlocks another.
-- A spare hard week never expires.
-- My weeks says of each hard week that a doctor holds or has worked, if it unlocks nothing, that it doesn't and why. One that's marked as missed is no longer theirs, and isn't shown.
-- A doctor who has spent hard weeks and has none spare is told that theirs are in use.
-- Managers get an email when a doctor gives a week back, and a doctor gets one when a manager releases theirs. If the relay is down or refuses one, it's tried at least hourly until it's taken.
-- An email about a week that's held up delays that person's later ones, and nobody else's. Invitations and password links don't wait for it.
-- Each email about a week gives the date and time of its change in Scotland, to the second, and is dated then.
-- Disabling a doctor releases their weeks after this one. That's so that islanders don't expect them. It also lets them off any hard week that they owe, as the manager is warned. A doctor with weeks to come can't be made a manager.
-- Managers can demote or disable each other, but not themselves.
-- An invitation still works after the manager who sent it is disabled, unless it's withdrawn under People.
+
+### Freeing a week
+- A manager can release any week that hasn't ended. Releasing a hard week, or marking it as missed, takes its popular week too unless that has begun. The manager is warned of the effect first, and that marking a week as missed can't be undone.
+- Freeing a popular week keeps its hard week, which then unlocks another.
+- A hard week counts as worked until it's marked as missed, so its doctor can spend it or move a pair to it meanwhile. After that it's no longer theirs.
+- Disabling a doctor releases their weeks after this one, which lets them off any hard week that they owe. They keep the present week until a manager releases it, even as a stand-in who hasn't arrived, and islanders go on being told of them. The warning says all of that.
+
+### Hard weeks that unlock nothing
+- A popular week that stands when its hard week is taken away has used that hard week up, for that doctor alone. They can take it again, but it unlocks nothing for them and isn't offered for a pair. Whoever reserves or books it is told so first.
+- A popular week that a manager cuts short uses nothing up, even if its hard week was released first.
+- A stand-in's hard week unlocks a popular one if their present first day is Thursday or earlier. Whoever chooses the day is told so first, and the stand-in's email says when a new day stops or starts the unlocking.
+- My weeks says why each such week of a doctor's unlocks nothing, and their calendar does until the week ends. If it's both used up and starts after Thursday, they only say that it's used up.
 
 ### Stand-ins
-- A manager can call for cover, or book a stand-in, for a posted week at short notice that has no doctor. For a popular week they're first warned that it will need no hard week, so a call from a screen with an old mark is refused.
-- Any doctor who has never held that week can answer a call, and the first gets it. Until the week begins, any doctor can still reserve it in the usual way.
-- An open call is at the top of the calendar for managers, and for the doctors who can answer it. Each of those doctors gets one email, with the dates and no names, unless they're disabled or haven't joined. One who joins or is enabled during the call sees it, but isn't emailed.
+- A manager can call for cover, or book a stand-in, for a posted week at short notice that has no doctor. For a popular week they're first warned that it will need no hard week.
+- Any doctor who has never held that week can answer a call, and the first gets it. So a doctor who has used a week up can't answer for it. Until the week begins, any doctor can also reserve it in the usual way.
+- An open call is at the top of the calendar for managers, and for the doctors who can answer it.
 - A week has one call at a time. It ends when the week gets a doctor, ends, is withdrawn or has its mark changed, or when a manager cancels it. A new note doesn't end it, and freeing the week doesn't reopen it.
-- A call's email that's still unsent is dropped once that call has ended, even if the week has a new one, or once its doctor has been disabled or made a manager.
-- A manager can book any doctor who has joined and isn't disabled, even one who has held the week before. That doctor is emailed. Managers are emailed who answered a call, with their address.
-- An answer or a booking from a screen with an old mark or note is refused. The history has each answer and booking, but not the calls.
-- Whoever answers or books gives the first day, which is any day of that week that hasn't passed in Scotland. For a hard week, they're first told that a day after Thursday unlocks nothing.
-- A manager can change a first day from the week's sheet until the week ends, even if the old day has passed. The new one is any other day of that week that hasn't passed in Scotland, and is then the first day everywhere. A week that was reserved in the usual way has none to change.
-- The stand-in gets one email with the old day and the new one, and the history gets an entry with both. A change from a screen with an old first day, or another doctor, is refused.
-- A spare hard week stops unlocking a popular one when its first day is changed to after Thursday. Unless it's used up, it unlocks one when that's changed to Thursday or earlier. The stand-in's email says when either happens.
+- A manager can book any doctor who has joined and isn't disabled, even one who has held the week before.
+- Whoever answers or books gives the first day, which is any day of that week that hasn't passed. A manager can change it until the week ends, even if the old day has passed. A week that was reserved in the usual way has none.
 - A hard week that supports a popular one can't be changed to start after Thursday. The sheet says why, and advises only what would be accepted: releasing the popular week unless it has ended, or releasing the hard week and booking it again, after enabling its doctor if need be.
-- The first day is on the week's sheet, in My weeks, in the history and in the email about the answer or the booking, and the diary file starts on it. Other doctors see it too, and so can tell that a popular week is a stand-in's.
-- Before a stand-in's first day, islanders are told that there's no doctor now, and when one arrives. "There's cover until" stops at such a gap, but My weeks still names the doctors on either side of it. It gives the next doctor's first day too, unless that's the Monday.
-- In other ways a stand-in's week is like any other that's held.
+- The first day is on the week's sheet, in My weeks, in the history and in the emails, and the diary file starts on it. So other doctors can tell that a popular week is a stand-in's.
+- My weeks names the doctors before and after each week, even across the gap before a stand-in arrives. It gives the next doctor's first day, unless that's the Monday.
+
+### What islanders see
+- The public page has no free text but the island's name, since a notice could name a doctor. A week that isn't posted shows there as having no doctor.
+- Before a stand-in's first day, it says that there's no doctor now, and when one arrives. "There's cover until" stops at such a gap.
+
+### What managers see
+- Their calendar also shows the held hard weeks that ended in the last eight weeks, and who held each. Those aren't counted in its figures, and nor is a week that isn't posted.
+- The present week counts as open until it has a doctor or ends, in "Next to fill", the counts and "Only open weeks". Its tile says "No doctor".
+- The history shows the latest 1,000 entries. It has each answer, booking and change of first day, but not the calls, and doesn't say which manager acted.
+- People may share a name, and change their own. So a doctor's email address follows their name in a manager's mail, in the history, on a held week's sheet, and in the warnings for booking a week, releasing it or marking it as missed.
+
+### Mail
+- Managers are emailed when a doctor gives a week back or answers a call. A doctor is emailed when they're booked or given another first day, and when a week of theirs is released or marked as missed.
+- The doctor's email and the history name a popular week that was released with its hard week, but not one that stands. For a change of first day, they give the old day and the new one.
+- When a call is made, each doctor who can then answer it gets one email, with the dates and no names. One who joins or is enabled later sees the call, but isn't emailed.
+- A call's email that's still unsent is dropped once that call has ended, even if the week has a new one, or once its doctor has been disabled or made a manager.
+- An email about a week is tried at least hourly until the relay takes it. Meanwhile it delays that person's later ones, and nobody else's. Invitations and password links don't wait for it.
+- Each email about a week gives the date and time of its change in Scotland, to the second, and is dated then.
+
+### Accounts
+- Managers can demote or disable each other, but not themselves. A doctor with weeks to come can't be made a manager.
+- An invitation still works after the manager who sent it is disabled, unless it's withdrawn under People.
