@@ -4,19 +4,21 @@ import server/request_search
 import server/scenarios { TestClient, anonymous }
 import server/two_worlds
 import ../share/weeks { Kind, Week }
-import ./account { manager, signed_in }
+import ./account
 import ./board
-import ./cover { Arrival, answering, booking, calling, march_week, post_march }
-import ./first_day { changing_day }
+import ./cover { Arrival }
+import ./helpers {
+  answering, booking, calling, change_pair, changing_day, disabling, doctor, giving_back, invited,
+  manager, person, post_march, post_season, refusal, releasing_week, reserve, reserve_pair, seen_by,
+  signed_in, spend, writing_notes,
+}
 import ./main { play }
-import ./people { Departure, disabling, doctor, invited, person }
+import ./people { Departure }
 import ./posting { Marking, NewWeek }
-import ./practice { writing_notes }
-import ./releasing { Holding, giving_back, releasing, seen_by }
+import ./releasing { Holding }
 import ./reserving { HardChoice, Offer }
 import ./season {
-  change_pair, december, january, july, late_july, march_hard, march_popular, october, post_season,
-  refusal, reserve, reserve_pair, spend,
+  december, january, july, late_july, march_hard, march_popular, march_week, october,
 }
 
 // This finds each export by itself, and fails if a user can see or change what's another's, or use
@@ -280,7 +282,7 @@ fn set_up_for_search(name: Str) -> Customer {
 
   user.send(change_pair(popular, other_hard))
   user.send(giving_back(user, hard))
-  mo.send(releasing(other_hard))
+  mo.send(releasing_week(other_hard))
 
   mo.send(Server.people.invite("Late", "late-{name}@example.com", :doctor))
   late_id = person(mo, "late-{name}").id
@@ -323,5 +325,5 @@ fn pry_at_cover(outsider: TestClient) {
   _ = outsider.post_call(booking("Bo", 2))
   outsider.send(answering(2))
   _ = outsider.post_call(changing_day("Bo", 2, 3))
-  mo.send(releasing(march_week(1)))
+  mo.send(releasing_week(march_week(1)))
 }

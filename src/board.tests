@@ -1,19 +1,16 @@
 import test_tabs { BrowserTab, css, open_tab }
 import server/scenarios { becomes_true, wait }
 import ../share/weeks { Kind }
-import ./account { signed_in }
-import ./cover { booking, calling, march_week, post_march, reserving_march }
+import ./helpers {
+  booking, calling, doctor, post_march, post_season, post_weeks, releasing_week, reserve,
+  reserve_pair, reserving_march, signed_in, spend, standings,
+}
 import ./main { play }
-import ./people { doctor }
-import ./releasing { releasing }
 import ./season {
-  december, december_2028, january, january_2030, july, late_july, october, post_season, post_weeks,
-  reserve, reserve_pair, spend,
+  december, december_2028, january, january_2030, july, late_july, march_week, october,
 }
 
 with scenarios, test_tabs
-
-pub fn standings(tab: BrowserTab) -> List<Text> { tab.texts(css(".tile .standing")) }
 
 test "a doctor is told when nothing is posted, and a visitor is asked to sign in" {
   play(() => {
@@ -158,7 +155,7 @@ test "a manager's open weeks are exactly the posted ones that have no doctor and
       _ = post_march(kind, [monday])
       if filling is :called { mo.send(calling(monday)) }
       if filling is :held | :released { mo.send(booking("Ann", monday + 3)) }
-      if filling is :released { mo.send(releasing(march_week(monday))) }
+      if filling is :released { mo.send(releasing_week(march_week(monday))) }
       if filling is not :held and monday + 6 >= today { gaps.push((monday, kind)) }
     }
 

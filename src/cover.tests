@@ -1,79 +1,23 @@
 import calls { Edit, ExportCall }
 import tasks
 import test_tabs { BrowserTab, css, open_tab }
-import time
 import server/scenarios { TestClient, anonymous, becomes_true, checkpoint, wait }
 import ../share/weeks { Kind, Week, week_of }
-import ./account { manager, signed_in }
-import ./board { standings }
-import ./island { headline }
-import ./letters { letter_to }
-import ./main { play }
-import ./people { disabling, doctor, invited, person }
-import ./posting { Marking, NewWeek }
-import ./practice { writing_notes }
-import ./releasing { giving_back, held_weeks, marking_missed, releasing, warning_in }
-import ./season {
-  change_pair, december, july, late_july, post_weeks, refusal, reserve, reserve_pair, spend,
+import ./account
+import ./board
+import ./helpers {
+  CallEnd, add_di_and_ed, answering, booking, calling, change_pair, days_offered, doctor,
+  edit_march, end_call, giving_back, headline, held_weeks, history_lines, invited, letter_to,
+  manager, march_offer, marking_missed, person, post_march, post_weeks, refusal, releasing_week,
+  reserve, reserve_pair, reserving_march, signed_in, spend, standings, warning_in, writing_notes,
 }
+import ./main { play }
+import ./people
+import ./posting { Marking, NewWeek }
+import ./season { december, july, late_july, march, march_week, wait_until }
 import ./stays
 
 with scenarios
-
-// Scenes begin on Monday 1 March 2027. These helpers name a week by a day of that month.
-pub fn march(day: Int) -> Date { Date.of(2027, 3, day) else never }
-pub fn march_week(day: Int) -> Week { week_of(march(day)) else never }
-
-// Returns the manager.
-pub fn post_march(kind: Kind, days: [Int]) -> TestClient {
-  mo = manager()
-  mo.send(Server.posting.post(days.map(day => NewWeek { week: march_week(day), kind })))
-  mo
-}
-
-// The week as it's posted now.
-pub fn march_offer(day: Int) -> Seen<Offer> {
-  listed = manager().send(Server.board.details(march(day))).listed
-  Seen.of(Offer { week: listed.week, kind: listed.kind, note: listed.note })
-}
-
-pub fn reserving_march(day: Int) -> ExportCall<()> { Server.reserving.reserve(march_offer(day)) }
-
-pub fn booking(name: Str, first_day: Int, is_used_up: Bool = false) -> ExportCall<()> {
-  Server.cover.book(
-    march_offer(first_day),
-    person(manager(), name).id,
-    march(first_day),
-    is_used_up,
-  )
-}
-
-pub fn calling(day: Int) -> ExportCall<()> {
-  Server.cover.call(march_week(day), Seen.of(march_offer(day).value.kind))
-}
-
-pub fn answering(first_day: Int) -> ExportCall<()> {
-  Server.cover.answer(march_offer(first_day), march(first_day))
-}
-
-pub fn wait_until(moment: Str) { wait((time.parse(moment) else never) - Clock.now()) }
-
-pub fn history_lines() -> List<Text> {
-  manager().send(Server.history.recent()).map(it => "{it.doctor} | {it.what} | {it.weeks}")
-}
-
-// Di is disabled, and Ed has been invited but hasn't joined.
-pub fn add_di_and_ed() {
-  manager().send(disabling(invited("Di", :doctor).1))
-  manager().send(Server.people.invite("Ed", "ed@example.com", :doctor))
-  wait(1m)
-}
-
-pub fn edit_march(day: Int, kind: Kind, note: Str) {
-  was = march_offer(day).value
-  change = Edit.of(Marking { kind: was.kind, note: was.note }, Marking { kind, note })
-  _ = manager().send(Server.posting.update(was.week, change))
-}
 
 const not_short_notice = "A stand-in is only for this week, or one of the next two."
 
@@ -146,7 +90,7 @@ test "a doctor who has held a week can be booked for it again" {
   play(() => {
     (mo, ann) = (post_march(:ordinary, [8]), doctor("Ann"))
     ann.send(reserving_march(8))
-    mo.send(releasing(march_week(8)))
+    mo.send(releasing_week(march_week(8)))
     mo.send(booking("Ann", 10))
     ann.send(giving_back(ann, march_week(8)))
     expect held_weeks() == []
@@ -162,7 +106,7 @@ test "the first doctor to answer gets a week that has begun" {
     (_, ann, _, _) = (post_march(:ordinary, [8]), doctor("Ann"), doctor("Bo"), doctor("Cy"))
     ann.send(reserving_march(8))
     wait(24h * 8)
-    manager().send(releasing(march_week(8)))
+    manager().send(releasing_week(march_week(8)))
     expect refusal(signed_in("Bo"), answering(11)) == no_call
     manager().send(calling(8))
     signed_in("Bo").send(answering(11))
@@ -244,7 +188,7 @@ test "a doctor can't answer for a week that they've held, however they came to l
     }
 
     match loss {
-      :released => mo.send(releasing(week))
+      :released => mo.send(releasing_week(week))
       :went_with_hard_week => ann.send(giving_back(ann, december))
       :disabled => {
         mo.send(Server.people.disable(Seen.of(person(mo, "Ann").departure)))
@@ -264,31 +208,6 @@ test "a doctor can't answer for a week that they've held, however they came to l
     signed_in("Ann").send(answering(15))
     doctor("Bo").send(answering(8))
   })
-}
-
-pub type CallEnd = reserved | paired | moved_to | answered | booked | withdrawn | marked | cancelled
-
-// Ends the call for the hard week 8–14 Mar, and puts the week back as it was.
-pub fn end_call(how: CallEnd) {
-  (mo, ann, week) = (manager(), signed_in("Ann"), march_week(8))
-  match how {
-    :reserved => ann.send(reserving_march(8))
-    :paired => ann.send(reserve_pair(july, week))
-    :moved_to => {
-      ann.send(reserve_pair(july, december))
-      ann.send(change_pair(july, week))
-    }
-    :answered => ann.send(answering(8))
-    :booked => mo.send(booking("Ann", 8))
-    :withdrawn => {
-      mo.send(Server.posting.withdraw(week, Seen.of(Marking { kind: :hard, note: "" })))
-      _ = post_march(:hard, [8])
-    }
-    :marked => for kind in [Kind.popular, Kind.hard] { edit_march(8, kind, "") }
-    :cancelled => mo.send(Server.cover.cancel(week))
-  }
-
-  if held_weeks().has(week) { mo.send(releasing(week)) }
 }
 
 test "a call that has ended stays ended, though its week is free again" {
@@ -370,8 +289,6 @@ test "a stand-in's hard week can be marked as missed, which releases its popular
 }
 
 // ## Booking through the page
-
-pub fn days_offered(tab: BrowserTab) -> List<Text> { tab.texts(css("dialog option"))[1..] }
 
 test "a manager finds a doctor by name or address, and books them from a day that's left"
     with test_tabs {

@@ -5,38 +5,17 @@ import server/scenarios {
   TestClient, anonymous, becomes_true, checkpoint, kill, set_peer, start, wait,
 }
 import ../share/weeks { Kind, long_date }
-import ./account { manager, signed_in }
-import ./cover {
-  Arrival, answering, booking, calling, days_offered, history_lines, march, march_week, post_march,
-  reserving_march, wait_until,
-}
-import ./island { headline }
-import ./letters { letter_to }
-import ./main { play }
-import ./people { disable_as_warned, doctor, invited, person }
-import ./releasing { giving_back, held_weeks, releasing }
-import ./season {
-  change_pair, december, july, march_hard, post_weeks, refusal, reserve_pair, spend,
-}
 import ./board
+import ./helpers {
+  answering, booking, calling, change_pair, changing_day, days_offered, disable_as_warned, doctor,
+  first_day_of, giving_back, headline, held_weeks, history_lines, invited, letter_to, manager,
+  person, post_march, post_weeks, refusal, releasing_week, reserving_march, signed_in, spend,
+}
+import ./main { play }
+import ./people
+import ./season { december, july, march, march_hard, march_week, wait_until }
 
 with scenarios, test_tabs
-
-// From a screen that shows this doctor from `former`, which like `first_day` is a day of March.
-pub fn changing_day(name: Str, former: Int, first_day: Int) -> ExportCall<()> {
-  seen = Arrival {
-    week: march_week(former),
-    doctor_id: person(manager(), name).id,
-    first_day: march(former),
-  }
-
-  Server.cover.change_first_day(Seen.of(seen), march(first_day))
-}
-
-// Of the week that has this day.
-pub fn first_day_of(day: Int) -> Int? {
-  manager().send(Server.board.details(march(day))).listed.first_day.map(it => Int(it.day))
-}
 
 fn told_to_islanders() -> List<Text> {
   tab = open_tab("/", browser: "shop")
@@ -149,7 +128,7 @@ test "a change from a screen with an old day, or another doctor, is refused" {
     expect max.send(changing_day("Bo", 9, 11)) fails e and e.code == "changed_elsewhere"
     expect first_day_of(8) == 10
 
-    mo.send(releasing(march_week(8)))
+    mo.send(releasing_week(march_week(8)))
     mo.send(booking("Cy", 10))
     expect max.send(changing_day("Bo", 10, 11)) fails e and e.code == "changed_elsewhere"
     expect first_day_of(8) == 10 and history_lines().size == 4
@@ -228,7 +207,7 @@ test "it can once its popular week has been released, or paired with another" {
     (_, mo, bo) = (post_weeks([july, december]), post_march(:hard, [8]), doctor("Bo"))
     mo.send(booking("Bo", 9))
     bo.send(spend(july, march_week(8)))
-    if is_released { mo.send(releasing(july)) } else { bo.send(change_pair(july, december)) }
+    if is_released { mo.send(releasing_week(july)) } else { bo.send(change_pair(july, december)) }
     mo.send(changing_day("Bo", 9, 12))
     expect first_day_of(8) == 12 and bo.send(Server.board.upcoming()).spare == []
   })
@@ -338,7 +317,7 @@ test "a sheet that was opened before another manager's change doesn't undo it" {
     tab = max.open_tab("/weeks/2027-03-08")
     tab.type("First day", "Thursday 11 March 2027")
     if is_rebooked {
-      mo.send(releasing(march_week(8)))
+      mo.send(releasing_week(march_week(8)))
       mo.send(booking("Cy", 10))
     } else {
       mo.send(changing_day("Bo", 9, 10))
@@ -391,7 +370,7 @@ test "the sheet advises a way to a later day exactly when that would be accepted
     advice = office.texts(css("dialog .warning")).join(" ")
     office.close()
     if releases_popular {
-      is_accepted = refusal(manager(), releasing(popular)) == ""
+      is_accepted = refusal(manager(), releasing_week(popular)) == ""
         and refusal(manager(), changing_day("Bo", 16, 20)) == ""
       expect advice.contains("release that week") == is_accepted
     } else {
@@ -401,7 +380,7 @@ test "the sheet advises a way to a later day exactly when that would be accepted
       }
 
       expect advice.contains("book it again")
-      expect refusal(manager(), releasing(march_hard)) == ""
+      expect refusal(manager(), releasing_week(march_hard)) == ""
       is_used_up = popular <= march_week(today)
       expect refusal(manager(), booking("Bo", 20, is_used_up: is_used_up)) == ""
     }

@@ -2,18 +2,16 @@ import calls { ExportCall, Seen }
 import test_tabs { css }
 import server/scenarios { checkpoint, start, wait }
 import ../share/weeks { Kind }
-import ./account { manager, signed_in }
-import ./cover { answering, booking, calling, post_march }
-import ./first_day { changing_day }
-import ./main { play }
-import ./people { doctor, person }
-import ./posting { NewWeek }
-import ./releasing { giving_back, held_weeks, releasing }
-import ./reserving { HardChoice, Offer }
-import ./season {
-  change_pair, december, january, july, late_july, march_hard, october, post_season, post_weeks,
-  refusal, reserve, reserve_pair, spend,
+import ./helpers {
+  answering, booking, calling, change_pair, changing_day, doctor, giving_back, held_weeks, manager,
+  person, post_march, post_season, post_weeks, refusal, releasing_week, reserve, reserve_pair,
+  signed_in, spend,
 }
+import ./main { play }
+import ./people
+import ./posting { NewWeek }
+import ./reserving { HardChoice, Offer }
+import ./season { december, january, july, late_july, march_hard, october }
 
 with scenarios, test_tabs
 
@@ -29,7 +27,7 @@ test "a manager sees what each doctor did, newest first, and nothing that was re
     ann.send(change_pair(july, january))
     ann.send(spend(late_july, december))
     ann.send(giving_back(ann, january))
-    mo.send(releasing(late_july))
+    mo.send(releasing_week(late_july))
     tab.reload()
     cells = tab.texts(css("tbody td:not(:last-child)"))
     expect cells.chunks(3).map(row => row.join(" | ")) == [
@@ -50,7 +48,7 @@ test "the history has every week that a manager frees, by releasing one or disab
     (mo, ann) = (post_season(), doctor("Ann"))
     ann.send(reserve_pair(july, december))
     ann.send(reserve_pair(late_july, january))
-    mo.send(releasing(december))
+    mo.send(releasing_week(december))
     mo.send(Server.people.disable(Seen.of(person(mo, "Ann").departure)))
     expect mo.send(Server.history.recent())[..2].map(it => "{it.doctor} | {it.what} | {it.weeks}")
       == [

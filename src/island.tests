@@ -1,17 +1,13 @@
 import test_tabs { BrowserTab, css, open_tab }
 import server/scenarios { becomes_true, wait }
-import ./account { manager }
-import ./cover { booking, post_march, reserving_march, wait_until }
-import ./main { play }
-import ./people { doctor }
-import ./releasing { giving_back }
-import ./season {
-  december, july, march_hard, march_popular, october, post_season, reserve, reserve_pair,
+import ./helpers {
+  booking, doctor, giving_back, headline, manager, post_march, post_season, reserve, reserve_pair,
+  reserving_march,
 }
+import ./main { play }
+import ./season { december, july, march_hard, march_popular, october, wait_until }
 
 with scenarios, test_tabs
-
-pub fn headline(tab: BrowserTab) -> List<Text> { tab.texts(css(".hero hgroup > *")) }
 
 test "a new server tells islanders that no doctor is booked" {
   play(() => {

@@ -4,31 +4,23 @@ import test_tabs { css }
 import server/scenarios {
   Checkpoint, PeerResponse, anonymous, checkpoint, kill, last_as_reply, set_peer, start, wait,
 }
-import ./account { manager, signed_in }
-import ./cover {
-  CallEnd, add_di_and_ed, answering, calling, edit_march, end_call, march_week, post_march,
-  reserving_march, wait_until,
-}
-import ./mail_order { letters_to }
-import ./main { play, scene_settings, upgraded_main }
-import ./people { disabling, doctor, invited, person }
-import ./releasing { giving_back, marking_missed, releasing, warning_in }
-import ./season {
-  change_pair, december, january, july, march_hard, march_popular, october, post_season, post_weeks,
-  refusal, reserve, reserve_pair,
-}
+import ./account
 import ./board
+import ./cover
+import ./helpers {
+  CallEnd, add_di_and_ed, answering, calling, change_pair, disabling, doctor, edit_march, end_call,
+  giving_back, invited, letter_to, letters_to, manager, marking_missed, person, post_march,
+  post_season, post_weeks, refusal, releasing_week, reserve, reserve_pair, reserving_march,
+  signed_in, warning_in,
+}
 import ./island
+import ./main { play, scene_settings, upgraded_main }
+import ./people
+import ./season {
+  december, january, july, march_hard, march_popular, march_week, october, wait_until,
+}
 
 with scenarios
-
-// The first line of the only mail to them, or "" if there's none.
-pub fn letter_to(name: Str, since: Checkpoint) -> Text {
-  wait(30s)
-  sent = since.outgoing_calls("MAIL {name}@example.com")
-  expect sent.size <= 1
-  if sent.is_empty() { "" } else { copy last_as_reply(sent).body.lines()[0] }
-}
 
 test "every manager is told when a doctor gives weeks back, and no doctor is" {
   play(() => {
@@ -50,7 +42,7 @@ test "a doctor is told when a manager releases their weeks" {
     (mo, ann) = (post_season(), doctor("Ann"))
     ann.send(reserve_pair(july, december))
     since = checkpoint()
-    mo.send(releasing(december))
+    mo.send(releasing_week(december))
     expect letter_to("ann", since).contains("released you from 6–12 Dec 2027 and 5–11 Jul 2027.")
   })
 }
@@ -72,7 +64,7 @@ test "a doctor whose popular week is excused is only told of the hard one" {
     doctor("Ann").send(reserve_pair(march_popular, december))
     wait(24h * 7)
     since = checkpoint()
-    manager().send(releasing(december))
+    manager().send(releasing_week(december))
     expect letter_to("ann", since).contains("released you from 6–12 Dec 2027. ")
   })
 }
@@ -184,7 +176,7 @@ test "a doctor hears that their week was released, though the relay refused the 
     (mo, ann) = (post_season(), doctor("Ann"))
     ann.send(reserve(october))
     set_peer("smtp", :status(552))
-    mo.send(releasing(october))
+    mo.send(releasing_week(october))
     wait(5m)
     since = checkpoint()
     set_peer("smtp", :ok)
@@ -204,7 +196,7 @@ test "every letter is sent in the end, however the relay fails and for however l
     cy.send(reserve(january))
     set_peer("smtp", failure)
     ann.send(giving_back(ann, october))
-    mo.send(releasing(december))
+    mo.send(releasing_week(december))
     mo.send(Server.people.disable(Seen.of(person(mo, "Cy").departure)))
     wait(lasting)
     since = checkpoint()
@@ -258,7 +250,7 @@ test "each doctor who can answer a call gets one letter, and the managers hear w
     ann.send(reserving_march(8))
     edit_march(8, :ordinary, "Annabel is ill")
     wait(24h * 8)
-    manager().send(releasing(march_week(8)))
+    manager().send(releasing_week(march_week(8)))
     wait(1m)
     called = checkpoint()
     manager().send(calling(8))
@@ -393,7 +385,7 @@ test "whatever a manager is told of a doctor's weeks has that doctor's address b
         holder.send(giving_back(holder, march_hard))
         told.push(letter_to("mo", since))
       }
-      :released => mo.send(releasing(march_hard))
+      :released => mo.send(releasing_week(march_hard))
       :missed => mo.send(marking_missed(march_hard))
       :disabled => mo.send(Server.people.disable(Seen.of(person(mo, who).departure)))
     }

@@ -1,20 +1,15 @@
 // Each person's letters go in the order of the changes, and say when those were made.
 import tasks
 import server/scenarios { Checkpoint, PeerResponse, checkpoint, kill, set_peer, start, wait }
-import ./cover { booking, calling, march_week, post_march, reserving_march, wait_until }
-import ./first_day { changing_day }
-import ./letters { letter_to }
-import ./main { play }
-import ./people { doctor }
-import ./releasing { giving_back, releasing }
+import ./helpers {
+  booking, calling, changing_day, doctor, giving_back, letter_to, letters_to, post_march,
+  releasing_week, reserving_march,
+}
 import ./history
+import ./main { play }
+import ./season { march_week, wait_until }
 
 with scenarios
-
-// The mails that the relay has taken for them, in order.
-pub fn letters_to(name: Str, since: Checkpoint) -> List<Text> {
-  since.outgoing_calls("MAIL {name.lower_ascii()}@example.com").map(mail => copy mail.body)
-}
 
 test "after an outage and a restart, a stand-in's letters come in order, each with its own time" {
   play(() => {
@@ -27,7 +22,7 @@ test "after an outage and a restart, a stand-in's letters come in order, each wi
     wait_until("2027-03-01T09:05:00Z")
     mo.send(changing_day("Bo", 9, 10))
     wait(20m)
-    mo.send(releasing(march_week(8)))
+    mo.send(releasing_week(march_week(8)))
     wait(20m)
     mo.send(booking("Bo", 11))
     kill()
@@ -100,7 +95,7 @@ test "whatever the relay does, each person gets their letters in the order of th
           (call, words) = match turns[Int(who)] % 3 {
             0 => (booking(who.name, monday), "has booked you")
             1 => (changing_day(who.name, monday, monday + 1), "has changed your first day")
-            else => (releasing(march_week(monday)), "has released you")
+            else => (releasing_week(march_week(monday)), "has released you")
           }
 
           mo.send(call)

@@ -1,43 +1,14 @@
 import test_tabs { css }
 import server/scenarios { TestClient, anonymous, checkpoint, wait }
-import ./account { mailed_code, manager, signed_in }
-import ./cover { booking, march_week, post_march, reserving_march }
+import ./helpers {
+  booking, change_pair, disabling, doctor, held_weeks, invited, mailed_code, manager, person,
+  post_march, post_season, refusal, reserve, reserve_pair, reserving_march, signed_in, spend,
+  warning_in,
+}
 import ./main { play }
 import ./people
-import ./releasing { held_weeks, warning_in }
 import ./reset
-import ./roles { Role }
-import ./season {
-  change_pair, december, january, july, march_hard, march_popular, october, post_season, refusal,
-  reserve, reserve_pair, spend,
-}
-
-// Returns someone whom the manager has invited, and their account's id.
-pub fn invited(name: Str, role: Role) -> (TestClient, Text) {
-  (mo, since) = (manager(), checkpoint())
-  mo.send(Server.people.invite(name, "{name.lower_ascii()}@example.com", role))
-  anonymous().send(Server.reset.set_password(mailed_code(name, since), "a-password"))
-  (signed_in(name), person(mo, name).id)
-}
-
-pub fn doctor(name: Str) -> TestClient { invited(name, :doctor).0 }
-
-pub fn person(asker: TestClient, name: Str) -> Person {
-  everyone = asker.send(Server.people.list())
-  everyone.first_where(it => it.email == "{name.lower_ascii()}@example.com")
-    else panic("not listed")
-}
-
-// Disables them on a warning that's up to date.
-pub fn disable_as_warned(name: Str) {
-  mo = manager()
-  mo.send(Server.people.disable(Seen.of(person(mo, name).departure)))
-}
-
-// Disables someone who holds no weeks.
-pub fn disabling(id: Str) -> calls.ExportCall<()> {
-  Server.people.disable(Seen.of(Departure { id, weeks: [] }))
-}
+import ./season { december, january, july, march_hard, march_popular, march_week, october }
 
 test "a manager invites another, demotes them, and disables them" with scenarios, test_tabs {
   play(() => {

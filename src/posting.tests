@@ -1,11 +1,10 @@
 import test_tabs { css }
 import server/scenarios { TestClient, anonymous, wait }
 import ../share/weeks { week }
-import ./account { manager }
 import ./board
+import ./helpers { doctor, manager, post_season, refusal, reserve }
 import ./main { play }
-import ./people { doctor }
-import ./season { october, post_season, refusal, reserve }
+import ./season { october }
 
 with scenarios
 

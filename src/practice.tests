@@ -1,18 +1,11 @@
 import test_tabs { css, open_tab }
 import server/scenarios { anonymous, wait }
-import ./account { manager, signed_in }
+import ./helpers { doctor, manager, post_season, reserve, signed_in, writing_notes }
 import ./main { play }
-import ./people { doctor }
-import ./season { march_hard, post_season, reserve }
+import ./season { march_hard }
 import ./stays
 
 with scenarios, test_tabs
-
-// Saves the first notes on a new server.
-pub fn writing_notes(notes: CottageNotes) -> calls.ExportCall<Details> {
-  blank = Details { public: PublicDetails { island: "", phone: "" }, cottage_notes: "" }
-  Server.practice.update(Edit.of(blank, Details { ..blank, cottage_notes: notes }))
-}
 
 test "islanders see the island's name and the surgery's number, but not the cottage's notes" {
   play(() => {

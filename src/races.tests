@@ -2,16 +2,16 @@
 import calls { Edit, ExportCall, Seen }
 import tasks
 import server/scenarios { TestClient, wait }
-import ./account { manager, signed_in }
-import ./cover { answering, booking, calling, history_lines, march_week, post_march }
-import ./first_day { changing_day, first_day_of }
-import ./main { play }
-import ./people { disabling, doctor, invited }
-import ./posting { Marking }
-import ./releasing { held_weeks, marking_missed, releasing }
-import ./season {
-  december, july, march_hard, october, post_season, post_weeks, reserve, reserve_pair, spend,
+import ./cover
+import ./helpers {
+  answering, booking, calling, changing_day, disabling, doctor, first_day_of, held_weeks,
+  history_lines, invited, manager, marking_missed, post_march, post_season, post_weeks,
+  releasing_week, reserve, reserve_pair, signed_in, spend,
 }
+import ./main { play }
+import ./people
+import ./posting { Marking }
+import ./season { december, july, march_hard, march_week, october }
 
 with scenarios
 
@@ -55,7 +55,7 @@ test "a hard week is either spent or released" {
   play(() => {
     (mo, ann) = (post_season(), doctor("Ann"))
     ann.send(reserve(december))
-    is_hers = doctor_wins(mo, releasing(december), ann, spend(july, december))
+    is_hers = doctor_wins(mo, releasing_week(december), ann, spend(july, december))
     expect held_weeks() == if is_hers { [july, december] } else { [] }
   })
 }

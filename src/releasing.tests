@@ -3,44 +3,19 @@ import tasks
 import test_tabs { BrowserTab, css }
 import time
 import server/scenarios { TestClient, anonymous, wait }
-import ./account { manager, signed_in }
-import ./board { standings }
+import ./board
+import ./helpers {
+  change_pair, doctor, giving_back, held_weeks, manager, marking_missed, post_season, post_weeks,
+  refusal, releasing_week, reserve, reserve_pair, seen_by, signed_in, spend, standings, warning_in,
+}
+import ./island
 import ./main { play }
-import ./people { doctor }
 import ./posting { NewWeek }
 import ./reserving { Offer }
-import ./season {
-  post_weeks, change_pair, december, january, july, late_july, march_hard, march_popular, october,
-  post_season, refusal, reserve, reserve_pair, spend,
-}
+import ./season { december, january, july, late_july, march_hard, march_popular, october }
 import ./stays
-import ./island
 
 with scenarios, test_tabs
-
-pub fn seen_by(asker: TestClient, week: Week) -> Seen<Holding> {
-  Seen.of((asker.send(Server.board.details(week.monday())).held else panic("not held")).holding)
-}
-
-pub fn giving_back(asker: TestClient, week: Week) -> ExportCall<()> {
-  Server.releasing.give_back(seen_by(asker, week))
-}
-
-pub fn releasing(week: Week) -> ExportCall<()> {
-  Server.releasing.release(seen_by(manager(), week))
-}
-
-pub fn marking_missed(week: Week) -> ExportCall<()> {
-  Server.releasing.mark_missed(seen_by(manager(), week))
-}
-
-// The weeks that have a doctor, from this week on.
-pub fn held_weeks() -> List<Week> {
-  manager()
-    .send(Server.board.upcoming()).weeks
-    .filter(it => it.doctor is not none)
-    .map(it => it.week)
-}
 
 test "giving back a hard week releases its own popular week, after a warning" {
   play(() => {
@@ -115,7 +90,7 @@ test "nobody gives back another doctor's week, and only a manager releases one" 
       expect refusal(other, giving_back(ann, october)) == "You don't hold 4–10 Oct 2027."
     }
 
-    expect bo.send(releasing(october)) fails e and e.kind is :forbidden
+    expect bo.send(releasing_week(october)) fails e and e.kind is :forbidden
     expect held_weeks() == [october]
   })
 }
@@ -147,7 +122,7 @@ test "a manager can cut this week short, but can't release one that has ended" {
     wait(24h * if has_ended { 21 } else { 14 })
     office = manager().open_tab("/weeks/2027-03-15")
     expect office.is_visible("Release this week") != has_ended
-    expect refusal(manager(), releasing(march_hard)).contains("has ended") == has_ended
+    expect refusal(manager(), releasing_week(march_hard)).contains("has ended") == has_ended
     expect held_weeks() == if has_ended { [july] } else { [] }
   })
 }
@@ -156,7 +131,7 @@ test "a manager whose screen is behind doesn't release a different doctor" {
   play(() => {
     (mo, ann, bo) = (post_season(), doctor("Ann"), doctor("Bo"))
     ann.send(reserve(october))
-    meant_for_ann = releasing(october)
+    meant_for_ann = releasing_week(october)
     ann.send(giving_back(ann, october))
     expect refusal(mo, meant_for_ann) == "Nobody holds 4–10 Oct 2027 now."
     bo.send(reserve(october))
@@ -168,7 +143,7 @@ test "a manager's warning that's out of date doesn't cost a doctor a popular wee
   play(() => {
     (mo, ann) = (post_season(), doctor("Ann"))
     ann.send(reserve(december))
-    (office, unwarned) = (mo.open_tab("/weeks/2027-12-06"), releasing(december))
+    (office, unwarned) = (mo.open_tab("/weeks/2027-12-06"), releasing_week(december))
     office.click("Release this week")
     ann.send(spend(july, december))
     wait(each(0s, 15s))
@@ -189,7 +164,7 @@ test "a warning is out of date once its popular week has been swapped, or has be
     expect refusal(ann, Server.releasing.give_back(about_july)).contains("has changed since")
     expect refusal(mo, Server.releasing.release(about_july)).contains("has changed since")
 
-    frees_both = releasing(december)
+    frees_both = releasing_week(december)
     wait(24h * 7)
     expect refusal(manager(), frees_both).contains("has changed since")
     expect held_weeks() == [march_popular, december]
@@ -197,9 +172,6 @@ test "a warning is out of date once its popular week has been swapped, or has be
 }
 
 // ## The words of each warning
-
-// The question that's being asked, and the warning under it.
-pub fn warning_in(tab: BrowserTab) -> List<Text> { tab.texts(css("dialog.confirm :is(h2, p)")) }
 
 // Ann holds an ordinary week, a spare hard week and two pairs. One pair's popular week has begun.
 fn fill_the_season() {

@@ -3,16 +3,15 @@ import tasks
 import test_tabs { css }
 import server/scenarios { TestClient, anonymous, becomes_true, kill, start, wait }
 import ../share/weeks { week }
-import ./account { signed_in }
-import ./board { standings }
+import ./helpers {
+  change_pair, doctor, giving_back, held_weeks, offer, post_season, post_weeks, refusal, reserve,
+  reserve_pair, signed_in, spend, standings,
+}
 import ./main { play }
-import ./people { doctor }
 import ./posting { Marking }
-import ./releasing { giving_back, held_weeks }
 import ./season {
-  change_pair, december, december_2028, hard_52_after_july, hard_53_after_july, january,
-  january_2030, july, july_2028, late_july, march_hard, march_popular, october, offer, post_season,
-  post_weeks, refusal, reserve, reserve_pair, spend,
+  december, december_2028, hard_52_after_july, hard_53_after_july, january, january_2030, july,
+  july_2028, late_july, march_hard, march_popular, october,
 }
 
 with scenarios

@@ -1,10 +1,8 @@
-// A small season for the scenes to use, and the calls that they make most.
-import calls { ExportCall, Seen }
-import server/scenarios { TestClient }
-import ../share/weeks { Kind, Week, week }
-import ./account { manager }
-import ./posting { NewWeek }
-import ./reserving { HardChoice, Offer }
+// The weeks and days that the scenes use.
+import time
+import time { Date }
+import server/scenarios { wait }
+import ../share/weeks { Kind, Week, week, week_of }
 
 // Scenes begin on 1 March 2027, so March's weeks are for those in which time passes.
 pub const march_popular = week("2027-03-08")
@@ -20,6 +18,8 @@ const marks: List<(Week, Kind)> = [
   (october, :ordinary), (december, :hard), (january, :hard),
 ]
 
+pub const season_weeks: List<Week> = marks.map(mark => mark.0)
+
 // These aren't in the season, so a scene posts those that it needs.
 pub const hard_52_after_july = week("2028-07-03")
 pub const hard_53_after_july = week("2028-07-10")
@@ -32,49 +32,12 @@ const later_marks: List<(Week, Kind)> = [
   (december_2028, :hard), (january_2030, :hard),
 ]
 
-fn kind_of(wanted: Week) -> Kind {
+pub fn kind_of(wanted: Week) -> Kind {
   (marks + later_marks).first_where(mark => mark.0 == wanted)?.1 else :ordinary
 }
 
-// Posts these weeks, and returns the manager.
-pub fn post_weeks(posted: [Week]) -> TestClient {
-  mo = manager()
-  mo.send(Server.posting.post(posted.map(it => NewWeek { week: it, kind: kind_of(it) })))
-  mo
-}
+// Scenes begin on Monday 1 March 2027. These helpers name a week by a day of that month.
+pub fn march(day: Int) -> Date { Date.of(2027, 3, day) else never }
+pub fn march_week(day: Int) -> Week { week_of(march(day)) else never }
 
-pub fn post_season() -> TestClient { post_weeks(marks.map(mark => mark.0)) }
-
-pub fn offer(wanted: Week) -> Seen<Offer> {
-  Seen.of(Offer { week: wanted, kind: kind_of(wanted), note: "" })
-}
-
-pub fn reserve(wanted: Week) -> ExportCall<()> { Server.reserving.reserve(offer(wanted)) }
-
-// Reserves both weeks at once.
-pub fn reserve_pair(popular: Week, hard: Week) -> ExportCall<()> {
-  Server.reserving.reserve_popular(offer(popular), HardChoice {
-    week: hard,
-    is_new: true,
-    note: "",
-  })
-}
-
-// Reserves a popular week with a hard one that's already held.
-pub fn spend(popular: Week, hard: Week) -> ExportCall<()> {
-  Server.reserving.reserve_popular(offer(popular), HardChoice {
-    week: hard,
-    is_new: false,
-    note: "",
-  })
-}
-
-pub fn change_pair(popular: Week, hard: Week, is_new: Bool = true) -> ExportCall<()> {
-  Server.reserving.change_hard_week(popular, HardChoice { week: hard, is_new, note: "" })
-}
-
-// Returns what the person is told, or "" if the call succeeds.
-pub fn refusal(asker: TestClient, call: ExportCall<()>) -> Text {
-  asker.send(call) catch error { return error.message }
-  ""
-}
+pub fn wait_until(moment: Str) { wait((time.parse(moment) else never) - Clock.now()) }

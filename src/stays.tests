@@ -1,13 +1,8 @@
 import test_tabs { css }
 import server/scenarios { wait }
-import ./account { signed_in }
-import ./cover { booking, post_march }
+import ./helpers { booking, doctor, post_march, post_season, reserve, reserve_pair, signed_in }
 import ./main { play }
-import ./people { doctor }
-import ./season {
-  december, january, july, late_july, march_hard, march_popular, october, post_season, reserve,
-  reserve_pair,
-}
+import ./season { december, january, july, late_july, march_hard, march_popular, october }
 
 with scenarios, test_tabs
 

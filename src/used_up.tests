@@ -1,17 +1,15 @@
 // A hard week that's released after its popular week has begun is used up for that doctor.
 import test_tabs { css }
 import server/scenarios { checkpoint, kill, start, wait }
-import ./account { manager, signed_in }
-import ./board { standings }
-import ./cover { answering, booking, calling, edit_march, reserving_march }
-import ./letters { letter_to }
-import ./main { play }
-import ./people { disable_as_warned, doctor, person }
-import ./releasing { giving_back, held_weeks, releasing, warning_in }
-import ./season {
-  change_pair, december, january, july, march_hard, march_popular, post_weeks, refusal, reserve,
-  reserve_pair, spend,
+import ./board
+import ./helpers {
+  answering, booking, calling, change_pair, disable_as_warned, doctor, edit_march, giving_back,
+  held_weeks, letter_to, manager, person, post_weeks, refusal, releasing_week, reserve,
+  reserve_pair, signed_in, spend, standings, warning_in,
 }
+import ./main { play }
+import ./people
+import ./season { december, january, july, march_hard, march_popular }
 
 with scenarios, test_tabs
 
@@ -31,7 +29,7 @@ test "a hard week that has earned a popular one unlocks nothing when its doctor 
       disable_as_warned("Ann")
       manager().send(Server.people.enable(person(manager(), "Ann").id))
     } else {
-      manager().send(releasing(december))
+      manager().send(releasing_week(december))
     }
 
     ann = signed_in("Ann")
@@ -86,7 +84,7 @@ test "the sheet doesn't advise releasing a popular week that has ended" {
 test "a stand-in who is released and booked again unlocks nothing, from any first day" {
   play(() => {
     spend_as_stand_in()
-    manager().send(releasing(march_hard))
+    manager().send(releasing_week(march_hard))
     office = manager().open_tab("/weeks/2027-03-15")
     expect not office.has_text(css("dialog"), "unlocks a popular")
     if each(false, true) {
@@ -128,9 +126,9 @@ test "a popular week that a manager cuts short uses nothing up, even after its h
     doctor("Ann").send(reserve_pair(march_popular, december))
     wait(24h * 9)
     (mo, ann) = (manager(), signed_in("Ann"))
-    for week in [december, march_popular] { mo.send(releasing(week)) }
+    for week in [december, march_popular] { mo.send(releasing_week(week)) }
     ann.send(reserve_pair(july, december))
-    mo.send(releasing(december))
+    mo.send(releasing_week(december))
     expect held_weeks() == []
     ann.send(reserve_pair(july, december))
   })
@@ -140,7 +138,7 @@ test "a week that one doctor has used up unlocks a popular one for another stand
   play(() => {
     spend_as_stand_in()
     (mo, cy) = (manager(), doctor("Cy"))
-    mo.send(releasing(march_hard))
+    mo.send(releasing_week(march_hard))
     office = mo.open_tab("/weeks/2027-03-15")
     office.type("Doctor", "Cy (cy@example.com)")
     office.type("First day", "Thursday 18 March 2027")
@@ -158,7 +156,7 @@ test "nobody takes a used-up week from a screen that didn't say so, or by answer
     doctor("Ann").send(reserve_pair(march_popular, march_hard))
     wait(24h * 7)
     (mo, ann) = (manager(), signed_in("Ann"))
-    mo.send(releasing(march_hard))
+    mo.send(releasing_week(march_hard))
     untold = "What 15–21 Mar 2027 unlocks has changed since you saw it. Please look again."
     expect refusal(ann, reserve(march_hard)) == untold
     expect refusal(mo, booking("Ann", 15)) == untold
@@ -175,14 +173,14 @@ test "a pair can't be moved to a used-up week, until the week that used it is cu
     hers.send(reserve_pair(july, january))
     wait(24h * 9)
     (mo, ann) = (manager(), signed_in("Ann"))
-    mo.send(releasing(december))
+    mo.send(releasing_week(december))
     expect ann.send(Server.board.details(july.monday())).hard_options == []
     expect refusal(ann, change_pair(july, december)) == december_used
     tab = ann.open_tab("/weeks/2027-12-06")
     tab.click("Reserve this week")
     expect refusal(ann, change_pair(july, december, is_new: false)) == december_used
 
-    mo.send(releasing(march_popular))
+    mo.send(releasing_week(march_popular))
     expect person(mo, "Ann").unlocked == 1
     ann.send(change_pair(july, december, is_new: false))
   })
@@ -193,13 +191,13 @@ test "a used-up week that's marked as ordinary is like any other, and is used up
     _ = post_weeks([march_popular, march_hard, july])
     doctor("Ann").send(reserve_pair(march_popular, march_hard))
     wait(24h * 7)
-    manager().send(releasing(march_hard))
+    manager().send(releasing_week(march_hard))
     edit_march(15, :ordinary, "")
     ann = signed_in("Ann")
     tab = ann.open_tab("/weeks/2027-03-15")
     tab.click("Reserve this week")
     expect tab.is_visible("15–21 Mar 2027 is yours.") and not tab.has_text(css("body"), "nothing")
-    manager().send(releasing(march_hard))
+    manager().send(releasing_week(march_hard))
     edit_march(15, :hard, "")
     expect refusal(ann, reserve_pair(july, march_hard)) == march_used
   })
