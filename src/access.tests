@@ -9,7 +9,7 @@ import ./board
 import ./cover { Arrival }
 import ./helpers {
   answering, booking, calling, change_pair, changing_day, disabling, doctor, giving_back, invited,
-  manager, person, post_march, post_season, refusal, releasing_week, reserve, reserve_pair, seen_by,
+  manager, person, post_season, post_weeks, refusal, releasing_week, reserve, reserve_pair, seen_by,
   signed_in, spend, writing_notes,
 }
 import ./main { play }
@@ -18,7 +18,7 @@ import ./posting { Marking, NewWeek }
 import ./releasing { Holding }
 import ./reserving { HardChoice, Offer }
 import ./season {
-  december, january, july, late_july, march_hard, march_popular, march_week, october,
+  december, january, july, late_july, march_hard, march_popular, march_week, march_weeks, october,
 }
 
 // This finds each export by itself, and fails if a user can see or change what's another's, or use
@@ -69,11 +69,12 @@ test "only a manager can tell the address of the doctor who holds a week" with s
   two_worlds.run(play, worlds => {
     (mo, bo, ann, amy) = (post_season(), doctor("Bo"), doctor("Ann"), doctor("Amy"))
     _ = amy.send(Server.account.rename(Edit.of("Amy", "Ann")))
+    call = reserve(march_hard)
     _ = worlds.secretly_either(
       owner: mo,
       outsiders: [copy bo, anonymous()],
-      () => ann.post_call(reserve(march_hard)),
-      () => amy.post_call(reserve(march_hard)),
+      () => ann.post_call(call),
+      () => amy.post_call(call),
     )
 
     expect bo.send(Server.board.details(march_hard.monday())).listed.doctor == "Ann"
@@ -99,11 +100,12 @@ test "a visitor can't tell which doctor holds a week" with scenarios {
   set_time_limit(5m)
   two_worlds.run(play, worlds => {
     (mo, ann, bo) = (post_season(), doctor("Ann"), doctor("Bo"))
+    call = reserve_pair(july, december)
     _ = worlds.secretly_either(
       owner: mo,
       outsiders: [anonymous()],
-      () => ann.post_call(reserve_pair(july, december)),
-      () => bo.post_call(reserve_pair(july, december)),
+      () => ann.post_call(call),
+      () => bo.post_call(call),
     )
   })
 }
@@ -111,7 +113,7 @@ test "a visitor can't tell which doctor holds a week" with scenarios {
 test "a visitor can't tell which doctor stands in" with scenarios {
   set_time_limit(5m)
   two_worlds.run(play, worlds => {
-    (mo, _, _) = (post_march(:ordinary, [15]), doctor("Bo"), doctor("Cy"))
+    (mo, _, _) = (post_weeks(march_weeks([15]), :ordinary), doctor("Bo"), doctor("Cy"))
     (bo_booking, cy_booking) = (booking("Bo", 17), booking("Cy", 17))
     _ = worlds.secretly_either(
       owner: mo,
@@ -125,7 +127,7 @@ test "a visitor can't tell which doctor stands in" with scenarios {
 test "a visitor can't tell which week has a call for cover" with scenarios {
   set_time_limit(5m)
   two_worlds.run(play, worlds => {
-    (mo, _) = (post_march(:ordinary, [1, 8]), doctor("Ann"))
+    (mo, _) = (post_weeks(march_weeks([1, 8]), :ordinary), doctor("Ann"))
     (this_week, next_week) = (calling(1), calling(8))
     _ = worlds.secretly_either(
       owner: mo,
@@ -141,11 +143,12 @@ test "a doctor can't tell how another's weeks are paired" with scenarios {
   two_worlds.run(play, worlds => {
     (mo, ann, bo) = (post_season(), doctor("Ann"), doctor("Bo"))
     for hard in [december, january] { ann.send(reserve(hard)) }
+    (with_december, with_january) = (spend(july, december), spend(july, january))
     _ = worlds.secretly_either(
       owner: ann,
       outsiders: [copy bo, anonymous()],
-      () => ann.post_call(spend(july, december)),
-      () => ann.post_call(spend(july, january)),
+      () => ann.post_call(with_december),
+      () => ann.post_call(with_january),
     )
 
     // Bo asks about each of her weeks, and tries to learn more from how he's refused.
@@ -241,7 +244,7 @@ fn use_some_weeks(mo: TestClient, user: TestClient, shift: Int) {
   user.send(Server.reserving.reserve(Seen.of(hard[0])))
 
   day = 8 + shift * 7
-  post_march(:ordinary, [day]).send(calling(day))
+  post_weeks(march_weeks([day]), :ordinary).send(calling(day))
   user.send(answering(day))
 }
 
@@ -320,7 +323,7 @@ fn pry(outsider: TestClient) {
 }
 
 fn pry_at_cover(outsider: TestClient) {
-  mo = post_march(:ordinary, [1])
+  mo = post_weeks(march_weeks([1]), :ordinary)
   mo.send(calling(1))
   _ = outsider.post_call(booking("Bo", 2))
   outsider.send(answering(2))

@@ -2,12 +2,12 @@ import test_tabs { BrowserTab, css, open_tab }
 import server/scenarios { becomes_true, wait }
 import ../share/weeks { Kind }
 import ./helpers {
-  booking, calling, doctor, post_march, post_season, post_weeks, releasing_week, reserve,
-  reserve_pair, reserving_march, signed_in, spend, standings,
+  booking, calling, doctor, post_season, post_weeks, releasing_week, reserve, reserve_pair,
+  signed_in, spend, standings,
 }
 import ./main { play }
 import ./season {
-  december, december_2028, january, january_2030, july, late_july, march_week, october,
+  december, december_2028, january, january_2030, july, late_july, march_week, march_weeks, october,
 }
 
 with scenarios, test_tabs
@@ -111,8 +111,8 @@ test "a manager sees how much is covered, from this week on" {
 test "for a manager, this week is open until it ends, and for a doctor it isn't" {
   days_on = each(0, 6, 7)
   play(() => {
-    (_, ann, _) = (post_march(:ordinary, [1, 8]), doctor("Ann"), doctor("Cy"))
-    ann.send(reserving_march(8))
+    (_, ann, _) = (post_weeks(march_weeks([1, 8]), :ordinary), doctor("Ann"), doctor("Cy"))
+    ann.send(reserve(march_week(8)))
     wait(24h * days_on)
     (office, his) = (signed_in("mo").open_tab("/weeks"), signed_in("Cy").open_tab("/weeks"))
     for tab in [copy office, copy his] { tab.click("Only open weeks") }
@@ -152,7 +152,7 @@ test "a manager's open weeks are exactly the posted ones that have no doctor and
     for i, (kind, filling) in drawn {
       monday = 1 + i * 7
       if filling is :unposted { continue }
-      _ = post_march(kind, [monday])
+      _ = post_weeks(march_weeks([monday]), kind)
       if filling is :called { mo.send(calling(monday)) }
       if filling is :held | :released { mo.send(booking("Ann", monday + 3)) }
       if filling is :released { mo.send(releasing_week(march_week(monday))) }

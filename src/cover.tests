@@ -6,15 +6,15 @@ import ../share/weeks { Kind, Week, week_of }
 import ./account
 import ./board
 import ./helpers {
-  CallEnd, add_di_and_ed, answering, booking, calling, change_pair, days_offered, doctor,
-  edit_march, end_call, giving_back, headline, held_weeks, history_lines, invited, letter_to,
-  manager, march_offer, marking_missed, person, post_march, post_weeks, refusal, releasing_week,
-  reserve, reserve_pair, reserving_march, signed_in, spend, standings, warning_in, writing_notes,
+  CallEnd, add_di_and_ed, answering, booking, calling, change_pair, days_offered, doctor, edit_week,
+  end_call, giving_back, headline, held_weeks, history_lines, invited, letter_to, manager,
+  marking_missed, offer, person, post_weeks, refusal, releasing_week, reserve, reserve_pair,
+  signed_in, spend, standings, warning_in, writing_notes,
 }
 import ./main { play }
 import ./people
 import ./posting { Marking, NewWeek }
-import ./season { december, july, late_july, march, march_week, wait_until }
+import ./season { december, july, late_july, march, march_week, march_weeks, wait_until }
 import ./stays
 
 with scenarios
@@ -25,7 +25,7 @@ const not_short_notice = "A stand-in is only for this week, or one of the next t
 
 test "a manager books a doctor for this week, who is told, and can't give it back" {
   play(() => {
-    (mo, ann) = (post_march(:ordinary, [1]), doctor("Ann"))
+    (mo, ann) = (post_weeks(march_weeks([1]), :ordinary), doctor("Ann"))
     _ = mo.send(writing_notes("The key is under the creel."))
     since = checkpoint()
     mo.send(booking("Ann", 1))
@@ -41,7 +41,7 @@ test "a manager books a doctor for this week, who is told, and can't give it bac
 
 test "a booking is for this week or one of the next two, as they are in Scotland" {
   play(() => {
-    (_, _) = (post_march(:popular, [1, 22]), doctor("Ann"))
+    (_, _) = (post_weeks(march_weeks([1, 22]), :popular), doctor("Ann"))
     wait_until("2027-03-07T23:50:00Z")
     expect refusal(manager(), booking("Ann", 22)) == not_short_notice
     wait_until("2027-03-08T00:00:00Z")
@@ -52,18 +52,19 @@ test "a booking is for this week or one of the next two, as they are in Scotland
 
 test "a booking needs a free week, a day that's left of it, and a doctor who can sign in" {
   play(() => {
-    (_, ann, (_, bo_id)) = (post_march(:ordinary, [1, 8]), doctor("Ann"), invited("Bo", :doctor))
+    (_, ann, (_, bo_id)) =
+      (post_weeks(march_weeks([1, 8]), :ordinary), doctor("Ann"), invited("Bo", :doctor))
     add_di_and_ed()
-    ann.send(reserving_march(8))
+    ann.send(reserve(march_week(8)))
     wait(48h)
     mo = manager()
     for day in [2, 8] {
-      expect refusal(mo, Server.cover.book(march_offer(1), bo_id, march(day)))
+      expect refusal(mo, Server.cover.book(offer(march_week(1)), bo_id, march(day)))
         == "The first day has to be a day of 1–7 Mar 2027 that hasn't passed."
     }
 
     for id in ["Di", "Ed", "Mo"].map(name => person(mo, name).id) + ["nobody"] {
-      expect refusal(mo, Server.cover.book(march_offer(1), id, march(3)))
+      expect refusal(mo, Server.cover.book(offer(march_week(1)), id, march(3)))
         == "Choose a doctor who has joined, and isn't disabled."
     }
 
@@ -77,10 +78,10 @@ test "a booking needs a free week, a day that's left of it, and a doctor who can
 
 test "a booking from an old mark or note is refused" {
   play(() => {
-    (mo, _) = (post_march(:ordinary, [8]), doctor("Ann"))
+    (mo, _) = (post_weeks(march_weeks([8]), :ordinary), doctor("Ann"))
     stale = booking("Ann", 8)
     (kind, note) = each((Kind.popular, ""), (Kind.ordinary, "No cottage"))
-    edit_march(8, kind, note)
+    edit_week(march_week(8), kind, note)
     expect mo.send(stale) fails e and e.code == "changed_elsewhere"
     expect held_weeks() == []
   })
@@ -88,8 +89,8 @@ test "a booking from an old mark or note is refused" {
 
 test "a doctor who has held a week can be booked for it again" {
   play(() => {
-    (mo, ann) = (post_march(:ordinary, [8]), doctor("Ann"))
-    ann.send(reserving_march(8))
+    (mo, ann) = (post_weeks(march_weeks([8]), :ordinary), doctor("Ann"))
+    ann.send(reserve(march_week(8)))
     mo.send(releasing_week(march_week(8)))
     mo.send(booking("Ann", 10))
     ann.send(giving_back(ann, march_week(8)))
@@ -103,8 +104,9 @@ const no_call = "There's no call for cover for 8–14 Mar 2027 now."
 
 test "the first doctor to answer gets a week that has begun" {
   play(() => {
-    (_, ann, _, _) = (post_march(:ordinary, [8]), doctor("Ann"), doctor("Bo"), doctor("Cy"))
-    ann.send(reserving_march(8))
+    (_, ann, _, _) =
+      (post_weeks(march_weeks([8]), :ordinary), doctor("Ann"), doctor("Bo"), doctor("Cy"))
+    ann.send(reserve(march_week(8)))
     wait(24h * 8)
     manager().send(releasing_week(march_week(8)))
     expect refusal(signed_in("Bo"), answering(11)) == no_call
@@ -118,8 +120,8 @@ test "the first doctor to answer gets a week that has begun" {
 
 test "a call is for a free week at short notice, once, by a manager who has seen its mark" {
   play(() => {
-    (mo, ann) = (post_march(:ordinary, [1, 8, 15, 22]), doctor("Ann"))
-    ann.send(reserving_march(8))
+    (mo, ann) = (post_weeks(march_weeks([1, 8, 15, 22]), :ordinary), doctor("Ann"))
+    ann.send(reserve(march_week(8)))
     mo.send(calling(1))
     expect refusal(mo, calling(1)) == "There's already a call for cover for 1–7 Mar 2027."
     expect refusal(mo, calling(8)) == "8–14 Mar 2027 already has a doctor."
@@ -130,7 +132,7 @@ test "a call is for a free week at short notice, once, by a manager who has seen
     }
 
     unwarned = calling(15)
-    edit_march(15, :popular, "")
+    edit_week(march_week(15), :popular)
     expect mo.send(unwarned) fails e and e.code == "changed_elsewhere"
 
     wait_until("2027-03-07T23:50:00Z")
@@ -142,14 +144,14 @@ test "a call is for a free week at short notice, once, by a manager who has seen
 
 test "an answer is a doctor's, with the present note and a day that's left of the week" {
   play(() => {
-    (_, _) = (post_march(:ordinary, [1]), doctor("Bo"))
+    (_, _) = (post_weeks(march_weeks([1]), :ordinary), doctor("Bo"))
     manager().send(calling(1))
     wait(48h)
     (bo, stale) = (signed_in("Bo"), answering(3))
-    edit_march(1, :ordinary, "No cottage")
+    edit_week(march_week(1), :ordinary, "No cottage")
     expect bo.send(stale) fails e and e.code == "changed_elsewhere"
     for day in [2, 8] {
-      expect refusal(bo, Server.cover.answer(march_offer(1), march(day)))
+      expect refusal(bo, Server.cover.answer(offer(march_week(1)), march(day)))
         == "The first day has to be a day of 1–7 Mar 2027 that hasn't passed."
     }
 
@@ -162,7 +164,7 @@ test "an answer is a doctor's, with the present note and a day that's left of th
 
 test "of three doctors who answer at once, exactly one gets the week" {
   play(() => {
-    post_march(:ordinary, [1]).send(calling(1))
+    post_weeks(march_weeks([1]), :ordinary).send(calling(1))
     (doctors, call) = (["Ann", "Bo", "Cy"].map(name => doctor(name)), answering(2))
     simulate(only: [], () => {
       statuses = tasks.map_index(doctors.size, i => doctors[i].post_call(call).status())
@@ -176,7 +178,8 @@ type Loss = gave_back | released | went_with_hard_week | disabled | reposted | a
 test "a doctor can't answer for a week that they've held, however they came to lose it" {
   loss = each(Loss.all)
   play(() => {
-    (_, mo, ann) = (post_weeks([december]), post_march(:popular, [8, 15]), doctor("Ann"))
+    (_, mo, ann) =
+      (post_weeks([december]), post_weeks(march_weeks([8, 15]), :popular), doctor("Ann"))
     week = march_week(8)
     match loss {
       :answered => {
@@ -199,7 +202,7 @@ test "a doctor can't answer for a week that they've held, however they came to l
 
     if loss is :reposted {
       mo.send(Server.posting.withdraw(week, Seen.of(Marking { kind: :popular, note: "" })))
-      _ = post_march(:popular, [8])
+      _ = post_weeks(march_weeks([8]), :popular)
     }
 
     for day in [8, 15] { mo.send(calling(day)) }
@@ -213,7 +216,7 @@ test "a doctor can't answer for a week that they've held, however they came to l
 test "a call that has ended stays ended, though its week is free again" {
   how = each(CallEnd.all)
   play(() => {
-    (_, mo) = (post_weeks([july, december]), post_march(:hard, [8]))
+    (_, mo) = (post_weeks([july, december]), post_weeks(march_weeks([8]), :hard))
     (_, bo) = (doctor("Ann"), doctor("Bo"))
     mo.send(calling(8))
     end_call(how)
@@ -225,7 +228,7 @@ test "a call that has ended stays ended, though its week is free again" {
 
 test "a doctor who can't answer can still reserve the week in the usual way" {
   play(() => {
-    (_, mo) = (post_weeks([december]), post_march(:popular, [8]))
+    (_, mo) = (post_weeks([december]), post_weeks(march_weeks([8]), :popular))
     (ann, bo, week) = (doctor("Ann"), doctor("Bo"), march_week(8))
     ann.send(reserve_pair(week, december))
     ann.send(giving_back(ann, week))
@@ -233,7 +236,7 @@ test "a doctor who can't answer can still reserve the week in the usual way" {
     mo.send(calling(8))
     expect letter_to("ann", since) == "" and letter_to("bo", since) != ""
     expect refusal(ann, answering(8)).contains("You've held")
-    expect refusal(bo, reserving_march(8)).contains("has to be paired")
+    expect refusal(bo, reserve(march_week(8))).contains("has to be paired")
     ann.send(spend(week, december))
     expect refusal(bo, answering(8)) == "8–14 Mar 2027 already has a doctor."
     ann.send(giving_back(ann, week))
@@ -245,7 +248,8 @@ test "a doctor who can't answer can still reserve the week in the usual way" {
 
 test "a stand-in's popular week needs no hard week, and can't be given one" {
   play(() => {
-    (_, mo, ann) = (post_weeks([july, december]), post_march(:popular, [15]), doctor("Ann"))
+    (_, mo, ann) =
+      (post_weeks([july, december]), post_weeks(march_weeks([15]), :popular), doctor("Ann"))
     ann.send(reserve(december))
     mo.send(booking("Ann", 15))
     expect ann.send(Server.board.upcoming()).spare == [december]
@@ -257,7 +261,8 @@ test "a stand-in's popular week needs no hard week, and can't be given one" {
 test "a stand-in's hard week unlocks a popular one only if they're there by Thursday" {
   (first_day, is_moving) = (each(8..=14), each(false, true))
   play(() => {
-    (_, mo, ann) = (post_weeks([july, december]), post_march(:hard, [8]), doctor("Ann"))
+    (_, mo, ann) =
+      (post_weeks([july, december]), post_weeks(march_weeks([8]), :hard), doctor("Ann"))
     if is_moving { ann.send(reserve_pair(july, december)) }
     mo.send(booking("Ann", first_day))
     (hard, unlocks) = (march_week(8), first_day <= 11)
@@ -276,7 +281,7 @@ test "a stand-in's hard week unlocks a popular one only if they're there by Thur
 
 test "a stand-in's hard week can be marked as missed, which releases its popular week" {
   play(() => {
-    (_, mo) = (post_weeks([july, late_july]), post_march(:hard, [8, 15]))
+    (_, mo) = (post_weeks([july, late_july]), post_weeks(march_weeks([8, 15]), :hard))
     (ann, bo) = (doctor("Ann"), doctor("Bo"))
     mo.send(booking("Ann", 11))
     mo.send(booking("Bo", 19))
@@ -293,7 +298,7 @@ test "a stand-in's hard week can be marked as missed, which releases its popular
 test "a manager finds a doctor by name or address, and books them from a day that's left"
     with test_tabs {
   play(() => {
-    (_, _, bo) = (post_march(:ordinary, [1]), doctor("Ann"), doctor("Bo"))
+    (_, _, bo) = (post_weeks(march_weeks([1]), :ordinary), doctor("Ann"), doctor("Bo"))
     add_di_and_ed()
     _ = bo.send(Server.account.rename(Edit.of("Bo", "Ann")))
     wait(24h * 4)
@@ -336,7 +341,7 @@ test "a manager is told what a stand-in's week will earn or cost, before booking
   )
 
   play(() => {
-    (mo, _) = (post_march(kind, [15]), doctor("Bo"))
+    (mo, _) = (post_weeks(march_weeks([15]), kind), doctor("Bo"))
     tab = mo.open_tab("/weeks/2027-03-15")
     expect days_offered(tab).count(it => it.ends_with("(unlocks nothing)"))
       == if kind is :hard { 3 } else { 0 }
@@ -352,12 +357,12 @@ test "a manager is told what a stand-in's week will earn or cost, before booking
 test "a booking isn't made if the week becomes popular while the manager is being asked"
     with test_tabs {
   play(() => {
-    (mo, _) = (post_march(:ordinary, [15]), doctor("Bo"))
+    (mo, _) = (post_weeks(march_weeks([15]), :ordinary), doctor("Bo"))
     tab = mo.open_tab("/weeks/2027-03-15")
     tab.type("Doctor", "Bo (bo@example.com)")
     tab.type("First day", "Monday 15 March 2027")
     tab.click("Book this doctor")
-    edit_march(15, :popular, "")
+    edit_week(march_week(15), :popular)
     wait(each(0s, 15s))
     tab.click("Book")
     expect tab.has_text(css("body"), "changed since") and held_weeks() == []
@@ -366,8 +371,8 @@ test "a booking isn't made if the week becomes popular while the manager is bein
 
 test "a booking is only offered to a manager, for a free week at short notice" with test_tabs {
   play(() => {
-    (mo, ann) = (post_march(:ordinary, [8, 15, 22]), doctor("Ann"))
-    ann.send(reserving_march(8))
+    (mo, ann) = (post_weeks(march_weeks([8, 15, 22]), :ordinary), doctor("Ann"))
+    ann.send(reserve(march_week(8)))
     for (viewer, day) in [(copy mo, 8), (mo, 22), (ann, 15)] {
       expect not viewer.open_tab("/weeks/{march(day)}").has_text(css("dialog"), "First day")
     }
@@ -381,7 +386,7 @@ fn calls_shown(tab: BrowserTab) -> List<Text> { tab.texts(css(".calls strong")) 
 test "a doctor answers a call for a popular week, keeps their hard week spare, and gives it back"
     with test_tabs {
   play(() => {
-    (_, mo) = (post_weeks([december]), post_march(:popular, [15, 22]))
+    (_, mo) = (post_weeks([december]), post_weeks(march_weeks([15, 22]), :popular))
     (bo, cy) = (doctor("Bo"), doctor("Cy"))
     bo.send(reserve(december))
     office = mo.open_tab("/weeks/2027-03-15")
@@ -411,7 +416,7 @@ test "a doctor answers a call for a popular week, keeps their hard week spare, a
 test "a doctor answers for this week from a day that's left, knowing what it unlocks"
     with test_tabs {
   play(() => {
-    (mo, _) = (post_march(:hard, [1]), doctor("Bo"))
+    (mo, _) = (post_weeks(march_weeks([1]), :hard), doctor("Bo"))
     mo.send(calling(1))
     wait(72h)
     tab = signed_in("Bo").open_tab("/weeks/2027-03-01")
@@ -437,8 +442,8 @@ test "a doctor answers for this week from a day that's left, knowing what it unl
 test "a call is shown to managers and to those who can answer, until it's cancelled or its week ends"
     with test_tabs {
   play(() => {
-    (mo, ann, bo) = (post_march(:ordinary, [1, 8]), doctor("Ann"), doctor("Bo"))
-    ann.send(reserving_march(8))
+    (mo, ann, bo) = (post_weeks(march_weeks([1, 8]), :ordinary), doctor("Ann"), doctor("Bo"))
+    ann.send(reserve(march_week(8)))
     ann.send(giving_back(ann, march_week(8)))
     for day in [8, 1] { mo.send(calling(day)) }
     (hers, his) = (ann.open_tab("/weeks/2027-03-08"), bo.open_tab("/weeks"))
@@ -460,13 +465,13 @@ test "a call is shown to managers and to those who can answer, until it's cancel
 
 test "a doctor doesn't answer from a sheet whose note has just changed" with test_tabs {
   play(() => {
-    (mo, bo) = (post_march(:ordinary, [8]), doctor("Bo"))
+    (mo, bo) = (post_weeks(march_weeks([8]), :ordinary), doctor("Bo"))
     mo.send(calling(8))
     tab = bo.open_tab("/weeks/2027-03-08")
     tab.type("First day", "Monday 8 March 2027")
     tab.set_network(:late_request(5s))
     tab.click("Stand in")
-    edit_march(8, :ordinary, "No cottage")
+    edit_week(march_week(8), :ordinary, "No cottage")
     wait(30s)
     expect tab.has_text(css("body"), "changed since") and held_weeks() == []
   })

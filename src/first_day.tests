@@ -9,11 +9,11 @@ import ./board
 import ./helpers {
   answering, booking, calling, change_pair, changing_day, days_offered, disable_as_warned, doctor,
   first_day_of, giving_back, headline, held_weeks, history_lines, invited, letter_to, manager,
-  person, post_march, post_weeks, refusal, releasing_week, reserving_march, signed_in, spend,
+  person, post_weeks, refusal, releasing_week, reserve, signed_in, spend,
 }
 import ./main { play }
 import ./people
-import ./season { december, july, march, march_hard, march_week, wait_until }
+import ./season { december, july, march, march_hard, march_week, march_weeks, wait_until }
 
 with scenarios, test_tabs
 
@@ -29,7 +29,7 @@ const not_left = "The first day has to be a day of 1–7 Mar 2027 that hasn't pa
 
 test "when the ferry is cancelled, islanders, the stand-in and the history get the new day" {
   play(() => {
-    (mo, _) = (post_march(:ordinary, [1]), doctor("Bo"))
+    (mo, _) = (post_weeks(march_weeks([1]), :ordinary), doctor("Bo"))
     mo.send(booking("Bo", 2))
     wait(24h)
     expect told_to_islanders()[0] == here
@@ -49,7 +49,7 @@ test "when the ferry is cancelled, islanders, the stand-in and the history get t
 
 test "a stand-in keeps a popular week whose first day is changed, and can give it back" {
   play(() => {
-    (mo, _) = (post_march(:popular, [8]), doctor("Cy"))
+    (mo, _) = (post_weeks(march_weeks([8]), :popular), doctor("Cy"))
     mo.send(booking("Cy", 8))
     mo.send(changing_day("Cy", 8, 10))
     expect signed_in("Cy").send(Server.board.details(march(8))).listed.standing is :mine
@@ -65,7 +65,7 @@ test "a stand-in keeps a popular week whose first day is changed, and can give i
 
 test "a first day that has passed can be changed, later and then earlier, until the week ends" {
   play(() => {
-    (mo, _) = (post_march(:ordinary, [1]), doctor("Bo"))
+    (mo, _) = (post_weeks(march_weeks([1]), :ordinary), doctor("Bo"))
     mo.send(booking("Bo", 1))
     wait(48h)
     manager().send(changing_day("Bo", 1, 6))
@@ -86,7 +86,7 @@ test "a day can be chosen until it's midnight in Scotland" {
     each((1, 7, "2027-03-07T23:59:00Z"), (29, 30, "2027-03-30T22:59:00Z"))
   is_late = each(false, true)
   play(() => {
-    (_, _) = (post_march(:ordinary, [monday]), doctor("Bo"))
+    (_, _) = (post_weeks(march_weeks([monday]), :ordinary), doctor("Bo"))
     wait(24h * (monday - 1))
     manager().send(booking("Bo", monday))
     wait_until(last_minute)
@@ -98,9 +98,9 @@ test "a day can be chosen until it's midnight in Scotland" {
 
 test "a change that's refused sends no mail, and adds nothing to the history" {
   play(() => {
-    (_, ann, bo) = (post_march(:ordinary, [1, 8, 15]), doctor("Ann"), doctor("Bo"))
+    (_, ann, bo) = (post_weeks(march_weeks([1, 8, 15]), :ordinary), doctor("Ann"), doctor("Bo"))
     manager().send(booking("Bo", 5))
-    ann.send(reserving_march(8))
+    ann.send(reserve(march_week(8)))
     wait(48h)
     (mo, since, history) = (manager(), checkpoint(), history_lines())
     for day in [2, 8] { expect refusal(mo, changing_day("Bo", 5, day)) == not_left }
@@ -121,7 +121,7 @@ test "a change that's refused sends no mail, and adds nothing to the history" {
 
 test "a change from a screen with an old day, or another doctor, is refused" {
   play(() => {
-    (mo, (max, _)) = (post_march(:ordinary, [8]), invited("Max", :manager))
+    (mo, (max, _)) = (post_weeks(march_weeks([8]), :ordinary), invited("Max", :manager))
     (_, _) = (doctor("Bo"), doctor("Cy"))
     mo.send(booking("Bo", 9))
     mo.send(changing_day("Bo", 9, 10))
@@ -137,7 +137,7 @@ test "a change from a screen with an old day, or another doctor, is refused" {
 
 test "a change outlasts a restart, and is mailed once when the relay comes back" {
   play(() => {
-    (mo, _) = (post_march(:ordinary, [8]), doctor("Bo"))
+    (mo, _) = (post_weeks(march_weeks([8]), :ordinary), doctor("Bo"))
     booked = checkpoint()
     mo.send(booking("Bo", 9))
     expect letter_to("bo", booked).contains("has booked you")
@@ -157,7 +157,7 @@ test "a change outlasts a restart, and is mailed once when the relay comes back"
 
 test "a stand-in who has been disabled keeps this week, whose first day can still be changed" {
   play(() => {
-    (mo, _) = (post_march(:ordinary, [1]), doctor("Bo"))
+    (mo, _) = (post_weeks(march_weeks([1]), :ordinary), doctor("Bo"))
     mo.send(booking("Bo", 3))
     disable_as_warned("Bo")
     mo.send(changing_day("Bo", 3, 4))
@@ -170,7 +170,7 @@ test "a stand-in who has been disabled keeps this week, whose first day can stil
 test "a spare hard week unlocks a popular one by its new first day" {
   (former, first_day) = each((11, 12), (12, 11))
   play(() => {
-    (_, mo, bo) = (post_weeks([july]), post_march(:hard, [8]), doctor("Bo"))
+    (_, mo, bo) = (post_weeks([july]), post_weeks(march_weeks([8]), :hard), doctor("Bo"))
     mo.send(booking("Bo", former))
     mo.send(changing_day("Bo", former, first_day))
     expect refusal(bo, spend(july, march_week(8)))
@@ -185,7 +185,7 @@ test "a spare hard week unlocks a popular one by its new first day" {
 test "a hard week that supports a popular one keeps it, and so can't start after Thursday" {
   first_day = each(8, 11, 12, 14)
   play(() => {
-    (_, mo, bo) = (post_weeks([july]), post_march(:hard, [8]), doctor("Bo"))
+    (_, mo, bo) = (post_weeks([july]), post_weeks(march_weeks([8]), :hard), doctor("Bo"))
     mo.send(booking("Bo", 9))
     bo.send(spend(july, march_week(8)))
     expect refusal(mo, changing_day("Bo", 9, first_day))
@@ -204,7 +204,7 @@ test "a hard week that supports a popular one keeps it, and so can't start after
 test "it can once its popular week has been released, or paired with another" {
   is_released = each(false, true)
   play(() => {
-    (_, mo, bo) = (post_weeks([july, december]), post_march(:hard, [8]), doctor("Bo"))
+    (_, mo, bo) = (post_weeks([july, december]), post_weeks(march_weeks([8]), :hard), doctor("Bo"))
     mo.send(booking("Bo", 9))
     bo.send(spend(july, march_week(8)))
     if is_released { mo.send(releasing_week(july)) } else { bo.send(change_pair(july, december)) }
@@ -217,7 +217,7 @@ test "a stand-in is told when a new first day stops their week unlocking a popul
   stops = " The week no longer unlocks a popular one, since that's after Thursday."
   starts = " The week now unlocks a popular one."
   play(() => {
-    (mo, _) = (post_march(:hard, [8]), doctor("Bo"))
+    (mo, _) = (post_weeks(march_weeks([8]), :hard), doctor("Bo"))
     mo.send(booking("Bo", 9))
     wait(1m)
     for (former, day, news) in [(9, 10, ""), (10, 12, stops), (12, 11, starts), (11, 13, stops)] {
@@ -241,7 +241,7 @@ test "a stand-in's mail and My weeks keep up with what their week unlocks" (
 ) {
   set_time_limit(2m)
   play(() => {
-    (mo, bo) = (post_march(kind, [8]), doctor("Bo"))
+    (mo, bo) = (post_weeks(march_weeks([8]), kind), doctor("Bo"))
     var former = 8
     mo.send(booking("Bo", former))
     wait(1m)
@@ -274,7 +274,7 @@ fn expect_told(holder: TestClient, kind: Kind, is_unlocked: Bool) {
 
 test "a manager chooses among the week's other days that are left, and islanders see it at once" {
   play(() => {
-    (mo, _) = (post_march(:ordinary, [1]), doctor("Bo"))
+    (mo, _) = (post_weeks(march_weeks([1]), :ordinary), doctor("Bo"))
     mo.send(booking("Bo", 5))
     wait(72h)
     (tab, shop) = (manager().open_tab("/weeks/2027-03-01"), open_tab("/", browser: "shop"))
@@ -296,9 +296,9 @@ test "a manager chooses among the week's other days that are left, and islanders
 
 test "the change is only offered to a manager, for a stand-in's week that hasn't ended" {
   play(() => {
-    (mo, ann, _) = (post_march(:ordinary, [1, 8, 15, 22]), doctor("Ann"), doctor("Bo"))
+    (mo, ann, _) = (post_weeks(march_weeks([1, 8, 15, 22]), :ordinary), doctor("Ann"), doctor("Bo"))
     for day in [2, 9] { mo.send(booking("Bo", day)) }
-    ann.send(reserving_march(15))
+    ann.send(reserve(march_week(15)))
     wait(24h * 7)
     for (name, day) in [("Mo", 1), ("Mo", 8), ("Mo", 15), ("Mo", 22), ("Bo", 8), ("Ann", 8)] {
       tab = signed_in(name).open_tab("/weeks/{march(day)}")
@@ -311,7 +311,7 @@ test "the change is only offered to a manager, for a stand-in's week that hasn't
 test "a sheet that was opened before another manager's change doesn't undo it" {
   (is_rebooked, pause) = (each(false, true), each(0s, 15s))
   play(() => {
-    (mo, (max, _)) = (post_march(:ordinary, [8]), invited("Max", :manager))
+    (mo, (max, _)) = (post_weeks(march_weeks([8]), :ordinary), invited("Max", :manager))
     (_, _) = (doctor("Bo"), doctor("Cy"))
     mo.send(booking("Bo", if is_rebooked { 10 } else { 9 }))
     tab = max.open_tab("/weeks/2027-03-08")
@@ -332,7 +332,7 @@ test "a sheet that was opened before another manager's change doesn't undo it" {
 test "the sheet says which days unlock nothing, and why a paired hard week has none of them" {
   why = "The first day can't be after Thursday while this week supports 5–11 Jul 2027."
   play(() => {
-    (_, mo, bo) = (post_weeks([july]), post_march(:hard, [1]), doctor("Bo"))
+    (_, mo, bo) = (post_weeks([july]), post_weeks(march_weeks([1]), :hard), doctor("Bo"))
     mo.send(booking("Bo", 2))
     tab = mo.open_tab("/weeks/2027-03-01")
     expect days_offered(tab)[2..4]
@@ -391,8 +391,8 @@ test "the sheet advises a way to a later day exactly when that would be accepted
 
 test "the doctor before is told a stand-in's first day, until it's changed to the Monday" {
   play(() => {
-    (mo, ann, bo) = (post_march(:ordinary, [8, 15]), doctor("Ann"), doctor("Bo"))
-    ann.send(reserving_march(8))
+    (mo, ann, bo) = (post_weeks(march_weeks([8, 15]), :ordinary), doctor("Ann"), doctor("Bo"))
+    ann.send(reserve(march_week(8)))
     mo.send(calling(15))
     bo.send(answering(17))
     wait(24h * 7)
@@ -415,8 +415,8 @@ test "the doctor before is told a stand-in's first day, until it's changed to th
 
 test "a doctor who stands in after a week of their own hands over to nobody" {
   play(() => {
-    (mo, ann) = (post_march(:ordinary, [8, 15]), doctor("Ann"))
-    ann.send(reserving_march(8))
+    (mo, ann) = (post_weeks(march_weeks([8, 15]), :ordinary), doctor("Ann"))
+    ann.send(reserve(march_week(8)))
     mo.send(booking("Ann", 17))
     expect ann.open_tab("/my-weeks").texts(css(".coming small"))
       == ["You stand in from Wednesday 17 March 2027."]

@@ -19,7 +19,7 @@ import ./releasing { Holding }
 import ./reserving { HardChoice, Offer }
 import ./reset
 import ./roles { Role }
-import ./season { december, july, kind_of, march, march_week, season_weeks }
+import ./season { december, july, kind_of, march, march_week, march_weeks, season_weeks }
 import ./state { CottageNotes }
 
 // ## People
@@ -79,41 +79,29 @@ pub fn writing_notes(notes: CottageNotes) -> ExportCall<Details> {
 
 // ## Posting and reserving
 
-// Posts these weeks, and returns the manager.
-pub fn post_weeks(posted: [Week]) -> TestClient {
+// Returns the manager. Unless `kind` is given, each week has its mark in season.tests.
+pub fn post_weeks(posted: [Week], kind: Kind? = none) -> TestClient {
   mo = manager()
-  mo.send(Server.posting.post(posted.map(it => NewWeek { week: it, kind: kind_of(it) })))
+  mo.send(Server.posting.post(posted.map(week => NewWeek { week, kind: kind else kind_of(week) })))
   mo
 }
 
 pub fn post_season() -> TestClient { post_weeks(season_weeks) }
 
-// Returns the manager.
-pub fn post_march(kind: Kind, days: [Int]) -> TestClient {
-  mo = manager()
-  mo.send(Server.posting.post(days.map(day => NewWeek { week: march_week(day), kind })))
-  mo
+// The week as it's posted now. This signs the manager in to ask, so build a call that uses it
+// before any `simulate`, and before a long loop, which would end their older sessions.
+pub fn offer(week: Week) -> Seen<Offer> {
+  listed = manager().send(Server.board.details(week.monday())).listed
+  Seen.of(Offer { week, kind: listed.kind, note: listed.note })
 }
 
-pub fn edit_march(day: Int, kind: Kind, note: Str) {
-  was = march_offer(day).value
+pub fn edit_week(week: Week, kind: Kind, note: Str = "") {
+  was = offer(week).value
   change = Edit.of(Marking { kind: was.kind, note: was.note }, Marking { kind, note })
-  _ = manager().send(Server.posting.update(was.week, change))
+  _ = manager().send(Server.posting.update(week, change))
 }
 
-pub fn offer(wanted: Week) -> Seen<Offer> {
-  Seen.of(Offer { week: wanted, kind: kind_of(wanted), note: "" })
-}
-
-pub fn reserve(wanted: Week) -> ExportCall<()> { Server.reserving.reserve(offer(wanted)) }
-
-// The week as it's posted now.
-pub fn march_offer(day: Int) -> Seen<Offer> {
-  listed = manager().send(Server.board.details(march(day))).listed
-  Seen.of(Offer { week: listed.week, kind: listed.kind, note: listed.note })
-}
-
-pub fn reserving_march(day: Int) -> ExportCall<()> { Server.reserving.reserve(march_offer(day)) }
+pub fn reserve(week: Week) -> ExportCall<()> { Server.reserving.reserve(offer(week)) }
 
 // Reserves both weeks at once.
 pub fn reserve_pair(popular: Week, hard: Week) -> ExportCall<()> {
@@ -159,7 +147,7 @@ pub fn marking_missed(week: Week) -> ExportCall<()> {
 
 pub fn booking(name: Str, first_day: Int, is_used_up: Bool = false) -> ExportCall<()> {
   Server.cover.book(
-    march_offer(first_day),
+    offer(march_week(first_day)),
     person(manager(), name).id,
     march(first_day),
     is_used_up,
@@ -167,11 +155,11 @@ pub fn booking(name: Str, first_day: Int, is_used_up: Bool = false) -> ExportCal
 }
 
 pub fn calling(day: Int) -> ExportCall<()> {
-  Server.cover.call(march_week(day), Seen.of(march_offer(day).value.kind))
+  Server.cover.call(march_week(day), Seen.of(offer(march_week(day)).value.kind))
 }
 
 pub fn answering(first_day: Int) -> ExportCall<()> {
-  Server.cover.answer(march_offer(first_day), march(first_day))
+  Server.cover.answer(offer(march_week(first_day)), march(first_day))
 }
 
 // From a screen that shows this doctor from `former`, which like `first_day` is a day of March.
@@ -191,7 +179,7 @@ pub type CallEnd = reserved | paired | moved_to | answered | booked | withdrawn 
 pub fn end_call(how: CallEnd) {
   (mo, ann, week) = (manager(), signed_in("Ann"), march_week(8))
   match how {
-    :reserved => ann.send(reserving_march(8))
+    :reserved => ann.send(reserve(march_week(8)))
     :paired => ann.send(reserve_pair(july, week))
     :moved_to => {
       ann.send(reserve_pair(july, december))
@@ -201,9 +189,9 @@ pub fn end_call(how: CallEnd) {
     :booked => mo.send(booking("Ann", 8))
     :withdrawn => {
       mo.send(Server.posting.withdraw(week, Seen.of(Marking { kind: :hard, note: "" })))
-      _ = post_march(:hard, [8])
+      _ = post_weeks(march_weeks([8]), :hard)
     }
-    :marked => for kind in [Kind.popular, Kind.hard] { edit_march(8, kind, "") }
+    :marked => for kind in [Kind.popular, Kind.hard] { edit_week(march_week(8), kind) }
     :cancelled => mo.send(Server.cover.cancel(week))
   }
 

@@ -4,14 +4,12 @@ import server/scenarios { checkpoint, start, wait }
 import ../share/weeks { Kind }
 import ./helpers {
   answering, booking, calling, change_pair, changing_day, doctor, giving_back, held_weeks, manager,
-  person, post_march, post_season, post_weeks, refusal, releasing_week, reserve, reserve_pair,
-  signed_in, spend,
+  person, post_season, post_weeks, refusal, releasing_week, reserve, reserve_pair, signed_in, spend,
 }
 import ./main { play }
 import ./people
 import ./posting { NewWeek }
-import ./reserving { HardChoice, Offer }
-import ./season { december, january, july, late_july, march_hard, october }
+import ./season { december, january, july, late_july, march_hard, march_weeks, october }
 
 with scenarios, test_tabs
 
@@ -83,9 +81,9 @@ test "a doctor can't bury the history, or flood the manager, by reserving and gi
   play(() => {
     (mo, ann, bo) = (post_season(), doctor("Ann"), doctor("Bo"))
     bo.send(reserve(december))
-    since = checkpoint()
+    (since, taking) = (checkpoint(), reserve(october))
     for _ in 0..500 {
-      if refusal(ann, reserve(october)) != "" { break }
+      if refusal(ann, taking) != "" { break }
       ann.send(giving_back(ann, october))
     }
 
@@ -107,6 +105,7 @@ test "whatever a doctor repeats, a day of it can't bury the history or flood the
     var ann = doctor("Ann")
     if errand is :spend_spare | :move_to_spare { ann.send(reserve(january)) }
     if errand is :move_to_new | :move_to_spare { ann.send(reserve_pair(july, december)) }
+    (one, pair, spare) = (reserve(october), reserve_pair(july, december), spend(july, january))
     since = checkpoint()
     for round in 0..1_000 {
       if round % 100 == 99 {
@@ -117,9 +116,9 @@ test "whatever a doctor repeats, a day of it can't bury the history or flood the
 
       (next, former) = if round % 2 == 0 { (january, december) } else { (december, january) }
       (call, to_give_back): (ExportCall<()>, Week?) = match errand {
-        :take_one => (reserve(october), october)
-        :take_pair => (reserve_pair(july, december), december)
-        :spend_spare => (spend(july, january), july)
+        :take_one => (one, october)
+        :take_pair => (pair, december)
+        :spend_spare => (spare, july)
         :move_to_new => (change_pair(july, next), former)
         :move_to_spare => (change_pair(july, next, is_new: false), none)
       }
@@ -140,17 +139,9 @@ test "in one sitting, a doctor can take every week, change every pair and give t
     (mo, ann) = (manager(), doctor("Ann"))
     all = mo.send(Server.posting.unposted()).later
     (hard, popular) = (all[..79], all[79..])
-    mo.send(Server.posting.post(all.map(week => NewWeek {
-      week,
-      kind: if popular.has(week) { :popular } else { :hard },
-    })))
-
-    for week in hard { ann.send(Server.reserving.reserve(unnoted(week, :hard))) }
-    for i, week in popular {
-      choice = HardChoice { week: hard[i + 1], is_new: false, note: "" }
-      ann.send(Server.reserving.reserve_popular(unnoted(week, :popular), choice))
-    }
-
+    (_, _) = (post_weeks(hard, :hard), post_weeks(popular, :popular))
+    for week in hard { ann.send(reserve(week)) }
+    for i, week in popular { ann.send(spend(week, hard[i + 1])) }
     for i, week in popular { ann.send(change_pair(week, hard[i], is_new: false)) }
     expect held_weeks().size == 156
     for week in popular + hard { ann.send(giving_back(ann, week)) }
@@ -158,16 +149,15 @@ test "in one sitting, a doctor can take every week, change every pair and give t
   })
 }
 
-fn unnoted(week: Week, kind: Kind) -> Seen<Offer> { Seen.of(Offer { week, kind, note: "" }) }
-
 test "a doctor's 251st choice waits seven days, but they can give back, and others can reserve" {
   set_time_limit(2m)
   play(() => {
     (_, ann, bo) = (post_season(), doctor("Ann"), doctor("Bo"))
-    ann.send(reserve(october))
+    taking = reserve(october)
+    ann.send(taking)
     for _ in 1..250 {
       ann.send(giving_back(ann, october))
-      ann.send(reserve(october))
+      ann.send(taking)
     }
 
     tab = ann.open_tab("/weeks/2027-12-06")
@@ -190,9 +180,11 @@ test "a doctor's 251st choice waits seven days, but they can give back, and othe
 test "an answer counts as one of a doctor's 250 choices, and a booking or a change of first day doesn't" {
   set_time_limit(2m)
   play(() => {
-    (_, mo, ann) = (post_weeks([october]), post_march(:ordinary, [1, 8, 15]), doctor("Ann"))
+    (_, mo, ann) =
+      (post_weeks([october]), post_weeks(march_weeks([1, 8, 15]), :ordinary), doctor("Ann"))
+    taking = reserve(october)
     for _ in 0..249 {
-      ann.send(reserve(october))
+      ann.send(taking)
       ann.send(giving_back(ann, october))
     }
 

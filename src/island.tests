@@ -1,11 +1,12 @@
 import test_tabs { BrowserTab, css, open_tab }
 import server/scenarios { becomes_true, wait }
 import ./helpers {
-  booking, doctor, giving_back, headline, manager, post_march, post_season, reserve, reserve_pair,
-  reserving_march,
+  booking, doctor, giving_back, headline, manager, post_season, post_weeks, reserve, reserve_pair,
 }
 import ./main { play }
-import ./season { december, july, march_hard, march_popular, october, wait_until }
+import ./season {
+  december, july, march_hard, march_popular, march_week, march_weeks, october, wait_until,
+}
 
 with scenarios, test_tabs
 
@@ -69,7 +70,7 @@ test "islanders are told that there's no doctor until midnight on a stand-in's f
   )
 
   play(() => {
-    (_, _) = (post_march(:ordinary, [monday]), doctor("Bo"))
+    (_, _) = (post_weeks(march_weeks([monday]), :ordinary), doctor("Bo"))
     wait(24h * monday)
     manager().send(booking("Bo", first_day))
     wait_until(last_minute)
@@ -101,8 +102,8 @@ test "cover stops at the gap before a stand-in's first day, but not if that's a 
   )
 
   play(() => {
-    (mo, ann, _) = (post_march(:ordinary, [8, 15]), doctor("Ann"), doctor("Bo"))
-    ann.send(reserving_march(8))
+    (mo, ann, _) = (post_weeks(march_weeks([8, 15]), :ordinary), doctor("Ann"), doctor("Bo"))
+    ann.send(reserve(march_week(8)))
     mo.send(booking("Bo", first_day))
     wait(24h * 7)
     tab = open_tab("/")
@@ -113,7 +114,7 @@ test "cover stops at the gap before a stand-in's first day, but not if that's a 
 
 test "a stand-in who is booked from today is here at once" {
   play(() => {
-    (mo, _, tab) = (post_march(:ordinary, [1]), doctor("Annabel"), open_tab("/"))
+    (mo, _, tab) = (post_weeks(march_weeks([1]), :ordinary), doctor("Annabel"), open_tab("/"))
     mo.send(booking("Annabel", 1))
     expect becomes_true(15s, () => headline(tab)[1] == "There's a doctor on the island")
     expect not tab.received_text().contains("Annabel")

@@ -8,16 +8,15 @@ import ./account
 import ./board
 import ./cover
 import ./helpers {
-  CallEnd, add_di_and_ed, answering, calling, change_pair, disabling, doctor, edit_march, end_call,
-  giving_back, invited, letter_to, letters_to, manager, marking_missed, person, post_march,
-  post_season, post_weeks, refusal, releasing_week, reserve, reserve_pair, reserving_march,
-  signed_in, warning_in,
+  CallEnd, add_di_and_ed, answering, calling, change_pair, disabling, doctor, edit_week, end_call,
+  giving_back, invited, letter_to, letters_to, manager, marking_missed, person, post_season,
+  post_weeks, refusal, releasing_week, reserve, reserve_pair, signed_in, warning_in,
 }
 import ./island
 import ./main { play, scene_settings, upgraded_main }
 import ./people
 import ./season {
-  december, january, july, march_hard, march_popular, march_week, october, wait_until,
+  december, january, july, march_hard, march_popular, march_week, march_weeks, october, wait_until,
 }
 
 with scenarios
@@ -244,11 +243,12 @@ fn call_for(dates: Str) -> Text {
 
 test "each doctor who can answer a call gets one letter, and the managers hear who did" {
   play(() => {
-    (_, ann, _, _) = (post_march(:ordinary, [8]), doctor("Ann"), doctor("Bo"), doctor("Cy"))
+    (_, ann, _, _) =
+      (post_weeks(march_weeks([8]), :ordinary), doctor("Ann"), doctor("Bo"), doctor("Cy"))
     _ = invited("Max", :manager)
     add_di_and_ed()
-    ann.send(reserving_march(8))
-    edit_march(8, :ordinary, "Annabel is ill")
+    ann.send(reserve(march_week(8)))
+    edit_week(march_week(8), :ordinary, "Annabel is ill")
     wait(24h * 8)
     manager().send(releasing_week(march_week(8)))
     wait(1m)
@@ -271,7 +271,7 @@ test "each doctor who can answer a call gets one letter, and the managers hear w
 
 test "calls outlast a restart, and only those that are still open are mailed after an outage" {
   play(() => {
-    (mo, _, _) = (post_march(:ordinary, [1, 8, 15]), doctor("Ann"), doctor("Bo"))
+    (mo, _, _) = (post_weeks(march_weeks([1, 8, 15]), :ordinary), doctor("Ann"), doctor("Bo"))
     set_peer("smtp", :down)
     for day in [1, 8, 15] { mo.send(calling(day)) }
     wait(1m)
@@ -279,7 +279,7 @@ test "calls outlast a restart, and only those that are still open are mailed aft
     start([])
     for day in [1, 8, 15] { expect refusal(mo, calling(day)).contains("already a call") }
     mo.send(Server.cover.cancel(march_week(8)))
-    edit_march(15, :popular, "")
+    edit_week(march_week(15), :popular)
     since = checkpoint()
     set_peer("smtp", :ok)
     wait(2h)
@@ -299,7 +299,7 @@ test "calls outlast a restart, and only those that are still open are mailed aft
 test "a call's unsent letters are dropped however it ends, even if the week is called again" {
   (how, is_called_again) = (each(CallEnd.all), each(false, true))
   play(() => {
-    (_, mo) = (post_weeks([july, december]), post_march(:hard, [8]))
+    (_, mo) = (post_weeks([july, december]), post_weeks(march_weeks([8]), :hard))
     (_, _) = (doctor("Ann"), doctor("Bo"))
     set_peer("smtp", :down)
     mo.send(calling(8))
@@ -315,7 +315,7 @@ test "a call's unsent letters are dropped however it ends, even if the week is c
 
 test "a call's letter isn't sent once its week has ended, or to someone who can no longer answer" {
   play(() => {
-    (mo, _) = (post_march(:ordinary, [1, 8]), doctor("Ann"))
+    (mo, _) = (post_weeks(march_weeks([1, 8]), :ordinary), doctor("Ann"))
     ((_, bo_id), (_, cy_id)) = (invited("Bo", :doctor), invited("Cy", :doctor))
     set_peer("smtp", :down)
     for day in [1, 8] { mo.send(calling(day)) }

@@ -2,18 +2,18 @@
 import tasks
 import server/scenarios { Checkpoint, PeerResponse, checkpoint, kill, set_peer, start, wait }
 import ./helpers {
-  booking, calling, changing_day, doctor, giving_back, letter_to, letters_to, post_march,
-  releasing_week, reserving_march,
+  booking, calling, changing_day, doctor, giving_back, letter_to, letters_to, post_weeks,
+  releasing_week, reserve,
 }
 import ./history
 import ./main { play }
-import ./season { march_week, wait_until }
+import ./season { march_week, march_weeks, wait_until }
 
 with scenarios
 
 test "after an outage and a restart, a stand-in's letters come in order, each with its own time" {
   play(() => {
-    (mo, _) = (post_march(:ordinary, [8]), doctor("Bo"))
+    (mo, _) = (post_weeks(march_weeks([8]), :ordinary), doctor("Bo"))
     booked = checkpoint()
     mo.send(booking("Bo", 9))
     expect letter_to("bo", booked).contains("has booked you")
@@ -43,7 +43,7 @@ test "after an outage and a restart, a stand-in's letters come in order, each wi
 
 test "a letter that's deferred once holds up that doctor's next, and nobody else's" {
   play(() => {
-    (mo, _, _) = (post_march(:ordinary, [8, 15]), doctor("Bo"), doctor("Cy"))
+    (mo, _, _) = (post_weeks(march_weeks([8, 15]), :ordinary), doctor("Bo"), doctor("Cy"))
     since = checkpoint()
     set_peer("smtp", :status(451))
     mo.send(booking("Bo", 9))
@@ -82,7 +82,7 @@ test "whatever the relay does, each person gets their letters in the order of th
 ) {
   set_time_limit(5m)
   play(() => {
-    mo = post_march(:ordinary, [1, 8, 15, 22])
+    mo = post_weeks(march_weeks([1, 8, 15, 22]), :ordinary)
     (ann, _, _) = (doctor("Ann"), doctor("Bo"), doctor("Cy"))
     since = checkpoint()
     var due = List<Due>(), turns = [0, 0], minute = 0, is_called = false
@@ -103,7 +103,7 @@ test "whatever the relay does, each person gets their letters in the order of th
           due.push(Due { to: who.name, words, minute })
         }
         :give_back => {
-          ann.send(reserving_march(22))
+          ann.send(reserve(march_week(22)))
           ann.send(giving_back(ann, march_week(22)))
           due.push(Due { to: "mo", words: "has given back", minute })
         }
@@ -136,7 +136,7 @@ fn time_at(minute: Int) -> Text {
 
 test "letters about changes that are made at once go in the order that the history has them" {
   play(() => {
-    (mo, _) = (post_march(:ordinary, [1, 8, 15]), doctor("Bo"))
+    (mo, _) = (post_weeks(march_weeks([1, 8, 15]), :ordinary), doctor("Bo"))
     (since, bookings) = (checkpoint(), [2, 9, 16].map(day => booking("Bo", day)))
     simulate(only: [], () => {
       _ = tasks.map_index(3, i => mo.post_call(bookings[i]).status())

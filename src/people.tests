@@ -2,13 +2,14 @@ import test_tabs { css }
 import server/scenarios { TestClient, anonymous, checkpoint, wait }
 import ./helpers {
   booking, change_pair, disabling, doctor, held_weeks, invited, mailed_code, manager, person,
-  post_march, post_season, refusal, reserve, reserve_pair, reserving_march, signed_in, spend,
-  warning_in,
+  post_season, post_weeks, refusal, reserve, reserve_pair, signed_in, spend, warning_in,
 }
 import ./main { play }
 import ./people
 import ./reset
-import ./season { december, january, july, march_hard, march_popular, march_week, october }
+import ./season {
+  december, january, july, march_hard, march_popular, march_week, march_weeks, october,
+}
 
 test "a manager invites another, demotes them, and disables them" with scenarios, test_tabs {
   play(() => {
@@ -161,7 +162,8 @@ test "a doctor isn't disabled on a warning that leaves out their newest week"
 test "a warning about disabling names the present week, and is out of date without it"
     with scenarios, test_tabs {
   play(() => {
-    (mo, (max, _), _) = (post_march(:ordinary, [1]), invited("Max", :manager), doctor("Bo"))
+    (mo, (max, _), _) =
+      (post_weeks(march_weeks([1]), :ordinary), invited("Max", :manager), doctor("Bo"))
     tab = mo.open_tab("/people")
     tab.click("Change Bo")
     tab.click("Disable")
@@ -188,9 +190,9 @@ test "the warning about disabling names each of a doctor's weeks that hasn't end
   set_time_limit(2m)
   (is_stand_in, has_later, days_on) = (each(false, true), each(false, true), each(6, 7, 13, 14))
   play(() => {
-    (mo, bo) = (post_march(:ordinary, [8, 22]), doctor("Bo"))
-    if is_stand_in { mo.send(booking("Bo", 11)) } else { bo.send(reserving_march(8)) }
-    if has_later { bo.send(reserving_march(22)) }
+    (mo, bo) = (post_weeks(march_weeks([8, 22]), :ordinary), doctor("Bo"))
+    if is_stand_in { mo.send(booking("Bo", 11)) } else { bo.send(reserve(march_week(8))) }
+    if has_later { bo.send(reserve(march_week(22))) }
     wait(24h * days_on)
     tab = manager().open_tab("/people")
     tab.click("Change Bo")

@@ -5,13 +5,13 @@ import server/scenarios { TestClient, wait }
 import ./cover
 import ./helpers {
   answering, booking, calling, changing_day, disabling, doctor, first_day_of, held_weeks,
-  history_lines, invited, manager, marking_missed, post_march, post_season, post_weeks,
-  releasing_week, reserve, reserve_pair, signed_in, spend,
+  history_lines, invited, manager, marking_missed, post_season, post_weeks, releasing_week, reserve,
+  reserve_pair, signed_in, spend,
 }
 import ./main { play }
 import ./people
 import ./posting { Marking }
-import ./season { december, july, march_hard, march_week, october }
+import ./season { december, july, march_hard, march_week, march_weeks, october }
 
 with scenarios
 
@@ -93,7 +93,7 @@ test "a week is either reserved as ordinary or marked as popular" {
 
 test "a week goes either to the doctor who answers or to the one who is booked" {
   play(() => {
-    (mo, bo, _) = (post_march(:ordinary, [1]), doctor("Bo"), doctor("Cy"))
+    (mo, bo, _) = (post_weeks(march_weeks([1]), :ordinary), doctor("Bo"), doctor("Cy"))
     mo.send(calling(1))
     is_his = doctor_wins(mo, booking("Cy", 3), bo, answering(4))
     expect history_lines()
@@ -107,7 +107,7 @@ test "a week goes either to the doctor who answers or to the one who is booked" 
 
 test "a call is either answered or cancelled" {
   play(() => {
-    (mo, bo) = (post_march(:popular, [8]), doctor("Bo"))
+    (mo, bo) = (post_weeks(march_weeks([8]), :popular), doctor("Bo"))
     mo.send(calling(8))
     is_his = doctor_wins(mo, Server.cover.cancel(march_week(8)), bo, answering(8))
     expect held_weeks() == if is_his { [march_week(8)] } else { [] }
@@ -116,7 +116,7 @@ test "a call is either answered or cancelled" {
 
 test "a doctor either answers a call or is disabled" {
   play(() => {
-    (mo, (bo, bo_id)) = (post_march(:ordinary, [8]), invited("Bo", :doctor))
+    (mo, (bo, bo_id)) = (post_weeks(march_weeks([8]), :ordinary), invited("Bo", :doctor))
     mo.send(calling(8))
     is_his = doctor_wins(mo, disabling(bo_id), bo, answering(8))
     expect held_weeks() == if is_his { [march_week(8)] } else { [] }
@@ -125,7 +125,7 @@ test "a doctor either answers a call or is disabled" {
 
 test "a stand-in's hard week is either spent or moved past Thursday" {
   play(() => {
-    (_, mo, bo) = (post_weeks([july]), post_march(:hard, [8]), doctor("Bo"))
+    (_, mo, bo) = (post_weeks([july]), post_weeks(march_weeks([8]), :hard), doctor("Bo"))
     mo.send(booking("Bo", 11))
     is_spent = doctor_wins(mo, changing_day("Bo", 11, 12), bo, spend(july, march_week(8)))
     expect held_weeks().has(july) == is_spent and first_day_of(8) == if is_spent { 11 } else { 12 }
@@ -134,7 +134,8 @@ test "a stand-in's hard week is either spent or moved past Thursday" {
 
 test "of two managers who change a first day at once, exactly one does" {
   play(() => {
-    (mo, (max, _), _) = (post_march(:ordinary, [8]), invited("Max", :manager), doctor("Bo"))
+    (mo, (max, _), _) =
+      (post_weeks(march_weeks([8]), :ordinary), invited("Max", :manager), doctor("Bo"))
     mo.send(booking("Bo", 9))
     (managers, changes) = ([mo, max], [10, 11].map(day => changing_day("Bo", 9, day)))
     statuses =

@@ -10,9 +10,9 @@ import ./helpers {
 }
 import ./island
 import ./main { play }
-import ./posting { NewWeek }
-import ./reserving { Offer }
-import ./season { december, january, july, late_july, march_hard, march_popular, october }
+import ./season {
+  december, january, july, late_july, march_hard, march_popular, march_week, october,
+}
 import ./stays
 
 with scenarios, test_tabs
@@ -362,11 +362,10 @@ test "a hard week can be marked as missed from when it ends until eight Sundays 
 
 test "a doctor can't mark a week as missed, and a manager can't mark an ordinary one" {
   play(() => {
-    (mo, ordinary) = (post_weeks([march_hard, july]), march_hard - 1)
-    mo.send(Server.posting.post([NewWeek { week: ordinary, kind: :ordinary }]))
+    ordinary = march_week(8)
+    (_, _) = (post_weeks([march_hard, july]), post_weeks([ordinary], :ordinary))
     doctor("Ann").send(reserve_pair(july, march_hard))
-    doctor("Bo")
-      .send(Server.reserving.reserve(Seen.of(Offer { week: ordinary, kind: :ordinary, note: "" })))
+    doctor("Bo").send(reserve(ordinary))
     wait(24h * 21)
     asker = signed_in(each("Ann", "Bo"))
     expect asker.send(marking_missed(march_hard)) fails e and e.kind is :forbidden

@@ -4,11 +4,10 @@ import test_tabs { css }
 import server/scenarios { TestClient, anonymous, becomes_true, kill, start, wait }
 import ../share/weeks { week }
 import ./helpers {
-  change_pair, doctor, giving_back, held_weeks, offer, post_season, post_weeks, refusal, reserve,
-  reserve_pair, signed_in, spend, standings,
+  change_pair, doctor, edit_week, giving_back, held_weeks, offer, post_season, post_weeks, refusal,
+  reserve, reserve_pair, signed_in, spend, standings,
 }
 import ./main { play }
-import ./posting { Marking }
 import ./season {
   december, december_2028, hard_52_after_july, hard_53_after_july, january, january_2030, july,
   july_2028, late_july, march_hard, march_popular, october,
@@ -83,7 +82,8 @@ test "only a doctor reserves, and only a week that's posted as they saw it" {
     expect refusal(mo, each(reserve(october), reserve_pair(july, december)))
       == "Only doctors can reserve weeks."
     expect anonymous().send(reserve(october)) fails e and e.kind is :signed_out
-    expect refusal(ann, reserve(week("2027-11-01"))) == "1–7 Nov 2027 is no longer on offer."
+    unposted = Seen.of(Offer { week: week("2027-11-01"), kind: :ordinary, note: "" })
+    expect refusal(ann, Server.reserving.reserve(unposted)) == "1–7 Nov 2027 is no longer on offer."
     misread = Seen.of(Offer { ..offer(october).value, kind: :hard })
     expect ann.send(Server.reserving.reserve(misread)) fails e and e.code == "changed_elsewhere"
   })
@@ -92,9 +92,9 @@ test "only a doctor reserves, and only a week that's posted as they saw it" {
 test "of four doctors who reserve one week at once, exactly one gets it" {
   play(() => {
     _ = post_season()
-    doctors = ["Ann", "Bo", "Cy", "Di"].map(name => doctor(name))
+    (doctors, call) = (["Ann", "Bo", "Cy", "Di"].map(name => doctor(name)), reserve(october))
     simulate(only: [], () => {
-      replies = tasks.map_index(doctors.size, i => doctors[i].post_call(reserve(october)))
+      replies = tasks.map_index(doctors.size, i => doctors[i].post_call(call))
       expect replies.count(reply => reply.status() == 200) == 1
     })
   })
@@ -102,10 +102,11 @@ test "of four doctors who reserve one week at once, exactly one gets it" {
 
 test "a doctor who spends one hard week twice at once gets one popular week" {
   play(() => {
-    (_, ann, wanted) = (post_season(), doctor("Ann"), [july, late_july])
+    (_, ann) = (post_season(), doctor("Ann"))
     ann.send(reserve(december))
+    both = [july, late_july].map(popular => spend(popular, december))
     simulate(only: [], () => {
-      replies = tasks.map_index(wanted.size, i => ann.post_call(spend(wanted[i], december)))
+      replies = tasks.map_index(both.size, i => ann.post_call(both[i]))
       expect replies.count(reply => reply.status() == 200) == 1
     })
   })
@@ -114,9 +115,10 @@ test "a doctor who spends one hard week twice at once gets one popular week" {
 test "a pair is reserved once and whole, even if the server crashes or its disk fails" {
   play(() => {
     (_, ann) = (post_season(), doctor("Ann"))
-    same_call = ann.with_header("idempotency-key", "first-pair")
-    _ = simulate(() => same_call.post_call(reserve_pair(july, december)))
-    same_call.send(reserve_pair(july, december))
+    (same_call, pair) =
+      (ann.with_header("idempotency-key", "first-pair"), reserve_pair(july, december))
+    _ = simulate(() => same_call.post_call(pair))
+    same_call.send(pair)
     expect refusal(ann, spend(late_july, december)).contains("already supports 5–11 Jul")
   })
 }
@@ -261,17 +263,12 @@ test "a pair's sheets offer the hard weeks that are soon enough for its popular 
 
 // ## A hard week's note
 
-fn change_note(mo: TestClient, noted: Week, from: Str, to: Str) {
-  was = Marking { kind: :hard, note: from }
-  _ = mo.send(Server.posting.update(noted, Edit.of(was, Marking { ..was, note: to })))
-}
-
 // The note changes either while her request is on its way, or while she's still deciding.
 test "making or changing a pair doesn't reserve a hard week whose note hasn't been seen"
     with test_tabs {
   (is_moving, is_on_its_way) = (each(false, true), each(true, false))
   play(() => {
-    (mo, ann) = (post_season(), doctor("Ann"))
+    (_, ann) = (post_season(), doctor("Ann"))
     if is_moving { ann.send(reserve_pair(july, january)) }
     (tab, held_before) = (ann.open_tab("/weeks/2027-07-05"), held_weeks())
     if is_moving { tab.click("Pair 5–11 Jul with another hard week") }
@@ -282,7 +279,7 @@ test "making or changing a pair doesn't reserve a hard week whose note hasn't be
       tab.click(button)
     }
 
-    change_note(mo, december, "", "No cottage this week")
+    edit_week(december, :hard, "No cottage this week")
     wait(30s)
     tab.set_network(:ok)
     expect held_weeks() == held_before
@@ -306,7 +303,7 @@ test "a request that has a hard week's old note is refused, unless the doctor al
   play(() => {
     (mo, ann) = (post_season(), doctor("Ann"))
     ann.send(reserve_pair(late_july, january))
-    change_note(mo, december, "", "No cottage this week")
+    edit_week(december, :hard, "No cottage this week")
     for call in [reserve_pair(july, december), change_pair(late_july, december)] {
       expect refusal(ann, call) == "6–12 Dec 2027 has changed since you saw it. Please look again."
     }
@@ -314,17 +311,17 @@ test "a request that has a hard week's old note is refused, unless the doctor al
     expect held_weeks() == [late_july, january] and mo.send(Server.history.recent()).size == 1
 
     ann.send(reserve(march_hard))
-    change_note(mo, march_hard, "", "Gales")
+    edit_week(march_hard, :hard, "Gales")
     ann.send(each(spend(july, march_hard), change_pair(late_july, march_hard, is_new: false)))
   })
 }
 
 test "a hard week that the doctor holds stays chosen when its note changes" with test_tabs {
   play(() => {
-    (mo, ann) = (post_season(), doctor("Ann"))
+    (_, ann) = (post_season(), doctor("Ann"))
     ann.send(reserve(december))
     tab = ann.open_tab("/weeks/2027-07-05")
-    change_note(mo, december, "", "Gales")
+    edit_week(december, :hard, "Gales")
     expect becomes_true(15s, () => tab.has_text(css("dialog"), "Gales"))
     tab.click("Reserve this week")
     expect held_weeks() == [july, december]

@@ -39,5 +39,6 @@ pub fn kind_of(wanted: Week) -> Kind {
 // Scenes begin on Monday 1 March 2027. These helpers name a week by a day of that month.
 pub fn march(day: Int) -> Date { Date.of(2027, 3, day) else never }
 pub fn march_week(day: Int) -> Week { week_of(march(day)) else never }
+pub fn march_weeks(days: [Int]) -> List<Week> { days.map(march_week) }
 
 pub fn wait_until(moment: Str) { wait((time.parse(moment) else never) - Clock.now()) }

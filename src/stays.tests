@@ -1,8 +1,10 @@
 import test_tabs { css }
 import server/scenarios { wait }
-import ./helpers { booking, doctor, post_march, post_season, reserve, reserve_pair, signed_in }
+import ./helpers { booking, doctor, post_season, post_weeks, reserve, reserve_pair, signed_in }
 import ./main { play }
-import ./season { december, january, july, late_july, march_hard, march_popular, october }
+import ./season {
+  december, january, july, late_july, march_hard, march_popular, march_weeks, october,
+}
 
 with scenarios, test_tabs
 
@@ -98,7 +100,7 @@ test "a worked hard week that's still spare stays among the pairs" {
 
 test "a stand-in's first day is in My weeks, on everyone's sheet and in their diary file" {
   play(() => {
-    (mo, bo) = (post_march(:ordinary, [15]), doctor("Bo"))
+    (mo, bo) = (post_weeks(march_weeks([15]), :ordinary), doctor("Bo"))
     mo.send(booking("Bo", 17))
     tab = bo.open_tab("/my-weeks")
     expect tab.texts(css(".coming small")) == ["You stand in from Wednesday 17 March 2027."]
@@ -123,7 +125,7 @@ test "a stand-in's first day is in My weeks, on everyone's sheet and in their di
 test "a hard week that starts after Thursday isn't shown as unlocking anything" {
   (first_day, unlocks) = each((18, true), (19, false))
   play(() => {
-    (mo, bo) = (post_march(:hard, [15]), doctor("Bo"))
+    (mo, bo) = (post_weeks(march_weeks([15]), :hard), doctor("Bo"))
     mo.send(booking("Bo", first_day))
     expect bo.open_tab("/my-weeks").is_visible("Choose a week") == unlocks
     tab = bo.open_tab("/weeks")

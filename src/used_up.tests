@@ -3,13 +3,13 @@ import test_tabs { css }
 import server/scenarios { checkpoint, kill, start, wait }
 import ./board
 import ./helpers {
-  answering, booking, calling, change_pair, disable_as_warned, doctor, edit_march, giving_back,
+  answering, booking, calling, change_pair, disable_as_warned, doctor, edit_week, giving_back,
   held_weeks, letter_to, manager, person, post_weeks, refusal, releasing_week, reserve,
   reserve_pair, signed_in, spend, standings, warning_in,
 }
 import ./main { play }
 import ./people
-import ./season { december, january, july, march_hard, march_popular }
+import ./season { december, january, july, march_hard, march_popular, march_week }
 
 with scenarios, test_tabs
 
@@ -192,13 +192,13 @@ test "a used-up week that's marked as ordinary is like any other, and is used up
     doctor("Ann").send(reserve_pair(march_popular, march_hard))
     wait(24h * 7)
     manager().send(releasing_week(march_hard))
-    edit_march(15, :ordinary, "")
+    edit_week(march_week(15), :ordinary)
     ann = signed_in("Ann")
     tab = ann.open_tab("/weeks/2027-03-15")
     tab.click("Reserve this week")
     expect tab.is_visible("15–21 Mar 2027 is yours.") and not tab.has_text(css("body"), "nothing")
     manager().send(releasing_week(march_hard))
-    edit_march(15, :hard, "")
+    edit_week(march_week(15), :hard)
     expect refusal(ann, reserve_pair(july, march_hard)) == march_used
   })
 }
