@@ -2,7 +2,7 @@ import test_tabs { BrowserTab, css, open_tab }
 import server/scenarios { becomes_true, wait }
 import ../share/weeks { Kind }
 import ./helpers {
-  booking, calling, doctor, post_season, post_weeks, releasing_week, reserve, reserve_pair,
+  booking, calling, doctor, manager, post_season, post_weeks, releasing_week, reserve, reserve_pair,
   signed_in, spend, standings,
 }
 import ./main { play }
@@ -99,7 +99,7 @@ test "a manager sees how much is covered, from this week on" {
     ann.send(reserve_pair(july, december))
     ann.send(reserve(january))
     wait(24h * 14)
-    tab = signed_in("mo").open_tab("/weeks")
+    tab = manager().open_tab("/weeks")
     expect standings(tab) == ["No doctor", "Ann", "Open", "Open", "Ann", "Ann"]
     expect tab.texts(css(".stats dd")) == [
       "3 of 6", "Next to fill: 15–21 Mar 2027", "1 of 2", "1 open", "0 of 1", "1 open",
@@ -114,7 +114,7 @@ test "for a manager, this week is open until it ends, and for a doctor it isn't"
     (_, ann, _) = (post_weeks(march_weeks([1, 8]), :ordinary), doctor("Ann"), doctor("Cy"))
     ann.send(reserve(march_week(8)))
     wait(24h * days_on)
-    (office, his) = (signed_in("mo").open_tab("/weeks"), signed_in("Cy").open_tab("/weeks"))
+    (office, his) = (manager().open_tab("/weeks"), signed_in("Cy").open_tab("/weeks"))
     for tab in [copy office, copy his] { tab.click("Only open weeks") }
     expect his.is_visible("There are no weeks like that just now.")
     if days_on == 7 {
@@ -160,7 +160,7 @@ test "a manager's open weeks are exactly the posted ones that have no doctor and
     }
 
     wait(24h * (today - 1))
-    office = signed_in("mo").open_tab("/weeks")
+    office = manager().open_tab("/weeks")
     expect office.is_visible(match gaps.first() {
       some((monday, _)) => "Next to fill: {march_week(monday).dates()}"
       none => "Nothing left to fill"

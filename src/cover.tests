@@ -6,13 +6,12 @@ import ../share/weeks { Kind, Week, week_of }
 import ./account
 import ./board
 import ./helpers {
-  CallEnd, add_di_and_ed, answering, booking, calling, change_pair, days_offered, doctor, edit_week,
-  end_call, giving_back, headline, held_weeks, history_lines, invited, letter_to, manager,
-  marking_missed, offer, person, post_weeks, refusal, releasing_week, reserve, reserve_pair,
-  signed_in, spend, standings, warning_in, writing_notes,
+  CallEnd, add_di_and_ed, answering, booking, calling, change_pair, days_offered, disable_as_warned,
+  doctor, edit_week, enable, end_call, giving_back, headline, held_weeks, history_lines, invited,
+  letter_to, manager, marking_missed, offer, person, post_weeks, refusal, releasing_week, reserve,
+  reserve_pair, signed_in, spend, standings, warning_in, writing_notes,
 }
 import ./main { play }
-import ./people
 import ./posting { Marking, NewWeek }
 import ./season { december, july, late_july, march, march_week, march_weeks, wait_until }
 import ./stays
@@ -29,7 +28,7 @@ test "a manager books a doctor for this week, who is told, and can't give it bac
     _ = mo.send(writing_notes("The key is under the creel."))
     since = checkpoint()
     mo.send(booking("Ann", 1))
-    expect letter_to("ann", since).starts_with(
+    expect letter_to("Ann", since).starts_with(
       "The practice manager has booked you as the stand-in for 1–7 Mar 2027, from Monday 1 March 2027."
     )
     expect ann.send(Server.stays.mine()).cottage_notes == "The key is under the creel."
@@ -194,8 +193,8 @@ test "a doctor can't answer for a week that they've held, however they came to l
       :released => mo.send(releasing_week(week))
       :went_with_hard_week => ann.send(giving_back(ann, december))
       :disabled => {
-        mo.send(Server.people.disable(Seen.of(person(mo, "Ann").departure)))
-        mo.send(Server.people.enable(person(mo, "Ann").id))
+        disable_as_warned("Ann")
+        enable("Ann")
       }
       else => ann.send(giving_back(ann, week))
     }
@@ -234,7 +233,7 @@ test "a doctor who can't answer can still reserve the week in the usual way" {
     ann.send(giving_back(ann, week))
     since = checkpoint()
     mo.send(calling(8))
-    expect letter_to("ann", since) == "" and letter_to("bo", since) != ""
+    expect letter_to("Ann", since) == "" and letter_to("Bo", since) != ""
     expect refusal(ann, answering(8)).contains("You've held")
     expect refusal(bo, reserve(march_week(8))).contains("has to be paired")
     ann.send(spend(week, december))

@@ -8,11 +8,10 @@ import ../share/weeks { Kind, long_date }
 import ./board
 import ./helpers {
   answering, booking, calling, change_pair, changing_day, days_offered, disable_as_warned, doctor,
-  first_day_of, giving_back, headline, held_weeks, history_lines, invited, letter_to, manager,
-  person, post_weeks, refusal, releasing_week, reserve, signed_in, spend,
+  enable, first_day_of, giving_back, headline, held_weeks, history_lines, invited, letter_to,
+  manager, person, post_weeks, refusal, releasing_week, reserve, signed_in, spend,
 }
 import ./main { play }
-import ./people
 import ./season { december, july, march, march_hard, march_week, march_weeks, wait_until }
 
 with scenarios, test_tabs
@@ -37,9 +36,9 @@ test "when the ferry is cancelled, islanders, the stand-in and the history get t
     mo.send(changing_day("Bo", 2, 4))
     expect told_to_islanders()
       == ["No visiting doctor on the island just now", "A doctor arrives on Thursday 4 March 2027."]
-    expect letter_to("bo", since)
+    expect letter_to("Bo", since)
       == "The practice manager has changed your first day for 1–7 Mar 2027. It's now Thursday 4 March 2027, instead of Tuesday 2 March 2027. If that's a surprise, please get in touch with the practice."
-    expect letter_to("mo", since) == ""
+    expect letter_to("Mo", since) == ""
     expect history_lines() == [
       "Bo (bo@example.com) | First day changed | 1–7 Mar 2027, from Thursday 4 March 2027 instead of Tuesday 2 March 2027",
       "Bo (bo@example.com) | Booked by a manager | 1–7 Mar 2027, from Tuesday 2 March 2027",
@@ -113,7 +112,7 @@ test "a change that's refused sends no mail, and adds nothing to the history" {
     }
 
     expect anonymous().send(changing_day("Bo", 5, 6)) fails e and e.kind is :signed_out
-    for name in ["ann", "bo", "mo"] { expect letter_to(name, since) == "" }
+    for name in ["Ann", "Bo", "Mo"] { expect letter_to(name, since) == "" }
     expect history_lines() == history
     expect [1, 8, 15].map(day => first_day_of(day)) == [5, none, none]
   })
@@ -140,7 +139,7 @@ test "a change outlasts a restart, and is mailed once when the relay comes back"
     (mo, _) = (post_weeks(march_weeks([8]), :ordinary), doctor("Bo"))
     booked = checkpoint()
     mo.send(booking("Bo", 9))
-    expect letter_to("bo", booked).contains("has booked you")
+    expect letter_to("Bo", booked).contains("has booked you")
     set_peer("smtp", :down)
     mo.send(changing_day("Bo", 9, 10))
     wait(each(0s, 1m))
@@ -150,7 +149,7 @@ test "a change outlasts a restart, and is mailed once when the relay comes back"
     since = checkpoint()
     set_peer("smtp", :ok)
     wait(2h)
-    expect letter_to("bo", since)
+    expect letter_to("Bo", since)
       .contains("It's now Wednesday 10 March 2027, instead of Tuesday 9 March 2027.")
   })
 }
@@ -223,7 +222,7 @@ test "a stand-in is told when a new first day stops their week unlocking a popul
     for (former, day, news) in [(9, 10, ""), (10, 12, stops), (12, 11, starts), (11, 13, stops)] {
       since = checkpoint()
       mo.send(changing_day("Bo", former, day))
-      expect letter_to("bo", since)
+      expect letter_to("Bo", since)
         .contains("instead of {long_date(march(former))}.{news} If that's")
     }
 
@@ -249,7 +248,7 @@ test "a stand-in's mail and My weeks keep up with what their week unlocks" (
       day = 8 + (former - 7 + Int(drawn % 6)) % 7  // any other day of the week
       (since, before) = (checkpoint(), person(mo, "Bo").unlocked)
       mo.send(changing_day("Bo", former, day))
-      (letter, after) = (letter_to("bo", since), person(mo, "Bo").unlocked)
+      (letter, after) = (letter_to("Bo", since), person(mo, "Bo").unlocked)
       expect letter.contains("no longer unlocks") == (after < before)
       expect letter.contains("now unlocks") == (after > before)
       expect letter.contains("unlock") == (after != before)
@@ -290,7 +289,7 @@ test "a manager chooses among the week's other days that are left, and islanders
     expect becomes_true(45s, () => tab.is_visible("The first day is now Thursday 4 March 2027."))
     expect becomes_true(15s, () => headline(shop)[1] == here)
     expect tab.texts(css(".tile small")) == ["From Thursday"]
-    expect letter_to("bo", since) != "" and history_lines().size == 2
+    expect letter_to("Bo", since) != "" and history_lines().size == 2
   })
 }
 
@@ -376,7 +375,7 @@ test "the sheet advises a way to a later day exactly when that would be accepted
     } else {
       if advice.contains("enable") {
         expect person(manager(), "Bo").is_disabled
-        manager().send(Server.people.enable(person(manager(), "Bo").id))
+        enable("Bo")
       }
 
       expect advice.contains("book it again")

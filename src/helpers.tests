@@ -5,7 +5,7 @@
 import calls { Edit, ExportCall, Seen }
 import test_tabs { BrowserTab, css }
 import server/scenarios {
-  Checkpoint, TestClient, anonymous, as_user, becomes_true, checkpoint, last_as_reply, wait,
+  Checkpoint, TestClient, anonymous, as_user, becomes_true, checkpoint, wait,
 }
 import ../share/weeks { Kind, Week }
 import ./account
@@ -24,17 +24,20 @@ import ./state { CottageNotes }
 
 // ## People
 
+// Every helper names a person as in "Ann", and finds them by this address.
+fn address_of(name: Str) -> Text { "{name.lower_ascii()}@example.com" }
+
 pub fn signed_in(name: Str) -> TestClient {
-  signing_in = Server.account.sign_in("{name.lower_ascii()}@example.com", "a-password")
+  signing_in = Server.account.sign_in(address_of(name), "a-password")
   as_user(name).with_login(anonymous().post_call(signing_in))
 }
 
-pub fn manager() -> TestClient { signed_in("mo") }
+pub fn manager() -> TestClient { signed_in("Mo") }
 
 // Returns someone whom the manager has invited, and their account's id.
 pub fn invited(name: Str, role: Role) -> (TestClient, Text) {
   (mo, since) = (manager(), checkpoint())
-  mo.send(Server.people.invite(name, "{name.lower_ascii()}@example.com", role))
+  mo.send(Server.people.invite(name, address_of(name), role))
   anonymous().send(Server.reset.set_password(mailed_code(name, since), "a-password"))
   (signed_in(name), person(mo, name).id)
 }
@@ -43,7 +46,7 @@ pub fn doctor(name: Str) -> TestClient { invited(name, :doctor).0 }
 
 pub fn person(asker: TestClient, name: Str) -> Person {
   everyone = asker.send(Server.people.list())
-  everyone.first_where(it => it.email == "{name.lower_ascii()}@example.com")
+  everyone.first_where(it => it.email == address_of(name))
     else panic("not listed")
 }
 
@@ -60,13 +63,18 @@ pub fn disable_as_warned(name: Str) {
   mo.send(Server.people.disable(Seen.of(person(mo, name).departure)))
 }
 
+pub fn enable(name: Str) {
+  mo = manager()
+  mo.send(Server.people.enable(person(mo, name).id))
+}
+
 // Disables someone who holds no weeks.
 pub fn disabling(id: Str) -> ExportCall<()> {
   Server.people.disable(Seen.of(Departure { id, weeks: [] }))
 }
 
 pub fn sign_in_by_form(tab: BrowserTab, name: Str, password: Str) {
-  tab.type("Email", "{name}@example.com")
+  tab.type("Email", address_of(name))
   tab.type("Password", password)
   tab.click("Sign in")
 }
@@ -238,21 +246,20 @@ pub fn warning_in(tab: BrowserTab) -> List<Text> { tab.texts(css("dialog.confirm
 
 // The mails that the relay has taken for them, in order.
 pub fn letters_to(name: Str, since: Checkpoint) -> List<Text> {
-  since.outgoing_calls("MAIL {name.lower_ascii()}@example.com").map(mail => copy mail.body)
+  since.outgoing_calls("MAIL {address_of(name)}").map(mail => copy mail.body)
 }
 
-// The first line of the only mail to them, or "" if there's none.
+// Waits for mail, and returns the first line of the only one to them, or "" if there's none.
 pub fn letter_to(name: Str, since: Checkpoint) -> Text {
   wait(30s)
-  sent = since.outgoing_calls("MAIL {name}@example.com")
+  sent = letters_to(name, since)
   expect sent.size <= 1
-  if sent.is_empty() { "" } else { copy last_as_reply(sent).body.lines()[0] }
+  if sent.is_empty() { "" } else { copy sent[0].lines()[0] }
 }
 
 // Returns the code at the end of the link that starts the newest mail to them.
 pub fn mailed_code(name: Str, since: Checkpoint) -> Text {
-  to_them: Text = "MAIL {name.lower_ascii()}@example.com"
-  expect becomes_true(20s, () => not since.outgoing_calls(to_them).is_empty())
-  line = copy last_as_reply(since.outgoing_calls(to_them)).body.lines()[0]
+  expect becomes_true(20s, () => not letters_to(name, since).is_empty())
+  line = copy letters_to(name, since).reversed()[0].lines()[0]
   Text(line.cut('#').1 else line)
 }

@@ -3,11 +3,11 @@ import test_tabs { css }
 import server/scenarios { checkpoint, start, wait }
 import ../share/weeks { Kind }
 import ./helpers {
-  answering, booking, calling, change_pair, changing_day, doctor, giving_back, held_weeks, manager,
-  person, post_season, post_weeks, refusal, releasing_week, reserve, reserve_pair, signed_in, spend,
+  answering, booking, calling, change_pair, changing_day, disable_as_warned, doctor, giving_back,
+  held_weeks, letters_to, manager, post_season, post_weeks, refusal, releasing_week, reserve,
+  reserve_pair, signed_in, spend,
 }
 import ./main { play }
-import ./people
 import ./posting { NewWeek }
 import ./season { december, january, july, late_july, march_hard, march_weeks, october }
 
@@ -47,7 +47,7 @@ test "the history has every week that a manager frees, by releasing one or disab
     ann.send(reserve_pair(july, december))
     ann.send(reserve_pair(late_july, january))
     mo.send(releasing_week(december))
-    mo.send(Server.people.disable(Seen.of(person(mo, "Ann").departure)))
+    disable_as_warned("Ann")
     expect mo.send(Server.history.recent())[..2].map(it => "{it.doctor} | {it.what} | {it.weeks}")
       == [
         "Ann (ann@example.com) | Released by a manager | 26 Jul – 1 Aug 2027 and 10–16 Jan 2028",
@@ -89,7 +89,7 @@ test "a doctor can't bury the history, or flood the manager, by reserving and gi
 
     wait(10m)
     expect mo.send(Server.history.recent()).last()?.doctor == "Bo (bo@example.com)"
-    expect since.outgoing_calls("MAIL mo@example.com").size <= 250
+    expect letters_to("Mo", since).size <= 250
   })
 }
 
@@ -129,7 +129,7 @@ test "whatever a doctor repeats, a day of it can't bury the history or flood the
 
     wait(10m)
     expect mo.send(Server.history.recent()).last()?.doctor == "Bo (bo@example.com)"
-    expect since.outgoing_calls("MAIL mo@example.com").size <= 250
+    expect letters_to("Mo", since).size <= 250
   })
 }
 

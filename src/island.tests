@@ -1,12 +1,8 @@
 import test_tabs { BrowserTab, css, open_tab }
 import server/scenarios { becomes_true, wait }
-import ./helpers {
-  booking, doctor, giving_back, headline, manager, post_season, post_weeks, reserve, reserve_pair,
-}
+import ./helpers { booking, doctor, giving_back, headline, manager, post_season, post_weeks, reserve, reserve_pair }
 import ./main { play }
-import ./season {
-  december, july, march_hard, march_popular, march_week, march_weeks, october, wait_until,
-}
+import ./season { december, july, march_hard, march_popular, march_week, march_weeks, october, wait_until }
 
 with scenarios, test_tabs
 

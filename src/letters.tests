@@ -2,15 +2,15 @@ import calls { Edit, Seen }
 import tasks
 import test_tabs { css }
 import server/scenarios {
-  Checkpoint, PeerResponse, anonymous, checkpoint, kill, last_as_reply, set_peer, start, wait,
+  Checkpoint, PeerResponse, anonymous, checkpoint, kill, set_peer, start, wait,
 }
 import ./account
 import ./board
 import ./cover
 import ./helpers {
-  CallEnd, add_di_and_ed, answering, calling, change_pair, disabling, doctor, edit_week, end_call,
-  giving_back, invited, letter_to, letters_to, manager, marking_missed, person, post_season,
-  post_weeks, refusal, releasing_week, reserve, reserve_pair, signed_in, warning_in,
+  CallEnd, add_di_and_ed, answering, calling, change_pair, disable_as_warned, disabling, doctor,
+  edit_week, end_call, giving_back, invited, letter_to, letters_to, manager, marking_missed, person,
+  post_season, post_weeks, refusal, releasing_week, reserve, reserve_pair, signed_in, warning_in,
 }
 import ./island
 import ./main { play, scene_settings, upgraded_main }
@@ -27,12 +27,12 @@ test "every manager is told when a doctor gives weeks back, and no doctor is" {
     ann.send(reserve_pair(july, december))
     since = checkpoint()
     ann.send(giving_back(ann, december))
-    for name in ["mo", "max"] {
+    for name in ["Mo", "Max"] {
       expect letter_to(name, since)
         .starts_with("Ann (ann@example.com) has given back 6–12 Dec 2027 and 5–11 Jul 2027.")
     }
 
-    expect letter_to("ann", since) == "" and letter_to("bo", since) == ""
+    expect letter_to("Ann", since) == "" and letter_to("Bo", since) == ""
   })
 }
 
@@ -42,7 +42,7 @@ test "a doctor is told when a manager releases their weeks" {
     ann.send(reserve_pair(july, december))
     since = checkpoint()
     mo.send(releasing_week(december))
-    expect letter_to("ann", since).contains("released you from 6–12 Dec 2027 and 5–11 Jul 2027.")
+    expect letter_to("Ann", since).contains("released you from 6–12 Dec 2027 and 5–11 Jul 2027.")
   })
 }
 
@@ -53,7 +53,7 @@ test "a manager who has left isn't told about doctors" {
     ann.send(reserve_pair(july, december))
     since = checkpoint()
     ann.send(giving_back(ann, july))
-    expect letter_to("max", since) == "" and letter_to("mo", since) != ""
+    expect letter_to("Max", since) == "" and letter_to("Mo", since) != ""
   })
 }
 
@@ -64,7 +64,7 @@ test "a doctor whose popular week is excused is only told of the hard one" {
     wait(24h * 7)
     since = checkpoint()
     manager().send(releasing_week(december))
-    expect letter_to("ann", since).contains("released you from 6–12 Dec 2027. ")
+    expect letter_to("Ann", since).contains("released you from 6–12 Dec 2027. ")
   })
 }
 
@@ -84,7 +84,7 @@ test "the doctor's mail and the history say that a week was missed, and what wen
     wait(24h * 21)
     since = checkpoint()
     manager().send(marking_missed(march_hard))
-    expect letter_to("ann", since)
+    expect letter_to("Ann", since)
       .starts_with("The practice manager has marked 15–21 Mar 2027 as missed.{also_lost} If that's")
     latest = manager().send(Server.history.recent())[0]
     expect latest.what == "Marked as missed" and latest.weeks == in_history
@@ -93,16 +93,13 @@ test "the doctor's mail and the history say that a week was missed, and what wen
 
 test "a doctor who is disabled is told which weeks they've lost, if any" {
   play(() => {
-    (mo, ann, _) = (post_season(), doctor("Ann"), doctor("Bo"))
+    (_, ann, _) = (post_season(), doctor("Ann"), doctor("Bo"))
     ann.send(reserve(october))
     ann.send(reserve_pair(july, december))
     since = checkpoint()
-    for name in ["Ann", "Bo"] {
-      mo.send(Server.people.disable(Seen.of(person(mo, name).departure)))
-    }
-
-    expect letter_to("ann", since).contains("from 5–11 Jul 2027, 4–10 Oct 2027, 6–12 Dec 2027. ")
-    expect letter_to("bo", since) == ""
+    for name in ["Ann", "Bo"] { disable_as_warned(name) }
+    expect letter_to("Ann", since).contains("from 5–11 Jul 2027, 4–10 Oct 2027, 6–12 Dec 2027. ")
+    expect letter_to("Bo", since) == ""
   })
 }
 
@@ -115,7 +112,7 @@ test "a letter is still sent if the server is killed as soon as the week has bee
     kill()
     start([])
     wait(10m)
-    expect not since.outgoing_calls("MAIL mo@example.com").is_empty()
+    expect not letters_to("Mo", since).is_empty()
   })
 }
 
@@ -132,7 +129,7 @@ test "a letter that has been held up isn't sent to a manager who has left meanwh
     since = checkpoint()
     set_peer("smtp", :ok)
     wait(1h)
-    expect letter_to("max", since) == "" and letter_to("mo", since) != ""
+    expect letter_to("Max", since) == "" and letter_to("Mo", since) != ""
   })
 }
 
@@ -180,7 +177,7 @@ test "a doctor hears that their week was released, though the relay refused the 
     since = checkpoint()
     set_peer("smtp", :ok)
     wait(2h)
-    expect letter_to("ann", since).contains("released you from 4–10 Oct 2027.")
+    expect letter_to("Ann", since).contains("released you from 4–10 Oct 2027.")
   })
 }
 
@@ -196,12 +193,12 @@ test "every letter is sent in the end, however the relay fails and for however l
     set_peer("smtp", failure)
     ann.send(giving_back(ann, october))
     mo.send(releasing_week(december))
-    mo.send(Server.people.disable(Seen.of(person(mo, "Cy").departure)))
+    disable_as_warned("Cy")
     wait(lasting)
     since = checkpoint()
     set_peer("smtp", :ok)
     wait(2h)
-    for (name, week) in [("mo", october), ("bo", december), ("cy", january)] {
+    for (name, week) in [("Mo", october), ("Bo", december), ("Cy", january)] {
       expect letter_to(name, since).contains(week.dates())
     }
   })
@@ -229,7 +226,7 @@ test "letters that an earlier release left are sent in order too, each with its 
     expect since.outgoing_calls("RCPT mo@example.com").size == 1
     set_peer("smtp", :ok)
     wait(10m)
-    sent = letters_to("mo", since)
+    sent = letters_to("Mo", since)
     expect sent.map(it => it.lines()[0]) == ["First.", "Second.", "Third."]
     for i, letter in sent { expect letter.contains("1 March 2027 at 09:00:0{i} ") }
   })
@@ -254,18 +251,18 @@ test "each doctor who can answer a call gets one letter, and the managers hear w
     wait(1m)
     called = checkpoint()
     manager().send(calling(8))
-    for name in ["bo", "cy"] { expect letter_to(name, called) == call_for("8–14 Mar 2027") }
-    for name in ["ann", "di", "ed", "mo", "max"] { expect letter_to(name, called) == "" }
+    for name in ["Bo", "Cy"] { expect letter_to(name, called) == call_for("8–14 Mar 2027") }
+    for name in ["Ann", "Di", "Ed", "Mo", "Max"] { expect letter_to(name, called) == "" }
     expect not called.places_reached("Annabel").any(place => place is :mail(_))
 
     answered = checkpoint()
     signed_in("Bo").send(answering(11))
-    for name in ["mo", "max"] {
+    for name in ["Mo", "Max"] {
       expect letter_to(name, answered)
         == "Bo (bo@example.com) has answered the call, and will stand in for 8–14 Mar 2027, from Thursday 11 March 2027."
     }
 
-    for name in ["ann", "bo", "cy"] { expect letter_to(name, answered) == "" }
+    for name in ["Ann", "Bo", "Cy"] { expect letter_to(name, answered) == "" }
   })
 }
 
@@ -283,7 +280,7 @@ test "calls outlast a restart, and only those that are still open are mailed aft
     since = checkpoint()
     set_peer("smtp", :ok)
     wait(2h)
-    for name in ["ann", "bo"] { expect letter_to(name, since) == call_for("1–7 Mar 2027") }
+    for name in ["Ann", "Bo"] { expect letter_to(name, since) == call_for("1–7 Mar 2027") }
     for day in [8, 15] {
       expect refusal(signed_in("Bo"), answering(day)).contains("no call")
     }
@@ -309,7 +306,7 @@ test "a call's unsent letters are dropped however it ends, even if the week is c
     since = checkpoint()
     set_peer("smtp", :ok)
     wait(2h)
-    expect letter_to("bo", since) == if is_called_again { call_for("8–14 Mar 2027") } else { "" }
+    expect letter_to("Bo", since) == if is_called_again { call_for("8–14 Mar 2027") } else { "" }
   })
 }
 
@@ -325,8 +322,8 @@ test "a call's letter isn't sent once its week has ended, or to someone who can 
     since = checkpoint()
     set_peer("smtp", :ok)
     wait(2h)
-    expect letter_to("ann", since) == call_for("8–14 Mar 2027")
-    expect letter_to("bo", since) == "" and letter_to("cy", since) == ""
+    expect letter_to("Ann", since) == call_for("8–14 Mar 2027")
+    expect letter_to("Bo", since) == "" and letter_to("Cy", since) == ""
   })
 }
 
@@ -350,7 +347,7 @@ test "a manager gets the address of a doctor who has taken another's name, and n
 
     since = checkpoint()
     bo.send(giving_back(bo, december))
-    expect letter_to("mo", since).starts_with("Ann (bo@example.com) has given back 6–12 Dec 2027.")
+    expect letter_to("Mo", since).starts_with("Ann (bo@example.com) has given back 6–12 Dec 2027.")
     expect mo.open_tab("/history").texts(css("tbody td:first-child"))
       == ["Ann (bo@example.com)", "Ann (bo@example.com)"]
   })
@@ -383,11 +380,11 @@ test "whatever a manager is told of a doctor's weeks has that doctor's address b
       :kept => {}
       :given_back => {
         holder.send(giving_back(holder, march_hard))
-        told.push(letter_to("mo", since))
+        told.push(letter_to("Mo", since))
       }
       :released => mo.send(releasing_week(march_hard))
       :missed => mo.send(marking_missed(march_hard))
-      :disabled => mo.send(Server.people.disable(Seen.of(person(mo, who).departure)))
+      :disabled => disable_as_warned(who)
     }
 
     rows = mo.open_tab("/history").texts(css("tbody tr"))

@@ -16,7 +16,7 @@ test "after an outage and a restart, a stand-in's letters come in order, each wi
     (mo, _) = (post_weeks(march_weeks([8]), :ordinary), doctor("Bo"))
     booked = checkpoint()
     mo.send(booking("Bo", 9))
-    expect letter_to("bo", booked).contains("has booked you")
+    expect letter_to("Bo", booked).contains("has booked you")
     since = checkpoint()
     set_peer("smtp", :down)
     wait_until("2027-03-01T09:05:00Z")

@@ -1,8 +1,8 @@
 import test_tabs { css }
 import server/scenarios { TestClient, anonymous, checkpoint, wait }
 import ./helpers {
-  booking, change_pair, disabling, doctor, held_weeks, invited, mailed_code, manager, person,
-  post_season, post_weeks, refusal, reserve, reserve_pair, signed_in, spend, warning_in,
+  booking, change_pair, disabling, doctor, held_weeks, invited, letters_to, mailed_code, manager,
+  person, post_season, post_weeks, refusal, reserve, reserve_pair, signed_in, spend, warning_in,
 }
 import ./main { play }
 import ./people
@@ -267,7 +267,7 @@ test "sending an invitation again changes no account, whatever has happened sinc
     (everyone, settled) = (mo.send(Server.people.list()), checkpoint())
     wait(1m)
     expect mo.send(Server.people.list()) == everyone
-    expect settled.outgoing_calls("MAIL max@example.com").size
+    expect letters_to("Max", settled).size
       == if meanwhile is :nothing | :renamed | :made_a_doctor { 1 } else { 0 }
   })
 }

@@ -3,11 +3,7 @@ import calls { Edit, ExportCall, Seen }
 import tasks
 import server/scenarios { TestClient, wait }
 import ./cover
-import ./helpers {
-  answering, booking, calling, changing_day, disabling, doctor, first_day_of, held_weeks,
-  history_lines, invited, manager, marking_missed, post_season, post_weeks, releasing_week, reserve,
-  reserve_pair, signed_in, spend,
-}
+import ./helpers { answering, booking, calling, changing_day, disabling, doctor, first_day_of, held_weeks, history_lines, invited, manager, marking_missed, post_season, post_weeks, releasing_week, reserve, reserve_pair, signed_in, spend }
 import ./main { play }
 import ./people
 import ./posting { Marking }

@@ -4,15 +4,10 @@ import test_tabs { BrowserTab, css }
 import time
 import server/scenarios { TestClient, anonymous, wait }
 import ./board
-import ./helpers {
-  change_pair, doctor, giving_back, held_weeks, manager, marking_missed, post_season, post_weeks,
-  refusal, releasing_week, reserve, reserve_pair, seen_by, signed_in, spend, standings, warning_in,
-}
+import ./helpers { change_pair, doctor, giving_back, held_weeks, manager, marking_missed, post_season, post_weeks, refusal, releasing_week, reserve, reserve_pair, seen_by, signed_in, spend, standings, warning_in }
 import ./island
 import ./main { play }
-import ./season {
-  december, january, july, late_july, march_hard, march_popular, march_week, october,
-}
+import ./season { december, january, july, late_july, march_hard, march_popular, march_week, october }
 import ./stays
 
 with scenarios, test_tabs

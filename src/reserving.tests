@@ -3,15 +3,9 @@ import tasks
 import test_tabs { css }
 import server/scenarios { TestClient, anonymous, becomes_true, kill, start, wait }
 import ../share/weeks { week }
-import ./helpers {
-  change_pair, doctor, edit_week, giving_back, held_weeks, offer, post_season, post_weeks, refusal,
-  reserve, reserve_pair, signed_in, spend, standings,
-}
+import ./helpers { change_pair, doctor, edit_week, giving_back, held_weeks, offer, post_season, post_weeks, refusal, reserve, reserve_pair, signed_in, spend, standings }
 import ./main { play }
-import ./season {
-  december, december_2028, hard_52_after_july, hard_53_after_july, january, january_2030, july,
-  july_2028, late_july, march_hard, march_popular, october,
-}
+import ./season { december, december_2028, hard_52_after_july, hard_53_after_july, january, january_2030, july, july_2028, late_july, march_hard, march_popular, october }
 
 with scenarios
 

@@ -2,9 +2,7 @@ import test_tabs { css }
 import server/scenarios { wait }
 import ./helpers { booking, doctor, post_season, post_weeks, reserve, reserve_pair, signed_in }
 import ./main { play }
-import ./season {
-  december, january, july, late_july, march_hard, march_popular, march_weeks, october,
-}
+import ./season { december, january, july, late_july, march_hard, march_popular, march_weeks, october }
 
 with scenarios, test_tabs
 

@@ -3,12 +3,11 @@ import test_tabs { css }
 import server/scenarios { checkpoint, kill, start, wait }
 import ./board
 import ./helpers {
-  answering, booking, calling, change_pair, disable_as_warned, doctor, edit_week, giving_back,
-  held_weeks, letter_to, manager, person, post_weeks, refusal, releasing_week, reserve,
+  answering, booking, calling, change_pair, disable_as_warned, doctor, edit_week, enable,
+  giving_back, held_weeks, letter_to, manager, person, post_weeks, refusal, releasing_week, reserve,
   reserve_pair, signed_in, spend, standings, warning_in,
 }
 import ./main { play }
-import ./people
 import ./season { december, january, july, march_hard, march_popular, march_week }
 
 with scenarios, test_tabs
@@ -27,7 +26,7 @@ test "a hard week that has earned a popular one unlocks nothing when its doctor 
     wait(24h * 15)
     if is_disabled {
       disable_as_warned("Ann")
-      manager().send(Server.people.enable(person(manager(), "Ann").id))
+      enable("Ann")
     } else {
       manager().send(releasing_week(december))
     }
@@ -111,7 +110,7 @@ test "a stand-in who is released and booked again unlocks nothing, from any firs
     )
     office.type("First day", "Thursday 18 March 2027 (unlocks nothing)")
     office.click("Change the day")
-    letter = letter_to("bo", since)
+    letter = letter_to("Bo", since)
     expect letter.contains("It's now Thursday") and not letter.contains("unlock")
 
     bo = signed_in("Bo")
