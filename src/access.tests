@@ -7,13 +7,19 @@ import ../share/weeks { Kind, Week }
 import ./account
 import ./board
 import ./cover { Arrival }
-import ./helpers { answering, booking, calling, change_pair, changing_day, disabling, doctor, giving_back, invited, manager, person, post_season, post_weeks, refusal, releasing_week, reserve, reserve_pair, seen_by, signed_in, spend, writing_notes }
+import ./helpers {
+  answering, booking, calling, change_pair, changing_day, disabling, doctor, giving_back, invited,
+  manager, person, post_season, post_weeks, refusal, releasing_week, reserve, reserve_pair, seen_by,
+  signed_in, spend, writing_notes,
+}
 import ./main { play }
 import ./people { Departure }
 import ./posting { Marking, NewWeek }
 import ./releasing { Holding }
 import ./reserving { HardChoice, Offer }
-import ./season { december, january, july, late_july, march_hard, march_popular, march_week, march_weeks, october }
+import ./season {
+  december, january, july, late_july, march_hard, march_popular, march_week, march_weeks, october,
+}
 
 // This finds each export by itself, and fails if a user can see or change what's another's, or use
 // what's only for managers. What's meant to be shared is listed.

@@ -7,7 +7,8 @@ import ./helpers {
 }
 import ./main { play }
 import ./season {
-  december, december_2028, january, january_2030, july, late_july, march_week, march_weeks, october,
+  december, december_2028, january, january_2030, july, late_july, march, march_week, march_weeks,
+  october, skip_to,
 }
 
 with scenarios, test_tabs
@@ -98,7 +99,7 @@ test "a manager sees how much is covered, from this week on" {
     (_, ann) = (post_season(), doctor("Ann"))
     ann.send(reserve_pair(july, december))
     ann.send(reserve(january))
-    wait(24h * 14)
+    skip_to(march(15))
     tab = manager().open_tab("/weeks")
     expect standings(tab) == ["No doctor", "Ann", "Open", "Open", "Ann", "Ann"]
     expect tab.texts(css(".stats dd")) == [
@@ -109,15 +110,15 @@ test "a manager sees how much is covered, from this week on" {
 }
 
 test "for a manager, this week is open until it ends, and for a doctor it isn't" {
-  days_on = each(0, 6, 7)
+  today = each(1, 7, 8)
   play(() => {
     (_, ann, _) = (post_weeks(march_weeks([1, 8]), :ordinary), doctor("Ann"), doctor("Cy"))
     ann.send(reserve(march_week(8)))
-    wait(24h * days_on)
+    skip_to(march(today))
     (office, his) = (manager().open_tab("/weeks"), signed_in("Cy").open_tab("/weeks"))
     for tab in [copy office, copy his] { tab.click("Only open weeks") }
     expect his.is_visible("There are no weeks like that just now.")
-    if days_on == 7 {
+    if today == 8 {
       expect office.is_visible("Nothing left to fill") and standings(office) == []
       return
     }
@@ -159,7 +160,7 @@ test "a manager's open weeks are exactly the posted ones that have no doctor and
       if filling is not :held and monday + 6 >= today { gaps.push((monday, kind)) }
     }
 
-    wait(24h * (today - 1))
+    skip_to(march(today))
     office = manager().open_tab("/weeks")
     expect office.is_visible(match gaps.first() {
       some((monday, _)) => "Next to fill: {march_week(monday).dates()}"

@@ -13,7 +13,7 @@ import ./helpers {
 }
 import ./main { play }
 import ./posting { Marking, NewWeek }
-import ./season { december, july, late_july, march, march_week, march_weeks, wait_until }
+import ./season { december, july, late_july, march, march_week, march_weeks, skip_to, wait_until }
 import ./stays
 
 with scenarios
@@ -55,7 +55,7 @@ test "a booking needs a free week, a day that's left of it, and a doctor who can
       (post_weeks(march_weeks([1, 8]), :ordinary), doctor("Ann"), invited("Bo", :doctor))
     add_di_and_ed()
     ann.send(reserve(march_week(8)))
-    wait(48h)
+    skip_to(march(3))
     mo = manager()
     for day in [2, 8] {
       expect refusal(mo, Server.cover.book(offer(march_week(1)), bo_id, march(day)))
@@ -106,7 +106,7 @@ test "the first doctor to answer gets a week that has begun" {
     (_, ann, _, _) =
       (post_weeks(march_weeks([8]), :ordinary), doctor("Ann"), doctor("Bo"), doctor("Cy"))
     ann.send(reserve(march_week(8)))
-    wait(24h * 8)
+    skip_to(march(9))
     manager().send(releasing_week(march_week(8)))
     expect refusal(signed_in("Bo"), answering(11)) == no_call
     manager().send(calling(8))
@@ -145,7 +145,7 @@ test "an answer is a doctor's, with the present note and a day that's left of th
   play(() => {
     (_, _) = (post_weeks(march_weeks([1]), :ordinary), doctor("Bo"))
     manager().send(calling(1))
-    wait(48h)
+    skip_to(march(3))
     (bo, stale) = (signed_in("Bo"), answering(3))
     edit_week(march_week(1), :ordinary, "No cottage")
     expect bo.send(stale) fails e and e.code == "changed_elsewhere"
@@ -286,7 +286,7 @@ test "a stand-in's hard week can be marked as missed, which releases its popular
     mo.send(booking("Bo", 19))
     ann.send(spend(july, march_week(8)))
     expect bo.send(Server.board.details(late_july.monday())).listed.standing is :locked
-    wait(24h * 14)
+    skip_to(march(15))
     manager().send(marking_missed(march_week(8)))
     expect held_weeks() == [march_week(15)]
   })
@@ -300,7 +300,7 @@ test "a manager finds a doctor by name or address, and books them from a day tha
     (_, _, bo) = (post_weeks(march_weeks([1]), :ordinary), doctor("Ann"), doctor("Bo"))
     add_di_and_ed()
     _ = bo.send(Server.account.rename(Edit.of("Bo", "Ann")))
-    wait(24h * 4)
+    skip_to(march(5))
     expect manager().send(Server.cover.candidates(march_week(1))).map(it => it.label)
       == ["Ann (ann@example.com)", "Ann (bo@example.com)"]
     tab = manager().open_tab("/weeks/2027-03-01")
@@ -404,7 +404,7 @@ test "a doctor answers a call for a popular week, keeps their hard week spare, a
     expect tab.is_visible("You're the stand-in for 15–21 Mar 2027.") and calls_shown(tab) == []
     expect bo.send(Server.board.upcoming()).spare == [december]
 
-    wait(24h)
+    skip_to(march(2))
     bo.send(giving_back(bo, march_week(15)))
     expect held_weeks() == [december]
     later = cy.open_tab("/weeks")
@@ -417,7 +417,7 @@ test "a doctor answers for this week from a day that's left, knowing what it unl
   play(() => {
     (mo, _) = (post_weeks(march_weeks([1]), :hard), doctor("Bo"))
     mo.send(calling(1))
-    wait(72h)
+    skip_to(march(4))
     tab = signed_in("Bo").open_tab("/weeks/2027-03-01")
     expect days_offered(tab) == [
       "Thursday 4 March 2027",

@@ -12,7 +12,7 @@ import ./helpers {
   manager, person, post_weeks, refusal, releasing_week, reserve, signed_in, spend,
 }
 import ./main { play }
-import ./season { december, july, march, march_hard, march_week, march_weeks, wait_until }
+import ./season { december, july, march, march_hard, march_week, march_weeks, skip_to, wait_until }
 
 with scenarios, test_tabs
 
@@ -30,7 +30,7 @@ test "when the ferry is cancelled, islanders, the stand-in and the history get t
   play(() => {
     (mo, _) = (post_weeks(march_weeks([1]), :ordinary), doctor("Bo"))
     mo.send(booking("Bo", 2))
-    wait(24h)
+    skip_to(march(2))
     expect told_to_islanders()[0] == here
     since = checkpoint()
     mo.send(changing_day("Bo", 2, 4))
@@ -55,7 +55,7 @@ test "a stand-in keeps a popular week whose first day is changed, and can give i
     tab = open_tab("/", browser: "shop")
     expect tab.texts(css(".cover")) == ["No doctor", "Doctor from Wednesday"]
     tab.close()
-    wait(24h * 6)
+    skip_to(march(7))
     cy = signed_in("Cy")
     cy.send(giving_back(cy, march_week(8)))
     expect held_weeks() == []
@@ -66,9 +66,9 @@ test "a first day that has passed can be changed, later and then earlier, until 
   play(() => {
     (mo, _) = (post_weeks(march_weeks([1]), :ordinary), doctor("Bo"))
     mo.send(booking("Bo", 1))
-    wait(48h)
+    skip_to(march(3))
     manager().send(changing_day("Bo", 1, 6))
-    wait(24h)
+    skip_to(march(4))
     expect told_to_islanders()[1] == "A doctor arrives on Saturday 6 March 2027."
     manager().send(changing_day("Bo", 6, 4))
     expect told_to_islanders()[0] == here
@@ -86,7 +86,7 @@ test "a day can be chosen until it's midnight in Scotland" {
   is_late = each(false, true)
   play(() => {
     (_, _) = (post_weeks(march_weeks([monday]), :ordinary), doctor("Bo"))
-    wait(24h * (monday - 1))
+    skip_to(march(monday))
     manager().send(booking("Bo", monday))
     wait_until(last_minute)
     if is_late { wait(1m) }
@@ -100,7 +100,7 @@ test "a change that's refused sends no mail, and adds nothing to the history" {
     (_, ann, bo) = (post_weeks(march_weeks([1, 8, 15]), :ordinary), doctor("Ann"), doctor("Bo"))
     manager().send(booking("Bo", 5))
     ann.send(reserve(march_week(8)))
-    wait(48h)
+    skip_to(march(3))
     (mo, since, history) = (manager(), checkpoint(), history_lines())
     for day in [2, 8] { expect refusal(mo, changing_day("Bo", 5, day)) == not_left }
     expect refusal(mo, changing_day("Bo", 5, 5)) == "That's already the first day."
@@ -226,7 +226,7 @@ test "a stand-in is told when a new first day stops their week unlocking a popul
         .contains("instead of {long_date(march(former))}.{news} If that's")
     }
 
-    wait(24h * 14)
+    skip_to(march(15))
     tab = signed_in("Bo").open_tab("/my-weeks")
     expect tab.is_visible("8–14 Mar 2027 unlocks nothing, since your first day was after Thursday.")
     expect not tab.has_text(css("body"), "will show here")
@@ -256,7 +256,7 @@ test "a stand-in's mail and My weeks keep up with what their week unlocks" (
       former = day
     }
 
-    wait(24h * 14)
+    skip_to(march(15))
     expect_told(signed_in("Bo"), kind, is_unlocked: person(manager(), "Bo").unlocked > 0)
   })
 }
@@ -275,7 +275,7 @@ test "a manager chooses among the week's other days that are left, and islanders
   play(() => {
     (mo, _) = (post_weeks(march_weeks([1]), :ordinary), doctor("Bo"))
     mo.send(booking("Bo", 5))
-    wait(72h)
+    skip_to(march(4))
     (tab, shop) = (manager().open_tab("/weeks/2027-03-01"), open_tab("/", browser: "shop"))
     expect days_offered(tab)
       == ["Thursday 4 March 2027", "Saturday 6 March 2027", "Sunday 7 March 2027"]
@@ -298,7 +298,7 @@ test "the change is only offered to a manager, for a stand-in's week that hasn't
     (mo, ann, _) = (post_weeks(march_weeks([1, 8, 15, 22]), :ordinary), doctor("Ann"), doctor("Bo"))
     for day in [2, 9] { mo.send(booking("Bo", day)) }
     ann.send(reserve(march_week(15)))
-    wait(24h * 7)
+    skip_to(march(8))
     for (name, day) in [("Mo", 1), ("Mo", 8), ("Mo", 15), ("Mo", 22), ("Bo", 8), ("Ann", 8)] {
       tab = signed_in(name).open_tab("/weeks/{march(day)}")
       expect tab.is_visible("Change the day") == (name == "Mo" and day == 8)
@@ -345,7 +345,7 @@ test "the sheet says which days unlock nothing, and why a paired hard week has n
     expect tab.has_text(css("dialog"), why)
     tab.close()
 
-    wait(24h * 4)
+    skip_to(march(5))
     on_friday = manager().open_tab("/weeks/2027-03-01")
     expect on_friday.has_text(css("dialog"), why) and not on_friday.is_visible("Change the day")
   })
@@ -361,7 +361,7 @@ test "the sheet advises a way to a later day exactly when that would be accepted
     (mo, bo) = (post_weeks([popular, march_hard]), doctor("Bo"))
     mo.send(booking("Bo", 16))
     bo.send(spend(popular, march_hard))
-    wait(24h * (today - 1))
+    skip_to(march(today))
 
     // Otherwise disabling him would end the pair.
     if is_disabled and today >= 15 and popular != july { disable_as_warned("Bo") }
@@ -394,7 +394,7 @@ test "the doctor before is told a stand-in's first day, until it's changed to th
     ann.send(reserve(march_week(8)))
     mo.send(calling(15))
     bo.send(answering(17))
-    wait(24h * 7)
+    skip_to(march(8))
     hers = signed_in("Ann").open_tab("/my-weeks")
     expect hers.texts(css(".coming small"))
       == ["You hand over to Bo, who starts on Wednesday 17 March 2027."]

@@ -46,8 +46,7 @@ pub fn doctor(name: Str) -> TestClient { invited(name, :doctor).0 }
 
 pub fn person(asker: TestClient, name: Str) -> Person {
   everyone = asker.send(Server.people.list())
-  everyone.first_where(it => it.email == address_of(name))
-    else panic("not listed")
+  everyone.first_where(it => it.email == address_of(name)) else panic("not listed")
 }
 
 // Di is disabled, and Ed has been invited but hasn't joined.

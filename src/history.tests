@@ -13,6 +13,8 @@ import ./season { december, january, july, late_july, march_hard, march_weeks, o
 
 with scenarios, test_tabs
 
+const seven_days = 24h * 7
+
 test "a manager sees what each doctor did, newest first, and nothing that was refused" {
   play(() => {
     (mo, ann, bo) = (post_season(), doctor("Ann"), doctor("Bo"))
@@ -64,7 +66,7 @@ test "the history shows the latest 1,000 entries" {
     ann.send(reserve(january))
     ann.send(spend(july, december))
     for round in 1..=499 {
-      if round % 100 == 0 { wait(24h * 7) }  // A doctor can't do all this in one week.
+      if round % 100 == 0 { wait(seven_days) }  // A doctor can't do all this in one week.
       for hard in [january, december] { ann.send(change_pair(july, hard, is_new: false)) }
     }
 
@@ -169,7 +171,7 @@ test "a doctor's 251st choice waits seven days, but they can give back, and othe
     tab.close()
     ann.send(giving_back(ann, october))
     bo.send(reserve(january))
-    wait(24h * 7 - 1h)
+    wait(seven_days - 1h)
     expect refusal(ann, reserve(december)).contains("too many weeks")
     wait(1h)
     ann.send(reserve(december))

@@ -1,8 +1,13 @@
 import test_tabs { BrowserTab, css, open_tab }
 import server/scenarios { becomes_true, wait }
-import ./helpers { booking, doctor, giving_back, headline, manager, post_season, post_weeks, reserve, reserve_pair }
+import ./helpers {
+  booking, doctor, giving_back, headline, manager, post_season, post_weeks, reserve, reserve_pair,
+}
 import ./main { play }
-import ./season { december, july, march_hard, march_popular, march_week, march_weeks, october, wait_until }
+import ./season {
+  december, july, march, march_hard, march_popular, march_week, march_weeks, october, skip_to,
+  wait_until,
+}
 
 with scenarios, test_tabs
 
@@ -41,7 +46,7 @@ test "a page that's left open moves on with the weeks" {
     (_, ann) = (post_season(), doctor("Ann"))
     ann.send(reserve_pair(march_popular, march_hard))
     ann.send(reserve(october))
-    wait(24h * 6 + 14h)
+    wait_until("2027-03-07T23:00:00Z")
     tab = open_tab("/")
     expect headline(tab)[1] == "No visiting doctor on the island this week"
       and tab.count(css(".lit")) == 0
@@ -67,7 +72,7 @@ test "islanders are told that there's no doctor until midnight on a stand-in's f
 
   play(() => {
     (_, _) = (post_weeks(march_weeks([monday]), :ordinary), doctor("Bo"))
-    wait(24h * monday)
+    skip_to(march(monday + 1))
     manager().send(booking("Bo", first_day))
     wait_until(last_minute)
     tab = open_tab("/")
@@ -101,7 +106,7 @@ test "cover stops at the gap before a stand-in's first day, but not if that's a 
     (mo, ann, _) = (post_weeks(march_weeks([8, 15]), :ordinary), doctor("Ann"), doctor("Bo"))
     ann.send(reserve(march_week(8)))
     mo.send(booking("Bo", first_day))
-    wait(24h * 7)
+    skip_to(march(8))
     tab = open_tab("/")
     expect headline(tab)[1..] == ["There's a doctor on the island", outlook]
     expect tab.texts(css(".cover")) == ["Doctor here", next_week]

@@ -16,7 +16,8 @@ import ./island
 import ./main { play, scene_settings, upgraded_main }
 import ./people
 import ./season {
-  december, january, july, march_hard, march_popular, march_week, march_weeks, october, wait_until,
+  december, january, july, march, march_hard, march_popular, march_week, march_weeks, october,
+  skip_to, wait_until,
 }
 
 with scenarios
@@ -61,7 +62,7 @@ test "a doctor whose popular week is excused is only told of the hard one" {
   play(() => {
     _ = post_season()
     doctor("Ann").send(reserve_pair(march_popular, december))
-    wait(24h * 7)
+    skip_to(march(8))
     since = checkpoint()
     manager().send(releasing_week(december))
     expect letter_to("Ann", since).contains("released you from 6–12 Dec 2027. ")
@@ -81,7 +82,7 @@ test "the doctor's mail and the history say that a week was missed, and what wen
   play(() => {
     _ = post_season()
     doctor("Ann").send(reserve_pair(popular, march_hard))
-    wait(24h * 21)
+    skip_to(march(22))
     since = checkpoint()
     manager().send(marking_missed(march_hard))
     expect letter_to("Ann", since)
@@ -246,7 +247,7 @@ test "each doctor who can answer a call gets one letter, and the managers hear w
     add_di_and_ed()
     ann.send(reserve(march_week(8)))
     edit_week(march_week(8), :ordinary, "Annabel is ill")
-    wait(24h * 8)
+    skip_to(march(9))
     manager().send(releasing_week(march_week(8)))
     wait(1m)
     called = checkpoint()
@@ -369,7 +370,7 @@ test "whatever a manager is told of a doctor's weeks has that doctor's address b
     (holder, since) = (signed_in(who), checkpoint())
     holder.send(reserve_pair(july, december))
     holder.send(change_pair(july, march_hard))
-    if ending is :missed { wait(24h * 21) }
+    if ending is :missed { skip_to(march(22)) }
 
     mo = manager()
     office = mo.open_tab("/weeks/2027-03-15")

@@ -8,7 +8,8 @@ import ./main { play }
 import ./people
 import ./reset
 import ./season {
-  december, january, july, march_hard, march_popular, march_week, march_weeks, october,
+  december, january, july, march, march_hard, march_popular, march_week, march_weeks, october,
+  skip_to,
 }
 
 test "a manager invites another, demotes them, and disables them" with scenarios, test_tabs {
@@ -60,7 +61,7 @@ test "a manager sees what each doctor holds, has worked and has unlocked"
     (_, ann, _) = (post_season(), doctor("Ann"), doctor("Bo"))
     ann.send(reserve_pair(march_popular, december))
     for week in [march_hard, october, january] { ann.send(reserve(week)) }
-    wait(24h * 14)
+    skip_to(march(15))
     tab = manager().open_tab("/people")
     expect tab.texts(css("tbody strong")) == ["Ann", "Bo", "Practice manager"]
     expect tab.texts(css("tbody td:nth-child(3)")) == ["4", "0", "–"]
@@ -75,7 +76,7 @@ test "disabling a doctor releases their later weeks, after a warning" with scena
     ann.send(reserve_pair(march_popular, january))
     ann.send(reserve_pair(july, december))
     bo.send(reserve(october))
-    wait(24h * 7)
+    skip_to(march(8))
     tab = manager().open_tab("/people")
     tab.click("Change Ann")
     tab.click("Disable")
@@ -98,7 +99,7 @@ test "a manager is warned that disabling a doctor lets them off a hard week that
   play(() => {
     _ = post_season()
     doctor("Ann").send(reserve_pair(march_popular, december))
-    wait(24h * 21)
+    skip_to(march(22))
     tab = manager().open_tab("/people")
     tab.click("Change Ann")
     tab.click("Disable")
@@ -115,7 +116,7 @@ test "a warning about disabling is out of date once a popular week that it lists
     _ = post_season()
     doctor("Ann").send(reserve_pair(march_popular, december))
     signed_in("Ann").send(reserve(march_hard))
-    wait(24h * 21)
+    skip_to(march(22))
     mo = manager()
     warned = Seen.of(person(mo, "Ann").departure)
     signed_in("Ann").send(change_pair(march_popular, march_hard, is_new: false))
@@ -188,17 +189,17 @@ test "a warning about disabling names the present week, and is out of date witho
 test "the warning about disabling names each of a doctor's weeks that hasn't ended"
     with scenarios, test_tabs {
   set_time_limit(2m)
-  (is_stand_in, has_later, days_on) = (each(false, true), each(false, true), each(6, 7, 13, 14))
+  (is_stand_in, has_later, today) = (each(false, true), each(false, true), each(7, 8, 14, 15))
   play(() => {
     (mo, bo) = (post_weeks(march_weeks([8, 22]), :ordinary), doctor("Bo"))
     if is_stand_in { mo.send(booking("Bo", 11)) } else { bo.send(reserve(march_week(8))) }
     if has_later { bo.send(reserve(march_week(22))) }
-    wait(24h * days_on)
+    skip_to(march(today))
     tab = manager().open_tab("/people")
     tab.click("Change Bo")
     tab.click("Disable")
     warning = copy warning_in(tab)[1]
-    expect warning.contains("8–14 Mar 2027") == (days_on < 14)
+    expect warning.contains("8–14 Mar 2027") == (today < 15)
     expect warning.contains("22–28 Mar 2027") == has_later
     tab.click(css("dialog button", text: "Disable"))
     expect person(manager(), "Bo").is_disabled

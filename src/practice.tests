@@ -2,7 +2,7 @@ import test_tabs { css, open_tab }
 import server/scenarios { anonymous, wait }
 import ./helpers { doctor, manager, post_season, reserve, signed_in, writing_notes }
 import ./main { play }
-import ./season { march_hard }
+import ./season { march, march_hard, skip_to }
 import ./stays
 
 with scenarios, test_tabs
@@ -34,9 +34,9 @@ test "a doctor sees the cottage's notes from reserving a week until it ends" {
     tab = ann.open_tab("/my-weeks")
     expect tab.is_visible("The key safe is 4821.")
     tab.close()
-    wait(24h * 20)
+    skip_to(march(21))
     expect signed_in("Ann").send(Server.stays.mine()).cottage_notes is not none
-    wait(24h)
+    skip_to(march(22))
     expect signed_in("Ann").send(Server.stays.mine()).cottage_notes is none
   })
 }

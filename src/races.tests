@@ -3,11 +3,15 @@ import calls { Edit, ExportCall, Seen }
 import tasks
 import server/scenarios { TestClient, wait }
 import ./cover
-import ./helpers { answering, booking, calling, changing_day, disabling, doctor, first_day_of, held_weeks, history_lines, invited, manager, marking_missed, post_season, post_weeks, releasing_week, reserve, reserve_pair, signed_in, spend }
+import ./helpers {
+  answering, booking, calling, changing_day, disabling, doctor, first_day_of, held_weeks,
+  history_lines, invited, manager, marking_missed, post_season, post_weeks, releasing_week, reserve,
+  reserve_pair, signed_in, spend,
+}
 import ./main { play }
 import ./people
 import ./posting { Marking }
-import ./season { december, july, march_hard, march_week, march_weeks, october }
+import ./season { december, july, march, march_hard, march_week, march_weeks, october, skip_to }
 
 with scenarios
 
@@ -60,7 +64,7 @@ test "a hard week that has ended is either spent or marked as missed" {
   play(() => {
     _ = post_season()
     doctor("Ann").send(reserve(march_hard))
-    wait(24h * 21)
+    skip_to(march(22))
     is_hers =
       doctor_wins(manager(), marking_missed(march_hard), signed_in("Ann"), spend(july, march_hard))
     expect held_weeks() == if is_hers { [july] } else { [] }

@@ -1,13 +1,18 @@
 import calls { ExportCall }
 import tasks
 import test_tabs { BrowserTab, css }
-import time
 import server/scenarios { TestClient, anonymous, wait }
 import ./board
-import ./helpers { change_pair, doctor, giving_back, held_weeks, manager, marking_missed, post_season, post_weeks, refusal, releasing_week, reserve, reserve_pair, seen_by, signed_in, spend, standings, warning_in }
+import ./helpers {
+  change_pair, doctor, giving_back, held_weeks, manager, marking_missed, post_season, post_weeks,
+  refusal, releasing_week, reserve, reserve_pair, seen_by, signed_in, spend, standings, warning_in,
+}
 import ./island
 import ./main { play }
-import ./season { december, january, july, late_july, march_hard, march_popular, march_week, october }
+import ./season {
+  december, january, july, late_july, march, march_hard, march_popular, march_week, october,
+  skip_to, wait_until,
+}
 import ./stays
 
 with scenarios, test_tabs
@@ -94,7 +99,7 @@ test "once a popular week has begun, its hard week is owed, unless the manager e
   play(() => {
     _ = post_season()
     doctor("Ann").send(reserve_pair(march_popular, december))
-    wait(24h * each(7, 21))
+    skip_to(march(each(8, 22)))
     (ann, office) = (signed_in("Ann"), manager().open_tab("/weeks/2027-12-06"))
     expect refusal(ann, giving_back(ann, march_popular)).contains("has begun")
     expect refusal(ann, giving_back(ann, december)).contains("You owe this week for 8–14 Mar 2027")
@@ -114,7 +119,7 @@ test "a manager can cut this week short, but can't release one that has ended" {
     ann.send(reserve(march_hard))
     ann.send(spend(july, march_hard))
     has_ended = each(false, true)
-    wait(24h * if has_ended { 21 } else { 14 })
+    skip_to(march(if has_ended { 22 } else { 15 }))
     office = manager().open_tab("/weeks/2027-03-15")
     expect office.is_visible("Release this week") != has_ended
     expect refusal(manager(), releasing_week(march_hard)).contains("has ended") == has_ended
@@ -160,7 +165,7 @@ test "a warning is out of date once its popular week has been swapped, or has be
     expect refusal(mo, Server.releasing.release(about_july)).contains("has changed since")
 
     frees_both = releasing_week(december)
-    wait(24h * 7)
+    skip_to(march(8))
     expect refusal(manager(), frees_both).contains("has changed since")
     expect held_weeks() == [march_popular, december]
   })
@@ -174,7 +179,7 @@ fn fill_the_season() {
   for week in [march_hard, october] { ann.send(reserve(week)) }
   ann.send(reserve_pair(july, december))
   ann.send(reserve_pair(march_popular, january))
-  wait(24h * 7)
+  skip_to(march(8))
 }
 
 const anns_weeks: List<Week> = [march_popular, march_hard, july, october, december, january]
@@ -246,7 +251,7 @@ test "a doctor moves a popular week to another hard week, and gives back the fir
   play(() => {
     _ = post_season()
     doctor("Ann").send(reserve_pair(march_popular, december))
-    wait(24h * each(0, 21))
+    skip_to(march(each(1, 22)))
     tab = signed_in("Ann").open_tab(each("/weeks/2027-12-06", "/weeks/2027-03-08"))
     tab.click("Pair 8–14 Mar with another hard week")
     tab.click("10–16 Jan 2028")
@@ -272,7 +277,7 @@ test "a pair can only be changed by its doctor, to a spare hard week, before its
       .contains("already supports 26 Jul")
     expect refusal(ann, change_pair(july, october)).contains("isn't one of your hard weeks")
 
-    wait(24h * 14)
+    skip_to(march(15))
     later = signed_in("Ann")
     expect refusal(later, change_pair(july, january))
       == "15–21 Mar 2027 has begun, so this pair is settled."
@@ -294,7 +299,7 @@ test "a manager marks a hard week as missed, and its popular week goes too" {
   play(() => {
     _ = post_season()
     doctor("Ann").send(reserve_pair(july, march_hard))
-    wait(24h * 21)
+    skip_to(march(22))
     office = manager().open_tab("/weeks")
     office.click("15–21 Mar 2027, Hard to fill, Ann")
     office.click("Mark as missed")
@@ -319,7 +324,7 @@ test "a popular week that has begun stands, when its hard week is marked as miss
   play(() => {
     _ = post_season()
     doctor("Ann").send(reserve_pair(march_popular, march_hard))
-    wait(24h * 21)
+    skip_to(march(22))
     office = manager().open_tab("/weeks/2027-03-15")
     office.click("Mark as missed")
     expect warning_in(office)[1]
@@ -344,7 +349,7 @@ test "a hard week can be marked as missed from when it ends until eight Sundays 
   play(() => {
     _ = post_season()
     doctor("Ann").send(reserve_pair(july, march_hard))
-    wait((time.parse(time_now) else never) - Clock.now())
+    wait_until(time_now)
     office = manager().open_tab("/weeks/2027-03-15")
     expect office.is_visible("Mark as missed") == is_accepted
     expect office.texts(css(`[aria-label="Recent hard weeks"] .standing`))
@@ -361,7 +366,7 @@ test "a doctor can't mark a week as missed, and a manager can't mark an ordinary
     (_, _) = (post_weeks([march_hard, july]), post_weeks([ordinary], :ordinary))
     doctor("Ann").send(reserve_pair(july, march_hard))
     doctor("Bo").send(reserve(ordinary))
-    wait(24h * 21)
+    skip_to(march(22))
     asker = signed_in(each("Ann", "Bo"))
     expect asker.send(marking_missed(march_hard)) fails e and e.kind is :forbidden
     expect asker.send(Server.board.upcoming()).missable == []
@@ -375,7 +380,7 @@ test "a spare hard week that's marked as missed unlocks nothing, even if it's th
   play(() => {
     _ = post_weeks([march_hard])
     doctor("Ann").send(reserve(march_hard))
-    wait(24h * 21)
+    skip_to(march(22))
     office = manager().open_tab("/weeks")
     expect not office.is_visible("No weeks have been posted yet.")
     office.click("15–21 Mar 2027, Hard to fill, Ann")
@@ -393,7 +398,7 @@ test "a warning about a missed week that's out of date changes nothing" {
   play(() => {
     _ = post_season()
     doctor("Ann").send(reserve(march_hard))
-    wait(24h * 21)
+    skip_to(march(22))
     (office, unwarned) = (manager().open_tab("/weeks/2027-03-15"), marking_missed(march_hard))
     office.click("Mark as missed")
     signed_in("Ann").send(spend(july, march_hard))

@@ -3,9 +3,15 @@ import tasks
 import test_tabs { css }
 import server/scenarios { TestClient, anonymous, becomes_true, kill, start, wait }
 import ../share/weeks { week }
-import ./helpers { change_pair, doctor, edit_week, giving_back, held_weeks, offer, post_season, post_weeks, refusal, reserve, reserve_pair, signed_in, spend, standings }
+import ./helpers {
+  change_pair, doctor, edit_week, giving_back, held_weeks, offer, post_season, post_weeks, refusal,
+  reserve, reserve_pair, signed_in, spend, standings,
+}
 import ./main { play }
-import ./season { december, december_2028, hard_52_after_july, hard_53_after_july, january, january_2030, july, july_2028, late_july, march_hard, march_popular, october }
+import ./season {
+  december, december_2028, hard_52_after_july, hard_53_after_july, january, january_2030, july,
+  july_2028, late_july, march, march_hard, march_popular, october, skip_to,
+}
 
 with scenarios
 
@@ -62,10 +68,10 @@ test "a week that has begun can't be reserved, but a worked hard week still coun
   play(() => {
     (_, ann) = (post_season(), doctor("Ann"))
     ann.send(reserve(march_hard))
-    wait(24h * 7)
+    skip_to(march(8))
     expect refusal(signed_in("Ann"), spend(march_popular, march_hard))
       == "It's too late to reserve 8–14 Mar 2027."
-    wait(24h * 21)
+    skip_to(march(29))
     signed_in("Ann").send(spend(july, march_hard))
   })
 }
@@ -182,7 +188,7 @@ test "a link to a week that isn't posted says so" with test_tabs {
 test "a hard week that has begun isn't offered for a pair" with test_tabs {
   play(() => {
     (_, _) = (post_season(), doctor("Ann"))
-    wait(24h * 14)
+    skip_to(march(15))
     tab = signed_in("Ann").open_tab("/weeks/2027-07-05")
     expect tab.texts(css("dialog label")) == ["6–12 Dec 2027", "10–16 Jan 2028"]
   })
@@ -194,7 +200,7 @@ test "a doctor can't put off the hard week that they owe by over 52 weeks" {
   play(() => {
     _ = post_weeks([march_popular, december, january, january_2030])
     doctor("Ann").send(reserve_pair(march_popular, december))
-    wait(24h * 14)
+    skip_to(march(15))
     ann = signed_in("Ann")
     expect refusal(ann, change_pair(march_popular, january_2030))
       == "7–13 Jan 2030 is too late for 8–14 Mar 2027. A hard week has to begin at most 52 weeks after its popular week."

@@ -4,7 +4,8 @@ import time { Date }
 import server/scenarios { wait }
 import ../share/weeks { Kind, Week, week, week_of }
 
-// Scenes begin on 1 March 2027, so March's weeks are for those in which time passes.
+// Scenes begin just after 09:00 on Monday 1 March 2027, so March's weeks are for those in which
+// time passes.
 pub const march_popular = week("2027-03-08")
 pub const march_hard = week("2027-03-15")
 pub const july = week("2027-07-05")
@@ -36,9 +37,14 @@ pub fn kind_of(wanted: Week) -> Kind {
   (marks + later_marks).first_where(mark => mark.0 == wanted)?.1 else :ordinary
 }
 
-// Scenes begin on Monday 1 March 2027. These helpers name a week by a day of that month.
+// These name a day of March 2027, or the week that has it.
 pub fn march(day: Int) -> Date { Date.of(2027, 3, day) else never }
 pub fn march_week(day: Int) -> Week { week_of(march(day)) else never }
 pub fn march_weeks(days: [Int]) -> List<Week> { days.map(march_week) }
+
+// Waits until the same time of day on that date, which may be today.
+pub fn skip_to(day: Date) {
+  wait(24h * (day.day_number() - time.date(Clock.now()).day_number()))
+}
 
 pub fn wait_until(moment: Str) { wait((time.parse(moment) else never) - Clock.now()) }

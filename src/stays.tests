@@ -2,7 +2,10 @@ import test_tabs { css }
 import server/scenarios { wait }
 import ./helpers { booking, doctor, post_season, post_weeks, reserve, reserve_pair, signed_in }
 import ./main { play }
-import ./season { december, january, july, late_july, march_hard, march_popular, march_weeks, october }
+import ./season {
+  december, january, july, late_july, march, march_hard, march_popular, march_weeks, october,
+  skip_to,
+}
 
 with scenarios, test_tabs
 
@@ -50,13 +53,13 @@ test "a pair is shown until both of its weeks have been worked" {
   play(() => {
     _ = post_season()
     doctor("Ann").send(reserve_pair(march_popular, march_hard))
-    wait(24h * 14)
+    skip_to(march(15))
     tab = signed_in("Ann").open_tab("/my-weeks")
     expect tab.is_visible("1 to come, 1 worked") and tab.is_visible("This week")
     expect tab.count(css(".pair")) == 1 and tab.count(css(".coming small")) == 0
     tab.close()
 
-    wait(24h * 7)
+    skip_to(march(22))
     later = signed_in("Ann").open_tab("/my-weeks")
     later.click("Weeks that you've worked")
     expect later.texts(css(".worked li > div")) == ["15–21 Mar 2027", "8–14 Mar 2027"]
@@ -86,7 +89,7 @@ test "a worked hard week that's still spare stays among the pairs" {
   play(() => {
     _ = post_season()
     doctor("Ann").send(reserve(march_hard))
-    wait(24h * 21)
+    skip_to(march(22))
     tab = signed_in("Ann").open_tab("/my-weeks")
     expect tab.texts(css(".pair strong")) == ["15–21 Mar 2027", "Choose a week"]
     tab.click(css(".ticket.hard"))
@@ -113,7 +116,7 @@ test "a stand-in's first day is in My weeks, on everyone's sheet and in their di
     }
 
     tab.close()
-    wait(24h * 21)
+    skip_to(march(22))
     later = signed_in("Bo").open_tab("/my-weeks")
     later.click("Weeks that you've worked")
     expect later.texts(css(".worked small")) == ["You stood in from Wednesday 17 March 2027."]

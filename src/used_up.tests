@@ -8,7 +8,7 @@ import ./helpers {
   reserve_pair, signed_in, spend, standings, warning_in,
 }
 import ./main { play }
-import ./season { december, january, july, march_hard, march_popular, march_week }
+import ./season { december, january, july, march, march_hard, march_popular, march_week, skip_to }
 
 with scenarios, test_tabs
 
@@ -23,7 +23,7 @@ test "a hard week that has earned a popular one unlocks nothing when its doctor 
   play(() => {
     (_, _) = (post_weeks([march_popular, july, december]), doctor("Cy"))
     doctor("Ann").send(reserve_pair(march_popular, december))
-    wait(24h * 15)
+    skip_to(march(16))
     if is_disabled {
       disable_as_warned("Ann")
       enable("Ann")
@@ -66,7 +66,7 @@ fn spend_as_stand_in() {
   (mo, bo) = (post_weeks([march_popular, march_hard, july]), doctor("Bo"))
   mo.send(booking("Bo", 16))
   bo.send(spend(march_popular, march_hard))
-  wait(24h * 15)
+  skip_to(march(16))
 }
 
 test "the sheet doesn't advise releasing a popular week that has ended" {
@@ -123,7 +123,7 @@ test "a popular week that a manager cuts short uses nothing up, even after its h
   play(() => {
     _ = post_weeks([march_popular, july, december])
     doctor("Ann").send(reserve_pair(march_popular, december))
-    wait(24h * 9)
+    skip_to(march(10))
     (mo, ann) = (manager(), signed_in("Ann"))
     for week in [december, march_popular] { mo.send(releasing_week(week)) }
     ann.send(reserve_pair(july, december))
@@ -153,7 +153,7 @@ test "nobody takes a used-up week from a screen that didn't say so, or by answer
   play(() => {
     _ = post_weeks([march_popular, march_hard])
     doctor("Ann").send(reserve_pair(march_popular, march_hard))
-    wait(24h * 7)
+    skip_to(march(8))
     (mo, ann) = (manager(), signed_in("Ann"))
     mo.send(releasing_week(march_hard))
     untold = "What 15–21 Mar 2027 unlocks has changed since you saw it. Please look again."
@@ -170,7 +170,7 @@ test "a pair can't be moved to a used-up week, until the week that used it is cu
     (_, hers) = (post_weeks([march_popular, july, december, january]), doctor("Ann"))
     hers.send(reserve_pair(march_popular, december))
     hers.send(reserve_pair(july, january))
-    wait(24h * 9)
+    skip_to(march(10))
     (mo, ann) = (manager(), signed_in("Ann"))
     mo.send(releasing_week(december))
     expect ann.send(Server.board.details(july.monday())).hard_options == []
@@ -189,7 +189,7 @@ test "a used-up week that's marked as ordinary is like any other, and is used up
   play(() => {
     _ = post_weeks([march_popular, march_hard, july])
     doctor("Ann").send(reserve_pair(march_popular, march_hard))
-    wait(24h * 7)
+    skip_to(march(8))
     manager().send(releasing_week(march_hard))
     edit_week(march_week(15), :ordinary)
     ann = signed_in("Ann")
