@@ -137,6 +137,23 @@ test "for a manager, this week is open until it ends, and for a doctor it isn't"
   })
 }
 
+test "a hard week that began with no doctor is open to a manager, and can't be marked as missed" {
+  play(() => {
+    _ = post_weeks(march_weeks([8, 15]), :hard)
+    doctor("Ann").send(reserve(march_week(8)))
+    skip_to(march(15))
+    office = manager().open_tab("/weeks")
+    expect office.texts(css(".days")) == ["8–14 Mar", "15–21 Mar"]
+    expect standings(office) == ["Ann", "No doctor"]
+    office.click("Only open weeks")
+    expect office.texts(css(".days")) == ["15–21 Mar"]
+    office.click("15–21 Mar 2027, Hard to fill, No doctor")
+    expect office.is_visible("Call for cover") and not office.is_visible("Mark as missed")
+    hers = signed_in("Ann").open_tab("/weeks/2027-03-15")
+    expect hers.is_visible("It's too late to reserve this week.")
+  })
+}
+
 type Filling = unposted | empty | called | held | released
 
 // Each of three weeks is drawn with a mark, and the manager looks on any day of them.

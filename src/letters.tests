@@ -9,8 +9,9 @@ import ./board
 import ./cover
 import ./helpers {
   CallEnd, add_di_and_ed, answering, calling, change_pair, disable_as_warned, disabling, doctor,
-  edit_week, end_call, giving_back, invited, letter_to, letters_to, manager, marking_missed, person,
-  post_season, post_weeks, refusal, releasing_week, reserve, reserve_pair, signed_in, warning_in,
+  edit_week, enable, end_call, giving_back, invited, letter_to, letters_to, manager, marking_missed,
+  person, post_season, post_weeks, refusal, releasing_week, reserve, reserve_pair, signed_in,
+  warning_in,
 }
 import ./island
 import ./main { play, scene_settings, upgraded_main }
@@ -264,6 +265,28 @@ test "each doctor who can answer a call gets one letter, and the managers hear w
     }
 
     for name in ["Ann", "Bo", "Cy"] { expect letter_to(name, answered) == "" }
+  })
+}
+
+test "a doctor who joins or is enabled during a call sees it and can answer, but isn't emailed"
+    with test_tabs {
+  play(() => {
+    (mo, _) = (post_weeks(march_weeks([8]), :ordinary), doctor("Bo"))
+    disable_as_warned("Bo")
+    since = checkpoint()
+    mo.send(calling(8))
+    cy = doctor("Cy")
+    enable("Bo")
+    for name in ["Bo", "Cy"] {
+      tab = signed_in(name).open_tab("/weeks")
+      expect tab.is_visible("See the call for 8–14 Mar 2027")
+      tab.close()
+    }
+
+    wait(2h)
+    expect letters_to("Bo", since) == []
+    expect not letters_to("Cy", since).any(letter => letter.contains("8–14 Mar"))
+    cy.send(answering(8))
   })
 }
 

@@ -61,6 +61,24 @@ test "a letter that's deferred once holds up that doctor's next, and nobody else
   })
 }
 
+test "a call's letter that's dropped after an outage doesn't hold up the stand-in's later ones" {
+  play(() => {
+    (mo, _, _) = (post_weeks(march_weeks([8]), :ordinary), doctor("Bo"), doctor("Cy"))
+    since = checkpoint()
+    set_peer("smtp", :down)
+    mo.send(calling(8))
+    wait(10m)
+    mo.send(booking("Bo", 9))
+    wait(10m)
+    mo.send(changing_day("Bo", 9, 10))
+    set_peer("smtp", :ok)
+    wait(2h)
+    sent = letters_to("Bo", since)
+    expect sent.size == 2 and letters_to("Cy", since) == []
+    expect sent[0].contains("has booked you") and sent[1].contains("It's now Wednesday 10 March")
+  })
+}
+
 type StandIn = bo | cy
 type Relay = down | deferring | refusing | working
 type Event = change(StandIn) | give_back | call | relay(Relay) | pause | restart

@@ -2,9 +2,9 @@ import test_tabs { css }
 import server/scenarios { TestClient, anonymous, wait }
 import ../share/weeks { week }
 import ./board
-import ./helpers { doctor, manager, post_season, refusal, reserve }
+import ./helpers { doctor, manager, post_season, post_weeks, refusal, reserve }
 import ./main { play }
-import ./season { october }
+import ./season { march_weeks, october }
 
 with scenarios
 
@@ -35,6 +35,20 @@ test "a manager posts a run of weeks, and changes a suggested mark" with test_ta
       "4–10 Oct ordinary", "11–17 Oct ordinary", "18–24 Oct popular", "25–31 Oct ordinary",
       "1–7 Nov hard",
     ]
+  })
+}
+
+test "the form starts at the first later week that isn't posted, even one that was withdrawn"
+    with test_tabs {
+  play(() => {
+    tab = post_weeks(march_weeks([8, 15]), :ordinary).open_tab("/post")
+    expect tab.texts(css("form li > div:first-child"))[0] == "22–28 Mar 2027"
+    tab.visit("/weeks/2027-03-08")
+    tab.click("Withdraw this week")
+    tab.click("Withdraw")
+    tab.click("Post weeks")
+    expect tab.texts(css("form li > div:first-child"))[..2] == ["8–14 Mar 2027", "22–28 Mar 2027"]
+    expect tab.is_visible("Post 26 weeks")
   })
 }
 

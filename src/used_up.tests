@@ -9,6 +9,7 @@ import ./helpers {
 }
 import ./main { play }
 import ./season { december, january, july, march, march_hard, march_popular, march_week, skip_to }
+import ../share/weeks { Kind }
 
 with scenarios, test_tabs
 
@@ -185,13 +186,71 @@ test "a pair can't be moved to a used-up week, until the week that used it is cu
   })
 }
 
+test "a doctor who has used a week up isn't told of a call for it, and can't answer" {
+  play(() => {
+    (_, ann, _) =
+      (post_weeks([march_popular, march_hard, july, december]), doctor("Ann"), doctor("Bo"))
+    ann.send(reserve_pair(march_popular, march_hard))
+
+    // On 1 March she loses both weeks. By the 8th her popular week has begun, and uses the other
+    // up.
+    skip_to(march(each(1, 8)))
+    disable_as_warned("Ann")
+    enable("Ann")
+    wait(1m)
+    since = checkpoint()
+    manager().send(calling(15))
+    expect letter_to("Ann", since) == "" and letter_to("Bo", since).contains("needs a stand-in")
+    tab = signed_in("Ann").open_tab("/weeks/2027-03-15")
+    expect not tab.has_text(css("body"), "Cover needed") and not tab.is_visible("Stand in")
+    expect refusal(signed_in("Ann"), answering(15))
+      == "You've held 15–21 Mar 2027 before, so only a manager can make you its stand-in."
+    signed_in("Bo").send(answering(15))
+  })
+}
+
+test "a week that's used up and starts after Thursday is said to be used up, and its sheet says both" {
+  play(() => {
+    _ = post_weeks([march_popular, march_hard, july, december])
+    doctor("Bo").send(reserve_pair(march_popular, march_hard))
+    skip_to(march(16))
+    manager().send(releasing_week(march_hard))
+    manager().send(booking("Bo", 19, is_used_up: true))
+    bo = signed_in("Bo")
+    tab = bo.open_tab("/weeks/2027-03-15")
+    expect tab.has_text(css("dialog"), march_used)
+    expect tab.has_text(css("dialog"), "That's after Thursday, so it unlocks nothing.")
+    for screen in ["/weeks", "/my-weeks"] {
+      tab.visit(screen)
+      expect tab.is_visible(march_used) and not tab.has_text(css("body"), "Thursday")
+    }
+
+    expect refusal(bo, spend(july, march_hard)) == march_used
+    tab.close()
+
+    skip_to(march(22))
+    later = signed_in("Bo").open_tab("/my-weeks")
+    expect later.is_visible(march_used)
+    later.visit("/weeks")
+    expect later.is_visible("Choose your weeks")
+      and not later.has_text(css("body"), "unlocks nothing")
+  })
+}
+
+// ## Given another mark
+
+// Ann has used up 15–21 Mar, and the manager has since given it this mark. It's then 8 March.
+fn use_up_and_mark_as(kind: Kind) {
+  _ = post_weeks([march_popular, march_hard, july, december])
+  doctor("Ann").send(reserve_pair(march_popular, march_hard))
+  skip_to(march(8))
+  manager().send(releasing_week(march_hard))
+  edit_week(march_hard, kind)
+}
+
 test "a used-up week that's marked as ordinary is like any other, and is used up if it's hard again" {
   play(() => {
-    _ = post_weeks([march_popular, march_hard, july])
-    doctor("Ann").send(reserve_pair(march_popular, march_hard))
-    skip_to(march(8))
-    manager().send(releasing_week(march_hard))
-    edit_week(march_week(15), :ordinary)
+    use_up_and_mark_as(:ordinary)
     ann = signed_in("Ann")
     tab = ann.open_tab("/weeks/2027-03-15")
     tab.click("Reserve this week")
@@ -199,5 +258,31 @@ test "a used-up week that's marked as ordinary is like any other, and is used up
     manager().send(releasing_week(march_hard))
     edit_week(march_week(15), :hard)
     expect refusal(ann, reserve_pair(july, march_hard)) == march_used
+  })
+}
+
+test "a used-up week that's marked as popular is paired like any other" {
+  play(() => {
+    use_up_and_mark_as(:popular)
+    tab = signed_in("Ann").open_tab("/weeks/2027-03-15")
+    expect not tab.has_text(css("body"), "nothing")
+    tab.click("6–12 Dec 2027")
+    tab.click("Reserve both weeks")
+    expect tab.is_visible("15–21 Mar 2027 is yours, paired with 6–12 Dec 2027.")
+    for screen in ["/weeks/2027-03-15", "/my-weeks"] {
+      tab.visit(screen)
+      expect tab.has_text(css("body"), "6–12 Dec 2027") and not tab.has_text(css("body"), "nothing")
+    }
+  })
+}
+
+test "the refusals about a used-up week don't depend on its mark" {
+  play(() => {
+    use_up_and_mark_as(:ordinary)
+    ann = signed_in("Ann")
+    expect refusal(ann, spend(july, march_hard)) == march_used
+    for (asker, untold) in [(ann, reserve(march_hard)), (manager(), booking("Ann", 15))] {
+      expect refusal(asker, untold).starts_with("What 15–21 Mar 2027 unlocks has changed")
+    }
   })
 }
