@@ -4,7 +4,7 @@ import time { Date }
 import server/backend { Now, User }
 import server/members { Members }
 import server/store
-import ../share/seasons { is_long_enough, is_short_notice, is_soon_enough }
+import ../share/time_limits { is_long_enough, is_short_notice, is_soon_enough }
 import ../share/weeks { Kind, Week, week_of }
 import ./access
 import ./island_time { day_at, week_at }
@@ -14,8 +14,8 @@ import ./rota
 import ./state { Booking, database, Posting, State, WeekNote }
 
 // Where the person who is looking stands with a week. Only a doctor finds a popular week `locked`
-// or `unlocked`. One that's `missed` began with no doctor.
-pub type Standing = open | locked | unlocked | missed | mine | taken
+// or `unlocked`. One that's `unstaffed` began with no doctor.
+pub type Standing = open | locked | unlocked | unstaffed | mine | taken
 
 pub data ListedWeek {
   key week: Week,
@@ -73,7 +73,7 @@ pub data WeekDetails {
 // doctor already holds would get it, and `locked` if they'd have to reserve one too.
 spec fn is_shown_truly(db: State, user: User, shown: ListedWeek, this_week: Week) -> Bool {
   holder = db.bookings.row(shown.week)?.doctor_id
-  is_open_popular = rota.is_open(db, shown.week, :popular, this_week)
+  is_free_popular = rota.is_reservable(db, shown.week, :popular, this_week)
   has_earned_it = any week: Week {
     can_pair_with(db, user.id, shown.week, HardChoice { week, is_new: false, note: "" }, this_week)
   }
@@ -87,10 +87,10 @@ spec fn is_shown_truly(db: State, user: User, shown: ListedWeek, this_week: Week
     and (shown.used_for is not none) == rota.is_used_up(db, user.id, shown.week)
     and shown.has_call == (is_called and not (is_doctor and db.has_held(user.id, shown.week)))
     and match shown.standing {
-      :open => can_reserve_alone(db, shown.week, this_week) or (is_open_popular and not is_doctor)
-      :unlocked => is_doctor and is_open_popular and has_earned_it
-      :locked => is_doctor and is_open_popular and not has_earned_it
-      :missed => holder is none and shown.week <= this_week
+      :open => can_reserve_alone(db, shown.week, this_week) or (is_free_popular and not is_doctor)
+      :unlocked => is_doctor and is_free_popular and has_earned_it
+      :locked => is_doctor and is_free_popular and not has_earned_it
+      :unstaffed => holder is none and shown.week <= this_week
       :mine => holder == user.id
       :taken => holder is not none and holder != user.id
     }
@@ -345,7 +345,7 @@ fn listed(
   holder = db.bookings.get(week)?.doctor_id
   standing: Standing = match holder {
     some(id) => if id == user.id { :mine } else { :taken }
-    none if week <= this_week => :missed
+    none if week <= this_week => :unstaffed
     none if posting.kind is not :popular or access.is_manager(user) => :open
     none => if spare.any(hard => is_soon_enough(hard, week)) { :unlocked } else { :locked }
   }

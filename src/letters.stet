@@ -19,7 +19,7 @@ import ./mail_settings { Mailer }
 import ./state { Call, database, State }
 
 // A letter with a `call_id` is only sent while that call for cover is open. `changed_at` is set
-// when it's queued, and so is only missing from one that an earlier release left.
+// when it's queued, and so is only missing from one that an earlier version left.
 data Letter {
   to_id: Text,
   subject: Text,
@@ -179,7 +179,7 @@ fn start_next(edit outbox: Outbox, edit tx: Tx, to_id: Str) {
   Letters {}.add(edit tx, to_id, oldest)
 }
 
-// An earlier release made a job of every letter at once. This puts any that it left in order.
+// An earlier version made a job of every letter at once. This puts any that it left in order.
 pub fn line_up_old_letters() {
   database.change(rules.no_caller(), (db, tx) => {
     for member in tx.members.list().items {
@@ -222,7 +222,7 @@ fn send(mailer: Mailer, site_url: Href, job: jobs.Job<Letter>) {
 
   // They may have left while the letter waited.
   if job.value.is_for_managers and not access.gets_managers_mail(member) { return }
-  if job.value.call_id is some(id) and not (access.may_stand_in(member) and is_open(id)) { return }
+  if job.value.call_id is some(id) and not (access.may_stand_in(member) and is_call_open(id)) { return }
   address = smtp.Address.parse_international(member.name)
     else fail jobs.give_up(error.other("that isn't an email address"))
   link: Href = "{site_url}/weeks"
@@ -242,7 +242,7 @@ fn send(mailer: Mailer, site_url: Href, job: jobs.Job<Letter>) {
   )
 }
 
-fn is_open(call_id: Str) -> Bool {
+fn is_call_open(call_id: Str) -> Bool {
   this_week = week_at(Clock.now())
   database.state().cover_calls.all().from(this_week).values().any(call => call.id == call_id)
 }

@@ -206,7 +206,7 @@ test "every letter is sent in the end, however the relay fails and for however l
   })
 }
 
-// An earlier release made a job of each letter at once, and didn't save its time.
+// An earlier version made a job of each letter at once, and didn't save its time.
 pub fn leave_old_letters() {
   for text in ["First.", "Second.", "Third."] {
     database.change(rules.no_caller(), (_, tx) => {
@@ -218,7 +218,7 @@ pub fn leave_old_letters() {
   }
 }
 
-test "letters that an earlier release left are sent in order too, each with its own time" {
+test "letters that an earlier version left are sent in order too, each with its own time" {
   given = scene_settings()
   scenarios.run(upgraded_main, autostart: false, settings: given.map(it => it[..]), () => {
     since = checkpoint()

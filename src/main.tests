@@ -8,7 +8,7 @@ pub fn play(scene: fn()) {
   scenarios.run(main, settings: given.map(it => it[..]), scene)
 }
 
-// Finds letters that an earlier release left, each time that it starts.
+// Finds letters that an earlier version left, each time that it starts.
 pub fn upgraded_main() -> u8 {
   save_as_earlier_release() catch e { panic("{e}") }
   main()

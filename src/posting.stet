@@ -1,7 +1,7 @@
 // What a manager does to the weeks on offer.
 import calls { Edit, Seen }
 import server/backend { Now, Staff, Tx }
-import ../share/seasons { can_be_posted, weeks_ahead }
+import ../share/time_limits { can_be_posted, weeks_ahead }
 import ../share/weeks { Kind, Week }
 import ./island_time { week_at }
 import ./state { Posting, State, WeekNote }

@@ -1,7 +1,7 @@
 // What a doctor does to get a week.
 import calls { Seen }
 import server/backend { Tx, User }
-import ../share/seasons { is_soon_enough }
+import ../share/time_limits { is_soon_enough }
 import ../share/weeks { Kind, Week }
 import ./access
 import ./history
@@ -26,7 +26,7 @@ pub spec fn is_as_posted(db: State, offer: Offer) -> Bool {
 }
 
 pub spec fn can_reserve_alone(db: State, week: Week, this_week: Week) -> Bool {
-  rota.is_open(db, week, :ordinary, this_week) or rota.is_open(db, week, :hard, this_week)
+  rota.is_reservable(db, week, :ordinary, this_week) or rota.is_reservable(db, week, :hard, this_week)
 }
 
 pub spec fn can_pair_with(
@@ -38,7 +38,7 @@ pub spec fn can_pair_with(
 ) -> Bool {
   is_soon_enough(hard.week, popular)
     and if hard.is_new {
-      rota.is_open(db, hard.week, :hard, this_week)
+      rota.is_reservable(db, hard.week, :hard, this_week)
         and not rota.is_used_up(db, doctor_id, hard.week)
         and is_as_posted(db, Offer { week: hard.week, kind: :hard, note: hard.note })
     } else {
@@ -96,7 +96,7 @@ export mutation reserve_popular(
   claim succeeds
     == (access.may_reserve(old tx, user)
       and is_as_posted(old db, seen.value)
-      and rota.is_open(old db, seen.value.week, :popular, week_at(old tx.now))
+      and rota.is_reservable(old db, seen.value.week, :popular, week_at(old tx.now))
       and can_pair_with(old db, user.id, seen.value.week, hard, week_at(old tx.now)))
   claim if succeeds { holds_pair(db, user.id, seen.value.week, hard.week) }
   claim every other: Week {

@@ -3,11 +3,11 @@
 // change were refused, so these claim exactly when one is made.
 import calls
 import time { Date }
-import ../share/seasons { is_long_enough, is_short_notice, is_soon_enough, pairing_limit }
+import ../share/time_limits { is_long_enough, is_short_notice, is_soon_enough, pairing_limit }
 import ../share/weeks { Kind, Week, week_of }
 import ./state { Booking, Pairing, State, weeks_to_mark }
 
-pub spec fn is_open(db: State, week: Week, kind: Kind, this_week: Week) -> Bool {
+pub spec fn is_reservable(db: State, week: Week, kind: Kind, this_week: Week) -> Bool {
   db.postings.row(week)?.kind == some(kind) and db.bookings.row(week) is none and week > this_week
 }
 
@@ -110,7 +110,7 @@ pub fn is_spent(db: State, doctor_id: Str, week: Week) -> Bool {
 }
 
 // Returns the week's mark, or says why it can't be reserved.
-fn check_open(db: State, doctor_id: Str, week: Week, this_week: Week) -> Kind {
+fn check_reservable(db: State, doctor_id: Str, week: Week, this_week: Week) -> Kind {
   posting = db.postings.get(week) else fail calls.invalid("{week.dates()} is no longer on offer.")
   if db.bookings.get(week) is some(held) {
     if held.doctor_id == doctor_id { fail calls.invalid("You already hold {week.dates()}.") }
@@ -155,11 +155,12 @@ fn check_soon_enough(hard: Week, popular: Week) {
 // Reserves an ordinary week or a hard one.
 pub fn reserve(edit db: State, doctor_id: Str, week: Week, this_week: Week) {
   claim succeeds
-    == (is_open(old db, week, :ordinary, this_week) or is_open(old db, week, :hard, this_week))
+    == (is_reservable(old db, week, :ordinary, this_week)
+      or is_reservable(old db, week, :hard, this_week))
   claim if succeeds { db.bookings.row(week) == Booking { doctor_id } }
   claim db.bookings.differs_only_at(old db.bookings, week)
 
-  if check_open(db, doctor_id, week, this_week) is :popular {
+  if check_reservable(db, doctor_id, week, this_week) is :popular {
     fail calls.invalid("A popular week has to be paired with a hard-to-fill one.")
   }
 
@@ -174,7 +175,7 @@ fn fill(edit db: State, week: Week, booking: Booking) {
 
 pub fn reserve_popular(edit db: State, doctor_id: Str, popular: Week, hard: Week, this_week: Week) {
   claim succeeds
-    == (is_open(old db, popular, :popular, this_week)
+    == (is_reservable(old db, popular, :popular, this_week)
       and is_spare(old db, doctor_id, hard)
       and is_soon_enough(hard, popular))
   claim if succeeds {
@@ -185,7 +186,7 @@ pub fn reserve_popular(edit db: State, doctor_id: Str, popular: Week, hard: Week
     other == popular or other == hard or db.bookings.row(other) == (old db).bookings.row(other)
   }
 
-  if check_open(db, doctor_id, popular, this_week) is not :popular {
+  if check_reservable(db, doctor_id, popular, this_week) is not :popular {
     fail calls.invalid("Only a popular week is paired with a hard one.")
   }
 

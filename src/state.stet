@@ -5,7 +5,7 @@ import server/members
 import server/private_rows { Private }
 import server/saved_state
 import server/store
-import ../share/seasons { is_long_enough, is_short_notice, weeks_ahead, weeks_to_pay }
+import ../share/time_limits { is_long_enough, is_short_notice, weeks_ahead, weeks_to_pay }
 import ../share/weeks { Kind, Week, week_of }
 import ./island_time { day_at, week_at }
 import ./letters { Outbox }
@@ -44,7 +44,7 @@ pub type Pairing =
   | alone  // an ordinary week, a hard one that supports nothing, or a stand-in's popular one
   | supports(Week)  // a hard week, with the popular week that it earned
   | earned_by(Week)  // a popular week, with its hard week
-  | excused  // as an earlier release saved `excused_from`, without the hard week
+  | excused  // as an earlier version saved `excused_from`, without the hard week
   | excused_from(Week)  // a popular week that had begun when a manager took away this hard week
 
 // Only a stand-in has a `first_day`, even if it's the Monday.
@@ -352,7 +352,7 @@ pub State is saved_state.Stored {
     kept_settled = tx.keeps_rule("a pair is settled once its hard week has begun", settled)
     proved require kept_settled
 
-    // This isn't an invariant, since pairs that an earlier release saved further apart stand.
+    // This isn't an invariant, since pairs that an earlier version saved further apart stand.
     paid_in_time = bookings.all_changes(before.bookings, (week, was, now) => match now?.pairing {
       some(:earned_by(hard)) if was?.pairing != now?.pairing =>
         Int(hard) - Int(week) <= weeks_to_pay
@@ -374,7 +374,7 @@ pub State is saved_state.Stored {
     }
   }
 
-  // These are also tested on all the saved rows when a new release starts.
+  // These are also tested on all the saved rows when a new version starts.
   fn invariants(before: State, after: State, edit checks: saved_state.Checks) {
     still_posted = after.postings.all_changes(before.postings, (week, _, _) => after.is_sound(week))
     checks.guard_rule("a held week stays posted", still_posted)

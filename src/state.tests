@@ -317,7 +317,7 @@ test "a week that's excused names its own hard week, and doesn't forget it" {
   expect not is_allowed("ann", summer, before, db => pair(edit db, "ann", summer, open_winter))
 }
 
-test "a hard week pays for only one of a doctor's popular weeks, unless an earlier release freed it" {
+test "a hard week pays for only one of a doctor's popular weeks, unless an earlier version freed it" {
   (who, pairing) = (each("ann", "bo"), each<Pairing>(:excused, :excused_from(winter)))
   expect is_allowed(
     who,

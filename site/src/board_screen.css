@@ -32,11 +32,11 @@
 }
 .is-unlocked, .is-called { border-color: var(--ink) }
 :is(.is-unlocked, .is-called) .standing { font-weight: 600 }
-.is-taken, .is-missed {
+.is-taken, .is-unstaffed {
   border-color: var(--border);
   background: none;
   color: var(--muted-foreground);
 }
-:is(.is-taken, .is-missed) :is(.days, .standing) { color: inherit; font-weight: 400 }
+:is(.is-taken, .is-unstaffed) :is(.days, .standing) { color: inherit; font-weight: 400 }
 .is-mine { background: var(--ink); color: var(--background) }
 .is-mine .standing, .is-mine :global(.kind-icon) { color: inherit; font-weight: 600 }

@@ -3,7 +3,7 @@ import icons { Icon }
 import time { Date }
 import ../../share/weeks { Kind, weekday_name }
 import ../../src/board { ListedWeek }
-import ./board_summary { Cover, OpenCalls, Unlocks }
+import ./board_summary { Figures, OpenCalls, Unlocks }
 import ./layout { Shell }
 import ./marks { KindIcon }
 import ./months { by_month }
@@ -35,7 +35,7 @@ view BoardLayout(children: view()) in Shell {
       <p class="empty">"No weeks have been posted yet."</p>
     } else {
       <OpenCalls board={@board}/>
-      if @board.is_manager { <Cover weeks={@board.weeks}/> } else { <Unlocks board={@board}/> }
+      if @board.is_manager { <Figures weeks={@board.weeks}/> } else { <Unlocks board={@board}/> }
       <Filters only_kind={edit @only_kind} only_open={edit @only_open}/>
       if @shown.is_empty() and @missable.is_empty() {
         <p class="empty">"There are no weeks like that just now."</p>
@@ -73,7 +73,7 @@ view WeekScreen(day: Date) at "/weeks/{day}" in BoardLayout {
 // A manager can fill any listed week that has no doctor, even this one.
 pub fn is_unfilled(listed: ListedWeek) -> Bool { listed.doctor is none }
 
-fn is_open(listed: ListedWeek, is_manager: Bool) -> Bool {
+fn passes_only_open(listed: ListedWeek, is_manager: Bool) -> Bool {
   if is_manager { return is_unfilled(listed) }
   listed.has_call or listed.standing is :open | :locked | :unlocked
 }
@@ -86,7 +86,7 @@ fn narrowed(
 ) -> List<ListedWeek> {
   weeks.filter(listed => {
     (only_kind is none or only_kind == listed.kind)
-      and (not only_open or is_open(listed, is_manager))
+      and (not only_open or passes_only_open(listed, is_manager))
   })
 }
 
@@ -138,7 +138,7 @@ fn status_of(listed: ListedWeek) -> Text {
     :open => "Open"
     :locked => "Locked"
     :unlocked => "Unlocked"
-    :missed => "No doctor"
+    :unstaffed => "No doctor"
     :mine => "Yours"
     :taken => listed.doctor else "Taken"
   }

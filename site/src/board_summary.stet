@@ -2,7 +2,7 @@
 // figures.
 import icons { Icon }
 import locale
-import ../../share/seasons { pairing_limit }
+import ../../share/time_limits { pairing_limit }
 import ../../share/weeks { Kind }
 import ../../src/board { Board, ListedWeek }
 import ./board_screen { is_unfilled }
@@ -82,13 +82,13 @@ fn is_idle(listed: ListedWeek) -> Bool {
     and (is_short_hard_week(listed) or (listed.kind is :hard and listed.used_for is not none))
 }
 
-pub view Cover(weeks: List<ListedWeek>) {
-  live covered = weeks.count(listed => listed.doctor is not none)
+pub view Figures(weeks: List<ListedWeek>) {
+  live filled = weeks.count(listed => listed.doctor is not none)
 
   <dl class="stats">
     <div>
       <dt>"Weeks with a doctor"</dt>
-      <dd>"{@covered} of {weeks.size}"</dd>
+      <dd>"{@filled} of {weeks.size}"</dd>
       <dd>
         if weeks.first_where(is_unfilled) is some(gap) {
           "Next to fill: {gap.week.dates()}"
@@ -98,12 +98,12 @@ pub view Cover(weeks: List<ListedWeek>) {
       </dd>
     </div>
     for kind in Kind.all {
-      <KindCover kind={kind} weeks={weeks.filter(it => it.kind == kind)}/>
+      <KindFigures kind={kind} weeks={weeks.filter(it => it.kind == kind)}/>
     }
   </dl>
 }
 
-view KindCover(kind: Kind, weeks: List<ListedWeek>) {
+view KindFigures(kind: Kind, weeks: List<ListedWeek>) {
   <div>
     <dt><KindIcon kind={kind}/>{kind.label}</dt>
     <dd>"{weeks.count(listed => listed.doctor is not none)} of {weeks.size}"</dd>

@@ -4,7 +4,7 @@ import text_search
 import time { Date }
 import widgets/combobox { Option, SearchableSelect }
 import widgets/dialog
-import ../../share/seasons { is_long_enough }
+import ../../share/time_limits { is_long_enough }
 import ../../share/weeks { Kind, Week, long_date }
 import ../../src/cover { Arrival }
 import ../../src/reserving { Offer }

@@ -2,7 +2,6 @@
 import router
 import time { Date }
 import widgets/toasts
-import ../../share/seasons { suggested_kind }
 import ../../share/weeks { Kind, Week, long_date }
 import ../../src/posting { NewWeek, Unposted }
 import ./layout { Shell }
@@ -73,6 +72,14 @@ view PostScreen() at "/post" in Shell {
       </footer>
     </form>
   </main>
+}
+
+fn suggested_kind(week: Week) -> Kind {
+  match week.monday().month {
+    6..=8 => :popular
+    11..=12 | 1..=2 => :hard
+    else => :ordinary
+  }
 }
 
 fn all_of(unposted: Unposted) -> List<Week> {

@@ -1,6 +1,6 @@
 // Reserving a week, and choosing the hard week that goes with a popular one.
 import calls
-import ../../share/seasons { pairing_limit, weeks_to_pay }
+import ../../share/time_limits { pairing_limit, weeks_to_pay }
 import ../../share/weeks { Week }
 import ../../src/reserving { HardChoice, Offer }
 import ./week_sheet { finish }

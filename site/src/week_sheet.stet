@@ -4,7 +4,7 @@ import locale
 import router
 import widgets/dialog
 import widgets/toasts
-import ../../share/seasons { is_long_enough }
+import ../../share/time_limits { is_long_enough }
 import ../../share/weeks { Week, long_date }
 import ../../src/board { HeldWeek, ListedWeek, WeekDetails }
 import ../../src/cover { Arrival }
@@ -88,7 +88,7 @@ view ForDoctor(details: WeekDetails) {
   if not @listed.note.is_empty() { <p class="alert note">{@listed.note}</p> }
   if not details.first_days.is_empty() {
     <AnswerForm offer={@offer} first_days={details.first_days}/>
-    if @listed.standing is :missed { return }
+    if @listed.standing is :unstaffed { return }
     <hr/>
     <h3>"Or reserve it in the usual way"</h3>
   }
@@ -98,7 +98,7 @@ view ForDoctor(details: WeekDetails) {
   match @listed.standing {
     :open => <ReserveButton offer={@offer} used_for={@listed.used_for}/>
     :locked | :unlocked => <ReservePopularForm offer={@offer} options={details.hard_options}/>
-    :missed => <p>"It's too late to reserve this week."</p>
+    :unstaffed => <p>"It's too late to reserve this week."</p>
     :taken => <p>"{@listed.doctor else "Another doctor"} holds this week."</p>
     :mine => if details.held is some(held) {
       if @listed.kind is :hard and held.used_for is not none {

@@ -1,6 +1,6 @@
-// Which weeks can be posted, paired or given a stand-in, and the marks that are suggested for them.
+// How near or far off a week has to be, to be posted, paired or given a stand-in.
 import time { Date }
-import ./weeks { Kind, Week }
+import ./weeks { Week }
 
 // About three years. A week that's further off is most likely a mistyped date.
 pub const weeks_ahead = 156
@@ -29,12 +29,4 @@ pub fn is_short_notice(week: Week, this_week: Week) -> Bool { 0 <= Int(week) - I
 pub fn is_long_enough(first_day: Date?) -> Bool {
   day = first_day else return true
   day.weekday() <= 4
-}
-
-pub fn suggested_kind(week: Week) -> Kind {
-  match week.monday().month {
-    6..=8 => :popular
-    11..=12 | 1..=2 => :hard
-    else => :ordinary
-  }
 }
