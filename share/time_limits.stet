@@ -1,5 +1,4 @@
 // How near or far off a week has to be, to be posted, paired or given a stand-in.
-import time { Date }
 import ./weeks { Week }
 
 // About three years. A week that's further off is most likely a mistyped date.
@@ -23,10 +22,3 @@ pub const pairing_limit: Text =
 
 // This week and the next two.
 pub fn is_short_notice(week: Week, this_week: Week) -> Bool { 0 <= Int(week) - Int(this_week) <= 2 }
-
-// Whether a hard week unlocks a popular one. Only a stand-in has a first day, and Thursday is
-// day 4.
-pub fn is_long_enough(first_day: Date?) -> Bool {
-  day = first_day else return true
-  day.weekday() <= 4
-}

@@ -4,7 +4,8 @@ import time { Date }
 import server/backend { Now, User }
 import server/members { Members }
 import server/store
-import ../share/time_limits { is_long_enough, is_short_notice, is_soon_enough }
+import ../share/time_limits { is_short_notice, is_soon_enough }
+import ../share/unlocking { IdleWeek, Worth, is_long_enough }
 import ../share/weeks { Kind, Week, week_of }
 import ./access
 import ./island_time { day_at, week_at }
@@ -25,29 +26,28 @@ pub data ListedWeek {
   doctor: Text?,
   first_day: Date?,  // if a stand-in holds it
   has_call: Bool,    // for cover, which this person can answer or cancel
-  used_for: Week?,   // the popular week for which this person has used it up
 }
 
-// `spare` has this doctor's hard weeks that support nothing yet, and `spent` those that do.
-// `missable` has the weeks that this manager could mark as missed.
+// `spare` has this doctor's hard weeks that support nothing yet, and `spent` those that do. `idle`
+// has the rest, until they end. `missable` has the weeks that this manager could mark as missed.
 pub data Board {
   is_manager: Bool,
   spare: List<Week>,
   spent: List<Week>,
+  idle: List<IdleWeek>,
   missable: List<ListedWeek>,
   weeks: List<ListedWeek>,
 }
 
 // `why_kept` is why its doctor can't give it back, if they can't. `movable` is the popular week of
-// its pair, if that can still be given another hard week. `used_for` is the popular week for which
-// its doctor has used it up. `releasable` is the popular week that it supports, unless that has
-// ended.
+// its pair, if that can still be given another hard week. `releasable` is the popular week that it
+// supports, unless that has ended.
 pub data HeldWeek {
   holding: Holding,
   why_kept: Text?,
   movable: Week?,
   releasable: Week?,
-  used_for: Week?,
+  worth_to_holder: Worth,
   has_ended: Bool,
   is_missable: Bool,
 }
@@ -60,6 +60,7 @@ pub data HeldWeek {
 pub data WeekDetails {
   is_manager: Bool,
   listed: ListedWeek,
+  worth_to_viewer: Worth,
   held: HeldWeek?,
   holder: Text?,
   is_holder_disabled: Bool,
@@ -84,7 +85,6 @@ spec fn is_shown_truly(db: State, user: User, shown: ListedWeek, this_week: Week
   is_as_posted(db, Offer { week: shown.week, kind: shown.kind, note: shown.note })
     and (shown.doctor is none) == (holder is none)
     and shown.first_day == db.bookings.row(shown.week)?.first_day
-    and (shown.used_for is not none) == rota.is_used_up(db, user.id, shown.week)
     and shown.has_call == (is_called and not (is_doctor and db.has_held(user.id, shown.week)))
     and match shown.standing {
       :open => can_reserve_alone(db, shown.week, this_week) or (is_free_popular and not is_doctor)
@@ -102,7 +102,7 @@ spec fn offers_what_works(db: State, shown: HeldWeek, this_week: Week) -> Bool {
   popular = if effect is :releases(earned) | :excuses(earned) { earned } else { week }
   releasing.is_up_to_date(shown.holding, db, this_week)
     and (shown.why_kept is none) == releasing.can_give_back(shown.holding, this_week)
-    and (shown.used_for is not none) == rota.is_used_up(db, doctor_id, week)
+    and rota.is_worth(db, doctor_id, week, shown.worth_to_holder)
     and shown.releasable == match effect {
       :releases(earned) | :excuses(earned) if earned >= this_week => some(earned)
       else => none
@@ -149,6 +149,12 @@ export query upcoming(user: User, db: State, now: Now) -> Board {
     and every i in 1..result.weeks.size { result.weeks[i - 1].week < result.weeks[i].week }
   claim succeeds and every week: Week { result.spare.has(week) == rota.is_spare(db, user.id, week) }
   claim succeeds and every week: Week { result.spent.has(week) == rota.is_spent(db, user.id, week) }
+  claim succeeds and every week: Week {
+    result.idle.any(it => it.week == week)
+      == (week >= week_at(now) and rota.is_idle(db, user.id, week))
+  }
+
+  claim succeeds and every idle in result.idle { rota.is_true_reason(db, user.id, idle) }
   claim succeeds
     and every shown in result.missable { is_shown_truly(db, user, shown, week_at(now)) }
   claim succeeds and every week: Week {
@@ -162,7 +168,8 @@ export query upcoming(user: User, db: State, now: Now) -> Board {
 
   is_manager = access.is_manager(user)
   missable = if is_manager { missable_weeks(db, user, this_week) } else { [] }
-  Board { is_manager, spare, spent: rota.spent_weeks(db, user.id), missable, weeks }
+  idle = rota.idle_weeks(db, user.id).filter(it => it.week >= this_week)
+  Board { is_manager, spare, spent: rota.spent_weeks(db, user.id), idle, missable, weeks }
 }
 
 fn missable_weeks(db: State, user: User, this_week: Week) -> List<ListedWeek> {
@@ -191,6 +198,10 @@ pub fn details_in(db: State, accounts: Members, user: User, now: Now, day: Date)
   claim succeeds == (week_of(day) is some(week) and db.postings.row(week) is not none)
   claim if succeeds {
     result.listed.week == week_of(day) and is_shown_truly(db, user, result.listed, week_at(now))
+  }
+
+  claim if succeeds {
+    rota.is_worth(db, user.id, result.listed.week, result.worth_to_viewer)
   }
 
   claim if succeeds {
@@ -240,6 +251,7 @@ pub fn details_in(db: State, accounts: Members, user: User, now: Now, day: Date)
   WeekDetails {
     is_manager: access.is_manager(user),
     listed: listed(db, user, wanted, posting, this_week, spare),
+    worth_to_viewer: rota.worth(db, user.id, wanted),
     held: held_week,
     holder: holder_for_manager(db, accounts, user, wanted),
     is_holder_disabled: is_holder_disabled(db, accounts, user, wanted),
@@ -300,7 +312,7 @@ fn held(db: State, week: Week, booking: Booking, this_week: Week) -> HeldWeek {
       :supports(popular) if popular >= this_week => popular
       else => none
     },
-    used_for: rota.used_for(db, booking.doctor_id, week),
+    worth_to_holder: rota.worth(db, booking.doctor_id, week),
     has_ended: week < this_week,
     is_missable: rota.is_missable(db, week, this_week),
   }
@@ -359,6 +371,5 @@ fn listed(
     doctor,
     first_day: db.bookings.get(week)?.first_day,
     has_call: access.sees_call(db, user, week, this_week),
-    used_for: rota.used_for(db, user.id, week),
   }
 }

@@ -13,7 +13,7 @@ import ./rota
 import ./state { Booking, Call, database, State }
 
 // `label` has their name and address. `used_for` is the popular week for which they've used up the
-// week that's to be filled.
+// week that's to be filled. The form makes a Worth of it, with the mark that it shows itself.
 pub data Candidate { id: Text, label: Text, used_for: Week? }
 
 // A stand-in's week, as a manager saw it.

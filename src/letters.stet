@@ -222,7 +222,10 @@ fn send(mailer: Mailer, site_url: Href, job: jobs.Job<Letter>) {
 
   // They may have left while the letter waited.
   if job.value.is_for_managers and not access.gets_managers_mail(member) { return }
-  if job.value.call_id is some(id) and not (access.may_stand_in(member) and is_call_open(id)) { return }
+  if job.value.call_id is some(id) and not (access.may_stand_in(member) and is_call_open(id)) {
+    return
+  }
+
   address = smtp.Address.parse_international(member.name)
     else fail jobs.give_up(error.other("that isn't an email address"))
   link: Href = "{site_url}/weeks"

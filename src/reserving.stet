@@ -26,7 +26,8 @@ pub spec fn is_as_posted(db: State, offer: Offer) -> Bool {
 }
 
 pub spec fn can_reserve_alone(db: State, week: Week, this_week: Week) -> Bool {
-  rota.is_reservable(db, week, :ordinary, this_week) or rota.is_reservable(db, week, :hard, this_week)
+  rota.is_reservable(db, week, :ordinary, this_week)
+    or rota.is_reservable(db, week, :hard, this_week)
 }
 
 pub spec fn can_pair_with(

@@ -3,7 +3,8 @@
 // change were refused, so these claim exactly when one is made.
 import calls
 import time { Date }
-import ../share/time_limits { is_long_enough, is_short_notice, is_soon_enough, pairing_limit }
+import ../share/time_limits { is_short_notice, is_soon_enough, pairing_limit }
+import ../share/unlocking { Idle, IdleWeek, Worth, is_long_enough }
 import ../share/weeks { Kind, Week, week_of }
 import ./state { Booking, Pairing, State, weeks_to_mark }
 
@@ -23,11 +24,24 @@ pub fn is_spare(db: State, doctor_id: Str, week: Week) -> Bool {
       and not is_used_up(db, doctor_id, week))
 
   booking = db.bookings.get(week) else return false
-  db.postings.get(week)?.kind == some(:hard)
-    and booking.doctor_id == doctor_id
+  booking.doctor_id == doctor_id
     and booking.pairing is :alone
-    and is_long_enough(booking.first_day)
-    and used_for(db, doctor_id, week) is none
+    and worth(db, doctor_id, week).unlocks()
+}
+
+// What a week that's theirs, or is free, is worth to this doctor.
+pub fn worth(db: State, doctor_id: Str, week: Week) -> Worth {
+  Worth {
+    kind: db.postings.get(week)?.kind,
+    first_day: db.bookings.get(week)?.first_day,
+    used_for: used_for(db, doctor_id, week),
+  }
+}
+
+pub spec fn is_worth(db: State, doctor_id: Str, week: Week, shown: Worth) -> Bool {
+  shown.kind == db.postings.row(week)?.kind
+    and shown.first_day == db.bookings.row(week)?.first_day
+    and (shown.used_for is not none) == is_used_up(db, doctor_id, week)
 }
 
 // Whether a popular week of the doctor's stood when this hard week was released, and still does.
@@ -109,6 +123,36 @@ pub fn is_spent(db: State, doctor_id: Str, week: Week) -> Bool {
     and held.pairing is :supports(_)
 }
 
+// The rest of the doctor's hard weeks, which are neither spare nor spent.
+pub fn idle_weeks(db: State, doctor_id: Str) -> List<IdleWeek> {
+  claim every week: Week {
+    result.any(it => it.week == week) == is_idle(db, doctor_id, week)
+  }
+
+  claim every idle in result { is_true_reason(db, doctor_id, idle) }
+
+  weeks_of(db, doctor_id).filter(week => is_idle(db, doctor_id, week)).map(week => IdleWeek {
+    week,
+    why: worth(db, doctor_id, week).why_idle() else panic("a hard week is alone, or supports one"),
+  })
+}
+
+pub fn is_idle(db: State, doctor_id: Str, week: Week) -> Bool {
+  db.postings.get(week)?.kind == some(:hard)
+    and db.bookings.get(week)?.doctor_id == doctor_id
+    and not is_spent(db, doctor_id, week)
+    and not is_spare(db, doctor_id, week)
+}
+
+pub spec fn is_true_reason(db: State, doctor_id: Str, idle: IdleWeek) -> Bool {
+  match idle.why {
+    :used_up(popular) => stands_for(db, doctor_id, popular, idle.week)
+    :starts_late => not is_used_up(db, doctor_id, idle.week)
+      and db.bookings.row(idle.week)?.first_day is some(day)
+      and day.weekday() is 5..=7
+  }
+}
+
 // Returns the week's mark, or says why it can't be reserved.
 fn check_reservable(db: State, doctor_id: Str, week: Week, this_week: Week) -> Kind {
   posting = db.postings.get(week) else fail calls.invalid("{week.dates()} is no longer on offer.")
@@ -126,22 +170,21 @@ fn check_reservable(db: State, doctor_id: Str, week: Week, this_week: Week) -> K
 
 fn check_spare(db: State, doctor_id: Str, hard: Week) {
   if is_spare(db, doctor_id, hard) { return }
-  if db.bookings.get(hard) is some(held)
-      and held.doctor_id == doctor_id
-      and held.pairing is :supports(popular) {
+  held = db.bookings.get(hard)
+  is_theirs = held?.doctor_id == doctor_id
+  if is_theirs and held?.pairing is some(:supports(popular)) {
     fail calls.invalid(
       "{hard.dates()} already supports {popular.dates()}. Choose another hard week."
     )
   }
 
+  // They're told that they've used a week up even if they don't hold it, or it's no longer hard.
   if used_for(db, doctor_id, hard) is some(popular) {
-    fail calls.invalid(
-      "{hard.dates()} unlocks nothing, since it has already earned you {popular.dates()}."
-    )
+    fail calls.invalid(Idle.used_up(popular).explain(hard))
   }
 
-  if db.postings.get(hard)?.kind == some(:hard) and db.bookings.get(hard)?.doctor_id == doctor_id {
-    fail calls.invalid("{hard.dates()} unlocks nothing, since your first day is after Thursday.")
+  if is_theirs and worth(db, doctor_id, hard).why_idle() is some(why) {
+    fail calls.invalid(why.explain(hard))
   }
 
   fail calls.invalid("{hard.dates()} isn't one of your hard weeks.")

@@ -5,7 +5,8 @@ import server/members
 import server/private_rows { Private }
 import server/saved_state
 import server/store
-import ../share/time_limits { is_long_enough, is_short_notice, weeks_ahead, weeks_to_pay }
+import ../share/time_limits { is_short_notice, weeks_ahead, weeks_to_pay }
+import ../share/unlocking { is_long_enough }
 import ../share/weeks { Kind, Week, week_of }
 import ./island_time { day_at, week_at }
 import ./letters { Outbox }

@@ -1,6 +1,7 @@
 // A doctor's own weeks.
 import time { Date }
 import server/backend { Now, User }
+import ../share/unlocking { IdleWeek }
 import ../share/weeks { Kind, Week }
 import ./access
 import ./island_time { week_at }
@@ -8,8 +9,7 @@ import ./rota
 import ./state { State }
 
 // The names are those of the doctors in the weeks before and after, if they're someone else. Only a
-// stand-in has a `first_day`. `next_starts` is the next week's, unless that's its Monday. A hard
-// week `is_idle` if it unlocks nothing, since it's `used_for` that popular week or starts too late.
+// stand-in has a `first_day`. `next_starts` is the next week's, unless that's its Monday.
 pub data Stay {
   key week: Week,
   kind: Kind,
@@ -19,8 +19,6 @@ pub data Stay {
   hands_over_to: Text?,
   next_starts: Date?,
   paired_with: Week?,
-  is_idle: Bool,
-  used_for: Week?,
 }
 
 // A hard week, with the popular one that it supports, if any.
@@ -30,7 +28,7 @@ pub data Pair { key hard: Week, popular: Week? }
 pub data Stays {
   this_week: Week,
   pairs: List<Pair>,
-  idle: List<Stay>,
+  idle: List<IdleWeek>,
   coming: List<Stay>,
   worked: List<Stay>,
   cottage_notes: Text?,
@@ -53,6 +51,7 @@ export query mine(user: User, db: State, now: Now) -> Stays {
         and not rota.is_spent(db, user.id, week))
   }
 
+  claim succeeds and every idle in result.idle { rota.is_true_reason(db, user.id, idle) }
   claim succeeds and every pair in result.pairs {
     (pair.popular is none) == rota.is_spare(db, user.id, pair.hard)
   }
@@ -63,7 +62,7 @@ export query mine(user: User, db: State, now: Now) -> Stays {
   this_week = week_at(now)
   stays = rota.weeks_of(db, user.id).map(week => stay(db, user, week))
   pairs = stays
-    .filter(it => it.kind is :hard and not it.is_idle)
+    .filter(it => it.kind is :hard and not rota.is_idle(db, user.id, it.week))
     .map(it => Pair { hard: it.week, popular: it.paired_with })
 
   Stays {
@@ -71,7 +70,7 @@ export query mine(user: User, db: State, now: Now) -> Stays {
     pairs: pairs.filter(
       pair => pair.hard >= this_week or (pair.popular else this_week) >= this_week
     ),
-    idle: stays.filter(it => it.is_idle),
+    idle: rota.idle_weeks(db, user.id),
     coming: stays.filter(it => it.week >= this_week),
     worked: stays.filter(it => it.week < this_week),
     cottage_notes: access.cottage_notes(db, user, this_week),
@@ -89,10 +88,6 @@ fn stay(db: State, user: User, week: Week) -> Stay {
     hands_over_to: colleague(db, user, Week.of(Int(week) + 1)),
     next_starts: late_start(db, Week.of(Int(week) + 1)),
     paired_with: db.bookings.get(week)?.partner(),
-    is_idle: posting.kind is :hard
-      and not rota.is_spare(db, user.id, week)
-      and not rota.is_spent(db, user.id, week),
-    used_for: rota.used_for(db, user.id, week),
   }
 }
 

@@ -7,7 +7,6 @@ import ../../share/weeks { Kind }
 import ../../src/board { Board, ListedWeek }
 import ./board_screen { is_unfilled }
 import ./marks { KindBadge, KindIcon }
-import ./week_sheet { is_short_hard_week, why_idle }
 
 pub view OpenCalls(board: Board) {
   live called = board.weeks.filter(listed => listed.has_call)
@@ -70,16 +69,9 @@ pub view Unlocks(board: Board) {
         </p>
         if @has_locked { <p>"Some weeks stay locked. {pairing_limit}"</p> }
       }
-      for listed in board.weeks if is_idle(listed) {
-        <p>{why_idle(listed.week, listed.used_for, has_ended: false)}</p>
-      }
+      for idle in board.idle { <p>{idle.why.explain(idle.week)}</p> }
     </div>
   </div>
-}
-
-fn is_idle(listed: ListedWeek) -> Bool {
-  listed.standing is :mine
-    and (is_short_hard_week(listed) or (listed.kind is :hard and listed.used_for is not none))
 }
 
 pub view Figures(weeks: List<ListedWeek>) {

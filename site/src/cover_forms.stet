@@ -4,7 +4,7 @@ import text_search
 import time { Date }
 import widgets/combobox { Option, SearchableSelect }
 import widgets/dialog
-import ../../share/time_limits { is_long_enough }
+import ../../share/unlocking { Worth }
 import ../../share/weeks { Kind, Week, long_date }
 import ../../src/cover { Arrival }
 import ../../src/reserving { Offer }
@@ -49,6 +49,9 @@ pub view OpenCall(week: Week) {
 pub view AnswerForm(offer: Offer, first_days: List<Date>) {
   live decision = calls.deciding_on(offer)
 
+  // A doctor who has used a week up has held it, and so can't answer for it.
+  live worth = Worth { kind: offer.kind }
+
   <form
     on.submit={
       await Server.cover.answer(@decision.seen, form)
@@ -60,8 +63,8 @@ pub view AnswerForm(offer: Offer, first_days: List<Date>) {
       "The practice has called for cover, and the first doctor to answer gets the week."
       if offer.kind is :popular { " As its stand-in, you need no hard week." }
     </p>
-    // A doctor who has used a week up has held it, and so can't answer for it.
-    <FirstDayField kind={offer.kind} days={first_days} is_used_up={false}/>
+    <ThursdayRule worth={@worth}/>
+    <FirstDayField days={first_days} worth={@worth}/>
     <button class="primary">"Stand in"</button>
   </form>
 }
@@ -73,10 +76,8 @@ pub view BookForm(offer: Offer, first_days: List<Date>) {
   var typed = ""
 
   live chosen = @candidates?.first_where(it => it.label == @typed)
-  live is_used_up: Bool? = match @chosen {
-    some(doctor) => doctor.used_for is not none
-    none => if @candidates?.all(it => it.used_for is none) == true { false } else { none }
-  }
+  live worth = Worth { kind: offer.kind, used_for: @chosen?.used_for }
+  live is_same_for_all = @candidates?.all(it => it.used_for is none) == true
 
   live matches = @candidates.map(all => {
     all
@@ -86,14 +87,14 @@ pub view BookForm(offer: Offer, first_days: List<Date>) {
 
   fn book(doctor_id: Text, first_day: Date) {
     candidate = @candidates?.first_where(it => it.id == doctor_id)
-    (doctor, used_for) = (candidate?.label else "this doctor", candidate?.used_for)
-    dates = offer.week.dates()
+    (doctor, dates) = (candidate?.label else "this doctor", offer.week.dates())
+    worth_to_them = Worth { kind: offer.kind, used_for: candidate?.used_for }
     if await dialog.confirm(
       "Book {doctor} for {dates}?",
-      detail: booking_warning(offer.kind, first_day, used_for),
+      detail: booking_warning(worth_to_them, first_day),
       accept: "Book",
     ) {
-      await Server.cover.book(@decision.seen, doctor_id, first_day, used_for is not none)
+      await Server.cover.book(@decision.seen, doctor_id, first_day, worth_to_them.is_used_up())
       finish("{doctor} is booked for {dates}.")
     }
   }
@@ -117,10 +118,11 @@ pub view BookForm(offer: Offer, first_days: List<Date>) {
         required
       />
     </div>
-    if offer.kind is :hard and @chosen?.used_for is some(popular) {
+    if @worth.why_idle() is some(:used_up(popular)) {
       <p class="alert warning">{unlocks_nothing(popular)}</p>
     }
-    <FirstDayField kind={offer.kind} days={first_days} is_used_up={@is_used_up}/>
+    if @chosen is not none or @is_same_for_all { <ThursdayRule worth={@worth}/> }
+    <FirstDayField days={first_days} worth={@worth}/>
     <button>"Book this doctor"</button>
   </form>
 }
@@ -129,18 +131,18 @@ fn unlocks_nothing(used_for: Week) -> Text {
   "The week will unlock nothing, since it has already earned them {used_for.dates()}."
 }
 
-fn booking_warning(kind: Kind, first_day: Date, used_for: Week?) -> Text {
+fn booking_warning(worth: Worth, first_day: Date) -> Text {
   start: Text = "Their first day is {long_date(first_day)}."
-  match kind {
-    :popular => "{start} {needs_no_hard_week}"
-    :hard if used_for is some(popular) => "{start} {unlocks_nothing(popular)}"
-    :hard if is_long_enough(first_day) => "{start} The week will unlock a popular one."
-    :hard => "{start} That's after Thursday, so the week will unlock nothing."
-    :ordinary => start
+  match worth.starting(first_day).why_idle() {
+    some(:used_up(popular)) => "{start} {unlocks_nothing(popular)}"
+    some(:starts_late) => "{start} That's after Thursday, so the week will unlock nothing."
+    none if worth.unlocks() => "{start} The week will unlock a popular one."
+    none if worth.kind == some(:popular) => "{start} {needs_no_hard_week}"
+    none => start
   }
 }
 
-pub view ChangeDayForm(arrival: Arrival, kind: Kind, days: List<Date>, is_used_up: Bool) {
+pub view ChangeDayForm(arrival: Arrival, days: List<Date>, worth: Worth) {
   live decision = calls.deciding_on(arrival)
 
   fn change(first_day: Date) {
@@ -154,19 +156,21 @@ pub view ChangeDayForm(arrival: Arrival, kind: Kind, days: List<Date>, is_used_u
     <p class="muted">
       "The stand-in keeps the week and is emailed, and islanders see the new day."
     </p>
-    <FirstDayField kind={kind} days={days} is_used_up={is_used_up}/>
+    <ThursdayRule worth={worth}/>
+    <FirstDayField days={days} worth={worth}/>
     <button>"Change the day"</button>
   </form>
 }
 
+view ThursdayRule(worth: Worth) {
+  if not worth.depends_on_first_day() { return }
+  <p>
+    "If the first day is Thursday or earlier, this week unlocks a popular one. Otherwise it unlocks nothing."
+  </p>
+}
+
 // No day is chosen to begin with, since islanders are told that a doctor is here from then.
-// `is_used_up` is none while that depends on which doctor is chosen.
-view FirstDayField(kind: Kind, days: List<Date>, is_used_up: Bool?) {
-  if kind is :hard and is_used_up == false {
-    <p>
-      "If the first day is Thursday or earlier, this week unlocks a popular one. Otherwise it unlocks nothing."
-    </p>
-  }
+view FirstDayField(days: List<Date>, worth: Worth) {
   <div>
     <label>
       "First day"
@@ -175,9 +179,7 @@ view FirstDayField(kind: Kind, days: List<Date>, is_used_up: Bool?) {
         for day in days key day {
           <option value="{day}">
             {long_date(day)}
-            if kind is :hard and (is_used_up == true or not is_long_enough(day)) {
-              " (unlocks nothing)"
-            }
+            if worth.starting(day).why_idle() is not none { " (unlocks nothing)" }
           </option>
         }
       </select>

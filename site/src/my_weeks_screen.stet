@@ -7,7 +7,7 @@ import ../../src/stays { Pair, Stay }
 import ./calendar_file { calendar_file }
 import ./layout { Shell }
 import ./marks { KindBadge, KindIcon }
-import ./week_sheet { WeekSheet, why_idle }
+import ./week_sheet { WeekSheet }
 import ../../src/board
 
 view MyWeeksLayout(children: view()) in Shell {
@@ -64,9 +64,9 @@ view MyWeeksLayout(children: view()) in Shell {
           </p>
         }
         for pair in @mine.pairs { <PairRow pair={pair}/> }
-        for stay in @mine.idle {
+        for idle in @mine.idle {
           <p class="alert idle">
-            {why_idle(stay.week, stay.used_for, has_ended: stay.week < @mine.this_week)}
+            {idle.why.explain(idle.week, has_ended: idle.week < @mine.this_week)}
           </p>
         }
         if @mine.cottage_notes is some(notes) and not notes.is_blank() {

@@ -1,17 +1,18 @@
 // Reserving a week, and choosing the hard week that goes with a popular one.
 import calls
 import ../../share/time_limits { pairing_limit, weeks_to_pay }
+import ../../share/unlocking { Worth }
 import ../../share/weeks { Week }
 import ../../src/reserving { HardChoice, Offer }
 import ./week_sheet { finish }
 
-pub view ReserveButton(offer: Offer, used_for: Week?) {
+pub view ReserveButton(offer: Offer, worth: Worth) {
   live decision = calls.deciding_on(offer)
 
   <p>
-    if offer.kind is :hard and used_for is some(popular) {
+    if worth.why_idle() is some(:used_up(popular)) {
       "You can take this week again, but it will unlock nothing for you, since it has already earned you {popular.dates()}."
-    } else if offer.kind is :hard {
+    } else if worth.unlocks() {
       "The island finds this week hard to fill. Taking it unlocks one popular week of your choice, from up to {weeks_to_pay} weeks before it or any time after."
     } else {
       "Any doctor can take this week. It doesn't need a hard week, or unlock a popular one."
@@ -20,9 +21,9 @@ pub view ReserveButton(offer: Offer, used_for: Week?) {
   <button
     class="primary"
     on.click={
-      await Server.reserving.reserve(@decision.seen, used_for is not none)
+      await Server.reserving.reserve(@decision.seen, worth.is_used_up())
       finish(
-        if offer.kind is :hard and used_for is none {
+        if worth.unlocks() {
           "{offer.week.dates()} is yours, and it unlocks a popular week."
         } else {
           "{offer.week.dates()} is yours."

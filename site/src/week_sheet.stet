@@ -4,7 +4,7 @@ import locale
 import router
 import widgets/dialog
 import widgets/toasts
-import ../../share/time_limits { is_long_enough }
+import ../../share/unlocking { Worth }
 import ../../share/weeks { Week, long_date }
 import ../../src/board { HeldWeek, ListedWeek, WeekDetails }
 import ../../src/cover { Arrival }
@@ -43,24 +43,14 @@ pub view WeekSheet(details: WeekDetails) {
 
 view FirstDay(listed: ListedWeek) {
   day = listed.first_day else return
+  worth_to_anyone = Worth { kind: listed.kind, first_day: day }
 
   <p class="alert first-day">
     "A stand-in's week, from {long_date(day)}."
-    if is_short_hard_week(listed) { " That's after Thursday, so it unlocks nothing." }
+    if worth_to_anyone.why_idle() is some(:starts_late) {
+      " That's after Thursday, so it unlocks nothing."
+    }
   </p>
-}
-
-pub fn is_short_hard_week(listed: ListedWeek) -> Bool {
-  listed.kind is :hard and not is_long_enough(listed.first_day)
-}
-
-// Tells a doctor why a hard week of theirs unlocks nothing.
-pub fn why_idle(week: Week, used_for: Week?, has_ended: Bool) -> Text {
-  if used_for is some(popular) {
-    return "{week.dates()} unlocks nothing, since it has already earned you {popular.dates()}."
-  }
-
-  "{week.dates()} unlocks nothing, since your first day {if has_ended { "was" } else { "is" }} after Thursday."
 }
 
 fn close_sheet() {
@@ -96,13 +86,14 @@ view ForDoctor(details: WeekDetails) {
     <p class="alert warning">{why_locked(details.spare)}</p>
   }
   match @listed.standing {
-    :open => <ReserveButton offer={@offer} used_for={@listed.used_for}/>
+    :open => <ReserveButton offer={@offer} worth={details.worth_to_viewer}/>
     :locked | :unlocked => <ReservePopularForm offer={@offer} options={details.hard_options}/>
     :unstaffed => <p>"It's too late to reserve this week."</p>
     :taken => <p>"{@listed.doctor else "Another doctor"} holds this week."</p>
     :mine => if details.held is some(held) {
-      if @listed.kind is :hard and held.used_for is not none {
-        <p class="alert">{why_idle(@listed.week, held.used_for, held.has_ended)}</p>
+      // `FirstDay` has already given the other reason.
+      if held.worth_to_holder.why_idle() is some(why) and why is :used_up(_) {
+        <p class="alert">{why.explain(@listed.week)}</p>
       }
       <OwnWeek held={held} options={details.hard_options}/>
     }
@@ -124,7 +115,7 @@ view ForManager(details: WeekDetails) {
 
   if details.held is some(held) {
     <DoctorsWeek held={held} doctor={details.holder else ""}/>
-    if @listed.kind is :hard and held.used_for is some(popular) {
+    if held.worth_to_holder.why_idle() is some(:used_up(popular)) {
       <p class="alert">
         "It unlocks nothing for them, since it has already earned them {popular.dates()}."
       </p>
@@ -154,9 +145,8 @@ view ChangeDay(details: WeekDetails, held: HeldWeek) {
     <hr/>
     <ChangeDayForm
       arrival={Arrival { week: holding.week, doctor_id: holding.doctor_id, first_day }}
-      kind={details.listed.kind}
       days={details.other_days}
-      is_used_up={held.used_for is not none}
+      worth={held.worth_to_holder}
     />
   }
   if holding.effect is :releases(popular) | :excuses(popular) {
