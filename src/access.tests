@@ -5,7 +5,6 @@ import server/scenarios { TestClient, anonymous }
 import server/two_worlds
 import ../share/weeks { Kind, Week }
 import ./account
-import ./board
 import ./cover { Arrival }
 import ./helpers {
   answering, booking, calling, change_pair, changing_day, disabling, doctor, giving_back, invited,
@@ -20,6 +19,7 @@ import ./reserving { HardChoice, Offer }
 import ./season {
   december, january, july, late_july, march_hard, march_popular, march_week, march_weeks, october,
 }
+import ./sheet
 
 // This finds each export by itself, and fails if a user can see or change what's another's, or use
 // what's only for managers. What's meant to be shared is listed.
@@ -28,6 +28,7 @@ test "each route keeps users apart" with scenarios {
   access_test.run(play, set_up_users, [
     :shared("/_calls/reset/*"),
     :shared("/_calls/board/*"),
+    :shared("/_calls/sheet/*"),
     :shared("/_calls/island/*"),
     :shared("/_calls/practice/public_details"),
     :shared_reply("/_calls/stays/mine"),  // It names the doctors before and after.
@@ -77,7 +78,7 @@ test "only a manager can tell the address of the doctor who holds a week" with s
       () => amy.post_call(call),
     )
 
-    expect bo.send(Server.board.details(march_hard.monday())).listed.doctor == "Ann"
+    expect bo.send(Server.sheet.details(march_hard.monday())).listed.doctor == "Ann"
     pry(bo)
   })
 }
@@ -158,7 +159,7 @@ test "a doctor can't tell how another's weeks are paired" with scenarios {
     _ = bo.post_call(Server.releasing.release(guess))
     _ = bo.post_call(Server.releasing.mark_missed(guess))
     for hers in [july, december, january] {
-      expect bo.send(Server.board.details(hers.monday())).held is none
+      expect bo.send(Server.sheet.details(hers.monday())).choices == :doctor(:taken)
       for call in [
         reserve_pair(march_popular, hers),
         spend(march_popular, hers),
@@ -220,7 +221,7 @@ fn set_up_users(name: Str) -> Customer {
       "/_calls/cover/book", "/_calls/cover/candidates", "/_calls/cover/call",
       "/_calls/cover/cancel", "/_calls/cover/change_first_day",
     ],
-    refused: [(signed_out, "/_calls/board/*")],
+    refused: [(copy signed_out, "/_calls/board/*"), (signed_out, "/_calls/sheet/*")],
     leavers: [(leaver, mo.new_call(disabling(leaver_id)))],
   }
 }

@@ -1,18 +1,16 @@
 // The posted weeks, as doctors and managers see them.
-import calls
 import time { Date }
 import server/backend { Now, User }
-import server/members { Members }
 import server/store
-import ../share/time_limits { is_short_notice, is_soon_enough }
-import ../share/unlocking { IdleWeek, Worth, is_long_enough }
-import ../share/weeks { Kind, Week, week_of }
+import ../share/time_limits { is_soon_enough }
+import ../share/unlocking { IdleWeek }
+import ../share/weeks { Kind, Week }
 import ./access
-import ./island_time { day_at, week_at }
-import ./releasing { Holding }
-import ./reserving { HardChoice, Offer, can_move, can_pair_with, can_reserve_alone, is_as_posted }
+import ./island_time { week_at }
+import ./releasing
+import ./reserving { HardChoice, Offer, can_pair_with, can_reserve_alone, is_as_posted }
 import ./rota
-import ./state { Booking, database, Posting, State, WeekNote }
+import ./state { Posting, State, WeekNote }
 
 // Where the person who is looking stands with a week. Only a doctor finds a popular week `locked`
 // or `unlocked`. One that's `unstaffed` began with no doctor.
@@ -39,40 +37,9 @@ pub data Board {
   weeks: List<ListedWeek>,
 }
 
-// `why_kept` is why its doctor can't give it back, if they can't. `movable` is the popular week of
-// its pair, if that can still be given another hard week. `releasable` is the popular week that it
-// supports, unless that has ended.
-pub data HeldWeek {
-  holding: Holding,
-  why_kept: Text?,
-  movable: Week?,
-  releasable: Week?,
-  worth_to_holder: Worth,
-  has_ended: Bool,
-  is_missable: Bool,
-}
-
-// `hard_options` are for the `movable` week if there is one, and otherwise for this one. If it's
-// locked, all the `spare` weeks are too late for it. `holder` has the name and address of its
-// doctor, and like `is_holder_disabled` is for managers. `first_days` is empty unless this person
-// could give the week a stand-in. `other_days` are those to which they could change its stand-in's
-// first day.
-pub data WeekDetails {
-  is_manager: Bool,
-  listed: ListedWeek,
-  worth_to_viewer: Worth,
-  held: HeldWeek?,
-  holder: Text?,
-  is_holder_disabled: Bool,
-  hard_options: List<HardChoice>,
-  spare: List<Week>,
-  first_days: List<Date>,
-  other_days: List<Date>,
-}
-
 // Whether a week is shown as reserving it would turn out. It's `unlocked` if a hard week that the
 // doctor already holds would get it, and `locked` if they'd have to reserve one too.
-spec fn is_shown_truly(db: State, user: User, shown: ListedWeek, this_week: Week) -> Bool {
+pub spec fn is_shown_truly(db: State, user: User, shown: ListedWeek, this_week: Week) -> Bool {
   holder = db.bookings.row(shown.week)?.doctor_id
   is_free_popular = rota.is_reservable(db, shown.week, :popular, this_week)
   has_earned_it = any week: Week {
@@ -94,47 +61,6 @@ spec fn is_shown_truly(db: State, user: User, shown: ListedWeek, this_week: Week
       :mine => holder == user.id
       :taken => holder is not none and holder != user.id
     }
-}
-
-// Whether a held week has a warning that would be accepted, and just the buttons that would work.
-spec fn offers_what_works(db: State, shown: HeldWeek, this_week: Week) -> Bool {
-  Holding { week, doctor_id, effect } = shown.holding
-  popular = if effect is :releases(earned) | :excuses(earned) { earned } else { week }
-  releasing.is_up_to_date(shown.holding, db, this_week)
-    and (shown.why_kept is none) == releasing.can_give_back(shown.holding, this_week)
-    and rota.is_worth(db, doctor_id, week, shown.worth_to_holder)
-    and shown.releasable == match effect {
-      :releases(earned) | :excuses(earned) if earned >= this_week => some(earned)
-      else => none
-    }
-    and shown.has_ended == (week < this_week)
-    and shown.is_missable == releasing.can_be_missed(db, week, this_week)
-    and if db.is_valid() {
-      shown.movable
-        == if can_move(db, doctor_id, popular, this_week) { some(popular) } else { none }
-    }
-}
-
-// Whether the hard weeks on offer are exactly those that would be accepted, each with its note.
-spec fn offers_what_pairs(
-  db: State,
-  user: User,
-  popular: Week,
-  options: [HardChoice],
-  this_week: Week,
-) -> Bool {
-  are_accepted = every option in options {
-    can_pair_with(db, user.id, popular, option, this_week)
-      and db.postings.row(option.week)?.note == option.note
-  }
-
-  are_all_there = every hard: HardChoice {
-    if can_pair_with(db, user.id, popular, hard, this_week) {
-      options.any(option => option.week == hard.week and option.is_new == hard.is_new)
-    }
-  }
-
-  are_accepted and are_all_there
 }
 
 // This week and those that follow it, in order.
@@ -189,164 +115,7 @@ fn posted_from(postings: store.Table<Week, Posting>, first: Week) -> List<(Week,
   postings.all().from(first).to_list()
 }
 
-// The week that has this day. A query that takes `db` can't read the accounts.
-export query details(user: User, now: Now, day: Date) -> WeekDetails {
-  details_in(database.state(), database.members(), user, now, day)
-}
-
-pub fn details_in(db: State, accounts: Members, user: User, now: Now, day: Date) -> WeekDetails {
-  claim succeeds == (week_of(day) is some(week) and db.postings.row(week) is not none)
-  claim if succeeds {
-    result.listed.week == week_of(day) and is_shown_truly(db, user, result.listed, week_at(now))
-  }
-
-  claim if succeeds {
-    rota.is_worth(db, user.id, result.listed.week, result.worth_to_viewer)
-  }
-
-  claim if succeeds {
-    popular = result.held?.movable else result.listed.week
-    offers_what_pairs(db, user, popular, result.hard_options, week_at(now))
-  }
-
-  claim every week: Week {
-    if succeeds { result.spare.has(week) == rota.is_spare(db, user.id, week) }
-  }
-
-  // The first days on offer are exactly those that would be accepted.
-  claim every first_day: Date {
-    if succeeds {
-      result.first_days.has(first_day)
-        == ((access.is_manager(user) or result.listed.has_call)
-          and rota.needs_cover(db, result.listed.week, week_at(now))
-          and rota.can_start_on(first_day, result.listed.week, day_at(now)))
-    }
-  }
-
-  claim every first_day: Date {
-    if succeeds {
-      result.other_days.has(first_day)
-        == (access.is_manager(user)
-          and rota.can_change_day(db, result.listed.week, first_day, day_at(now)))
-    }
-  }
-
-  // A held week's doctor and the managers get what they need to free it, and nobody else does.
-  claim if succeeds {
-    holder = db.bookings.row(result.listed.week)?.doctor_id
-    match result.held {
-      some(shown) => shown.holding.week == result.listed.week
-        and (holder == user.id or access.is_manager(user))
-        and offers_what_works(db, shown, week_at(now))
-      none => holder is none or (holder != user.id and not access.is_manager(user))
-    }
-  }
-
-  not_posted = calls.not_found("That week isn't on offer.")
-  wanted = week_of(day) else fail not_posted
-  posting = db.postings.get(wanted) else fail not_posted
-  (this_week, spare) = (week_at(now), rota.spare_weeks(db, user.id))
-  held_week =
-    access.visible_booking(db, user, wanted).map(booking => held(db, wanted, booking, this_week))
-  WeekDetails {
-    is_manager: access.is_manager(user),
-    listed: listed(db, user, wanted, posting, this_week, spare),
-    worth_to_viewer: rota.worth(db, user.id, wanted),
-    held: held_week,
-    holder: holder_for_manager(db, accounts, user, wanted),
-    is_holder_disabled: is_holder_disabled(db, accounts, user, wanted),
-    hard_options: hard_options(db, user, held_week?.movable else wanted, this_week),
-    spare,
-    first_days: if can_cover(db, user, wanted, this_week) {
-      days_left(wanted, day_at(now))
-    } else {
-      []
-    },
-    other_days: if access.is_manager(user) { other_days(db, wanted, day_at(now)) } else { [] },
-  }
-}
-
-fn can_cover(db: State, user: User, week: Week, this_week: Week) -> Bool {
-  is_short_notice(week, this_week)
-    and not db.bookings.has(week)
-    and (access.is_manager(user) or access.sees_call(db, user, week, this_week))
-}
-
-fn days_left(week: Week, today: Date) -> List<Date> {
-  claim every day: Date { result.has(day) == rota.can_start_on(day, week, today) }
-
-  week.monday().through(week.sunday()).filter(day => day >= today)
-}
-
-fn other_days(db: State, week: Week, today: Date) -> List<Date> {
-  claim every day: Date { result.has(day) == rota.can_change_day(db, week, day, today) }
-
-  booking = db.bookings.get(week) else return []
-  former = booking.first_day else return []
-  days_left(week, today)
-    .filter(day => day != former and (booking.pairing is not :supports(_) or is_long_enough(day)))
-}
-
-fn holder_for_manager(db: State, accounts: Members, user: User, week: Week) -> Text? {
-  if not access.is_manager(user) { return none }
-  db.bookings.get(week)
-    .map(booking => access.name_and_address(db, accounts, user, booking.doctor_id))
-}
-
-fn is_holder_disabled(db: State, accounts: Members, user: User, week: Week) -> Bool {
-  access.is_manager(user)
-    and db.bookings.get(week) is some(booking)
-    and accounts.get(booking.doctor_id)?.disabled == true
-}
-
-fn held(db: State, week: Week, booking: Booking, this_week: Week) -> HeldWeek {
-  HeldWeek {
-    holding: releasing.holding(week, booking, this_week),
-    why_kept: rota.why_kept(week, booking, this_week),
-    movable: match booking.pairing {
-      :supports(popular) if week > this_week => popular
-      :earned_by(hard) if hard > this_week => week
-      else => none
-    },
-    releasable: match booking.pairing {
-      :supports(popular) if popular >= this_week => popular
-      else => none
-    },
-    worth_to_holder: rota.worth(db, booking.doctor_id, week),
-    has_ended: week < this_week,
-    is_missable: rota.is_missable(db, week, this_week),
-  }
-}
-
-// The hard weeks with which this doctor could pair that popular one.
-fn hard_options(db: State, user: User, popular: Week, this_week: Week) -> List<HardChoice> {
-  claim offers_what_pairs(db, user, popular, result, this_week)
-
-  // privacy.stet's proof can follow a `map` over the bookings, but not a `filter_map`.
-  db.postings.all()
-    .to_list()
-    .map(((week, posting)) => hard_option(db, user, popular, week, posting, this_week))
-    .filter_map(option => option)
-}
-
-fn hard_option(
-  db: State,
-  user: User,
-  popular: Week,
-  week: Week,
-  posting: Posting,
-  this_week: Week,
-) -> HardChoice? {
-  if not is_soon_enough(week, popular) or rota.used_for(db, user.id, week) is not none {
-    return none
-  }
-
-  is_new = posting.kind is :hard and week > this_week and not db.bookings.has(week)
-  if not is_new and not rota.is_spare(db, user.id, week) { return none }
-  HardChoice { week, is_new, note: posting.note }
-}
-
-fn listed(
+pub fn listed(
   db: State,
   user: User,
   week: Week,

@@ -7,13 +7,14 @@ import ./account
 import ./board
 import ./helpers {
   CallEnd, add_di_and_ed, answering, booking, calling, change_pair, days_offered, disable_as_warned,
-  doctor, edit_week, enable, end_call, giving_back, headline, held_weeks, history_lines, invited,
-  letter_to, manager, marking_missed, offer, person, post_weeks, refusal, releasing_week, reserve,
-  reserve_pair, signed_in, spend, standings, warning_in, writing_notes,
+  doctor, edit_week, enable, end_call, giving_back, hard_options, headline, held_weeks,
+  history_lines, invited, letter_to, manager, marking_missed, offer, person, post_weeks, refusal,
+  releasing_week, reserve, reserve_pair, signed_in, spend, standings, warning_in, writing_notes,
 }
 import ./main { play }
 import ./posting { Marking, NewWeek }
 import ./season { december, july, late_july, march, march_week, march_weeks, skip_to, wait_until }
+import ./sheet
 import ./stays
 
 with scenarios
@@ -266,8 +267,7 @@ test "a stand-in's hard week unlocks a popular one only if they're there by Thur
     mo.send(booking("Ann", first_day))
     (hard, unlocks) = (march_week(8), first_day <= 11)
     expect person(mo, "Ann").unlocked == if unlocks { 1 } else { 0 }
-    expect ann.send(Server.board.details(july.monday())).hard_options.any(it => it.week == hard)
-      == unlocks
+    expect hard_options(ann, july).any(it => it.week == hard) == unlocks
     pairing = if is_moving { change_pair(july, hard, is_new: false) } else { spend(july, hard) }
     expect refusal(ann, pairing)
       == if unlocks {
@@ -285,7 +285,7 @@ test "a stand-in's hard week can be marked as missed, which releases its popular
     mo.send(booking("Ann", 11))
     mo.send(booking("Bo", 19))
     ann.send(spend(july, march_week(8)))
-    expect bo.send(Server.board.details(late_july.monday())).listed.standing is :locked
+    expect bo.send(Server.sheet.details(late_july.monday())).listed.standing is :locked
     skip_to(march(15))
     manager().send(marking_missed(march_week(8)))
     expect held_weeks() == [march_week(15)]

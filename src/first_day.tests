@@ -13,6 +13,7 @@ import ./helpers {
 }
 import ./main { play }
 import ./season { december, july, march, march_hard, march_week, march_weeks, skip_to, wait_until }
+import ./sheet
 
 with scenarios, test_tabs
 
@@ -51,7 +52,7 @@ test "a stand-in keeps a popular week whose first day is changed, and can give i
     (mo, _) = (post_weeks(march_weeks([8]), :popular), doctor("Cy"))
     mo.send(booking("Cy", 8))
     mo.send(changing_day("Cy", 8, 10))
-    expect signed_in("Cy").send(Server.board.details(march(8))).listed.standing is :mine
+    expect signed_in("Cy").send(Server.sheet.details(march(8))).listed.standing is :mine
     tab = open_tab("/", browser: "shop")
     expect tab.texts(css(".cover")) == ["No doctor", "Doctor from Wednesday"]
     tab.close()

@@ -20,6 +20,7 @@ import ./reserving { HardChoice, Offer }
 import ./reset
 import ./roles { Role }
 import ./season { december, july, kind_of, march, march_week, march_weeks, season_weeks }
+import ./sheet
 import ./state { CottageNotes }
 
 // ## People
@@ -98,7 +99,7 @@ pub fn post_season() -> TestClient { post_weeks(season_weeks) }
 // The week as it's posted now. This signs the manager in to ask, so build a call that uses it
 // before any `simulate`, and before a long loop, which would end their older sessions.
 pub fn offer(week: Week) -> Seen<Offer> {
-  listed = manager().send(Server.board.details(week.monday())).listed
+  listed = manager().send(Server.sheet.details(week.monday())).listed
   Seen.of(Offer { week, kind: listed.kind, note: listed.note })
 }
 
@@ -135,7 +136,11 @@ pub fn change_pair(popular: Week, hard: Week, is_new: Bool = true) -> ExportCall
 // ## Freeing a week
 
 pub fn seen_by(asker: TestClient, week: Week) -> Seen<Holding> {
-  Seen.of((asker.send(Server.board.details(week.monday())).held else panic("not held")).holding)
+  match asker.send(Server.sheet.details(week.monday())).choices {
+    :doctor(:own(own)) => Seen.of(own.held.holding)
+    :manager(:held(managed)) => Seen.of(managed.held.holding)
+    else => panic("not held")
+  }
 }
 
 pub fn giving_back(asker: TestClient, week: Week) -> ExportCall<()> {
@@ -221,9 +226,18 @@ pub fn held_weeks() -> List<Week> {
     .map(it => it.week)
 }
 
+// The hard weeks that a popular week's sheet offers, for making its pair or changing it.
+pub fn hard_options(asker: TestClient, popular: Week) -> List<HardChoice> {
+  match asker.send(Server.sheet.details(popular.monday())).choices {
+    :doctor(:free(_, :paired(choice, _))) => choice.hard_options
+    :doctor(:own(own)) => own.new_pair?.hard_options else panic("the pair is settled")
+    else => panic("not theirs to pair")
+  }
+}
+
 // Of the week that has this day.
 pub fn first_day_of(day: Int) -> Int? {
-  manager().send(Server.board.details(march(day))).listed.first_day.map(it => Int(it.day))
+  manager().send(Server.sheet.details(march(day))).listed.first_day.map(it => Int(it.day))
 }
 
 pub fn history_lines() -> List<Text> {

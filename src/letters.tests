@@ -5,7 +5,6 @@ import server/scenarios {
   Checkpoint, PeerResponse, anonymous, checkpoint, kill, set_peer, start, wait,
 }
 import ./account
-import ./board
 import ./cover
 import ./helpers {
   CallEnd, add_di_and_ed, answering, calling, change_pair, disable_as_warned, disabling, doctor,
@@ -20,6 +19,7 @@ import ./season {
   december, january, july, march, march_hard, march_popular, march_week, march_weeks, october,
   skip_to, wait_until,
 }
+import ./sheet
 
 with scenarios
 
@@ -360,10 +360,10 @@ test "a manager gets the address of a doctor who has taken another's name, and n
     bo.send(reserve(december))
     _ = bo.send(Server.account.rename(Edit.of("Bo", "Ann")))
     expect mo.open_tab("/weeks/2027-12-06").is_visible("Ann (bo@example.com) holds this week.")
-    for_doctor = ann.post_call(Server.board.details(december.monday())).body
+    for_doctor = ann.post_call(Server.sheet.details(december.monday())).body
     expect for_doctor.contains("Ann") and not for_doctor.contains("@")
     for call in [
-      anonymous().post_call(Server.board.details(december.monday())),
+      anonymous().post_call(Server.sheet.details(december.monday())),
       anonymous().post_call(Server.island.calendar()),
     ] {
       expect not call.body.contains("Ann") and not call.body.contains("@")

@@ -5,6 +5,7 @@ import ./board
 import ./helpers { doctor, manager, post_season, post_weeks, refusal, reserve }
 import ./main { play }
 import ./season { march_weeks, october }
+import ./sheet
 
 with scenarios
 
@@ -184,6 +185,6 @@ test "one manager's edit doesn't undo another's, and a doctor can't make one" {
 }
 
 fn marking_shown(asker: TestClient) -> Marking {
-  listed = asker.send(Server.board.details(october.monday())).listed
+  listed = asker.send(Server.sheet.details(october.monday())).listed
   Marking { kind: listed.kind, note: listed.note }
 }

@@ -7,6 +7,7 @@ import ../share/weeks { Week }
 import ./board
 import ./roles { Role }
 import ./rota
+import ./sheet
 import ./state { Booking, Pairing, State }
 import ./stays
 
@@ -59,9 +60,9 @@ pub fn details_hide_pairs(
   claim result
 
   spec was = db
-  before = outcome(() => board.details_in(db, accounts, user, now, day))
+  before = outcome(() => sheet.details_in(db, accounts, user, now, day))
   if not pair_secretly(edit db, user, week, other) { return proof_only(true) }
-  after = outcome(() => board.details_in(db, accounts, user, now, day))
+  after = outcome(() => sheet.details_in(db, accounts, user, now, day))
 
   // The last of these steps needs `--thorough`, unless its proof is in proofs/found.
   proof same_hard_weeks(was, db, user.id)
@@ -70,9 +71,8 @@ pub fn details_hide_pairs(
   }
 
   proof same_weeks(rota.spare_weeks(was, user.id), rota.spare_weeks(db, user.id))
-  prove if before is :replied(a) and after is :replied(b) { a.held == b.held }
   prove if before is :replied(a) and after is :replied(b) { a.listed == b.listed }
-  prove if before is :replied(a) and after is :replied(b) { a.hard_options == b.hard_options }
+  prove if before is :replied(a) and after is :replied(b) { a.choices == b.choices }
   proof_only(identical(before, after))
 }
 
@@ -88,8 +88,8 @@ pub fn details_hide_addresses(
   claim result
 
   if user.role >= Role.manager.rank() { return proof_only(true) }
-  before = outcome(() => board.details_in(db, accounts, user, now, day))
-  after = outcome(() => board.details_in(db, others, user, now, day))
+  before = outcome(() => sheet.details_in(db, accounts, user, now, day))
+  after = outcome(() => sheet.details_in(db, others, user, now, day))
   proof_only(identical(before, after))
 }
 

@@ -13,6 +13,7 @@ import ./season {
   december, january, july, late_july, march, march_hard, march_popular, march_week, october,
   skip_to, wait_until,
 }
+import ./sheet
 import ./stays
 
 with scenarios, test_tabs
@@ -85,7 +86,7 @@ test "nobody gives back another doctor's week, and only a manager releases one" 
   play(() => {
     (mo, ann, bo) = (post_season(), doctor("Ann"), doctor("Bo"))
     ann.send(reserve(october))
-    expect bo.send(Server.board.details(october.monday())).held is none
+    expect bo.send(Server.sheet.details(october.monday())).choices == :doctor(:taken)
     for other in [copy bo, mo] {
       expect refusal(other, giving_back(ann, october)) == "You don't hold 4–10 Oct 2027."
     }
@@ -282,7 +283,8 @@ test "a pair can only be changed by its doctor, to a spare hard week, before its
     expect refusal(later, change_pair(july, january))
       == "15–21 Mar 2027 has begun, so this pair is settled."
     for week in [july, march_hard] {
-      expect later.send(Server.board.details(week.monday())).held?.movable is none
+      expect later.send(Server.sheet.details(week.monday())).choices is :doctor(:own(own))
+        and own.new_pair is none
     }
 
     expect held_weeks() == [march_hard, july, late_july, december]

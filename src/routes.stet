@@ -14,6 +14,7 @@ import ./practice
 import ./releasing
 import ./reserving
 import ./reset
+import ./sheet
 import ./state { database }
 import ./stays
 
@@ -37,6 +38,7 @@ pub fn add(edit router: backend.Router) {
   releasing.add_routes(edit router)
   reserving.add_routes(edit router)
   reset.add_routes(edit router)
+  sheet.add_routes(edit router)
   stays.add_routes(edit router)
   backend.add_sign_out(edit router, database)
   router.background(() => account_mail.send_links(database))

@@ -1,11 +1,10 @@
 // A hard week that's released after its popular week has begun is used up for that doctor.
 import test_tabs { css }
 import server/scenarios { checkpoint, kill, start, wait }
-import ./board
 import ./helpers {
   answering, booking, calling, change_pair, disable_as_warned, doctor, edit_week, enable,
-  giving_back, held_weeks, letter_to, manager, person, post_weeks, refusal, releasing_week, reserve,
-  reserve_pair, signed_in, spend, standings, warning_in,
+  giving_back, hard_options, held_weeks, letter_to, manager, person, post_weeks, refusal,
+  releasing_week, reserve, reserve_pair, signed_in, spend, standings, warning_in,
 }
 import ./main { play }
 import ./season { december, january, july, march, march_hard, march_popular, march_week, skip_to }
@@ -174,7 +173,7 @@ test "a pair can't be moved to a used-up week, until the week that used it is cu
     skip_to(march(10))
     (mo, ann) = (manager(), signed_in("Ann"))
     mo.send(releasing_week(december))
-    expect ann.send(Server.board.details(july.monday())).hard_options == []
+    expect hard_options(ann, july) == []
     expect refusal(ann, change_pair(july, december)) == december_used
     tab = ann.open_tab("/weeks/2027-12-06")
     tab.click("Reserve this week")

@@ -3,6 +3,7 @@ import icons { Icon }
 import time { Date }
 import ../../share/weeks { Kind, weekday_name }
 import ../../src/board { ListedWeek }
+import ../../src/sheet
 import ./board_summary { Figures, OpenCalls, Unlocks }
 import ./layout { Shell }
 import ./marks { KindIcon }
@@ -65,7 +66,7 @@ view BoardLayout(children: view()) in Shell {
 view BoardScreen() at "/weeks" in BoardLayout {}
 
 view WeekScreen(day: Date) at "/weeks/{day}" in BoardLayout {
-  live details = await Server.board.details(day)
+  live details = await Server.sheet.details(day)
 
   <WeekSheet details={@details}/>
 }

@@ -2,33 +2,42 @@
 import calls
 import icons { Icon }
 import widgets/dialog
-import ../../src/board { HeldWeek }
+import ../../share/unlocking { Worth }
 import ../../src/releasing { Effect, Holding }
-import ../../src/reserving { HardChoice }
+import ../../src/sheet { DayChoice, ManagedBooking, OwnBooking }
+import ./cover_forms { ChangeDayForm }
 import ./reserve_forms { ChangeHardWeekForm }
 import ./week_sheet { finish }
 
-pub view OwnWeek(held: HeldWeek, options: List<HardChoice>) {
+pub view OwnWeek(own: OwnBooking) {
+  held = own.held
+
+  // The top of the sheet gives the other reason, which is a late first day.
+  if held.worth.why_idle() is some(why) and why is :used_up(_) {
+    <p class="alert">{why.explain(held.holding.week)}</p>
+  }
   <p>
     if held.has_ended { "You worked this week." } else { "You hold this week." }
   </p>
   <Pairing effect={held.holding.effect}/>
-  if held.why_kept is some(reason) {
+  if own.why_kept is some(reason) {
     if not held.has_ended { <p class="muted">{reason}</p> }
   } else {
     <GiveBackButton holding={held.holding}/>
   }
-  if held.movable is some(popular) {
+  if own.new_pair is some(choice) {
     <details>
-      <summary>"Pair {popular.days()} with another hard week"</summary>
-      <ChangeHardWeekForm popular={popular} options={options}/>
+      <summary>"Pair {choice.popular.days()} with another hard week"</summary>
+      <ChangeHardWeekForm popular={choice.popular} options={choice.hard_options}/>
     </details>
   }
 }
 
-pub view DoctorsWeek(held: HeldWeek, doctor: Str) {
+pub view ManagedWeek(managed: ManagedBooking) {
+  (held, doctor) = (managed.held, managed.name_and_address)
+
   <p>
-    if held.is_missable {
+    if managed.is_missable {
       "{doctor} held this week. It counts as worked, unless you mark it as missed."
     } else if held.has_ended {
       "{doctor} worked this week."
@@ -38,7 +47,31 @@ pub view DoctorsWeek(held: HeldWeek, doctor: Str) {
   </p>
   <Pairing effect={held.holding.effect}/>
   if not held.has_ended { <ReleaseButton holding={held.holding} doctor={doctor}/> }
-  if held.is_missable { <MissedButton holding={held.holding} doctor={doctor}/> }
+  if managed.is_missable { <MissedButton holding={held.holding} doctor={doctor}/> }
+  if held.worth.why_idle() is some(:used_up(popular)) {
+    <p class="alert">
+      "It unlocks nothing for them, since it has already earned them {popular.dates()}."
+    </p>
+  }
+  if managed.day_choice is some(choice) { <ChangeDay choice={choice} worth={held.worth}/> }
+}
+
+view ChangeDay(choice: DayChoice, worth: Worth) {
+  if not choice.other_first_days.is_empty() {
+    <hr/>
+    <ChangeDayForm arrival={choice.arrival} days={choice.other_first_days} worth={worth}/>
+  }
+  if choice.limit is some(limit) {
+    <p class="alert warning">
+      "The first day can't be after Thursday while this week supports {limit.popular.dates()}. "
+      if limit.can_release_popular {
+        "For a later day, release that week first, or release this one and book it again."
+      } else {
+        "For a later day, release this week and book it again."
+      }
+      if limit.is_doctor_disabled { " To book the same doctor, first enable them under People." }
+    </p>
+  }
 }
 
 view Pairing(effect: Effect) {

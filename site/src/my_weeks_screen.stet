@@ -3,12 +3,12 @@ import browser
 import icons { Icon }
 import time { Date }
 import ../../share/weeks { Kind, Week, long_date }
+import ../../src/sheet
 import ../../src/stays { Pair, Stay }
 import ./calendar_file { calendar_file }
 import ./layout { Shell }
 import ./marks { KindBadge, KindIcon }
 import ./week_sheet { WeekSheet }
-import ../../src/board
 
 view MyWeeksLayout(children: view()) in Shell {
   live mine = await Server.stays.mine()
@@ -84,7 +84,7 @@ view MyWeeksLayout(children: view()) in Shell {
 view MyWeeksScreen() at "/my-weeks" in MyWeeksLayout {}
 
 view MyWeekScreen(day: Date) at "/my-weeks/{day}" in MyWeeksLayout {
-  live details = await Server.board.details(day)
+  live details = await Server.sheet.details(day)
 
   <WeekSheet details={@details}/>
 }

@@ -6,12 +6,12 @@ import widgets/dialog
 import widgets/toasts
 import ../../share/unlocking { Worth }
 import ../../share/weeks { Week, long_date }
-import ../../src/board { HeldWeek, ListedWeek, WeekDetails }
-import ../../src/cover { Arrival }
+import ../../src/board { ListedWeek }
 import ../../src/posting { Marking }
 import ../../src/reserving { Offer }
-import ./cover_forms { AnswerForm, BookForm, CallButton, ChangeDayForm, OpenCall }
-import ./held_week { DoctorsWeek, OwnWeek }
+import ../../src/sheet { CoverChoice, DoctorsChoices, ManagersChoices, Reserving, WeekDetails }
+import ./cover_forms { AnswerForm, BookForm, CallButton, OpenCall }
+import ./held_week { ManagedWeek, OwnWeek }
 import ./marks { KindBadge }
 import ./reserve_forms { ReserveButton, ReservePopularForm }
 import ./week_editor { WeekEditor }
@@ -32,10 +32,9 @@ pub view WeekSheet(details: WeekDetails) {
         </button>
       </header>
       <FirstDay listed={@listed}/>
-      if details.is_manager {
-        <ForManager details={details}/>
-      } else {
-        <ForDoctor details={details}/>
+      match details.choices {
+        :doctor(choices) => <ForDoctor listed={@listed} choices={choices}/>
+        :manager(choices) => <ForManager listed={@listed} choices={choices}/>
       }
     </div>
   </dialog.Sheet>
@@ -71,31 +70,32 @@ fn offer_of(listed: ListedWeek) -> Offer {
   Offer { week: listed.week, kind: listed.kind, note: listed.note }
 }
 
-view ForDoctor(details: WeekDetails) {
-  live listed = details.listed
-  live offer = offer_of(@listed)
+view ForDoctor(listed: ListedWeek, choices: DoctorsChoices) {
+  if not listed.note.is_empty() { <p class="alert note">{listed.note}</p> }
+  match choices {
+    :free(cover, reserving) => <FreeWeek
+      offer={offer_of(listed)}
+      cover={cover}
+      reserving={reserving}
+    />
+    :own(own) => <OwnWeek own={own}/>
+    :taken => <p>"{listed.doctor else "Another doctor"} holds this week."</p>
+  }
+}
 
-  if not @listed.note.is_empty() { <p class="alert note">{@listed.note}</p> }
-  if not details.first_days.is_empty() {
-    <AnswerForm offer={@offer} first_days={details.first_days}/>
-    if @listed.standing is :unstaffed { return }
+view FreeWeek(offer: Offer, cover: CoverChoice?, reserving: Reserving) {
+  if cover is some(choice) {
+    <AnswerForm offer={offer} first_days={choice.first_days}/>
+    if reserving is :too_late { return }
     <hr/>
     <h3>"Or reserve it in the usual way"</h3>
   }
-  if @listed.standing is :locked and not details.spare.is_empty() {
-    <p class="alert warning">{why_locked(details.spare)}</p>
-  }
-  match @listed.standing {
-    :open => <ReserveButton offer={@offer} worth={details.worth_to_viewer}/>
-    :locked | :unlocked => <ReservePopularForm offer={@offer} options={details.hard_options}/>
-    :unstaffed => <p>"It's too late to reserve this week."</p>
-    :taken => <p>"{@listed.doctor else "Another doctor"} holds this week."</p>
-    :mine => if details.held is some(held) {
-      // `FirstDay` has already given the other reason.
-      if held.worth_to_holder.why_idle() is some(why) and why is :used_up(_) {
-        <p class="alert">{why.explain(@listed.week)}</p>
-      }
-      <OwnWeek held={held} options={details.hard_options}/>
+  match reserving {
+    :too_late => <p>"It's too late to reserve this week."</p>
+    :alone(worth) => <ReserveButton offer={offer} worth={worth}/>
+    :paired(choice, too_late) => {
+      if not too_late.is_empty() { <p class="alert warning">{why_locked(too_late)}</p> }
+      <ReservePopularForm offer={offer} options={choice.hard_options}/>
     }
   }
 }
@@ -109,55 +109,22 @@ fn why_locked(too_late: [Week]) -> Text {
   "Your hard weeks, {dates}, are too late to unlock this one."
 }
 
-view ForManager(details: WeekDetails) {
-  live listed = details.listed
-  live marking = Marking { kind: @listed.kind, note: @listed.note }
+view ForManager(listed: ListedWeek, choices: ManagersChoices) {
+  live marking = Marking { kind: listed.kind, note: listed.note }
 
-  if details.held is some(held) {
-    <DoctorsWeek held={held} doctor={details.holder else ""}/>
-    if held.worth_to_holder.why_idle() is some(:used_up(popular)) {
-      <p class="alert">
-        "It unlocks nothing for them, since it has already earned them {popular.dates()}."
-      </p>
-    }
-    if not held.has_ended { <ChangeDay details={details} held={held}/> }
-  } else {
-    <p>"No doctor holds this week."</p>
+  match choices {
+    :held(managed) => <ManagedWeek managed={managed}/>
+    :free(_) => <p>"No doctor holds this week."</p>
   }
-  if not details.first_days.is_empty() {
-    if @listed.has_call {
-      <OpenCall week={@listed.week}/>
+  if choices is :free(some(cover)) {
+    if listed.has_call {
+      <OpenCall week={listed.week}/>
     } else {
-      <CallButton week={@listed.week} kind={@listed.kind}/>
+      <CallButton week={listed.week} kind={listed.kind}/>
     }
     <hr/>
-    <BookForm offer={offer_of(@listed)} first_days={details.first_days}/>
+    <BookForm offer={offer_of(listed)} first_days={cover.first_days}/>
   }
   <hr/>
-  <WeekEditor week={@listed.week} marking={@marking} is_held={details.held is not none}/>
-}
-
-view ChangeDay(details: WeekDetails, held: HeldWeek) {
-  first_day = details.listed.first_day else return
-  holding = held.holding
-
-  if not details.other_days.is_empty() {
-    <hr/>
-    <ChangeDayForm
-      arrival={Arrival { week: holding.week, doctor_id: holding.doctor_id, first_day }}
-      days={details.other_days}
-      worth={held.worth_to_holder}
-    />
-  }
-  if holding.effect is :releases(popular) | :excuses(popular) {
-    <p class="alert warning">
-      "The first day can't be after Thursday while this week supports {popular.dates()}. "
-      if held.releasable is not none {
-        "For a later day, release that week first, or release this one and book it again."
-      } else {
-        "For a later day, release this week and book it again."
-      }
-      if details.is_holder_disabled { " To book the same doctor, first enable them under People." }
-    </p>
-  }
+  <WeekEditor week={listed.week} marking={@marking} is_held={choices is :held(_)}/>
 }
