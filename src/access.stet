@@ -44,6 +44,13 @@ pub fn sees_call(db: State, user: User, week: Week, this_week: Week) -> Bool {
   db.has_open_call(week, this_week) and (is_manager(user) or not db.has_held(user.id, week))
 }
 
+// The ids of the doctors who could answer a call for this week.
+pub fn doctors_to_call(db: State, accounts: Members, week: Week) -> List<Text> {
+  accounts.list().items
+    .filter(member => may_stand_in(member) and not db.has_held(member.id, week))
+    .map(member => member.id)
+}
+
 pub fn check_may_answer(db: State, user: User, week: Week) {
   if db.has_held(user.id, week) {
     fail calls.forbidden(

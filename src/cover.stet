@@ -6,7 +6,7 @@ import ../share/weeks { Kind, Week }
 import ./access
 import ./history
 import ./island_time { day_at, week_at }
-import ./letters
+import ./letters { DayChange }
 import ./posting { marking_of }
 import ./reserving { Offer, check_offer, check_told, is_as_posted }
 import ./rota
@@ -85,7 +85,8 @@ export mutation call(_: Staff, edit db: State, edit tx: Tx, week: Week, seen: Se
 
   opened = Call { id: tx.new_id() }
   db.cover_calls.insert(week, opened)
-  letters.tell_doctors_of_call(edit db, edit tx, week, opened)
+  doctor_ids = access.doctors_to_call(db, tx.members, week)
+  letters.tell_doctors_of_call(edit db.outbox, edit tx, doctor_ids, week, opened)
 }
 
 export mutation cancel(_: Staff, edit db: State, edit tx: Tx, week: Week) {
@@ -153,7 +154,7 @@ export mutation change_first_day(
   week = seen.value.week
   (booking, former) = rota.stand_in_of(db, week)
   seen.check_unchanged(Arrival { week, doctor_id: booking.doctor_id, first_day: former })
-  was_spare = rota.is_spare(db, booking.doctor_id, week)
+  change = DayChange { week, former, first_day, worth: rota.worth(db, booking.doctor_id, week) }
   rota.change_first_day(edit db, week, first_day, day_at(tx.now))
   history.record(
     edit db,
@@ -163,16 +164,7 @@ export mutation change_first_day(
     [week],
     first_day: first_day,
   )
-  letters.tell_doctor_day_changed(
-    edit db.outbox,
-    edit tx,
-    booking.doctor_id,
-    week,
-    former,
-    first_day,
-    was_spare,
-    is_spare: rota.is_spare(db, booking.doctor_id, week),
-  )
+  letters.tell_doctor_day_changed(edit db.outbox, edit tx, booking.doctor_id, change)
 }
 
 fn check_called(db: State, week: Week, this_week: Week) {

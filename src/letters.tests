@@ -13,7 +13,7 @@ import ./helpers {
   warning_in,
 }
 import ./island
-import ./main { play, scene_settings, upgraded_main }
+import ./main { play }
 import ./people
 import ./season {
   december, january, july, march, march_hard, march_popular, march_week, march_weeks, october,
@@ -203,34 +203,6 @@ test "every letter is sent in the end, however the relay fails and for however l
     for (name, week) in [("Mo", october), ("Bo", december), ("Cy", january)] {
       expect letter_to(name, since).contains(week.dates())
     }
-  })
-}
-
-// An earlier version made a job of each letter at once, and didn't save its time.
-pub fn leave_old_letters() {
-  for text in ["First.", "Second.", "Third."] {
-    database.change(rules.no_caller(), (_, tx) => {
-      to_id = tx.members.list().items[0].id
-      Letters {}.add(edit tx, to_id, Letter { to_id, subject: "News", text })
-    })
-
-    _ = tasks.sleep(1s)
-  }
-}
-
-test "letters that an earlier version left are sent in order too, each with its own time" {
-  given = scene_settings()
-  scenarios.run(upgraded_main, autostart: false, settings: given.map(it => it[..]), () => {
-    since = checkpoint()
-    set_peer("smtp", :status(451))
-    start([])
-    wait(30s)
-    expect since.outgoing_calls("RCPT mo@example.com").size == 1
-    set_peer("smtp", :ok)
-    wait(10m)
-    sent = letters_to("Mo", since)
-    expect sent.map(it => it.lines()[0]) == ["First.", "Second.", "Third."]
-    for i, letter in sent { expect letter.contains("1 March 2027 at 09:00:0{i} ") }
   })
 }
 

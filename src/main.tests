@@ -1,6 +1,6 @@
 // Scenes run the real main on a simulated network, disk and clock.
 import server/scenarios
-import ./letters { leave_old_letters }
+import ./outbox { leave_old_letters }
 
 // Starts the server and runs a scene. It's Monday 1 March 2027, and Mo is the manager.
 pub fn play(scene: fn()) {

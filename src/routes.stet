@@ -7,7 +7,7 @@ import ./board
 import ./cover
 import ./history
 import ./island
-import ./letters
+import ./outbox
 import ./people
 import ./posting
 import ./practice
@@ -42,7 +42,7 @@ pub fn add(edit router: backend.Router) {
   stays.add_routes(edit router)
   backend.add_sign_out(edit router, database)
   router.background(() => account_mail.send_links(database))
-  router.background(() => letters.send_all())
+  router.background(() => outbox.send_all())
 }
 
 // Says who sent each request.

@@ -9,7 +9,7 @@ import ../share/time_limits { is_short_notice, weeks_ahead, weeks_to_pay }
 import ../share/unlocking { is_long_enough }
 import ../share/weeks { Kind, Week, week_of }
 import ./island_time { day_at, week_at }
-import ./letters { Outbox }
+import ./outbox { Outbox }
 import ./roles { Role }
 
 // A form shows the message that follows each `where`.
