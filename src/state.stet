@@ -1,14 +1,15 @@
-// What the server saves, and the rules that it follows. Rows are held in memory, and each change is
-// synced to a log on disk before the reply is sent.
+// What the server saves, and what's always true of it. change_rules.stet says how it may change.
+// Rows are held in memory, and each change is synced to a log on disk before the reply is sent.
 import time { Date }
 import server/members
 import server/private_rows { Private }
 import server/saved_state
 import server/store
-import ../share/time_limits { is_short_notice, weeks_ahead, weeks_to_pay }
+import ../share/time_limits { is_short_notice }
 import ../share/unlocking { is_long_enough }
 import ../share/weeks { Kind, Week, week_of }
-import ./island_time { day_at, week_at }
+import ./change_rules
+import ./island_time { week_at }
 import ./outbox { Outbox }
 import ./roles { Role }
 
@@ -106,14 +107,8 @@ pub EntryIndexes is store.Indexes<Text, Entry> {
   }
 }
 
-// How often a doctor may reserve, change a pair or answer a call in any seven days. It's enough to
-// take every week that can be posted, and then change every pair.
-const most_choices = 250
-
 // For how many weeks after a hard week ends a manager can mark it as missed.
 pub const weeks_to_mark = 8
-
-fn Entry.is_choice(self) -> Bool { @deed is :reserved | :paired | :answered }
 
 pub type State {
   pub practice: Practice = Practice {},
@@ -175,204 +170,32 @@ pub State is saved_state.Stored {
   keeps_jobs = true
   staff_role = Role.manager.rank()
 
-  // This runs after every change, whichever mutation or job made it. If a rule is broken, nothing
-  // is saved. Each `proved require` has `stet prove` show that no change ever does break it.
+  // This runs after every change, whichever mutation or job made it.
   fn rules(before: State, after: State, edit tx: saved_state.Tx) {
-    State { practice, cottage, profiles, postings, history, bookings, cover_calls, outbox: _ } =
-      after
-    is_manager = tx.role >= Role.manager.rank()
+    // A new table won't compile until it's listed here, as a reminder to give it rules.
+    State {
+      practice: _,
+      cottage: _,
+      profiles: _,
+      postings: _,
+      history: _,
+      bookings: _,
+      cover_calls: _,
+      outbox: _,
+    } = after
+
     this_week = week_at(tx.now)
+    change_rules.for_people(before, after, edit tx, this_week)
+    change_rules.for_practice(before, after, edit tx)
+    change_rules.for_history(before, after, edit tx)
+    change_rules.for_postings(before, after, edit tx, this_week)
+    change_rules.for_holding(before, after, edit tx, this_week)
+    change_rules.for_pairs(before, after, edit tx, this_week)
+    change_rules.for_stand_ins(before, after, edit tx, this_week)
+    change_rules.for_calls(before, after, edit tx, this_week)
 
-    only_own_name = profiles.all_changes(before.profiles, (id, _, _) => id == tx.user_id)
-    kept_names =
-      tx.keeps_rule("only a manager can set someone else's name", only_own_name or is_manager)
-    proved require kept_names
-
-    same_details = practice == before.practice and cottage == before.cottage
-    kept_details =
-      tx.keeps_rule("only a manager edits the practice's details", same_details or is_manager)
-    proved require kept_details
-
-    only_added = history.all_old_rows(before.history, _ => false)
-    kept_history = tx.keeps_rule("the history is never rewritten", only_added)
-    proved require kept_history
-
-    // Otherwise one doctor's script could bury the history, and flood the managers' mail. Giving
-    // back is never refused for this, and is bounded by what has been reserved.
-    within_limit = history.all_changes(before.history, (_, _, now) => match now {
-      some(entry) if entry.is_choice() =>
-        after.recent_choices(entry.doctor_id, tx.now) <= most_choices
-      else => true
-    })
-
-    tx.guard_rule(
-      "a doctor makes only so many choices in seven days",
-      within_limit,
-      message: "You've reserved or paired too many weeks in the last seven days. You can still give weeks back.",
-    )
-
-    by_manager = postings.all_changes(before.postings, (_, _, _) => is_manager)
-    kept_postings = tx.keeps_rule("only a manager posts, marks or withdraws a week", by_manager)
-    proved require kept_postings
-
-    in_range = postings.all_changes(before.postings, (week, was, _) => {
-      was is not none or 0 <= Int(week) - Int(this_week) <= weeks_ahead
-    })
-
-    kept_range = tx.keeps_rule("a new week is from this one until three years on", in_range)
-    proved require kept_range
-
-    not_held = postings.all_changes(before.postings, (week, was, now) => {
-      was is none or was?.kind == now?.kind or not before.bookings.has(week)
-    })
-
-    kept_marks = tx.keeps_rule("a held week keeps its mark", not_held)
-    proved require kept_marks
-
-    same_doctor = bookings.all_changes(before.bookings, (_, was, now) => {
-      was is none or now is none or was?.doctor_id == now?.doctor_id
-    })
-
-    kept_doctors = tx.keeps_rule("reserving a week never takes it from someone else", same_doctor)
-    proved require kept_doctors
-
-    own_weeks = bookings.all_changes(before.bookings, (_, was, now) => match was {
-      none if is_manager => now?.first_day is not none
-      none => now?.doctor_id == tx.user_id
-      some(held) => held.doctor_id == tx.user_id or is_manager
-    })
-
-    tx.guard_rule("doctors reserve and change only their own weeks", own_weeks)
-
-    asked_for = bookings.all_changes(before.bookings, (week, was, now) => {
-      first_day = now?.first_day else return true
-      is_called = before.cover_calls.has(week) and not before.has_held(tx.user_id, week)
-      was is not none
-        or (is_short_notice(week, this_week)
-          and first_day >= day_at(tx.now)
-          and (is_manager or is_called))
-    })
-
-    kept_asked_for = tx.keeps_rule("a stand-in is booked or called for, at short notice", asked_for)
-    proved require kept_asked_for
-
-    fair_first_day = bookings.all_changes(before.bookings, (week, was, now) => {
-      if was is none or now is none or was?.first_day == now?.first_day { return true }
-      is_manager
-        and was?.first_day is not none
-        and now?.first_day is some(day)
-        and week_of(day) == week
-        and day >= day_at(tx.now)
-    })
-
-    tx.guard_rule(
-      "only a manager changes a first day, to one that's left of its week",
-      fair_first_day,
-    )
-
-    managers_calls = cover_calls.all_changes(
-      before.cover_calls,
-      (week, was, now) => match (was, now) {
-        (none, _) => is_manager and is_short_notice(week, this_week)
-        (_, none) => is_manager or bookings.has(week)
-        else => was == now
-      },
-    )
-
-    kept_calls =
-      tx.keeps_rule("only a manager makes or cancels a call, one at a time", managers_calls)
-    proved require kept_calls
-
-    same_mark = postings.all_changes(before.postings, (week, was, now) => {
-      was?.kind == now?.kind or not cover_calls.has(week)
-    })
-
-    tx.guard_rule("a call ends when its week's mark changes", same_mark)
-
-    // `tx.role` is from when the request arrived, so this asks the accounts as they are now.
-    for_doctors = bookings.all_new_values(
-      before.bookings,
-      booking => booking.doctor_id,
-      id => (tx.members.get(id)?.role else 0) < Role.manager.rank(),
-    )
-
-    kept_for_doctors = tx.keeps_rule("a manager isn't given a week", for_doctors)
-    proved require kept_for_doctors
-
-    none_to_come = tx.members.new_roles().all(new => {
-      new.role < Role.manager.rank()
-        or bookings.all_with_key(it => it.doctor, new.id).keys().all(week => week < this_week)
-    })
-
-    tx.guard_rule("a doctor with weeks to come isn't made a manager", none_to_come)
-
-    in_time = bookings.all_changes(before.bookings, (week, was, now) => match (was, now) {
-      (none, _) => week > this_week or now?.first_day is not none
-      (_, none) if week < this_week => is_manager
-        and before.postings.get(week)?.kind == some(:hard)
-        and Int(this_week) - Int(week) <= weeks_to_mark
-      (_, none) => week > this_week or is_manager
-      else => true
-    })
-
-    kept_time = tx.keeps_rule(
-      "a week that has begun stays, unless a manager cuts it short or marks it as missed",
-      in_time,
-    )
-    proved require kept_time
-
-    fair_excuses = bookings.all_changes(before.bookings, (week, _, now) => {
-      now?.pairing is not some(:excused | :excused_from(_)) or (is_manager and week <= this_week)
-    })
-
-    tx.guard_rule("only a manager excuses a week, once it has begun", fair_excuses)
-
-    // Otherwise the hard week could be kept or forgotten, and earn a second popular week.
-    hard_week_gone = bookings.all_changes(before.bookings, (_, was, now) => {
-      match (was?.pairing, now?.pairing) {
-        (some(:earned_by(hard)), some(:excused_from(named))) =>
-          named == hard and not bookings.has(hard)
-        (some(:excused_from(_)), some(_)) | (_, some(:excused | :excused_from(_))) =>
-          was?.pairing == now?.pairing
-        else => true
-      }
-    })
-
-    tx.guard_rule(
-      "a week is only excused as its hard week is released, and remembers it",
-      hard_week_gone,
-    )
-
-    settled = bookings.all_changes(before.bookings, (_, was, now) => {
-      match (was?.pairing, now?.pairing) {
-        (some(:earned_by(former)), some(:earned_by(hard))) => hard == former or former > this_week
-        else => true
-      }
-    })
-
-    kept_settled = tx.keeps_rule("a pair is settled once its hard week has begun", settled)
-    proved require kept_settled
-
-    // This isn't an invariant, since pairs that an earlier version saved further apart stand.
-    paid_in_time = bookings.all_changes(before.bookings, (week, was, now) => match now?.pairing {
-      some(:earned_by(hard)) if was?.pairing != now?.pairing =>
-        Int(hard) - Int(week) <= weeks_to_pay
-      else => true
-    })
-
-    kept_paid =
-      tx.keeps_rule("no pair is made or changed to a hard week that's too late", paid_in_time)
-    proved require kept_paid
-
-    // A change to one week reaches its pair, so these proofs start from pairs that are sound.
-    if not tx.skips_proof {
-      proved require if before.is_valid() { own_weeks }
-      proved require if before.is_valid() { fair_excuses }
-      proved require if before.is_valid() { hard_week_gone }
-      proved require if before.is_valid() { same_mark }
-      proved require if before.is_valid() { fair_first_day }
-      proved require if before.is_valid() { after.is_valid() }
-    }
+    // No change breaks the invariants below.
+    proved require if not tx.skips_proof and before.is_valid() { after.is_valid() }
   }
 
   // These are also tested on all the saved rows when a new version starts.
@@ -401,17 +224,6 @@ pub State is saved_state.Stored {
 
     proved require if before.is_valid() and checks.have_passed() { after.is_valid() }
   }
-}
-
-fn State.recent_choices(self, doctor_id: Str, now: Moment) -> Int {
-  var count = 0
-  for row in @history.all().reversed() {
-    entry = row.value()
-    if now - entry.at >= 24h * 7 { break }
-    if entry.doctor_id == doctor_id and entry.is_choice() { count += 1 }
-  }
-
-  count
 }
 
 // Whether a week is free, or else is posted and is paired as its mark requires. Only a free week
