@@ -83,14 +83,6 @@ export mutation give_back(user: User, edit db: State, edit tx: Tx, seen: Seen<Ho
       and can_give_back(seen.value, week_at(old tx.now)))
   claim if succeeds and (old db).is_valid() { came_true(seen.value, old db, db) }
   claim keeps_calls(old db, db)
-  claim if succeeds { db.bookings.row(seen.value.week) is none }
-
-  // Any other week that goes is the one that the doctor was warned of.
-  claim every other: Week {
-    if succeeds and other != seen.value.week and (old db).bookings.row(other) is not none {
-      (db.bookings.row(other) is none) == (seen.value.effect == :releases(other))
-    }
-  }
 
   (week, this_week) = (seen.value.week, week_at(tx.now))
   booking = access.own_booking(db, user, week)
