@@ -94,7 +94,7 @@ export query upcoming(user: User, db: State, now: Now) -> Board {
 
   is_manager = access.is_manager(user)
   missable = if is_manager { missable_weeks(db, user, this_week) } else { [] }
-  idle = rota.idle_weeks(db, user.id).filter(it => it.week >= this_week)
+  idle = rota.idle_weeks(db, user.id, from: this_week)
   Board { is_manager, spare, spent: rota.spent_weeks(db, user.id), idle, missable, weeks }
 }
 

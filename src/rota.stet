@@ -24,9 +24,17 @@ pub fn is_spare(db: State, doctor_id: Str, week: Week) -> Bool {
       and not is_used_up(db, doctor_id, week))
 
   booking = db.bookings.get(week) else return false
-  booking.doctor_id == doctor_id
+  kind = db.postings.get(week)?.kind
+
+  // Every screen asks this of all of a doctor's weeks, so it doesn't have `worth` read them again.
+  kind == some(:hard)
+    and booking.doctor_id == doctor_id
     and booking.pairing is :alone
-    and worth(db, doctor_id, week).unlocks()
+    and Worth {
+      kind,
+      first_day: booking.first_day,
+      used_for: used_for(db, doctor_id, week),
+    }.unlocks()
 }
 
 // What a week that's theirs, or is free, is worth to this doctor.
@@ -124,17 +132,20 @@ pub fn is_spent(db: State, doctor_id: Str, week: Week) -> Bool {
 }
 
 // The rest of the doctor's hard weeks, which are neither spare nor spent.
-pub fn idle_weeks(db: State, doctor_id: Str) -> List<IdleWeek> {
+pub fn idle_weeks(db: State, doctor_id: Str, from: Week = 0) -> List<IdleWeek> {
   claim every week: Week {
-    result.any(it => it.week == week) == is_idle(db, doctor_id, week)
+    result.any(it => it.week == week) == (week >= from and is_idle(db, doctor_id, week))
   }
 
   claim every idle in result { is_true_reason(db, doctor_id, idle) }
 
-  weeks_of(db, doctor_id).filter(week => is_idle(db, doctor_id, week)).map(week => IdleWeek {
-    week,
-    why: worth(db, doctor_id, week).why_idle() else panic("a hard week is alone, or supports one"),
-  })
+  weeks_of(db, doctor_id)
+    .filter(week => week >= from and is_idle(db, doctor_id, week))
+    .map(week => IdleWeek {
+      week,
+      why: worth(db, doctor_id, week).why_idle()
+        else panic("a hard week is alone, or supports one"),
+    })
 }
 
 pub fn is_idle(db: State, doctor_id: Str, week: Week) -> Bool {

@@ -61,8 +61,9 @@ export query mine(user: User, db: State, now: Now) -> Stays {
 
   this_week = week_at(now)
   stays = rota.weeks_of(db, user.id).map(week => stay(db, user, week))
+  idle = rota.idle_weeks(db, user.id)
   pairs = stays
-    .filter(it => it.kind is :hard and not rota.is_idle(db, user.id, it.week))
+    .filter(it => it.kind is :hard and not idle.any(other => other.week == it.week))
     .map(it => Pair { hard: it.week, popular: it.paired_with })
 
   Stays {
@@ -70,7 +71,7 @@ export query mine(user: User, db: State, now: Now) -> Stays {
     pairs: pairs.filter(
       pair => pair.hard >= this_week or (pair.popular else this_week) >= this_week
     ),
-    idle: rota.idle_weeks(db, user.id),
+    idle,
     coming: stays.filter(it => it.week >= this_week),
     worked: stays.filter(it => it.week < this_week),
     cottage_notes: access.cottage_notes(db, user, this_week),
