@@ -89,13 +89,26 @@ export query upcoming(user: User, db: State, now: Now) -> Board {
   }
 
   (this_week, spare) = (week_at(now), rota.spare_weeks(db, user.id))
-  weeks = posted_from(db.postings, this_week)
-    .map(((week, posting)) => listed(db, user, week, posting, this_week, spare))
-
+  weeks = weeks_from(db, user, this_week, spare)
   is_manager = access.is_manager(user)
   missable = if is_manager { missable_weeks(db, user, this_week) } else { [] }
-  idle = rota.idle_weeks(db, user.id, from: this_week)
+  idle =
+    rota.idle_weeks(db, user.id, from: this_week).map(week => rota.with_reason(db, user.id, week))
   Board { is_manager, spare, spent: rota.spent_weeks(db, user.id), idle, missable, weeks }
+}
+
+fn weeks_from(db: State, user: User, this_week: Week, spare: [Week]) -> List<ListedWeek> {
+  proved require every week: Week { spare.has(week) == rota.is_spare(db, user.id, week) }
+  claim every shown in result { is_shown_truly(db, user, shown, this_week) }
+  claim every week: Week {
+    result.any(shown => shown.week == week)
+      == (week >= this_week and db.postings.row(week) is not none)
+  }
+
+  claim every i in 1..result.size { result[i - 1].week < result[i].week }
+
+  posted_from(db.postings, this_week)
+    .map(((week, posting)) => listed(db, user, week, posting, this_week, spare))
 }
 
 fn missable_weeks(db: State, user: User, this_week: Week) -> List<ListedWeek> {

@@ -1,8 +1,9 @@
 // How the saved data may change, by subject. `State.rules` runs all of these after every change,
 // and nothing is saved if one is broken. Beside each rule is what else assures it:
 // - `proved require RULE`: `stet prove` shows that no change ever breaks it.
-// - `proved require if starts_valid(…)`: the same, of data that keeps `State.invariants`. A change
-//   to one week reaches its pair or its call, so these proofs start from weeks that are sound.
+// - `proved require if before.is_valid()`: the same, of data that keeps `State.invariants`. A
+//   change to one week reaches its pair or its call, so these proofs start from weeks that are
+//   sound. Only a test that breaks a rule on purpose `skips_proof`.
 // - A rule that's marked "Not proved" is only checked as the server runs.
 import server/saved_state { Tx }
 import ../share/time_limits { is_short_notice, weeks_ahead, weeks_to_pay }
@@ -12,9 +13,6 @@ import ./roles { Role }
 import ./state { Entry, State, weeks_to_mark }
 
 fn is_by_manager(tx: Tx) -> Bool { tx.role >= Role.manager.rank() }
-
-// Only a test that breaks a rule on purpose skips the proof.
-spec fn starts_valid(before: State, tx: Tx) -> Bool { before.is_valid() and not tx.skips_proof }
 
 // ## People
 
@@ -141,7 +139,9 @@ pub inline fn for_holding(before: State, after: State, edit tx: Tx, this_week: W
   })
 
   tx.guard_rule("doctors reserve and change only their own weeks", changes_own_weeks)
-  proved require if starts_valid(before, tx) { changes_own_weeks }
+  if not tx.skips_proof {
+    proved require if before.is_valid() { changes_own_weeks }
+  }
 
   begun_week_stays = tx.keeps_rule(
     "a week that has begun stays, unless a manager cuts it short or marks it as missed",
@@ -188,7 +188,9 @@ pub inline fn for_pairs(before: State, after: State, edit tx: Tx, this_week: Wee
   })
 
   tx.guard_rule("only a manager excuses a week, once it has begun", manager_excuses)
-  proved require if starts_valid(before, tx) { manager_excuses }
+  if not tx.skips_proof {
+    proved require if before.is_valid() { manager_excuses }
+  }
 
   // Otherwise the hard week could be kept or forgotten, and earn a second popular week.
   excuse_names_hard_week = after.bookings.all_changes(before.bookings, (_, was, now) => {
@@ -205,7 +207,9 @@ pub inline fn for_pairs(before: State, after: State, edit tx: Tx, this_week: Wee
     "a week is only excused as its hard week is released, and remembers it",
     excuse_names_hard_week,
   )
-  proved require if starts_valid(before, tx) { excuse_names_hard_week }
+  if not tx.skips_proof {
+    proved require if before.is_valid() { excuse_names_hard_week }
+  }
 }
 
 // ## Stand-ins
@@ -237,7 +241,9 @@ pub inline fn for_stand_ins(before: State, after: State, edit tx: Tx, this_week:
     "only a manager changes a first day, to one that's left of its week",
     manager_changes_first_day,
   )
-  proved require if starts_valid(before, tx) { manager_changes_first_day }
+  if not tx.skips_proof {
+    proved require if before.is_valid() { manager_changes_first_day }
+  }
 }
 
 // ## Calls for cover
@@ -258,5 +264,7 @@ pub inline fn for_calls(before: State, after: State, edit tx: Tx, this_week: Wee
   })
 
   tx.guard_rule("a call ends when its week's mark changes", new_mark_ends_call)
-  proved require if starts_valid(before, tx) { new_mark_ends_call }
+  if not tx.skips_proof {
+    proved require if before.is_valid() { new_mark_ends_call }
+  }
 }

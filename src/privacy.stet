@@ -5,6 +5,7 @@ import server/backend { Now, User }
 import server/members { Members }
 import ../share/weeks { Week }
 import ./board
+import ./island_time { week_at }
 import ./roles { Role }
 import ./rota
 import ./sheet
@@ -46,6 +47,22 @@ proof fn same_hard_weeks(was: State, db: State, id: Str) {
 
   claim every hard: Week { rota.used_for(was, id, hard) == rota.used_for(db, id, hard) }
   claim every hard: Week { rota.is_spare(was, id, hard) == rota.is_spare(db, id, hard) }
+}
+
+// So does which of them unlock nothing, and why.
+proof fn same_idle_weeks(was: State, db: State, id: Str) {
+  require every week: Week { was.postings.row(week) == db.postings.row(week) }
+  require every week: Week {
+    (before, after) = (was.bookings.row(week), db.bookings.row(week))
+    before == after or (before?.doctor_id != id and after?.doctor_id != id)
+  }
+
+  claim every hard: Week { rota.is_idle(was, id, hard) == rota.is_idle(db, id, hard) }
+  claim every hard: Week {
+    if rota.is_idle(db, id, hard) { rota.worth(was, id, hard) == rota.worth(db, id, hard) }
+  }
+
+  same_hard_weeks(was, db, id)
 }
 
 pub fn details_hide_pairs(
@@ -109,6 +126,12 @@ pub fn board_hides_pairs(
   proof same_hard_weeks(was, db, user.id)
   proof same_weeks(rota.spare_weeks(was, user.id), rota.spare_weeks(db, user.id))
   proof same_weeks(rota.spent_weeks(was, user.id), rota.spent_weeks(db, user.id))
+  proof same_idle_weeks(was, db, user.id)
+  proof same_weeks(
+    rota.idle_weeks(was, user.id, from: week_at(now)),
+    rota.idle_weeks(db, user.id, from: week_at(now)),
+  )
+  prove if before is :replied(a) and after is :replied(b) { a.idle == b.idle }
   proof_only(identical(before, after))
 }
 
@@ -146,7 +169,9 @@ pub fn stays_hide_pairs(
   prove if before is :replied(a) and after is :replied(b) { a.cottage_notes == b.cottage_notes }
   prove if before is :replied(a) and after is :replied(b) { a.coming == b.coming }
   prove if before is :replied(a) and after is :replied(b) { a.worked == b.worked }
-  prove if before is :replied(a) and after is :replied(b) { a.pairs == b.pairs }
+  proof same_idle_weeks(was, db, user.id)
+  proof same_weeks(rota.idle_weeks(was, user.id), rota.idle_weeks(db, user.id))
   prove if before is :replied(a) and after is :replied(b) { a.idle == b.idle }
+  prove if before is :replied(a) and after is :replied(b) { a.pairs == b.pairs }
   proof_only(identical(before, after))
 }

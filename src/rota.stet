@@ -132,20 +132,20 @@ pub fn is_spent(db: State, doctor_id: Str, week: Week) -> Bool {
 }
 
 // The rest of the doctor's hard weeks, which are neither spare nor spent.
-pub fn idle_weeks(db: State, doctor_id: Str, from: Week = 0) -> List<IdleWeek> {
+pub fn idle_weeks(db: State, doctor_id: Str, from: Week = 0) -> List<Week> {
   claim every week: Week {
-    result.any(it => it.week == week) == (week >= from and is_idle(db, doctor_id, week))
+    result.has(week) == (week >= from and is_idle(db, doctor_id, week))
   }
 
-  claim every idle in result { is_true_reason(db, doctor_id, idle) }
+  claim result.strictly_sorted((a, b) => a < b)
 
-  weeks_of(db, doctor_id)
-    .filter(week => week >= from and is_idle(db, doctor_id, week))
-    .map(week => IdleWeek {
-      week,
-      why: worth(db, doctor_id, week).why_idle()
-        else panic("a hard week is alone, or supports one"),
-    })
+  weeks_of(db, doctor_id).filter(week => week >= from and is_idle(db, doctor_id, week))
+}
+
+// For one of `idle_weeks`.
+pub fn with_reason(db: State, doctor_id: Str, week: Week) -> IdleWeek {
+  why = worth(db, doctor_id, week).why_idle() else panic("a hard week is alone, or supports one")
+  IdleWeek { week, why }
 }
 
 pub fn is_idle(db: State, doctor_id: Str, week: Week) -> Bool {

@@ -195,7 +195,9 @@ pub State is saved_state.Stored {
     change_rules.for_calls(before, after, edit tx, this_week)
 
     // No change breaks the invariants below.
-    proved require if not tx.skips_proof and before.is_valid() { after.is_valid() }
+    if not tx.skips_proof {
+      proved require if before.is_valid() { after.is_valid() }
+    }
   }
 
   // These are also tested on all the saved rows when a new version starts.

@@ -61,9 +61,13 @@ export query mine(user: User, db: State, now: Now) -> Stays {
 
   this_week = week_at(now)
   stays = rota.weeks_of(db, user.id).map(week => stay(db, user, week))
+  prove every week: Week {
+    stays.any(it => it.week == week) == (db.bookings.row(week)?.doctor_id == user.id)
+  }
+
   idle = rota.idle_weeks(db, user.id)
   pairs = stays
-    .filter(it => it.kind is :hard and not idle.any(other => other.week == it.week))
+    .filter(it => it.kind is :hard and not idle.has(it.week))
     .map(it => Pair { hard: it.week, popular: it.paired_with })
 
   Stays {
@@ -71,7 +75,7 @@ export query mine(user: User, db: State, now: Now) -> Stays {
     pairs: pairs.filter(
       pair => pair.hard >= this_week or (pair.popular else this_week) >= this_week
     ),
-    idle,
+    idle: idle.map(week => rota.with_reason(db, user.id, week)),
     coming: stays.filter(it => it.week >= this_week),
     worked: stays.filter(it => it.week < this_week),
     cottage_notes: access.cottage_notes(db, user, this_week),
