@@ -1,7 +1,7 @@
 // What the scenes share. season.tests has their weeks and days.
 //
-// A helper whose name ends in "ing", or that a doctor would press a button for, returns a call
-// without sending it. So a scene can send it as anyone, or hold it back until it's out of date.
+// A helper that returns an ExportCall doesn't send it. So a scene can send it as anyone, or hold it
+// back until it's out of date.
 import calls { Edit, ExportCall, Seen }
 import test_tabs { BrowserTab, css }
 import server/scenarios {

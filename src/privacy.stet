@@ -34,6 +34,7 @@ proof fn same_weeks(first: List<Week>, second: List<Week>) {
   require every week: Week { first.has(week) == second.has(week) }
   claim identical(first, second)
 
+  // A sorted list is decided by its members.
   same_members_sorted(first, second, (a, b) => a < b)
 }
 

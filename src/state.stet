@@ -200,7 +200,8 @@ pub State is saved_state.Stored {
     }
   }
 
-  // These are also tested on all the saved rows when a new version starts.
+  // All four are proved, by the last step of `rules`. They're also tested after every change, and
+  // on all the saved rows when a new version starts.
   fn invariants(before: State, after: State, edit checks: saved_state.Checks) {
     still_posted = after.postings.all_changes(before.postings, (week, _, _) => after.is_sound(week))
     checks.guard_rule("a held week stays posted", still_posted)
